@@ -1,0 +1,44 @@
+# Notes
+
+## Open questions
+The brief is silent or loose on these. Each says what the app does until the owner decides.
+
+1. **Must a line's picture and sound come from one take?** They may come from two, as when a wild track replaces noisy sound. Each of those takes has to be on two different drives, so picture on one drive and sound on another is not enough.
+2. **Can an actor with no lines be released?** No. Most likely their lines haven't been listed yet, and signing would send them home with nothing shot.
+3. **Can one person be both producer and director?** Not with one account, since only the director judges. The producer gives out the roles, so could invite a second address of their own, or name two directors.
+4. **Who signs a release?** The producer does. It's permission to go home, and not a contract that the actor signs.
+5. **Is there more than one film?** A server holds one. The next film gets a new data folder.
+
+## Rules that always hold
+| | Producer | Director | Crew | Actor |
+|-|-|-|-|-|
+| See the script, takes, drives, releases and activity | yes | yes | yes | only their own lines and release |
+| List the cast, the scenes and the lines | yes | | | |
+| Log takes, drives and copies | yes | yes | yes | |
+| Accept or reject picture and sound | | yes | | |
+| Sign or withdraw a release | yes | | | |
+| Invite people and give them roles | yes | | | |
+
+- A line is covered only when it has accepted picture and accepted sound, each from a take that's on two different drives. A lost drive doesn't count.
+- Nobody has a signed release while one of their lines is uncovered.
+- Whatever leaves a released actor with an uncovered line reopens their release at once: a rejection, a cleared verdict, a removed copy, a lost drive, or a new or rewritten line.
+- A release whose lines are all still covered stays signed, unless the producer withdraws it.
+- Only the producer signs a release, and in their own name. A reopened release never signs itself again.
+- Only the director judges takes, and in their own name.
+- Nobody can change or delete what the director has judged, so a verdict never spreads to lines that they didn't see.
+- Only the producer changes the cast and the script.
+- A take of one actor never counts for another: a line keeps its speaker and its scene.
+- Nobody can edit or erase the record of who did what.
+- An actor never sees the director's reasons, or another actor's lines. Someone who hasn't been invited sees nothing.
+
+## Other rules
+- Two scenes can't share a number, nor two lines of a scene. Two takes of a scene can't share a shot and a take number.
+- Two drives can't share a label, whatever its capitals or spacing, so one drive can't be counted twice under the same name.
+- A line has one speaker. Its words are optional.
+- A line that gets a new speaker or new words has to be shot again. For words, the producer can say that it's only a correction. Renumbering a line, or filling in words that were blank, keeps its takes.
+- A line that's cut and then added again is a new line, with no takes.
+- A take is of one scene, and may have no lines, as a cutaway does. It may be picture only or sound only, and what wasn't recorded can't be judged.
+- To correct a judged take, the director first clears its verdicts. Its copies can be changed at any time.
+- Nothing can be copied to a lost drive. If it's found again, its copies count again.
+- An actor who has lines or a signed release can't be removed, nor a scene that has takes, nor a drive that holds copies.
+- An account is linked to at most one member of the cast.
