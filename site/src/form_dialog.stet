@@ -1,0 +1,16 @@
+// The frame and the buttons that every form in a dialog has.
+import widgets/dialog
+
+pub view FormDialog(title: Str, on.close, children: view()) {
+  <dialog.Dialog aria-label={title} class="form-dialog" on.close={on.close()}>
+    <h2>{title}</h2>
+    children()
+  </dialog.Dialog>
+}
+
+pub view FormButtons(submit: Str, on.cancel) {
+  <footer>
+    <button type="button" on.click={on.cancel()}>"Cancel"</button>
+    <button class="primary">{submit}</button>
+  </footer>
+}

@@ -1,0 +1,51 @@
+// The frame around the screens that need an account.
+import avatar { Avatar }
+import icons { Icon }
+import router
+import widgets/dialog
+import widgets/menus
+import widgets/toasts
+import ../../src/account { Me }
+import ./layout { Layout }
+
+pub view Shell(children: view()) in Layout {
+  live me = await Server.account.me()
+
+  // Keeps each screen up to date with what the rest of the crew does.
+  task live { await Server.follow_changes() }
+
+  <div class="shell">
+    <header>
+      <a class="brand" href="/"><Icon name={icons.clapperboard}/>"Clear to Wrap"</a>
+      if @me.rights.has(:see) { <Sections/> }
+      <AccountMenu me={@me}/>
+    </header>
+    children()
+  </div>
+  <dialog.ConfirmDialog/>
+  <toasts.ToastList/>
+}
+
+view Sections() {
+  live section = router.segments().first() else ""
+
+  <nav aria-label="Sections">
+    <a href="/" aria-current={if @section is "" | "cast" { "page" }}>
+      <Icon name={icons.users}/>
+      "Cast"
+    </a>
+  </nav>
+}
+
+view AccountMenu(me: Me) {
+  <menus.Menu class="ghost end" aria-label="Your account and more">
+    view label() {
+      <Avatar name={me.name}/>
+      <span class="wide-only">{me.name}</span>
+      <span class="badge">{me.role.name}</span>
+    }
+    if me.role is :producer { <menus.MenuLink href="/people">"People"</menus.MenuLink> }
+    <menus.MenuLink href="/account">"Your account"</menus.MenuLink>
+    <menus.MenuItem on.click={Server.sign_out("/")}>"Sign out"</menus.MenuItem>
+  </menus.Menu>
+}

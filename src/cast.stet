@@ -1,0 +1,22 @@
+// The actors in the film.
+import server/backend { Tx, User }
+import ../share/entries { Caption, Name }
+import ./film { Actor }
+import ./state { State }
+
+pub data Details { name: Name, character: Caption }
+pub data CastMember { key id: Text, details: Details }
+
+fn Details.new(actor: Actor) -> Details { Details { name: actor.name, character: actor.character } }
+
+export query list(user: User, db: State) -> List<CastMember> {
+  actors = db.film_to_read(user).actors
+  actors.all().map(row => CastMember { id: row.key(), details: Details(row.value()) })
+}
+
+export mutation add(edit db: State, edit tx: Tx, details: Details) -> Text {
+  edit film = db.film_to_change(tx, :plan)
+  id = tx.new_id()
+  film.actors.insert(id, Actor { name: details.name, character: details.character })
+  id
+}
