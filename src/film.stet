@@ -1,10 +1,80 @@
 // What's saved about the film. state.stet has the rules that every change to it follows.
+import server/private_rows { Private }
 import server/store
-import ../share/entries { Caption, Name }
+import ../share/entries { Caption, DriveLabel, Name, Note, Number, SceneNumber, Words }
+import ../share/tracks { Recording, Track, Verdict }
+
+// Who did something, by their user id, and when.
+pub data Stamp { by: Text, at: Moment }
+
+// ## The script
 
 pub data Actor { name: Name, character: Caption }
+pub data Scene { number: SceneNumber, heading: Caption }
 
-// Each table is keyed by id.
-pub data Film { actors: store.Table<Text, Actor> = store.Table() }
+// Takes refer to a line by its id. So a line that has to be shot again gets a new one.
+pub data Line { scene_id: Text, actor_id: Text, number: Number }
+
+pub data LineIndexes { scene: store.Index<Text>, actor: store.Index<Text> }
+
+pub LineIndexes is store.Indexes<Text, Line> {
+  fn add_keys(edit self, _id: Text, line: Line) {
+    @scene.add(line.scene_id)
+    @actor.add(line.actor_id)
+  }
+}
+
+// ## Takes
+
+pub data Drive { label: DriveLabel, kept_by: Caption, is_lost: Bool = false }
+
+// What the crew says that a take is, and so what the director's verdicts are about.
+pub data Slate { shot: Number, number: Number, recording: Recording, line_ids: List<Text> }
+
+pub data Judgement { verdict: Verdict, stamp: Stamp }
+
+pub data Take {
+  scene_id: Text,
+  slate: Slate,
+  note: Note,
+  logged: Stamp,
+  drive_ids: List<Text>,
+  picture: Judgement? = none,
+  sound: Judgement? = none,
+}
+
+pub fn Take.judgement(self, track: Track) -> Judgement? {
+  match track {
+    :picture => @picture
+    :sound => @sound
+  }
+}
+
+pub fn Take.is_judged(self) -> Bool { @picture is not none or @sound is not none }
+
+pub data TakeIndexes { scene: store.Index<Text>, line: store.Index<Text> }
+
+pub TakeIndexes is store.Indexes<Text, Take> {
+  fn add_keys(edit self, _id: Text, logged: Take) {
+    @scene.add(logged.scene_id)
+    for line_id in logged.slate.line_ids { @line.add(line_id) }
+  }
+}
+
+// ## The tables
+
+// A table is keyed by its rows' ids, unless it says otherwise.
+pub data Film {
+  actors: store.Table<Text, Actor> = store.Table(),
+  scenes: store.Table<Text, Scene> = store.Table(),
+  lines: store.Table<Text, Line, store.InMemory, LineIndexes> = store.Table(),
+  drives: store.Table<Text, Drive> = store.Table(),
+  takes: store.Table<Text, Take, store.InMemory, TakeIndexes> = store.Table(),
+
+  // These two would hurt most to leak. A line's words are kept by its id, and their owner is its
+  // actor's id. The director's reason for a rejection is kept by the take's id and the track's name.
+  words: store.Table<Text, Private<Words>> = store.Table(),
+  reasons: store.Table<(Text, Text), Private<Note>> = store.Table(),
+}
 
 pub Film is store.Tables

@@ -8,7 +8,7 @@ import server/members
 import server/saved_state { Tx }
 import server/store
 import ../share/entries { Name }
-import ./film { Film }
+import ./film { Film, Judgement }
 import ./roles
 import ./roles { Role }
 
@@ -42,14 +42,62 @@ pub State is saved_state.Stored {
   // shows that no mutation can break its rule, including any that's added later.
   fn rules(before: State, after: State, edit tx: Tx) {
     // A new table won't compile until it's listed here.
-    State { names, film: Film { actors } } = after
-    is_producer = tx.role == Role.producer.rank()
+    State { names, film: Film { actors, scenes, lines, drives, takes, words, reasons } } = after
+    was = before.film
+    role = roles.with_rank(tx.role)
 
     only_own_name = names.all_changes(before.names, (member_id, _, _) => member_id == tx.user_id)
-    tx.guard_rule("only the producer can set someone else's name", only_own_name or is_producer)
+    tx.guard_rule("only the producer sets someone else's name", only_own_name or role is :producer)
 
-    same_cast = actors.all_changes(before.film.actors, (_, _, _) => false)
-    kept_cast = tx.keeps_rule("only the producer changes the cast", is_producer or same_cast)
-    proved require kept_cast
+    same_script = actors.all_changes(was.actors, (_, _, _) => false)
+      and scenes.all_changes(was.scenes, (_, _, _) => false)
+      and lines.all_changes(was.lines, (_, _, _) => false)
+      and words.all_changes(was.words, (_, _, _) => false)
+    kept_script = tx.keeps_rule(
+      "only the producer changes the cast and the script",
+      same_script or role is :producer,
+    )
+    proved require kept_script
+
+    same_speakers = lines.all_changes(was.lines, (_, old_line, new_line) => {
+      (some(earlier), some(later)) = (old_line, new_line) else return true
+      earlier.actor_id == later.actor_id and earlier.scene_id == later.scene_id
+    })
+
+    kept_speakers = tx.keeps_rule("a line keeps its speaker and its scene", same_speakers)
+    proved require kept_speakers
+
+    same_log = takes.all_changes(was.takes, (_, _, _) => false)
+      and drives.all_changes(was.drives, (_, _, _) => false)
+    kept_log = tx.keeps_rule("an actor changes no take or drive", same_log or role is not :actor)
+    proved require kept_log
+
+    director_id = if role is :director { some(tx.user_id) } else { none }
+    only_director = takes.all_changes(was.takes, (_, old_take, new_take) => {
+      may_judge(director_id, old_take?.picture, new_take?.picture)
+        and may_judge(director_id, old_take?.sound, new_take?.sound)
+    })
+
+    same_reasons = reasons.all_changes(was.reasons, (_, _, _) => false)
+    kept_verdicts = tx.keeps_rule(
+      "only the director judges takes, and in their own name",
+      only_director and (same_reasons or role is :director),
+    )
+    proved require kept_verdicts
+
+    same_slates = takes.all_changes(was.takes, (_, old_take, new_take) => {
+      judged = old_take else return true
+      not judged.is_judged()
+        or (new_take?.slate == judged.slate and new_take?.scene_id == judged.scene_id)
+    })
+
+    kept_slates = tx.keeps_rule("what has been judged isn't changed or deleted", same_slates)
+    proved require kept_slates
   }
+}
+
+// `director_id` is the caller's id if they're a director, and otherwise none.
+fn may_judge(director_id: Text?, earlier: Judgement?, later: Judgement?) -> Bool {
+  if later == earlier { return true }
+  director_id is some(id) and (later is none or later?.stamp.by == id)
 }

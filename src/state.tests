@@ -1,22 +1,78 @@
 // These tests break each rule on purpose. The mutations never do, so nothing else would notice if
 // one were weakened or removed.
-import ./film { Actor }
+import server/private_rows { Private }
+import ./film { accepted_take, judged, unjudged_take, unshot_film }
+
+// The take "good" is accepted and covers Ngozi's line. The take "new" isn't judged yet.
+fn sample_state() -> State {
+  var sample = State { film: unshot_film() }
+  sample.film.takes.insert("good", accepted_take(["greeting"], ["red", "blue"]))
+  sample.film.takes.insert("new", unjudged_take(["reply"], ["red"]))
+  sample
+}
 
 // Returns whether the rules let Ann make this edit, when she has this role.
 fn is_allowed(role: Role, make_edit: fn(edit State)) -> Bool {
-  before = State {}
+  before = sample_state()
   var after = copy before, tx = saved_state.fake_tx("ann", Moment.epoch(), role.rank())
   make_edit(edit after)
   saved_state.run_rules(before, after, edit tx)
   tx.broken_rule is none
 }
 
-test "only the producer can set someone else's name" (role: Role) {
-  expect is_allowed(role, db => db.names.put("ann", "Ann"))
-  expect is_allowed(role, db => db.names.put("bo", "Bo")) == (role is :producer)
+fn roles_allowed(make_edit: fn(edit State)) -> List<Role> {
+  Role.all.filter(role => is_allowed(role, (edit db) => make_edit(edit db)))
 }
 
-test "only the producer changes the cast" (role: Role) {
-  actor = Actor { name: "Ngozi", character: "Amara" }
-  expect is_allowed(role, db => db.film.actors.put("ngozi", actor)) == (role is :producer)
+fn roles_allowed_on_take(id: Str, make_edit: fn(edit film.Take)) -> List<Role> {
+  roles_allowed(db => {
+    _ = db.film.takes.update(id, (edit logged) => make_edit(edit logged))
+  })
+}
+
+const everyone_on_set: List<Role> = [:crew, :director, :producer]
+
+test "only the producer sets someone else's name" {
+  expect roles_allowed(db => db.names.put("ann", "Ann")) == Role.all
+  expect roles_allowed(db => db.names.put("bo", "Bo")) == [:producer]
+}
+
+test "only the producer changes the cast and the script" {
+  expect roles_allowed(db => db.film.actors.remove("emeka")) == [:producer]
+  expect roles_allowed(db => db.film.scenes.remove("market")) == [:producer]
+  expect roles_allowed(db => db.film.lines.remove("reply")) == [:producer]
+  expect roles_allowed(db => db.film.words.put("reply", Private("emeka", "No."))) == [:producer]
+}
+
+test "a line keeps its speaker and its scene" {
+  line = sample_state().film.lines.get("reply") else never
+  expect is_allowed(:producer, db => db.film.lines.put("reply", film.Line { ..line, number: 9 }))
+  moved = each(film.Line { ..line, actor_id: "ngozi" }, film.Line { ..line, scene_id: "bridge" })
+  expect roles_allowed(db => db.film.lines.put("reply", moved)).is_empty()
+}
+
+test "an actor changes no take or drive" {
+  expect roles_allowed(db => db.film.takes.remove("new")) == everyone_on_set
+  expect roles_allowed(db => db.film.drives.remove("lost")) == everyone_on_set
+}
+
+test "only the director judges takes, and in their own name" {
+  verdict = judged(each(:accepted, :rejected))
+  expect roles_allowed_on_take("new", logged => logged.picture = verdict) == [:director]
+  expect roles_allowed_on_take("new", logged => logged.sound = verdict) == [:director]
+  expect roles_allowed_on_take("good", logged => logged.sound = none) == [:director]
+  expect roles_allowed(db => db.film.takes.put("more", accepted_take([], []))) == [:director]
+  expect roles_allowed(db => db.film.reasons.put(("new", "sound"), Private("", "Hum")))
+    == [:director]
+
+  forged = judged(:accepted, by: "bo")
+  expect roles_allowed_on_take("new", logged => logged.sound = forged).is_empty()
+}
+
+test "what has been judged isn't changed or deleted" {
+  expect roles_allowed_on_take("new", logged => logged.slate.line_ids.clear()) == everyone_on_set
+  expect roles_allowed_on_take("good", logged => logged.drive_ids.push("lost")) == everyone_on_set
+  expect roles_allowed_on_take("good", logged => logged.slate.line_ids.push("reply")).is_empty()
+  expect roles_allowed_on_take("good", logged => logged.scene_id = "bridge").is_empty()
+  expect roles_allowed(db => db.film.takes.remove("good")).is_empty()
 }
