@@ -56,6 +56,9 @@ pub data TakeIndexes { scene: store.Index<Text>, line: store.Index<Text> }
 
 pub TakeIndexes is store.Indexes<Text, Take> {
   fn add_keys(edit self, _id: Text, logged: Take) {
+    claim every id: Text { @line.has(id) == (old @line.has(id) or logged.slate.line_ids.has(id)) }
+    claim every id: Text { @scene.has(id) == (old @scene.has(id) or id == logged.scene_id) }
+
     @scene.add(logged.scene_id)
     for line_id in logged.slate.line_ids { @line.add(line_id) }
   }

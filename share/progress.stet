@@ -1,0 +1,19 @@
+// How far a line's picture or sound has come, from worst to best.
+
+pub table Progress | label: Str {
+  to_shoot         | "To shoot"
+  to_judge         | "To judge"
+  to_copy          | "To back up"
+  usable           | "Covered"
+}
+
+pub data Coverage { picture: Progress, sound: Progress }
+
+// A line is only as far along as its worse half.
+pub fn Coverage.overall(self) -> Progress {
+  claim (result == :usable) == (@picture == :usable and @sound == :usable)
+
+  if Int(@picture) < Int(@sound) { @picture } else { @sound }
+}
+
+pub fn Coverage.is_covered(self) -> Bool { @overall() == :usable }
