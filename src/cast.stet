@@ -2,6 +2,7 @@
 import server/backend { Tx, User }
 import ../share/entries { Caption, Name }
 import ./film { Actor }
+import ./history
 import ./state { State }
 
 pub data Details { name: Name, character: Caption }
@@ -18,5 +19,6 @@ export mutation add(edit db: State, edit tx: Tx, details: Details) -> Text {
   edit film = db.film_to_change(tx, :plan)
   id = tx.new_id()
   film.actors.insert(id, Actor { name: details.name, character: details.character })
+  history.record(edit film, edit tx, "added {details.name} to the cast")
   id
 }

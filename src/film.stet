@@ -64,6 +64,23 @@ pub TakeIndexes is store.Indexes<Text, Take> {
   }
 }
 
+// ## The history
+
+// A reopening has its cause, as in "rejected the sound of 4/1/2".
+pub type ReleaseStep = signed | withdrawn | reopened(cause: Text)
+pub data ReleaseChange { actor_id: Text, step: ReleaseStep }
+pub data Event { stamp: Stamp, what: Text, release: ReleaseChange? }
+
+pub data EventIndexes { release: store.Index<Text> }
+
+pub EventIndexes is store.Indexes<Text, Event> {
+  fn add_keys(edit self, _id: Text, event: Event) {
+    if event.release is some(change) { @release.add(change.actor_id) }
+  }
+}
+
+pub type History = store.Table<Text, Event, store.InMemory, EventIndexes>
+
 // ## The tables
 
 // A table is keyed by its rows' ids, unless it says otherwise.
@@ -73,6 +90,10 @@ pub data Film {
   lines: store.Table<Text, Line, store.InMemory, LineIndexes> = store.Table(),
   drives: store.Table<Text, Drive> = store.Table(),
   takes: store.Table<Text, Take, store.InMemory, TakeIndexes> = store.Table(),
+  history: History = store.Table(),
+
+  // An actor's release is signed for as long as there's a row here under their id.
+  signatures: store.Table<Text, Stamp> = store.Table(),
 
   // These two would hurt most to leak. A line's words are kept by its id, and their owner is its
   // actor's id. The director's reason for a rejection is kept by the take's id and the track's name.

@@ -8,7 +8,10 @@ import server/members
 import server/saved_state { Tx }
 import server/store
 import ../share/entries { Name }
+import ./coverage
 import ./film { Film, Judgement }
+import ./history
+import ./reopening
 import ./roles
 import ./roles { Role }
 
@@ -38,11 +41,27 @@ pub State is saved_state.Stored {
   keeps_jobs = true
   staff_role = Role.producer.rank()  // The lowest rank for an export that takes `Staff`.
 
+  // This runs at the end of every change, just before the rules.
+  fn add_to_change(before: State, edit after: State, edit tx: Tx) {
+    cause = history.last_recorded(before.film, after.film) else "made a change"
+    reopening.reopen_uncovered(edit after.film, edit tx, cause)
+  }
+
+  // The rule that the app is for. A new build also tests it on the rows that it starts with.
+  fn invariants(_before: State, after: State, edit checks: saved_state.Checks) {
+    kept_covered = checks.keeps_rule(
+      "nobody has a signed release while one of their lines is uncovered",
+      reopening.due(after.film).is_empty(),
+    )
+    proved require kept_covered
+  }
+
   // This runs after every change, and if a rule is broken, nothing is saved. Each `proved require`
   // shows that no mutation can break its rule, including any that's added later.
   fn rules(before: State, after: State, edit tx: Tx) {
     // A new table won't compile until it's listed here.
-    State { names, film: Film { actors, scenes, lines, drives, takes, words, reasons } } = after
+    State { names, film: now } = after
+    Film { actors, scenes, lines, drives, takes, history: events, signatures, words, reasons } = now
     was = before.film
     role = roles.with_rank(tx.role)
 
@@ -93,6 +112,26 @@ pub State is saved_state.Stored {
 
     kept_slates = tx.keeps_rule("what has been judged isn't changed or deleted", same_slates)
     proved require kept_slates
+
+    only_producer = signatures.all_changes(was.signatures, (actor_id, _, signature) => {
+      match signature {
+        some(stamp) => role is :producer and stamp.by == tx.user_id
+        none => role is :producer or coverage.has_uncovered_line(now, actor_id)
+      }
+    })
+
+    kept_signatures = tx.keeps_rule(
+      "only the producer signs a release, or withdraws one whose lines are covered",
+      only_producer,
+    )
+    proved require kept_signatures
+
+    only_added = events.all_changes(was.history, (_, old_event, new_event) => {
+      old_event is none and new_event?.stamp.by == tx.user_id
+    })
+
+    kept_history = tx.keeps_rule("the history only grows, in the caller's own name", only_added)
+    proved require kept_history
   }
 }
 

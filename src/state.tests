@@ -1,14 +1,23 @@
 // These tests break each rule on purpose. The mutations never do, so nothing else would notice if
-// one were weakened or removed.
+// one were weakened or removed. The invariant can't be broken here, since `add_to_change` mends it
+// first, so reopening.tests covers that.
 import server/private_rows { Private }
 import ./film { accepted_take, judged, unjudged_take, unshot_film }
 
-// The take "good" is accepted and covers Ngozi's line. The take "new" isn't judged yet.
+// The take "good" covers Ngozi's line, and her release is signed. The take "new" isn't judged yet.
 fn sample_state() -> State {
   var sample = State { film: unshot_film() }
   sample.film.takes.insert("good", accepted_take(["greeting"], ["red", "blue"]))
   sample.film.takes.insert("new", unjudged_take(["reply"], ["red"]))
+  sample.film.signatures.insert("ngozi", stamp_of("funke"))
+  sample.film.history.insert("first", event_by("funke"))
   sample
+}
+
+fn stamp_of(by: Str) -> film.Stamp { film.Stamp { by, at: Moment.epoch() } }
+
+fn event_by(by: Str) -> film.Event {
+  film.Event { stamp: stamp_of(by), what: "did something", release: none }
 }
 
 // Returns whether the rules let Ann make this edit, when she has this role.
@@ -75,4 +84,17 @@ test "what has been judged isn't changed or deleted" {
   expect roles_allowed_on_take("good", logged => logged.slate.line_ids.push("reply")).is_empty()
   expect roles_allowed_on_take("good", logged => logged.scene_id = "bridge").is_empty()
   expect roles_allowed(db => db.film.takes.remove("good")).is_empty()
+}
+
+test "only the producer signs a release, or withdraws one whose lines are covered" {
+  expect roles_allowed(db => db.film.signatures.put("ngozi", stamp_of("ann"))) == [:producer]
+  expect roles_allowed(db => db.film.signatures.put("ngozi", stamp_of("bo"))).is_empty()
+  expect roles_allowed(db => db.film.signatures.remove("ngozi")) == [:producer]
+}
+
+test "the history only grows, in the caller's own name" {
+  expect roles_allowed(db => db.film.history.put("second", event_by("ann"))) == Role.all
+  expect roles_allowed(db => db.film.history.put("second", event_by("bo"))).is_empty()
+  expect roles_allowed(db => db.film.history.put("first", event_by("ann"))).is_empty()
+  expect roles_allowed(db => db.film.history.remove("first")).is_empty()
 }

@@ -1,0 +1,26 @@
+// The record of who did what. The whole crew reads it, so it has no words or reasons in it.
+import server/saved_state { Tx }
+import ./film { Event, Film, History, ReleaseChange, Stamp }
+
+pub fn stamp(tx: Tx) -> Stamp { Stamp { by: tx.user_id, at: tx.now } }
+
+// `what` follows the person's name, as in "Kemi rejected the sound of 4/1/2".
+pub fn record(edit film: Film, edit tx: Tx, what: Str, release: ReleaseChange? = none) {
+  film.history.insert(tx.new_id(), Event { stamp: stamp(tx), what, release })
+}
+
+// What the change from `before` to `after` recorded last.
+pub fn last_recorded(before: Film, after: Film) -> Text? {
+  if after.history.size() == before.history.size() { return none }
+  after.history.all().reversed().limit(1).values().first()?.what
+}
+
+pub spec fn has_only_grown(before: History, after: History, by: Str) -> Bool {
+  every id: Text {
+    if before.row(id) is some(event) {
+      after.row(id) is some(kept) and identical(kept, event)
+    } else {
+      after.row(id) is none or after.row(id)?.stamp.by == by
+    }
+  }
+}

@@ -1,0 +1,54 @@
+// Reopens the releases that are left with an uncovered line. State runs this at the end of every
+// change, so no mutation has to remember to.
+import server/saved_state { Tx }
+import ./coverage
+import ./film { Film, ReleaseChange }
+import ./history
+
+// The actors who have a signed release and an uncovered line.
+pub fn due(film: Film) -> List<Text> {
+  claim every actor_id: Text {
+    result.has(actor_id)
+      == (film.signatures.row(actor_id) is not none and not coverage.is_all_covered(film, actor_id))
+  }
+
+  film.signatures.all().keys().filter(actor_id => coverage.has_uncovered_line(film, actor_id))
+}
+
+// `cause` is what the caller did, in the history's words.
+pub fn reopen_uncovered(edit film: Film, edit tx: Tx, cause: Str) {
+  // It reopens just those releases, and the rest stay as they were signed.
+  claim every actor_id: Text {
+    film.signatures.row(actor_id)
+      == if coverage.is_all_covered(old film, actor_id) {
+        (old film).signatures.row(actor_id)
+      } else {
+        none
+      }
+  }
+
+  claim every actor_id: Text {
+    coverage.is_all_covered(film, actor_id) == coverage.is_all_covered(old film, actor_id)
+  }
+  claim identical(film, Film { ..old film, signatures: film.signatures, history: film.history })
+  claim history.has_only_grown(old film.history, film.history, tx.user_id)
+  claim tx.user_id == old tx.user_id and tx.role == old tx.role
+
+  spec start = film
+  actor_ids = due(film)
+  for done, actor_id in actor_ids {
+    invariant identical(film, Film { ..start, signatures: film.signatures, history: film.history })
+    invariant history.has_only_grown(start.history, film.history, tx.user_id)
+    invariant tx.user_id == old tx.user_id and tx.role == old tx.role
+    invariant every id: Text {
+      film.signatures.row(id) == if actor_ids[..done].has(id) { none } else { start.signatures.row(id) }
+    }
+
+    film.signatures.remove(actor_id)
+    name = film.actors.get(actor_id)?.name else "an actor"
+    change = ReleaseChange { actor_id, step: :reopened(cause) }
+    history.record(edit film, edit tx, "reopened the release of {name}", release: change)
+  }
+
+  prove every id: Text { coverage.is_all_covered(film, id) == coverage.is_all_covered(start, id) }
+}
