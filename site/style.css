@@ -4,12 +4,18 @@
 @palette { color: #3b3f9e; gray: warm }
 
 :root {
+  --font-script: "Courier Prime", "Courier New", ui-monospace, monospace;
   --clapper: repeating-linear-gradient(120deg, #17171c 0 1.1rem, #f6f3ea 1.1rem 2.2rem);
 }
 
 /* The striped stick of a clapperboard, along a card's top. */
 .clapper { position: relative; overflow: hidden; padding-top: 2.5rem }
 .clapper::before { content: ""; position: absolute; inset: 0 0 auto; height: 1.1rem; background: var(--clapper); border-bottom: 2px solid #17171c }
+
+/* A scene's or a take's number, as it's chalked on the board. */
+.slate { display: inline-block; min-width: 2em; padding: 0.05em 0.45em; border-radius: 0.3em; background: light-dark(#22222a, #3a3a46); color: #fff; font-weight: 600; font-variant-numeric: tabular-nums; text-align: center; white-space: nowrap }
+.script { font-family: var(--font-script) }
+.scene-link .slate { margin-inline-end: 0.4em }
 
 /* Signing in */
 .doorway { padding-top: 12vh }

@@ -1,7 +1,8 @@
 // The actors in the film.
+import calls
 import server/backend { Tx, User }
 import ../share/entries { Caption, Name }
-import ./film { Actor }
+import ./film { Actor, Film }
 import ./history
 import ./state { State }
 
@@ -9,6 +10,10 @@ pub data Details { name: Name, character: Caption }
 pub data CastMember { key id: Text, details: Details }
 
 fn Details.new(actor: Actor) -> Details { Details { name: actor.name, character: actor.character } }
+
+pub fn find(film: Film, id: Str) -> Actor {
+  film.actors.get(id) else fail calls.not_found("That actor has been removed from the cast.")
+}
 
 export query list(user: User, db: State) -> List<CastMember> {
   actors = db.film_to_read(user).actors

@@ -56,8 +56,13 @@ pub data TakeIndexes { scene: store.Index<Text>, line: store.Index<Text> }
 
 pub TakeIndexes is store.Indexes<Text, Take> {
   fn add_keys(edit self, _id: Text, logged: Take) {
-    claim every id: Text { @line.has(id) == (old @line.has(id) or logged.slate.line_ids.has(id)) }
-    claim every id: Text { @scene.has(id) == (old @scene.has(id) or id == logged.scene_id) }
+    claim every id: Text {
+      @line.has(id) == (old @line.has(id) or logged.slate.line_ids.has(id))
+    }
+
+    claim every id: Text {
+      @scene.has(id) == (old @scene.has(id) or id == logged.scene_id)
+    }
 
     @scene.add(logged.scene_id)
     for line_id in logged.slate.line_ids { @line.add(line_id) }
@@ -96,7 +101,8 @@ pub data Film {
   signatures: store.Table<Text, Stamp> = store.Table(),
 
   // These two would hurt most to leak. A line's words are kept by its id, and their owner is its
-  // actor's id. The director's reason for a rejection is kept by the take's id and the track's name.
+  // actor's id. The director's reason for a rejection is kept by the take's id and the track's
+  // name.
   words: store.Table<Text, Private<Words>> = store.Table(),
   reasons: store.Table<(Text, Text), Private<Note>> = store.Table(),
 }

@@ -9,14 +9,15 @@ import ./roles { Role }
 // Returns someone whom the producer has invited, and their account's id.
 pub fn invited(name: Str, role: Role = :actor) -> (TestClient, Text) {
   (producer, since) = (signed_in("producer"), checkpoint())
-  producer.send(Server.people.invite(name, "{name}@example.com", role))
+  producer.send(Server.people.invite(name, "{name.lower_ascii()}@example.com", role))
   anonymous().send(Server.reset.set_password(mailed_code(name, since), "a-password"))
   (signed_in(name), id_of(producer, name))
 }
 
 fn id_of(producer: TestClient, name: Str) -> Text {
   everyone = producer.send(Server.people.list())
-  copy (everyone.first_where(it => it.email == "{name}@example.com") else panic("not listed")).id
+  copy (everyone.first_where(it => it.email == "{name.lower_ascii()}@example.com")
+    else panic("not listed")).id
 }
 
 test "the producer invites someone as crew, makes them director, and disables them"

@@ -30,6 +30,7 @@ pub fn reopen_uncovered(edit film: Film, edit tx: Tx, cause: Str) {
   claim every actor_id: Text {
     coverage.is_all_covered(film, actor_id) == coverage.is_all_covered(old film, actor_id)
   }
+
   claim identical(film, Film { ..old film, signatures: film.signatures, history: film.history })
   claim history.has_only_grown(old film.history, film.history, tx.user_id)
   claim tx.user_id == old tx.user_id and tx.role == old tx.role
@@ -41,7 +42,8 @@ pub fn reopen_uncovered(edit film: Film, edit tx: Tx, cause: Str) {
     invariant history.has_only_grown(start.history, film.history, tx.user_id)
     invariant tx.user_id == old tx.user_id and tx.role == old tx.role
     invariant every id: Text {
-      film.signatures.row(id) == if actor_ids[..done].has(id) { none } else { start.signatures.row(id) }
+      film.signatures.row(id)
+        == if actor_ids[..done].has(id) { none } else { start.signatures.row(id) }
     }
 
     film.signatures.remove(actor_id)
@@ -50,5 +52,7 @@ pub fn reopen_uncovered(edit film: Film, edit tx: Tx, cause: Str) {
     history.record(edit film, edit tx, "reopened the release of {name}", release: change)
   }
 
-  prove every id: Text { coverage.is_all_covered(film, id) == coverage.is_all_covered(start, id) }
+  prove every id: Text {
+    coverage.is_all_covered(film, id) == coverage.is_all_covered(start, id)
+  }
 }

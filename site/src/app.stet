@@ -2,11 +2,13 @@
 // import that file here.
 import calls { CallError }
 import site
-import ./layout { Doorway }
 import ./account_screen
 import ./board_screen
+import ./layout { Doorway }
 import ./people_screen
 import ./reset_screens
+import ./scene_screen
+import ./scenes_screen
 import ./sign_in { SignInForm }
 
 // The page's settings, which an ordinary app leaves as they are.

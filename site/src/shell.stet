@@ -34,6 +34,10 @@ view Sections() {
       <Icon name={icons.users}/>
       "Cast"
     </a>
+    <a href="/scenes" aria-current={if @section == "scenes" { "page" }}>
+      <Icon name={icons.scroll_text}/>
+      "Scenes"
+    </a>
   </nav>
 }
 

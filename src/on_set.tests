@@ -1,0 +1,19 @@
+// The people and the steps that the tests share.
+import calls { Edit }
+import server/scenarios { TestClient }
+import ./account { signed_in }
+import ./people { invited }
+import ./scenes
+
+// Funke is the producer, Kemi the director, and Tunde is on the crew.
+pub data Unit { producer: TestClient, director: TestClient, crew: TestClient }
+
+pub fn Unit.new() -> Unit {
+  producer = signed_in("producer")
+  _ = producer.send(Server.account.rename(Edit.of("Producer", "Funke")))
+  Unit { producer, director: invited("Kemi", :director).0, crew: invited("Tunde", :crew).0 }
+}
+
+pub fn Unit.add_scene(self, number: Str, heading: Str = "") -> Text {
+  @producer.send(Server.scenes.add(scenes.Details { number, heading }))
+}

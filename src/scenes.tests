@@ -1,0 +1,50 @@
+import test_tabs { css }
+import server/scenarios
+import ./main { play }
+import ./on_set { Unit }
+
+with scenarios
+
+test "the producer adds, edits and removes a scene" with test_tabs {
+  play(() => {
+    tab = Unit().producer.open_tab("/scenes")
+    expect tab.is_visible("The producer hasn't listed any scenes yet.")
+    tab.click("Add a scene")
+    tab.type("Scene number", " 12a")
+    tab.type("Heading", "EXT. MARKET")
+    tab.click("Add the scene")
+    expect tab.texts(css("h1")) == ["Scene 12A"] and tab.is_visible("EXT. MARKET")
+
+    tab.click("More for this scene")
+    tab.click("Edit the scene")
+    tab.type("Scene number", "13")
+    tab.click("Save")
+    expect tab.texts(css("h1")) == ["Scene 13"]
+
+    tab.click("More for this scene")
+    tab.click("Remove the scene")
+    tab.click("Remove")
+    expect tab.is_visible("The producer hasn't listed any scenes yet.")
+  })
+}
+
+test "scenes are listed in the script's order" with test_tabs {
+  play(() => {
+    unit = Unit()
+    for number in ["10A", "2", "10", "1"] { _ = unit.add_scene(number) }
+    tab = unit.crew.open_tab("/scenes")
+    expect tab.texts(css(".slate")) == ["1", "2", "10", "10A"]
+    expect not tab.is_visible("Add a scene")
+  })
+}
+
+test "two scenes can't share a number" {
+  play(() => {
+    unit = Unit()
+    (_, id) = (unit.add_scene("4A"), unit.add_scene("5"))
+    expect unit.add_scene("4a ") fails e and e.message == "There's already a scene 4A."
+    change = Edit.of(Details { number: "5", heading: "" }, Details { number: "4A", heading: "" })
+    expect unit.producer.send(Server.scenes.update(id, change)) fails e
+      and e.message == "There's already a scene 4A."
+  })
+}
