@@ -47,3 +47,11 @@ pub fn State.film_to_change(self, tx: Tx, right: Right) -> edit Film fails calls
   permit(tx.role, right)
   @film
 }
+
+// Opens a line's words or the director's reason, for anyone but an actor.
+pub fn secret<T: Copy + Owned>(user: User, stored: Private<T>) -> T {
+  claim if succeeds { roles.with_rank(user.role) != :actor }
+
+  permit(user.role, :see)
+  stored.read(private_rows.read_as(stored.owner)) else panic("that reader is its owner's")
+}

@@ -9,7 +9,9 @@ import ./state { State }
 pub data Details { name: Name, character: Caption }
 pub data CastMember { key id: Text, details: Details }
 
-fn Details.new(actor: Actor) -> Details { Details { name: actor.name, character: actor.character } }
+pub fn Details.new(actor: Actor) -> Details {
+  Details { name: actor.name, character: actor.character }
+}
 
 pub fn find(film: Film, id: Str) -> Actor {
   film.actors.get(id) else fail calls.not_found("That actor has been removed from the cast.")

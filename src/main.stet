@@ -10,10 +10,14 @@ import server/compression
 import server/config
 import server/earlier_pages
 import server/http
+import server/private_rows
 import server/saved_state
 import ./people
 import ./routes
 import ./state { database }
+
+// Only src/access.stet can look inside the script's words and the director's reasons.
+claim never uses private_rows.read_as except [state.secret]
 
 fn main() {
   system.private_file_modes()  // so that this machine's other users can't read what it saves

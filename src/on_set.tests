@@ -2,6 +2,8 @@
 import calls { Edit }
 import server/scenarios { TestClient }
 import ./account { signed_in }
+import ./cast
+import ./lines { ScriptLine }
 import ./people { invited }
 import ./scenes
 
@@ -16,4 +18,16 @@ pub fn Unit.new() -> Unit {
 
 pub fn Unit.add_scene(self, number: Str, heading: Str = "") -> Text {
   @producer.send(Server.scenes.add(scenes.Details { number, heading }))
+}
+
+pub fn Unit.add_actor(self, name: Str, character: Str = "") -> Text {
+  @producer.send(Server.cast.add(cast.Details { name, character }))
+}
+
+pub fn Unit.add_lines(self, scene_id: Str, actor_id: Str, numbers: Str, words: Str = "") {
+  @producer.send(Server.lines.add(scene_id, actor_id, numbers, words))
+}
+
+pub fn Unit.lines_of(self, scene_id: Str) -> List<ScriptLine> {
+  @crew.send(Server.lines.of_scene(scene_id))
 }

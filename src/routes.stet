@@ -4,6 +4,7 @@ import server/http
 import ./account
 import ./account_mail
 import ./cast
+import ./lines
 import ./people
 import ./reset
 import ./scenes
@@ -20,6 +21,7 @@ pub fn config() -> http.Config {
 pub fn add(edit router: backend.Router) {
   account.add_routes(edit router)
   cast.add_routes(edit router)
+  lines.add_routes(edit router)
   people.add_routes(edit router)
   reset.add_routes(edit router)
   scenes.add_routes(edit router)

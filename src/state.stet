@@ -5,6 +5,7 @@ part access
 import calls
 import server/backend { User }
 import server/members
+import server/private_rows { Private }
 import server/saved_state { Tx }
 import server/store
 import ../share/entries { Name }

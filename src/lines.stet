@@ -1,0 +1,142 @@
+// The script's numbered lines, and who speaks each.
+import calls { Edit, Seen }
+import fields
+import server/backend { Tx, User }
+import server/private_rows { Private }
+import ../share/entries { Caption, Number, Words }
+import ../share/line_numbers
+import ../share/progress { Coverage }
+import ./cast
+import ./coverage
+import ./film { Film, Line }
+import ./history
+import ./scenes
+import ./state { State }
+
+// So that a slip such as "1-999" doesn't fill a scene.
+const max_added_at_once = 300
+
+pub data Details { number: Number, actor_id: Text, words: Words }
+pub data ListedLine { id: Text, details: Details }
+
+pub data ScriptLine { key id: Text, details: Details, speaker: cast.Details, coverage: Coverage }
+
+pub ScriptLine is fields.Fields
+
+fn find(film: Film, id: Str) -> Line {
+  film.lines.get(id) else fail calls.not_found("That line has been cut or rewritten.")
+}
+
+pub fn details_of(film: Film, user: User, id: Str) -> Details {
+  line = find(film, id)
+  words = if film.words.get(id) is some(stored) { state.secret(user, stored) } else { "" }
+  Details { number: line.number, actor_id: line.actor_id, words }
+}
+
+export query of_scene(user: User, db: State, scene_id: Text) -> List<ScriptLine> {
+  film = db.film_to_read(user)
+  var script = List<ScriptLine>()
+  for id in film.lines.all_with_key(it => it.scene, scene_id).keys() {
+    details = details_of(film, user, id)
+    speaker = cast.Details(cast.find(film, details.actor_id))
+    script.push(ScriptLine { id, details, speaker, coverage: coverage.of_line(film, id) })
+  }
+
+  script.sorted_by(line => line.details.number)
+}
+
+// `numbers` is as the producer typed it, such as "1-4, 7".
+export mutation add(
+  edit db: State,
+  edit tx: Tx,
+  scene_id: Text,
+  actor_id: Text,
+  numbers: Caption,
+  words: Words,
+) {
+  edit film = db.film_to_change(tx, :plan)
+  listed = line_numbers.parse(numbers)
+    else fail calls.invalid("Enter line numbers, such as 3 or 1-4, 7.", field: "numbers")
+
+  if listed.size > 1 and not words.is_blank() {
+    fail calls.invalid("Words go with one line at a time.", field: "words")
+  }
+
+  add_all(edit film, edit tx, scene_id, listed.map(number => Details { number, actor_id, words }))
+}
+
+pub fn add_all(edit film: Film, edit tx: Tx, scene_id: Str, added: [Details]) {
+  scene = scenes.find(film, scene_id)
+  if added.size > max_added_at_once {
+    fail calls.invalid("Add at most {max_added_at_once} lines at a time.")
+  }
+
+  for details in added { insert(edit film, tx.new_id(), scene_id, details) }
+  numbers = line_numbers.describe(added.map(details => details.number))
+  history.record(edit film, edit tx, "added {numbers} to scene {scene.number}")
+}
+
+fn insert(edit film: Film, id: Str, scene_id: Str, details: Details) {
+  Details { number, actor_id, words } = details
+  _ = cast.find(film, actor_id)
+  if film.lines.all_with_key(it => it.scene, scene_id).values().any(line => line.number == number) {
+    fail calls.invalid("This scene already has a line {number}.")
+  }
+
+  film.lines.insert(id, Line { scene_id, actor_id, number })
+  if not words.is_blank() { film.words.insert(id, Private(actor_id, words)) }
+}
+
+fn remove(edit film: Film, id: Str) {
+  film.lines.remove(id)
+  film.words.remove(id)
+}
+
+// Whether the takes of a line stop counting when it's changed like this.
+fn needs_reshoot(saved: Details, edited: Details, is_correction: Bool) -> Bool {
+  is_rewritten = edited.words != saved.words and not saved.words.is_blank() and not is_correction
+  is_rewritten or edited.actor_id != saved.actor_id
+}
+
+// `is_correction` says that the words were only listed wrongly, so the takes have the right ones.
+export mutation update(
+  user: User,
+  edit db: State,
+  edit tx: Tx,
+  id: Text,
+  change: Edit<Details>,
+  is_correction: Bool,
+) -> Details {
+  edit film = db.film_to_change(tx, :plan)
+  (scene_id, saved) = (copy find(film, id).scene_id, details_of(film, user, id))
+  edited = change.over(saved)
+  if edited == saved { return saved }
+
+  is_new_line = needs_reshoot(saved, edited, is_correction)
+  new_id = if is_new_line { tx.new_id() } else { copy id }
+  remove(edit film, id)
+  insert(edit film, new_id, scene_id, edited)
+
+  verb = if is_new_line { "rewrote" } else { "corrected" }
+  scene = scenes.find(film, scene_id)
+  history.record(edit film, edit tx, "{verb} line {edited.number} of scene {scene.number}")
+  details_of(film, user, new_id)
+}
+
+// Cuts some of one scene's lines.
+export mutation cut(user: User, edit db: State, edit tx: Tx, seen: Seen<List<ListedLine>>) {
+  edit film = db.film_to_change(tx, :plan)
+  first = seen.value.first() else return
+  scene_id = copy find(film, first.id).scene_id
+  saved =
+    seen.value.map(line => ListedLine { id: line.id, details: details_of(film, user, line.id) })
+  seen.check_unchanged(saved)
+  if saved.any(line => find(film, line.id).scene_id != scene_id) {
+    fail calls.invalid("Cut the lines of one scene at a time.")
+  }
+
+  for line in saved { remove(edit film, line.id) }
+  numbers = line_numbers.describe(saved.map(line => line.details.number))
+  scene = scenes.find(film, scene_id)
+  history.record(edit film, edit tx, "cut {numbers} from scene {scene.number}")
+}
