@@ -6,7 +6,19 @@
 :root {
   --font-script: "Courier Prime", "Courier New", ui-monospace, monospace;
   --clapper: repeating-linear-gradient(120deg, #17171c 0 1.1rem, #f6f3ea 1.1rem 2.2rem);
+  --to-shoot: light-dark(#c2362b, #ff8a7e);
+  --to-judge: light-dark(#4a4fc0, #a9adff);
+  --to-copy: light-dark(#96590a, #f0b44c);
+  --usable: light-dark(#1a7a44, #5fd08d);
 }
+
+/* How far a line has come. */
+.to_shoot { --tint: var(--to-shoot) }
+.to_judge { --tint: var(--to-judge) }
+.to_copy { --tint: var(--to-copy) }
+.usable { --tint: var(--usable) }
+.badge.progress { border-color: transparent; background: color-mix(in srgb, var(--tint) 12%, transparent); color: var(--tint) }
+.line-number { color: var(--muted-foreground); font-weight: 600; font-variant-numeric: tabular-nums }
 
 /* The striped stick of a clapperboard, along a card's top. */
 .clapper { position: relative; overflow: hidden; padding-top: 2.5rem }

@@ -1,3 +1,4 @@
+import test_tabs { css }
 import server/scenarios
 import ./main { play }
 import ./on_set { Unit }
@@ -63,5 +64,40 @@ test "a line that has changed can't be cut or edited from a screen that's behind
     rewording = Server.lines.update(id, Edit.of(details, Details { ..details, words: "Hi" }), false)
     expect unit.producer.send(rewording) fails e and e.code == "changed_elsewhere"
     expect numbers_in(unit, scene) == [2, 5]
+  })
+}
+
+// ## Through the page
+
+test "the producer adds a line, gives it to another actor, and cuts it" with test_tabs {
+  play(() => {
+    unit = Unit()
+    (scene, emeka) = (unit.add_scene("4"), unit.add_actor("Emeka"))
+    _ = unit.add_actor("Ngozi", character: "Amara")
+    unit.add_lines(scene, emeka, "1-2")
+    tab = unit.producer.open_tab("/scenes/{scene}")
+    tab.click("Add lines")
+    tab.type("Who speaks", "Amara (Ngozi)")
+    tab.type("The words, if it's one line", "Come in.")
+    tab.click("Add to the scene")
+    expect tab.texts(css(".line-number")) == ["1", "2", "3"]
+    expect tab.texts(css(".speaker")) == ["Emeka", "Emeka", "Amara"] and tab.is_visible("Come in.")
+
+    tab.click("Change line 3")
+    tab.click("Edit the line")
+    tab.type("Who speaks", "Emeka")
+    expect tab.is_visible("With a new speaker, this line has to be shot again.")
+    tab.click("Save")
+    expect tab.texts(css(".speaker")) == ["Emeka", "Emeka", "Emeka"]
+
+    tab.click("Change line 2")
+    tab.click("Cut the line")
+    tab.click("Cut")
+    expect numbers_in(unit, scene) == [1, 3]
+    tab.click("More for this scene")
+    tab.click("Cut all its lines")
+    expect tab.is_visible("Cut lines 1, 3?")
+    tab.click("Cut")
+    expect tab.is_visible("This scene has no lines yet.")
   })
 }

@@ -5,13 +5,19 @@ import router
 import widgets/dialog
 import widgets/menus
 import ../../src/account
+import ../../src/cast { CastMember }
+import ../../src/lines { ScriptLine }
 import ../../src/scenes { Heading }
+import ./line_forms { ask_to_cut, NewLinesDialog }
 import ./scene_forms { EditSceneDialog }
+import ./script_table { ScriptTable }
 import ./shell { Shell }
 
 view SceneScreen(id: Text) at "/scenes/{id}" in Shell {
   live me = await Server.account.me()
   live scene = await Server.scenes.one(id)
+  live script = await Server.lines.of_scene(id)
+  live actors = await Server.cast.list()
 
   <title>"Scene {@scene.details.number}"</title>
   <main class="flow">
@@ -20,12 +26,35 @@ view SceneScreen(id: Text) at "/scenes/{id}" in Shell {
         <h1>"Scene {@scene.details.number}"</h1>
         <p class="script">{@scene.details.heading}</p>
       </hgroup>
-      if @me.rights.has(:plan) { <SceneMenu scene={@scene}/> }
+      if @me.rights.has(:plan) {
+        <AddLinesButton scene_id={id} script={@script} actors={@actors}/>
+        <SceneMenu scene={@scene} script={@script}/>
+      }
     </header>
+    if @script.is_empty() {
+      <p class="empty">"This scene has no lines yet."</p>
+    } else {
+      <ScriptTable script={@script} actors={@actors} may_plan={@me.rights.has(:plan)}/>
+    }
   </main>
 }
 
-view SceneMenu(scene: Heading) {
+view AddLinesButton(scene_id: Text, script: List<ScriptLine>, actors: List<CastMember>) {
+  live next_number = (script.last()?.details.number else 0) + 1
+  var is_adding = false
+
+  <button on.click={@is_adding = true}><Icon name={icons.plus}/>"Add lines"</button>
+  if @is_adding {
+    <NewLinesDialog
+      scene_id={scene_id}
+      next_number={@next_number}
+      actors={actors}
+      on.close={@is_adding = false}
+    />
+  }
+}
+
+view SceneMenu(scene: Heading, script: List<ScriptLine>) {
   live decision = calls.deciding_on(scene)
   var is_editing = false
 
@@ -42,7 +71,11 @@ view SceneMenu(scene: Heading) {
   <menus.Menu class="icon" aria-label="More for this scene">
     view label() { <Icon name={icons.ellipsis}/> }
     <menus.MenuItem on.click={@is_editing = true}>"Edit the scene"</menus.MenuItem>
-    <menus.MenuItem on.click={remove()}>"Remove the scene"</menus.MenuItem>
+    if script.is_empty() {
+      <menus.MenuItem on.click={remove()}>"Remove the scene"</menus.MenuItem>
+    } else {
+      <menus.MenuItem on.click={await ask_to_cut(script)}>"Cut all its lines"</menus.MenuItem>
+    }
   </menus.Menu>
   if @is_editing {
     <EditSceneDialog scene={scene} on.close={@is_editing = false}/>
