@@ -29,6 +29,10 @@
 .script { font-family: var(--font-script) }
 .scene-link .slate { margin-inline-end: 0.4em }
 
+.form-dialog { width: 34rem }
+.form-dialog > h2 { margin-bottom: 1rem }
+textarea.tall { min-height: 12rem }
+
 /* Signing in */
 .doorway { padding-top: 12vh }
 .sign-in { width: 100%; max-width: 24rem; margin-inline: auto }

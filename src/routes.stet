@@ -5,6 +5,7 @@ import ./account
 import ./account_mail
 import ./cast
 import ./lines
+import ./pasting
 import ./people
 import ./reset
 import ./scenes
@@ -22,6 +23,7 @@ pub fn add(edit router: backend.Router) {
   account.add_routes(edit router)
   cast.add_routes(edit router)
   lines.add_routes(edit router)
+  pasting.add_routes(edit router)
   people.add_routes(edit router)
   reset.add_routes(edit router)
   scenes.add_routes(edit router)

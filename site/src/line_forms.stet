@@ -2,38 +2,97 @@
 import calls { Seen }
 import editing { Draft }
 import widgets/dialog
+import widgets/tabs
 import ../../share/line_numbers
 import ../../src/cast { CastMember }
 import ../../src/lines { ListedLine, ScriptLine }
+import ../../src/pasting
 import ./form_dialog { FormButtons, FormDialog }
 import ./layout { Field }
 
+table Method | label: Str {
+  by_number  | "By number"
+  by_pasting | "Paste dialogue"
+}
+
 pub view NewLinesDialog(scene_id: Text, next_number: Int, actors: List<CastMember>, on.close) {
+  var method = Method.by_number
+
   <FormDialog title="Add lines" on.close={on.close()}>
-    <form
-      on.submit={
-        await Server.lines.add(scene_id, form)
-        form.reset()
-        await on.close()
-      }
-    >
-      <label>
-        "Who speaks"
-        <select name="actor_id" required autofocus>
-          <option value="">"Choose an actor"</option>
-          <ActorOptions actors={actors}/>
-        </select>
-      </label>
-      <Field
-        label="Line numbers, such as 3 or 1-4, 7"
-        name="numbers"
-        value="{next_number}"
-        required
-      />
-      <label>"The words, if it's one line" <textarea name="words" class="script"></textarea></label>
-      <FormButtons submit="Add to the scene" on.cancel={on.close()}/>
-    </form>
+    if actors.is_empty() {
+      <p class="empty">"Each line needs a speaker, so " <a href="/">"add the cast"</a> " first."</p>
+    } else {
+      <tabs.Tabs
+        id="method"
+        aria-label="How to add them"
+        items={Method.all}
+        selected={@method}
+        on.select={@method = value}
+      >
+        view label(choice) { {choice.label} }
+      </tabs.Tabs>
+      <tabs.Panel id="method">
+        match @method {
+          :by_number => <NumbersForm
+            scene_id={scene_id}
+            next_number={next_number}
+            actors={actors}
+            on.close={on.close()}
+          />
+          :by_pasting => <PasteForm
+            scene_id={scene_id}
+            next_number={next_number}
+            on.close={on.close()}
+          />
+        }
+      </tabs.Panel>
+    }
   </FormDialog>
+}
+
+view NumbersForm(scene_id: Text, next_number: Int, actors: List<CastMember>, on.close) {
+  <form
+    on.submit={
+      await Server.lines.add(scene_id, form)
+      form.reset()
+      await on.close()
+    }
+  >
+    <label>
+      "Who speaks"
+      <select name="actor_id" required autofocus>
+        <option value="">"Choose an actor"</option>
+        <ActorOptions actors={actors}/>
+      </select>
+    </label>
+    <Field label="Line numbers, such as 3 or 1-4, 7" name="numbers" value="{next_number}" required/>
+    <label>"The words, if it's one line" <textarea name="words" class="script"></textarea></label>
+    <FormButtons submit="Add to the scene" on.cancel={on.close()}/>
+  </form>
+}
+
+view PasteForm(scene_id: Text, next_number: Int, on.close) {
+  <form
+    on.submit={
+      await Server.pasting.add(scene_id, form)
+      form.reset()
+      await on.close()
+    }
+  >
+    <label>
+      "Dialogue"
+      <textarea
+        name="dialogue"
+        class="script tall"
+        placeholder="AMARA: Who is there?\nOBI: It's only me."
+        required
+      ></textarea>
+    </label>
+    <p class="muted">
+      "Put each line on a row of its own, after its character's name. They're numbered from {next_number}, unless a row has a number, as in “12. AMARA: …”."
+    </p>
+    <FormButtons submit="Add to the scene" on.cancel={on.close()}/>
+  </form>
 }
 
 view ActorOptions(actors: List<CastMember>) {

@@ -1,0 +1,53 @@
+import test_tabs { css }
+import server/scenarios
+import ./main { play }
+import ./on_set { Unit }
+
+const actors: List<(Text, Actor)> = [
+  ("ngozi", Actor { name: "Ngozi Eze", character: "Amara" }),
+  ("sola", Actor { name: "Sola", character: "Dr. Ọlá" }),
+  ("taiwo", Actor { name: "Taiwo", character: "Twin" }),
+  ("kehinde", Actor { name: "Kehinde", character: "Twin" }),
+  ("extra", Actor { name: "Musa", character: "" }),
+]
+
+fn read_back(dialogue: Str) -> List<Text> {
+  parse(dialogue, actors, 4).map(line => "{line.number} {line.actor_id} {line.words}")
+}
+
+test "rows are numbered on from the scene's last line, or from their own number" {
+  expect read_back("AMARA: It's 9:30.\r\n\r\nDR. ỌLÁ:So?\n20. taiwo : Go.\nNgozi Eze:")
+    == ["5 ngozi It's 9:30.", "6 sola So?", "20 taiwo Go.", "21 ngozi "]
+}
+
+test "a row that can't be read is refused, and never skipped" {
+  (row, message) = each(
+    ("and then she left", "“and then she left” doesn't begin with a speaker and a colon."),
+    ("OBI: Hello", "Nobody in the cast is called “OBI”. Add them first."),
+    ("TWIN: Hello", "“TWIN” fits more than one actor. Write the actor's own name."),
+    (": Hello", "A row has no speaker before its colon."),
+    ("0. AMARA: Hello", "“0. AMARA: Hello” needs a number from 1 to 9999."),
+  )
+
+  expect read_back("AMARA: Yes.\n{row}") fails e and e.message == message
+}
+
+test "the producer pastes a scene, and mends a mistake in it" with scenarios, test_tabs {
+  play(() => {
+    unit = Unit()
+    (scene, emeka) = (unit.add_scene("4"), unit.add_actor("Emeka", character: "Obi"))
+    unit.add_lines(scene, emeka, "1")
+    _ = unit.add_actor("Ngozi", character: "Amara")
+    tab = unit.producer.open_tab("/scenes/{scene}")
+    tab.click("Add lines")
+    tab.click("Paste dialogue")
+    tab.type("Dialogue", "AMARA: Who is it?\n2. OBI: Me.")
+    tab.click("Add to the scene")
+    expect tab.is_visible("This scene already has a line 2.") and unit.lines_of(scene).size == 1
+
+    tab.type("Dialogue", "AMARA: Who is it?\nOBI: Me.")
+    tab.click("Add to the scene")
+    expect tab.texts(css(".line-number")) == ["1", "2", "3"]
+    expect tab.texts(css(".speaker")) == ["Obi", "Amara", "Obi"]
+  })
+}
