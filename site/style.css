@@ -29,6 +29,12 @@
 .script { font-family: var(--font-script) }
 .scene-link .slate { margin-inline-end: 0.4em }
 
+/* A grid of cards. A card's head has a picture, a title that takes the spare room, and a button. */
+.cards { display: grid; grid-template-columns: repeat(auto-fill, minmax(min(19rem, 100%), 1fr)); gap: 1rem; padding: 0; list-style: none }
+.card-head { display: flex; align-items: center; gap: 0.75rem }
+.card-head > div { flex: 1; min-width: 0; overflow-wrap: anywhere }
+.card-head :is(h2, h3) { margin: 0; font-size: 1.05rem }
+
 .form-dialog { width: 34rem }
 .form-dialog > h2 { margin-bottom: 1rem }
 textarea.tall { min-height: 12rem }

@@ -3,6 +3,7 @@ import calls { Edit }
 import server/scenarios { TestClient }
 import ./account { signed_in }
 import ./cast
+import ./drives
 import ./lines { ScriptLine }
 import ./people { invited }
 import ./scenes
@@ -30,4 +31,8 @@ pub fn Unit.add_lines(self, scene_id: Str, actor_id: Str, numbers: Str, words: S
 
 pub fn Unit.lines_of(self, scene_id: Str) -> List<ScriptLine> {
   @crew.send(Server.lines.of_scene(scene_id))
+}
+
+pub fn Unit.add_drive(self, label: Str, kept_by: Str = "") -> Text {
+  @crew.send(Server.drives.add(drives.Details { label, kept_by }))
 }

@@ -4,6 +4,7 @@ import server/http
 import ./account
 import ./account_mail
 import ./cast
+import ./drives
 import ./lines
 import ./pasting
 import ./people
@@ -22,6 +23,7 @@ pub fn config() -> http.Config {
 pub fn add(edit router: backend.Router) {
   account.add_routes(edit router)
   cast.add_routes(edit router)
+  drives.add_routes(edit router)
   lines.add_routes(edit router)
   pasting.add_routes(edit router)
   people.add_routes(edit router)

@@ -38,6 +38,10 @@ view Sections() {
       <Icon name={icons.scroll_text}/>
       "Scenes"
     </a>
+    <a href="/drives" aria-current={if @section == "drives" { "page" }}>
+      <Icon name={icons.hard_drive}/>
+      "Drives"
+    </a>
   </nav>
 }
 

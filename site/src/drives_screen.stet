@@ -1,0 +1,99 @@
+// The drives, and what each holds.
+import calls
+import icons { Icon }
+import widgets/dialog
+import widgets/menus
+import ../../src/drives { Holdings, ListedDrive }
+import ./drive_forms { EditDriveDialog, NewDriveDialog }
+import ./shell { Shell }
+
+view DrivesScreen() at "/drives" in Shell {
+  live all = await Server.drives.holdings()
+  var is_adding = false
+
+  <title>"Drives"</title>
+  <main class="flow">
+    <header>
+      <hgroup>
+        <h1>"Drives"</h1><p>"A take only counts once it's on two different drives."</p>
+      </hgroup>
+      <button on.click={@is_adding = true}><Icon name={icons.plus}/>"Add a drive"</button>
+    </header>
+    if @all.count(it => not it.drive.is_lost) < 2 {
+      <p class="alert warning">"No line can be covered until there are two working drives."</p>
+    }
+    <ul class="cards">
+      for holdings in @all key holdings.drive.id { <DriveCard holdings={holdings}/> }
+    </ul>
+  </main>
+  if @is_adding { <NewDriveDialog on.close={@is_adding = false}/> }
+}
+
+view DriveCard(holdings: Holdings) {
+  live drive = holdings.drive
+
+  <li class="card stack drive" class.lost={@drive.is_lost}>
+    <div class="card-head">
+      <Icon name={icons.hard_drive} class="drive-icon"/>
+      <div>
+        <h2>{@drive.details.label}</h2><small class="muted">{@drive.details.kept_by}</small>
+      </div>
+      <DriveMenu drive={@drive} is_empty={holdings.take_count == 0}/>
+    </div>
+    <div class="row">
+      <span>{holdings.take_count.with_noun("take", "takes")}</span>
+      if @drive.is_lost {
+        <span class="badge danger">"Lost"</span>
+      } else if holdings.only_copy_count > 0 {
+        <span class="badge warning">"Only copy of {holdings.only_copy_count}"</span>
+      }
+    </div>
+  </li>
+}
+
+view DriveMenu(drive: ListedDrive, is_empty: Bool) {
+  live decision = calls.deciding_on(drive)
+  live name = drive.details.label
+  var is_editing = false
+
+  fn report_lost() {
+    detail = "Its copies will stop counting."
+    if await dialog.confirm(
+      "Is {@name} lost or broken?",
+      detail: detail,
+      accept: "Report it lost",
+      is_destructive: true,
+    ) {
+      await Server.drives.set_lost(@decision.seen, true)
+    }
+  }
+
+  fn report_found() {
+    detail = "Its copies will count again, so first check that they play."
+    if await dialog.confirm(
+      "Has {@name} been found?",
+      detail: detail,
+      accept: "Its copies are good",
+    ) {
+      await Server.drives.set_lost(@decision.seen, false)
+    }
+  }
+
+  <menus.Menu class="ghost icon small" aria-label="Change {@name}">
+    view label() { <Icon name={icons.ellipsis}/> }
+    <menus.MenuItem on.click={@is_editing = true}>"Edit the drive"</menus.MenuItem>
+    if drive.is_lost {
+      <menus.MenuItem on.click={await report_found()}>"It's been found"</menus.MenuItem>
+    } else {
+      <menus.MenuItem on.click={await report_lost()}>"It's lost or broken"</menus.MenuItem>
+    }
+    if is_empty {
+      <menus.MenuItem on.click={await Server.drives.remove(@decision.seen)}>
+        "Remove the drive"
+      </menus.MenuItem>
+    }
+  </menus.Menu>
+  if @is_editing {
+    <EditDriveDialog drive={drive} on.close={@is_editing = false}/>
+  }
+}

@@ -1,0 +1,44 @@
+import test_tabs { css }
+import server/scenarios
+import ./main { play }
+import ./on_set { Unit }
+
+with scenarios
+
+test "the crew adds a drive, relabels it, loses it, finds it and removes it" with test_tabs {
+  play(() => {
+    unit = Unit()
+    _ = unit.add_drive("Red")
+    tab = unit.crew.open_tab("/drives")
+    warning = "No line can be covered until there are two working drives."
+    expect tab.is_visible(warning)
+    tab.click("Add a drive")
+    tab.type("Label on the drive", "Teal")
+    tab.click("Add the drive")
+    expect not tab.is_visible(warning)
+
+    tab.click("Change Teal")
+    tab.click("Edit the drive")
+    tab.type("Label on the drive", "Blue")
+    tab.click("Save")
+    expect tab.texts(css(".drive h2")) == ["Blue", "Red"]
+
+    for step in ["Change Blue", "It's lost or broken", "Report it lost"] { tab.click(step) }
+    expect tab.is_visible("Lost") and tab.is_visible(warning)
+    for step in ["Change Blue", "It's been found", "Its copies are good"] { tab.click(step) }
+    expect not tab.is_visible("Lost")
+    for step in ["Change Blue", "Remove the drive"] { tab.click(step) }
+    expect tab.texts(css(".drive h2")) == ["Red"]
+  })
+}
+
+test "one drive can't be listed twice under the same label" {
+  play(() => {
+    unit = Unit()
+    (_, other) = (unit.add_drive("LaCie 1"), unit.add_drive("LaCie 2"))
+    label = each("lacie 1", " LACIE1 ", "LaCie\u{a0}1")
+    expect unit.add_drive(label) fails e and e.message == "There's already a drive called LaCie 1."
+    change = Edit.of(Details { label: "LaCie 2", kept_by: "" }, Details { label, kept_by: "" })
+    expect unit.crew.send(Server.drives.update(other, change)) fails e and e.kind is :invalid
+  })
+}
