@@ -4,11 +4,18 @@ import server/backend { Password, Session, User }
 import ../share/entries { Name }
 import ../share/joining { anyone_may_join }
 import ./account_mail
+import ./film { Stamp }
 import ./roles
 import ./roles { Role }
 import ./state { database, Right, State }
 
 pub fn name_of(db: State, user_id: Str) -> Text { db.names.get(user_id) else "" }
+
+pub data Byline { name: Text, at: Moment }
+
+pub fn byline(db: State, stamp: Stamp) -> Byline {
+  Byline { name: name_of(db, stamp.by), at: stamp.at }
+}
 
 pub data Me { name: Name, role: Role, rights: List<Right> }
 

@@ -17,6 +17,13 @@ pub fn find(film: Film, id: Str) -> Actor {
   film.actors.get(id) else fail calls.not_found("That actor has been removed from the cast.")
 }
 
+// Each actor's name once, in alphabetical order.
+pub fn names(film: Film, actor_ids: [Text]) -> Text {
+  var found = List<Text>()
+  for id in Set.of(actor_ids) { found.push(find(film, id).name) }
+  found.sorted().join(", ")
+}
+
 export query list(user: User, db: State) -> List<CastMember> {
   actors = db.film_to_read(user).actors
   actors.all().map(row => CastMember { id: row.key(), details: Details(row.value()) })

@@ -19,6 +19,15 @@ pub fn find(film: Film, id: Str) -> Drive {
   film.drives.get(id) else fail calls.not_found("That drive has been removed.")
 }
 
+pub fn find_working(film: Film, id: Str) -> Drive {
+  drive = find(film, id)
+  if drive.is_lost {
+    fail calls.invalid("{drive.label} is lost, so nothing can be copied to it.")
+  }
+
+  drive
+}
+
 pub fn listed(film: Film, id: Str) -> ListedDrive {
   Drive { label, kept_by, is_lost } = find(film, id)
   ListedDrive { id, details: Details { label, kept_by }, is_lost }

@@ -1,12 +1,15 @@
 // The people and the steps that the tests share.
-import calls { Edit }
+import calls { Edit, Seen }
 import server/scenarios { TestClient }
+import ../share/tracks { Recording }
 import ./account { signed_in }
 import ./cast
-import ./drives
+import ./drives { ListedDrive }
 import ./lines { ScriptLine }
 import ./people { invited }
 import ./scenes
+import ./take_cards { TakeCard }
+import ./takes
 
 // Funke is the producer, Kemi the director, and Tunde is on the crew.
 pub data Unit { producer: TestClient, director: TestClient, crew: TestClient }
@@ -36,3 +39,45 @@ pub fn Unit.lines_of(self, scene_id: Str) -> List<ScriptLine> {
 pub fn Unit.add_drive(self, label: Str, kept_by: Str = "") -> Text {
   @crew.send(Server.drives.add(drives.Details { label, kept_by }))
 }
+
+pub fn Unit.drive(self, id: Str) -> ListedDrive {
+  @crew.send(Server.drives.list()).first_where(drive => drive.id == id) else never
+}
+
+pub fn Unit.set_lost(self, id: Str, is_lost: Bool) {
+  @crew.send(Server.drives.set_lost(Seen.of(@drive(id)), is_lost))
+}
+
+// Scene 4, in which Ngozi has lines 1 and 3 and Emeka has line 2, and two drives. The texts are
+// ids.
+pub data Shoot { unit: Unit, scene: Text, ngozi: Text, emeka: Text, red: Text, blue: Text }
+
+pub fn Shoot.new() -> Shoot {
+  unit = Unit()
+  scene = unit.add_scene("4", heading: "EXT. MARKET")
+  (ngozi, emeka) = (unit.add_actor("Ngozi", character: "Amara"), unit.add_actor("Emeka"))
+  unit.add_lines(scene, ngozi, "1", words: "Who is there?")
+  unit.add_lines(scene, emeka, "2", words: "It's only me.")
+  unit.add_lines(scene, ngozi, "3")
+  (red, blue) = (unit.add_drive("Red"), unit.add_drive("Blue"))
+  Shoot { unit, scene, ngozi, emeka, red, blue }
+}
+
+pub fn Shoot.line_ids(self, numbers: [Int]) -> List<Text> {
+  script = @unit.lines_of(@scene)
+  numbers.map(number => (script.first_where(line => line.details.number == number) else never).id)
+}
+
+// Logs the next take of shot 1, and returns its id.
+pub fn Shoot.log(
+  self,
+  numbers: [Int],
+  drive_ids: List<Text>,
+  recording: Recording = :both,
+) -> Text {
+  number = @unit.crew.send(Server.take_cards.of_scene(@scene)).size + 1
+  details = takes.Details { shot: 1, number, recording, line_ids: @line_ids(numbers), note: "" }
+  @unit.crew.send(Server.takes.log(@scene, details, drive_ids))
+}
+
+pub fn Shoot.card(self, id: Str) -> TakeCard { @unit.crew.send(Server.take_cards.one(id)) }

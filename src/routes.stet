@@ -11,6 +11,8 @@ import ./people
 import ./reset
 import ./scenes
 import ./state { database }
+import ./take_cards
+import ./takes
 
 // To keep one user from filling the server, add `calls_per_tenant` (`stet doc OVERLOAD`).
 pub fn config() -> http.Config {
@@ -29,6 +31,8 @@ pub fn add(edit router: backend.Router) {
   people.add_routes(edit router)
   reset.add_routes(edit router)
   scenes.add_routes(edit router)
+  take_cards.add_routes(edit router)
+  takes.add_routes(edit router)
   backend.add_sign_out(edit router, database)
   router.background(() => account_mail.send_codes(database))
   router.background(() => account_mail.send_links(database))

@@ -46,16 +46,11 @@ export query list(user: User, db: State) -> List<SceneRow> {
 
 fn summarize(film: Film, id: Str, scene: Scene) -> SceneRow {
   lines = film.lines.all_with_key(it => it.scene, id).to_list()
-  var speakers = List<Text>()
-  for actor_id in Set.of(lines.map(((_, line)) => line.actor_id)) {
-    speakers.push(cast.find(film, actor_id).name)
-  }
-
   SceneRow {
     id,
     number: scene.number,
     heading: scene.heading,
-    speakers: speakers.sorted().join(", "),
+    speakers: cast.names(film, lines.map(((_, line)) => line.actor_id)),
     line_count: lines.size,
     uncovered_count: lines.count(
       ((line_id, _)) => not coverage.of_line(film, line_id).is_covered()
