@@ -26,11 +26,13 @@
 
 /* A scene's or a take's number, as it's chalked on the board. */
 .slate { display: inline-block; min-width: 2em; padding: 0.05em 0.45em; border-radius: 0.3em; background: light-dark(#22222a, #3a3a46); color: #fff; font-weight: 600; font-variant-numeric: tabular-nums; text-align: center; white-space: nowrap }
+.sentence::first-letter { text-transform: uppercase }
 .script { font-family: var(--font-script) }
 .scene-link .slate { margin-inline-end: 0.4em }
 
 /* A grid of cards. A card's head has a picture, a title that takes the spare room, and a button. */
 .cards { display: grid; grid-template-columns: repeat(auto-fill, minmax(min(19rem, 100%), 1fr)); gap: 1rem; padding: 0; list-style: none }
+.cards.single { grid-template-columns: minmax(0, 1fr) }
 .card-head { display: flex; align-items: center; gap: 0.75rem }
 .card-head > div { flex: 1; min-width: 0; overflow-wrap: anywhere }
 .card-head :is(h2, h3) { margin: 0; font-size: 1.05rem }

@@ -1,6 +1,8 @@
+import test_tabs { css }
 import server/scenarios
 import ./main { play }
 import ./on_set { Shoot, Unit }
+import ./take_cards
 
 with scenarios
 
@@ -56,5 +58,48 @@ test "a scene that has takes, or a drive that holds one, can't be removed" {
       and e.message.starts_with("This scene has takes")
     expect crew.send(Server.drives.remove(Seen.of(shoot.unit.drive(shoot.red)))) fails e
       and e.message.starts_with("That drive holds copies")
+  })
+}
+
+// ## Through the page
+
+test "the crew logs two takes, and the slate follows on" with test_tabs {
+  play(() => {
+    shoot = Shoot()
+    tab = shoot.unit.crew.open_tab("/scenes/{shoot.scene}")
+    tab.click("Log a take")
+    tab.type("Shot", "2")
+    for box in ["Line 3", "Line 1", "Red"] { tab.click(box) }
+    tab.type("Note", "Okada passed")
+    tab.click("Log the take")
+    expect tab.is_visible("Okada passed")
+
+    tab.click("Log a take")
+    expect (tab.value("Shot"), tab.value("Take")) == ("2", "2") and not tab.is_checked("Line 1")
+    for step in ["Same as 4/2/1", "Line 2"] { tab.click(step) }
+    tab.type("Recorded", "Sound only")
+    tab.click("Log the take")
+    expect tab.texts(css(".take .slate")) == ["4/2/2", "4/2/1"]
+    expect tab.texts(css(".take h3")) == ["Lines 1–3", "Lines 1, 3"]
+
+    [first, second] = shoot.unit.crew.send(Server.take_cards.of_scene(shoot.scene)) else never
+    expect first.drives.map(drive => drive.id) == [shoot.red] and second.drives.is_empty()
+    expect first.details.recording is :both and second.details.recording is :sound_only
+  })
+}
+
+test "the crew corrects a take's lines, and deletes it" with test_tabs {
+  play(() => {
+    shoot = Shoot()
+    _ = shoot.log([1, 2], [])
+    tab = shoot.unit.crew.open_tab("/scenes/{shoot.scene}")
+    for step in ["Change take 4/1/1", "Correct the take", "Line 1", "Save"] { tab.click(step) }
+    expect tab.texts(css(".take h3")) == ["Line 2"]
+    tab.click("4/1/1")
+    expect tab.texts(css(".words")) == ["It's only me."]
+
+    tab.click("Open the scene")
+    for step in ["Change take 4/1/1", "Delete the take", "Delete"] { tab.click(step) }
+    expect tab.is_visible("Nothing has been shot for this scene yet.")
   })
 }

@@ -11,6 +11,7 @@ import ./reset_screens
 import ./scene_screen
 import ./scenes_screen
 import ./sign_in { SignInForm }
+import ./take_screen
 
 // The page's settings, which an ordinary app leaves as they are.
 const config = site.Config {}

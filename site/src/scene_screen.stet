@@ -6,18 +6,25 @@ import widgets/dialog
 import widgets/menus
 import ../../src/account
 import ../../src/cast { CastMember }
+import ../../src/drives
 import ../../src/lines { ScriptLine }
 import ../../src/scenes { Heading }
+import ../../src/take_cards
 import ./line_forms { ask_to_cut, NewLinesDialog }
 import ./scene_forms { EditSceneDialog }
 import ./script_table { ScriptTable }
 import ./shell { Shell }
+import ./take_card { TakeCardView }
+import ./take_forms { LogTakeDialog }
 
 view SceneScreen(id: Text) at "/scenes/{id}" in Shell {
   live me = await Server.account.me()
   live scene = await Server.scenes.one(id)
   live script = await Server.lines.of_scene(id)
   live actors = await Server.cast.list()
+  live cards = await Server.take_cards.of_scene(id)
+  live all_drives = await Server.drives.list()
+  var is_logging = false
 
   <title>"Scene {@scene.details.number}"</title>
   <main class="flow">
@@ -26,6 +33,9 @@ view SceneScreen(id: Text) at "/scenes/{id}" in Shell {
         <h1>"Scene {@scene.details.number}"</h1>
         <p class="script">{@scene.details.heading}</p>
       </hgroup>
+      <button class="primary" on.click={@is_logging = true}>
+        <Icon name={icons.clapperboard}/>"Log a take"
+      </button>
       if @me.rights.has(:plan) {
         <AddLinesButton scene_id={id} script={@script} actors={@actors}/>
         <SceneMenu scene={@scene} script={@script}/>
@@ -36,7 +46,23 @@ view SceneScreen(id: Text) at "/scenes/{id}" in Shell {
     } else {
       <ScriptTable script={@script} actors={@actors} may_plan={@me.rights.has(:plan)}/>
     }
+    <h2>"Takes"</h2>
+    if @cards.is_empty() {
+      <p class="empty">"Nothing has been shot for this scene yet."</p>
+    }
+    <ul class="cards">
+      for card in @cards.reversed() { <TakeCardView card={card}/> }
+    </ul>
   </main>
+  if @is_logging {
+    <LogTakeDialog
+      scene_id={id}
+      script={@script}
+      last={@cards.last()}
+      drives={@all_drives}
+      on.close={@is_logging = false}
+    />
+  }
 }
 
 view AddLinesButton(scene_id: Text, script: List<ScriptLine>, actors: List<CastMember>) {

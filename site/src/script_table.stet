@@ -18,7 +18,11 @@ fn columns_for(may_plan: Bool) -> List<Column> {
   columns
 }
 
-pub view ScriptTable(script: List<ScriptLine>, actors: List<CastMember>, may_plan: Bool) {
+pub view ScriptTable(
+  script: List<ScriptLine>,
+  actors: List<CastMember> = [],
+  may_plan: Bool = false,
+) {
   live columns = columns_for(may_plan)
   live table = data_table.table(script, line => line.id, @columns, is_paged: false)
   var editing_id: Text? = none

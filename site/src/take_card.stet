@@ -1,0 +1,46 @@
+// One take, with its verdicts and its copies.
+import calls
+import icons { Icon }
+import widgets/dialog
+import widgets/menus
+import widgets/relative_time { RelativeTime }
+import ../../src/take_cards { TakeCard }
+import ../../src/takes { ListedTake }
+import ./take_forms { CorrectTakeDialog }
+
+pub view TakeCardView(card: TakeCard) {
+  <li class="card stack take" aria-label="Take {card.name}">
+    <div class="card-head">
+      <a class="slate" href="/takes/{card.id}">{card.name}</a>
+      <div><h3 class="sentence">{card.lines}</h3><small class="muted">{card.speakers}</small></div>
+      <TakeMenu card={card}/>
+    </div>
+    if not card.details.note.is_blank() { <p class="note">{card.details.note}</p> }
+    <small class="muted">
+      "Logged by {card.logged.name}, "
+      <RelativeTime at={card.logged.at} is_past={true}/>
+    </small>
+  </li>
+}
+
+view TakeMenu(card: TakeCard) {
+  live decision = calls.deciding_on(ListedTake { id: card.id, details: card.details })
+  var is_editing = false
+
+  fn delete() {
+    if await dialog.confirm("Delete take {card.name}?", accept: "Delete", is_destructive: true) {
+      await Server.takes.delete(@decision.seen)
+    }
+  }
+
+  <menus.Menu class="ghost icon small" aria-label="Change take {card.name}">
+    view label() { <Icon name={icons.ellipsis}/> }
+    <menus.MenuItem on.click={@is_editing = true}>"Correct the take"</menus.MenuItem>
+    if card.picture is none and card.sound is none {
+      <menus.MenuItem on.click={await delete()}>"Delete the take"</menus.MenuItem>
+    }
+  </menus.Menu>
+  if @is_editing {
+    <CorrectTakeDialog card={card} on.close={@is_editing = false}/>
+  }
+}

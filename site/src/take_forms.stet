@@ -1,0 +1,132 @@
+// The crew's forms that log a take and correct one.
+import editing { Draft }
+import widgets/toasts
+import ../../share/entries { Number }
+import ../../share/tracks { Recording }
+import ../../src/drives { ListedDrive }
+import ../../src/lines { ScriptLine }
+import ../../src/take_cards { TakeCard }
+import ../../src/takes { Details }
+import ./form_dialog { FormButtons, FormDialog }
+import ./layout { Field }
+import ./marks { part_name }
+
+// `last` is the scene's latest take. The slate follows on from it, but no line starts out ticked,
+// since one that's ticked by mistake could send its actor home.
+pub view LogTakeDialog(
+  scene_id: Text,
+  script: List<ScriptLine>,
+  last: TakeCard?,
+  drives: List<ListedDrive>,
+  on.close,
+) {
+  var draft = Draft<Details>.blank().preset((edit new) => {
+    new.shot.set(last?.details.shot else 1)
+    new.number.set(Number.of((last?.details.number else 0) + 1) else 1)
+  })
+
+  <FormDialog title="Log a take" on.close={on.close()}>
+    <form
+      edits={edit @draft}
+      key={scene_id}
+      on.submit={
+        _ = await Server.takes.log(scene_id, form)
+        form.reset()
+        toasts.show("The take is logged.", kind: :success)
+        await on.close()
+      }
+    >
+      <TakeFields details={edit @draft} script={script} last={last}/>
+      <fieldset class="choices">
+        <legend>"Already copied to"</legend>
+        for drive in drives if not drive.is_lost {
+          <label>
+            <input type="checkbox" name="drive_ids" value={drive.id}/>{drive.details.label}
+          </label>
+        }
+        if drives.all(drive => drive.is_lost) {
+          <p class="muted">"There are no drives yet. You can add copies later."</p>
+        }
+      </fieldset>
+      <FormButtons submit="Log the take" on.cancel={on.close()}/>
+    </form>
+  </FormDialog>
+}
+
+pub view CorrectTakeDialog(card: TakeCard, on.close) {
+  live script = Server.lines.of_scene(card.scene_id)
+  var draft = Draft.of(card.details)
+
+  <FormDialog title="Correct take {card.name}" on.close={on.close()}>
+    <form
+      edits={edit @draft}
+      key={card.id}
+      on.submit={
+        await Server.takes.correct(card.id, form)
+        await on.close()
+      }
+    >
+      if card.picture is none and card.sound is none {
+        <TakeFields details={edit @draft} script={@script else []} last={none}/>
+      } else {
+        <p class="muted">"Only the note can change, unless the director clears their verdicts."</p>
+        <Field label="Note" value={edit @draft.note}/>
+      }
+      <FormButtons submit="Save" on.cancel={on.close()}/>
+    </form>
+  </FormDialog>
+}
+
+view TakeFields(edit details: Draft<Details>, script: List<ScriptLine>, last: TakeCard?) {
+  <div class="slate-fields">
+    <Field label="Shot" inputmode="numeric" value={edit @details.shot} required/>
+    <Field label="Take" inputmode="numeric" value={edit @details.number} required/>
+    <label>
+      "Recorded"
+      <select value={edit @details.recording}>
+        for choice in Recording.all { <option value={choice}>{choice.label}</option> }
+      </select>
+    </label>
+  </div>
+  if not script.is_empty() {
+    <LinePicker line_ids={edit @details.line_ids} script={script} last={last}/>
+  }
+  <Field label="Note" value={edit @details.note} autocomplete="off"/>
+}
+
+view LinePicker(edit line_ids: Draft<List<Text>>, script: List<ScriptLine>, last: TakeCard?) {
+  live uncovered = script.filter(line => not line.coverage.is_covered())
+
+  <fieldset>
+    <legend>"Lines in this take"</legend>
+    <div class="row shortcuts">
+      <button type="button" class="small" on.click={@line_ids.set(script.map(line => line.id))}>
+        "All"
+      </button>
+      <button type="button" class="small" on.click={@line_ids.set(@uncovered.map(line => line.id))}>
+        "Not yet covered"
+      </button>
+      if last is some(card) {
+        <button type="button" class="small" on.click={@line_ids.set(card.details.line_ids)}>
+          "Same as {card.name}"
+        </button>
+      }
+      <button type="button" class="small" on.click={@line_ids.set([])}>"None"</button>
+    </div>
+    <div class="line-choices">
+      for line in script {
+        <label>
+          <input
+            type="checkbox"
+            aria-label="Line {line.details.number}"
+            value={line.id}
+            checked={edit @line_ids}
+          />
+          <span class="line-number">{line.details.number}</span>
+          <b>{part_name(line.speaker)}</b>
+          <span class="script">{line.details.words}</span>
+        </label>
+      }
+    </div>
+  </fieldset>
+}
