@@ -1,4 +1,5 @@
 // How far a line's picture or sound has come, from worst to best.
+import ./tracks { Track }
 
 pub table Progress | label: Str {
   to_shoot         | "To shoot"
@@ -8,6 +9,10 @@ pub table Progress | label: Str {
 }
 
 pub data Coverage { picture: Progress, sound: Progress }
+
+pub fn Coverage.of(self, track: Track) -> Progress {
+  if track is :picture { @picture } else { @sound }
+}
 
 // A line is only as far along as its worse half.
 pub fn Coverage.overall(self) -> Progress {

@@ -37,6 +37,9 @@
 .card-head > div { flex: 1; min-width: 0; overflow-wrap: anywhere }
 .card-head :is(h2, h3) { margin: 0; font-size: 1.05rem }
 
+nav a { position: relative }
+nav .count { min-width: 1.3rem; padding: 0 0.35rem; border-radius: 1rem; background: var(--primary); color: var(--primary-foreground); font-size: 0.75rem; line-height: 1.3rem; text-align: center }
+
 .form-dialog { width: 34rem }
 .form-dialog > h2 { margin-bottom: 1rem }
 textarea.tall { min-height: 12rem }

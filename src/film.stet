@@ -50,6 +50,13 @@ pub fn Take.judgement(self, track: Track) -> Judgement? {
   }
 }
 
+pub fn Take.set_judgement(edit self, track: Track, judgement: Judgement?) {
+  match track {
+    :picture => @picture = judgement
+    :sound => @sound = judgement
+  }
+}
+
 pub fn Take.is_judged(self) -> Bool { @picture is not none or @sound is not none }
 
 pub data TakeIndexes { scene: store.Index<Text>, line: store.Index<Text> }

@@ -1,10 +1,11 @@
 // The people and the steps that the tests share.
-import calls { Edit, Seen }
+import calls { Edit, ExportCall, Seen }
 import server/scenarios { TestClient }
-import ../share/tracks { Recording }
+import ../share/tracks { Recording, Track, Verdict }
 import ./account { signed_in }
 import ./cast
 import ./drives { ListedDrive }
+import ./judging { Subject }
 import ./lines { ScriptLine }
 import ./people { invited }
 import ./scenes
@@ -81,3 +82,21 @@ pub fn Shoot.log(
 }
 
 pub fn Shoot.card(self, id: Str) -> TakeCard { @unit.crew.send(Server.take_cards.one(id)) }
+
+// The call that judges a take as it is now, to send at once or later.
+pub fn Shoot.judging(
+  self,
+  take_id: Str,
+  track: Track,
+  verdict: Verdict?,
+  reason: Str = "",
+) -> ExportCall<()> {
+  card = @card(take_id)
+  ruling = if track is :picture { card.picture } else { card.sound }
+  subject = Subject { take_id, track, details: card.details, ruling }
+  Server.judging.judge(Seen.of(subject), verdict, reason)
+}
+
+pub fn Shoot.judge(self, take_id: Str, track: Track, verdict: Verdict?, reason: Str = "") {
+  @unit.director.send(@judging(take_id, track, verdict, reason: reason))
+}

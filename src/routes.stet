@@ -5,6 +5,7 @@ import ./account
 import ./account_mail
 import ./cast
 import ./drives
+import ./judging
 import ./lines
 import ./pasting
 import ./people
@@ -26,6 +27,7 @@ pub fn add(edit router: backend.Router) {
   account.add_routes(edit router)
   cast.add_routes(edit router)
   drives.add_routes(edit router)
+  judging.add_routes(edit router)
   lines.add_routes(edit router)
   pasting.add_routes(edit router)
   people.add_routes(edit router)

@@ -8,6 +8,7 @@ import ./drives_screen
 import ./layout { Doorway }
 import ./people_screen
 import ./reset_screens
+import ./review_screen
 import ./scene_screen
 import ./scenes_screen
 import ./sign_in { SignInForm }

@@ -51,7 +51,9 @@ view SceneScreen(id: Text) at "/scenes/{id}" in Shell {
       <p class="empty">"Nothing has been shot for this scene yet."</p>
     }
     <ul class="cards">
-      for card in @cards.reversed() { <TakeCardView card={card}/> }
+      for card in @cards.reversed() {
+        <TakeCardView card={card} may_judge={@me.rights.has(:judge)}/>
+      }
     </ul>
   </main>
   if @is_logging {

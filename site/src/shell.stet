@@ -6,6 +6,7 @@ import widgets/dialog
 import widgets/menus
 import widgets/toasts
 import ../../src/account { Me }
+import ../../src/judging
 import ./layout { Layout }
 
 pub view Shell(children: view()) in Layout {
@@ -28,6 +29,7 @@ pub view Shell(children: view()) in Layout {
 
 view Sections() {
   live section = router.segments().first() else ""
+  live waiting = Server.judging.needed_count()
 
   <nav aria-label="Sections">
     <a href="/" aria-current={if @section is "" | "cast" { "page" }}>
@@ -37,6 +39,11 @@ view Sections() {
     <a href="/scenes" aria-current={if @section == "scenes" { "page" }}>
       <Icon name={icons.scroll_text}/>
       "Scenes"
+    </a>
+    <a href="/review" aria-current={if @section == "review" { "page" }}>
+      <Icon name={icons.monitor_play}/>
+      "Review"
+      if @waiting is some(count) and count > 0 { <span class="count">{count}</span> }
     </a>
     <a href="/drives" aria-current={if @section == "drives" { "page" }}>
       <Icon name={icons.hard_drive}/>

@@ -4,11 +4,13 @@ import icons { Icon }
 import widgets/dialog
 import widgets/menus
 import widgets/relative_time { RelativeTime }
+import ../../share/tracks { Track }
 import ../../src/take_cards { TakeCard }
 import ../../src/takes { ListedTake }
 import ./take_forms { CorrectTakeDialog }
+import ./verdicts { TrackRow }
 
-pub view TakeCardView(card: TakeCard) {
+pub view TakeCardView(card: TakeCard, may_judge: Bool) {
   <li class="card stack take" aria-label="Take {card.name}">
     <div class="card-head">
       <a class="slate" href="/takes/{card.id}">{card.name}</a>
@@ -16,6 +18,9 @@ pub view TakeCardView(card: TakeCard) {
       <TakeMenu card={card}/>
     </div>
     if not card.details.note.is_blank() { <p class="note">{card.details.note}</p> }
+    for track in Track.all {
+      <TrackRow card={card} track={track} may_judge={may_judge}/>
+    }
     <small class="muted">
       "Logged by {card.logged.name}, "
       <RelativeTime at={card.logged.at} is_past={true}/>

@@ -1,4 +1,5 @@
 // One take, beside the words of the lines that it covers.
+import ../../src/account
 import ../../src/lines
 import ../../src/take_cards { TakeCard }
 import ./script_table { ScriptTable }
@@ -6,6 +7,7 @@ import ./shell { Shell }
 import ./take_card { TakeCardView }
 
 view TakeScreen(id: Text) at "/takes/{id}" in Shell {
+  live me = await Server.account.me()
   live card = await Server.take_cards.one(id)
 
   <title>"Take {@card.name}"</title>
@@ -17,7 +19,7 @@ view TakeScreen(id: Text) at "/takes/{id}" in Shell {
       </hgroup>
       <a class="button" href="/scenes/{@card.scene_id}">"Open the scene"</a>
     </header>
-    <ul class="cards single"><TakeCardView card={@card}/></ul>
+    <ul class="cards single"><TakeCardView card={@card} may_judge={@me.rights.has(:judge)}/></ul>
     <ItsLines card={@card}/>
   </main>
 }

@@ -1,0 +1,109 @@
+import calls { Edit }
+import test_tabs { css }
+import server/scenarios { becomes_true }
+import ./main { play }
+import ./on_set { Shoot }
+import ./people { invited }
+
+with scenarios
+
+test "only the director judges, and not even the producer can" {
+  play(() => {
+    shoot = Shoot()
+    id = shoot.log([1], [])
+    judging =
+      shoot.judging(id, :picture, each(some(Verdict.accepted), some(Verdict.rejected), none))
+    for other in [shoot.unit.producer, shoot.unit.crew] {
+      expect other.send(judging) fails e and e.message == "Only the director can judge takes."
+    }
+
+    expect invited("ngozi").0.send(judging) fails e and e.kind is :forbidden
+    expect shoot.card(id).picture is none
+  })
+}
+
+test "what wasn't recorded can't be accepted" {
+  play(() => {
+    shoot = Shoot()
+    id = shoot.log([1], [], recording: :picture_only)
+    expect shoot.judge(id, :sound, :accepted) fails e
+      and e.message == "No sound was recorded for take 4/1/1."
+  })
+}
+
+test "a verdict never spreads to a line that the crew adds before it lands, or after" {
+  play(() => {
+    shoot = Shoot()
+    (id, crew) = (shoot.log([1], []), shoot.unit.crew)
+    (late_verdict, one_line) = (shoot.judging(id, :picture, :accepted), shoot.card(id).details)
+    with_lines = takes.Details { ..one_line, line_ids: shoot.line_ids([1, 2]) }
+    two_lines = crew.send(Server.takes.correct(id, Edit.of(one_line, with_lines)))
+    expect shoot.unit.director.send(late_verdict) fails e and e.code == "changed_elsewhere"
+
+    shoot.judge(id, :picture, :accepted)
+    refusal = "The director has judged this take. Ask them to clear their verdict first."
+    three_lines = takes.Details { ..two_lines, line_ids: shoot.line_ids([1, 2, 3]) }
+    adding = Server.takes.correct(id, Edit.of(two_lines, three_lines))
+    expect crew.send(adding) fails e and e.message == refusal
+    expect crew.send(Server.takes.delete(Seen.of(takes.ListedTake {
+      id,
+      details: two_lines,
+    }))) fails e and e.message == refusal
+
+    noted = takes.Details { ..two_lines, note: "Best one" }
+    expect crew.send(Server.takes.correct(id, Edit.of(two_lines, noted))) == noted
+    shoot.judge(id, :picture, none)
+    expect crew.send(Server.takes.correct(id, Edit.of(noted, three_lines))) == three_lines
+  })
+}
+
+test "an acceptance that arrives late doesn't undo a rejection" {
+  play(() => {
+    shoot = Shoot()
+    id = shoot.log([1], [])
+    late = shoot.judging(id, :sound, :accepted)
+    shoot.judge(id, :sound, :rejected)
+    expect shoot.unit.director.send(late) fails e and e.code == "changed_elsewhere"
+  })
+}
+
+test "the director works through the takes that lines are waiting for" with test_tabs {
+  play(() => {
+    shoot = Shoot()
+    _ = (shoot.log([1, 2], []), shoot.log([1], []), shoot.log([3], [], recording: :sound_only))
+    tab = shoot.unit.director.open_tab("/review")
+    (needed, spare) =
+      (css("[aria-label='Needed takes'] .slate"), css("[aria-label='Spare takes'] .slate"))
+    expect tab.texts(needed) == ["4/1/1", "4/1/2", "4/1/3"]
+      and tab.texts(css("nav .count")) == ["3"]
+    expect not tab.is_visible("Accept the picture of 4/1/3")
+
+    tab.click("Accept the picture of 4/1/1")
+    tab.click("Accept the sound of 4/1/1")
+    expect tab.texts(needed) == ["4/1/3"] and tab.texts(spare) == ["4/1/2"]
+    expect tab.texts(css("nav .count")) == ["1"]
+
+    for step in ["Reject the sound of 4/1/3", "Reject it"] { tab.click(step) }
+    expect tab.is_visible("No line is waiting for a verdict.")
+  })
+}
+
+test "the crew sees a rejection and its reason, until the director clears it" with test_tabs {
+  play(() => {
+    shoot = Shoot()
+    address = "/takes/{shoot.log([1], [])}"
+    (director, crew) = (shoot.unit.director.open_tab(address), shoot.unit.crew.open_tab(address))
+    director.click("Accept the picture of 4/1/1")
+    director.click("Reject the sound of 4/1/1")
+    director.type(css("[name=reason]"), "Generator hum")
+    director.click("Reject it")
+    expect becomes_true(5s, () => crew.is_visible("“Generator hum” – Kemi"))
+    expect crew.texts(css(".track .badge")) == ["Accepted", "Rejected"]
+    expect crew.texts(css(".progress")) == ["To back up", "To shoot"]
+    expect not crew.is_visible("Accept the sound of 4/1/1")
+
+    for step in ["Reject the sound of 4/1/1", "Clear it"] { director.click(step) }
+    expect becomes_true(5s, () => crew.texts(css(".track .badge")) == ["Accepted", "Not judged"])
+    expect crew.count(css(".reason")) == 0
+  })
+}
