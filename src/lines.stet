@@ -71,20 +71,25 @@ pub fn add_all(edit film: Film, edit tx: Tx, scene_id: Str, added: [Details]) {
     fail calls.invalid("Add at most {max_added_at_once} lines at a time.")
   }
 
-  for details in added { insert(edit film, tx.new_id(), scene_id, details) }
+  for details in added {
+    check_number_is_free(film, scene_id, details.number)
+    insert(edit film, tx.new_id(), scene_id, details)
+  }
+
   numbers = line_numbers.describe(added.map(details => details.number))
   history.record(edit film, edit tx, "added {numbers} to scene {scene.number}")
 }
 
-fn insert(edit film: Film, id: Str, scene_id: Str, details: Details) {
-  Details { number, actor_id, words } = details
-  _ = cast.find(film, actor_id)
+fn check_number_is_free(film: Film, scene_id: Str, number: Number) {
   if film.lines.all_with_key(it => it.scene, scene_id).values().any(line => line.number == number) {
     fail calls.invalid("This scene already has a line {number}.")
   }
+}
 
-  film.lines.insert(id, Line { scene_id, actor_id, number })
-  if not words.is_blank() { film.words.insert(id, Private(actor_id, words)) }
+fn insert(edit film: Film, id: Str, scene_id: Str, details: Details) {
+  _ = cast.find(film, details.actor_id)
+  film.lines.insert(id, Line { scene_id, actor_id: details.actor_id, number: details.number })
+  film.words.put(id, Private(details.actor_id, details.words))
 }
 
 fn remove(edit film: Film, id: Str) {
@@ -111,16 +116,20 @@ export mutation update(
   (scene_id, saved) = (copy find(film, id).scene_id, details_of(film, user, id))
   edited = change.over(saved)
   if edited == saved { return saved }
+  if edited.number != saved.number { check_number_is_free(film, scene_id, edited.number) }
 
-  is_new_line = needs_reshoot(saved, edited, is_correction)
-  new_id = if is_new_line { tx.new_id() } else { copy id }
-  remove(edit film, id)
-  insert(edit film, new_id, scene_id, edited)
+  name = "line {edited.number} of scene {scenes.find(film, scene_id).number}"
+  if needs_reshoot(saved, edited, is_correction) {
+    insert(edit film, tx.new_id(), scene_id, edited)
+    remove(edit film, id)
+    history.record(edit film, edit tx, "rewrote {name}")
+  } else {
+    _ = film.lines.update(id, line => line.number = edited.number)
+    film.words.put(id, Private(saved.actor_id, edited.words))
+    history.record(edit film, edit tx, "corrected {name}")
+  }
 
-  verb = if is_new_line { "rewrote" } else { "corrected" }
-  scene = scenes.find(film, scene_id)
-  history.record(edit film, edit tx, "{verb} line {edited.number} of scene {scene.number}")
-  details_of(film, user, new_id)
+  edited
 }
 
 // Cuts some of one scene's lines.

@@ -51,6 +51,7 @@ pub view NewLinesDialog(scene_id: Text, next_number: Int, actors: List<CastMembe
 }
 
 view NumbersForm(scene_id: Text, next_number: Int, actors: List<CastMember>, on.close) {
+  // allow(unchecked-edit): It only suggests the next number, and replaces nothing.
   <form
     on.submit={
       await Server.lines.add(scene_id, form)
@@ -140,6 +141,7 @@ pub view EditLineDialog(line: ScriptLine, actors: List<CastMember>, on.close) {
 
 // The question names the lines, so the server compares them with how they were when it was asked.
 pub fn ask_to_cut(script: [ScriptLine]) {
+  // allow(unchecked-edit): The question shows the lines as they are at this moment.
   seen = Seen.of(script.map(line => ListedLine { id: line.id, details: line.details }))
   numbers = line_numbers.describe(script.map(line => line.details.number))
   detail = "Nobody will wait for a line that's cut. If you add it again, it has to be shot again."
