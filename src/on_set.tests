@@ -100,3 +100,7 @@ pub fn Shoot.judging(
 pub fn Shoot.judge(self, take_id: Str, track: Track, verdict: Verdict?, reason: Str = "") {
   @unit.director.send(@judging(take_id, track, verdict, reason: reason))
 }
+
+pub fn Shoot.accept(self, take_id: Str) {
+  for track in Track.all { @judge(take_id, track, :accepted) }
+}

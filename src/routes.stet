@@ -4,6 +4,7 @@ import server/http
 import ./account
 import ./account_mail
 import ./cast
+import ./copies
 import ./drives
 import ./judging
 import ./lines
@@ -26,6 +27,7 @@ pub fn config() -> http.Config {
 pub fn add(edit router: backend.Router) {
   account.add_routes(edit router)
   cast.add_routes(edit router)
+  copies.add_routes(edit router)
   drives.add_routes(edit router)
   judging.add_routes(edit router)
   lines.add_routes(edit router)

@@ -7,6 +7,7 @@ import widgets/relative_time { RelativeTime }
 import ../../share/tracks { Track }
 import ../../src/take_cards { TakeCard }
 import ../../src/takes { ListedTake }
+import ./copy_controls { CopiesRow }
 import ./take_forms { CorrectTakeDialog }
 import ./verdicts { TrackRow }
 
@@ -21,6 +22,7 @@ pub view TakeCardView(card: TakeCard, may_judge: Bool) {
     for track in Track.all {
       <TrackRow card={card} track={track} may_judge={may_judge}/>
     }
+    <CopiesRow card={card}/>
     <small class="muted">
       "Logged by {card.logged.name}, "
       <RelativeTime at={card.logged.at} is_past={true}/>

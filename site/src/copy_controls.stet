@@ -1,0 +1,55 @@
+// The drives that hold a take, and the menu that adds one.
+import icons { Icon }
+import widgets/dialog
+import widgets/menus
+import ../../src/copies
+import ../../src/drives { ListedDrive }
+import ../../src/take_cards { TakeCard }
+
+pub view CopiesRow(card: TakeCard) {
+  live all = Server.drives.list()
+  live others = (@all else []).filter(
+    drive => not drive.is_lost and not card.drives.any(it => it.id == drive.id)
+  )
+
+  <div class="copies">
+    <span class="copy-count" class.short={card.copies != :enough}>
+      <Icon name={icons.hard_drive}/>
+      match card.copies {
+        :lost => "Every copy is lost"
+        :not_copied => "Not copied"
+        :one => "One copy"
+        :enough => "Backed up"
+      }
+    </span>
+    for drive in card.drives { <DriveChip card={card} drive={drive}/> }
+    if not @others.is_empty() {
+      <menus.Menu class="small ghost" aria-label="Add a copy of {card.name}">
+        view label() { <Icon name={icons.plus}/> "Copy" }
+        for drive in @others {
+          <menus.MenuItem on.click={await Server.copies.add([card.id], drive.id)}>
+            "It's on {drive.details.label}"
+          </menus.MenuItem>
+        }
+      </menus.Menu>
+    }
+  </div>
+}
+
+view DriveChip(card: TakeCard, drive: ListedDrive) {
+  live what = "the copy of {card.name} on {drive.details.label}"
+
+  fn remove() {
+    if await dialog.confirm("Remove {@what}?", accept: "Remove", is_destructive: true) {
+      await Server.copies.remove(card.id, drive.id)
+    }
+  }
+
+  <span class="badge drive-chip" class.danger={drive.is_lost}>
+    {drive.details.label}
+    if drive.is_lost { " (lost)" }
+    <button class="plain" aria-label="Remove {@what}" on.click={await remove()}>
+      <Icon name={icons.x}/>
+    </button>
+  </span>
+}
