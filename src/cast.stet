@@ -1,5 +1,6 @@
 // The actors in the film.
 import calls
+import extra/text_order
 import server/backend { Tx, User }
 import ../share/entries { Caption, Name }
 import ./film { Actor, Film }
@@ -17,6 +18,10 @@ pub fn find(film: Film, id: Str) -> Actor {
   film.actors.get(id) else fail calls.not_found("That actor has been removed from the cast.")
 }
 
+pub fn listed(film: Film, id: Str) -> CastMember {
+  CastMember { id, details: Details(find(film, id)) }
+}
+
 // Each actor's name once, in alphabetical order.
 pub fn names(film: Film, actor_ids: [Text]) -> Text {
   var found = List<Text>()
@@ -24,10 +29,13 @@ pub fn names(film: Film, actor_ids: [Text]) -> Text {
   found.sorted().join(", ")
 }
 
-export query list(user: User, db: State) -> List<CastMember> {
-  actors = db.film_to_read(user).actors
-  actors.all().map(row => CastMember { id: row.key(), details: Details(row.value()) })
+pub fn in_order(film: Film) -> List<CastMember> {
+  var all = film.actors.all().keys().map(id => listed(film, id))
+  text_order.sort_by(edit all, member => member.details.name)
+  all
 }
+
+export query list(user: User, db: State) -> List<CastMember> { in_order(db.film_to_read(user)) }
 
 export mutation add(edit db: State, edit tx: Tx, details: Details) -> Text {
   edit film = db.film_to_change(tx, :plan)

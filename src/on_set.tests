@@ -8,6 +8,7 @@ import ./drives { ListedDrive }
 import ./judging { Subject }
 import ./lines { ScriptLine }
 import ./people { invited }
+import ./releases { Release, Stage, Terms }
 import ./scenes
 import ./take_cards { TakeCard }
 import ./takes
@@ -104,3 +105,23 @@ pub fn Shoot.judge(self, take_id: Str, track: Track, verdict: Verdict?, reason: 
 pub fn Shoot.accept(self, take_id: Str) {
   for track in Track.all { @judge(take_id, track, :accepted) }
 }
+
+// Logs a take of these lines that's on both drives, and accepts it.
+pub fn Shoot.cover(self, numbers: [Int]) -> Text {
+  id = @log(numbers, [@red, @blue])
+  @accept(id)
+  id
+}
+
+pub fn Shoot.release(self, actor_id: Str) -> Release {
+  @unit.crew.send(Server.releases.one(actor_id))
+}
+
+pub fn Shoot.terms(self, actor_id: Str) -> Seen<Terms> { Seen.of(@release(actor_id).terms) }
+
+pub fn Shoot.sign(self, actor_id: Str) {
+  @unit.producer.send(Server.releases.sign(@terms(actor_id)))
+}
+
+// Ngozi's stage, and Emeka's.
+pub fn Shoot.stages(self) -> (Stage, Stage) { (@release(@ngozi).stage, @release(@emeka).stage) }

@@ -10,6 +10,7 @@ import ./judging
 import ./lines
 import ./pasting
 import ./people
+import ./releases
 import ./reset
 import ./scenes
 import ./state { database }
@@ -33,6 +34,7 @@ pub fn add(edit router: backend.Router) {
   lines.add_routes(edit router)
   pasting.add_routes(edit router)
   people.add_routes(edit router)
+  releases.add_routes(edit router)
   reset.add_routes(edit router)
   scenes.add_routes(edit router)
   take_cards.add_routes(edit router)

@@ -1,0 +1,101 @@
+// Signing and withdrawing an actor's release. reopening.stet takes one back when it has to.
+import calls { Seen }
+import server/backend { Tx, User }
+import ./account { Byline }
+import ./cast { CastMember }
+import ./coverage
+import ./film { Film, ReleaseChange, ReleaseStep, Stamp }
+import ./history
+import ./state { State }
+
+pub type Stage = no_lines | needed | ready | released
+
+// `needed` is also the stage of a release that has been reopened.
+pub fn stage_of(film: Film, actor_id: Str) -> Stage {
+  spec is_signed = film.signatures.row(actor_id) is not none
+  spec is_all_covered = coverage.is_all_covered(film, actor_id)
+  claim (result == :released) == is_signed
+  claim (result == :needed) == (not is_signed and not is_all_covered)
+  claim (result == :ready) == (not is_signed and has_a_line(film, actor_id) and is_all_covered)
+
+  if film.signatures.has(actor_id) { return :released }
+  line_ids = coverage.line_ids_of(film, actor_id)
+  if line_ids.is_empty() { return :no_lines }
+  prove line_ids.has(line_ids[0])
+  if coverage.has_uncovered_line(film, actor_id) { :needed } else { :ready }
+}
+
+spec fn has_a_line(film: Film, actor_id: Str) -> Bool {
+  any line_id: Text { film.lines.row(line_id)?.actor_id == actor_id }
+}
+
+// What the producer signs. `revision` counts the release's steps, so that a press which arrives
+// late can't undo a newer one.
+pub data Terms { actor: CastMember, line_ids: List<Text>, revision: Int }
+
+pub data Step { step: ReleaseStep, byline: Byline }
+
+// The steps are oldest first.
+pub data Release { terms: Terms, stage: Stage, steps: List<Step> }
+
+fn terms_of(film: Film, actor_id: Str) -> Terms {
+  Terms {
+    actor: cast.listed(film, actor_id),
+    line_ids: coverage.line_ids_of(film, actor_id),
+    revision: film.history.count_by(it => it.release, actor_id),
+  }
+}
+
+pub fn steps_of(db: State, film: Film, actor_id: Str) -> List<Step> {
+  events = film.history.all_with_key(it => it.release, actor_id).values()
+  events.filter_map(event => Step {
+    step: try event.release?.step,
+    byline: account.byline(db, event.stamp),
+  })
+}
+
+export query one(user: User, db: State, actor_id: Text) -> Release {
+  film = db.film_to_read(user)
+  terms = terms_of(film, actor_id)
+  Release { terms, stage: stage_of(film, actor_id), steps: steps_of(db, film, actor_id) }
+}
+
+export mutation sign(edit db: State, edit tx: Tx, seen: Seen<Terms>) {
+  edit film = db.film_to_change(tx, :sign)
+  terms = terms_of(film, seen.value.actor.id)
+  (actor_id, name) = (terms.actor.id, terms.actor.details.name)
+  add_signature(edit film, actor_id, name, history.stamp(tx))
+  seen.check_unchanged(terms)
+  change = ReleaseChange { actor_id, step: :signed }
+  history.record(edit film, edit tx, "signed the release of {name}", release: change)
+}
+
+// The rules would all hold if every release were refused, so this claims exactly when one is
+// signed.
+fn add_signature(edit film: Film, actor_id: Str, name: Str, stamp: Stamp) {
+  claim succeeds
+    == ((old film).signatures.row(actor_id) is none
+      and has_a_line(old film, actor_id)
+      and coverage.is_all_covered(old film, actor_id))
+  claim if succeeds { film.signatures.row(actor_id) == stamp }
+
+  match stage_of(film, actor_id) {
+    :ready => film.signatures.insert(actor_id, stamp)
+    :released => fail calls.invalid("The release of {name} has already been signed.")
+    :no_lines => fail calls.invalid("{name} has no lines yet. List them before you sign.")
+    :needed => fail calls.invalid("{name} can't go yet, because a line of theirs isn't covered.")
+  }
+}
+
+// For a release that was signed by mistake, or an actor who's wanted for something else.
+export mutation withdraw(edit db: State, edit tx: Tx, seen: Seen<Terms>) {
+  edit film = db.film_to_change(tx, :sign)
+  terms = terms_of(film, seen.value.actor.id)
+  (actor_id, name) = (terms.actor.id, terms.actor.details.name)
+  if not film.signatures.has(actor_id) { fail calls.invalid("The release of {name} isn't signed.") }
+
+  seen.check_unchanged(terms)
+  film.signatures.remove(actor_id)
+  change = ReleaseChange { actor_id, step: :withdrawn }
+  history.record(edit film, edit tx, "withdrew the release of {name}", release: change)
+}
