@@ -15,7 +15,7 @@ test "the producer adds an actor, whom the crew then sees" with test_tabs {
     tab.click("Add to the cast")
 
     crews_tab = invited("tunde", :crew).0.open_tab("/")
-    expect crews_tab.texts(css("main li")) == ["Ngozi Eze"]
+    expect crews_tab.texts(css(".actor h3")) == ["Ngozi Eze"]
     expect not crews_tab.is_visible("Add an actor")
   })
 }

@@ -3,11 +3,13 @@ import server/backend
 import server/http
 import ./account
 import ./account_mail
+import ./board
 import ./cast
 import ./copies
 import ./drives
 import ./judging
 import ./lines
+import ./parts
 import ./pasting
 import ./people
 import ./releases
@@ -27,11 +29,13 @@ pub fn config() -> http.Config {
 // A file's add_routes serves its queries and mutations.
 pub fn add(edit router: backend.Router) {
   account.add_routes(edit router)
+  board.add_routes(edit router)
   cast.add_routes(edit router)
   copies.add_routes(edit router)
   drives.add_routes(edit router)
   judging.add_routes(edit router)
   lines.add_routes(edit router)
+  parts.add_routes(edit router)
   pasting.add_routes(edit router)
   people.add_routes(edit router)
   releases.add_routes(edit router)

@@ -1,26 +1,107 @@
-// The first screen, which lists the cast.
+// The first screen, which says who is clear to wrap.
 import icons { Icon }
+import ../../share/progress { Progress }
+import ../../src/account
+import ../../src/board { Standing }
+import ./actor_card { ActorCard }
 import ./cast_forms { NewActorDialog }
 import ./shell { Shell }
-import ../../src/account
-import ../../src/cast
+
+// The board's sections, with the most urgent first.
+table Group   | title: Str {
+  called_back | "Release reopened"
+  ready       | "Ready to sign"
+  needed      | "Still needed"
+  released    | "Clear to go home"
+}
+
+fn group_of(standing: Standing) -> Group {
+  match standing.stage {
+    :released => :released
+    :ready => :ready
+    :needed if standing.last_step?.step is some(:reopened(_)) => :called_back
+    :needed | :no_lines => :needed
+  }
+}
 
 view BoardScreen() at "/" in Shell {
   live me = await Server.account.me()
-  live actors = await Server.cast.list()
+  live standings = await Server.board.standings()
   var is_adding = false
 
-  <title>"Cast"</title>
+  <title>"Who can wrap"</title>
   <main class="flow">
     <header>
-      <h1>"Cast"</h1>
+      <h1>"Who can wrap"</h1>
       if @me.rights.has(:plan) {
         <button on.click={@is_adding = true}><Icon name={icons.plus}/>"Add an actor"</button>
       }
     </header>
-    <ul class="list">
-      for actor in @actors { <li>{actor.details.name}</li> }
-    </ul>
+    if @standings.is_empty() {
+      <FirstSteps may_plan={@me.rights.has(:plan)}/>
+    } else {
+      <Totals standings={@standings}/>
+    }
+    for group in Group.all {
+      <Section group={group} standings={@standings} may_sign={@me.rights.has(:sign)}/>
+    }
   </main>
   if @is_adding { <NewActorDialog on.close={@is_adding = false}/> }
+}
+
+view Totals(standings: List<Standing>) {
+  live waits = standings.flat_map(standing => standing.waits)
+
+  <dl class="stats">
+    <div>
+      <dt>"Actors released"</dt>
+      <dd>"{standings.count(it => it.stage is :released)} of {standings.size}"</dd>
+    </div>
+    <div>
+      <dt>"Lines covered"</dt>
+      <dd>"{standings.sum(it => it.covered_count)} of {standings.sum(it => it.line_count)}"</dd>
+    </div>
+    for progress in Progress.all if progress is not :usable {
+      <div class={progress.name}>
+        <dt>{progress.label}</dt>
+        <dd>{@waits.filter(wait => wait.progress == progress).sum(wait => wait.count)}</dd>
+      </div>
+    }
+  </dl>
+}
+
+// Those who are nearest to going home come first.
+view Section(group: Group, standings: List<Standing>, may_sign: Bool) {
+  live members = standings
+    .filter(standing => group_of(standing) == group)
+    .sorted_by(
+      standing => (standing.stage is :no_lines, standing.line_count - standing.covered_count)
+    )
+
+  if not @members.is_empty() {
+    <section aria-label={group.title}>
+      <h2>{group.title}</h2>
+      <ul class="cards">
+        for standing in @members key standing.actor.id {
+          <ActorCard standing={standing} may_sign={may_sign}/>
+        }
+      </ul>
+    </section>
+  }
+}
+
+view FirstSteps(may_plan: Bool) {
+  if may_plan {
+    <div class="card stack clapper">
+      <h2>"Before the first take"</h2>
+      <ol class="first-steps">
+        <li>"Add each actor who has lines."</li>
+        <li><a href="/scenes">"List the scenes"</a> ", and who speaks each numbered line."</li>
+        <li><a href="/people">"Invite the director"</a> " and the crew."</li>
+        <li><a href="/drives">"Add at least two drives"</a> " for the footage."</li>
+      </ol>
+    </div>
+  } else {
+    <p class="empty">"The producer hasn't listed the cast yet."</p>
+  }
 }

@@ -34,7 +34,7 @@ view Sections() {
   <nav aria-label="Sections">
     <a href="/" aria-current={if @section is "" | "cast" { "page" }}>
       <Icon name={icons.users}/>
-      "Cast"
+      "Wrap"
     </a>
     <a href="/scenes" aria-current={if @section == "scenes" { "page" }}>
       <Icon name={icons.scroll_text}/>

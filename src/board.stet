@@ -1,0 +1,53 @@
+// The whole cast at a glance: who can go home, and what everyone else is waiting for.
+import server/backend { User }
+import ../share/line_numbers
+import ../share/progress { Progress }
+import ./cast { CastMember }
+import ./film { Film }
+import ./parts { PartLine }
+import ./releases { Stage, Step }
+import ./state { State }
+
+pub data SceneLines { key scene_id: Text, scene: Text, numbers: Text }
+
+// The lines of an actor's that have come this far and no further.
+pub data Wait { key progress: Progress, count: Int, scenes: List<SceneLines> }
+
+pub data Standing {
+  actor: CastMember,
+  stage: Stage,
+  last_step: Step?,
+  line_count: Int,
+  covered_count: Int,
+  waits: List<Wait>,
+}
+
+export query standings(user: User, db: State) -> List<Standing> {
+  film = db.film_to_read(user)
+  cast.in_order(film).map(actor => standing(db, film, actor))
+}
+
+fn standing(db: State, film: Film, actor: CastMember) -> Standing {
+  part = parts.lines_of(film, actor.id)
+  Standing {
+    actor,
+    stage: releases.stage_of(film, actor.id),
+    last_step: releases.steps_of(db, film, actor.id).last(),
+    line_count: part.size,
+    covered_count: part.count(line => line.coverage.is_covered()),
+    waits: Progress.all.filter_map(progress => wait_at(progress, part)),
+  }
+}
+
+fn wait_at(progress: Progress, part: [PartLine]) -> Wait? {
+  waiting = part.filter(line => line.coverage.overall() == progress)
+  if progress is :usable or waiting.is_empty() { return none }
+
+  var scenes = List<SceneLines>()
+  for scene_id, scene in Map.of(waiting, line => (line.scene_id, line.scene)) {
+    numbers = waiting.filter(line => line.scene_id == scene_id).map(line => line.number)
+    scenes.push(SceneLines { scene_id, scene, numbers: line_numbers.describe(numbers) })
+  }
+
+  Wait { progress, count: waiting.size, scenes }
+}

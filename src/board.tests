@@ -1,0 +1,61 @@
+import test_tabs { BrowserTab, css }
+import server/scenarios { becomes_true }
+import ./main { play }
+import ./on_set { Shoot }
+
+with scenarios
+
+fn names_in(tab: BrowserTab, section: Str) -> List<Text> {
+  tab.texts(css("section[aria-label='{section}'] h3"))
+}
+
+test "the board says what each line is waiting for, and adds them up" with test_tabs {
+  play(() => {
+    shoot = Shoot()
+    unit = shoot.unit
+    unit.add_lines(shoot.scene, shoot.ngozi, "4-8")
+    unit.add_lines(unit.add_scene("10"), shoot.ngozi, "1")
+    unit.add_lines(unit.add_scene("2"), shoot.ngozi, "7")
+    _ = (unit.add_actor("Abu"), shoot.cover([1]), shoot.log([2, 3, 4], []))
+    shoot.accept(shoot.log([3, 5], [shoot.red]))
+
+    tab = unit.crew.open_tab("/")
+    expect tab.texts(css(".stats dd")) == ["0 of 3", "1 of 10", "5", "2", "2"]
+    expect names_in(tab, "Still needed") == ["Emeka", "Ngozi", "Abu"]
+    expect tab.texts(css(".tally")) == ["0 of 1", "1 of 9"]
+    expect tab.texts(css("[aria-label=Ngozi] .wait :is(b, li)")) == [
+      "5 to shoot",
+      "Scene 2, line 7",
+      "Scene 4, lines 6–8",
+      "Scene 10, line 1",
+      "1 to judge",
+      "Scene 4, line 4",
+      "2 to back up",
+      "Scene 4, lines 3, 5",
+    ]
+
+    for (progress, count) in [("usable", 1), ("to_copy", 2), ("to_judge", 1), ("to_shoot", 5)] {
+      style = tab.attribute(css("[aria-label=Ngozi] .bar .{progress}"), "style") else never
+      expect style.contains("flex-grow: {count}")
+    }
+  })
+}
+
+test "an open board follows an actor from ready to released to reopened" with test_tabs {
+  play(() => {
+    shoot = Shoot()
+    take_id = shoot.cover([2])
+    tab = shoot.unit.producer.open_tab("/")
+    expect names_in(tab, "Ready to sign") == ["Emeka"] and tab.is_visible("Review and sign")
+    expect not shoot.unit.director.open_tab("/").is_visible("Review and sign")
+
+    shoot.sign(shoot.emeka)
+    expect becomes_true(5s, () => names_in(tab, "Clear to go home") == ["Emeka"])
+    expect tab.texts(css(".stats dd")) == ["1 of 2", "1 of 3", "2", "0", "0"]
+
+    shoot.judge(take_id, :picture, :rejected)
+    expect becomes_true(5s, () => names_in(tab, "Release reopened") == ["Emeka"])
+    expect tab.has_text(css(".last-step"), "Reopened when Kemi rejected the picture of take 4/1/1")
+    expect names_in(tab, "Still needed") == ["Ngozi"]
+  })
+}
