@@ -18,6 +18,7 @@
 .to_copy { --tint: var(--to-copy) }
 .usable { --tint: var(--usable) }
 .badge.progress { border-color: transparent; background: color-mix(in srgb, var(--tint) 12%, transparent); color: var(--tint) }
+a.badge { text-decoration: none }
 .line-number { color: var(--muted-foreground); font-weight: 600; font-variant-numeric: tabular-nums }
 
 /* The striped stick of a clapperboard, along a card's top. */
@@ -53,3 +54,5 @@ textarea.tall { min-height: 12rem }
 .sign-in-again > .row { order: -1 }
 .sign-in-again::backdrop { background: var(--background) }
 fieldset[name=code] { display: contents }
+
+@media print { .screen-only { display: none } }
