@@ -5,7 +5,7 @@ pub table Progress | label: Str {
   to_shoot         | "To shoot"
   to_judge         | "To judge"
   to_copy          | "To back up"
-  usable           | "Covered"
+  usable           | "Usable"
 }
 
 pub data Coverage { picture: Progress, sound: Progress }

@@ -5,7 +5,7 @@ pub type Verdict = accepted | rejected
 
 // What was recorded. Film crews call a picture-only take MOS, and a sound-only one a wild track.
 pub table Recording | label: Str {
-  both              | "Picture and sound"
+  both              | "Both"
   picture_only      | "Picture only"
   sound_only        | "Sound only"
 }

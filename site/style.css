@@ -19,6 +19,9 @@
 .usable { --tint: var(--usable) }
 .badge.progress { border-color: transparent; background: color-mix(in srgb, var(--tint) 12%, transparent); color: var(--tint) }
 a.badge { text-decoration: none }
+.bar { display: flex; gap: 2px; height: 0.5rem; overflow: hidden; border-radius: 1rem }
+.bar > span { min-width: 0.4rem; background: var(--tint) }
+.bar > .to_shoot { background: color-mix(in srgb, var(--tint) 28%, transparent) }
 .line-number { color: var(--muted-foreground); font-weight: 600; font-variant-numeric: tabular-nums }
 
 /* The striped stick of a clapperboard, along a card's top. */
@@ -29,7 +32,6 @@ a.badge { text-decoration: none }
 .slate { display: inline-block; min-width: 2em; padding: 0.05em 0.45em; border-radius: 0.3em; background: light-dark(#22222a, #3a3a46); color: #fff; font-weight: 600; font-variant-numeric: tabular-nums; text-align: center; white-space: nowrap }
 .sentence::first-letter { text-transform: uppercase }
 .script { font-family: var(--font-script) }
-.scene-link .slate { margin-inline-end: 0.4em }
 
 /* A grid of cards. A card's head has a picture, a title that takes the spare room, and a button. */
 .cards { display: grid; grid-template-columns: repeat(auto-fill, minmax(min(19rem, 100%), 1fr)); gap: 1rem; padding: 0; list-style: none }
@@ -40,6 +42,7 @@ a.badge { text-decoration: none }
 
 nav a { position: relative }
 nav .count { min-width: 1.3rem; padding: 0 0.35rem; border-radius: 1rem; background: var(--primary); color: var(--primary-foreground); font-size: 0.75rem; line-height: 1.3rem; text-align: center }
+@media (max-width: 48rem) { nav .count { position: absolute; inset: 0 auto auto 58% } }
 
 .form-dialog { width: 34rem }
 .form-dialog > h2 { margin-bottom: 1rem }

@@ -17,7 +17,7 @@ test "a line is covered by its take's second copy, until that's removed" with te
     tab.click("Add a copy of 4/1/1")
     expect not tab.is_visible("It's on Red")
     tab.click("It's on Blue")
-    expect tab.is_visible("Backed up") and tab.texts(css(".progress")) == ["Covered", "Covered"]
+    expect tab.is_visible("Backed up") and tab.texts(css(".progress")) == ["Usable", "Usable"]
 
     for step in ["Remove the copy of 4/1/1 on Red", "Remove"] { tab.click(step) }
     expect tab.texts(css(".drive-chip")) == ["Blue"]

@@ -1,7 +1,7 @@
 import test_tabs { css }
 import server/scenarios
 import ./main { play }
-import ./on_set { Unit }
+import ./on_set { Shoot, Unit }
 
 with scenarios
 
@@ -35,6 +35,21 @@ test "scenes are listed in the script's order" with test_tabs {
     tab = unit.crew.open_tab("/scenes")
     expect tab.texts(css(".slate")) == ["1", "2", "10", "10A"]
     expect not tab.is_visible("Add a scene")
+  })
+}
+
+test "each scene has its cast, its takes and the lines that are left" with test_tabs {
+  play(() => {
+    shoot = Shoot()
+    shoot.unit.add_lines(shoot.unit.add_scene("5"), shoot.emeka, "1-2")
+    _ = (shoot.cover([1]), shoot.log([2], []), shoot.unit.add_scene("6"))
+    tab = shoot.unit.crew.open_tab("/scenes")
+    expect tab.texts(css("tbody td:not(:has(.slate))")).filter(cell => not cell.is_empty())
+      == ["Emeka, Ngozi", "2", "2 of 3", "Emeka", "0", "2 of 2", "0", "No lines"]
+
+    _ = shoot.cover([2, 3])
+    tab.reload()
+    expect tab.is_visible("All covered")
   })
 }
 

@@ -77,7 +77,7 @@ test "the crew logs two takes, and the slate follows on" with test_tabs {
     tab.click("Log a take")
     expect (tab.value("Shot"), tab.value("Take")) == ("2", "2") and not tab.is_checked("Line 1")
     for step in ["Same as 4/2/1", "Line 2"] { tab.click(step) }
-    tab.type("Recorded", "Sound only")
+    tab.type("Picture and sound", "Sound only")
     tab.click("Log the take")
     expect tab.texts(css(".take .slate")) == ["4/2/2", "4/2/1"]
     expect tab.texts(css(".take h3")) == ["Lines 1–3", "Lines 1, 3"]

@@ -7,10 +7,6 @@
 .actor:has(.reopened):not(.ready) { border-color: var(--to-shoot) }
 .tally { color: var(--muted-foreground); font-variant-numeric: tabular-nums; white-space: nowrap }
 
-.bar { display: flex; gap: 2px; height: 0.5rem; overflow: hidden; border-radius: 1rem }
-.bar > span { min-width: 0.4rem; background: var(--tint) }
-.bar > .to_shoot { background: color-mix(in srgb, var(--tint) 28%, transparent) }
-
 .last-step { color: var(--muted-foreground); font-size: 0.9em }
 .last-step.reopened { padding: 0.5rem 0.7rem; border-radius: var(--radius); background: color-mix(in srgb, var(--to-shoot) 9%, transparent); color: var(--to-shoot) }
 .ready .reopened { padding: 0; background: none; color: var(--muted-foreground) }

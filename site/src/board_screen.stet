@@ -7,7 +7,7 @@ import ./actor_card { ActorCard }
 import ./cast_forms { NewActorDialog }
 import ./shell { Shell }
 
-// The board's sections, with the most urgent first.
+// The board's sections.
 table Group   | title: Str {
   called_back | "Release reopened"
   ready       | "Ready to sign"
@@ -27,6 +27,7 @@ fn group_of(standing: Standing) -> Group {
 view BoardScreen() at "/" in Shell {
   live me = await Server.account.me()
   live standings = await Server.board.standings()
+  live may_sign = @me.rights.has(:sign)
   var is_adding = false
 
   <title>"Who can wrap"</title>
@@ -42,9 +43,16 @@ view BoardScreen() at "/" in Shell {
     } else {
       <Totals standings={@standings}/>
     }
-    for group in Group.all {
-      <Section group={group} standings={@standings} may_sign={@me.rights.has(:sign)}/>
-    }
+    <div class="board">
+      <div>
+        <Section group={:called_back} standings={@standings} may_sign={@may_sign}/>
+        <Section group={:needed} standings={@standings} may_sign={@may_sign}/>
+      </div>
+      <div>
+        <Section group={:ready} standings={@standings} may_sign={@may_sign}/>
+        <Section group={:released} standings={@standings} may_sign={@may_sign}/>
+      </div>
+    </div>
   </main>
   if @is_adding { <NewActorDialog on.close={@is_adding = false}/> }
 }
@@ -79,7 +87,7 @@ view Section(group: Group, standings: List<Standing>, may_sign: Bool) {
     )
 
   if not @members.is_empty() {
-    <section aria-label={group.title}>
+    <section class="group-{group.name}" aria-label={group.title}>
       <h2>{group.title}</h2>
       <ul class="cards">
         for standing in @members key standing.actor.id {

@@ -35,8 +35,8 @@ view SceneTable(rows: List<SceneRow>) {
   live columns = [
     column("number", "Scene", cell_class: "wrap", also_shows: ["heading"]),
     column("speakers", "Cast", cell_class: "wrap"),
-    column("take_count", "Takes"),
-    column("uncovered_count", "Lines left"),
+    column("take_count", "Takes", width: 90),
+    column("uncovered_count", "Lines left", width: 220),
   ]
 
   live table = data_table.table(rows, row => row.id, @columns, is_paged: false)
@@ -62,6 +62,15 @@ view LinesLeft(scene: SceneRow) {
   } else if scene.uncovered_count == 0 {
     <span class="badge success">"All covered"</span>
   } else {
-    "{scene.uncovered_count} of {scene.line_count}"
+    covered_count = scene.line_count - scene.uncovered_count
+    <div class="lines-left">
+      <div class="bar" aria-hidden="true">
+        if covered_count > 0 {
+          <span class="usable" style.flex-grow="{covered_count}"></span>
+        }
+        <span class="uncovered" style.flex-grow="{scene.uncovered_count}"></span>
+      </div>
+      <span>"{scene.uncovered_count} of {scene.line_count}"</span>
+    </div>
   }
 }

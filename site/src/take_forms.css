@@ -1,4 +1,4 @@
-.slate-fields { display: grid; grid-template-columns: 4.5rem 4.5rem minmax(0, 1fr); gap: 0.75rem; align-items: start }
+.slate-fields { display: grid; grid-template-columns: 4rem 4rem minmax(0, 1fr); gap: 0.75rem; align-items: start }
 .shortcuts { --gap: 0.4rem }
 .choices { display: flex; flex-flow: row wrap; gap: 0.5rem 1.5rem }
 

@@ -82,7 +82,7 @@ view TakeFields(edit details: Draft<Details>, script: List<ScriptLine>, last: Ta
     <Field label="Shot" inputmode="numeric" value={edit @details.shot} required/>
     <Field label="Take" inputmode="numeric" value={edit @details.number} required/>
     <label>
-      "Recorded"
+      "Picture and sound"
       <select value={edit @details.recording}>
         for choice in Recording.all { <option value={choice}>{choice.label}</option> }
       </select>
@@ -104,7 +104,7 @@ view LinePicker(edit line_ids: Draft<List<Text>>, script: List<ScriptLine>, last
         "All"
       </button>
       <button type="button" class="small" on.click={@line_ids.set(@uncovered.map(line => line.id))}>
-        "Not yet covered"
+        "Uncovered"
       </button>
       if last is some(card) {
         <button type="button" class="small" on.click={@line_ids.set(card.details.line_ids)}>
