@@ -1,6 +1,7 @@
 // A take with all that the crew is shown of it.
 import server/backend { User }
 import ../share/line_numbers
+import ../share/progress { Coverage }
 import ../share/tracks { Track, Verdict }
 import ./account { Byline }
 import ./cast
@@ -23,6 +24,7 @@ pub data TakeCard {
   sound: Ruling?,
   drives: List<ListedDrive>,
   copies: Copies,
+  coverage: Coverage,  // how far this take alone brings its lines
   logged: Byline,
 }
 
@@ -40,6 +42,10 @@ pub fn card(db: State, user: User, id: Str) -> TakeCard {
     sound: ruling(db, user, id, logged, :sound),
     drives: logged.drive_ids.map(drive_id => drives.listed(film, drive_id)),
     copies: coverage.copies_of(film, logged),
+    coverage: Coverage {
+      picture: coverage.of_take(film, logged, :picture),
+      sound: coverage.of_take(film, logged, :sound),
+    },
     logged: account.byline(db, logged.logged),
   }
 }

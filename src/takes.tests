@@ -103,3 +103,25 @@ test "the crew corrects a take's lines, and deletes it" with test_tabs {
     expect tab.is_visible("Nothing has been shot for this scene yet.")
   })
 }
+
+test "the lined script draws each take through its own lines, in its own colors" with test_tabs {
+  play(() => {
+    shoot = Shoot()
+    shoot.judge(shoot.cover([1, 3]), :sound, :rejected)
+    _ = shoot.log([2, 3], [], recording: :sound_only)
+    tab = shoot.unit.crew.open_tab("/scenes/{shoot.scene}")
+    expect tab.texts(css(".progress"))
+      == ["Usable", "To shoot", "To shoot", "To judge", "Usable", "To judge"]
+    expect tab.count(css(".tramline")) == 4
+    for (line, name, picture, sound) in [
+      (1, "4/1/1", "usable", "to_shoot"),
+      (3, "4/1/1", "usable", "to_shoot"),
+      (2, "4/1/2", "unrecorded", "to_judge"),
+      (3, "4/1/2", "unrecorded", "to_judge"),
+    ] {
+      expect tab.count(
+        css("[aria-label='Line {line} is in take {name}']:has(.{picture} + .{sound})")
+      ) == 1
+    }
+  })
+}

@@ -1,29 +1,33 @@
-// A scene's lines, and how far the picture and the sound of each have come.
+// A lined script: a scene's lines, how far each has come, and the takes that run through them.
 import icons { Icon }
 import extra/data_table { Column, column }
 import widgets/menus
+import ../../share/progress { Coverage }
+import ../../share/tracks { Track }
 import ../../src/cast { CastMember }
 import ../../src/lines { ScriptLine }
+import ../../src/take_cards { TakeCard }
 import ./line_forms { ask_to_cut, EditLineDialog }
-import ./marks { part_name, ProgressBadge }
+import ./marks { part_name, TrackIcon }
 
-fn columns_for(may_plan: Bool) -> List<Column> {
+// A take's column has its id for a field.
+fn columns_for(cards: [TakeCard], may_plan: Bool) -> List<Column> {
   var columns: List<Column> = [
     column("details.words", "Line", sortable: false, cell_class: "wrap"),
-    column("coverage.picture", "Picture", sortable: false, width: 112),
-    column("coverage.sound", "Sound", sortable: false, width: 112),
+    column("coverage", "Picture and sound", width: 236, cell_class: "halves", has_data: false),
   ]
+
+  for card in cards {
+    label = "{card.details.shot}/{card.details.number}"
+    columns.push(column(card.id, label, width: 52, cell_class: "wide-only tramlines", has_data: false))
+  }
 
   if may_plan { columns.push(data_table.actions_column("Change")) }
   columns
 }
 
-pub view ScriptTable(
-  script: List<ScriptLine>,
-  actors: List<CastMember> = [],
-  may_plan: Bool = false,
-) {
-  live columns = columns_for(may_plan)
+pub view ScriptTable(script: List<ScriptLine>, cards: List<TakeCard> = [], actors: List<CastMember> = [], may_plan: Bool = false) {
+  live columns = columns_for(cards, may_plan)
   live table = data_table.table(script, line => line.id, @columns, is_paged: false)
   var editing_id: Text? = none
 
@@ -31,12 +35,20 @@ pub view ScriptTable(
     view cell(line, field) {
       match field {
         "details.words" => <Dialogue line={line}/>
-        "coverage.picture" => <ProgressBadge progress={line.coverage.picture}/>
-        "coverage.sound" => <ProgressBadge progress={line.coverage.sound}/>
-        else => <LineMenu line={line} on.edit={@editing_id = line.id}/>
+        "coverage" => <Halves coverage={line.coverage}/>
+        "actions" => <LineMenu line={line} on.edit={@editing_id = line.id}/>
+        else => {
+          card = cards.first_where(it => it.id == field) else return
+          if card.details.line_ids.has(line.id) { <Tramline card={card} number={line.details.number}/> }
+        }
       }
     }
   </data_table.Table>
+  if not cards.is_empty() and not script.is_empty() {
+    <small class="muted wide-only">
+      "Each take runs down the lines that it covers, with its picture on the left and its sound on the right. A dotted stroke is rejected or lost."
+    </small>
+  }
   if script.first_where(line => line.id == @editing_id) is some(line) {
     <EditLineDialog line={line} actors={actors} on.close={@editing_id = none}/>
   }
@@ -48,6 +60,26 @@ view Dialogue(line: ScriptLine) {
     <a class="speaker" href="/cast/{line.details.actor_id}">{part_name(line.speaker)}</a>
     <span class="script words">{line.details.words}</span>
   </div>
+}
+
+view Halves(coverage: Coverage) {
+  <div class="pair">
+    for track in Track.all {
+      <span class="badge progress {coverage.of(track).name}" title={track.name}>
+        <TrackIcon track={track}/>
+        {coverage.of(track).label}
+      </span>
+    }
+  </div>
+}
+
+// Script supervisors rule such a line down the page, by hand, for each take.
+view Tramline(card: TakeCard, number: Int) {
+  <a class="tramline" href="/takes/{card.id}" aria-label="Line {number} is in take {card.name}">
+    for track in Track.all {
+      <span class={card.coverage.of(track).name} class.unrecorded={not card.details.recording.has(track)}></span>
+    }
+  </a>
 }
 
 view LineMenu(line: ScriptLine, on.edit) {
