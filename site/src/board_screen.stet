@@ -60,7 +60,7 @@ view BoardScreen() at "/" in Shell {
 view Totals(standings: List<Standing>) {
   live waits = standings.flat_map(standing => standing.waits)
 
-  <dl class="stats">
+  <dl class="stats clapper dark">
     <div>
       <dt>"Actors released"</dt>
       <dd>"{standings.count(it => it.stage is :released)} of {standings.size}"</dd>
