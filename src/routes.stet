@@ -18,6 +18,7 @@ import ./scenes
 import ./state { database }
 import ./take_cards
 import ./takes
+import ./warnings
 
 // To keep one user from filling the server, add `calls_per_tenant` (`stet doc OVERLOAD`).
 pub fn config() -> http.Config {
@@ -43,6 +44,7 @@ pub fn add(edit router: backend.Router) {
   scenes.add_routes(edit router)
   take_cards.add_routes(edit router)
   takes.add_routes(edit router)
+  warnings.add_routes(edit router)
   backend.add_sign_out(edit router, database)
   router.background(() => account_mail.send_codes(database))
   router.background(() => account_mail.send_links(database))

@@ -1,10 +1,10 @@
 // The drives that hold a take, and the menu that adds one.
 import icons { Icon }
-import widgets/dialog
 import widgets/menus
 import ../../src/copies
 import ../../src/drives { ListedDrive }
 import ../../src/take_cards { TakeCard }
+import ./loss_warnings { confirm_loss }
 
 pub view CopiesRow(card: TakeCard) {
   live all = Server.drives.list()
@@ -40,7 +40,7 @@ view DriveChip(card: TakeCard, drive: ListedDrive) {
   live what = "the copy of {card.name} on {drive.details.label}"
 
   fn remove() {
-    if await dialog.confirm("Remove {@what}?", accept: "Remove", is_destructive: true) {
+    if await confirm_loss(:one_copy(card.id, drive.id), "Remove {@what}?", "Remove") {
       await Server.copies.remove(card.id, drive.id)
     }
   }

@@ -5,6 +5,7 @@ import widgets/dialog
 import widgets/menus
 import ../../src/drives { Holdings, ListedDrive }
 import ./drive_forms { EditDriveDialog, NewDriveDialog }
+import ./loss_warnings { confirm_loss }
 import ./shell { Shell }
 
 view DrivesScreen() at "/drives" in Shell {
@@ -57,13 +58,7 @@ view DriveMenu(drive: ListedDrive, is_empty: Bool) {
   var is_editing = false
 
   fn report_lost() {
-    detail = "Its copies will stop counting."
-    if await dialog.confirm(
-      "Is {@name} lost or broken?",
-      detail: detail,
-      accept: "Report it lost",
-      is_destructive: true,
-    ) {
+    if await confirm_loss(:drive(drive.id), "Is {@name} lost or broken?", "Report it lost") {
       await Server.drives.set_lost(@decision.seen, true)
     }
   }

@@ -44,7 +44,12 @@ view SceneScreen(id: Text) at "/scenes/{id}" in Shell {
     if @script.is_empty() {
       <p class="empty">"This scene has no lines yet."</p>
     } else {
-      <ScriptTable script={@script} cards={@cards} actors={@actors} may_plan={@me.rights.has(:plan)}/>
+      <ScriptTable
+        script={@script}
+        cards={@cards}
+        actors={@actors}
+        may_plan={@me.rights.has(:plan)}
+      />
     }
     <h2>"Takes"</h2>
     if @cards.is_empty() {

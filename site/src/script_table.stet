@@ -19,14 +19,21 @@ fn columns_for(cards: [TakeCard], may_plan: Bool) -> List<Column> {
 
   for card in cards {
     label = "{card.details.shot}/{card.details.number}"
-    columns.push(column(card.id, label, width: 52, cell_class: "wide-only tramlines", has_data: false))
+    columns.push(
+      column(card.id, label, width: 52, cell_class: "wide-only tramlines", has_data: false)
+    )
   }
 
   if may_plan { columns.push(data_table.actions_column("Change")) }
   columns
 }
 
-pub view ScriptTable(script: List<ScriptLine>, cards: List<TakeCard> = [], actors: List<CastMember> = [], may_plan: Bool = false) {
+pub view ScriptTable(
+  script: List<ScriptLine>,
+  cards: List<TakeCard> = [],
+  actors: List<CastMember> = [],
+  may_plan: Bool = false,
+) {
   live columns = columns_for(cards, may_plan)
   live table = data_table.table(script, line => line.id, @columns, is_paged: false)
   var editing_id: Text? = none
@@ -39,7 +46,9 @@ pub view ScriptTable(script: List<ScriptLine>, cards: List<TakeCard> = [], actor
         "actions" => <LineMenu line={line} on.edit={@editing_id = line.id}/>
         else => {
           card = cards.first_where(it => it.id == field) else return
-          if card.details.line_ids.has(line.id) { <Tramline card={card} number={line.details.number}/> }
+          if card.details.line_ids.has(line.id) {
+            <Tramline card={card} number={line.details.number}/>
+          }
         }
       }
     }
@@ -77,7 +86,10 @@ view Halves(coverage: Coverage) {
 view Tramline(card: TakeCard, number: Int) {
   <a class="tramline" href="/takes/{card.id}" aria-label="Line {number} is in take {card.name}">
     for track in Track.all {
-      <span class={card.coverage.of(track).name} class.unrecorded={not card.details.recording.has(track)}></span>
+      <span
+        class={card.coverage.of(track).name}
+        class.unrecorded={not card.details.recording.has(track)}
+      ></span>
     }
   </a>
 }

@@ -1,12 +1,13 @@
 // The verdict on a take's picture or sound, with the director's buttons.
 import calls
 import icons { Icon }
-import widgets/dialog
 import ../../share/tracks { Track }
 import ../../src/judging { Subject }
 import ../../src/take_cards { Ruling, TakeCard }
+import ../../src/warnings { Loss }
 import ./form_dialog { FormDialog }
 import ./layout { Field }
+import ./loss_warnings { confirm_loss, LossWarning }
 import ./marks { TrackIcon }
 
 pub view TrackRow(card: TakeCard, track: Track, may_judge: Bool) {
@@ -45,10 +46,11 @@ view VerdictButtons(name: Text, subject: Subject) {
   live decision = calls.deciding_on(subject)
   live verdict = subject.ruling?.verdict
   live what = "the {subject.track.name} of {name}"
+  live loss = Loss.verdict(subject.take_id, subject.track)
   var is_rejecting = false
 
   fn clear() {
-    if await dialog.confirm("Clear your verdict on {@what}?", accept: "Clear it") {
+    if await confirm_loss(@loss, "Clear your verdict on {@what}?", "Clear it") {
       await Server.judging.judge(@decision.seen, none, "")
     }
   }
@@ -87,6 +89,7 @@ view VerdictButtons(name: Text, subject: Subject) {
           @is_rejecting = false
         }
       >
+        <LossWarning loss={@loss}/>
         <Field
           label="Why, if you like. Actors don't see this."
           name="reason"

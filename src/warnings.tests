@@ -1,0 +1,52 @@
+import test_tabs { css }
+import server/scenarios
+import ./main { play }
+import ./on_set { Shoot }
+
+with scenarios, test_tabs
+
+// Both are released. The take that's returned has every line, and Emeka's sound is also in another.
+fn wrap_both(shoot: Shoot) -> Text {
+  master = shoot.cover([1, 2, 3])
+  shoot.judge(shoot.log([2], [shoot.red, shoot.blue], recording: :sound_only), :sound, :accepted)
+  for actor_id in [shoot.ngozi, shoot.emeka] { shoot.sign(actor_id) }
+  master
+}
+
+test "the director is told whose release a rejection reopens, and asking changes nothing" {
+  play(() => {
+    shoot = Shoot()
+    _ = wrap_both(shoot)
+    tab = shoot.unit.director.open_tab("/scenes/{shoot.scene}")
+    for (button, warning) in [
+      ("Reject the picture of 4/1/1", "This reopens the signed releases of Emeka and Ngozi."),
+      ("Reject the sound of 4/1/2", "No signed release depends on it."),
+      ("Accept the sound of 4/1/1", "This reopens the signed release of Ngozi."),
+    ] {
+      tab.click(button)
+      expect tab.is_visible(warning)
+      tab.click("Cancel")
+    }
+
+    expect shoot.stages() == (:released, :released)
+    for step in ["Reject the sound of 4/1/1", "Reject it"] { tab.click(step) }
+    expect shoot.stages() == (:needed, :released)
+  })
+}
+
+test "the crew is told the same before removing a copy or reporting a drive lost" {
+  play(() => {
+    shoot = Shoot()
+    tab = shoot.unit.crew.open_tab("/takes/{wrap_both(shoot)}")
+    warning = "This reopens the signed releases of Emeka and Ngozi."
+    tab.click("Remove the copy of 4/1/1 on Blue")
+    expect tab.has_text(css("dialog"), warning)
+    tab.click("Cancel")
+
+    tab.visit("/drives")
+    for step in ["Change Red", "It's lost or broken"] { tab.click(step) }
+    expect tab.has_text(css("dialog"), warning)
+    tab.click("Report it lost")
+    expect shoot.stages() == (:needed, :needed)
+  })
+}
