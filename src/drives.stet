@@ -52,6 +52,12 @@ export query holdings(user: User, db: State) -> List<Holdings> {
   })
 }
 
+// How many takes are waiting for their first copy or their second.
+export query short_count(user: User, db: State) -> Int {
+  film = db.film_to_read(user)
+  film.takes.all().values().count(logged => coverage.copies_of(film, logged) is :not_copied | :one)
+}
+
 export mutation add(edit db: State, edit tx: Tx, details: Details) -> Text {
   edit film = db.film_to_change(tx, :log)
   id = tx.new_id()

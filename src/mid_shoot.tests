@@ -77,6 +77,7 @@ test "no screen is too wide for a phone" with scenarios, test_tabs {
       "/scenes",
       "/scenes/{shoot.scene}",
       "/cast/{shoot.ngozi}",
+      "/takes",
       "/review",
       "/drives",
     ]

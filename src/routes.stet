@@ -17,6 +17,7 @@ import ./reset
 import ./scenes
 import ./state { database }
 import ./take_cards
+import ./take_log
 import ./takes
 import ./warnings
 
@@ -43,6 +44,7 @@ pub fn add(edit router: backend.Router) {
   reset.add_routes(edit router)
   scenes.add_routes(edit router)
   take_cards.add_routes(edit router)
+  take_log.add_routes(edit router)
   takes.add_routes(edit router)
   warnings.add_routes(edit router)
   backend.add_sign_out(edit router, database)

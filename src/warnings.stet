@@ -14,6 +14,8 @@ pub type Loss =
 // code that would reopen them.
 export query reopened_by(user: User, db: State, loss: Loss) -> List<Text> {
   var film = copy db.film_to_read(user)
+
+  // allow(lost-edit): This is a dry run.
   _ = match loss {
     :verdict(take_id, track) => film.takes.update(take_id, it => it.set_judgement(track, none))
     :one_copy(take_id, drive_id) =>

@@ -14,6 +14,7 @@ import ./scene_screen
 import ./scenes_screen
 import ./sign_in { SignInForm }
 import ./take_screen
+import ./takes_screen
 
 // The page's settings, which an ordinary app leaves as they are.
 const config = site.Config {}

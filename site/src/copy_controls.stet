@@ -5,6 +5,7 @@ import ../../src/copies
 import ../../src/drives { ListedDrive }
 import ../../src/take_cards { TakeCard }
 import ./loss_warnings { confirm_loss }
+import ./marks { copies_label }
 
 pub view CopiesRow(card: TakeCard) {
   live all = Server.drives.list()
@@ -15,12 +16,7 @@ pub view CopiesRow(card: TakeCard) {
   <div class="copies">
     <span class="copy-count" class.short={card.copies != :enough}>
       <Icon name={icons.hard_drive}/>
-      match card.copies {
-        :lost => "Every copy is lost"
-        :not_copied => "Not copied"
-        :one => "One copy"
-        :enough => "Backed up"
-      }
+      {copies_label(card.copies)}
     </span>
     for drive in card.drives { <DriveChip card={card} drive={drive}/> }
     if not @others.is_empty() {

@@ -1,6 +1,7 @@
 // The drives, and what each holds.
 import calls
 import icons { Icon }
+import extra/data_table { Query }
 import widgets/dialog
 import widgets/menus
 import ../../src/drives { Holdings, ListedDrive }
@@ -10,6 +11,7 @@ import ./shell { Shell }
 
 view DrivesScreen() at "/drives" in Shell {
   live all = await Server.drives.holdings()
+  live short_count = await Server.drives.short_count()
   var is_adding = false
 
   <title>"Drives"</title>
@@ -23,11 +25,22 @@ view DrivesScreen() at "/drives" in Shell {
     if @all.count(it => not it.drive.is_lost) < 2 {
       <p class="alert warning">"No line can be covered until there are two working drives."</p>
     }
+    if @short_count > 0 { <ShortTakes count={@short_count}/> }
     <ul class="cards">
       for holdings in @all key holdings.drive.id { <DriveCard holdings={holdings}/> }
     </ul>
   </main>
   if @is_adding { <NewDriveDialog on.close={@is_adding = false}/> }
+}
+
+view ShortTakes(count: Int) {
+  live query = Query {}.with_filter("copies", "not_copied", true).with_filter("copies", "one", true)
+
+  <p class="alert warning">
+    <a href="/takes?filter={@query.filter}">
+      "{count.with_noun("take isn't", "takes aren't")} on two drives yet"
+    </a>
+  </p>
 }
 
 view DriveCard(holdings: Holdings) {

@@ -40,6 +40,10 @@ view Sections() {
       <Icon name={icons.scroll_text}/>
       "Scenes"
     </a>
+    <a href="/takes" aria-current={if @section == "takes" { "page" }}>
+      <Icon name={icons.film}/>
+      "Takes"
+    </a>
     <a href="/review" aria-current={if @section == "review" { "page" }}>
       <Icon name={icons.monitor_play}/>
       "Review"

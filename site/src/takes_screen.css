@@ -1,0 +1,3 @@
+.slate { text-decoration: none }
+.below { display: block; color: var(--muted-foreground) }
+.short { color: var(--to-copy); font-weight: 550 }

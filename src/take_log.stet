@@ -1,0 +1,83 @@
+// Every take in the film, a page at a time, since a feature has thousands.
+import fields
+import text_search
+import extra/data_table { Query, ServerPage }
+import extra/text_order
+import server/backend { User }
+import ../share/tracks { Track }
+import ./coverage { Copies }
+import ./drives
+import ./film { Film, Take }
+import ./state { State }
+import ./take_cards
+import ./takes
+
+pub type Mark = accepted | rejected | unjudged | unrecorded
+
+pub data LogRow {
+  key id: Text,
+  name: Text,
+  lines: Text,
+  speakers: Text,
+  picture: Mark,
+  sound: Mark,
+  copies: Copies,
+  drives: Text,  // the working ones
+  note: Text,
+  logged_at: Moment,
+}
+
+pub LogRow is fields.Fields
+
+fn mark_of(logged: Take, track: Track) -> Mark {
+  if not logged.slate.recording.has(track) { return :unrecorded }
+  match logged.judgement(track)?.verdict {
+    some(:accepted) => :accepted
+    some(:rejected) => :rejected
+    none => :unjudged
+  }
+}
+
+// In the order that they were logged.
+pub fn rows(film: Film) -> List<LogRow> {
+  film.takes.all().to_list().map(((id, logged)) => row_of(film, id, logged))
+}
+
+fn row_of(film: Film, id: Str, logged: Take) -> LogRow {
+  working =
+    logged.drive_ids.map(drive_id => drives.find(film, drive_id)).filter(it => not it.is_lost)
+  LogRow {
+    id,
+    name: takes.name_of(film, logged),
+    lines: take_cards.describe_lines(film, logged),
+    speakers: take_cards.speakers_in(film, logged),
+    picture: mark_of(logged, :picture),
+    sound: mark_of(logged, :sound),
+    copies: coverage.copies_of(film, logged),
+    drives: working.map(drive => Text(drive.label)).sorted().join(", "),
+    note: logged.note,
+    logged_at: logged.logged.at,
+  }
+}
+
+export query page(user: User, db: State, query: Query) -> ServerPage<LogRow> {
+  var found = rows(db.film_to_read(user))
+  for word in query.search_words() {
+    found.retain(
+      row => text_search.contains("{row.name} {row.speakers} {row.drives} {row.note}", word)
+    )
+  }
+
+  keep_checked(edit found, query.filter_values("picture"), row => row.picture.name)
+  keep_checked(edit found, query.filter_values("sound"), row => row.sound.name)
+  keep_checked(edit found, query.filter_values("copies"), row => row.copies.name)
+
+  order = query.order("-logged_at")
+  if order.field == "name" { text_order.sort_by(edit found, row => row.name) }
+  if order.is_descending { found.reverse() }
+  query.page_of(found)
+}
+
+fn keep_checked(edit found: List<LogRow>, checked: [Text], value_of: fn(LogRow) -> Text) {
+  if not checked.is_empty() { found.retain(row => checked.has(value_of(row))) }
+}

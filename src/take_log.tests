@@ -1,0 +1,62 @@
+import test_tabs { css }
+import server/scenarios
+import ./main { play }
+import ./on_set { Shoot }
+
+with scenarios
+
+// Take 1 has rejected sound and both drives, take 2 is a wild track on Red, and take 3 isn't
+// copied.
+fn three_takes() -> Shoot {
+  shoot = Shoot()
+  shoot.judge(shoot.cover([1, 2]), :sound, :rejected)
+  _ = (shoot.log([2], [shoot.red], recording: :sound_only), shoot.log([3], []))
+  shoot
+}
+
+fn names(shoot: Shoot, query: Query) -> List<Text> {
+  shoot.unit.crew.send(Server.take_log.page(query)).rows.map(row => row.name)
+}
+
+test "the log is searched, filtered, sorted and paged" {
+  play(() => {
+    shoot = three_takes()
+    details = takes.Details { shot: 1, number: 1, line_ids: [], note: "Cutaway" }
+    for number in ["10", "2"] {
+      _ = shoot.unit.crew.send(Server.takes.log(shoot.unit.add_scene(number), details, []))
+    }
+
+    all = Query {}
+    expect names(shoot, all) == ["2/1/1", "10/1/1", "4/1/3", "4/1/2", "4/1/1"]
+    expect names(shoot, Query { sort: "name" }) == ["2/1/1", "4/1/1", "4/1/2", "4/1/3", "10/1/1"]
+    expect names(shoot, Query { page: 2, page_size: 3 }) == ["4/1/2", "4/1/1"]
+    expect names(shoot, Query { search: "ngozi red" }) == ["4/1/1"]
+    expect names(shoot, all.with_filter("sound", "rejected", true)) == ["4/1/1"]
+    expect names(shoot, all.with_filter("picture", "unrecorded", true)) == ["4/1/2"]
+    expect names(shoot, all.with_filter("copies", "one", true)) == ["4/1/2"]
+  })
+}
+
+test "the crew reads the log, and marks two takes as copied at once" with test_tabs {
+  play(() => {
+    tab = three_takes().unit.crew.open_tab("/takes")
+    expect tab.texts(css("td .slate")) == ["4/1/3", "4/1/2", "4/1/1"]
+    expect tab.texts(css("td .badge"))
+      == ["Not judged", "Not judged", "Not judged", "Accepted", "Rejected"]
+    expect tab.texts(css(".short")) == ["Not copied", "One copy"] and tab.is_disabled("Copied to…")
+
+    for name in ["4/1/2", "4/1/3"] { tab.click("Select {name}") }
+    for step in ["Copied to…", "Blue"] { tab.click(step) }
+    expect tab.is_visible("2 takes are on Blue.") and tab.texts(css(".short")) == ["One copy"]
+    expect tab.texts(css(".below"))
+      == ["Ngozi", "Blue", "Emeka", "Blue, Red", "Emeka, Ngozi", "Blue, Red"]
+  })
+}
+
+test "the drives' screen leads to the takes that aren't backed up" with test_tabs {
+  play(() => {
+    tab = three_takes().unit.crew.open_tab("/drives")
+    tab.click("2 takes aren't on two drives yet")
+    expect tab.texts(css("td .slate")) == ["4/1/3", "4/1/2"]
+  })
+}
