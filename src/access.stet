@@ -55,3 +55,11 @@ pub fn secret<T: Copy + Owned>(user: User, stored: Private<T>) -> T {
   permit(user.role, :see)
   stored.read(private_rows.read_as(stored.owner)) else panic("that reader is its owner's")
 }
+
+// This is all that an actor may see. It's none if their account isn't linked to the cast.
+pub fn State.part_of(self, user: User) -> OwnPart? {
+  claim if succeeds and result is some(own) { @film.accounts.row(user.id) == own.actor.id }
+
+  actor_id = try @film.accounts.get(user.id)
+  own_part.read_with(@film, private_rows.read_as(actor_id))
+}

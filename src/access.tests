@@ -30,13 +30,14 @@ test "only the producer can tell what someone's email address is" with scenarios
 // Each list names what a role may use after `except`, so a route that's added later is refused too.
 const closed_to_actors = """
   /_calls/* except /_calls/account/* /_calls/reset/* /_calls/session /_calls/sign_out
+  /_calls/board/home
   """
 
 const closed_to_crew = """
   {closed_to_actors} /_calls/cast/list /_calls/scenes/list /_calls/scenes/one
   /_calls/lines/of_scene /_calls/drives/* /_calls/takes/* /_calls/take_cards/*
   /_calls/judging/queue /_calls/judging/needed_count /_calls/copies/* /_calls/releases/one
-  /_calls/board/* /_calls/parts/* /_calls/warnings/* /_calls/take_log/*
+  /_calls/own_part/links /_calls/parts/* /_calls/warnings/* /_calls/take_log/*
   """
 
 // This is called twice, on one server. If the test can't make an export work, it prints a line to

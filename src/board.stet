@@ -4,6 +4,7 @@ import ../share/line_numbers
 import ../share/progress { Progress }
 import ./cast { CastMember }
 import ./film { Film }
+import ./own_part { OwnPart }
 import ./parts { PartLine }
 import ./releases { Stage, Step }
 import ./state { State }
@@ -22,9 +23,13 @@ pub data Standing {
   waits: List<Wait>,
 }
 
-export query standings(user: User, db: State) -> List<Standing> {
+// The first screen, which for an actor has only their own part.
+pub type Home = everyone(List<Standing>) | own(OwnPart?)
+
+export query home(user: User, db: State) -> Home {
+  if not state.rights_of(user).has(:see) { return :own(db.part_of(user)) }
   film = db.film_to_read(user)
-  cast.in_order(film).map(actor => standing(db, film, actor))
+  :everyone(cast.in_order(film).map(actor => standing(db, film, actor)))
 }
 
 fn standing(db: State, film: Film, actor: CastMember) -> Standing {

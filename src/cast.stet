@@ -1,5 +1,5 @@
 // The actors in the film.
-import calls
+import calls { Edit, Seen }
 import extra/text_order
 import server/backend { Tx, User }
 import ../share/entries { Caption, Name }
@@ -43,4 +43,37 @@ export mutation add(edit db: State, edit tx: Tx, details: Details) -> Text {
   film.actors.insert(id, Actor { name: details.name, character: details.character })
   history.record(edit film, edit tx, "added {details.name} to the cast")
   id
+}
+
+export mutation update(edit db: State, edit tx: Tx, id: Text, change: Edit<Details>) -> Details {
+  edit film = db.film_to_change(tx, :plan)
+  saved = Details(find(film, id))
+  edited = change.over(saved)
+  film.actors.put(id, Actor { name: edited.name, character: edited.character })
+  if edited.name != saved.name {
+    history.record(edit film, edit tx, "renamed {saved.name} as {edited.name}")
+  }
+
+  edited
+}
+
+export mutation remove(edit db: State, edit tx: Tx, seen: Seen<CastMember>) {
+  edit film = db.film_to_change(tx, :plan)
+  saved = listed(film, seen.value.id)
+  seen.check_unchanged(saved)
+  (id, name) = (saved.id, saved.details.name)
+  if film.lines.count_by(it => it.actor, id) > 0 {
+    fail calls.invalid("{name} still has lines. Cut them or give them to someone else first.")
+  }
+
+  if film.signatures.has(id) {
+    fail calls.invalid("{name} has a signed release, so stays on the list.")
+  }
+
+  film.actors.remove(id)
+  for user_id, actor_id in film.accounts.all().to_map() {
+    if actor_id == id { film.accounts.remove(user_id) }
+  }
+
+  history.record(edit film, edit tx, "removed {name} from the cast")
 }

@@ -2,7 +2,9 @@ import test_tabs { css }
 import server/scenarios
 import ./account { signed_in }
 import ./main { play }
+import ./on_set { Shoot }
 import ./people { invited }
+import ./lines
 
 with scenarios
 
@@ -25,5 +27,36 @@ test "nobody but the producer adds an actor" {
     (other, _) = invited("ann", each(:actor, :crew, :director))
     expect other.send(Server.cast.add(Details { name: "Ann", character: "" })) fails e
       and e.message == "Only the producer can change the cast or the script."
+  })
+}
+
+test "the producer mends an actor's name, and removes one who has no lines" with test_tabs {
+  play(() => {
+    unit = Shoot().unit
+    tab = unit.producer.open_tab("/cast/{unit.add_actor("Mussa")}")
+    for step in ["More for this actor", "Edit the actor"] { tab.click(step) }
+    tab.type("Name", "Musa")
+    tab.click("Save")
+    expect tab.texts(css("h1")) == ["Musa"]
+
+    for step in ["More for this actor", "Remove from the cast", "Remove"] { tab.click(step) }
+    expect tab.texts(css(".actor h3")) == ["Emeka", "Ngozi"]
+  })
+}
+
+test "an actor who has lines or a signed release can't be removed" {
+  play(() => {
+    shoot = Shoot()
+    producer = shoot.unit.producer
+    removing = Server.cast.remove(Seen.of(shoot.release(shoot.emeka).terms.actor))
+    expect producer.send(removing) fails e and e.message.starts_with("Emeka still has lines.")
+
+    _ = shoot.cover([2])
+    shoot.sign(shoot.emeka)
+    line = copy shoot.unit.lines_of(shoot.scene)[1]
+    producer.send(Server.lines.cut(Seen.of([
+      lines.ListedLine { id: line.id, details: line.details },
+    ])))
+    expect producer.send(removing) fails e and e.message.starts_with("Emeka has a signed release")
   })
 }

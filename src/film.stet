@@ -104,6 +104,9 @@ pub data Film {
   takes: store.Table<Text, Take, store.InMemory, TakeIndexes> = store.Table(),
   history: History = store.Table(),
 
+  // The actor that each actor's account belongs to, by the user's id.
+  accounts: store.Table<Text, Text> = store.Table(),
+
   // An actor's release is signed for as long as there's a row here under their id.
   signatures: store.Table<Text, Stamp> = store.Table(),
 

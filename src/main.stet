@@ -17,7 +17,7 @@ import ./routes
 import ./state { database }
 
 // Only src/access.stet can look inside the script's words and the director's reasons.
-claim never uses private_rows.read_as except [state.secret]
+claim never uses private_rows.read_as except [state.secret, state.State.part_of]
 
 fn main() {
   system.private_file_modes()  // so that this machine's other users can't read what it saves

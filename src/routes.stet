@@ -9,6 +9,7 @@ import ./copies
 import ./drives
 import ./judging
 import ./lines
+import ./own_part
 import ./parts
 import ./pasting
 import ./people
@@ -37,6 +38,7 @@ pub fn add(edit router: backend.Router) {
   drives.add_routes(edit router)
   judging.add_routes(edit router)
   lines.add_routes(edit router)
+  own_part.add_routes(edit router)
   parts.add_routes(edit router)
   pasting.add_routes(edit router)
   people.add_routes(edit router)

@@ -12,6 +12,7 @@ import ../share/entries { Name }
 import ./coverage
 import ./film { Film, Judgement }
 import ./history
+import ./own_part { OwnPart }
 import ./reopening
 import ./roles
 import ./roles { Role }
@@ -62,7 +63,19 @@ pub State is saved_state.Stored {
   fn rules(before: State, after: State, edit tx: Tx) {
     // A new table won't compile until it's listed here.
     State { names, film: now } = after
-    Film { actors, scenes, lines, drives, takes, history: events, signatures, words, reasons } = now
+    Film {
+      actors,
+      accounts,
+      scenes,
+      lines,
+      drives,
+      takes,
+      history: events,
+      signatures,
+      words,
+      reasons,
+    } = now
+
     was = before.film
     role = roles.with_rank(tx.role)
 
@@ -70,6 +83,7 @@ pub State is saved_state.Stored {
     tx.guard_rule("only the producer sets someone else's name", only_own_name or role is :producer)
 
     same_script = actors.all_changes(was.actors, (_, _, _) => false)
+      and accounts.all_changes(was.accounts, (_, _, _) => false)
       and scenes.all_changes(was.scenes, (_, _, _) => false)
       and lines.all_changes(was.lines, (_, _, _) => false)
       and words.all_changes(was.words, (_, _, _) => false)

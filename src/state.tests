@@ -48,6 +48,7 @@ test "only the producer sets someone else's name" {
 
 test "only the producer changes the cast and the script" {
   expect roles_allowed(db => db.film.actors.remove("emeka")) == [:producer]
+  expect roles_allowed(db => db.film.accounts.put("ann", "emeka")) == [:producer]
   expect roles_allowed(db => db.film.scenes.remove("market")) == [:producer]
   expect roles_allowed(db => db.film.lines.remove("reply")) == [:producer]
   expect roles_allowed(db => db.film.words.put("reply", Private("emeka", "No."))) == [:producer]

@@ -1,4 +1,5 @@
 // Every take in the film, a page at a time, since a feature has thousands.
+import csv
 import fields
 import text_search
 import extra/data_table { Query, ServerPage }
@@ -39,7 +40,7 @@ fn mark_of(logged: Take, track: Track) -> Mark {
 }
 
 // In the order that they were logged.
-pub fn rows(film: Film) -> List<LogRow> {
+fn rows(film: Film) -> List<LogRow> {
   film.takes.all().to_list().map(((id, logged)) => row_of(film, id, logged))
 }
 
@@ -80,4 +81,21 @@ export query page(user: User, db: State, query: Query) -> ServerPage<LogRow> {
 
 fn keep_checked(edit found: List<LogRow>, checked: [Text], value_of: fn(LogRow) -> Text) {
   if not checked.is_empty() { found.retain(row => checked.has(value_of(row))) }
+}
+
+// The whole log as CSV, in the script's order, for the editor.
+export query sheet(user: User, db: State) -> Text {
+  var all = rows(db.film_to_read(user))
+  text_order.sort_by(edit all, row => row.name)
+
+  // A spreadsheet would read a take such as 4/1/2 as a date, unless it's a code.
+  var writer = csv.Writer.for_people(',', [:codes])
+  writer.write_row(["Take", "Lines", "Cast", "Picture", "Sound", "Drives", "Note"])
+  for row in all {
+    LogRow { name, lines, speakers, picture, sound, drives: labels, note, .. } = row
+    writer.write_row([name, lines, speakers, picture.name, sound.name, labels, note])
+  }
+
+  // The byte-order mark tells Excel that names such as Ọlá are in UTF-8.
+  "\u{feff}{writer.take_text()}"
 }

@@ -60,3 +60,18 @@ test "the drives' screen leads to the takes that aren't backed up" with test_tab
     expect tab.texts(css("td .slate")) == ["4/1/3", "4/1/2"]
   })
 }
+
+test "the editor gets the whole log as a spreadsheet" with test_tabs {
+  play(() => {
+    tab = three_takes().unit.producer.open_tab("/takes")
+    tab.click("Download for the editor")
+    [file] = tab.downloads() else never
+    expect file.body.starts_with("\u{feff}")
+    expect file.text().lines() == [
+      "Take,Lines,Cast,Picture,Sound,Drives,Note",
+      `"'4/1/1","lines 1–2","Emeka, Ngozi","accepted","rejected","Blue, Red",""`,
+      `"'4/1/2","line 2","Emeka","unrecorded","unjudged","Red",""`,
+      `"'4/1/3","line 3","Ngozi","unjudged","unjudged","",""`,
+    ]
+  })
+}

@@ -3,6 +3,7 @@ import ../../src/account
 import ../../src/parts { Evidence }
 import ../../src/releases { Release }
 import ./actor_card { LastStep }
+import ./cast_forms { ActorMenu }
 import ./evidence_table { EvidenceTable }
 import ./release_sheet { ReleaseSheet }
 import ./shell { Shell }
@@ -22,6 +23,9 @@ view ActorScreen(id: Text) at "/cast/{id}" in Shell {
         <h1>{@actor.details.name}</h1>
         if not @actor.details.character.is_blank() { <p>"as {@actor.details.character}"</p> }
       </hgroup>
+      if @me.rights.has(:plan) {
+        <ActorMenu actor={@actor} may_remove={@release.stage is :no_lines}/>
+      }
     </header>
     match @release.stage {
       :no_lines => <p class="empty">

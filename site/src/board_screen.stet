@@ -1,10 +1,11 @@
 // The first screen, which says who is clear to wrap.
 import icons { Icon }
 import ../../share/progress { Progress }
-import ../../src/account
+import ../../src/account { Me }
 import ../../src/board { Standing }
 import ./actor_card { ActorCard }
 import ./cast_forms { NewActorDialog }
+import ./own_part_view { OwnPartView }
 import ./shell { Shell }
 
 // The board's sections.
@@ -24,33 +25,41 @@ fn group_of(standing: Standing) -> Group {
   }
 }
 
-view BoardScreen() at "/" in Shell {
+view HomeScreen() at "/" in Shell {
   live me = await Server.account.me()
-  live standings = await Server.board.standings()
-  live may_sign = @me.rights.has(:sign)
+  live home = await Server.board.home()
+
+  match @home {
+    :everyone(standings) => <Board standings={standings} me={@me}/>
+    :own(part) => <OwnPartView part={part}/>
+  }
+}
+
+view Board(standings: List<Standing>, me: Me) {
+  live may_sign = me.rights.has(:sign)
   var is_adding = false
 
   <title>"Who can wrap"</title>
   <main class="flow">
     <header>
       <h1>"Who can wrap"</h1>
-      if @me.rights.has(:plan) {
+      if me.rights.has(:plan) {
         <button on.click={@is_adding = true}><Icon name={icons.plus}/>"Add an actor"</button>
       }
     </header>
-    if @standings.is_empty() {
-      <FirstSteps may_plan={@me.rights.has(:plan)}/>
+    if standings.is_empty() {
+      <FirstSteps may_plan={me.rights.has(:plan)}/>
     } else {
-      <Totals standings={@standings}/>
+      <Totals standings={standings}/>
     }
     <div class="board">
       <div>
-        <Section group={:called_back} standings={@standings} may_sign={@may_sign}/>
-        <Section group={:needed} standings={@standings} may_sign={@may_sign}/>
+        <Section group={:called_back} standings={standings} may_sign={@may_sign}/>
+        <Section group={:needed} standings={standings} may_sign={@may_sign}/>
       </div>
       <div>
-        <Section group={:ready} standings={@standings} may_sign={@may_sign}/>
-        <Section group={:released} standings={@standings} may_sign={@may_sign}/>
+        <Section group={:ready} standings={standings} may_sign={@may_sign}/>
+        <Section group={:released} standings={standings} may_sign={@may_sign}/>
       </div>
     </div>
   </main>

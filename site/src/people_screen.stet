@@ -2,6 +2,8 @@
 // page.
 import avatar { Avatar }
 import widgets/menus
+import ../../src/cast
+import ../../src/own_part
 import ../../src/people { Person }
 import ../../src/roles { Role }
 import ./layout { Field }
@@ -59,11 +61,33 @@ view PersonRow(person: Person) {
   <li tabindex="-1">
     <Avatar name={person.name}/>
     <div>{person.name} <small>{person.email}</small></div>
+    if person.role is :actor { <CastPicker person={person}/> }
     if person.is_invited { <span class="badge warning">"invited"</span> }
     if person.is_disabled { <span class="badge danger">"disabled"</span> }
     <span class="badge">{person.role.name}</span>
     if person.may_change { <PersonMenu person={person}/> }
   </li>
+}
+
+view CastPicker(person: Person) {
+  live actors = Server.cast.list()
+  live links = Server.own_part.links()
+  live saved = (@links else []).first_where(link => link.user_id == person.id)?.actor_id
+  live actor_id = if Server.own_part.link.pending_for(person.id) is some(sent) {
+    sent.actor_id
+  } else {
+    @saved
+  }
+
+  <select
+    class="cast-picker"
+    aria-label="Who {person.name} is in the cast"
+    value={@actor_id}
+    on.change={Server.own_part.link(person.id, value)}
+  >
+    <option value="">"Not linked to the cast"</option>
+    for actor in @actors else [] { <option value={actor.id}>{actor.details.name}</option> }
+  </select>
 }
 
 view PersonMenu(person: Person) {

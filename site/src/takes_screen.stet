@@ -1,4 +1,5 @@
 // The take log, where the crew also marks a whole card of takes as copied.
+import browser
 import icons { Icon }
 import locale
 import extra/data_table { column, Column, DataTable, FilterOption, Query }
@@ -30,6 +31,11 @@ fn log_columns() -> List<Column> {
     column("note", "Note", sortable: false, cell_class: "wrap"),
     column("logged_at", "Logged", width: 170, cell_class: "wide-only"),
   ]
+}
+
+fn download() {
+  sheet = await Server.take_log.sheet()
+  Files.download(File([sheet], "take-log.csv"))
 }
 
 view TakesScreen(
@@ -85,6 +91,9 @@ view TakesScreen(
         <h1>"Take log"</h1>
         <p>"Tick the takes that you've copied, and say which drive they're on."</p>
       </hgroup>
+      <button on.click={await download()}>
+        <Icon name={icons.download}/>"Download for the editor"
+      </button>
     </header>
     <DataTable table={@table} label="Takes" empty="No takes yet. Open a scene to log one.">
       view cell(row, field) { <Cell row={row} field={field}/> }

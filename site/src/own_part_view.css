@@ -1,0 +1,4 @@
+.answer { --tint: var(--to-copy); align-items: center; justify-items: center; padding-block: 3rem 2rem; text-align: center }
+.answer.released { --tint: var(--usable) }
+.answer h1 { margin: 0; color: var(--tint) }
+.picture { width: 2.75rem; height: 2.75rem; color: var(--tint) }

@@ -1,0 +1,66 @@
+// An actor's own screen, which says whether they can go home.
+import icons { Icon }
+import locale
+import ../../src/own_part { OwnLine, OwnPart }
+
+pub view OwnPartView(part: OwnPart?) {
+  <title>"Can I go home?"</title>
+  <main class="flow narrow">
+    if part is some(own) {
+      <Answer part={own}/>
+      <OwnLines title="Not covered yet" lines={own.lines.filter(line => not line.is_covered)}/>
+      <OwnLines title="In the can" lines={own.lines.filter(line => line.is_covered)}/>
+    } else {
+      <p class="empty">
+        "Your lines will be here once the producer links your account to the cast."
+      </p>
+    }
+  </main>
+}
+
+view Answer(part: OwnPart) {
+  live left = part.lines.count(line => not line.is_covered)
+
+  <div
+    class="card stack clapper answer"
+    class.released={part.released_at is not none}
+    role="status"
+  >
+    if part.released_at is some(signed_at) {
+      <Icon name={icons.house} class="picture"/>
+      <h1>"You're clear to go home"</h1>
+      <p>
+        "Thank you, {part.actor.details.name}. Your release was signed on {locale.date_time(signed_at)}."
+      </p>
+    } else {
+      <Icon name={icons.hand} class="picture"/>
+      <h1>"Please don't leave yet"</h1>
+      <p>
+        if part.lines.is_empty() {
+          "Your lines haven't been listed yet."
+        } else if @left == 0 {
+          "All your lines are covered. Wait for the producer to sign your release."
+        } else {
+          "The crew still needs {@left} of your {part.lines.size.with_noun("line", "lines")}."
+        }
+      </p>
+    }
+  </div>
+}
+
+view OwnLines(title: Str, lines: List<OwnLine>) {
+  if not lines.is_empty() {
+    <section aria-label={title}>
+      <h2>{title}</h2>
+      <ul class="list">
+        for line in lines {
+          <li>
+            <div>
+              <b>"Scene {line.scene}, line {line.number}"</b><p class="script">{line.words}</p>
+            </div>
+          </li>
+        }
+      </ul>
+    </section>
+  }
+}

@@ -1,0 +1,2 @@
+.list > li { flex-wrap: wrap }
+.cast-picker { width: 12rem }

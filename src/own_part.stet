@@ -1,0 +1,55 @@
+// What an actor who signs in is shown: their own lines, and whether they can go home. It says
+// nothing of takes, verdicts or anyone else's lines.
+import calls
+import server/backend { Tx, User }
+import server/private_rows { Reader }
+import ./cast { CastMember }
+import ./film { Film }
+import ./parts
+import ./state { State }
+
+pub data OwnLine { key id: Text, scene: Text, number: Int, words: Text, is_covered: Bool }
+
+pub data OwnPart { actor: CastMember, released_at: Moment?, lines: List<OwnLine> }
+
+// The reader's owner is the actor's id, so it can't open anyone else's words.
+pub fn read_with(film: Film, reader: Reader) -> OwnPart {
+  claim if succeeds { result.actor.id == reader.owner }
+
+  lines = parts.lines_of(film, reader.owner).map(line => OwnLine {
+    id: line.id,
+    scene: line.scene,
+    number: line.number,
+    words: words_of(film, reader, line.id),
+    is_covered: line.coverage.is_covered(),
+  })
+
+  released_at = film.signatures.get(reader.owner)?.at
+  OwnPart { actor: cast.listed(film, reader.owner), released_at, lines }
+}
+
+fn words_of(film: Film, reader: Reader, line_id: Str) -> Text {
+  stored = film.words.get(line_id) else panic("every line is given its words")
+  stored.read(reader) else panic("a line's words belong to its speaker")
+}
+
+pub data Link { user_id: Text, actor_id: Text }
+
+export query links(user: User, db: State) -> List<Link> {
+  db.film_to_read(user).accounts
+    .all()
+    .map(row => Link { user_id: row.key(), actor_id: row.value() })
+}
+
+// Says which member of the cast an account belongs to, if any.
+export mutation link(edit db: State, edit tx: Tx, user_id: Text, actor_id: Text?) {
+  edit film = db.film_to_change(tx, :plan)
+  if tx.members.get(user_id) is none { fail calls.not_found("That account has been removed.") }
+  match actor_id {
+    some(id) => {
+      _ = cast.find(film, id)
+      film.accounts.put(user_id, id)
+    }
+    none => film.accounts.remove(user_id)
+  }
+}

@@ -1,0 +1,52 @@
+import calls { Seen }
+import test_tabs { css }
+import server/scenarios { becomes_true }
+import ./main { play }
+import ./on_set { Shoot }
+import ./people { invited }
+import ./board
+
+with scenarios
+
+test "an actor sees their own lines once they're linked, and when they can go" with test_tabs {
+  play(() => {
+    shoot = Shoot()
+    _ = shoot.cover([1, 2])
+    tab = invited("ngozi").0.open_tab("/")
+    expect tab.has_text(css("main"), "once the producer links your account")
+      and tab.count(css("nav a")) == 0
+
+    office = shoot.unit.producer.open_tab("/people")
+    office.type("Who ngozi is in the cast", "Ngozi")
+    expect becomes_true(5s, () => tab.is_visible("The crew still needs 1 of your 2 lines."))
+    expect tab.texts(css("[aria-label='Not covered yet'] b")) == ["Scene 4, line 3"]
+    expect tab.is_visible("Who is there?") and not tab.received_text().contains("only me")
+
+    last = shoot.cover([3])
+    expect becomes_true(5s, () => tab.has_text(css(".answer"), "Wait for the producer to sign"))
+    shoot.sign(shoot.ngozi)
+    expect becomes_true(5s, () => tab.is_visible("You're clear to go home"))
+    shoot.judge(last, :picture, :rejected)
+    expect becomes_true(5s, () => tab.is_visible("Please don't leave yet"))
+
+    tab.visit("/scenes/{shoot.scene}")
+    expect tab.is_visible("That's only for the crew. Your own lines are on the first screen.")
+  })
+}
+
+test "an actor can't link themselves, and loses a link that's undone or whose actor is removed" {
+  play(() => {
+    shoot = Shoot()
+    ((actor, id), producer) = (invited("musa"), shoot.unit.producer)
+    expect actor.send(Server.own_part.link(id, shoot.ngozi)) fails e and e.kind is :forbidden
+
+    producer.send(Server.own_part.link(id, shoot.ngozi))
+    producer.send(Server.own_part.link(id, none))
+    expect actor.send(Server.board.home()) == :own(none)
+
+    musa = shoot.unit.add_actor("Musa")
+    producer.send(Server.own_part.link(id, musa))
+    producer.send(Server.cast.remove(Seen.of(shoot.release(musa).terms.actor)))
+    expect actor.send(Server.board.home()) == :own(none)
+  })
+}
