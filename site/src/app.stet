@@ -3,6 +3,7 @@
 import calls { CallError }
 import site
 import ./account_screen
+import ./activity_screen
 import ./actor_screen
 import ./board_screen
 import ./drives_screen

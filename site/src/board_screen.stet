@@ -43,6 +43,7 @@ view Board(standings: List<Standing>, me: Me) {
   <main class="flow">
     <header>
       <h1>"Who can wrap"</h1>
+      <a class="button ghost" href="/activity"><Icon name={icons.history}/>"Activity"</a>
       if me.rights.has(:plan) {
         <button on.click={@is_adding = true}><Icon name={icons.plus}/>"Add an actor"</button>
       }

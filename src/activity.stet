@@ -1,0 +1,24 @@
+// The history, as the crew reads it.
+import server/backend { User }
+import ./account { Byline }
+import ./film { ReleaseChange }
+import ./state { State }
+
+pub data Entry { key id: Text, byline: Byline, what: Text, release: ReleaseChange? }
+
+// `next` is what to pass as `before` for the following page, if there is one.
+pub data EntryPage { entries: List<Entry>, next: Text? }
+
+const page_size = 50
+
+export query newest(user: User, db: State, before: Text?) -> EntryPage {
+  newest_first = db.film_to_read(user).history.all().reversed()
+  page = newest_first.page(before else "", page_size, (id, event) => Entry {
+    id,
+    byline: account.byline(db, event.stamp),
+    what: event.what,
+    release: event.release,
+  })
+
+  EntryPage { entries: page.items, next: page.next }
+}

@@ -1,0 +1,38 @@
+import test_tabs { css }
+import server/scenarios
+import ./main { play }
+import ./on_set { Shoot, Unit }
+
+with scenarios, test_tabs
+
+test "the activity says who did what, newest first, and leaves out a call that was refused" {
+  play(() => {
+    shoot = Shoot()
+    take_id = shoot.cover([2])
+    shoot.sign(shoot.emeka)
+    shoot.judge(take_id, :sound, :rejected, reason: "Flat")
+    expect shoot.sign(shoot.emeka) fails _
+    tab = shoot.unit.crew.open_tab("/")
+    tab.click("Activity")
+    expect tab.texts(css(".entry"))[..7] == [
+      "Kemi reopened the release of Emeka",
+      "Kemi rejected the sound of take 4/1/1",
+      "Funke signed the release of Emeka",
+      "Kemi accepted the sound of take 4/1/1",
+      "Kemi accepted the picture of take 4/1/1",
+      "Tunde logged take 4/1/1",
+      "Tunde added the drive Blue",
+    ]
+  })
+}
+
+test "the second page starts where the first one ends" {
+  play(() => {
+    unit = Unit()
+    for number in 1..=52 { _ = unit.add_scene("{number}") }
+    tab = unit.crew.open_tab("/activity")
+    expect tab.texts(css(".entry")).last() == "Funke added scene 3"
+    tab.click("Older")
+    expect tab.texts(css(".entry")) == ["Funke added scene 2", "Funke added scene 1"]
+  })
+}
