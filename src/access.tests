@@ -37,7 +37,7 @@ const closed_to_crew = """
   {closed_to_actors} /_calls/cast/list /_calls/scenes/list /_calls/scenes/one
   /_calls/lines/of_scene /_calls/drives/* /_calls/takes/* /_calls/take_cards/*
   /_calls/judging/queue /_calls/judging/needed_count /_calls/copies/* /_calls/releases/one
-  /_calls/own_part/links /_calls/parts/* /_calls/warnings/* /_calls/take_log/* /_calls/activity/*
+  /_calls/own_part/links /_calls/parts/* /_calls/warnings/* /_calls/take_log/* /_calls/activity/* /_calls/title/get
   """
 
 // This is called twice, on one server. If the test can't make an export work, it prints a line to

@@ -97,6 +97,7 @@ pub type History = store.Table<Text, Event, store.InMemory, EventIndexes>
 
 // A table is keyed by its rows' ids, unless it says otherwise.
 pub data Film {
+  title: Caption = "",
   actors: store.Table<Text, Actor> = store.Table(),
   scenes: store.Table<Text, Scene> = store.Table(),
   lines: store.Table<Text, Line, store.InMemory, LineIndexes> = store.Table(),

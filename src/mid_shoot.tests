@@ -1,11 +1,13 @@
 // A film in the middle of its shoot, with an actor at every stage. It's for looking at screens, as
 // in:
 //     stet eval src/main.stet 'mid_shoot().unit.producer.open_tab("/").screenshot("board")'
+import calls { Edit }
 import test_tabs { css }
 import server/scenarios { wait }
 import ./main { play }
 import ./on_set { Shoot, Unit }
 import ./pasting
+import ./title
 
 const market = """
   AMARA: Three thousand for tomatoes? Are they wearing gold?
@@ -34,6 +36,7 @@ const parlor = """
 // Ngozi plays Amara, and Emeka plays Obi. The Shoot's scene is the one in the market.
 pub fn mid_shoot() -> Shoot {
   unit = Unit()
+  _ = unit.producer.send(Server.title.set(Edit.of("", "Change for a Thousand")))
   (ngozi, emeka) =
     (unit.add_actor("Ngozi Eze", character: "Amara"), unit.add_actor("Emeka Obi", character: "Obi"))
   bisi = unit.add_actor("Bisi Ogunleye", character: "Mama Put")

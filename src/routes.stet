@@ -21,6 +21,7 @@ import ./state { database }
 import ./take_cards
 import ./take_log
 import ./takes
+import ./title
 import ./warnings
 
 // To keep one user from filling the server, add `calls_per_tenant` (`stet doc OVERLOAD`).
@@ -50,6 +51,7 @@ pub fn add(edit router: backend.Router) {
   take_cards.add_routes(edit router)
   take_log.add_routes(edit router)
   takes.add_routes(edit router)
+  title.add_routes(edit router)
   warnings.add_routes(edit router)
   backend.add_sign_out(edit router, database)
   router.background(() => account_mail.send_codes(database))

@@ -64,6 +64,7 @@ pub State is saved_state.Stored {
     // A new table won't compile until it's listed here.
     State { names, film: now } = after
     Film {
+      title,
       actors,
       accounts,
       scenes,
@@ -82,7 +83,8 @@ pub State is saved_state.Stored {
     only_own_name = names.all_changes(before.names, (member_id, _, _) => member_id == tx.user_id)
     tx.guard_rule("only the producer sets someone else's name", only_own_name or role is :producer)
 
-    same_script = actors.all_changes(was.actors, (_, _, _) => false)
+    same_script = title == was.title
+      and actors.all_changes(was.actors, (_, _, _) => false)
       and accounts.all_changes(was.accounts, (_, _, _) => false)
       and scenes.all_changes(was.scenes, (_, _, _) => false)
       and lines.all_changes(was.lines, (_, _, _) => false)

@@ -47,6 +47,7 @@ test "only the producer sets someone else's name" {
 }
 
 test "only the producer changes the cast and the script" {
+  expect roles_allowed(db => db.film.title = "Go-Slow") == [:producer]
   expect roles_allowed(db => db.film.actors.remove("emeka")) == [:producer]
   expect roles_allowed(db => db.film.accounts.put("ann", "emeka")) == [:producer]
   expect roles_allowed(db => db.film.scenes.remove("market")) == [:producer]

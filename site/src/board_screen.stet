@@ -5,6 +5,7 @@ import ../../src/account { Me }
 import ../../src/board { Standing }
 import ./actor_card { ActorCard }
 import ./cast_forms { NewActorDialog }
+import ./film_title { FilmTitle }
 import ./own_part_view { OwnPartView }
 import ./shell { Shell }
 
@@ -42,7 +43,7 @@ view Board(standings: List<Standing>, me: Me) {
   <title>"Who can wrap"</title>
   <main class="flow">
     <header>
-      <h1>"Who can wrap"</h1>
+      <hgroup><h1>"Who can wrap"</h1><FilmTitle may_plan={me.rights.has(:plan)}/></hgroup>
       <a class="button ghost" href="/activity"><Icon name={icons.history}/>"Activity"</a>
       if me.rights.has(:plan) {
         <button on.click={@is_adding = true}><Icon name={icons.plus}/>"Add an actor"</button>

@@ -6,8 +6,10 @@ import locale
 import widgets/dialog
 import ../../src/parts { Evidence }
 import ../../src/releases { Release }
+import ../../src/title
 
 pub view ReleaseSheet(release: Release, part: List<Evidence>, may_sign: Bool) {
+  live film = Server.title.get()
   live actor = release.terms.actor.details
   live scene_count = Set.of(part.map(it => it.line.scene_id)).size
   live signature = if release.stage is :released { release.steps.last()?.byline } else { none }
@@ -22,6 +24,7 @@ pub view ReleaseSheet(release: Release, part: List<Evidence>, may_sign: Bool) {
       }
     </h2>
     <dl>
+      if @film is some(name) and not name.is_blank() { <div><dt>"Film"</dt><dd>{name}</dd></div> }
       if not @actor.character.is_blank() {
         <div><dt>"Character"</dt><dd>{@actor.character}</dd></div>
       }
