@@ -22,11 +22,15 @@ test "the producer adds an actor, whom the crew then sees" with test_tabs {
   })
 }
 
-test "nobody but the producer adds an actor" {
+test "nobody but the producer adds or removes an actor" {
   play(() => {
     (other, _) = invited("ann", each(:actor, :crew, :director))
     expect other.send(Server.cast.add(Details { name: "Ann", character: "" })) fails e
       and e.message == "Only the producer can change the cast or the script."
+
+    shoot = Shoot()
+    extra = shoot.release(shoot.unit.add_actor("Musa")).terms.actor
+    expect other.send(Server.cast.remove(Seen.of(extra))) fails e and e.kind is :forbidden
   })
 }
 

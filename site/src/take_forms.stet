@@ -96,6 +96,8 @@ view TakeFields(edit details: Draft<Details>, script: List<ScriptLine>, last: Ta
 
 view LinePicker(edit line_ids: Draft<List<Text>>, script: List<ScriptLine>, last: TakeCard?) {
   live uncovered = script.filter(line => not line.coverage.is_covered())
+  live ticked = @line_ids.value() else []
+  live still_there = @ticked.filter(id => script.any(line => line.id == id))
 
   <fieldset>
     <legend>"Lines in this take"</legend>
@@ -113,6 +115,13 @@ view LinePicker(edit line_ids: Draft<List<Text>>, script: List<ScriptLine>, last
       }
       <button type="button" class="small" on.click={@line_ids.set([])}>"None"</button>
     </div>
+    // Such a line has no box any more, so there has to be another way to untick it.
+    if @still_there.size < @ticked.size {
+      <p class="alert warning">
+        "A line that you ticked has just been cut or rewritten. "
+        <button type="button" class="link" on.click={@line_ids.set(@still_there)}>"Leave it out"</button>
+      </p>
+    }
     <div class="line-choices">
       for line in script {
         <label>
