@@ -1,0 +1,126 @@
+#!/usr/bin/env python3
+"""Runs a feature film through the built server, which first has to start with no settings.
+
+It has 20 actors, 100 scenes, 1,500 lines and 1,500 takes. Every actor is released, and then one lost
+drive has to reopen them all. It prints how long each screen's query takes at that size.
+"""
+import contextlib
+import http.client
+import json
+import os
+import re
+import subprocess
+import time
+import uuid
+
+PASSWORD = "a-long-password"
+SETTINGS = {"ADMIN_EMAIL": "producer@example.com", "ADMIN_PASSWORD": PASSWORD, "SMTP": "log"}
+
+
+class Client:
+    def __init__(self):
+        self.cookie = ""
+
+    def call(self, name, /, **arguments):
+        headers = {"content-type": "application/json", "idempotency-key": str(uuid.uuid4()), "cookie": self.cookie}
+        with contextlib.closing(connect()) as connection:
+            connection.request("POST", f"/_calls/{name}", json.dumps(arguments), headers)
+            reply = connection.getresponse()
+            body = reply.read()
+        assert reply.status < 300, (name, reply.status, body)
+        cookies = [value.split(";")[0] for value in reply.headers.get_all("set-cookie", [])]
+        self.cookie = "; ".join(cookies) or self.cookie
+        return json.loads(body) if body else None
+
+
+def connect():
+    return http.client.HTTPConnection("127.0.0.1", int(os.environ["PORT"]), timeout=60)
+
+
+def wait_for(attempt):
+    for _ in range(600):
+        with contextlib.suppress(OSError):
+            if result := attempt():
+                return result
+        time.sleep(0.1)
+    raise TimeoutError(attempt)
+
+
+def is_serving():
+    with contextlib.closing(connect()) as connection:
+        connection.request("GET", "/healthz")
+        return connection.getresponse().status == 200
+
+
+@contextlib.contextmanager
+def server(settings):
+    with open("server.log", "w") as log:
+        process = subprocess.Popen([os.environ["PROGRAM"]], env={**os.environ, **settings}, stdout=log, stderr=log)
+    try:
+        wait_for(is_serving)
+        yield
+    finally:
+        process.terminate()
+        process.wait()
+
+
+def signed_in(name):
+    client = Client()
+    client.call("account/sign_in", email=f"{name}@example.com", password=PASSWORD)
+    return client
+
+
+def invite_director(producer):
+    producer.call("people/invite", name="Kemi", email="director@example.com", role="director")
+    link = wait_for(lambda: re.search(r"/reset#([\w-]+)", open("server.log").read()))
+    Client().call("reset/set_password", code=link[1], password=PASSWORD)
+    return signed_in("director")
+
+
+def shoot_scene(producer, director, number, drives):
+    scene = producer.call("scenes/add", details={"number": str(number), "heading": "EXT. THIRD MAINLAND BRIDGE"})
+    rows = [f"Actor {(number + line % 3) % 20}: We'll never get there in this go-slow." for line in range(15)]
+    producer.call("pasting/add", scene_id=scene, dialogue="\n".join(rows))
+    line_ids = [line["id"] for line in producer.call("lines/of_scene", scene_id=scene)]
+    for take in range(1, 16):
+        details = {"shot": 1, "number": take, "recording": "both", "line_ids": line_ids, "note": ""}
+        take_id = producer.call("takes/log", scene_id=scene, details=details, drive_ids=drives)
+    for track in ["picture", "sound"]:
+        subject = {"take_id": take_id, "track": track, "details": details}
+        director.call("judging/judge", seen=subject, verdict="accepted", reason="")
+    return scene
+
+
+def timed(client, name, **arguments):
+    start = time.monotonic()
+    result = client.call(name, **arguments)
+    print(f"{name}: {(time.monotonic() - start) * 1000:.0f} ms")
+    return result
+
+
+def stages(producer, actors):
+    return {producer.call("releases/one", actor_id=actor)["stage"] for actor in actors}
+
+
+with server({}):
+    pass
+
+with server(SETTINGS):
+    producer = signed_in("producer")
+    director = invite_director(producer)
+    actors = [producer.call("cast/add", details={"name": f"Actor {n}", "character": ""}) for n in range(20)]
+    drives = [producer.call("drives/add", details={"label": label, "kept_by": ""}) for label in ["Red", "Blue"]]
+    scenes = [shoot_scene(producer, director, number, drives) for number in range(1, 101)]
+    for name in ["board/home", "scenes/list", "judging/queue", "judging/needed_count", "drives/holdings"]:
+        timed(producer, name)
+    timed(producer, "take_cards/of_scene", scene_id=scenes[0])
+    timed(producer, "parts/evidence", actor_id=actors[0])
+    assert timed(producer, "take_log/page", query={})["total"] == 1500
+    for actor in actors:
+        producer.call("releases/sign", seen=producer.call("releases/one", actor_id=actor)["terms"])
+
+with server(SETTINGS):
+    assert stages(producer, actors) == {"released"}
+    timed(producer, "drives/add", details={"label": "Teal", "kept_by": ""})
+    timed(producer, "drives/set_lost", seen=producer.call("drives/list")[0], is_lost=True)
+    assert stages(producer, actors) == {"needed"}
