@@ -44,6 +44,7 @@ nav a { position: relative }
 nav .count { min-width: 1.3rem; padding: 0 0.35rem; border-radius: 1rem; background: var(--primary); color: var(--primary-foreground); font-size: 0.75rem; line-height: 1.3rem; text-align: center }
 @media (max-width: 48rem) { nav .count { position: absolute; inset: 0 auto auto 58% } }
 
+p.alert { max-width: none }
 .form-dialog { width: 34rem }
 .form-dialog > h2 { margin-bottom: 1rem }
 textarea.tall { min-height: 12rem }

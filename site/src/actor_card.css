@@ -8,7 +8,7 @@
 .tally { color: var(--muted-foreground); font-variant-numeric: tabular-nums; white-space: nowrap }
 
 .last-step { color: var(--muted-foreground); font-size: 0.9em }
-.last-step.reopened { padding: 0.5rem 0.7rem; border-radius: var(--radius); background: color-mix(in srgb, var(--to-shoot) 9%, transparent); color: var(--to-shoot) }
+.last-step.reopened { max-width: none; padding: 0.5rem 0.7rem; border-radius: var(--radius); background: color-mix(in srgb, var(--to-shoot) 9%, transparent); color: var(--to-shoot) }
 .ready .reopened { padding: 0; background: none; color: var(--muted-foreground) }
 
 .wait { display: grid; grid-template-columns: 6.75rem 1fr; gap: 0.5rem; font-size: 0.92em }

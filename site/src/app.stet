@@ -7,7 +7,7 @@ import ./activity_screen
 import ./actor_screen
 import ./board_screen
 import ./drives_screen
-import ./layout { Doorway }
+import ./layout { Layout }
 import ./people_screen
 import ./reset_screens
 import ./review_screen
@@ -22,12 +22,14 @@ const config = site.Config {}
 
 // This takes a screen's place if there's no such address, or if a query that the screen awaits is
 // refused.
-view ErrorPage(error: CallError) at else in Doorway {
-  // If a session has just ended, the layout is already offering a sign-in.
-  if error.kind is :signed_out and not Server.session_ended {
-    <SignInForm/>
-  } else {
-    <h1>{error.message}</h1>
-    <a href="/">"Go to the first screen"</a>
-  }
+view ErrorPage(error: CallError) at else in Layout {
+  <main class="flow narrow doorway">
+    // If a session has just ended, the layout is already offering a sign-in.
+    if error.kind is :signed_out and not Server.session_ended {
+      <SignInForm/>
+    } else {
+      <h1>{error.message}</h1>
+      <a href="/">"Go to the first screen"</a>
+    }
+  </main>
 }

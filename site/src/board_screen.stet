@@ -49,7 +49,7 @@ view Board(standings: List<Standing>, me: Me) {
         <button on.click={@is_adding = true}><Icon name={icons.plus}/>"Add an actor"</button>
       }
     </header>
-    if standings.is_empty() {
+    if standings.all(standing => standing.stage is :no_lines) {
       <FirstSteps may_plan={me.rights.has(:plan)}/>
     } else {
       <Totals standings={standings}/>
@@ -114,6 +114,7 @@ view FirstSteps(may_plan: Bool) {
     <div class="card stack clapper">
       <h2>"Before the first take"</h2>
       <ol class="first-steps">
+        <li><a href="/account">"Give your name"</a> ", which goes on each release that you sign."</li>
         <li>"Add each actor who has lines."</li>
         <li><a href="/scenes">"List the scenes"</a> ", and who speaks each numbered line."</li>
         <li><a href="/people">"Invite the director"</a> " and the crew."</li>
@@ -121,6 +122,6 @@ view FirstSteps(may_plan: Bool) {
       </ol>
     </div>
   } else {
-    <p class="empty">"The producer hasn't listed the cast yet."</p>
+    <p class="empty">"The producer hasn't listed any lines yet."</p>
   }
 }

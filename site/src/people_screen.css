@@ -1,2 +1,2 @@
-.list > li { flex-wrap: wrap }
+.list > li { flex-wrap: wrap; align-items: center; gap: 0.6rem }
 .cast-picker { width: 12rem }

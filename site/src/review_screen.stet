@@ -11,7 +11,7 @@ view ReviewScreen() at "/review" in Shell {
 
   <title>"Review"</title>
   <main class="flow">
-    <hgroup>
+    <header><hgroup>
       <h1>"Review"</h1>
       <p>
         if @may_judge {
@@ -20,7 +20,7 @@ view ReviewScreen() at "/review" in Shell {
           "Lines are waiting for the director's verdict on these takes."
         }
       </p>
-    </hgroup>
+    </hgroup></header>
     if @queue.needed.total == 0 { <p class="empty">"No line is waiting for a verdict."</p> }
     <PileView label="Needed takes" pile={@queue.needed} may_judge={@may_judge}/>
     if @queue.spare.total > 0 {

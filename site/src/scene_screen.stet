@@ -32,6 +32,7 @@ view SceneScreen(id: Text) at "/scenes/{id}" in Shell {
       <hgroup>
         <h1>"Scene {@scene.details.number}"</h1>
         <p class="script">{@scene.details.heading}</p>
+        if not @cards.is_empty() { <a class="narrow-only" href="#takes">"Skip to its {@cards.size.with_noun("take", "takes")}"</a> }
       </hgroup>
       <button class="primary" on.click={@is_logging = true}>
         <Icon name={icons.clapperboard}/>"Log a take"
@@ -51,7 +52,7 @@ view SceneScreen(id: Text) at "/scenes/{id}" in Shell {
         may_plan={@me.rights.has(:plan)}
       />
     }
-    <h2>"Takes"</h2>
+    <h2 id="takes">"Takes"</h2>
     if @cards.is_empty() {
       <p class="empty">"Nothing has been shot for this scene yet."</p>
     }

@@ -1,8 +1,8 @@
-.dialogue { display: grid; grid-template-columns: 2rem 1fr; min-width: min(18rem, 60vw); font-weight: 400 }
+.dialogue { display: grid; grid-template-columns: 2rem minmax(0, 1fr); padding-block: 0.25rem; font-weight: 400 }
 .speaker { justify-self: start; color: inherit; font-size: 0.8em; font-weight: 650; letter-spacing: 0.05em; text-decoration: none; text-transform: uppercase; align-self: center }
 .speaker:hover { text-decoration: underline }
 .words { grid-column: 2; white-space: pre-line }
-.dialogue { padding-block: 0.25rem }
+@media screen and (min-width: 48rem) { .script-table { max-height: 75dvh } }
 .pair { display: grid; grid-template-columns: repeat(2, max-content); gap: 0.35rem }
 .pair > .badge { justify-content: start; min-width: 6.25rem; margin: 0 }
 

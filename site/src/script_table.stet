@@ -12,11 +12,14 @@ import ./marks { part_name, TrackIcon }
 
 // A take's column has its id for a field.
 fn columns_for(cards: [TakeCard], may_plan: Bool) -> List<Column> {
+  // With no width, the words take the spare room, but many takes would squeeze them out.
+  words_width: data_table.Width? = if cards.size > 4 { 380 } else { none }
   var columns: List<Column> = [
-    column("details.words", "Line", sortable: false, cell_class: "wrap"),
+    column("details.words", "Line", sortable: false, width: words_width, cell_class: "wrap"),
     column("coverage", "Picture and sound", width: 236, cell_class: "halves", has_data: false),
   ]
 
+  if may_plan { columns.push(data_table.actions_column("Change")) }
   for card in cards {
     label = "{card.details.shot}/{card.details.number}"
     columns.push(
@@ -24,7 +27,6 @@ fn columns_for(cards: [TakeCard], may_plan: Bool) -> List<Column> {
     )
   }
 
-  if may_plan { columns.push(data_table.actions_column("Change")) }
   columns
 }
 
@@ -38,7 +40,7 @@ pub view ScriptTable(
   live table = data_table.table(script, line => line.id, @columns, is_paged: false)
   var editing_id: Text? = none
 
-  <data_table.Table table={@table} label="Lines" class="script-table">
+  <data_table.Table table={@table} label="Lines" class="script-table pin-first">
     view cell(line, field) {
       match field {
         "details.words" => <Dialogue line={line}/>
