@@ -42,6 +42,7 @@ a.badge { text-decoration: none }
 
 nav a { position: relative }
 nav .count { min-width: 1.3rem; padding: 0 0.35rem; border-radius: 1rem; background: var(--primary); color: var(--primary-foreground); font-size: 0.75rem; line-height: 1.3rem; text-align: center }
+nav .count.urgent { background: var(--to-shoot); color: var(--background) }
 @media (max-width: 48rem) { nav .count { position: absolute; inset: 0 auto auto 58% } }
 
 p.alert { max-width: none }

@@ -17,6 +17,7 @@ pub data Wait { key progress: Progress, count: Int, scenes: List<SceneLines> }
 pub data Standing {
   actor: CastMember,
   stage: Stage,
+  is_called_back: Bool,
   last_step: Step?,
   line_count: Int,
   covered_count: Int,
@@ -32,11 +33,24 @@ export query home(user: User, db: State) -> Home {
   :everyone(cast.in_order(film).map(actor => standing(db, film, actor)))
 }
 
+// Whatever screen the crew is on, it shows this.
+export query called_back_count(user: User, db: State) -> Int {
+  film = db.film_to_read(user)
+  film.actors.all().keys().count(actor_id => is_called_back(film, actor_id))
+}
+
+// Whether an actor who was told that they could go is needed after all.
+fn is_called_back(film: Film, actor_id: Str) -> Bool {
+  latest = film.history.all_with_key(it => it.release, actor_id).values().last()
+  latest?.release?.step is some(:reopened(_)) and releases.stage_of(film, actor_id) is :needed
+}
+
 fn standing(db: State, film: Film, actor: CastMember) -> Standing {
   part = parts.lines_of(film, actor.id)
   Standing {
     actor,
     stage: releases.stage_of(film, actor.id),
+    is_called_back: is_called_back(film, actor.id),
     last_step: releases.steps_of(db, film, actor.id).last(),
     line_count: part.size,
     covered_count: part.count(line => line.coverage.is_covered()),

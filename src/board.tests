@@ -59,3 +59,17 @@ test "an open board follows an actor from ready to released to reopened" with te
     expect names_in(tab, "Still needed") == ["Ngozi"]
   })
 }
+
+test "a reopened release shows on every screen, until its lines are covered again" with test_tabs {
+  play(() => {
+    shoot = Shoot()
+    take_id = shoot.cover([2])
+    shoot.sign(shoot.emeka)
+    tab = shoot.unit.producer.open_tab("/drives")
+    expect tab.count(css(".urgent")) == 0
+    shoot.judge(take_id, :sound, :rejected)
+    expect becomes_true(5s, () => tab.texts(css(".urgent")) == ["1"])
+    _ = shoot.cover([2])
+    expect becomes_true(5s, () => tab.count(css(".urgent")) == 0)
+  })
+}

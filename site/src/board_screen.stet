@@ -21,7 +21,7 @@ fn group_of(standing: Standing) -> Group {
   match standing.stage {
     :released => :released
     :ready => :ready
-    :needed if standing.last_step?.step is some(:reopened(_)) => :called_back
+    :needed if standing.is_called_back => :called_back
     :needed | :no_lines => :needed
   }
 }

@@ -6,6 +6,7 @@ import widgets/dialog
 import widgets/menus
 import widgets/toasts
 import ../../src/account { Me }
+import ../../src/board
 import ../../src/judging
 import ./layout { Layout }
 
@@ -29,12 +30,14 @@ pub view Shell(children: view()) in Layout {
 
 view Sections() {
   live section = router.segments().first() else ""
+  live called_back = Server.board.called_back_count()
   live waiting = Server.judging.needed_count()
 
   <nav aria-label="Sections">
     <a href="/" aria-current={if @section is "" | "cast" { "page" }}>
       <Icon name={icons.users}/>
       "Wrap"
+      if @called_back is some(count) and count > 0 { <span class="count urgent" title="Releases reopened">{count}</span> }
     </a>
     <a href="/scenes" aria-current={if @section == "scenes" { "page" }}>
       <Icon name={icons.scroll_text}/>
@@ -47,7 +50,7 @@ view Sections() {
     <a href="/review" aria-current={if @section == "review" { "page" }}>
       <Icon name={icons.monitor_play}/>
       "Review"
-      if @waiting is some(count) and count > 0 { <span class="count">{count}</span> }
+      if @waiting is some(count) and count > 0 { <span class="count" title="Takes to judge">{count}</span> }
     </a>
     <a href="/drives" aria-current={if @section == "drives" { "page" }}>
       <Icon name={icons.hard_drive}/>
