@@ -72,6 +72,11 @@ pub fn add_all(edit film: Film, edit tx: Tx, scene_id: Str, added: [Details]) {
   }
 
   for details in added {
+    // The lines that were there are left alone, which shows that each keeps its speaker.
+    invariant every id: Text {
+      if (old film).lines.row(id) is some(line) { film.lines.row(id) == line }
+    }
+
     check_number_is_free(film, scene_id, details.number)
     insert(edit film, tx.new_id(), scene_id, details)
   }

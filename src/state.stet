@@ -9,8 +9,8 @@ import server/private_rows { Private }
 import server/saved_state { Tx }
 import server/store
 import ../share/entries { Name }
-import ./coverage
-import ./film { Film, Judgement }
+import ./changes
+import ./film { Film }
 import ./history
 import ./own_part { OwnPart }
 import ./reopening
@@ -61,99 +61,68 @@ pub State is saved_state.Stored {
   // This runs after every change, and if a rule is broken, nothing is saved. Each `proved require`
   // shows that no mutation can break its rule, including any that's added later.
   fn rules(before: State, after: State, edit tx: Tx) {
-    // A new table won't compile until it's listed here.
+    // A new table won't compile until it's listed here. Give it a rule in changes.stet too.
     State { names, film: now } = after
     Film {
-      title,
-      actors,
-      accounts,
-      scenes,
-      lines,
-      drives,
-      takes,
-      history: events,
-      signatures,
-      words,
-      reasons,
+      title: _,
+      actors: _,
+      accounts: _,
+      scenes: _,
+      lines: _,
+      words: _,
+      drives: _,
+      takes: _,
+      reasons: _,
+      signatures: _,
+      history: _,
     } = now
 
     was = before.film
     role = roles.with_rank(tx.role)
+    director_id = if role is :director { some(tx.user_id) } else { none }
+    producer_id = if role is :producer { some(tx.user_id) } else { none }
 
     only_own_name = names.all_changes(before.names, (member_id, _, _) => member_id == tx.user_id)
     tx.guard_rule("only the producer sets someone else's name", only_own_name or role is :producer)
 
-    same_script = title == was.title
-      and actors.all_changes(was.actors, (_, _, _) => false)
-      and accounts.all_changes(was.accounts, (_, _, _) => false)
-      and scenes.all_changes(was.scenes, (_, _, _) => false)
-      and lines.all_changes(was.lines, (_, _, _) => false)
-      and words.all_changes(was.words, (_, _, _) => false)
     kept_script = tx.keeps_rule(
       "only the producer changes the cast and the script",
-      same_script or role is :producer,
+      role is :producer or changes.leaves_script(was, now),
     )
     proved require kept_script
 
-    same_speakers = lines.all_changes(was.lines, (_, old_line, new_line) => {
-      (some(earlier), some(later)) = (old_line, new_line) else return true
-      earlier.actor_id == later.actor_id and earlier.scene_id == later.scene_id
-    })
-
-    kept_speakers = tx.keeps_rule("a line keeps its speaker and its scene", same_speakers)
+    kept_speakers =
+      tx.keeps_rule("a line keeps its speaker and its scene", changes.leaves_speakers(was, now))
     proved require kept_speakers
 
-    same_log = takes.all_changes(was.takes, (_, _, _) => false)
-      and drives.all_changes(was.drives, (_, _, _) => false)
-    kept_log = tx.keeps_rule("an actor changes no take or drive", same_log or role is not :actor)
+    kept_log = tx.keeps_rule(
+      "an actor changes no take or drive",
+      role is not :actor or changes.leaves_takes_and_drives(was, now),
+    )
     proved require kept_log
 
-    director_id = if role is :director { some(tx.user_id) } else { none }
-    only_director = takes.all_changes(was.takes, (_, old_take, new_take) => {
-      may_judge(director_id, old_take?.picture, new_take?.picture)
-        and may_judge(director_id, old_take?.sound, new_take?.sound)
-    })
-
-    same_reasons = reasons.all_changes(was.reasons, (_, _, _) => false)
     kept_verdicts = tx.keeps_rule(
       "only the director judges takes, and in their own name",
-      only_director and (same_reasons or role is :director),
+      changes.is_judged_only_by(was, now, director_id),
     )
     proved require kept_verdicts
 
-    same_slates = takes.all_changes(was.takes, (_, old_take, new_take) => {
-      judged = old_take else return true
-      not judged.is_judged()
-        or (new_take?.slate == judged.slate and new_take?.scene_id == judged.scene_id)
-    })
-
-    kept_slates = tx.keeps_rule("what has been judged isn't changed or deleted", same_slates)
+    kept_slates = tx.keeps_rule(
+      "what has been judged isn't changed or deleted",
+      changes.leaves_judged_slates(was, now),
+    )
     proved require kept_slates
-
-    only_producer = signatures.all_changes(was.signatures, (actor_id, _, signature) => {
-      match signature {
-        some(stamp) => role is :producer and stamp.by == tx.user_id
-        none => role is :producer or coverage.has_uncovered_line(now, actor_id)
-      }
-    })
 
     kept_signatures = tx.keeps_rule(
       "only the producer signs a release, or withdraws one whose lines are covered",
-      only_producer,
+      changes.is_signed_only_by(was, now, producer_id),
     )
     proved require kept_signatures
 
-    only_added = events.all_changes(was.history, (_, old_event, new_event) => {
-      old_event is none and new_event?.stamp.by == tx.user_id
-    })
-
-    kept_history = tx.keeps_rule("the history only grows, in the caller's own name", only_added)
+    kept_history = tx.keeps_rule(
+      "the history only grows, in the caller's own name",
+      changes.only_adds_history(was, now, tx.user_id),
+    )
     proved require kept_history
   }
-}
-
-// `director_id` is the caller's id if they're a director, and otherwise none.
-fn may_judge(director_id: Text?, earlier: Judgement?, later: Judgement?) -> Bool {
-  if later == earlier { return true }
-  director_id is some(id) and (later is none or later?.stamp.by == id)
 }

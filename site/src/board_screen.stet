@@ -114,7 +114,9 @@ view FirstSteps(may_plan: Bool) {
     <div class="card stack clapper">
       <h2>"Before the first take"</h2>
       <ol class="first-steps">
-        <li><a href="/account">"Give your name"</a> ", which goes on each release that you sign."</li>
+        <li>
+          <a href="/account">"Give your name"</a> ", which goes on each release that you sign."
+        </li>
         <li>"Add each actor who has lines."</li>
         <li><a href="/scenes">"List the scenes"</a> ", and who speaks each numbered line."</li>
         <li><a href="/people">"Invite the director"</a> " and the crew."</li>

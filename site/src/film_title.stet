@@ -11,6 +11,7 @@ pub view FilmTitle(may_plan: Bool) {
   var is_editing = false
 
   text = @saved else return
+
   if may_plan {
     <button class="link film-title" on.click={@is_editing = true}>
       if text.is_blank() { "Name the film" } else { "{text}" }
@@ -19,7 +20,9 @@ pub view FilmTitle(may_plan: Bool) {
   } else {
     <p>{text}</p>
   }
-  if @is_editing { <TitleDialog saved={text} on.close={@is_editing = false}/> }
+  if @is_editing {
+    <TitleDialog saved={text} on.close={@is_editing = false}/>
+  }
 }
 
 view TitleDialog(saved: Caption, on.close) {

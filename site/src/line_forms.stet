@@ -128,7 +128,9 @@ pub view EditLineDialog(line: ScriptLine, actors: List<CastMember>, on.close) {
       if @is_recast {
         <p class="alert warning">"With a new speaker, this line has to be shot again."</p>
       } else if @is_reworded {
-        <p class="alert warning">"With new words, this line has to be shot again, and a signed release reopens. Unless:"</p>
+        <p class="alert warning">
+          "With new words, this line has to be shot again, and a signed release reopens. Unless:"
+        </p>
       }
       <label hidden={@is_recast or not @is_reworded}>
         <input type="checkbox" name="is_correction"/>

@@ -11,16 +11,18 @@ view ReviewScreen() at "/review" in Shell {
 
   <title>"Review"</title>
   <main class="flow">
-    <header><hgroup>
-      <h1>"Review"</h1>
-      <p>
-        if @may_judge {
-          "Lines are waiting for your verdict on these takes."
-        } else {
-          "Lines are waiting for the director's verdict on these takes."
-        }
-      </p>
-    </hgroup></header>
+    <header>
+      <hgroup>
+        <h1>"Review"</h1>
+        <p>
+          if @may_judge {
+            "Lines are waiting for your verdict on these takes."
+          } else {
+            "Lines are waiting for the director's verdict on these takes."
+          }
+        </p>
+      </hgroup>
+    </header>
     if @queue.needed.total == 0 { <p class="empty">"No line is waiting for a verdict."</p> }
     <PileView label="Needed takes" pile={@queue.needed} may_judge={@may_judge}/>
     if @queue.spare.total > 0 {

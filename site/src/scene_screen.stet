@@ -32,7 +32,11 @@ view SceneScreen(id: Text) at "/scenes/{id}" in Shell {
       <hgroup>
         <h1>"Scene {@scene.details.number}"</h1>
         <p class="script">{@scene.details.heading}</p>
-        if not @cards.is_empty() { <a class="narrow-only" href="#takes">"Skip to its {@cards.size.with_noun("take", "takes")}"</a> }
+        if not @cards.is_empty() {
+          <a class="narrow-only" href="#takes">
+            "Skip to its {@cards.size.with_noun("take", "takes")}"
+          </a>
+        }
       </hgroup>
       <button class="primary" on.click={@is_logging = true}>
         <Icon name={icons.clapperboard}/>"Log a take"

@@ -37,7 +37,9 @@ view Sections() {
     <a href="/" aria-current={if @section is "" | "cast" { "page" }}>
       <Icon name={icons.users}/>
       "Wrap"
-      if @called_back is some(count) and count > 0 { <span class="count urgent" title="Releases reopened">{count}</span> }
+      if @called_back is some(count) and count > 0 {
+        <span class="count urgent" title="Releases reopened">{count}</span>
+      }
     </a>
     <a href="/scenes" aria-current={if @section == "scenes" { "page" }}>
       <Icon name={icons.scroll_text}/>
@@ -50,7 +52,9 @@ view Sections() {
     <a href="/review" aria-current={if @section == "review" { "page" }}>
       <Icon name={icons.monitor_play}/>
       "Review"
-      if @waiting is some(count) and count > 0 { <span class="count" title="Takes to judge">{count}</span> }
+      if @waiting is some(count) and count > 0 {
+        <span class="count" title="Takes to judge">{count}</span>
+      }
     </a>
     <a href="/drives" aria-current={if @section == "drives" { "page" }}>
       <Icon name={icons.hard_drive}/>

@@ -119,7 +119,9 @@ view LinePicker(edit line_ids: Draft<List<Text>>, script: List<ScriptLine>, last
     if @still_there.size < @ticked.size {
       <p class="alert warning">
         "A line that you ticked has just been cut or rewritten. "
-        <button type="button" class="link" on.click={@line_ids.set(@still_there)}>"Leave it out"</button>
+        <button type="button" class="link" on.click={@line_ids.set(@still_there)}>
+          "Leave it out"
+        </button>
       </p>
     }
     <div class="line-choices">

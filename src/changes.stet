@@ -1,0 +1,63 @@
+// What a change has done to the film, for the rules in state.stet. Each function is given the film
+// as it was before the change, and as it is after.
+import ./coverage
+import ./film { Film, Judgement }
+
+pub fn leaves_script(before: Film, after: Film) -> Bool {
+  after.title == before.title
+    and after.actors.all_changes(before.actors, (_, _, _) => false)
+    and after.accounts.all_changes(before.accounts, (_, _, _) => false)
+    and after.scenes.all_changes(before.scenes, (_, _, _) => false)
+    and after.lines.all_changes(before.lines, (_, _, _) => false)
+    and after.words.all_changes(before.words, (_, _, _) => false)
+}
+
+pub fn leaves_speakers(before: Film, after: Film) -> Bool {
+  after.lines.all_changes(before.lines, (_, old_line, new_line) => {
+    (some(earlier), some(later)) = (old_line, new_line) else return true
+    earlier.actor_id == later.actor_id and earlier.scene_id == later.scene_id
+  })
+}
+
+pub fn leaves_takes_and_drives(before: Film, after: Film) -> Bool {
+  after.takes.all_changes(before.takes, (_, _, _) => false)
+    and after.drives.all_changes(before.drives, (_, _, _) => false)
+}
+
+// `director_id` is the caller's id if they're a director, and otherwise none.
+pub fn is_judged_only_by(before: Film, after: Film, director_id: Text?) -> Bool {
+  same_reasons = after.reasons.all_changes(before.reasons, (_, _, _) => false)
+  (same_reasons or director_id is not none)
+    and after.takes.all_changes(before.takes, (_, old_take, new_take) => {
+      may_judge(director_id, old_take?.picture, new_take?.picture)
+        and may_judge(director_id, old_take?.sound, new_take?.sound)
+    })
+}
+
+fn may_judge(director_id: Text?, earlier: Judgement?, later: Judgement?) -> Bool {
+  if later == earlier { return true }
+  director_id is some(id) and (later is none or later?.stamp.by == id)
+}
+
+pub fn leaves_judged_slates(before: Film, after: Film) -> Bool {
+  after.takes.all_changes(before.takes, (_, old_take, new_take) => {
+    judged = old_take else return true
+    (judged.picture is none and judged.sound is none)
+      or (new_take?.slate == judged.slate and new_take?.scene_id == judged.scene_id)
+  })
+}
+
+// `producer_id` is the caller's id if they're a producer, and otherwise none. Anyone's change may
+// take away a signature that's left with an uncovered line.
+pub fn is_signed_only_by(before: Film, after: Film, producer_id: Text?) -> Bool {
+  after.signatures.all_changes(before.signatures, (actor_id, _, signature) => match signature {
+    some(stamp) => producer_id == stamp.by
+    none => producer_id is not none or coverage.has_uncovered_line(after, actor_id)
+  })
+}
+
+pub fn only_adds_history(before: Film, after: Film, user_id: Str) -> Bool {
+  after.history.all_changes(before.history, (_, old_event, new_event) => {
+    old_event is none and new_event?.stamp.by == user_id
+  })
+}
