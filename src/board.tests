@@ -73,3 +73,16 @@ test "a reopened release shows on every screen, until its lines are covered agai
     expect becomes_true(5s, () => tab.count(css(".urgent")) == 0)
   })
 }
+
+test "a card lists an actor's first three scenes, and counts the rest" with test_tabs {
+  play(() => {
+    shoot = Shoot()
+    for number in 5..=8 {
+      shoot.unit.add_lines(shoot.unit.add_scene("{number}"), shoot.emeka, "1")
+    }
+
+    expect shoot.unit.crew.open_tab("/").texts(css("[aria-label=Emeka] .wait :is(b, li)")) == [
+      "5 to shoot", "Scene 4, line 2", "Scene 5, line 1", "Scene 6, line 1", "and 2 more scenes",
+    ]
+  })
+}

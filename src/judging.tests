@@ -107,3 +107,13 @@ test "the crew sees a rejection and its reason, until the director clears it" wi
     expect crew.count(css(".reason")) == 0
   })
 }
+
+test "a long queue shows its oldest takes, and says how many there are" with test_tabs {
+  play(() => {
+    shoot = Shoot()
+    for _ in 0..26 { _ = shoot.log([1], []) }
+    tab = shoot.unit.director.open_tab("/review")
+    expect tab.texts(css(".slate")).last() == "4/1/24" and tab.texts(css("nav .count")) == ["26"]
+    expect tab.is_visible("These are the oldest 24 of 26.")
+  })
+}

@@ -1,7 +1,7 @@
 import test_tabs { css }
 import server/scenarios
 import ./main { play }
-import ./on_set { Unit }
+import ./on_set { Shoot, Unit }
 
 with scenarios
 
@@ -67,7 +67,44 @@ test "a line that has changed can't be cut or edited from a screen that's behind
   })
 }
 
+test "lines are cut from one scene at a time, and before their scene is removed" {
+  play(() => {
+    unit = Unit()
+    (four, five, ngozi) = (unit.add_scene("4"), unit.add_scene("5"), unit.add_actor("Ngozi"))
+    for scene in [four, five] { unit.add_lines(scene, ngozi, "1") }
+    both = (unit.lines_of(four) + unit.lines_of(five)).map(it => ListedLine {
+      id: it.id,
+      details: it.details,
+    })
+
+    expect unit.producer.send(Server.lines.cut(Seen.of(both))) fails e
+      and e.message == "Cut the lines of one scene at a time."
+    expect unit.producer.send(
+      Server.scenes.remove(Seen.of(unit.producer.send(Server.scenes.one(four))))
+    ) fails e and e.message == "This scene still has lines. Cut those first."
+  })
+}
+
 // ## Through the page
+
+test "new words uncover a line, unless the producer says that they're a correction" with test_tabs {
+  play(() => {
+    shoot = Shoot()
+    _ = shoot.cover([1])
+    expect not shoot.unit.crew.open_tab("/scenes/{shoot.scene}").is_visible("Change line 1")
+    tab = shoot.unit.producer.open_tab("/scenes/{shoot.scene}")
+    for step in ["Change line 1", "Edit the line"] { tab.click(step) }
+    tab.type("Words", "Who's there?")
+    is_correction = each(false, true)
+    if is_correction {
+      tab.click("It's only a correction, and the takes have the right words")
+    }
+
+    tab.click("Save")
+    expect tab.texts(css(".words"))[0] == "Who's there?" and tab.count(css("dialog")) == 0
+    expect tab.texts(css(".progress"))[0] == if is_correction { "Usable" } else { "To shoot" }
+  })
+}
 
 test "the producer adds a line, gives it to another actor, and cuts it" with test_tabs {
   play(() => {

@@ -125,3 +125,15 @@ test "the lined script draws each take through its own lines, in its own colors"
     }
   })
 }
+
+test "the shortcuts tick the lines that aren't covered, or none" with test_tabs {
+  play(() => {
+    shoot = Shoot()
+    _ = (shoot.cover([2]), shoot.log([3], []))
+    tab = shoot.unit.crew.open_tab("/scenes/{shoot.scene}")
+    for step in ["Log a take", "Uncovered"] { tab.click(step) }
+    expect [1, 2, 3].map(number => tab.is_checked("Line {number}")) == [true, false, true]
+    for step in ["None", "Log the take"] { tab.click(step) }
+    expect tab.texts(css(".take h3"))[0] == "No lines"
+  })
+}
