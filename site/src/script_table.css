@@ -3,6 +3,7 @@
 .speaker:hover { text-decoration: underline }
 .words { grid-column: 2; white-space: pre-line }
 @media screen and (min-width: 48rem) { .script-table { max-height: 75dvh } }
+.track-icon { display: flex }
 .pair { display: grid; grid-template-columns: repeat(2, max-content); gap: 0.35rem }
 .pair > .badge { justify-content: start; min-width: 6.25rem; margin: 0 }
 

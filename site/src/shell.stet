@@ -5,6 +5,7 @@ import router
 import widgets/dialog
 import widgets/menus
 import widgets/toasts
+import widgets/tooltips
 import ../../src/account { Me }
 import ../../src/board
 import ../../src/judging
@@ -26,6 +27,7 @@ pub view Shell(children: view()) in Layout {
   </div>
   <dialog.ConfirmDialog/>
   <toasts.ToastList/>
+  <tooltips.Tooltips/>
 }
 
 view Sections() {
@@ -38,7 +40,7 @@ view Sections() {
       <Icon name={icons.users}/>
       "Wrap"
       if @called_back is some(count) and count > 0 {
-        <span class="count urgent" title="Releases reopened">{count}</span>
+        <span class="count urgent" data-tip="Releases reopened">{count}</span>
       }
     </a>
     <a href="/scenes" aria-current={if @section == "scenes" { "page" }}>
@@ -53,7 +55,7 @@ view Sections() {
       <Icon name={icons.monitor_play}/>
       "Review"
       if @waiting is some(count) and count > 0 {
-        <span class="count" title="Takes to judge">{count}</span>
+        <span class="count" data-tip="Takes to judge">{count}</span>
       }
     </a>
     <a href="/drives" aria-current={if @section == "drives" { "page" }}>
