@@ -39,6 +39,12 @@ The brief is silent or loose on these. Each says what the app does until the own
 - A line that's cut and then added again is a new line, with no takes.
 - A take is of one scene, and may have no lines, as a cutaway does. It may be picture only or sound only, and what wasn't recorded can't be judged.
 - To correct a judged take, the director first clears its verdicts. Its copies can be changed at any time.
+- A line that was cut or rewritten after a take was logged no longer shows on that take.
 - Nothing can be copied to a lost drive. If it's found again, its copies count again.
 - An actor who has lines or a signed release can't be removed, nor a scene that has takes, nor a drive that holds copies.
-- An account is linked to at most one member of the cast.
+- An account is linked to at most one member of the cast. An actor sees whether each of their lines is covered, but not why it isn't.
+- Renaming an actor keeps their takes and their release. To recast a part, add the new actor and give them its lines, which then have to be shot again.
+- Cutting an actor's last uncovered line makes them ready to sign. Cutting all the lines of someone who's released leaves them released.
+- At most 300 lines are added at once. A pasted row that can't be read stops the whole paste, and is never skipped.
+- A take whose every copy is on a lost drive counts as still to shoot, and leaves the director's queue.
+- A director who's given another role can't judge any more, but their verdicts stand.
