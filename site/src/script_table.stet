@@ -77,7 +77,9 @@ view Halves(coverage: Coverage) {
   <div class="pair">
     for track in Track.all {
       <span class="badge progress {coverage.of(track).name}">
-        <span class="track-icon" role="img" aria-label={track.name} data-tip={track.name}><TrackIcon track={track}/></span>
+        <span class="track-icon" role="img" aria-label={track.name} data-tip={track.name}>
+          <TrackIcon track={track}/>
+        </span>
         {coverage.of(track).label}
       </span>
     }
@@ -86,7 +88,12 @@ view Halves(coverage: Coverage) {
 
 // Script supervisors rule such a line down the page, by hand, for each take.
 view Tramline(card: TakeCard, number: Int) {
-  <a class="tramline" data-tip="Take {card.name}" href="/takes/{card.id}" aria-label="Line {number} is in take {card.name}">
+  <a
+    class="tramline"
+    data-tip="Take {card.name}"
+    href="/takes/{card.id}"
+    aria-label="Line {number} is in take {card.name}"
+  >
     for track in Track.all {
       <span
         class={card.coverage.of(track).name}
