@@ -46,7 +46,7 @@ view ActorScreen(id: Text) at "/cast/{id}" in Shell {
       </section>
     }
     if not @release.steps.is_empty() {
-      <section>
+      <section class="screen-only">
         <h2>"History of this release"</h2>
         <ol class="list steps">
           for i, step in @release.steps.reversed() key i { <li><LastStep step={step}/></li> }

@@ -66,7 +66,7 @@ view Sections() {
 }
 
 view AccountMenu(me: Me) {
-  <menus.Menu class="ghost end" aria-label="Your account and more">
+  <menus.Menu class="ghost end screen-only" aria-label="Your account and more">
     view label() {
       <Avatar name={me.name}/>
       <span class="wide-only">{me.name}</span>
