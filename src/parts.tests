@@ -1,8 +1,10 @@
 // An actor's screen, as the producer uses it.
 import test_tabs { BrowserTab, css }
 import server/scenarios { becomes_true, wait }
+import ../share/tracks { Verdict }
 import ./main { play }
 import ./on_set { Shoot }
+import ./people { invited }
 
 with scenarios, test_tabs
 
@@ -71,5 +73,27 @@ test "a rejection that overtakes the producer's signature stops it" {
     expect becomes_true(20s, () => tab.has_text(css("body"), refusal))
     wait(10s)
     expect shoot.release(shoot.emeka).steps.is_empty()
+  })
+}
+
+test "a line that's only waiting for a verdict isn't counted as still to be shot" {
+  play(() => {
+    shoot = Shoot()
+    _ = shoot.log([1], [])
+    tab = shoot.unit.producer.open_tab("/cast/{shoot.ngozi}")
+    expect tab.has_text(css(".verdict"), "1 line is still")
+      and tab.is_visible("2 lines not covered")
+  })
+}
+
+test "a release that's signed again has the newer signature" {
+  play(() => {
+    shoot = Shoot()
+    take_id = shoot.cover([2])
+    shoot.sign(shoot.emeka)
+    for verdict in [Verdict.rejected, Verdict.accepted] { shoot.judge(take_id, :sound, verdict) }
+    tab = invited("Dele", :producer).0.open_tab("/cast/{shoot.emeka}")
+    tab.click("Sign the release")
+    expect tab.texts(css(".hand")) == ["Dele"]
   })
 }

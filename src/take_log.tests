@@ -75,3 +75,13 @@ test "the editor gets the whole log as a spreadsheet" with test_tabs {
     ]
   })
 }
+
+test "the log doesn't send the editor to a drive that's lost" {
+  play(() => {
+    shoot = three_takes()
+    shoot.unit.set_lost(shoot.red, true)
+    found = shoot.unit.crew.send(Server.take_log.page(Query { sort: "name" }))
+    expect found.rows.map(row => "{row.copies.name} {row.drives}")
+      == ["one Blue", "lost ", "not_copied "]
+  })
+}
