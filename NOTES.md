@@ -8,6 +8,7 @@ The brief is silent or loose on these. Each says what the app does until the own
 3. **Can one person be both producer and director?** Not with one account, since only the director judges. The producer gives out the roles, so could invite a second address of their own, or name two directors.
 4. **Who signs a release?** The producer does. It's permission to go home, and not a contract that the actor signs.
 5. **Is there more than one film?** A server holds one. The next film gets a new data folder.
+6. **Can two accounts have the same name?** Yes, since two people may. So someone can take the director's name for what they do next, though not their rights, and the activity shows the change.
 
 ## Rules that always hold
 | | Producer | Director | Crew | Actor |
@@ -28,7 +29,7 @@ The brief is silent or loose on these. Each says what the app does until the own
 - Nobody can change or delete what the director has judged, so a verdict never spreads to lines that they didn't see.
 - Only the producer changes the cast and the script.
 - A take of one actor never counts for another: a line keeps its speaker and its scene.
-- Nobody can edit or erase the record of who did what.
+- Nobody can edit or erase the record of who did what. It keeps the name that each person had at the time, and every change of name is in it.
 - An actor never sees the director's reasons, or another actor's lines. Someone who hasn't been invited sees nothing.
 
 ## Other rules
@@ -48,3 +49,4 @@ The brief is silent or loose on these. Each says what the app does until the own
 - At most 300 lines are added at once. A pasted row that can't be read stops the whole paste, and is never skipped.
 - A take whose every copy is on a lost drive counts as still to shoot, and leaves the director's queue.
 - A director who's given another role can't judge any more, but their verdicts stand.
+- The first producer is called Producer until they give their name, and what they did before that stays under it.

@@ -1,6 +1,6 @@
 // Joining, signing in, and a user's own account.
 import calls { Edit }
-import server/backend { Password, Session, User }
+import server/backend { Password, Session, Tx, User }
 import ../share/entries { Name }
 import ../share/joining { anyone_may_join }
 import ./account_mail
@@ -14,7 +14,7 @@ pub fn name_of(db: State, user_id: Str) -> Text { db.names.get(user_id) else "" 
 pub data Byline { name: Text, at: Moment }
 
 pub fn byline(db: State, stamp: Stamp) -> Byline {
-  Byline { name: name_of(db, stamp.by), at: stamp.at }
+  Byline { name: db.name_on(stamp), at: stamp.at }
 }
 
 pub data Me { name: Name, role: Role, rights: List<Right> }
@@ -28,9 +28,9 @@ fn own_name(db: State, user: User) -> Name {
 }
 
 // The first producer's account comes from the server's settings, which don't say who they are.
-export mutation rename(user: User, edit db: State, name: Edit<Name>) -> Name {
+export mutation rename(user: User, edit db: State, edit tx: Tx, name: Edit<Name>) -> Name {
   new_name = name.over(own_name(db, user))
-  db.names.put(user.id, new_name)
+  db.set_name(edit tx, tx.user_id, new_name)
   new_name
 }
 

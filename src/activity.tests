@@ -1,7 +1,7 @@
 import test_tabs { css }
 import server/scenarios
 import ./main { play }
-import ./on_set { Shoot, Unit }
+import ./on_set { Shoot, Unit, rename }
 
 with scenarios, test_tabs
 
@@ -33,6 +33,40 @@ test "the second page starts where the first one ends" {
     tab = unit.crew.open_tab("/activity")
     expect tab.texts(css(".entry")).last() == "Funke added scene 3"
     tab.click("Older")
-    expect tab.texts(css(".entry")) == ["Funke added scene 2", "Funke added scene 1"]
+    expect tab.texts(css(".entry")) == [
+      "Funke added scene 2",
+      "Funke added scene 1",
+      "Funke changed their name from Producer to Funke",
+    ]
+  })
+}
+
+test "nobody can put what they did in another name by changing their own" {
+  play(() => {
+    shoot = Shoot()
+    crew = shoot.unit.crew
+    _ = shoot.log([1], [])
+    for name in ["Kemi", "Kemi"] { rename(crew, name) }
+    _ = shoot.log([1], [])
+    rename(crew, "Tunde B")
+    expect crew.open_tab("/activity").texts(css(".entry"))[..4] == [
+      "Tunde B changed their name from Kemi to Tunde B",
+      "Kemi logged take 4/1/2",
+      "Kemi changed their name from Tunde to Kemi",
+      "Tunde logged take 4/1/1",
+    ]
+  })
+}
+
+test "a take, a verdict and a signature each keep the name that they were made in" {
+  play(() => {
+    shoot = Shoot()
+    take_id = shoot.cover([2])
+    shoot.sign(shoot.emeka)
+    Unit { producer, director, crew } = shoot.unit
+    for person in [producer, director, crew] { rename(person, "Somebody") }
+    card = shoot.card(take_id)
+    expect card.logged.name == "Tunde" and card.sound?.byline.name == "Kemi"
+    expect producer.open_tab("/cast/{shoot.emeka}").texts(css(".hand")) == ["Funke"]
   })
 }

@@ -4,8 +4,9 @@ import server/store
 import ../share/entries { Caption, DriveLabel, Name, Note, Number, SceneNumber, Words }
 import ../share/tracks { Recording, Track, Verdict }
 
-// Who did something, by their user id, and when.
-pub data Stamp { by: Text, at: Moment }
+// Who did something, by their user id, and when. `renamings` is how many times their name had been
+// changed by then, which says what they were called.
+pub data Stamp { by: Text, at: Moment, renamings: Size = 0 }
 
 // ## The script
 
@@ -108,6 +109,9 @@ pub data Film {
   // The actor that each actor's account belongs to, by the user's id.
   accounts: store.Table<Text, Text> = store.Table(),
 
+  // What each person used to be called, oldest first, by their user id.
+  former_names: store.Table<Text, List<Name>> = store.Table(),
+
   // An actor's release is signed for as long as there's a row here under their id.
   signatures: store.Table<Text, Stamp> = store.Table(),
 
@@ -119,3 +123,5 @@ pub data Film {
 }
 
 pub Film is store.Tables
+
+pub fn Film.former_names_of(self, user_id: Str) -> List<Name> { @former_names.get(user_id) else [] }

@@ -2,11 +2,14 @@
 import server/saved_state { Tx }
 import ./film { Event, Film, History, ReleaseChange, Stamp }
 
-pub fn stamp(tx: Tx) -> Stamp { Stamp { by: tx.user_id, at: tx.now } }
+pub fn stamp(film: Film, tx: Tx) -> Stamp {
+  Stamp { by: tx.user_id, at: tx.now, renamings: film.former_names_of(tx.user_id).size }
+}
 
 // `what` follows the person's name, as in "Kemi rejected the sound of 4/1/2".
 pub fn record(edit film: Film, edit tx: Tx, what: Str, release: ReleaseChange? = none) {
-  film.history.insert(tx.new_id(), Event { stamp: stamp(tx), what, release })
+  event = Event { stamp: stamp(film, tx), what, release }
+  film.history.insert(tx.new_id(), event)
 }
 
 // What the change from `before` to `after` recorded last.

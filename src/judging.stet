@@ -37,7 +37,7 @@ export mutation judge(
   var logged = takes.find(film, take_id)
   logged.set_judgement(track, verdict.map(it => Judgement {
     verdict: it,
-    stamp: history.stamp(tx),
+    stamp: history.stamp(film, tx),
   }))
 
   film.takes.put(take_id, logged)

@@ -18,8 +18,12 @@ pub data Unit { producer: TestClient, director: TestClient, crew: TestClient }
 
 pub fn Unit.new() -> Unit {
   producer = signed_in("producer")
-  _ = producer.send(Server.account.rename(Edit.of("Producer", "Funke")))
+  rename(producer, "Funke")
   Unit { producer, director: invited("Kemi", :director).0, crew: invited("Tunde", :crew).0 }
+}
+
+pub fn rename(person: TestClient, name: Str) {
+  _ = person.send(Server.account.rename(Edit.of(person.send(Server.account.me()).name, name)))
 }
 
 pub fn Unit.add_scene(self, number: Str, heading: Str = "") -> Text {

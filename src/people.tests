@@ -1,6 +1,7 @@
 import test_tabs { open_tab }
 import server/scenarios { TestClient, anonymous, checkpoint }
 import ./account { mailed_code, signed_in }
+import ./activity
 import ./main { play }
 import ./people
 import ./reset
@@ -59,5 +60,23 @@ test "a producer can disable another, even the first, but can't change their own
     expect first.send(Server.people.list()) fails e and e.kind is :signed_out
     expect ann.send(Server.people.set_disabled(ann_id, true)) fails e and e.kind is :forbidden
     expect ann.send(Server.people.set_role(ann_id, :director)) fails e and e.kind is :forbidden
+  })
+}
+
+test "inviting again mends a name, on the record, but not once they've accepted" with scenarios {
+  play(() => {
+    (producer, _) = (signed_in("producer"), invited("Kemi", :director))
+    for name in ["Ane", "Ann"] {
+      producer.send(Server.people.invite(name, "ann@example.com", :crew))
+    }
+
+    expect producer.send(Server.people.invite("Bayo", "kemi@example.com", :crew)) fails _
+    expect producer.send(Server.people.list()).map(it => it.name).sorted()
+      == ["Ann", "Kemi", "Producer"]
+    expect producer.send(Server.activity.newest(none)).entries.map(it => it.what)
+      == ["changed the name on an account from Ane to Ann"]
+
+    producer.send(Server.people.withdraw(id_of(producer, "Ann")))
+    expect producer.send(Server.people.list()).size == 2
   })
 }

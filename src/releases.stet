@@ -64,7 +64,8 @@ export mutation sign(edit db: State, edit tx: Tx, seen: Seen<Terms>) {
   edit film = db.film_to_change(tx, :sign)
   terms = terms_of(film, seen.value.actor.id)
   (actor_id, name) = (terms.actor.id, terms.actor.details.name)
-  add_signature(edit film, actor_id, name, history.stamp(tx))
+  stamp = history.stamp(film, tx)
+  add_signature(edit film, actor_id, name, stamp)
   seen.check_unchanged(terms)
   change = ReleaseChange { actor_id, step: :signed }
   history.record(edit film, edit tx, "signed the release of {name}", release: change)

@@ -1,6 +1,7 @@
 // What the server saves, and the rules that every change has to follow. Rows are held in memory,
 // and each change is synced to a log on disk before the reply is sent.
 part access
+part naming
 
 import calls
 import server/backend { User }
@@ -10,7 +11,7 @@ import server/saved_state { Tx }
 import server/store
 import ../share/entries { Name }
 import ./changes
-import ./film { Film }
+import ./film { Film, Stamp }
 import ./history
 import ./own_part { OwnPart }
 import ./reopening
@@ -18,7 +19,7 @@ import ./roles
 import ./roles { Role }
 
 pub type State {
-  // By user id. Show these to others, and not email addresses.
+  // By user id. Show these to others, and not email addresses. Change one with `set_name`.
   pub names: store.Table<Text, Name> = store.Table(),
 
   // This is private, so a query or a mutation can only reach it through access.stet.
@@ -75,6 +76,7 @@ pub State is saved_state.Stored {
       reasons: _,
       signatures: _,
       history: _,
+      former_names: _,
     } = now
 
     was = before.film

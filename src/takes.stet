@@ -58,7 +58,7 @@ export mutation log(
     scene_id,
     slate: checked_slate(film, id, scene_id, details),
     note: details.note,
-    logged: history.stamp(tx),
+    logged: history.stamp(film, tx),
     drive_ids: [],
   }
 
