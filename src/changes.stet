@@ -1,7 +1,7 @@
 // What a change has done to the film, for the rules in state.stet. Each function is given the film
 // as it was before the change, and as it is after.
 import ./coverage
-import ./film { Film, Judgement }
+import ./film { Film, Judgement, Stamp }
 
 pub fn leaves_script(before: Film, after: Film) -> Bool {
   after.title == before.title
@@ -24,19 +24,19 @@ pub fn leaves_takes_and_drives(before: Film, after: Film) -> Bool {
     and after.drives.all_changes(before.drives, (_, _, _) => false)
 }
 
-// `director_id` is the caller's id if they're a director, and otherwise none.
-pub fn is_judged_only_by(before: Film, after: Film, director_id: Text?) -> Bool {
+// `director` is the caller's stamp if they're a director, and otherwise none.
+pub fn is_judged_only_by(before: Film, after: Film, director: Stamp?) -> Bool {
   same_reasons = after.reasons.all_changes(before.reasons, (_, _, _) => false)
-  (same_reasons or director_id is not none)
+  (same_reasons or director is not none)
     and after.takes.all_changes(before.takes, (_, old_take, new_take) => {
-      may_judge(director_id, old_take?.picture, new_take?.picture)
-        and may_judge(director_id, old_take?.sound, new_take?.sound)
+      may_judge(director, old_take?.picture, new_take?.picture)
+        and may_judge(director, old_take?.sound, new_take?.sound)
     })
 }
 
-fn may_judge(director_id: Text?, earlier: Judgement?, later: Judgement?) -> Bool {
+fn may_judge(director: Stamp?, earlier: Judgement?, later: Judgement?) -> Bool {
   if later == earlier { return true }
-  director_id is some(id) and (later is none or later?.stamp.by == id)
+  director is some(stamp) and (later is none or later?.stamp == stamp)
 }
 
 pub fn leaves_judged_slates(before: Film, after: Film) -> Bool {
@@ -47,17 +47,28 @@ pub fn leaves_judged_slates(before: Film, after: Film) -> Bool {
   })
 }
 
-// `producer_id` is the caller's id if they're a producer, and otherwise none. Anyone's change may
+// `producer` is the caller's stamp if they're a producer, and otherwise none. Anyone's change may
 // take away a signature that's left with an uncovered line.
-pub fn is_signed_only_by(before: Film, after: Film, producer_id: Text?) -> Bool {
+pub fn is_signed_only_by(before: Film, after: Film, producer: Stamp?) -> Bool {
   after.signatures.all_changes(before.signatures, (actor_id, _, signature) => match signature {
-    some(stamp) => producer_id == stamp.by
-    none => producer_id is not none or coverage.has_uncovered_line(after, actor_id)
+    some(stamp) => producer == stamp
+    none => producer is not none or coverage.has_uncovered_line(after, actor_id)
   })
 }
 
-pub fn only_adds_history(before: Film, after: Film, user_id: Str) -> Bool {
+pub fn only_adds_history(before: Film, after: Film, caller: Stamp) -> Bool {
   after.history.all_changes(before.history, (_, old_event, new_event) => {
-    old_event is none and new_event?.stamp.by == user_id
+    old_event is none and new_event?.stamp == caller
+  })
+}
+
+pub fn has_new_entry(before: Film, after: Film) -> Bool {
+  after.history.size() > before.history.size()
+}
+
+pub fn keeps_who_logged(before: Film, after: Film, caller: Stamp) -> Bool {
+  after.takes.all_changes(before.takes, (_, old_take, new_take) => {
+    saved = new_take else return true
+    saved.logged == (old_take?.logged else caller)
   })
 }

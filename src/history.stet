@@ -18,12 +18,12 @@ pub fn last_recorded(before: Film, after: Film) -> Text? {
   after.history.all().reversed().limit(1).values().first()?.what
 }
 
-pub spec fn has_only_grown(before: History, after: History, by: Str) -> Bool {
+pub spec fn has_only_grown(before: History, after: History, by: Stamp) -> Bool {
   every id: Text {
     if before.row(id) is some(event) {
       after.row(id) is some(kept) and identical(kept, event)
     } else {
-      after.row(id) is none or after.row(id)?.stamp.by == by
+      after.row(id) is none or after.row(id)?.stamp == by
     }
   }
 }

@@ -32,15 +32,17 @@ pub fn reopen_uncovered(edit film: Film, edit tx: Tx, cause: Str) {
   }
 
   claim identical(film, Film { ..old film, signatures: film.signatures, history: film.history })
-  claim history.has_only_grown(old film.history, film.history, tx.user_id)
-  claim tx.user_id == old tx.user_id and tx.role == old tx.role
+  claim history.has_only_grown(old film.history, film.history, history.stamp(film, tx))
+  claim film.history.size() >= (old film).history.size()
+  claim tx.user_id == old tx.user_id and tx.role == old tx.role and tx.now == old tx.now
 
   spec start = film
   actor_ids = due(film)
   for done, actor_id in actor_ids {
     invariant identical(film, Film { ..start, signatures: film.signatures, history: film.history })
-    invariant history.has_only_grown(start.history, film.history, tx.user_id)
-    invariant tx.user_id == old tx.user_id and tx.role == old tx.role
+    invariant history.has_only_grown(start.history, film.history, history.stamp(film, tx))
+    invariant film.history.size() >= start.history.size()
+    invariant tx.user_id == old tx.user_id and tx.role == old tx.role and tx.now == old tx.now
     invariant every id: Text {
       film.signatures.row(id)
         == if actor_ids[..done].has(id) { none } else { start.signatures.row(id) }

@@ -81,11 +81,25 @@ pub State is saved_state.Stored {
 
     was = before.film
     role = roles.with_rank(tx.role)
-    director_id = if role is :director { some(tx.user_id) } else { none }
-    producer_id = if role is :producer { some(tx.user_id) } else { none }
+    caller = Stamp { by: tx.user_id, at: tx.now, renamings: now.former_names_of(tx.user_id).size }
+    director = if role is :director { some(caller) } else { none }
+    producer = if role is :producer { some(caller) } else { none }
 
     only_own_name = names.all_changes(before.names, (member_id, _, _) => member_id == tx.user_id)
-    tx.guard_rule("only the producer sets someone else's name", only_own_name or role is :producer)
+    kept_own_name = tx.keeps_rule(
+      "only the producer sets someone else's name",
+      only_own_name or role is :producer,
+    )
+    proved require kept_own_name
+
+    kept_names = tx.keeps_rule(
+      "a name that's replaced is kept, and the history has an entry for it",
+      keeps_former_names(before, after),
+    )
+    proved require kept_names
+    if not tx.skips_proof {
+      proved require shows_same_names(before, after)
+    }
 
     kept_script = tx.keeps_rule(
       "only the producer changes the cast and the script",
@@ -103,9 +117,15 @@ pub State is saved_state.Stored {
     )
     proved require kept_log
 
+    kept_loggers = tx.keeps_rule(
+      "a take is logged in the caller's own name, and keeps it",
+      changes.keeps_who_logged(was, now, caller),
+    )
+    proved require kept_loggers
+
     kept_verdicts = tx.keeps_rule(
       "only the director judges takes, and in their own name",
-      changes.is_judged_only_by(was, now, director_id),
+      changes.is_judged_only_by(was, now, director),
     )
     proved require kept_verdicts
 
@@ -117,13 +137,13 @@ pub State is saved_state.Stored {
 
     kept_signatures = tx.keeps_rule(
       "only the producer signs a release, or withdraws one whose lines are covered",
-      changes.is_signed_only_by(was, now, producer_id),
+      changes.is_signed_only_by(was, now, producer),
     )
     proved require kept_signatures
 
     kept_history = tx.keeps_rule(
       "the history only grows, in the caller's own name",
-      changes.only_adds_history(was, now, tx.user_id),
+      changes.only_adds_history(was, now, caller),
     )
     proved require kept_history
   }

@@ -11,6 +11,8 @@ fn sample_state() -> State {
   sample.film.takes.insert("new", unjudged_take(["reply"], ["red"]))
   sample.film.signatures.insert("ngozi", stamp_of("funke"))
   sample.film.history.insert("first", event_by("funke"))
+  sample.names.insert("funke", "Funke")
+  sample.film.former_names.insert("funke", ["Producer"])
   sample
 }
 
@@ -46,6 +48,28 @@ test "only the producer sets someone else's name" {
   expect roles_allowed(db => db.names.put("bo", "Bo")) == [:producer]
 }
 
+test "a name that's replaced is kept, and the history has an entry for it" {
+  expect is_allowed(:producer, db => rename_funke(edit db, ["Producer", "Funke"]))
+  expect not is_allowed(:producer, db => db.names.put("funke", "Kemi"))
+  expect not is_allowed(:producer, db => db.names.remove("funke"))
+  expect not is_allowed(:producer, db => db.film.former_names.remove("funke"))
+  expect not is_allowed(:producer, db => {
+    rename_funke(edit db, ["Producer", "Funke"])
+    db.film.history.remove("second")
+  })
+
+  forged: List<List<Name>> = [["Producer"], ["Funke"], ["Kemi", "Funke"], ["Producer", "Kemi"]]
+  for former in forged {
+    expect not is_allowed(:producer, db => rename_funke(edit db, former))
+  }
+}
+
+fn rename_funke(edit db: State, former_names: List<Name>) {
+  db.names.put("funke", "Kemi")
+  db.film.former_names.put("funke", former_names)
+  db.film.history.put("second", event_by("ann"))
+}
+
 test "only the producer changes the cast and the script" {
   expect roles_allowed(db => db.film.title = "Go-Slow") == [:producer]
   expect roles_allowed(db => db.film.actors.remove("emeka")) == [:producer]
@@ -67,12 +91,21 @@ test "an actor changes no take or drive" {
   expect roles_allowed(db => db.film.drives.remove("lost")) == everyone_on_set
 }
 
+test "a take is logged in the caller's own name, and keeps it" {
+  by_tunde = unjudged_take([], [])
+  by_ann = film.Take { ..by_tunde, logged: stamp_of("ann") }
+  expect roles_allowed(db => db.film.takes.put("more", by_ann)) == everyone_on_set
+  expect roles_allowed(db => db.film.takes.put("more", by_tunde)).is_empty()
+  expect roles_allowed_on_take("new", logged => logged.logged = stamp_of("ann")).is_empty()
+}
+
 test "only the director judges takes, and in their own name" {
   verdict = judged(each(:accepted, :rejected))
   expect roles_allowed_on_take("new", logged => logged.picture = verdict) == [:director]
   expect roles_allowed_on_take("new", logged => logged.sound = verdict) == [:director]
   expect roles_allowed_on_take("good", logged => logged.sound = none) == [:director]
-  expect roles_allowed(db => db.film.takes.put("more", accepted_take([], []))) == [:director]
+  already_judged = film.Take { ..accepted_take([], []), logged: stamp_of("ann") }
+  expect roles_allowed(db => db.film.takes.put("more", already_judged)) == [:director]
   expect roles_allowed(db => db.film.reasons.put(("new", "sound"), Private("", "Hum")))
     == [:director]
 
@@ -99,4 +132,13 @@ test "the history only grows, in the caller's own name" {
   expect roles_allowed(db => db.film.history.put("second", event_by("bo"))).is_empty()
   expect roles_allowed(db => db.film.history.put("first", event_by("ann"))).is_empty()
   expect roles_allowed(db => db.film.history.remove("first")).is_empty()
+}
+
+test "nothing is stamped with another time, or with another of the caller's names" {
+  own = stamp_of("ann")
+  stamp = each(Stamp { ..own, at: own.at + 1h }, Stamp { ..own, renamings: 1 })
+  event = film.Event { ..event_by("ann"), stamp }
+  expect roles_allowed(db => db.film.history.put("second", event)).is_empty()
+  verdict = film.Judgement { verdict: :accepted, stamp }
+  expect roles_allowed_on_take("new", logged => logged.sound = verdict).is_empty()
 }
