@@ -1,7 +1,8 @@
 // What a change has done to the film, for the rules in state.stet. Each function is given the film
 // as it was before the change, and as it is after.
 import ./coverage
-import ./film { Film, Judgement, Stamp }
+import ./film { Film, History, Judgement, ReleaseChange, Stamp }
+import ./history
 
 pub fn leaves_script(before: Film, after: Film) -> Bool {
   after.title == before.title
@@ -50,9 +51,52 @@ pub fn leaves_judged_slates(before: Film, after: Film) -> Bool {
 // `producer` is the caller's stamp if they're a producer, and otherwise none. Anyone's change may
 // take away a signature that's left with an uncovered line.
 pub fn is_signed_only_by(before: Film, after: Film, producer: Stamp?) -> Bool {
-  after.signatures.all_changes(before.signatures, (actor_id, _, signature) => match signature {
-    some(stamp) => producer == stamp
+  after.signatures.all_changes(before.signatures, (actor_id, earlier, later) => match later {
+    some(stamp) => producer == stamp and earlier is none
     none => producer is not none or coverage.has_uncovered_line(after, actor_id)
+  })
+}
+
+// So nothing that covers a line again can bring a signature back with it.
+pub fn signs_by_itself(before: Film, after: Film) -> Bool {
+  after.signatures.all_changes(before.signatures, (_, _, later) => later is none)
+    or (leaves_script(before, after)
+      and leaves_takes_and_drives(before, after)
+      and after.history.all_changes(before.history, (_, _, event) => event?.release is not none))
+}
+
+pub fn signs_only_for_speakers(before: Film, after: Film) -> Bool {
+  after.signatures.all_changes(before.signatures, (actor_id, _, later) => {
+    later is none or not coverage.line_ids_of(after, actor_id).is_empty()
+  })
+}
+
+pub fn records_each_step(before: Film, after: Film) -> Bool {
+  after.signatures.all_changes(before.signatures, (actor_id, _, _) => {
+    has_new_step(before.history, after.history, actor_id)
+  })
+}
+
+fn has_new_step(before: History, after: History, actor_id: Str) -> Bool {
+  claim result == history.has_new_step(before, after, actor_id)
+
+  ids = after.all_with_key(it => it.release, actor_id).keys()
+  prove every id: Text {
+    ids.has(id) == (after.row(id)?.release?.actor_id == actor_id)
+  }
+
+  ids.any(id => not before.has(id))
+}
+
+pub fn records_only_true_steps(before: Film, after: Film, producer: Stamp?) -> Bool {
+  after.history.all_changes(before.history, (_, _, event) => {
+    ReleaseChange { actor_id, step } = event?.release else return true
+    (was_signed, is_signed) = (before.signatures.has(actor_id), after.signatures.has(actor_id))
+    match step {
+      :signed => is_signed and not was_signed
+      :withdrawn => was_signed and not is_signed and producer is not none
+      :reopened(_) => was_signed and not is_signed and coverage.has_uncovered_line(after, actor_id)
+    }
   })
 }
 

@@ -27,3 +27,9 @@ pub spec fn has_only_grown(before: History, after: History, by: Stamp) -> Bool {
     }
   }
 }
+
+pub spec fn has_new_step(before: History, after: History, actor_id: Str) -> Bool {
+  any id: Text {
+    before.row(id) is none and after.row(id)?.release?.actor_id == actor_id
+  }
+}

@@ -69,6 +69,7 @@ export mutation sign(edit db: State, edit tx: Tx, seen: Seen<Terms>) {
   seen.check_unchanged(terms)
   change = ReleaseChange { actor_id, step: :signed }
   history.record(edit film, edit tx, "signed the release of {name}", release: change)
+  prove coverage.is_all_covered(film, actor_id)  // so this same change won't reopen it
 }
 
 // The rules would all hold if every release were refused, so this claims exactly when one is

@@ -33,6 +33,7 @@ pub fn reopen_uncovered(edit film: Film, edit tx: Tx, cause: Str) {
 
   claim identical(film, Film { ..old film, signatures: film.signatures, history: film.history })
   claim history.has_only_grown(old film.history, film.history, history.stamp(film, tx))
+  claim records_reopenings(old film, film)
   claim film.history.size() >= (old film).history.size()
   claim tx.user_id == old tx.user_id and tx.role == old tx.role and tx.now == old tx.now
 
@@ -41,6 +42,7 @@ pub fn reopen_uncovered(edit film: Film, edit tx: Tx, cause: Str) {
   for done, actor_id in actor_ids {
     invariant identical(film, Film { ..start, signatures: film.signatures, history: film.history })
     invariant history.has_only_grown(start.history, film.history, history.stamp(film, tx))
+    invariant records_reopenings(start, film)
     invariant film.history.size() >= start.history.size()
     invariant tx.user_id == old tx.user_id and tx.role == old tx.role and tx.now == old tx.now
     invariant every id: Text {
@@ -57,4 +59,26 @@ pub fn reopen_uncovered(edit film: Film, edit tx: Tx, cause: Str) {
   prove every id: Text {
     coverage.is_all_covered(film, id) == coverage.is_all_covered(start, id)
   }
+}
+
+// Whether each signature that's gone has a new entry, and each new entry is the reopening of one.
+spec fn records_reopenings(before: Film, after: Film) -> Bool {
+  has_each = every actor_id: Text {
+    if has_lost_signature(before, after, actor_id) {
+      history.has_new_step(before.history, after.history, actor_id)
+    }
+  }
+
+  has_no_other = every id: Text {
+    if before.history.row(id) is none and after.history.row(id) is some(event) {
+      event.release is some(ReleaseChange { actor_id, step: :reopened(_) })
+        and has_lost_signature(before, after, actor_id)
+    }
+  }
+
+  has_each and has_no_other
+}
+
+spec fn has_lost_signature(before: Film, after: Film, actor_id: Str) -> Bool {
+  before.signatures.row(actor_id) is not none and after.signatures.row(actor_id) is none
 }

@@ -141,6 +141,30 @@ pub State is saved_state.Stored {
     )
     proved require kept_signatures
 
+    kept_signing_apart = tx.keeps_rule(
+      "a change that signs a release does nothing else",
+      changes.signs_by_itself(was, now),
+    )
+    proved require kept_signing_apart
+
+    kept_speaking_parts = tx.keeps_rule(
+      "an actor who has no lines isn't signed for",
+      changes.signs_only_for_speakers(was, now),
+    )
+    proved require kept_speaking_parts
+
+    kept_steps = tx.keeps_rule(
+      "each signing, withdrawal and reopening is in the history",
+      changes.records_each_step(was, now),
+    )
+    proved require kept_steps
+
+    kept_true_steps = tx.keeps_rule(
+      "the history has no signing, withdrawal or reopening that didn't happen",
+      changes.records_only_true_steps(was, now, producer),
+    )
+    proved require kept_true_steps
+
     kept_history = tx.keeps_rule(
       "the history only grows, in the caller's own name",
       changes.only_adds_history(was, now, caller),

@@ -4,13 +4,17 @@
 import server/private_rows { Private }
 import ./film { accepted_take, judged, unjudged_take, unshot_film }
 
-// The take "good" covers Ngozi's line, and her release is signed. The take "new" isn't judged yet.
+// The take "good" covers Ngozi's line, and her release is signed. Emeka's line is covered too, but
+// he's not signed for. The take "new" isn't judged yet.
 fn sample_state() -> State {
   var sample = State { film: unshot_film() }
   sample.film.takes.insert("good", accepted_take(["greeting"], ["red", "blue"]))
+  sample.film.takes.insert("emeka's", accepted_take(["reply"], ["red", "blue"]))
   sample.film.takes.insert("new", unjudged_take(["reply"], ["red"]))
   sample.film.signatures.insert("ngozi", stamp_of("funke"))
   sample.film.history.insert("first", event_by("funke"))
+  signing = film.ReleaseChange { actor_id: "ngozi", step: :signed }
+  sample.film.history.insert("signing", film.Event { ..event_by("funke"), release: signing })
   sample.names.insert("funke", "Funke")
   sample.film.former_names.insert("funke", ["Producer"])
   sample
@@ -121,10 +125,76 @@ test "what has been judged isn't changed or deleted" {
   expect roles_allowed(db => db.film.takes.remove("good")).is_empty()
 }
 
+// Adds an entry that says that Ann took this step.
+fn record_step(edit db: State, actor_id: Str, step: film.ReleaseStep) {
+  release = film.ReleaseChange { actor_id, step }
+  db.film.history.put("step", film.Event { ..event_by("ann"), release })
+}
+
+fn sign(edit db: State, actor_id: Str, by: Str = "ann") {
+  db.film.signatures.put(actor_id, stamp_of(by))
+  record_step(edit db, actor_id, :signed)
+}
+
+fn unsign_ngozi(edit db: State, step: film.ReleaseStep) {
+  db.film.signatures.remove("ngozi")
+  record_step(edit db, "ngozi", step)
+}
+
 test "only the producer signs a release, or withdraws one whose lines are covered" {
-  expect roles_allowed(db => db.film.signatures.put("ngozi", stamp_of("ann"))) == [:producer]
-  expect roles_allowed(db => db.film.signatures.put("ngozi", stamp_of("bo"))).is_empty()
-  expect roles_allowed(db => db.film.signatures.remove("ngozi")) == [:producer]
+  expect roles_allowed(db => sign(edit db, "emeka")) == [:producer]
+  expect roles_allowed(db => sign(edit db, "emeka", by: "bo")).is_empty()
+  expect roles_allowed(db => sign(edit db, "ngozi")).is_empty()
+  expect roles_allowed(db => unsign_ngozi(edit db, :withdrawn)) == [:producer]
+}
+
+test "a change that signs a release does nothing else" {
+  for extra in 0..4 {
+    expect not is_allowed(:producer, db => {
+      sign(edit db, "emeka")
+      match extra {
+        0 => {
+          _ = db.film.takes.update("new", logged => logged.drive_ids.push("blue"))
+        }
+        1 => {
+          _ = db.film.drives.update("red", drive => drive.kept_by = "Ann")
+        }
+        2 => db.film.lines.remove("greeting")
+        else => db.film.history.put("second", event_by("ann"))
+      }
+    })
+  }
+}
+
+test "an actor who has no lines isn't signed for" {
+  expect roles_allowed(db => sign(edit db, "musa")).is_empty()
+}
+
+test "each signing, withdrawal and reopening is in the history" {
+  expect roles_allowed(db => db.film.signatures.put("emeka", stamp_of("ann"))).is_empty()
+  expect roles_allowed(db => db.film.signatures.remove("ngozi")).is_empty()
+  expect roles_allowed(db => {
+    _ = db.film.takes.update("good", logged => logged.drive_ids.clear())
+    db.film.signatures.remove("ngozi")
+    db.film.history.put("second", event_by("ann"))
+  }).is_empty()
+}
+
+test "the history has no signing, withdrawal or reopening that didn't happen" {
+  steps: List<film.ReleaseStep> = [:signed, :withdrawn, :reopened("did something")]
+  for step in steps {
+    for actor_id in ["ngozi", "emeka"] {
+      expect roles_allowed(db => record_step(edit db, actor_id, step)).is_empty()
+    }
+  }
+
+  expect roles_allowed(db => unsign_ngozi(edit db, steps[2])).is_empty()
+  allowed_once_uncovered = steps.map(step => roles_allowed(db => {
+    _ = db.film.takes.update("good", logged => logged.drive_ids.clear())
+    unsign_ngozi(edit db, step)
+  }))
+
+  expect allowed_once_uncovered == [[], [:producer], everyone_on_set]
 }
 
 test "the history only grows, in the caller's own name" {
