@@ -1,7 +1,7 @@
 // What a change has done to the film, for the rules in state.stet. Each function is given the film
 // as it was before the change, and as it is after.
 import ./coverage
-import ./film { Film, History, Judgement, ReleaseChange, Stamp }
+import ./film { Drive, Film, History, Judgement, ReleaseChange, Stamp }
 import ./history
 
 pub fn leaves_script(before: Film, after: Film) -> Bool {
@@ -25,6 +25,23 @@ pub fn leaves_takes_and_drives(before: Film, after: Film) -> Bool {
     and after.drives.all_changes(before.drives, (_, _, _) => false)
 }
 
+pub fn reports_lost_and_found(before: Film, after: Film) -> Bool {
+  after.drives.all_changes(before.drives, (_, old_drive, new_drive) => {
+    (some(earlier), some(later)) = (old_drive, new_drive) else return true
+    later.is_lost == earlier.is_lost
+      or (later == Drive { ..earlier, is_lost: later.is_lost } and has_new_entry(before, after))
+  })
+}
+
+pub fn copies_to_working_drives(before: Film, after: Film) -> Bool {
+  after.takes.all_changes(before.takes, (_, old_take, new_take) => {
+    later = new_take else return true
+    later.drive_ids.all(id => {
+      (old_take is some(earlier) and earlier.drive_ids.has(id)) or after.drives.get(id)?.is_lost == false
+    })
+  })
+}
+
 // `director` is the caller's stamp if they're a director, and otherwise none.
 pub fn is_judged_only_by(before: Film, after: Film, director: Stamp?) -> Bool {
   same_reasons = after.reasons.all_changes(before.reasons, (_, _, _) => false)
@@ -38,6 +55,16 @@ pub fn is_judged_only_by(before: Film, after: Film, director: Stamp?) -> Bool {
 fn may_judge(director: Stamp?, earlier: Judgement?, later: Judgement?) -> Bool {
   if later == earlier { return true }
   director is some(stamp) and (later is none or later?.stamp == stamp)
+}
+
+// What `leaves_judged_slates` is for. It's proved too, and shares no code with that, so a slip in
+// one leaves the other standing.
+pub spec fn spreads_no_verdict(before: Film, after: Film) -> Bool {
+  every id: Text {
+    if before.takes.row(id) is some(seen) and (seen.picture is not none or seen.sound is not none) {
+      after.takes.row(id) is some(kept) and kept.slate == seen.slate and kept.scene_id == seen.scene_id
+    }
+  }
 }
 
 pub fn leaves_judged_slates(before: Film, after: Film) -> Bool {

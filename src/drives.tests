@@ -1,7 +1,7 @@
 import test_tabs { css }
 import server/scenarios
 import ./main { play }
-import ./on_set { Unit }
+import ./on_set { Shoot, Unit }
 
 with scenarios
 
@@ -40,5 +40,19 @@ test "one drive can't be listed twice under the same label" {
     expect unit.add_drive(label) fails e and e.message == "There's already a drive called LaCie 1."
     change = Edit.of(Details { label: "LaCie 2", kept_by: "" }, Details { label, kept_by: "" })
     expect unit.crew.send(Server.drives.update(other, change)) fails e and e.kind is :invalid
+  })
+}
+
+test "editing a lost drive doesn't make its copies count again" {
+  play(() => {
+    shoot = Shoot()
+    _ = shoot.cover([2])
+    shoot.unit.set_lost(shoot.red, true)
+    saved = shoot.unit.drive(shoot.red).details
+    edited = each(Details { ..saved, label: "Old red" }, Details { ..saved, kept_by: "Bo" }, saved)
+    expect shoot.unit.crew.send(Server.drives.update(shoot.red, Edit.of(saved, edited))) == edited
+    expect shoot.unit.drive(shoot.red)
+      == ListedDrive { id: shoot.red, details: edited, is_lost: true }
+    expect shoot.sign(shoot.emeka) fails e and e.message.contains("isn't covered")
   })
 }

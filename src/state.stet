@@ -117,6 +117,18 @@ pub State is saved_state.Stored {
     )
     proved require kept_log
 
+    kept_losses = tx.keeps_rule(
+      "a drive is only lost or found on the record, and never as part of an edit",
+      changes.reports_lost_and_found(was, now),
+    )
+    proved require kept_losses
+
+    kept_copies = tx.keeps_rule(
+      "a take is only copied to a drive that's listed and isn't lost",
+      changes.copies_to_working_drives(was, now),
+    )
+    proved require kept_copies
+
     kept_loggers = tx.keeps_rule(
       "a take is logged in the caller's own name, and keeps it",
       changes.keeps_who_logged(was, now, caller),
@@ -134,6 +146,9 @@ pub State is saved_state.Stored {
       changes.leaves_judged_slates(was, now),
     )
     proved require kept_slates
+    if not tx.skips_proof {
+      proved require changes.spreads_no_verdict(was, now)
+    }
 
     kept_signatures = tx.keeps_rule(
       "only the producer signs a release, or withdraws one whose lines are covered",

@@ -2,6 +2,7 @@
 // one were weakened or removed. The invariant can't be broken here, since `add_to_change` mends it
 // first, so reopening.tests covers that.
 import server/private_rows { Private }
+import ../share/tracks { Recording, Track }
 import ./film { accepted_take, judged, unjudged_take, unshot_film }
 
 // The take "good" covers Ngozi's line, and her release is signed. Emeka's line is covered too, but
@@ -9,6 +10,7 @@ import ./film { accepted_take, judged, unjudged_take, unshot_film }
 fn sample_state() -> State {
   var sample = State { film: unshot_film() }
   sample.film.takes.insert("good", accepted_take(["greeting"], ["red", "blue"]))
+  sample.film.drives.insert("teal", film.Drive { label: "Teal", kept_by: "" })
   sample.film.takes.insert("emeka's", accepted_take(["reply"], ["red", "blue"]))
   sample.film.takes.insert("new", unjudged_take(["reply"], ["red"]))
   sample.film.signatures.insert("ngozi", stamp_of("funke"))
@@ -28,7 +30,10 @@ fn event_by(by: Str) -> film.Event {
 
 // Returns whether the rules let Ann make this edit, when she has this role.
 fn is_allowed(role: Role, make_edit: fn(edit State)) -> Bool {
-  before = sample_state()
+  is_allowed_from(sample_state(), role, (edit db) => make_edit(edit db))
+}
+
+fn is_allowed_from(before: State, role: Role, make_edit: fn(edit State)) -> Bool {
   var after = copy before, tx = saved_state.fake_tx("ann", Moment.epoch(), role.rank())
   make_edit(edit after)
   saved_state.run_rules(before, after, edit tx)
@@ -95,6 +100,29 @@ test "an actor changes no take or drive" {
   expect roles_allowed(db => db.film.drives.remove("lost")) == everyone_on_set
 }
 
+test "a drive is only lost or found on the record, and never as part of an edit" {
+  id = each("teal", "lost")
+  drive = sample_state().film.drives.get(id) else never
+  reported = film.Drive { ..drive, is_lost: not drive.is_lost }
+  expect roles_allowed(db => put_drive_on_record(edit db, id, reported)) == everyone_on_set
+  expect roles_allowed(db => db.film.drives.put(id, reported)).is_empty()
+  for edited in [film.Drive { ..reported, label: "Gold" }, film.Drive { ..reported, kept_by: "Bo" }] {
+    expect roles_allowed(db => put_drive_on_record(edit db, id, edited)).is_empty()
+  }
+}
+
+fn put_drive_on_record(edit db: State, id: Str, drive: film.Drive) {
+  db.film.drives.put(id, drive)
+  db.film.history.put("second", event_by("ann"))
+}
+
+test "a take is only copied to a drive that's listed and isn't lost" {
+  id = each("lost", "made up")
+  expect roles_allowed_on_take("new", logged => logged.drive_ids.push(id)).is_empty()
+  copied = film.Take { ..unjudged_take([], [id]), logged: stamp_of("ann") }
+  expect roles_allowed(db => db.film.takes.put("more", copied)).is_empty()
+}
+
 test "a take is logged in the caller's own name, and keeps it" {
   by_tunde = unjudged_take([], [])
   by_ann = film.Take { ..by_tunde, logged: stamp_of("ann") }
@@ -119,10 +147,39 @@ test "only the director judges takes, and in their own name" {
 
 test "what has been judged isn't changed or deleted" {
   expect roles_allowed_on_take("new", logged => logged.slate.line_ids.clear()) == everyone_on_set
-  expect roles_allowed_on_take("good", logged => logged.drive_ids.push("lost")) == everyone_on_set
+  expect roles_allowed_on_take("good", logged => logged.drive_ids.push("teal")) == everyone_on_set
   expect roles_allowed_on_take("good", logged => logged.slate.line_ids.push("reply")).is_empty()
   expect roles_allowed_on_take("good", logged => logged.scene_id = "bridge").is_empty()
   expect roles_allowed(db => db.film.takes.remove("good")).is_empty()
+}
+
+test "a single verdict of either kind protects a take, whatever it recorded" {
+  recording = each(Recording.both, :picture_only, :sound_only)
+  track = each(Track.picture, :sound)
+  var judged_take = unjudged_take(["reply"], ["red"]), before = sample_state()
+  judged_take.slate.recording = recording
+  judged_take.set_judgement(track, judged(each(:accepted, :rejected)))
+  before.film.takes.put("new", judged_take)
+
+  slate = judged_take.slate
+  edited_takes: List<film.Take> = [
+    film.Take { ..judged_take, scene_id: "bridge" },
+    film.Take { ..judged_take, slate: film.Slate { ..slate, shot: 2 } },
+    film.Take { ..judged_take, slate: film.Slate { ..slate, number: 2 } },
+    film.Take { ..judged_take, slate: film.Slate { ..slate, line_ids: ["greeting", "reply"] } },
+    film.Take {
+      ..judged_take,
+      slate: film.Slate { ..slate, recording: if recording is :both { :sound_only } else { :both } },
+    },
+  ]
+
+  for edited in edited_takes {
+    expect not is_allowed_from(before, :director, db => db.film.takes.put("new", edited))
+  }
+
+  expect not is_allowed_from(before, :director, db => db.film.takes.remove("new"))
+  noted = film.Take { ..judged_take, note: "Best one" }
+  expect is_allowed_from(before, :crew, db => db.film.takes.put("new", noted))
 }
 
 // Adds an entry that says that Ann took this step.
