@@ -4,6 +4,7 @@ import calls
 import server/backend { Tx, User }
 import server/private_rows { Reader }
 import ./cast { CastMember }
+import ./coverage
 import ./film { Film }
 import ./parts
 import ./state { State }
@@ -12,9 +13,21 @@ pub data OwnLine { key id: Text, scene: Text, number: Int, words: Text, is_cover
 
 pub data OwnPart { actor: CastMember, released_at: Moment?, lines: List<OwnLine> }
 
+// Whether it has just that actor's lines, and is right about each one and about their release.
+pub spec fn is_true_of(film: Film, own: OwnPart) -> Bool {
+  has_own_lines = every line_id: Text {
+    (any line in own.lines { line.id == line_id })
+      == (film.lines.row(line_id)?.actor_id == own.actor.id)
+  }
+
+  has_own_lines
+    and (every line in own.lines { line.is_covered == coverage.is_covered(film, line.id) })
+    and own.released_at == film.signatures.row(own.actor.id)?.at
+}
+
 // The reader's owner is the actor's id, so it can't open anyone else's words.
 pub fn read_with(film: Film, reader: Reader) -> OwnPart {
-  claim if succeeds { result.actor.id == reader.owner }
+  claim if succeeds { result.actor.id == reader.owner and is_true_of(film, result) }
 
   lines = parts.lines_of(film, reader.owner).map(line => OwnLine {
     id: line.id,

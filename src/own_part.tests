@@ -50,3 +50,15 @@ test "an actor can't link themselves, and loses a link that's undone or whose ac
     expect actor.send(Server.board.home()) == :own(none)
   })
 }
+
+test "an actor's line isn't in the can while either half is missing" with test_tabs {
+  play(() => {
+    shoot = Shoot()
+    (actor, id) = invited("emeka")
+    shoot.unit.producer.send(Server.own_part.link(id, shoot.emeka))
+    shoot.judge(shoot.cover([2]), each(:picture, :sound), :rejected)
+    tab = actor.open_tab("/")
+    expect tab.texts(css("[aria-label='Not covered yet'] b")) == ["Scene 4, line 2"]
+    expect not tab.is_visible("In the can")
+  })
+}

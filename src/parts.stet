@@ -16,13 +16,28 @@ pub data PartLine { id: Text, scene_id: Text, scene: Text, number: Number, cover
 
 // In the script's order.
 pub fn lines_of(film: Film, actor_id: Str) -> List<PartLine> {
-  part = film.lines.all_with_key(it => it.actor, actor_id).to_list().map(((id, line)) => PartLine {
-    id,
-    scene_id: line.scene_id,
-    scene: scenes.find(film, line.scene_id).number,
-    number: line.number,
-    coverage: coverage.of_line(film, id),
-  })
+  claim if succeeds {
+    every line_id: Text {
+      (any line in result { line.id == line_id }) == (film.lines.row(line_id)?.actor_id == actor_id)
+    }
+  }
+
+  claim if succeeds {
+    every line in result {
+      line.coverage.is_covered() == coverage.is_covered(film, line.id)
+    }
+  }
+
+  var part = List<PartLine>()
+  for (id, line) in film.lines.all_with_key(it => it.actor, actor_id).to_list() {
+    part.push(PartLine {
+      id,
+      scene_id: line.scene_id,
+      scene: scenes.find(film, line.scene_id).number,
+      number: line.number,
+      coverage: coverage.of_line(film, id),
+    })
+  }
 
   part.sorted_by(line => (text_order.sort_key(line.scene), line.scene_id, line.number))
 }

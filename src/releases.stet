@@ -38,7 +38,17 @@ pub data Step { step: ReleaseStep, byline: Byline }
 // The steps are oldest first.
 pub data Release { terms: Terms, stage: Stage, steps: List<Step> }
 
+// Whether the terms have just the lines that their actor has now, and count every step so far.
+spec fn are_current(film: Film, terms: Terms) -> Bool {
+  actor_id = terms.actor.id
+  (every line_id: Text {
+    terms.line_ids.has(line_id) == (film.lines.row(line_id)?.actor_id == actor_id)
+  }) and terms.revision == min(film.history.rows_with(it => it.release, actor_id).size(), 1 << 50)
+}
+
 fn terms_of(film: Film, actor_id: Str) -> Terms {
+  claim if succeeds { result.actor.id == actor_id and are_current(film, result) }
+
   Terms {
     actor: cast.listed(film, actor_id),
     line_ids: coverage.line_ids_of(film, actor_id),
@@ -61,7 +71,12 @@ export query one(user: User, db: State, actor_id: Text) -> Release {
 }
 
 export mutation sign(edit db: State, edit tx: Tx, seen: Seen<Terms>) {
-  edit film = db.film_to_change(tx, :sign)
+  sign_on(edit db.film_to_change(tx, :sign), edit tx, seen)
+}
+
+fn sign_on(edit film: Film, edit tx: Tx, seen: Seen<Terms>) {
+  claim if succeeds { are_current(old film, seen.value) }
+
   terms = terms_of(film, seen.value.actor.id)
   (actor_id, name) = (terms.actor.id, terms.actor.details.name)
   stamp = history.stamp(film, tx)
@@ -91,7 +106,12 @@ fn add_signature(edit film: Film, actor_id: Str, name: Str, stamp: Stamp) {
 
 // For a release that was signed by mistake, or an actor who's wanted for something else.
 export mutation withdraw(edit db: State, edit tx: Tx, seen: Seen<Terms>) {
-  edit film = db.film_to_change(tx, :sign)
+  withdraw_on(edit db.film_to_change(tx, :sign), edit tx, seen)
+}
+
+fn withdraw_on(edit film: Film, edit tx: Tx, seen: Seen<Terms>) {
+  claim if succeeds { are_current(old film, seen.value) }
+
   terms = terms_of(film, seen.value.actor.id)
   (actor_id, name) = (terms.actor.id, terms.actor.details.name)
   if not film.signatures.has(actor_id) { fail calls.invalid("The release of {name} isn't signed.") }

@@ -60,6 +60,38 @@ test "a signature that arrives late doesn't undo a withdrawal" {
   })
 }
 
+test "a release isn't signed from a screen that shows other lines than the actor has now" {
+  play(() => {
+    shoot = Shoot()
+    _ = shoot.cover([1, 2, 3])
+    behind = Server.releases.sign(shoot.terms(shoot.ngozi))
+    match each(0..3) {
+      0 => shoot.unit.add_lines(shoot.scene, shoot.ngozi, "4")
+      1 => edit_line(shoot, 1, false, line => line.words = "Go away.")
+      else => edit_line(shoot, 3, false, line => line.actor_id = shoot.emeka)
+    }
+
+    _ = shoot.cover(shoot.unit.lines_of(shoot.scene).map(line => Int(line.details.number)))
+    expect shoot.unit.producer.send(behind) fails e and e.code == "changed_elsewhere"
+    expect shoot.stages() == (:ready, :ready)
+    shoot.sign(shoot.ngozi)
+  })
+}
+
+test "a withdrawal that arrives late doesn't undo a newer signature" {
+  play(() => {
+    shoot = Shoot()
+    take_id = shoot.cover([2])
+    shoot.sign(shoot.emeka)
+    late = Server.releases.withdraw(shoot.terms(shoot.emeka))
+    shoot.judge(take_id, :sound, :rejected)
+    shoot.judge(take_id, :sound, :accepted)
+    shoot.sign(shoot.emeka)
+    expect shoot.unit.producer.send(late) fails e and e.code == "changed_elsewhere"
+    expect shoot.stages() == (:needed, :released)
+  })
+}
+
 type Mishap = rejection | cleared_verdict | bad_copy | lost_drive | new_line | rewrite | recasting
 
 // Makes the mishap happen to Ngozi, whose lines are only in this take. Returns the cause to expect.
