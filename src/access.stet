@@ -58,7 +58,10 @@ pub fn secret<T: Copy + Owned>(user: User, stored: Private<T>) -> T {
 
 // This is all that an actor may see. It's none if their account isn't linked to the cast.
 pub fn State.part_of(self, user: User) -> OwnPart? {
-  claim if succeeds and result is some(own) { @film.accounts.row(user.id) == own.actor.id and own_part.is_true_of(@film, own) }
+  claim if succeeds and result is some(own) {
+    @film.accounts.row(user.id) == own.actor.id and own_part.is_true_of(@film, own)
+  }
+
   claim if succeeds { (result is none) == (@film.accounts.row(user.id) is none) }
 
   actor_id = try @film.accounts.get(user.id)

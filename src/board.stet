@@ -3,6 +3,7 @@ import server/backend { User }
 import ../share/line_numbers
 import ../share/progress { Progress }
 import ./cast { CastMember }
+import ./coverage
 import ./film { Film }
 import ./own_part { OwnPart }
 import ./parts { PartLine }
@@ -46,6 +47,20 @@ fn is_called_back(film: Film, actor_id: Str) -> Bool {
 }
 
 fn standing(db: State, film: Film, actor: CastMember) -> Standing {
+  spec is_signed = film.signatures.row(actor.id) is not none
+  spec is_all_covered = coverage.is_all_covered(film, actor.id)
+  claim if succeeds {
+    result.actor == actor and (result.stage == :released) == is_signed
+  }
+
+  claim if succeeds {
+    (result.stage == :needed) == (not is_signed and not is_all_covered)
+  }
+
+  claim if succeeds {
+    (result.covered_count == result.line_count) == is_all_covered
+  }
+
   part = parts.lines_of(film, actor.id)
   Standing {
     actor,

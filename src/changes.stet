@@ -1,6 +1,7 @@
 // What a change has done to the film, for the rules in state.stet. Each function is given the film
 // as it was before the change, and as it is after.
 import ./coverage
+import ./drives
 import ./film { Drive, Film, History, Judgement, ReleaseChange, Stamp }
 import ./history
 
@@ -33,11 +34,21 @@ pub fn reports_lost_and_found(before: Film, after: Film) -> Bool {
   })
 }
 
+pub fn keeps_labels_apart(before: Film, after: Film) -> Bool {
+  after.drives.all_changes(before.drives, (id, old_drive, new_drive) => {
+    drive = new_drive else return true
+    old_drive?.label == drive.label or after.drives.all().to_list().all(((other_id, other)) => {
+      other_id == id or drives.label_key(other.label) != drives.label_key(drive.label)
+    })
+  })
+}
+
 pub fn copies_to_working_drives(before: Film, after: Film) -> Bool {
   after.takes.all_changes(before.takes, (_, old_take, new_take) => {
     later = new_take else return true
     later.drive_ids.all(id => {
-      (old_take is some(earlier) and earlier.drive_ids.has(id)) or after.drives.get(id)?.is_lost == false
+      (old_take is some(earlier) and earlier.drive_ids.has(id))
+        or after.drives.get(id)?.is_lost == false
     })
   })
 }
@@ -62,7 +73,9 @@ fn may_judge(director: Stamp?, earlier: Judgement?, later: Judgement?) -> Bool {
 pub spec fn spreads_no_verdict(before: Film, after: Film) -> Bool {
   every id: Text {
     if before.takes.row(id) is some(seen) and (seen.picture is not none or seen.sound is not none) {
-      after.takes.row(id) is some(kept) and kept.slate == seen.slate and kept.scene_id == seen.scene_id
+      after.takes.row(id) is some(kept)
+        and kept.slate == seen.slate
+        and kept.scene_id == seen.scene_id
     }
   }
 }

@@ -91,6 +91,14 @@ export mutation update(edit db: State, edit tx: Tx, id: Text, change: Edit<Detai
 
 // If one drive were listed twice, a single copy could count as two.
 fn check_label_is_free(film: Film, id: Str, label: Str) {
+  claim if succeeds {
+    every other_id: Text {
+      if other_id != id and film.drives.row(other_id) is some(other) {
+        label_key(other.label) != label_key(label)
+      }
+    }
+  }
+
   for other_id, other in film.drives.all().to_map() {
     if other_id != id and label_key(other.label) == label_key(label) {
       fail calls.invalid("There's already a drive called {other.label}.", field: "label")
@@ -98,7 +106,7 @@ fn check_label_is_free(film: Film, id: Str, label: Str) {
   }
 }
 
-fn label_key(label: Str) -> Text {
+pub fn label_key(label: Str) -> Text {
   var key = ""
   for char in unicode.name_key(label).chars {
     if not unicode.trim("{char}").is_empty() { key.push_char(char) }

@@ -118,9 +118,30 @@ export mutation update(
   is_correction: Bool,
 ) -> Details {
   edit film = db.film_to_change(tx, :plan)
-  (scene_id, saved) = (copy find(film, id).scene_id, details_of(film, user, id))
+  saved = details_of(film, user, id)
   edited = change.over(saved)
-  if edited == saved { return saved }
+  if edited != saved {
+    save_edit(edit film, edit tx, id, saved, edited, is_correction)
+  }
+
+  edited
+}
+
+fn save_edit(
+  edit film: Film,
+  edit tx: Tx,
+  id: Str,
+  saved: Details,
+  edited: Details,
+  is_correction: Bool,
+) {
+  // Takes refer to a line by its id, so they stop counting exactly when that's gone.
+  spec has_same_words = edited.words == saved.words or saved.words.is_blank() or is_correction
+  claim if succeeds {
+    (film.lines.row(id) is not none) == (has_same_words and edited.actor_id == saved.actor_id)
+  }
+
+  scene_id = copy find(film, id).scene_id
   if edited.number != saved.number { check_number_is_free(film, scene_id, edited.number) }
 
   name = "line {edited.number} of scene {scenes.find(film, scene_id).number}"
@@ -133,8 +154,6 @@ export mutation update(
     film.words.put(id, Private(saved.actor_id, edited.words))
     history.record(edit film, edit tx, "corrected {name}")
   }
-
-  edited
 }
 
 // Cuts some of one scene's lines.

@@ -123,6 +123,10 @@ pub State is saved_state.Stored {
     )
     proved require kept_losses
 
+    kept_labels =
+      tx.keeps_rule("no drive is given another's label", changes.keeps_labels_apart(was, now))
+    proved require kept_labels
+
     kept_copies = tx.keeps_rule(
       "a take is only copied to a drive that's listed and isn't lost",
       changes.copies_to_working_drives(was, now),

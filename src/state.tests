@@ -106,7 +106,10 @@ test "a drive is only lost or found on the record, and never as part of an edit"
   reported = film.Drive { ..drive, is_lost: not drive.is_lost }
   expect roles_allowed(db => put_drive_on_record(edit db, id, reported)) == everyone_on_set
   expect roles_allowed(db => db.film.drives.put(id, reported)).is_empty()
-  for edited in [film.Drive { ..reported, label: "Gold" }, film.Drive { ..reported, kept_by: "Bo" }] {
+  for edited in [
+    film.Drive { ..reported, label: "Gold" },
+    film.Drive { ..reported, kept_by: "Bo" },
+  ] {
     expect roles_allowed(db => put_drive_on_record(edit db, id, edited)).is_empty()
   }
 }
@@ -114,6 +117,14 @@ test "a drive is only lost or found on the record, and never as part of an edit"
 fn put_drive_on_record(edit db: State, id: Str, drive: film.Drive) {
   db.film.drives.put(id, drive)
   db.film.history.put("second", event_by("ann"))
+}
+
+test "no drive is given another's label" {
+  id = each("teal", "more")
+  labeled_gold = film.Drive { label: "Gold", kept_by: "" }
+  expect roles_allowed(db => db.film.drives.put(id, labeled_gold)) == everyone_on_set
+  labeled_again = film.Drive { label: each("Red", " r ED", "Lost"), kept_by: "" }
+  expect roles_allowed(db => db.film.drives.put(id, labeled_again)).is_empty()
 }
 
 test "a take is only copied to a drive that's listed and isn't lost" {
@@ -169,7 +180,10 @@ test "a single verdict of either kind protects a take, whatever it recorded" {
     film.Take { ..judged_take, slate: film.Slate { ..slate, line_ids: ["greeting", "reply"] } },
     film.Take {
       ..judged_take,
-      slate: film.Slate { ..slate, recording: if recording is :both { :sound_only } else { :both } },
+      slate: film.Slate {
+        ..slate,
+        recording: if recording is :both { :sound_only } else { :both },
+      },
     },
   ]
 
