@@ -2,6 +2,8 @@
 // and each change is synced to a log on disk before the reply is sent.
 part access
 part naming
+part privacy
+part refusals
 
 import calls
 import server/backend { User }

@@ -1,0 +1,184 @@
+// Proves that each export refuses whoever may not use it, in words that say nothing of the film.
+// Nothing calls this code. Add a case for each new export that takes the State.
+part of state
+
+import calls { Edit, Seen }
+import error
+import extra/data_table { Query }
+import ../share/entries { Caption, Note, Words }
+import ../share/tracks { Verdict }
+import ./activity
+import ./board
+import ./cast
+import ./copies
+import ./drives
+import ./judging
+import ./lines
+import ./parts
+import ./pasting
+import ./releases
+import ./scenes
+import ./take_cards
+import ./take_log
+import ./takes
+import ./title
+import ./warnings
+
+fn is_refused(needed: Right, call: fn() fails calls.CallError | error.Error) -> Bool {
+  call() catch failure {
+    return failure is calls.CallError(refused) and refused == calls.forbidden(refusal(needed))
+  }
+
+  false
+}
+
+// ## Reading the film
+
+pub type Reading =
+  | activity_newest(Text?)
+  | board_called_back_count
+  | cast_list
+  | drives_list
+  | drives_holdings
+  | drives_short_count
+  | judging_queue
+  | judging_needed_count
+  | lines_of_scene(Text)
+  | own_part_links
+  | parts_evidence(Text)
+  | releases_one(Text)
+  | scenes_list
+  | scenes_one(Text)
+  | take_cards_one(Text)
+  | take_cards_of_scene(Text)
+  | take_log_page(Query)
+  | take_log_sheet
+  | title_get
+  | warnings_reopened_by(warnings.Loss)
+
+pub fn an_actor_reads_nothing(call: Reading, user: User, db: State) -> Bool fails nothing {
+  claim result
+
+  if roles.with_rank(user.role) is not :actor { return true }
+  is_refused(:see, () => match call {
+    :activity_newest(before) => _ = activity.newest(user, db, before)
+    :board_called_back_count => _ = board.called_back_count(user, db)
+    :cast_list => _ = cast.list(user, db)
+    :drives_list => _ = drives.list(user, db)
+    :drives_holdings => _ = drives.holdings(user, db)
+    :drives_short_count => _ = drives.short_count(user, db)
+    :judging_queue => _ = judging.queue(user, db)
+    :judging_needed_count => _ = judging.needed_count(user, db)
+    :lines_of_scene(scene_id) => _ = lines.of_scene(user, db, scene_id)
+    :own_part_links => _ = own_part.links(user, db)
+    :parts_evidence(actor_id) => _ = parts.evidence(user, db, actor_id)
+    :releases_one(actor_id) => _ = releases.one(user, db, actor_id)
+    :scenes_list => _ = scenes.list(user, db)
+    :scenes_one(id) => _ = scenes.one(user, db, id)
+    :take_cards_one(id) => _ = take_cards.one(user, db, id)
+    :take_cards_of_scene(scene_id) => _ = take_cards.of_scene(user, db, scene_id)
+    :take_log_page(query) => _ = take_log.page(user, db, query)
+    :take_log_sheet => _ = take_log.sheet(user, db)
+    :title_get => _ = title.get(user, db)
+    :warnings_reopened_by(loss) => _ = warnings.reopened_by(user, db, loss)
+  })
+}
+
+// ## The cast and the script
+
+pub type Planning =
+  | cast_add(cast.Details)
+  | cast_update(Text, Edit<cast.Details>)
+  | cast_remove(Seen<cast.CastMember>)
+  | lines_add(Text, Text, Caption, Words)
+  | lines_update(Text, Edit<lines.Details>, Bool)
+  | lines_cut(Seen<List<lines.ListedLine>>)
+  | own_part_link(Text, Text?)
+  | pasting_add(Text, pasting.Dialogue)
+  | scenes_add(scenes.Details)
+  | scenes_update(Text, Edit<scenes.Details>)
+  | scenes_remove(Seen<scenes.Heading>)
+  | title_set(Edit<Caption>)
+
+pub fn only_the_producer_plans(call: Planning, user: User, edit db: State, edit tx: Tx) -> Bool
+    fails nothing {
+  claim result
+
+  if roles.with_rank(tx.role) is :producer { return true }
+  is_refused(:plan, () => match call {
+    :cast_add(details) => _ = cast.add(edit db, edit tx, details)
+    :cast_update(id, change) => _ = cast.update(edit db, edit tx, id, change)
+    :cast_remove(seen) => cast.remove(edit db, edit tx, seen)
+    :lines_add(scene_id, actor_id, numbers, words) =>
+      lines.add(edit db, edit tx, scene_id, actor_id, numbers, words)
+    :lines_update(id, change, is_correction) =>
+      _ = lines.update(user, edit db, edit tx, id, change, is_correction)
+    :lines_cut(seen) => lines.cut(user, edit db, edit tx, seen)
+    :own_part_link(user_id, actor_id) => own_part.link(edit db, edit tx, user_id, actor_id)
+    :pasting_add(scene_id, dialogue) => pasting.add(edit db, edit tx, scene_id, dialogue)
+    :scenes_add(details) => _ = scenes.add(edit db, edit tx, details)
+    :scenes_update(id, change) => _ = scenes.update(edit db, edit tx, id, change)
+    :scenes_remove(seen) => scenes.remove(edit db, edit tx, seen)
+    :title_set(change) => _ = title.set(edit db, edit tx, change)
+  })
+}
+
+// ## Takes, drives and copies
+
+pub type Logging =
+  | copies_add(List<Text>, Text)
+  | copies_remove(Text, Text)
+  | drives_add(drives.Details)
+  | drives_update(Text, Edit<drives.Details>)
+  | drives_set_lost(Seen<drives.ListedDrive>, Bool)
+  | drives_remove(Seen<drives.ListedDrive>)
+  | takes_log(Text, takes.Details, List<Text>)
+  | takes_correct(Text, Edit<takes.Details>)
+  | takes_delete(Seen<takes.ListedTake>)
+
+pub fn an_actor_logs_nothing(call: Logging, edit db: State, edit tx: Tx) -> Bool fails nothing {
+  claim result
+
+  if roles.with_rank(tx.role) is not :actor { return true }
+  is_refused(:log, () => match call {
+    :copies_add(take_ids, drive_id) => copies.add(edit db, edit tx, take_ids, drive_id)
+    :copies_remove(take_id, drive_id) => copies.remove(edit db, edit tx, take_id, drive_id)
+    :drives_add(details) => _ = drives.add(edit db, edit tx, details)
+    :drives_update(id, change) => _ = drives.update(edit db, edit tx, id, change)
+    :drives_set_lost(seen, is_lost) => drives.set_lost(edit db, edit tx, seen, is_lost)
+    :drives_remove(seen) => drives.remove(edit db, edit tx, seen)
+    :takes_log(scene_id, details, drive_ids) =>
+      _ = takes.log(edit db, edit tx, scene_id, details, drive_ids)
+    :takes_correct(id, change) => _ = takes.correct(edit db, edit tx, id, change)
+    :takes_delete(seen) => takes.delete(edit db, edit tx, seen)
+  })
+}
+
+// ## Releases and verdicts
+
+pub type Signing = releases_sign(Seen<releases.Terms>) | releases_withdraw(Seen<releases.Terms>)
+
+pub fn only_the_producer_signs(call: Signing, edit db: State, edit tx: Tx) -> Bool fails nothing {
+  claim result
+
+  if roles.with_rank(tx.role) is :producer { return true }
+  is_refused(:sign, () => match call {
+    :releases_sign(seen) => releases.sign(edit db, edit tx, seen)
+    :releases_withdraw(seen) => releases.withdraw(edit db, edit tx, seen)
+  })
+}
+
+// `judge` reads the take first, so that's what an actor is refused.
+pub fn an_actor_judges_nothing(
+  user: User,
+  edit db: State,
+  edit tx: Tx,
+  seen: Seen<judging.Subject>,
+  verdict: Verdict?,
+  reason: Note,
+) -> Bool fails nothing {
+  claim result
+
+  if roles.with_rank(user.role) is not :actor { return true }
+  is_refused(:see, () => judging.judge(user, edit db, edit tx, seen, verdict, reason))
+}
