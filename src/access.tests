@@ -1,6 +1,6 @@
-import calls { Edit, ExportCall, Seen }
+import calls { Edit, Seen }
 import server/access_test { Customer }
-import server/scenarios { anonymous, TestClient }
+import server/scenarios { anonymous, Reply, TestClient }
 import server/two_worlds
 import ./account { signed_in }
 import ./main { play }
@@ -10,6 +10,9 @@ import ./scenes
 import ./pasting
 import ./lines
 import ./cast
+import ./takes
+import ./title
+import ./warnings
 
 with scenarios
 
@@ -95,10 +98,19 @@ test "an actor can't tell why the director rejected their take" {
   set_time_limit(10m)
   two_worlds.run(play, worlds => {
     shoot = Shoot()
-    (ngozi, take_id) = (linked_actor(shoot, "ngozi"), shoot.log([1], []))
+    (ngozi, take_id) = (linked_actor(shoot, "ngozi"), shoot.cover([1, 3]))
+    shoot.sign(shoot.ngozi)
+    director = shoot.unit.director
     flat = shoot.judging(take_id, :picture, :rejected, reason: "Flat")
-    dark = shoot.judging(take_id, :picture, :rejected, reason: "Dark")
-    either(edit worlds, shoot.unit.director, ngozi, flat, dark)
+    dark = shoot.judging(take_id, :picture, :rejected, reason: "Too dark")
+    pry(
+      edit worlds,
+      shoot,
+      director,
+      ngozi,
+      () => director.post_call(flat),
+      () => director.post_call(dark),
+    )
   })
 }
 
@@ -106,32 +118,87 @@ test "an actor can't tell what another actor says" {
   set_time_limit(10m)
   two_worlds.run(play, worlds => {
     shoot = Shoot()
-    guilty = Server.lines.add(shoot.scene, shoot.emeka, "4", "I killed him.")
-    innocent = Server.lines.add(shoot.scene, shoot.emeka, "4", "I was at home.")
-    either(edit worlds, shoot.unit.producer, linked_actor(shoot, "ngozi"), guilty, innocent)
+    (ngozi, _) = (linked_actor(shoot, "ngozi"), shoot.cover([1, 3]))
+    pry(
+      edit worlds,
+      shoot,
+      shoot.unit.producer,
+      ngozi,
+      () => give_emeka(shoot, "I killed him."),
+      () => give_emeka(shoot, "I was at home all night."),
+    )
   })
+}
+
+// Takes the words through each mutation that handles them: they're added, pasted, written over
+// another line, corrected and cut.
+fn give_emeka(shoot: Shoot, words: Str) -> Reply {
+  (unit, producer) = (shoot.unit, shoot.unit.producer)
+  unit.add_lines(shoot.scene, shoot.emeka, "4", words: words)
+  producer.send(Server.pasting.add(shoot.scene, "Emeka: {words}"))
+  for is_correction in [false, true] {
+    line = copy unit.lines_of(shoot.scene)[1]
+    edited = lines.Details { ..line.details, words: "{line.details.words} {words}" }
+    _ = producer.send(Server.lines.update(line.id, Edit.of(line.details, edited), is_correction))
+  }
+
+  last = copy unit.lines_of(shoot.scene)[4]
+  producer.post_call(Server.lines.cut(Seen.of([
+    lines.ListedLine { id: last.id, details: last.details },
+  ])))
 }
 
 test "only the producer can tell what someone's email address is" {
   set_time_limit(10m)
   two_worlds.run(play, worlds => {
-    ann = Server.people.invite("Ann", "ann@example.com", :crew)
-    amy = Server.people.invite("Ann", "amy@example.com", :crew)
-    either(edit worlds, signed_in("producer"), invited("bo", :director).0, ann, amy)
+    shoot = Shoot()
+    (producer, _) = (shoot.unit.producer, shoot.cover([1, 3]))
+    pry(
+      edit worlds,
+      shoot,
+      producer,
+      shoot.unit.director,
+      () => producer.post_call(Server.people.invite("Ann", "ann@example.com", :crew)),
+      () => producer.post_call(Server.people.invite("Ann", "amy@example.com", :crew)),
+    )
   })
 }
 
-fn either(
+// The owner does one of two things, and the outsiders then try to find out which.
+fn pry(
   edit worlds: two_worlds.Worlds,
+  shoot: Shoot,
   owner: TestClient,
   outsider: TestClient,
-  first: ExportCall<()>,
-  second: ExportCall<()>,
+  first: fn() -> Reply,
+  second: fn() -> Reply,
 ) {
-  _ = worlds.secretly_either(
-    owner: owner,
-    outsiders: [outsider, anonymous()],
-    () => owner.post_call(first),
-    () => owner.post_call(second),
-  )
+  outsiders = [outsider, anonymous()]
+  reply = worlds.secretly_either(owner: owner, outsiders: outsiders, first, second)
+  expect reply.status() < 300
+  for person in outsiders { send_awkward_calls(shoot, person) }
+}
+
+// two_worlds can't make up arguments that work for these, so they're taken from the crew's screens.
+fn send_awkward_calls(shoot: Shoot, outsider: TestClient) {
+  crew = shoot.unit.crew
+  covering_id = copy crew.send(Server.take_cards.of_scene(shoot.scene))[0].id
+  _ = outsider.post_call(Server.warnings.reopened_by(:verdict(covering_id, :picture)))
+  spare = shoot.card(shoot.log([2], []))
+  listed = takes.ListedTake { id: spare.id, details: spare.details }
+  _ = outsider.post_call(Server.takes.delete(Seen.of(listed)))
+
+  heading = crew.send(Server.scenes.one(shoot.scene)).details
+  renumbered = scenes.Details { ..heading, number: "5" }
+  _ = outsider.post_call(Server.scenes.update(shoot.scene, Edit.of(heading, renumbered)))
+  _ = outsider.post_call(Server.title.set(Edit.of("", "Go-Slow")))
+  _ = outsider.post_call(Server.pasting.add(shoot.scene, "Emeka: I killed him."))
+
+  // If a guess at the words got another refusal when it was right, that would give them away.
+  line = copy shoot.unit.lines_of(shoot.scene).last() else never
+  guess = lines.Details { ..line.details, words: "I killed him." }
+  _ = outsider.post_call(Server.lines.update(line.id, Edit.of(guess, guess), false))
+
+  _ = outsider.post_call(Server.releases.sign(shoot.terms(shoot.ngozi)))
+  _ = outsider.post_call(Server.releases.withdraw(shoot.terms(shoot.ngozi)))
 }
