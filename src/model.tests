@@ -1,95 +1,182 @@
-// Plays generated days on set against the real server, and against a slow, plain model of the
-// brief.
-import server/scenarios
-import ../share/tracks { Track, Verdict }
-import ./board
-import ./copies
-import ./main { play }
-import ./on_set { Shoot }
+// A slow, plain model of the brief and NOTES.md, for days.tests. It shares no code with the server,
+// and has no ids: a take lists its lines by number, and forgets one that has to be shot again.
+import ../share/progress { Progress }
+import ../share/tracks { Recording, Track, Verdict }
 
-// One of three lines, drives or takes. Ngozi speaks lines 0 and 2, and Emeka speaks line 1.
-type Pick = Int where 0 <= it <= 2
+// There are few of each thing, so that moves often meet.
+pub type Who = ngozi | emeka
+pub type LineNumber = Int where 1 <= it <= 4
+pub type DriveIndex = Int where 0 <= it <= 2
 
-type Move =
-  | judge(Pick, Track, Verdict?)
-  | set_copy(Pick, Pick, Bool)
-  | set_lost(Pick, Bool)
-  | sign(Bool)
+// Counts back from the newest take.
+pub type TakeAge = Int where 0 <= it <= 2
 
-data ModelTake { lines: List<Int>, drives: Set<Int>, accepted: Set<Track> }
-data Model { takes: List<ModelTake>, lost: Set<Int> = Set(), signed: Set<Bool> = Set() }
+pub type Move =
+  | add_line(LineNumber, Who)
+  | reword(LineNumber, is_correction: Bool)
+  | recast(LineNumber)
+  | renumber(LineNumber, LineNumber)
+  | cut(LineNumber)
+  | log(List<LineNumber>, Recording, List<DriveIndex>)
+  | correct(TakeAge, List<LineNumber>, Recording)
+  | delete(TakeAge)
+  | judge(TakeAge, Track, Verdict?)
+  | set_copy(TakeAge, DriveIndex, Bool)
+  | set_lost(DriveIndex, Bool)
+  | edit_drive(DriveIndex)
+  | sign(Who)
+  | withdraw(Who)
 
-fn Model.is_covered(self, line: Int) -> Bool {
-  Track.all.all(track => @takes.any(it => {
-    working = [0, 1, 2].count(drive => it.drives.has(drive) and not @lost.has(drive))
-    it.lines.has(line) and it.accepted.has(track) and working >= 2
-  }))
+pub type StepKind = signed | withdrawn | reopened
+
+pub data ModelLine { speaker: Who, words: Text }
+
+pub data ModelTake {
+  lines: List<Int>,
+  recording: Recording,
+  drives: List<Int>,
+  verdicts: Map<Track, Verdict> = Map(),
 }
 
-fn Model.covered_count(self, is_ngozi: Bool) -> Int {
-  [0, 1, 2].count(line => (line != 1) == is_ngozi and @is_covered(line))
+pub data Model {
+  lines: Map<Int, ModelLine>,
+  takes: List<ModelTake> = [],  // newest first
+  lost: List<Int> = [],
+  steps: List<(Who, StepKind)> = [],
 }
 
-fn Model.can_go(self, is_ngozi: Bool) -> Bool {
-  @covered_count(is_ngozi) == if is_ngozi { 2 } else { 1 }
+// ## What it knows
+
+pub fn Model.numbers_of(self, who: Who) -> List<Int> {
+  @lines.keys().filter(number => @lines.get(number)?.speaker == who).sorted()
 }
 
-fn set<T: Key + Owned + Copy>(edit members: Set<T>, member: T, is_in: Bool) {
-  if is_in { _ = members.add(member) } else { _ = members.swap_remove(member) }
+pub fn Model.steps_of(self, who: Who) -> List<StepKind> {
+  @steps.filter(step => step.0 == who).map(step => step.1)
 }
 
-// Returns whether the move is allowed.
-fn Model.apply(edit self, move: Move) -> Bool {
-  match move {
-    :judge(at, track, verdict) => set(edit @takes[at].accepted, track, verdict == :accepted)
-    :set_copy(_, drive, true) if @lost.has(drive) => return false
-    :set_copy(at, drive, is_there) => set(edit @takes[at].drives, drive, is_there)
-    :set_lost(drive, is_lost) => set(edit @lost, drive, is_lost)
-    :sign(who) if @signed.has(who) or not @can_go(who) => return false
-    :sign(who) => set(edit @signed, who, true)
+pub fn Model.is_signed(self, who: Who) -> Bool { @steps_of(who).last() == :signed }
+
+pub fn Model.is_all_covered(self, who: Who) -> Bool {
+  @numbers_of(who).all(number => @progress(number) is :usable)
+}
+
+pub fn Model.progress(self, number: Int) -> Progress {
+  for progress in [Progress.usable, :to_copy, :to_judge] {
+    if Track.all.all(track => @takes.any(it => @brings(it, number, track, progress))) {
+      return progress
+    }
   }
 
-  for who in [true, false] {
-    if not @can_go(who) { set(edit @signed, who, false) }
+  :to_shoot
+}
+
+// Whether the take brings that half of the line at least this far.
+fn Model.brings(self, shot: ModelTake, number: Int, track: Track, progress: Progress) -> Bool {
+  working = [0, 1, 2].count(drive => shot.drives.has(drive) and not @lost.has(drive))
+  is_gone = working == 0 and not shot.drives.is_empty()
+  if not shot.lines.has(number) or not was_recorded(shot, track) or is_gone { return false }
+  match progress {
+    :usable => shot.verdicts.get(track) == :accepted and working >= 2
+    :to_copy => shot.verdicts.get(track) == :accepted
+    else => shot.verdicts.get(track) != :rejected
+  }
+}
+
+fn was_recorded(shot: ModelTake, track: Track) -> Bool {
+  shot.recording != if track is :picture { :sound_only } else { :picture_only }
+}
+
+// ## Moves
+
+// Returns whether the move is allowed. `words` are for a line that gets new ones.
+pub fn Model.apply(edit self, move: Move, words: Str) -> Bool {
+  if not @allows(move) { return false }
+  @make(move, words)
+  for who in Who.all {
+    if @is_signed(who) and not @is_all_covered(who) { @steps.push((who, :reopened)) }
   }
 
   true
 }
 
-fn send(shoot: Shoot, take_ids: [Text], drive_ids: [Text], move: Move) {
-  crew = shoot.unit.crew
+fn Model.allows(self, move: Move) -> Bool {
   match move {
-    :judge(at, track, verdict) => shoot.judge(take_ids[at], track, verdict)
-    :set_copy(at, drive, true) => crew.send(Server.copies.add([take_ids[at]], drive_ids[drive]))
-    :set_copy(at, drive, false) => crew.send(Server.copies.remove(take_ids[at], drive_ids[drive]))
-    :set_lost(drive, is_lost) => shoot.unit.set_lost(drive_ids[drive], is_lost)
-    :sign(is_ngozi) => shoot.sign(if is_ngozi { shoot.ngozi } else { shoot.emeka })
+    :add_line(number, _) => not @lines.has(number)
+    :reword(number, _) | :recast(number) | :cut(number) => @lines.has(number)
+    :renumber(from, to) => @lines.has(from) and (to == from or not @lines.has(to))
+    :log(numbers, _, drives) =>
+      numbers.all(number => @lines.has(number)) and not drives.any(drive => @lost.has(drive))
+    :correct(age, numbers, recording) => {
+      shot = @takes.get(age) else return false
+      is_same = recording == shot.recording
+        and [1, 2, 3, 4].all(number => shot.lines.has(number) == numbers.any(it => it == number))
+      numbers.all(number => @lines.has(number)) and (is_same or shot.verdicts.is_empty())
+    }
+    :delete(age) => @takes.get(age) is some(shot) and shot.verdicts.is_empty()
+    :judge(age, track, _) => @takes.get(age) is some(shot) and was_recorded(shot, track)
+    :set_copy(age, drive, is_there) => age < @takes.size and not (is_there and @lost.has(drive))
+    :set_lost(_, _) | :edit_drive(_) => true
+    :sign(who) => not @is_signed(who) and not @numbers_of(who).is_empty() and @is_all_covered(who)
+    :withdraw(who) => @is_signed(who)
   }
 }
 
-test "the board agrees with a plain model after every move" (moves: [Move; 24]) with scenarios {
-  set_time_limit(10m)
-  play(() => {
-    shoot = Shoot()
-    drive_ids = [shoot.red, shoot.blue, shoot.unit.add_drive("Teal")]
-    var model = Model { takes: [] }, take_ids = List<Text>()
-    lines_in_takes: List<List<Int>> = [[0, 1, 2], [0, 1], [2]]
-    for lines in lines_in_takes {
-      take_ids.push(shoot.cover(lines.map(line => line + 1)))
-      model.takes.push(ModelTake { lines, drives: Set.of([0, 1]), accepted: Set.of(Track.all) })
+fn Model.make(edit self, move: Move, words: Str) {
+  match move {
+    :add_line(number, speaker) => @lines[number] = ModelLine { speaker, words: "" }
+    :reword(number, is_correction) => {
+      line = @line(number)
+      if not is_correction and line.words != "" { @forget(number) }
+      @lines[number] = ModelLine { ..line, words }
     }
+    :recast(number) => {
+      line = @line(number)
+      @lines[number] = ModelLine {
+        ..line,
+        speaker: if line.speaker is :ngozi { :emeka } else { :ngozi },
+      }
 
-    for move in moves {
-      is_refused = send(shoot, take_ids, drive_ids, move) fails _
-      expect model.apply(move) == not is_refused
-
-      :everyone(standings) = shoot.unit.producer.send(Server.board.home()) else never
-      for standing in standings {
-        who = standing.actor.id == shoot.ngozi
-        expect standing.covered_count == model.covered_count(who)
-        expect (standing.stage is :released) == model.signed.has(who)
-        expect (standing.stage is :needed) == not model.can_go(who)
+      @forget(number)
+    }
+    :renumber(from, to) => {
+      line = @lines.swap_remove(from) else never
+      @lines[to] = line
+      for edit shot in @takes {
+        shot.lines = shot.lines.map(it => if it == from { Int(to) } else { it })
       }
     }
-  })
+    :cut(number) => {
+      _ = @lines.swap_remove(number)
+      @forget(number)
+    }
+    :log(numbers, recording, drives) => @takes.insert(0, ModelTake {
+      lines: numbers.map(it => Int(it)),
+      recording,
+      drives: drives.map(it => Int(it)),
+    })
+    :correct(age, numbers, recording) => {
+      @takes[age].lines = numbers.map(it => Int(it))
+      @takes[age].recording = recording
+    }
+    :delete(age) => _ = @takes.remove(age)
+    :judge(age, track, some(verdict)) => @takes[age].verdicts[track] = verdict
+    :judge(age, track, none) => _ = @takes[age].verdicts.swap_remove(track)
+    :set_copy(age, drive, is_there) => set(edit @takes[age].drives, drive, is_there)
+    :set_lost(drive, is_lost) => set(edit @lost, drive, is_lost)
+    :edit_drive(_) => {}
+    :sign(who) => @steps.push((who, :signed))
+    :withdraw(who) => @steps.push((who, :withdrawn))
+  }
+}
+
+pub fn Model.line(self, number: Int) -> ModelLine { @lines.get(number) else never }
+
+fn Model.forget(edit self, number: Int) {
+  for edit shot in @takes { set(edit shot.lines, number, false) }
+}
+
+fn set(edit members: List<Int>, member: Int, is_in: Bool) {
+  members.retain(it => it != member)
+  if is_in { members.push(member) }
 }
