@@ -146,6 +146,13 @@ pub fn only_adds_history(before: Film, after: Film, caller: Stamp) -> Bool {
   })
 }
 
+pub fn records_lines_and_takes(before: Film, after: Film) -> Bool {
+  has_new_entry(before, after)
+    or (after.lines.all_changes(before.lines, (_, _, _) => false)
+      and after.words.all_changes(before.words, (_, _, _) => false)
+      and after.takes.all_changes(before.takes, (_, _, _) => false))
+}
+
 pub fn has_new_entry(before: Film, after: Film) -> Bool {
   after.history.size() > before.history.size()
 }

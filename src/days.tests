@@ -3,7 +3,6 @@
 import calls { Edit, Seen }
 import server/scenarios { TestClient }
 import ../share/progress { Progress }
-import ../share/tracks { Recording }
 import ./board { Standing }
 import ./copies
 import ./drives

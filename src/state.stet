@@ -186,6 +186,12 @@ pub State is saved_state.Stored {
     )
     proved require kept_true_steps
 
+    kept_record = tx.keeps_rule(
+      "each change to a line or a take has an entry in the history",
+      changes.records_lines_and_takes(was, now),
+    )
+    proved require kept_record
+
     kept_history = tx.keeps_rule(
       "the history only grows, in the caller's own name",
       changes.only_adds_history(was, now, caller),

@@ -33,7 +33,23 @@ fn is_allowed(role: Role, make_edit: fn(edit State)) -> Bool {
   is_allowed_from(sample_state(), role, (edit db) => make_edit(edit db))
 }
 
+// As a mutation would, this adds an entry to the history, unless the edit is about that or about a
+// signature. Otherwise most edits would be refused for that alone.
 fn is_allowed_from(before: State, role: Role, make_edit: fn(edit State)) -> Bool {
+  passes_rules(before, role, db => {
+    make_edit(edit db)
+    if db.film.history.size() == before.film.history.size()
+        and db.film.signatures.size() == before.film.signatures.size() {
+      db.film.history.put("edit", event_by("ann"))
+    }
+  })
+}
+
+fn is_allowed_off_the_record(make_edit: fn(edit State)) -> Bool {
+  passes_rules(sample_state(), :producer, (edit db) => make_edit(edit db))
+}
+
+fn passes_rules(before: State, role: Role, make_edit: fn(edit State)) -> Bool {
   var after = copy before, tx = saved_state.fake_tx("ann", Moment.epoch(), role.rank())
   make_edit(edit after)
   saved_state.run_rules(before, after, edit tx)
@@ -62,10 +78,7 @@ test "a name that's replaced is kept, and the history has an entry for it" {
   expect not is_allowed(:producer, db => db.names.put("funke", "Kemi"))
   expect not is_allowed(:producer, db => db.names.remove("funke"))
   expect not is_allowed(:producer, db => db.film.former_names.remove("funke"))
-  expect not is_allowed(:producer, db => {
-    rename_funke(edit db, ["Producer", "Funke"])
-    db.film.history.remove("second")
-  })
+  expect not is_allowed_off_the_record(db => rename_funke(edit db, ["Producer", "Funke"]))
 
   forged: List<List<Name>> = [["Producer"], ["Funke"], ["Kemi", "Funke"], ["Producer", "Kemi"]]
   for former in forged {
@@ -76,7 +89,6 @@ test "a name that's replaced is kept, and the history has an entry for it" {
 fn rename_funke(edit db: State, former_names: List<Name>) {
   db.names.put("funke", "Kemi")
   db.film.former_names.put("funke", former_names)
-  db.film.history.put("second", event_by("ann"))
 }
 
 test "only the producer changes the cast and the script" {
@@ -104,19 +116,14 @@ test "a drive is only lost or found on the record, and never as part of an edit"
   id = each("teal", "lost")
   drive = sample_state().film.drives.get(id) else never
   reported = film.Drive { ..drive, is_lost: not drive.is_lost }
-  expect roles_allowed(db => put_drive_on_record(edit db, id, reported)) == everyone_on_set
-  expect roles_allowed(db => db.film.drives.put(id, reported)).is_empty()
+  expect roles_allowed(db => db.film.drives.put(id, reported)) == everyone_on_set
+  expect not is_allowed_off_the_record(db => db.film.drives.put(id, reported))
   for edited in [
     film.Drive { ..reported, label: "Gold" },
     film.Drive { ..reported, kept_by: "Bo" },
   ] {
-    expect roles_allowed(db => put_drive_on_record(edit db, id, edited)).is_empty()
+    expect roles_allowed(db => db.film.drives.put(id, edited)).is_empty()
   }
-}
-
-fn put_drive_on_record(edit db: State, id: Str, drive: film.Drive) {
-  db.film.drives.put(id, drive)
-  db.film.history.put("second", event_by("ann"))
 }
 
 test "no drive is given another's label" {
@@ -266,6 +273,13 @@ test "the history has no signing, withdrawal or reopening that didn't happen" {
   }))
 
   expect allowed_once_uncovered == [[], [:producer], everyone_on_set]
+}
+
+test "each change to a line or a take has an entry in the history" {
+  expect is_allowed_off_the_record(db => db.film.title = "Go-Slow")
+  expect not is_allowed_off_the_record(db => db.film.lines.remove("reply"))
+  expect not is_allowed_off_the_record(db => db.film.words.put("reply", Private("emeka", "No.")))
+  expect not is_allowed_off_the_record(db => db.film.takes.remove("new"))
 }
 
 test "the history only grows, in the caller's own name" {
