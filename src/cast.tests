@@ -64,3 +64,16 @@ test "an actor who has lines or a signed release can't be removed" {
     expect producer.send(removing) fails e and e.message.starts_with("Emeka has a signed release")
   })
 }
+
+test "renaming an actor or their character keeps their takes and their release" {
+  play(() => {
+    shoot = Shoot()
+    _ = shoot.cover([1, 3])
+    shoot.sign(shoot.ngozi)
+    saved = shoot.release(shoot.ngozi).terms.actor.details
+    edited = Details { name: "Ngozi Eze", character: "Ada" }
+    _ = shoot.unit.producer.send(Server.cast.update(shoot.ngozi, Edit.of(saved, edited)))
+    release = shoot.release(shoot.ngozi)
+    expect release.terms.actor.details == edited and release.stage is :released
+  })
+}

@@ -56,3 +56,15 @@ test "editing a lost drive doesn't make its copies count again" {
     expect shoot.sign(shoot.emeka) fails e and e.message.contains("isn't covered")
   })
 }
+
+test "a drive isn't reported found from a screen that shows it under another label" {
+  play(() => {
+    shoot = Shoot()
+    shoot.unit.set_lost(shoot.red, true)
+    (crew, seen) = (shoot.unit.crew, shoot.unit.drive(shoot.red))
+    relabeled = Details { ..seen.details, label: "Old red" }
+    _ = crew.send(Server.drives.update(shoot.red, Edit.of(seen.details, relabeled)))
+    expect crew.send(Server.drives.set_lost(Seen.of(seen), false)) fails e
+      and e.code == "changed_elsewhere"
+  })
+}

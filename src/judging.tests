@@ -67,6 +67,29 @@ test "an acceptance that arrives late doesn't undo a rejection" {
   })
 }
 
+test "a reason belongs to one verdict, and goes with it" {
+  play(() => {
+    shoot = Shoot()
+    id = shoot.log([1], [])
+    shoot.judge(id, :picture, :rejected, reason: "Soft")
+    shoot.judge(id, :sound, :rejected, reason: "Hum")
+    expect shoot.card(id).picture?.reason == "Soft" and shoot.card(id).sound?.reason == "Hum"
+    shoot.judge(id, :picture, :accepted, reason: "Soft")
+    shoot.judge(id, :sound, :rejected)
+    expect shoot.card(id).picture?.reason == "" and shoot.card(id).sound?.reason == ""
+  })
+}
+
+test "a take is needed if a line is waiting for either half of it" {
+  play(() => {
+    shoot = Shoot()
+    shoot.judge(shoot.cover([1]), each(:picture, :sound), :rejected)
+    retake = shoot.log([1], [])
+    expect shoot.unit.director.send(Server.judging.queue()).needed.cards.map(it => it.id)
+      == [retake]
+  })
+}
+
 test "the director works through the takes that lines are waiting for" with test_tabs {
   play(() => {
     shoot = Shoot()

@@ -51,6 +51,18 @@ test "an actor can't link themselves, and loses a link that's undone or whose ac
   })
 }
 
+test "an account is only linked to someone in the cast, and stays so when another is removed" {
+  play(() => {
+    shoot = Shoot()
+    ((_, id), producer) = (invited("ngozi"), shoot.unit.producer)
+    producer.send(Server.own_part.link(id, shoot.ngozi))
+    extra = shoot.release(shoot.unit.add_actor("Musa")).terms.actor
+    producer.send(Server.cast.remove(Seen.of(extra)))
+    expect producer.send(Server.own_part.link(id, extra.id)) fails e and e.kind is :not_found
+    expect producer.send(Server.own_part.links()) == [Link { user_id: id, actor_id: shoot.ngozi }]
+  })
+}
+
 test "an actor's line isn't in the can while either half is missing" with test_tabs {
   play(() => {
     shoot = Shoot()

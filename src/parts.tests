@@ -97,3 +97,14 @@ test "a release that's signed again has the newer signature" {
     expect tab.texts(css(".hand")) == ["Dele"]
   })
 }
+
+test "a line whose picture is on one drive isn't listed as covered, or said to have a take" {
+  play(() => {
+    shoot = Shoot()
+    shoot.judge(shoot.cover([2]), :picture, :rejected)
+    shoot.judge(shoot.log([2], [shoot.red]), :picture, :accepted)
+    tab = shoot.unit.producer.open_tab("/cast/{shoot.emeka}")
+    expect cells(tab, "Lines not covered") == ["Scene 4, line 2", "To back up", "Take 4/1/1"]
+    expect cells(tab, "Covered lines").is_empty()
+  })
+}

@@ -53,6 +53,14 @@ test "each scene has its cast, its takes and the lines that are left" with test_
   })
 }
 
+test "a scene's line is still left while either half is missing" {
+  play(() => {
+    shoot = Shoot()
+    shoot.judge(shoot.cover([1, 2, 3]), each(:picture, :sound), :rejected)
+    expect shoot.unit.crew.send(Server.scenes.list()).map(row => row.uncovered_count) == [3]
+  })
+}
+
 test "two scenes can't share a number" {
   play(() => {
     unit = Unit()

@@ -32,6 +32,25 @@ test "a take can't be logged twice, with another scene's line, or onto a lost dr
   })
 }
 
+test "a take can't be corrected into another take, or given another scene's line" {
+  play(() => {
+    shoot = Shoot()
+    (_, id, elsewhere) = (shoot.log([1], []), shoot.log([1], []), shoot.unit.add_scene("5"))
+    shoot.unit.add_lines(elsewhere, shoot.emeka, "1")
+    logged = shoot.card(id).details
+    (edited, refusal) = each(
+      (Details { ..logged, number: 1 }, "Take 4/1/1 has already been logged."),
+      (
+        Details { ..logged, line_ids: [shoot.unit.lines_of(elsewhere)[0].id] },
+        "A line that you ticked",
+      ),
+    )
+
+    expect shoot.unit.crew.send(Server.takes.correct(id, Edit.of(logged, edited))) fails e
+      and e.message.starts_with(refusal)
+  })
+}
+
 test "a take is corrected and then deleted, but not from a screen that's behind" {
   play(() => {
     shoot = Shoot()
@@ -51,7 +70,8 @@ test "a take is corrected and then deleted, but not from a screen that's behind"
 test "a scene that has takes, or a drive that holds one, can't be removed" {
   play(() => {
     shoot = Shoot()
-    _ = shoot.log([1], [shoot.red])
+    holders: List<List<Text>> = [[shoot.red], [shoot.blue, shoot.red]]
+    _ = shoot.log([1], holders[each(0, 1)])
     Unit { producer, crew, .. } = shoot.unit
     scene = producer.send(Server.scenes.one(shoot.scene))
     expect producer.send(Server.scenes.remove(Seen.of(scene))) fails e
