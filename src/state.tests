@@ -273,6 +273,12 @@ test "the history has no signing, withdrawal or reopening that didn't happen" {
   }))
 
   expect allowed_once_uncovered == [[], [:producer], everyone_on_set]
+
+  // Emeka's line is uncovered here, but he had no release to reopen.
+  expect not is_allowed(:producer, db => {
+    _ = db.film.takes.update("emeka's", logged => logged.drive_ids.clear())
+    record_step(edit db, "emeka", steps[2])
+  })
 }
 
 test "each change to a line or a take has an entry in the history" {
@@ -296,4 +302,8 @@ test "nothing is stamped with another time, or with another of the caller's name
   expect roles_allowed(db => db.film.history.put("second", event)).is_empty()
   verdict = film.Judgement { verdict: :accepted, stamp }
   expect roles_allowed_on_take("new", logged => logged.sound = verdict).is_empty()
+  expect not is_allowed(:producer, db => {
+    sign(edit db, "emeka")
+    db.film.signatures.put("emeka", stamp)
+  })
 }
