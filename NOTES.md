@@ -25,6 +25,7 @@ The brief is silent or loose on these. Each says what the app does until the own
 - Whatever leaves a released actor with an uncovered line reopens their release at once: a rejection, a cleared verdict, a removed copy, a lost drive, or a new or rewritten line.
 - A release whose lines are all still covered stays signed, unless the producer withdraws it.
 - Only the producer signs a release, and in their own name. A reopened release never signs itself again.
+- Each signing, withdrawal and reopening is in the history, as is each change to a line or a take.
 - Only the director judges takes, and in their own name.
 - Nobody can change or delete what the director has judged, so a verdict never spreads to lines that they didn't see.
 - Only the producer changes the cast and the script.
@@ -41,7 +42,7 @@ The brief is silent or loose on these. Each says what the app does until the own
 - A take is of one scene, and may have no lines, as a cutaway does. It may be picture only or sound only, and what wasn't recorded can't be judged.
 - To correct a judged take, the director first clears its verdicts. Its copies can be changed at any time.
 - A line that was cut or rewritten after a take was logged no longer shows on that take.
-- Nothing can be copied to a lost drive. If it's found again, its copies count again.
+- Nothing can be copied to a lost drive. It stays lost when its label or its keeper is changed. If it's found again, its copies count again.
 - An actor who has lines or a signed release can't be removed, nor a scene that has takes, nor a drive that holds copies.
 - An account is linked to at most one member of the cast. An actor sees whether each of their lines is covered, but not why it isn't.
 - Renaming an actor keeps their takes and their release. To recast a part, add the new actor and give them its lines, which then have to be shot again.

@@ -17,25 +17,48 @@ Open http://127.0.0.1:8081 and sign in with those, as the producer. Invite every
 `stet test` runs the tests, and needs Node 22.15 or later and Chromium. With `--scripts` it needs Python too. `stet prove` proves the claims.
 
 ## What's proved
-These hold for every change that the server can make, including any that's added later. The proofs take Stet's store and its sign-in on trust.
+The proofs take Stet's store and its sign-in on trust, and say nothing of a call that panics.
+
+### Of every change
+These hold for every change that the server can make, including any that's added later. They're also checked as each change is saved. Only the first is checked on rows that an earlier build saved.
 
 - Nobody has a signed release while one of their lines lacks accepted picture or accepted sound from a take that's on two different drives, neither of them lost.
-- The step that ends each change takes away just the signatures that are left with an uncovered line. Nobody but the producer can take away any other.
-- Only the producer signs a release, and only the director gives or clears a verdict. A signature or a verdict is in the name of whoever gave it.
-- While a take has a verdict, nobody can delete it, or change its scene, its numbers, its lines or what it recorded.
+- Nobody but the producer can take away a signature whose lines are all covered.
+- Only the producer signs a release, and only for an actor who has lines. A change that signs does nothing to the script, the takes or the drives, so covering a line again never brings a signature back.
+- Each signing, withdrawal and reopening has an entry in the history, and no entry tells of one that didn't happen.
+- Only the director gives or clears a verdict. While a take has even one, nobody can delete it, or change its scene, its numbers, its lines or what it recorded.
 - Only the producer changes the cast and the script, and a line keeps its speaker and its scene. An actor's account changes no take or drive.
-- No entry in the history is ever edited or erased, or added in someone else's name.
+- Changing a drive's label or keeper never changes whether it's lost. Nothing is copied to a lost drive, and no drive is given another's label. Which spellings count as the same label is only tested.
+- A new take, verdict, signature or entry has the name of whoever made it, and the time. No entry is ever edited or erased, and a take keeps who logged it.
+- Changing someone's name never changes the name on what they've already done, and only the producer can change another person's.
+- The history gains an entry whenever a line, a take or a person's name changes, or a drive is lost or found. What the entry says is only tested.
 
-These are proved of the functions that decide them. That the screens show their answers is only tested.
+### Of the functions that decide
+That the exports pass these the right values, and that the screens show their answers, is only tested.
 
-- A line counts as covered exactly when the rule above says so, and a release can be signed exactly when it's unsigned, has a line and has no uncovered one. A signature from a screen that's out of date is still refused.
-- The two functions through which the crew reads the film refuse an actor's account, and an actor's own screen is for the cast member that they're linked to.
+- A line counts as covered exactly when the rule above says so. A release is ready to sign exactly when it's unsigned, has a line and has no uncovered one.
+- The step that ends each change takes away just the signatures that are left with an uncovered line, and adds none.
+- A release is only signed or withdrawn from a screen that has the actor's present lines, and counts every step of their release so far.
+- The board shows an actor as released exactly when they're signed for, and their tally is full exactly when every line is covered.
+- An actor's own screen is for the cast member that they're linked to. It has all of their lines and no others, and is right about which are covered and whether they're released.
+- An edit makes a line a new one to shoot exactly when it has a new speaker, or has new words that aren't a correction and don't fill a blank.
+
+### Of what an actor can learn
+These cover the exports that are listed in src/privacy.stet and src/refusals.stet, which today is all that read or change the film, apart from People's. One that's added later has to be listed. They say nothing of how long a reply takes.
+
+- No reply to an actor, and no refusal, depends on the director's reasons or on another actor's words. All of the crew's exports refuse an actor, in fixed words.
+- Judging a take saves the reason nowhere but in the table of reasons.
+- In any export, even a later one, only two functions can open a reason or a line's words. One refuses actors, and the other makes an actor's own screen.
 
 ## What's only tested
-- That new words make a line a new one to shoot, that two drives can't share a label, and that a verdict is refused if the take has changed since the director saw it.
-- Whether an uncovered line is waiting to be shot, judged or backed up, the warnings before a release is reopened, and what the history says.
-- That an actor can't learn the director's reasons or another actor's words. Each route is tried with two different secrets, and with each role. The test can't find a working request for a few of the writes, and names them.
-- Races, lost replies, crashes and restarts (src/together.tests), generated days on set against a plain model (src/model.tests), and a film of 1,500 lines and 1,500 takes through the built server (test/feature_film.py).
+- That the producer's edits don't copy one actor's words to somewhere that another can see, and that only the producer sees email addresses. Each route is tried with two different secrets (src/access.tests).
+- Each route against each role, including People's. That test can't replay removing an actor, so src/cast.tests does it by hand.
+- That a verdict is refused if the take has changed since the director saw it, and that a line which is cut and added again has no takes.
+- Whether an uncovered line is waiting to be shot, judged or backed up, the order of a release's steps, the flag on a reopened release, and the warnings before one is reopened.
+- That valid requests are accepted, and the "other rules" in NOTES.md that aren't named above.
+- That each rule on changes refuses a bad one (src/state.tests).
+- Generated days on set against a plain model (src/days.tests). They add, rewrite, recast, renumber and cut lines, log, correct, judge, copy and delete takes, lose and edit drives, and sign and withdraw releases.
+- Races, lost replies, crashes and restarts (src/together.tests), and a film of 1,500 lines and 1,500 takes through the built server (test/feature_film.py).
 - The page. Nothing that it draws is proved.
 
 The app takes the crew's word that a copy exists, and that two labels are two drives. It never reads the footage. It needs a connection, and a reopened release shows on the screens but sends no mail.

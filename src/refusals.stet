@@ -1,5 +1,5 @@
-// Proves that each export refuses whoever may not use it, in words that say nothing of the film.
-// Nothing calls this code. Add a case for each new export that takes the State.
+// Proves that the crew's exports refuse an actor, and the producer's refuse everyone else, in words
+// that say nothing of the film. Nothing calls this code. Add a case for each new export.
 part of state
 
 import calls { Edit, Seen }
