@@ -30,7 +30,7 @@ These hold for every change that the server can make, including any that's added
 - Only the producer changes the cast and the script, and a line keeps its speaker and its scene. An actor's account changes no take or drive.
 - Changing a drive's label or keeper never changes whether it's lost. Nothing is copied to a lost drive, and no drive is given another's label. Which spellings count as the same label is only tested.
 - A new take, verdict, signature or entry has the name of whoever made it, and the time. No entry is ever edited or erased, and a take keeps who logged it.
-- Changing someone's name never changes the name on what they've already done, and only the producer can change another person's.
+- Changing someone's name never changes the name on what they've already done, and only the producer can change another person's. That the screens look names up this way is only tested.
 - The history gains an entry whenever a line, a take or a person's name changes, or a drive is lost or found. What the entry says is only tested.
 
 ### Of the functions that decide
