@@ -1,6 +1,6 @@
 import calls { Seen }
 import test_tabs { css }
-import server/scenarios { becomes_true }
+import server/scenarios { becomes_true, wait }
 import ./main { play }
 import ./on_set { Shoot }
 import ./people { invited }
@@ -72,5 +72,19 @@ test "an actor's line isn't in the can while either half is missing" with test_t
     tab = actor.open_tab("/")
     expect tab.texts(css("[aria-label='Not covered yet'] b")) == ["Scene 4, line 2"]
     expect not tab.is_visible("In the can")
+  })
+}
+
+test "looking through the cast with the arrow keys links the account to nobody" with test_tabs {
+  play(() => {
+    shoot = Shoot()
+    _ = shoot.cover([2])
+    shoot.sign(shoot.emeka)
+    phone = invited("ngozi").0.open_tab("/")
+    office = shoot.unit.producer.open_tab("/people")
+    office.press_in("Who ngozi is in the cast", "down")
+    wait(5s)
+    expect not phone.is_visible("You're clear to go home")
+    expect not phone.received_text().contains("only me")
   })
 }
