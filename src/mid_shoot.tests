@@ -3,10 +3,11 @@
 //     stet eval src/main.stet 'mid_shoot().unit.producer.open_tab("/").screenshot("board")'
 import calls { Edit }
 import test_tabs { css }
-import server/scenarios { wait }
+import server/scenarios { stored_rows, wait }
 import ./main { play }
 import ./on_set { Shoot, Unit }
 import ./pasting
+import ./people { invited }
 import ./title
 
 const market = """
@@ -70,23 +71,40 @@ fn written(unit: Unit, number: Str, heading: Str, dialogue: Str) -> Text {
   id
 }
 
+fn screens(shoot: Shoot) -> List<Text> {
+  ["/", "/scenes", "/scenes/{shoot.scene}", "/cast/{shoot.ngozi}", "/takes", "/review", "/drives"]
+}
+
 test "no screen is too wide for a phone" with scenarios, test_tabs {
   play(() => {
     shoot = mid_shoot()
     tab = shoot.unit.director.open_tab("/")
     tab.resize(360, 740)
-    addresses: List<Text> = [
-      "/",
-      "/scenes",
-      "/scenes/{shoot.scene}",
-      "/cast/{shoot.ngozi}",
-      "/takes",
-      "/review",
-      "/drives",
-    ]
-    for address in addresses {
+    for address in screens(shoot) {
       tab.visit(address)
       expect not tab.overflows_horizontally(css("html"))
+    }
+  })
+}
+
+// A field that saves as its value changes would act on each choice that's passed on the way.
+test "the arrow keys save nothing, in any field of any screen" with scenarios, test_tabs {
+  set_time_limit(5m)
+  play(() => {
+    shoot = mid_shoot()
+    _ = invited("ngozi")
+    tab = shoot.unit.producer.open_tab("/")
+    saved = stored_rows()
+    for address in screens(shoot) + ["/people", "/account"] {
+      tab.visit(address)
+      for _ in 0..tab.count(css("main :is(input, select)")) {
+        tab.press("tab")
+        while tab.count(css("main :is(input, select):focus")) == 0 { tab.press("tab") }
+        tab.press("down")
+      }
+
+      wait(5s)
+      expect stored_rows().filter(row => not saved.has(row)) == []
     }
   })
 }
