@@ -17,7 +17,7 @@ test "an actor sees their own lines once they're linked, and when they can go" w
       and tab.count(css("nav a")) == 0
 
     office = shoot.unit.producer.open_tab("/people")
-    office.type("Who ngozi is in the cast", "Ngozi")
+    for step in ["Who ngozi is in the cast", "Ngozi, as Amara"] { office.click(step) }
     expect becomes_true(5s, () => tab.is_visible("The crew still needs 1 of your 2 lines."))
     expect tab.texts(css("[aria-label='Not covered yet'] b")) == ["Scene 4, line 3"]
     expect tab.is_visible("Who is there?") and not tab.received_text().contains("only me")
@@ -85,6 +85,12 @@ test "looking through the cast with the arrow keys links the account to nobody" 
     office.press_in("Who ngozi is in the cast", "down")
     wait(5s)
     expect not phone.is_visible("You're clear to go home")
+
+    for key in ["down", "down", "enter"] { office.press(key) }
+    expect becomes_true(5s, () => phone.is_visible("The crew still needs 2 of your 2 lines."))
     expect not phone.received_text().contains("only me")
+
+    for step in ["Who ngozi is in the cast", "Not linked to the cast"] { office.click(step) }
+    expect becomes_true(5s, () => phone.has_text(css("main"), "once the producer links"))
   })
 }

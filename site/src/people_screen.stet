@@ -69,6 +69,10 @@ view PersonRow(person: Person) {
   </li>
 }
 
+const unlinked = "Not linked to the cast"
+
+// The actor's phone follows the link at once. So this isn't a plain select, whose value changes at
+// each arrow key.
 view CastPicker(person: Person) {
   live actors = Server.cast.list()
   live links = Server.own_part.links()
@@ -79,15 +83,23 @@ view CastPicker(person: Person) {
     @saved
   }
 
-  <select
-    class="cast-picker"
-    aria-label="Who {person.name} is in the cast"
-    value={@actor_id}
-    on.change={Server.own_part.link(person.id, value)}
-  >
-    <option value="">"Not linked to the cast"</option>
-    for actor in @actors else [] { <option value={actor.id}>{actor.details.name}</option> }
-  </select>
+  <menus.Select class="cast-picker" aria-label="Who {person.name} is in the cast">
+    view label() {
+      {(@actors else []).first_where(actor => actor.id == @actor_id)?.details.name else unlinked}
+    }
+    <menus.Option selected={@actor_id is none} on.click={Server.own_part.link(person.id, none)}>
+      {unlinked}
+    </menus.Option>
+    for actor in @actors else [] {
+      <menus.Option
+        selected={actor.id == @actor_id}
+        on.click={Server.own_part.link(person.id, actor.id)}
+      >
+        {actor.details.name}
+        if not actor.details.character.is_blank() { ", as {actor.details.character}" }
+      </menus.Option>
+    }
+  </menus.Select>
 }
 
 view PersonMenu(person: Person) {
