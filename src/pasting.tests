@@ -20,6 +20,10 @@ test "rows are numbered on from the scene's last line, or from their own number"
     == ["5 ngozi It's 9:30.", "6 sola So?", "20 taiwo Go.", "21 ngozi "]
 }
 
+test "a row that ends in a word processor's soft line break isn't joined to the next" {
+  expect read_back("AMARA: Who is it?\u{2028}SOLA: Me.") == ["5 ngozi Who is it?", "6 sola Me."]
+}
+
 test "a row that can't be read is refused, and never skipped" {
   (row, message) = each(
     ("and then she left", "“and then she left” doesn't begin with a speaker and a colon."),
