@@ -24,6 +24,44 @@ test "a row that ends in a word processor's soft line break isn't joined to the 
   expect read_back("AMARA: Who is it?\u{2028}SOLA: Me.") == ["5 ngozi Who is it?", "6 sola Me."]
 }
 
+// Every way that Unicode has of forcing a new line (UAX #14, rules 4 and 5).
+table Ending          | text: Str {
+  line_feed           | "\n"
+  windows             | "\r\n"
+  carriage_return     | "\r"
+  vertical_tab        | "\u{b}"
+  form_feed           | "\u{c}"
+  next_line           | "\u{85}"
+  line_separator      | "\u{2028}"
+  paragraph_separator | "\u{2029}"
+}
+
+table Speaker | heading: Str {
+  ngozi       | "AMARA"
+  sola        | "Dr. Ọlá"
+  taiwo       | "taiwo "
+}
+
+table Speech | words: Str {
+  nothing    | ""
+  plain      | "Who is there?"
+  with_colon | "Tell Sola: it's 9:30."
+  spaced     | "Ẹ\u{a0}káàárọ̀,\tsir."
+}
+
+data Row { speaker: Speaker, speech: Speech, ending: Ending, blank_rows: List<Ending> }
+
+test "each row that's pasted is one line of its own speaker's" (first: Row, others: List<Row>) {
+  var dialogue = "", expected = List<Text>()
+  for i, Row { speaker, speech, ending, blank_rows } in [first] + others {
+    dialogue.add("{speaker.heading}: {speech.words}{ending.text}")
+    for blank in blank_rows { dialogue.add(blank.text) }
+    expected.push("{i + 5} {speaker.name} {speech.words}")
+  }
+
+  expect read_back(dialogue) == expected
+}
+
 test "a row that can't be read is refused, and never skipped" {
   (row, message) = each(
     ("and then she left", "“and then she left” doesn't begin with a speaker and a colon."),
