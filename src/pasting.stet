@@ -22,8 +22,9 @@ export mutation add(edit db: State, edit tx: Tx, scene_id: Text, dialogue: Dialo
 // refused and never skipped, since a line that's left out would let its actor go home early.
 fn parse(dialogue: Str, actors: [(Text, Actor)], last_number: Int) -> List<Details> {
   var parsed = List<Details>()
-  for row in dialogue.lines() {
-    if unicode.trim(row).is_empty() { continue }
+  for piece in unicode.split_where(dialogue, ends_row) {
+    row = unicode.trim(piece)
+    if row.is_empty() { continue }
     previous = Int(parsed.last()?.number else last_number)
     parsed.push(parse_row(row, actors, previous + 1))
   }
@@ -32,8 +33,11 @@ fn parse(dialogue: Str, actors: [(Text, Actor)], last_number: Int) -> List<Detai
   parsed
 }
 
+// Word processors use more of these than `Str.lines` knows.
+fn ends_row(char: Char) -> Bool { char is '\n'..='\r' | '\u{85}' | '\u{2028}' | '\u{2029}' }
+
 fn parse_row(row: Str, actors: [(Text, Actor)], next_number: Int) -> Details {
-  start = row.trim().first_bytes(30)
+  start = row.first_bytes(30)
   (lead, some(spoken)) =
     row.cut(':') else fail refusal("“{start}” doesn't begin with a speaker and a colon.")
 
