@@ -74,6 +74,12 @@ test "a row that can't be read is refused, and never skipped" {
   expect read_back("AMARA: Yes.\n{row}") fails e and e.message == message
 }
 
+test "a paste may have 200,000 characters, however many bytes each takes" {
+  letter = each("a", "ọ")
+  expect Dialogue.of(letter.repeat(200_000)) is not none
+  expect Dialogue.of(letter.repeat(200_001)) is none
+}
+
 test "the producer pastes a scene, and mends a mistake in it" with scenarios, test_tabs {
   play(() => {
     unit = Unit()
