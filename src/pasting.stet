@@ -8,7 +8,8 @@ import ./lines { Details }
 import ./state { State }
 
 pub type Dialogue = Text
-  where not it.is_blank() and it.size <= 200_000, "Paste up to 200,000 characters of dialogue."
+  where not it.is_blank() and it.char_count() <= 200_000,
+    "Paste up to 200,000 characters of dialogue."
 
 export mutation add(edit db: State, edit tx: Tx, scene_id: Text, dialogue: Dialogue) {
   edit film = db.film_to_change(tx, :plan)
