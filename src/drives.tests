@@ -43,6 +43,15 @@ test "one drive can't be listed twice under the same label" {
   })
 }
 
+test "a label that's pasted with an invisible mark isn't a second drive" {
+  play(() => {
+    unit = Unit()
+    _ = unit.add_drive("Red")
+    expect unit.add_drive("\u{200e}Red") fails e
+      and e.message == "There's already a drive called Red."
+  })
+}
+
 test "editing a lost drive doesn't make its copies count again" {
   play(() => {
     shoot = Shoot()
