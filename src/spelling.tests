@@ -1,0 +1,40 @@
+// Whatever people tell apart by reading it has to read differently.
+import unicode
+import server/scenarios
+import ./main { play }
+import ./on_set { Unit }
+import ./pasting
+
+with scenarios
+
+// One of Unicode's invisible characters, and where it goes.
+data Smudge { range: u8, offset: u8, place: u8 }
+
+fn Smudge.over(self, text: Str) -> Text {
+  ends = unicode.property_ranges("Default_Ignorable_Code_Point") else never
+  start = Int(@range) % (ends.size / 2) * 2
+  mark = Char.of(u32(min(ends[start] + @offset, ends[start + 1]))) else never
+  at = Int(@place) % (text.size + 1)
+  "{text[..at]}{mark}{text[at..]}"
+}
+
+test "nothing invisible makes a second drive or scene, or picks between two actors" (
+  smudges: [Smudge; 4],
+) {
+  play(() => {
+    unit = Unit()
+    (scene, _) = (unit.add_scene("12A"), unit.add_drive("Red"))
+    for i, smudge in smudges {
+      expect unit.add_drive(smudge.over("Red")) fails e and e.message.contains("already a drive")
+      expect unit.add_scene(smudge.over("12A")) fails e and e.message.contains("already a scene")
+
+      twin = "Twin {i}"
+      _ = (
+        unit.add_actor("Taiwo", character: twin),
+        unit.add_actor("Kehinde", character: smudge.over(twin)),
+      )
+      expect unit.producer.send(Server.pasting.add(scene, "{twin}: Hello")) fails e
+        and e.message.contains("fits more than one actor")
+    }
+  })
+}
