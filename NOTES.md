@@ -34,8 +34,8 @@ The brief is silent or loose on these. Each says what the app does until the own
 - An actor never sees the director's reasons, or another actor's lines. Someone who hasn't been invited sees nothing.
 
 ## Other rules
-- Two scenes can't share a number, nor two lines of a scene. Two takes of a scene can't share a shot and a take number.
-- Two drives can't share a label, whatever its capitals or spacing, so one drive can't be counted twice under the same name.
+- Two scenes can't share a number, even with an invisible character in it, nor two lines of a scene. Two takes of a scene can't share a shot and a take number.
+- Two drives can't share a label, whatever its capitals, its spacing or any invisible characters, so one drive can't be counted twice under the same name.
 - A line has one speaker. Its words are optional.
 - A line that gets a new speaker or new words has to be shot again. For words, the producer can say that it's only a correction. Renumbering a line, or filling in words that were blank, keeps its takes.
 - A line that's cut and then added again is a new line, with no takes.
@@ -47,7 +47,7 @@ The brief is silent or loose on these. Each says what the app does until the own
 - An account is linked to at most one member of the cast. An actor sees whether each of their lines is covered, but not why it isn't.
 - Renaming an actor keeps their takes and their release. To recast a part, add the new actor and give them its lines, which then have to be shot again.
 - Cutting an actor's last uncovered line makes them ready to sign. Cutting all the lines of someone who's released leaves them released.
-- At most 300 lines are added at once. A pasted row that can't be read stops the whole paste, and is never skipped.
+- At most 300 lines are added at once. Any line break ends a pasted row, even a word processor's soft one. A row that can't be read stops the whole paste, and is never skipped.
 - A take whose every copy is on a lost drive counts as still to shoot, and leaves the director's queue.
 - A director who's given another role can't judge any more, but their verdicts stand.
 - The first producer is called Producer until they give their name, and what they did before that stays under it.

@@ -7,6 +7,7 @@ import ../share/entries { Caption, DriveLabel }
 import ./coverage
 import ./film { Drive, Film }
 import ./history
+import ./spelling
 import ./state { State }
 
 pub data Details { label: DriveLabel, kept_by: Caption }
@@ -108,7 +109,7 @@ fn check_label_is_free(film: Film, id: Str, label: Str) {
 
 pub fn label_key(label: Str) -> Text {
   var key = ""
-  for char in unicode.name_key(label).chars {
+  for char in spelling.key(label).chars {
     if not unicode.trim("{char}").is_empty() { key.push_char(char) }
   }
 

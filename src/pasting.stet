@@ -5,6 +5,7 @@ import server/backend { Tx }
 import ../share/entries { Number, Words }
 import ./film { Actor }
 import ./lines { Details }
+import ./spelling
 import ./state { State }
 
 pub type Dialogue = Text
@@ -61,11 +62,11 @@ fn split_number(lead: Str) -> (Int?, Str) {
 }
 
 fn find_speaker(speaker: Str, actors: [(Text, Actor)]) -> Text {
-  key = unicode.name_key(speaker)
+  key = spelling.key(speaker)
   if key.is_empty() { fail refusal("A row has no speaker before its colon.") }
 
   found = actors.filter(((_, actor)) => {
-    unicode.name_key(actor.character) == key or unicode.name_key(actor.name) == key
+    spelling.key(actor.character) == key or spelling.key(actor.name) == key
   })
 
   name = speaker.trim().first_bytes(100)

@@ -9,6 +9,7 @@ import ./cast
 import ./coverage
 import ./film { Film, Scene }
 import ./history
+import ./spelling
 import ./state { State }
 
 pub data Details { number: SceneNumber, heading: Caption }
@@ -88,10 +89,10 @@ fn checked(film: Film, id: Str, details: Details) -> Scene {
   number = SceneNumber.of(unicode.trim(details.number).upper_ascii())
     else fail calls.invalid("Enter a scene number, such as 12 or 12A.", field: "number")
 
-  if film.scenes.all()
-      .to_list()
-      .any(((other_id, other)) => other_id != id and other.number == number) {
-    fail calls.invalid("There's already a scene {number}.", field: "number")
+  for other_id, other in film.scenes.all().to_map() {
+    if other_id != id and spelling.key(other.number) == spelling.key(number) {
+      fail calls.invalid("There's already a scene {other.number}.", field: "number")
+    }
   }
 
   Scene { number, heading: details.heading }
