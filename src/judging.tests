@@ -1,6 +1,6 @@
 import calls { Edit }
-import test_tabs { css }
-import server/scenarios { becomes_true }
+import test_tabs { BrowserTab, css }
+import server/scenarios { becomes_true, wait }
 import ./main { play }
 import ./on_set { Shoot }
 import ./people { invited }
@@ -138,5 +138,30 @@ test "a long queue shows its oldest takes, and says how many there are" with tes
     tab = shoot.unit.director.open_tab("/review")
     expect tab.texts(css(".slate")).last() == "4/1/24" and tab.texts(css("nav .count")) == ["26"]
     expect tab.is_visible("These are the oldest 24 of 26.")
+  })
+}
+
+// ## Takes that move under a finger
+
+// Aims at a button, and taps that spot just after `move` has changed the takes on the screen.
+fn tap_as_takes_move(tab: BrowserTab, button: Str, move: fn()) {
+  tab.resize(390, 2000)
+  wait(5s)
+  (spot, shown) = (tab.bounding_box(button), tab.texts(css(".take .slate")))
+  move()
+  expect becomes_true(5s, () => tab.texts(css(".take .slate")) != shown)
+  wait(400ms)
+  tab.finger_down(css("body"), spot.x + spot.width / 2.0, spot.y + spot.height / 2.0)
+  tab.finger_up()
+  wait(2s)
+}
+
+test "a take that's logged as the director taps Accept on another isn't accepted" with test_tabs {
+  play(() => {
+    shoot = Shoot()
+    _ = shoot.log([1], [])
+    tab = shoot.unit.director.open_tab("/scenes/{shoot.scene}")
+    tap_as_takes_move(tab, "Accept the sound of 4/1/1", () => _ = shoot.log([2], []))
+    expect shoot.unit.crew.send(Server.take_cards.of_scene(shoot.scene))[1].sound is none
   })
 }
