@@ -165,3 +165,48 @@ test "a take that's logged as the director taps Accept on another isn't accepted
     expect shoot.unit.crew.send(Server.take_cards.of_scene(shoot.scene))[1].sound is none
   })
 }
+
+type Shuffle = logged | deleted | judged | made_spare
+
+test "a tap that's aimed at one take never accepts another, whatever moves them" with test_tabs {
+  set_time_limit(5m)
+  (is_in_review, shuffle) = each(
+    (false, Shuffle.logged),
+    (false, Shuffle.deleted),
+    (true, Shuffle.deleted),
+    (true, Shuffle.judged),
+    (true, Shuffle.made_spare),
+  )
+
+  play(() => {
+    shoot = Shoot()
+    (first, second, third) = (shoot.log([1], []), shoot.log([2], []), shoot.log([3], []))
+    address = if is_in_review { "/review" } else { "/scenes/{shoot.scene}" }
+    tab = shoot.unit.director.open_tab(address)
+    var others = verdicts_but_on(shoot, second)
+    tap_as_takes_move(tab, "Accept the sound of 4/1/2", () => {
+      match shuffle {
+        :logged => _ = shoot.log([1], [])
+        :deleted => delete(shoot, if is_in_review { first } else { third })
+        :judged => shoot.accept(first)
+        :made_spare => shoot.accept(shoot.log([1], []))
+      }
+
+      others = verdicts_but_on(shoot, second)
+    })
+
+    expect verdicts_but_on(shoot, second) == others
+    tab.tap("Accept the picture of 4/1/2")
+    expect becomes_true(5s, () => shoot.card(second).picture?.verdict == :accepted)
+  })
+}
+
+fn delete(shoot: Shoot, id: Str) {
+  listed = takes.ListedTake { id, details: shoot.card(id).details }
+  shoot.unit.crew.send(Server.takes.delete(Seen.of(listed)))
+}
+
+fn verdicts_but_on(shoot: Shoot, id: Str) -> List<(Verdict?, Verdict?)> {
+  cards = shoot.unit.crew.send(Server.take_cards.of_scene(shoot.scene))
+  cards.filter(card => card.id != id).map(card => (card.picture?.verdict, card.sound?.verdict))
+}
