@@ -40,6 +40,7 @@ The brief is silent or loose on these. Each says what the app does until the own
 - A line that gets a new speaker or new words has to be shot again. For words, the producer can say that it's only a correction. Renumbering a line, or filling in words that were blank, keeps its takes.
 - A line that's cut and then added again is a new line, with no takes.
 - A take is of one scene, and may have no lines, as a cutaway does. It may be picture only or sound only, and what wasn't recorded can't be judged.
+- For a second after the takes on a screen move, Accept does nothing and says so, since the tap may have been meant for another take.
 - To correct a judged take, the director first clears its verdicts. Its copies can be changed at any time.
 - A line that was cut or rewritten after a take was logged no longer shows on that take.
 - Nothing can be copied to a lost drive. It stays lost when its label or its keeper is changed. If it's found again, its copies count again.

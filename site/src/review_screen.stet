@@ -2,12 +2,13 @@
 import ../../src/account
 import ../../src/judging { Pile }
 import ./shell { Shell }
-import ./take_card { TakeCardView }
+import ./take_card { movement, TakeCardView }
 
 view ReviewScreen() at "/review" in Shell {
   live me = await Server.account.me()
   live queue = await Server.judging.queue()
   live may_judge = @me.rights.has(:judge)
+  live moves = movement([@queue.needed.cards.map(it => it.id), @queue.spare.cards.map(it => it.id)])
 
   <title>"Review"</title>
   <main class="flow">
@@ -24,21 +25,21 @@ view ReviewScreen() at "/review" in Shell {
       </hgroup>
     </header>
     if @queue.needed.total == 0 { <p class="empty">"No line is waiting for a verdict."</p> }
-    <PileView label="Needed takes" pile={@queue.needed} may_judge={@may_judge}/>
+    <PileView label="Needed takes" pile={@queue.needed} may_judge={@may_judge} has_just_moved={@moves.is_recent}/>
     if @queue.spare.total > 0 {
       <section>
         <hgroup>
           <h2>"Spare takes"</h2><p>"These aren't fully judged, but no line is waiting for them."</p>
         </hgroup>
-        <PileView label="Spare takes" pile={@queue.spare} may_judge={@may_judge}/>
+        <PileView label="Spare takes" pile={@queue.spare} may_judge={@may_judge} has_just_moved={@moves.is_recent}/>
       </section>
     }
   </main>
 }
 
-view PileView(label: Str, pile: Pile, may_judge: Bool) {
+view PileView(label: Str, pile: Pile, may_judge: Bool, has_just_moved: Bool) {
   <ul class="cards" aria-label={label}>
-    for card in pile.cards { <TakeCardView card={card} may_judge={may_judge}/> }
+    for card in pile.cards { <TakeCardView card={card} may_judge={may_judge} has_just_moved={has_just_moved}/> }
   </ul>
   if pile.total > pile.cards.size {
     <p class="muted">"These are the oldest {pile.cards.size} of {pile.total}."</p>

@@ -14,7 +14,7 @@ import ./line_forms { ask_to_cut, NewLinesDialog }
 import ./scene_forms { EditSceneDialog }
 import ./script_table { ScriptTable }
 import ./shell { Shell }
-import ./take_card { TakeCardView }
+import ./take_card { movement, TakeCardView }
 import ./take_forms { LogTakeDialog }
 
 view SceneScreen(id: Text) at "/scenes/{id}" in Shell {
@@ -24,6 +24,7 @@ view SceneScreen(id: Text) at "/scenes/{id}" in Shell {
   live actors = await Server.cast.list()
   live cards = await Server.take_cards.of_scene(id)
   live all_drives = await Server.drives.list()
+  live moves = movement([@cards.map(card => card.id)])
   var is_logging = false
 
   <title>"Scene {@scene.details.number}"</title>
@@ -62,7 +63,7 @@ view SceneScreen(id: Text) at "/scenes/{id}" in Shell {
     }
     <ul class="cards">
       for card in @cards.reversed() {
-        <TakeCardView card={card} may_judge={@me.rights.has(:judge)}/>
+        <TakeCardView card={card} may_judge={@me.rights.has(:judge)} has_just_moved={@moves.is_recent}/>
       }
     </ul>
   </main>

@@ -11,7 +11,21 @@ import ./copy_controls { CopiesRow }
 import ./take_forms { CorrectTakeDialog }
 import ./verdicts { TrackRow }
 
-pub view TakeCardView(card: TakeCard, may_judge: Bool) {
+// Says whether a screen's lists of takes have only just changed. A finger that was on its way to one
+// take may then land on another, and Stet only drops such a press if it's a mouse's.
+pub helper movement(lists: List<List<Text>>) {
+  var settled = lists
+  pub live is_recent = @settled != lists
+
+  task settle {
+    restart on lists
+
+    await sleep(1s)
+    @settled = lists
+  }
+}
+
+pub view TakeCardView(card: TakeCard, may_judge: Bool, has_just_moved: Bool) {
   <li class="card stack take" aria-label="Take {card.name}">
     <div class="card-head">
       <a class="slate" href="/takes/{card.id}">{card.name}</a>
@@ -20,7 +34,7 @@ pub view TakeCardView(card: TakeCard, may_judge: Bool) {
     </div>
     if not card.details.note.is_blank() { <p class="note">{card.details.note}</p> }
     for track in Track.all {
-      <TrackRow card={card} track={track} may_judge={may_judge}/>
+      <TrackRow card={card} track={track} may_judge={may_judge} has_just_moved={has_just_moved}/>
     }
     <CopiesRow card={card}/>
     <small class="muted">

@@ -10,7 +10,7 @@ import ./layout { Field }
 import ./loss_warnings { confirm_loss, LossWarning }
 import ./marks { TrackIcon }
 
-pub view TrackRow(card: TakeCard, track: Track, may_judge: Bool) {
+pub view TrackRow(card: TakeCard, track: Track, may_judge: Bool, has_just_moved: Bool) {
   live ruling = if track is :picture { card.picture } else { card.sound }
 
   <div class="track {track.name}">
@@ -23,6 +23,7 @@ pub view TrackRow(card: TakeCard, track: Track, may_judge: Bool) {
       <VerdictButtons
         name={card.name}
         subject={Subject { take_id: card.id, track, details: card.details, ruling: @ruling }}
+        has_just_moved={has_just_moved}
       />
     } else {
       <VerdictBadge ruling={@ruling}/>
@@ -42,7 +43,7 @@ view VerdictBadge(ruling: Ruling?) {
 }
 
 // Pressing the verdict that's already given clears it.
-view VerdictButtons(name: Text, subject: Subject) {
+view VerdictButtons(name: Text, subject: Subject, has_just_moved: Bool) {
   live decision = calls.deciding_on(subject)
   live verdict = subject.ruling?.verdict
   live what = "the {subject.track.name} of {name}"
@@ -63,6 +64,8 @@ view VerdictButtons(name: Text, subject: Subject) {
       on.click={
         if @verdict == :accepted {
           await clear()
+        } else if has_just_moved {
+          fail calls.invalid("The takes moved just as you pressed, so nothing was accepted.")
         } else {
           await Server.judging.judge(@decision.seen, :accepted, "")
         }
