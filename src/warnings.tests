@@ -1,5 +1,5 @@
 import test_tabs { css }
-import server/scenarios
+import server/scenarios { becomes_true, wait }
 import ./main { play }
 import ./on_set { Shoot }
 
@@ -48,5 +48,28 @@ test "the crew is told the same before removing a copy or reporting a drive lost
     expect tab.has_text(css("dialog"), warning)
     tab.click("Report it lost")
     expect shoot.stages() == (:needed, :needed)
+  })
+}
+
+test "on a slow connection, the director can't reject before they've been warned" {
+  play(() => {
+    shoot = Shoot()
+    tab = shoot.unit.director.open_tab("/takes/{wrap_both(shoot)}")
+    tab.set_network(:late_request(5s), only: "/_calls/warnings/reopened_by")
+    tab.click("Reject the sound of 4/1/1")
+    tab.press("enter")
+    wait(10s)
+    expect shoot.stages() == (:released, :released)
+    expect tab.is_visible("This reopens the signed release of Ngozi.")
+  })
+}
+
+test "the director is warned of a release that's signed while they're being asked" {
+  play(() => {
+    shoot = Shoot()
+    tab = shoot.unit.director.open_tab("/takes/{shoot.cover([2])}")
+    tab.click("Accept the sound of 4/1/1")
+    shoot.sign(shoot.emeka)
+    expect becomes_true(5s, () => tab.is_visible("This reopens the signed release of Emeka."))
   })
 }
