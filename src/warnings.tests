@@ -1,4 +1,4 @@
-import test_tabs { css }
+import test_tabs { BrowserTab, css }
 import server/scenarios { becomes_true, wait }
 import ./main { play }
 import ./on_set { Shoot }
@@ -71,5 +71,49 @@ test "the director is warned of a release that's signed while they're being aske
     tab.click("Accept the sound of 4/1/1")
     shoot.sign(shoot.emeka)
     expect becomes_true(5s, () => tab.is_visible("This reopens the signed release of Emeka."))
+  })
+}
+
+type Question = reject | clear | remove_copy | lose_drive
+
+// Returns the tab that's asking, and the button that says yes.
+fn ask(shoot: Shoot, take_id: Str, question: Question, is_slow: Bool) -> (BrowserTab, Text) {
+  address = if question is :lose_drive { "/drives" } else { "/takes/{take_id}" }
+  tab = shoot.unit.director.open_tab(address)
+  if is_slow {
+    tab.set_network(:late_request(3s), only: "/_calls/warnings/reopened_by")
+  }
+
+  if question is :lose_drive { tab.click("Change Red") }
+  (opener, yes) = match question {
+    :reject => ("Reject the sound of 4/1/1", "Reject it")
+    :clear => ("Accept the sound of 4/1/1", "Clear it")
+    :remove_copy => ("Remove the copy of 4/1/1 on Red", "Remove")
+    :lose_drive => ("It's lost or broken", "Report it lost")
+  }
+
+  tab.click(opener)
+  (tab, yes)
+}
+
+test "whenever a question can be answered, it names the release that a yes reopens" {
+  set_time_limit(5m)
+  (question, is_slow, is_signed_meanwhile) =
+    (each(Question.all), each(false, true), each(false, true))
+
+  play(() => {
+    shoot = Shoot()
+    take_id = shoot.cover([2])
+    if not is_signed_meanwhile { shoot.sign(shoot.emeka) }
+    (tab, yes) = ask(shoot, take_id, question, is_slow)
+    if is_signed_meanwhile {
+      shoot.sign(shoot.emeka)
+      wait(10s)
+    }
+
+    expect becomes_true(10s, () => tab.is_visible(yes) and tab.is_enabled(yes))
+    expect tab.has_text(css("dialog"), "This reopens the signed release of Emeka.")
+    tab.click(yes)
+    expect shoot.stages().1 == :needed and tab.count(css("dialog")) == 0
   })
 }
