@@ -114,6 +114,7 @@ test "whenever a question can be answered, it names the release that a yes reope
     expect becomes_true(10s, () => tab.is_visible(yes) and tab.is_enabled(yes))
     expect tab.has_text(css("dialog"), "This reopens the signed release of Emeka.")
     tab.click(yes)
+    wait(5s)  // for the late request
     expect shoot.stages().1 == :needed and tab.count(css("dialog")) == 0
   })
 }

@@ -4,7 +4,7 @@ import widgets/menus
 import ../../src/copies
 import ../../src/drives { ListedDrive }
 import ../../src/take_cards { TakeCard }
-import ./loss_warnings { confirm_loss }
+import ./loss_warnings { LossDialog }
 import ./marks { copies_label }
 
 pub view CopiesRow(card: TakeCard) {
@@ -34,18 +34,22 @@ pub view CopiesRow(card: TakeCard) {
 
 view DriveChip(card: TakeCard, drive: ListedDrive) {
   live what = "the copy of {card.name} on {drive.details.label}"
-
-  fn remove() {
-    if await confirm_loss(:one_copy(card.id, drive.id), "Remove {@what}?", "Remove") {
-      await Server.copies.remove(card.id, drive.id)
-    }
-  }
+  var is_removing = false
 
   <span class="badge drive-chip" class.danger={drive.is_lost}>
     {drive.details.label}
     if drive.is_lost { " (lost)" }
-    <button class="plain" aria-label="Remove {@what}" on.click={await remove()}>
+    <button class="plain" aria-label="Remove {@what}" on.click={@is_removing = true}>
       <Icon name={icons.x}/>
     </button>
   </span>
+  if @is_removing {
+    <LossDialog
+      loss={:one_copy(card.id, drive.id)}
+      question="Remove {@what}?"
+      accept="Remove"
+      on.confirm={await Server.copies.remove(card.id, drive.id)}
+      on.close={@is_removing = false}
+    />
+  }
 }

@@ -6,7 +6,7 @@ import widgets/dialog
 import widgets/menus
 import ../../src/drives { Holdings, ListedDrive }
 import ./drive_forms { EditDriveDialog, NewDriveDialog }
-import ./loss_warnings { confirm_loss }
+import ./loss_warnings { LossDialog }
 import ./shell { Shell }
 
 view DrivesScreen() at "/drives" in Shell {
@@ -69,12 +69,7 @@ view DriveMenu(drive: ListedDrive, is_empty: Bool) {
   live decision = calls.deciding_on(drive)
   live name = drive.details.label
   var is_editing = false
-
-  fn report_lost() {
-    if await confirm_loss(:drive(drive.id), "Is {@name} lost or broken?", "Report it lost") {
-      await Server.drives.set_lost(@decision.seen, true)
-    }
-  }
+  var is_reporting_lost = false
 
   fn report_found() {
     detail = "Its copies will count again, so first check that they play."
@@ -93,7 +88,7 @@ view DriveMenu(drive: ListedDrive, is_empty: Bool) {
     if drive.is_lost {
       <menus.MenuItem on.click={await report_found()}>"It's been found"</menus.MenuItem>
     } else {
-      <menus.MenuItem on.click={await report_lost()}>"It's lost or broken"</menus.MenuItem>
+      <menus.MenuItem on.click={@is_reporting_lost = true}>"It's lost or broken"</menus.MenuItem>
     }
     if is_empty {
       <menus.MenuItem on.click={await Server.drives.remove(@decision.seen)}>
@@ -101,6 +96,15 @@ view DriveMenu(drive: ListedDrive, is_empty: Bool) {
       </menus.MenuItem>
     }
   </menus.Menu>
+  if @is_reporting_lost {
+    <LossDialog
+      loss={:drive(drive.id)}
+      question="Is {@name} lost or broken?"
+      accept="Report it lost"
+      on.confirm={await Server.drives.set_lost(@decision.seen, true)}
+      on.close={@is_reporting_lost = false}
+    />
+  }
   if @is_editing {
     <EditDriveDialog drive={drive} on.close={@is_editing = false}/>
   }

@@ -1,7 +1,7 @@
 // What someone is told before they take away a verdict, a copy or a drive.
 import locale
-import widgets/dialog
 import ../../src/warnings { Loss }
+import ./form_dialog { FormDialog }
 
 fn consequence(names: [Text]) -> Text {
   if names.is_empty() { return "No signed release depends on it." }
@@ -9,12 +9,22 @@ fn consequence(names: [Text]) -> Text {
   "This reopens the signed {releases} of {locale.list(names)}."
 }
 
-pub fn confirm_loss(loss: Loss, question: Str, accept: Str) -> Bool {
-  names = await Server.warnings.reopened_by(loss)
-  await dialog.confirm(question, detail: consequence(names), accept: accept, is_destructive: true)
+pub view LossDialog(loss: Loss, question: Str, accept: Str, on.confirm, on.close) {
+  <FormDialog title={question} on.close={on.close()}>
+    <form
+      on.submit={
+        await on.confirm()
+        await on.close()
+      }
+    >
+      <WithWarning loss={loss} accept={accept} on.cancel={on.close()}/>
+    </form>
+  </FormDialog>
 }
 
-pub view LossWarning(loss: Loss) {
+// Goes around a form's fields. The warning follows what the producer signs meanwhile, and the form
+// can't be sent until it's there.
+pub view WithWarning(loss: Loss, accept: Str, on.cancel, children: view() = view() {}) {
   live names = Server.warnings.reopened_by(loss)
 
   if @names is some(names) {
@@ -24,4 +34,9 @@ pub view LossWarning(loss: Loss) {
   } else {
     <p class="muted">"Checking the signed releases…"</p>
   }
+  children()
+  <footer>
+    <button type="button" on.click={on.cancel()}>"Cancel"</button>
+    <button class="danger" disabled={@names is none}>{accept}</button>
+  </footer>
 }

@@ -7,7 +7,7 @@ import ../../src/take_cards { Ruling, TakeCard }
 import ../../src/warnings { Loss }
 import ./form_dialog { FormDialog }
 import ./layout { Field }
-import ./loss_warnings { confirm_loss, LossWarning }
+import ./loss_warnings { LossDialog, WithWarning }
 import ./marks { TrackIcon }
 
 pub view TrackRow(card: TakeCard, track: Track, may_judge: Bool, has_just_moved: Bool) {
@@ -49,12 +49,7 @@ view VerdictButtons(name: Text, subject: Subject, has_just_moved: Bool) {
   live what = "the {subject.track.name} of {name}"
   live loss = Loss.verdict(subject.take_id, subject.track)
   var is_rejecting = false
-
-  fn clear() {
-    if await confirm_loss(@loss, "Clear your verdict on {@what}?", "Clear it") {
-      await Server.judging.judge(@decision.seen, none, "")
-    }
-  }
+  var is_clearing = false
 
   <div class="verdict-buttons">
     <button
@@ -63,7 +58,7 @@ view VerdictButtons(name: Text, subject: Subject, has_just_moved: Bool) {
       aria-pressed={@verdict == :accepted}
       on.click={
         if @verdict == :accepted {
-          await clear()
+          @is_clearing = true
         } else if has_just_moved {
           fail calls.invalid("The takes moved just as you pressed, so nothing was accepted.")
         } else {
@@ -78,12 +73,21 @@ view VerdictButtons(name: Text, subject: Subject, has_just_moved: Bool) {
       class="small reject"
       aria-label="Reject {@what}"
       aria-pressed={@verdict == :rejected}
-      on.click={if @verdict == :rejected { await clear() } else { @is_rejecting = true }}
+      on.click={if @verdict == :rejected { @is_clearing = true } else { @is_rejecting = true }}
     >
       <Icon name={icons.x}/>
       if @verdict == :rejected { "Rejected" } else { "Reject" }
     </button>
   </div>
+  if @is_clearing {
+    <LossDialog
+      loss={@loss}
+      question="Clear your verdict on {@what}?"
+      accept="Clear it"
+      on.confirm={await Server.judging.judge(@decision.seen, none, "")}
+      on.close={@is_clearing = false}
+    />
+  }
   if @is_rejecting {
     <FormDialog title="Reject {@what}?" on.close={@is_rejecting = false}>
       <form
@@ -92,17 +96,14 @@ view VerdictButtons(name: Text, subject: Subject, has_just_moved: Bool) {
           @is_rejecting = false
         }
       >
-        <LossWarning loss={@loss}/>
-        <Field
-          label="Why, if you like. Actors don't see this."
-          name="reason"
-          autofocus
-          autocomplete="off"
-        />
-        <footer>
-          <button type="button" on.click={@is_rejecting = false}>"Cancel"</button>
-          <button class="danger">"Reject it"</button>
-        </footer>
+        <WithWarning loss={@loss} accept="Reject it" on.cancel={@is_rejecting = false}>
+          <Field
+            label="Why, if you like. Actors don't see this."
+            name="reason"
+            autofocus
+            autocomplete="off"
+          />
+        </WithWarning>
       </form>
     </FormDialog>
   }
