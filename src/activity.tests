@@ -2,6 +2,7 @@ import test_tabs { css }
 import server/scenarios
 import ./main { play }
 import ./on_set { Shoot, Unit, rename }
+import ./people { invited }
 
 with scenarios, test_tabs
 
@@ -68,5 +69,15 @@ test "a take, a verdict and a signature each keep the name that they were made i
     card = shoot.card(take_id)
     expect card.logged.name == "Tunde" and card.sound?.byline.name == "Kemi"
     expect producer.open_tab("/cast/{shoot.emeka}").texts(css(".hand")) == ["Funke"]
+  })
+}
+
+test "an actor can't fill the server by changing their name over and over" {
+  play(() => {
+    (actor, _) = invited("ngozi")
+    for count in 1..=100 { rename(actor, "Ngozi {count}") }
+    expect rename(actor, "Ngozi again") fails e
+      and e.message == "A name can only be changed 100 times."
+    rename(actor, "Ngozi 100")
   })
 }
