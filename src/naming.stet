@@ -2,6 +2,9 @@
 // can put what they did in someone else's name by changing their own.
 part of state
 
+// Every former name is kept for good, and even an actor may change theirs.
+const max_renamings = 100
+
 pub fn State.name_on(self, stamp: Stamp) -> Text {
   @film.former_names_of(stamp.by).get(stamp.renamings) else @names.get(stamp.by) else ""
 }

@@ -103,6 +103,14 @@ pub State is saved_state.Stored {
       proved require shows_same_names(before, after)
     }
 
+    kept_names_few = tx.keeps_rule(
+      "nobody's former names grow without limit",
+      now.former_names.all_changes(was.former_names, (_, _, former) => {
+        (former?.size else 0) <= max_renamings
+      }),
+    )
+    proved require kept_names_few
+
     kept_script = tx.keeps_rule(
       "only the producer changes the cast and the script",
       role is :producer or changes.leaves_script(was, now),

@@ -86,6 +86,15 @@ test "a name that's replaced is kept, and the history has an entry for it" {
   }
 }
 
+test "nobody's former names grow without limit" {
+  count = each(99, 100)
+  former = List.filled(count, Name("Producer"))
+  var before = sample_state()
+  before.film.former_names.put("funke", former)
+  expect is_allowed_from(before, :producer, db => rename_funke(edit db, former + ["Funke"]))
+    == (count == 99)
+}
+
 fn rename_funke(edit db: State, former_names: List<Name>) {
   db.names.put("funke", "Kemi")
   db.film.former_names.put("funke", former_names)
