@@ -51,4 +51,5 @@ The brief is silent or loose on these. Each says what the app does until the own
 - At most 300 lines are added at once. Any line break ends a pasted row, even a word processor's soft one. A row that can't be read stops the whole paste, and is never skipped.
 - A take whose every copy is on a lost drive counts as still to shoot, and leaves the director's queue.
 - A director who's given another role can't judge any more, but their verdicts stand.
+- The name on an account can be changed at most 100 times, since each former name is kept.
 - The first producer is called Producer until they give their name, and what they did before that stays under it.

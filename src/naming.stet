@@ -15,6 +15,10 @@ pub fn State.set_name(edit self, edit tx: Tx, user_id: Str, name: Name) {
   earlier = @names.get(user_id)
   @names.put(user_id, name)
   if earlier is some(former) and former != name {
+    if @film.former_names_of(user_id).size >= max_renamings {
+      fail calls.invalid("A name can only be changed {max_renamings} times.")
+    }
+
     @film.former_names.put(user_id, @film.former_names_of(user_id) + [former])
     whose = if user_id == tx.user_id { "their name" } else { "the name on an account" }
     history.record(edit @film, edit tx, "changed {whose} from {former} to {name}")
