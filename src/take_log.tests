@@ -1,7 +1,8 @@
 import test_tabs { css }
 import server/scenarios
+import ../share/entries { Number }
 import ./main { play }
-import ./on_set { Shoot }
+import ./on_set { Shoot, Unit }
 
 with scenarios
 
@@ -73,6 +74,25 @@ test "the editor gets the whole log as a spreadsheet" with test_tabs {
       `"'4/1/2","line 2","Emeka","unrecorded","unjudged","Red",""`,
       `"'4/1/3","line 3","Ngozi","unjudged","unjudged","",""`,
     ]
+  })
+}
+
+// The takes in the editor's spreadsheet, in its order.
+fn sheet_names(unit: Unit) -> List<Text> {
+  rows = unit.crew.send(Server.take_log.sheet()).lines()
+  rows[1..].map(row => row.cut(',').0.replace(`"`, "").replace("'", ""))
+}
+
+fn log_cutaway(unit: Unit, scene_id: Str, shot: Number, number: Number) {
+  details = takes.Details { shot, number, line_ids: [], note: "" }
+  _ = unit.crew.send(Server.takes.log(scene_id, details, []))
+}
+
+test "the spreadsheet has scene 4 before its second part" {
+  play(() => {
+    unit = Unit()
+    for number in ["4", "4 PT2"] { log_cutaway(unit, unit.add_scene(number), 1, 1) }
+    expect sheet_names(unit) == ["4/1/1", "4 PT2/1/1"]
   })
 }
 
