@@ -3,6 +3,7 @@ import server/scenarios
 import ../share/entries { Number }
 import ./main { play }
 import ./on_set { Shoot, Unit }
+import ./scenes
 
 with scenarios
 
@@ -93,6 +94,35 @@ test "the spreadsheet has scene 4 before its second part" {
     unit = Unit()
     for number in ["4", "4 PT2"] { log_cutaway(unit, unit.add_scene(number), 1, 1) }
     expect sheet_names(unit) == ["4/1/1", "4 PT2/1/1"]
+  })
+}
+
+table Suffix | text: Str {
+  plain      | ""
+  letter     | "A"
+  part       | " PT2"
+  point      | ".1"
+  dash       | "-1"
+  slash      | "/1"
+  ten        | "0"
+}
+
+test "the log and the spreadsheet go by the list of scenes, then the shot, then the take" (
+  suffixes: [Suffix; 4],
+) {
+  play(() => {
+    unit = Unit()
+    for suffix in Set.of(suffixes) {
+      scene_id = unit.add_scene("4{suffix.text}")
+      for (shot, number) in [(10, 1), (1, 10), (1, 2)] {
+        log_cutaway(unit, scene_id, Number(shot), Number(number))
+      }
+    }
+
+    expected = unit.crew.send(Server.scenes.list())
+      .flat_map(scene => ["1/2", "1/10", "10/1"].map(slate => "{scene.number}/{slate}"))
+    by_name = unit.crew.send(Server.take_log.page(Query { sort: "name" }))
+    expect sheet_names(unit) == expected and by_name.rows.map(row => row.name) == expected
   })
 }
 
