@@ -3,12 +3,12 @@ import csv
 import fields
 import text_search
 import extra/data_table { Query, ServerPage }
-import extra/text_order
 import server/backend { User }
 import ../share/tracks { Track }
 import ./coverage { Copies }
 import ./drives
 import ./film { Film, Take }
+import ./scenes
 import ./state { State }
 import ./take_cards
 import ./takes
@@ -39,9 +39,18 @@ fn mark_of(logged: Take, track: Track) -> Mark {
   }
 }
 
-// In the order that they were logged.
-fn rows(film: Film) -> List<LogRow> {
+fn rows_as_logged(film: Film) -> List<LogRow> {
   film.takes.all().to_list().map(((id, logged)) => row_of(film, id, logged))
+}
+
+fn rows_in_script_order(film: Film) -> List<LogRow> {
+  scenes.in_order(film).flat_map(((scene_id, _)) => {
+    film.takes
+      .all_with_key(it => it.scene, scene_id)
+      .to_list()
+      .sorted_by(((_, logged)) => (logged.slate.shot, logged.slate.number))
+      .map(((id, logged)) => row_of(film, id, logged))
+  })
 }
 
 fn row_of(film: Film, id: Str, logged: Take) -> LogRow {
@@ -62,7 +71,9 @@ fn row_of(film: Film, id: Str, logged: Take) -> LogRow {
 }
 
 export query page(user: User, db: State, query: Query) -> ServerPage<LogRow> {
-  var found = rows(db.film_to_read(user))
+  film = db.film_to_read(user)
+  order = query.order("-logged_at")
+  var found = if order.field == "name" { rows_in_script_order(film) } else { rows_as_logged(film) }
   for word in query.search_words() {
     found.retain(
       row => text_search.contains("{row.name} {row.speakers} {row.drives} {row.note}", word)
@@ -73,8 +84,6 @@ export query page(user: User, db: State, query: Query) -> ServerPage<LogRow> {
   keep_checked(edit found, query.filter_values("sound"), row => row.sound.name)
   keep_checked(edit found, query.filter_values("copies"), row => row.copies.name)
 
-  order = query.order("-logged_at")
-  if order.field == "name" { text_order.sort_by(edit found, row => row.name) }
   if order.is_descending { found.reverse() }
   query.page_of(found)
 }
@@ -85,8 +94,7 @@ fn keep_checked(edit found: List<LogRow>, checked: [Text], value_of: fn(LogRow) 
 
 // The whole log as CSV, in the script's order, for the editor.
 export query sheet(user: User, db: State) -> Text {
-  var all = rows(db.film_to_read(user))
-  text_order.sort_by(edit all, row => row.name)
+  all = rows_in_script_order(db.film_to_read(user))
 
   // A spreadsheet would read a take such as 4/1/2 as a date, unless it's a code.
   var writer = csv.Writer.for_people(',', [:codes])
