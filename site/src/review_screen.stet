@@ -25,13 +25,23 @@ view ReviewScreen() at "/review" in Shell {
       </hgroup>
     </header>
     if @queue.needed.total == 0 { <p class="empty">"No line is waiting for a verdict."</p> }
-    <PileView label="Needed takes" pile={@queue.needed} may_judge={@may_judge} has_just_moved={@moves.is_recent}/>
+    <PileView
+      label="Needed takes"
+      pile={@queue.needed}
+      may_judge={@may_judge}
+      has_just_moved={@moves.is_recent}
+    />
     if @queue.spare.total > 0 {
       <section>
         <hgroup>
           <h2>"Spare takes"</h2><p>"These aren't fully judged, but no line is waiting for them."</p>
         </hgroup>
-        <PileView label="Spare takes" pile={@queue.spare} may_judge={@may_judge} has_just_moved={@moves.is_recent}/>
+        <PileView
+          label="Spare takes"
+          pile={@queue.spare}
+          may_judge={@may_judge}
+          has_just_moved={@moves.is_recent}
+        />
       </section>
     }
   </main>
@@ -39,7 +49,9 @@ view ReviewScreen() at "/review" in Shell {
 
 view PileView(label: Str, pile: Pile, may_judge: Bool, has_just_moved: Bool) {
   <ul class="cards" aria-label={label}>
-    for card in pile.cards { <TakeCardView card={card} may_judge={may_judge} has_just_moved={has_just_moved}/> }
+    for card in pile.cards {
+      <TakeCardView card={card} may_judge={may_judge} has_just_moved={has_just_moved}/>
+    }
   </ul>
   if pile.total > pile.cards.size {
     <p class="muted">"These are the oldest {pile.cards.size} of {pile.total}."</p>

@@ -63,7 +63,11 @@ view SceneScreen(id: Text) at "/scenes/{id}" in Shell {
     }
     <ul class="cards">
       for card in @cards.reversed() {
-        <TakeCardView card={card} may_judge={@me.rights.has(:judge)} has_just_moved={@moves.is_recent}/>
+        <TakeCardView
+          card={card}
+          may_judge={@me.rights.has(:judge)}
+          has_just_moved={@moves.is_recent}
+        />
       }
     </ul>
   </main>

@@ -11,8 +11,8 @@ import ./copy_controls { CopiesRow }
 import ./take_forms { CorrectTakeDialog }
 import ./verdicts { TrackRow }
 
-// Says whether a screen's lists of takes have only just changed. A finger that was on its way to one
-// take may then land on another, and Stet only drops such a press if it's a mouse's.
+// Says whether a screen's lists of takes have only just changed. A finger that was on its way to
+// one take may then land on another, and Stet only drops such a press if it's a mouse's.
 pub helper movement(lists: List<List<Text>>) {
   var settled = lists
   pub live is_recent = @settled != lists

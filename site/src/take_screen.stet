@@ -19,7 +19,9 @@ view TakeScreen(id: Text) at "/takes/{id}" in Shell {
       </hgroup>
       <a class="button" href="/scenes/{@card.scene_id}">"Open the scene"</a>
     </header>
-    <ul class="cards single"><TakeCardView card={@card} may_judge={@me.rights.has(:judge)} has_just_moved={false}/></ul>
+    <ul class="cards single">
+      <TakeCardView card={@card} may_judge={@me.rights.has(:judge)} has_just_moved={false}/>
+    </ul>
     <ItsLines card={@card}/>
   </main>
 }
