@@ -65,13 +65,25 @@ export mutation add(
   add_all(edit film, edit tx, scene_id, listed.map(number => Details { number, actor_id, words }))
 }
 
+spec fn has_line(film: Film, scene_id: Str, details: Details) -> Bool {
+  any id: Text {
+    film.lines.row(id) == Line { scene_id, actor_id: details.actor_id, number: details.number }
+  }
+}
+
 pub fn add_all(edit film: Film, edit tx: Tx, scene_id: Str, added: [Details]) {
+  claim if succeeds {
+    every details in added { has_line(film, scene_id, details) }
+  }
+
   scene = scenes.find(film, scene_id)
   if added.size > max_added_at_once {
     fail calls.invalid("Add at most {max_added_at_once} lines at a time.")
   }
 
-  for details in added {
+  for done, details in added {
+    invariant every earlier in added[..done] { has_line(film, scene_id, earlier) }
+
     // The lines that were there are left alone, which shows that each keeps its speaker.
     invariant every id: Text {
       if (old film).lines.row(id) is some(line) { film.lines.row(id) == line }
@@ -141,14 +153,22 @@ fn save_edit(
     (film.lines.row(id) is not none) == (has_same_words and edited.actor_id == saved.actor_id)
   }
 
+  // Either way there's still a line to wait for, or its actor could go home without it.
+  claim if succeeds and (old film).lines.row(id) is some(line) and line.actor_id == saved.actor_id {
+    has_line(film, line.scene_id, edited)
+  }
+
   scene_id = copy find(film, id).scene_id
   if edited.number != saved.number { check_number_is_free(film, scene_id, edited.number) }
 
   name = "line {edited.number} of scene {scenes.find(film, scene_id).number}"
   if needs_reshoot(saved, edited, is_correction) {
-    insert(edit film, tx.new_id(), scene_id, edited)
+    new_id = tx.new_id()
+    insert(edit film, new_id, scene_id, edited)
     remove(edit film, id)
     history.record(edit film, edit tx, "rewrote {name}")
+    prove film.lines.row(new_id)
+      == Line { scene_id, actor_id: edited.actor_id, number: edited.number }
   } else {
     _ = film.lines.update(id, line => line.number = edited.number)
     film.words.put(id, Private(saved.actor_id, edited.words))
