@@ -9,6 +9,11 @@ The brief is silent or loose on these. Each says what the app does until the own
 4. **Who signs a release?** The producer does. It's permission to go home, and not a contract that the actor signs.
 5. **Is there more than one film?** A server holds one. The next film gets a new data folder.
 6. **Can two accounts have the same name?** Yes, since two people may. So someone can take the director's name for what they do next, though not their rights, and the activity shows the change.
+7. **Should invitations, roles and links to the cast be in the activity?** They aren't. With 3 and 6, a producer can invite their own second address as a director called Kemi, and accept takes. The activity then says that Kemi did, and only People shows that there are two.
+8. **May the producer change what a release rests on, without the director?** Yes, on their word, and the activity says that they did. Wholly new words that are called a correction keep the line's takes, as do words that fill a blank, and the old words aren't kept. Renaming an actor puts a signed release in the new name. Each could reopen the release instead.
+9. **Should a press that arrives late be refused if the thing has been changed and changed back?** Only a release's is. Say that "It's on Blue" is held up by the network, while someone else adds that copy and then removes it as unplayable. The copy then counts again, and the actor may be ready to sign. "It's been found" and Accept are the same. Refusing them needs a saved count of changes on each take and drive.
+10. **Should a pasted row that seems to have two speakers be refused?** It isn't, since a speech may have a name and a colon in it. So "AMARA: Hi. OBI: Hello." on one row is all Amara's, who can read it, and nobody waits for Obi's line.
+11. **Is a screen enough to call an actor back?** A reopened release sends no mail. A phone that has lost its connection still says "You're clear to go home", with a notice that it couldn't be brought up to date. The producer isn't warned first that adding a line will reopen a release.
 
 ## Rules that always hold
 | | Producer | Director | Crew | Actor |
@@ -43,6 +48,7 @@ The brief is silent or loose on these. Each says what the app does until the own
 - For a second after the takes on a screen move, Accept does nothing and says so, since the tap may have been meant for another take.
 - To correct a judged take, the director first clears its verdicts. Its copies can be changed at any time.
 - A line that was cut or rewritten after a take was logged no longer shows on that take.
+- In the take log, "Copied to…" only acts on the ticked takes of the page that's shown, and says how many that was.
 - Nothing can be copied to a lost drive. It stays lost when its label or its keeper is changed. If it's found again, its copies count again.
 - An actor who has lines or a signed release can't be removed, nor a scene that has takes, nor a drive that holds copies.
 - An account is linked to at most one member of the cast. An actor sees whether each of their lines is covered, but not why it isn't.

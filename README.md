@@ -31,6 +31,7 @@ These hold for every change that the server can make, including any that's added
 - Changing a drive's label or keeper never changes whether it's lost. Nothing is copied to a lost drive, and no drive is given another's label. Which spellings count as the same label is only tested.
 - A new take, verdict, signature or entry has the name of whoever made it, and the time. No entry is ever edited or erased, and a take keeps who logged it.
 - Changing someone's name never changes the name on what they've already done, and only the producer can change another person's. That the screens look names up this way is only tested.
+- No account's name is changed more than 100 times.
 - The history gains an entry whenever a line, a take or a person's name changes, or a drive is lost or found. What the entry says is only tested.
 
 ### Of the functions that decide
@@ -42,6 +43,7 @@ That the exports pass these the right values, and that the screens show their an
 - The board shows an actor as released exactly when they're signed for, and their tally is full exactly when every line is covered.
 - An actor's own screen is for the cast member that they're linked to. It has all of their lines and no others, and is right about which are covered and whether they're released.
 - An edit makes a line a new one to shoot exactly when it has a new speaker, or has new words that aren't a correction and don't fill a blank.
+- A line that's added or edited is then in the script, with the speaker and the number that it was given.
 
 ### Of what an actor can learn
 These cover the exports that are listed in src/privacy.stet and src/refusals.stet, which today is all that read or change the film, apart from People's. One that's added later has to be listed. They say nothing of how long a reply takes.
@@ -51,15 +53,16 @@ These cover the exports that are listed in src/privacy.stet and src/refusals.ste
 - In any export, even a later one, only two functions can open a reason or a line's words. One refuses actors, and the other makes an actor's own screen.
 
 ## What's only tested
+- Reading the line numbers that the producer types, and the dialogue that they paste. The proofs go by the lines that are listed, so can't tell if one is missing.
 - That the producer's edits don't copy one actor's words to somewhere that another can see, and that only the producer sees email addresses. Each route is tried with two different secrets (src/access.tests).
 - Each route against each role, including People's. That test can't replay removing an actor, so src/cast.tests does it by hand.
 - That a verdict is refused if the take has changed since the director saw it, and that a line which is cut and added again has no takes.
-- Whether an uncovered line is waiting to be shot, judged or backed up, the order of a release's steps, the flag on a reopened release, and the warnings before one is reopened.
+- Whether an uncovered line is waiting to be shot, judged or backed up, the order of a release's steps, the flag on a reopened release, and the warnings before one is reopened. A warning can miss a signature that hasn't reached that screen yet, though the release still reopens.
 - That valid requests are accepted, and the "other rules" in NOTES.md that aren't named above.
 - That each rule on changes refuses a bad one (src/state.tests).
 - Generated days on set against a plain model (src/days.tests). They add, rewrite, recast, renumber and cut lines, log, correct, judge, copy and delete takes, lose and edit drives, and sign and withdraw releases.
 - Races, lost replies, crashes and restarts (src/together.tests), and a film of 1,500 lines and 1,500 takes through the built server (test/feature_film.py).
-- The page. Nothing that it draws is proved.
+- The page. Nothing that it draws is proved, and nor is that a press lands on the take or the actor that it was meant for.
 
 The app takes the crew's word that a copy exists, and that two labels are two drives. It never reads the footage. It needs a connection, and a reopened release shows on the screens but sends no mail.
 
