@@ -29,12 +29,12 @@ test "copying to the same drive again isn't a second copy, and a lost drive take
   play(() => {
     shoot = Shoot()
     (id, crew) = (shoot.log([1], []), shoot.unit.crew)
-    for _ in 0..2 { crew.send(Server.copies.add([id, id], shoot.red)) }
+    for _ in 0..2 { crew.send(shoot.copying([id, id], shoot.red)) }
     expect shoot.card(id).drives.size == 1 and shoot.card(id).copies is :one
 
     shoot.unit.set_lost(shoot.blue, true)
-    expect crew.send(Server.copies.add([id], shoot.blue)) fails e and e.kind is :invalid
-    expect crew.send(Server.copies.add([id], "made up")) fails e and e.kind is :not_found
+    expect crew.send(shoot.copying([id], shoot.blue)) fails e and e.kind is :invalid
+    expect crew.send(shoot.copying([id], "made up")) fails e and e.kind is :not_found
   })
 }
 

@@ -130,7 +130,7 @@ fn Day.send(self, move: Move) {
       crew.send(Server.takes.delete(Seen.of(takes.ListedTake { id, details })))
     }
     :judge(age, track, verdict) => shoot.judge(@card(age).id, track, verdict)
-    :set_copy(age, drive, true) => crew.send(Server.copies.add([@card(age).id], @drive_ids[drive]))
+    :set_copy(age, drive, true) => shoot.add_copy(@card(age).id, @drive_ids[drive])
     :set_copy(age, drive, false) =>
       crew.send(Server.copies.remove(@card(age).id, @drive_ids[drive]))
     :set_lost(drive, is_lost) => shoot.unit.set_lost(@drive_ids[drive], is_lost)

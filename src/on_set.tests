@@ -4,6 +4,7 @@ import server/scenarios { TestClient }
 import ../share/tracks { Recording, Track, Verdict }
 import ./account { signed_in }
 import ./cast
+import ./copies
 import ./drives { ListedDrive }
 import ./judging { Subject }
 import ./lines { ScriptLine }
@@ -50,9 +51,12 @@ pub fn Unit.drive(self, id: Str) -> ListedDrive {
   @crew.send(Server.drives.list()).first_where(drive => drive.id == id) else never
 }
 
-pub fn Unit.set_lost(self, id: Str, is_lost: Bool) {
-  @crew.send(Server.drives.set_lost(Seen.of(@drive(id)), is_lost))
+// The call that reports a drive as it is now, to send at once or later.
+pub fn Unit.reporting(self, id: Str, is_lost: Bool) -> ExportCall<()> {
+  Server.drives.set_lost(Seen.of(@drive(id)), is_lost)
 }
+
+pub fn Unit.set_lost(self, id: Str, is_lost: Bool) { @crew.send(@reporting(id, is_lost)) }
 
 // Scene 4, in which Ngozi has lines 1 and 3 and Emeka has line 2, and two drives. The texts are
 // ids.
@@ -67,6 +71,24 @@ pub fn Shoot.new() -> Shoot {
   unit.add_lines(scene, ngozi, "3")
   (red, blue) = (unit.add_drive("Red"), unit.add_drive("Blue"))
   Shoot { unit, scene, ngozi, emeka, red, blue }
+}
+
+// Ngozi's only line is in take 4/1/1, which is accepted but only on Red. Returns its id too.
+pub fn one_take() -> (Shoot, Text) {
+  unit = Unit()
+  shoot = Shoot {
+    unit,
+    scene: unit.add_scene("4"),
+    ngozi: unit.add_actor("Ngozi", character: "Amara"),
+    emeka: unit.add_actor("Emeka", character: "Obi"),
+    red: unit.add_drive("Red"),
+    blue: unit.add_drive("Blue"),
+  }
+
+  unit.add_lines(shoot.scene, shoot.ngozi, "1", words: "Who is there?")
+  take_id = shoot.log([1], [shoot.red])
+  shoot.accept(take_id)
+  (shoot, take_id)
 }
 
 pub fn Shoot.line_ids(self, numbers: [Int]) -> List<Text> {
@@ -87,6 +109,19 @@ pub fn Shoot.log(
 }
 
 pub fn Shoot.card(self, id: Str) -> TakeCard { @unit.crew.send(Server.take_cards.one(id)) }
+
+// The call that copies these takes as they are now, to send at once or later.
+pub fn Shoot.copying(self, take_ids: List<Text>, drive_id: Str) -> ExportCall<()> {
+  Server.copies.add(take_ids, drive_id)
+}
+
+pub fn Shoot.add_copy(self, take_id: Str, drive_id: Str) {
+  @unit.crew.send(@copying([take_id], drive_id))
+}
+
+pub fn Shoot.remove_copy(self, take_id: Str, drive_id: Str) {
+  @unit.crew.send(Server.copies.remove(take_id, drive_id))
+}
 
 // The call that judges a take as it is now, to send at once or later.
 pub fn Shoot.judging(

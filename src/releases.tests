@@ -18,7 +18,7 @@ test "a release can be signed once every line is accepted and on two drives, and
     shoot.judge(last, :sound, :accepted)
     expect shoot.sign(shoot.ngozi) fails e and e.message == refusal
 
-    shoot.unit.crew.send(Server.copies.add([last], shoot.blue))
+    shoot.add_copy(last, shoot.blue)
     expect shoot.stages() == (:ready, :ready)
     shoot.sign(shoot.ngozi)
     expect shoot.stages() == (:released, :ready)

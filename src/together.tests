@@ -53,8 +53,8 @@ test "two copies and a verdict that are saved at once are all kept" {
     take_id = shoot.log([2], [])
     shoot.judge(take_id, :picture, :accepted)
     sends = [
-      (shoot.unit.crew, Server.copies.add([take_id], shoot.red)),
-      (shoot.unit.producer, Server.copies.add([take_id], shoot.blue)),
+      (shoot.unit.crew, shoot.copying([take_id], shoot.red)),
+      (shoot.unit.producer, shoot.copying([take_id], shoot.blue)),
       (shoot.unit.director, shoot.judging(take_id, :sound, :accepted)),
     ]
 
