@@ -1,5 +1,7 @@
 // Presses that reach the server after someone else's change.
+import calls { ExportCall }
 import server/scenarios
+import ../share/tracks { Track, Verdict }
 import ./board
 import ./main { play }
 import ./on_set { Shoot, one_take }
@@ -61,5 +63,109 @@ test "a late Accept doesn't bring back an acceptance that was cleared" {
     shoot.judge(id, :sound, none)
     expect shoot.unit.director.send(late) fails e and e.message.contains("Look again")
     expect progress(shoot) == "To judge"
+  })
+}
+
+// ## Drawn presses
+// These go by every screen that there has been since the press, and count nothing.
+
+type Index = Int where 0 <= it <= 1
+
+// What a screen shows of one thing, or what a press asks for.
+type Fact =
+  | copied(take_index: Index, drive: Index, is_there: Bool)
+  | lost(drive: Index, is_lost: Bool)
+  | judged(take_index: Index, track: Track, verdict: Verdict?)
+
+fn is_about_same_thing(a: Fact, b: Fact) -> Bool {
+  match (a, b) {
+    (:copied(i, drive, _), :copied(j, other, _)) => i == j and drive == other
+    (:lost(drive, _), :lost(other, _)) => drive == other
+    (:judged(i, track, _), :judged(j, other, _)) => i == j and track == other
+    else => false
+  }
+}
+
+// `screens` go from the one that it was pressed on to the present one.
+fn should_be_saved(press: Fact, screens: [List<Fact>]) -> Bool {
+  values = screens.flat_map(screen => screen.filter(it => is_about_same_thing(it, press)))
+  (seen, present) = (values[0], values[values.size - 1])
+  is_untouched = values.all(it => it == seen)
+  match press {
+    :copied(_, drive, true) =>
+      screens[screens.size - 1].has(:lost(drive, false)) and (is_untouched or present == press)
+    :lost(_, false) | :judged(_, _, some(:accepted)) => is_untouched
+
+    // The rest take something away, so a change that was undone doesn't stop them. A verdict that's
+    // given again is a new one, though, with its own time.
+    :copied(_, _, false) => true
+    :lost(_, true) => present == seen
+    :judged(_, _, _) => is_untouched or (present == seen and seen is :judged(_, _, none))
+  }
+}
+
+data Bench { shoot: Shoot, take_ids: [Text; 2], drive_ids: [Text; 2] }
+
+fn Bench.screen(self) -> List<Fact> {
+  var facts = List<Fact>()
+  for i, id in @drive_ids { facts.push(:lost(i, @shoot.unit.drive(id).is_lost)) }
+  for i, take_id in @take_ids {
+    card = @shoot.card(take_id)
+    facts.push(:judged(i, :picture, card.picture?.verdict))
+    facts.push(:judged(i, :sound, card.sound?.verdict))
+    for j, id in @drive_ids {
+      facts.push(:copied(i, j, card.drives.any(it => it.id == id)))
+    }
+  }
+
+  facts
+}
+
+fn Bench.pressing(self, press: Fact) -> ExportCall<()> {
+  match press {
+    :copied(i, drive, true) => @shoot.copying([@take_ids[i]], @drive_ids[drive])
+    :copied(i, drive, false) => Server.copies.remove(@take_ids[i], @drive_ids[drive])
+    :lost(drive, is_lost) => @shoot.unit.reporting(@drive_ids[drive], is_lost)
+    :judged(i, track, verdict) => @shoot.judging(@take_ids[i], track, verdict)
+  }
+}
+
+// Lets a press arrive, checks what it did, and returns the screen that follows.
+fn Bench.deliver(self, press: Fact, call: ExportCall<()>, screens: [List<Fact>]) -> List<Fact> {
+  var expected = copy screens[screens.size - 1]
+  if should_be_saved(press, screens) {
+    @shoot.unit.director.send(call)
+    expected = expected.map(it => if is_about_same_thing(it, press) { press } else { it })
+  } else {
+    expect @shoot.unit.director.send(call) fails e and e.kind is :invalid
+  }
+
+  expect @screen() == expected
+  expected
+}
+
+// A press is held up while others are made, and those may then be undone.
+data Delay { late: Fact, meanwhile: [Fact; 6], is_undone: Bool }
+
+test "a late press is refused just if it would put back what has changed since" (
+  delays: [Delay; 6],
+) {
+  set_time_limit(5m)
+  play(() => {
+    shoot = Shoot()
+    take_ids = [shoot.log([1], [shoot.red]), shoot.log([2], [])]
+    bench = Bench { shoot, take_ids, drive_ids: [shoot.red, shoot.blue] }
+    for Delay { late, meanwhile, is_undone } in delays {
+      (drawn, held) = (bench.screen(), bench.pressing(late))
+      var screens: List<List<Fact>> = [drawn], others: List<Fact> = meanwhile
+      if is_undone { others.extend(drawn) }
+      for press in others {
+        present = copy screens[screens.size - 1]
+        if present.has(press) { continue }
+        screens.push(bench.deliver(press, bench.pressing(press), [present]))
+      }
+
+      _ = bench.deliver(late, held, screens)
+    }
   })
 }
