@@ -11,7 +11,6 @@ The brief is silent or loose on these. Each says what the app does until the own
 6. **Can two accounts have the same name?** Yes, since two people may. So someone can take the director's name for what they do next, though not their rights, and the activity shows the change.
 7. **Should invitations, roles and links to the cast be in the activity?** They aren't. With 3 and 6, a producer can invite their own second address as a director called Kemi, and accept takes. The activity then says that Kemi did, and only People shows that there are two.
 8. **May the producer change what a release rests on, without the director?** Yes, on their word, and the activity says that they did. Wholly new words that are called a correction keep the line's takes, as do words that fill a blank, and the old words aren't kept. Renaming an actor puts a signed release in the new name. Each could reopen the release instead.
-9. **Should a press that arrives late be refused if the thing has been changed and changed back?** Only a release's is. Say that "It's on Blue" is held up by the network, while someone else adds that copy and then removes it as unplayable. The copy then counts again, and the actor may be ready to sign. "It's been found" and Accept are the same. Refusing them needs a saved count of changes on each take and drive.
 10. **Should a pasted row that seems to have two speakers be refused?** It isn't, since a speech may have a name and a colon in it. So "AMARA: Hi. OBI: Hello." on one row is all Amara's, who can read it, and nobody waits for Obi's line.
 11. **Is a screen enough to call an actor back?** A reopened release sends no mail. A phone that has lost its connection still says "You're clear to go home", with a notice that it couldn't be brought up to date. The producer isn't warned first that adding a line will reopen a release.
 
@@ -33,6 +32,7 @@ The brief is silent or loose on these. Each says what the app does until the own
 - Each signing, withdrawal and reopening is in the history, as is each change to a line or a take.
 - Only the director judges takes, and in their own name.
 - Nobody can change or delete what the director has judged, so a verdict never spreads to lines that they didn't see.
+- A press never brings back a copy, a drive or an acceptance that was taken away after its screen was drawn.
 - Only the producer changes the cast and the script.
 - A take of one actor never counts for another: a line keeps its speaker and its scene.
 - Nobody can edit or erase the record of who did what. It keeps the name that each person had at the time, and every change of name is in it.
@@ -46,6 +46,7 @@ The brief is silent or loose on these. Each says what the app does until the own
 - A line that's cut and then added again is a new line, with no takes.
 - A take is of one scene, and may have no lines, as a cutaway does. It may be picture only or sound only, and what wasn't recorded can't be judged.
 - For a second after the takes on a screen move, Accept does nothing and says so, since the tap may have been meant for another take.
+- "It's on Blue", "Copied to…", "It's been found" and Accept are refused if the very thing that they set has changed since their screen was drawn, even if it was changed back. That's the take's copy on that drive, whether that drive is lost, or that track's verdict. The refusal says to look again and saves nothing, even for the other ticked takes, and the press can then be made again. A copy that's already there is no error.
 - To correct a judged take, the director first clears its verdicts. Its copies can be changed at any time.
 - A line that was cut or rewritten after a take was logged no longer shows on that take.
 - In the take log, "Copied to…" only acts on the ticked takes of the page that's shown, and says how many that was.

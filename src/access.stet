@@ -48,6 +48,9 @@ pub fn State.film_to_change(self, tx: Tx, right: Right) -> edit Film fails calls
   @film
 }
 
+// For an export's claims. Code can't call it.
+pub spec fn State.saved_film(self) -> Film { @film }
+
 // Opens a line's words or the director's reason, for anyone but an actor.
 pub fn secret<T: Copy + Owned>(user: User, stored: Private<T>) -> T {
   claim if succeeds { roles.with_rank(user.role) != :actor }

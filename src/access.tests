@@ -74,6 +74,7 @@ fn shoot_for(unit: Unit, name: Str) -> Shoot {
   (ngozi, emeka) = (unit.add_actor("Ngozi {name}"), unit.add_actor("Emeka {name}"))
   unit.producer.send(Server.pasting.add(scene, "Ngozi {name}: Hello\nEmeka {name}: Hi, {name}"))
   (red, blue) = (unit.add_drive("Red {name}"), unit.add_drive("Blue {name}"))
+  for is_lost in [true, false] { unit.set_lost(blue, is_lost) }
   shoot = Shoot { unit, scene, ngozi, emeka, red, blue }
   _ = (shoot.cover([1, 2]), shoot.log([1], [red]))
   shoot.sign(emeka)

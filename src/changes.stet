@@ -2,7 +2,7 @@
 // as it was before the change, and as it is after.
 import ./coverage
 import ./drives
-import ./film { Drive, Film, History, Judgement, ReleaseChange, Stamp }
+import ./film { Drive, Film, History, Judgement, ReleaseChange, Stamp, Take }
 import ./history
 
 pub fn leaves_script(before: Film, after: Film) -> Bool {
@@ -30,8 +30,43 @@ pub fn reports_lost_and_found(before: Film, after: Film) -> Bool {
   after.drives.all_changes(before.drives, (_, old_drive, new_drive) => {
     (some(earlier), some(later)) = (old_drive, new_drive) else return true
     later.is_lost == earlier.is_lost
-      or (later == Drive { ..earlier, is_lost: later.is_lost } and has_new_entry(before, after))
+      or (later == Drive { ..earlier, is_lost: later.is_lost, revision: later.revision }
+        and has_new_entry(before, after))
   })
+}
+
+pub fn counts_losses(before: Film, after: Film) -> Bool {
+  after.drives.all_changes(before.drives, (_, old_drive, new_drive) => {
+    (some(was), some(now)) = (old_drive, new_drive) else return true
+    is_counted(was.is_lost != now.is_lost, was.revision, now.revision)
+  })
+}
+
+pub fn counts_verdicts_and_copies(before: Film, after: Film) -> Bool {
+  after.takes.all_changes(before.takes, (_, old_take, new_take) => {
+    (some(was), some(now)) = (old_take, new_take) else return true
+    has_new_picture = was.picture?.verdict != now.picture?.verdict
+    has_new_sound = was.sound?.verdict != now.sound?.verdict
+    is_counted(has_new_picture, was.picture_revision, now.picture_revision)
+      and is_counted(has_new_sound, was.sound_revision, now.sound_revision)
+      and [was, now].all(either => {
+        either.drive_ids.all(id => counts_copy(was, now, id))
+          and either.copy_revisions.all((id, _) => counts_copy(was, now, id))
+      })
+  })
+}
+
+fn counts_copy(was: Take, now: Take, drive_id: Str) -> Bool {
+  has_changed = was.drive_ids.has(drive_id) != now.drive_ids.has(drive_id)
+  is_counted(
+    has_changed,
+    was.copy_revisions.get(drive_id) else 0,
+    now.copy_revisions.get(drive_id) else 0,
+  )
+}
+
+fn is_counted(has_changed: Bool, earlier: Size, later: Size) -> Bool {
+  if has_changed { later > earlier } else { later == earlier }
 }
 
 pub fn keeps_labels_apart(before: Film, after: Film) -> Bool {

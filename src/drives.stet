@@ -7,6 +7,7 @@ import ../share/entries { Caption, DriveLabel }
 import ./coverage
 import ./film { Drive, Film }
 import ./history
+import ./revisions
 import ./spelling
 import ./state { State }
 
@@ -14,7 +15,7 @@ pub data Details { label: DriveLabel, kept_by: Caption }
 pub data ListedDrive { key id: Text, details: Details, is_lost: Bool }
 
 // `only_copy_count` is how many takes would be gone if this drive were lost.
-pub data Holdings { drive: ListedDrive, take_count: Int, only_copy_count: Int }
+pub data Holdings { drive: ListedDrive, revision: Size, take_count: Int, only_copy_count: Int }
 
 pub fn find(film: Film, id: Str) -> Drive {
   film.drives.get(id) else fail calls.not_found("That drive has been removed.")
@@ -30,7 +31,7 @@ pub fn find_working(film: Film, id: Str) -> Drive {
 }
 
 pub fn listed(film: Film, id: Str) -> ListedDrive {
-  Drive { label, kept_by, is_lost } = find(film, id)
+  Drive { label, kept_by, is_lost, revision: _ } = find(film, id)
   ListedDrive { id, details: Details { label, kept_by }, is_lost }
 }
 
@@ -48,6 +49,7 @@ export query holdings(user: User, db: State) -> List<Holdings> {
   single_copies = takes.filter(logged => coverage.copies_of(film, logged) is :one)
   in_order(film).map(drive => Holdings {
     drive,
+    revision: find(film, drive.id).revision,
     take_count: takes.count(logged => logged.drive_ids.has(drive.id)),
     only_copy_count: single_copies.count(it => not drive.is_lost and it.drive_ids.has(drive.id)),
   })
@@ -73,11 +75,7 @@ export mutation update(edit db: State, edit tx: Tx, id: Text, change: Edit<Detai
   saved = listed(film, id)
   edited = change.over(saved.details)
   check_label_is_free(film, id, edited.label)
-  film.drives.put(id, Drive {
-    label: edited.label,
-    kept_by: edited.kept_by,
-    is_lost: saved.is_lost,
-  })
+  film.drives.put(id, Drive { ..find(film, id), label: edited.label, kept_by: edited.kept_by })
 
   if edited.label != saved.details.label {
     history.record(
@@ -116,14 +114,39 @@ pub fn label_key(label: Str) -> Text {
   key
 }
 
-// A drive that has failed, been wiped or gone missing holds no copies that count.
-export mutation set_lost(edit db: State, edit tx: Tx, seen: Seen<ListedDrive>, is_lost: Bool) {
+// A drive that has failed, been wiped or gone missing holds no copies that count. Only finding one
+// needs its latest `revision`, so that isn't part of `seen`.
+export mutation set_lost(
+  edit db: State,
+  edit tx: Tx,
+  seen: Seen<ListedDrive>,
+  revision: Size,
+  is_lost: Bool,
+) {
+  claim if succeeds {
+    every id: Text {
+      if (old db).saved_film().drives.row(id) is some(was)
+          and was.is_lost
+          and was.revision != revision {
+        db.saved_film().drives.row(id) == was
+      }
+    }
+  }
+
   edit film = db.film_to_change(tx, :log)
   saved = listed(film, seen.value.id)
+  if not is_lost {
+    revisions.check(revision, find(film, saved.id).revision, "The drive {saved.details.label}")
+  }
+
   seen.check_unchanged(saved)
   if saved.is_lost == is_lost { return }
 
-  _ = film.drives.update(saved.id, drive => drive.is_lost = is_lost)
+  _ = film.drives.update(saved.id, drive => {
+    drive.is_lost = is_lost
+    drive.revision += 1
+  })
+
   news = if is_lost { "lost" } else { "found" }
   history.record(edit film, edit tx, "reported the drive {saved.details.label} {news}")
 }

@@ -71,9 +71,9 @@ test "a drive isn't reported found from a screen that shows it under another lab
     shoot = Shoot()
     shoot.unit.set_lost(shoot.red, true)
     (crew, seen) = (shoot.unit.crew, shoot.unit.drive(shoot.red))
+    finding = shoot.unit.reporting(shoot.red, false)
     relabeled = Details { ..seen.details, label: "Old red" }
     _ = crew.send(Server.drives.update(shoot.red, Edit.of(seen.details, relabeled)))
-    expect crew.send(Server.drives.set_lost(Seen.of(seen), false)) fails e
-      and e.code == "changed_elsewhere"
+    expect crew.send(finding) fails e and e.code == "changed_elsewhere"
   })
 }

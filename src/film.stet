@@ -27,7 +27,8 @@ pub LineIndexes is store.Indexes<Text, Line> {
 
 // ## Takes
 
-pub data Drive { label: DriveLabel, kept_by: Caption, is_lost: Bool = false }
+// A revision counts the changes to one thing. A drive's is for whether it's lost.
+pub data Drive { label: DriveLabel, kept_by: Caption, is_lost: Bool = false, revision: Size = 0 }
 
 // What the crew says that a take is, and so what the director's verdicts are about.
 pub data Slate { shot: Number, number: Number, recording: Recording, line_ids: List<Text> }
@@ -42,6 +43,9 @@ pub data Take {
   drive_ids: List<Text>,
   picture: Judgement? = none,
   sound: Judgement? = none,
+  picture_revision: Size = 0,
+  sound_revision: Size = 0,
+  copy_revisions: Map<Text, Size> = Map(),  // by the drive's id, once its copy has changed
 }
 
 pub fn Take.judgement(self, track: Track) -> Judgement? {
@@ -51,11 +55,28 @@ pub fn Take.judgement(self, track: Track) -> Judgement? {
   }
 }
 
-pub fn Take.set_judgement(edit self, track: Track, judgement: Judgement?) {
+pub fn Take.verdict_revision(self, track: Track) -> Size {
   match track {
-    :picture => @picture = judgement
-    :sound => @sound = judgement
+    :picture => @picture_revision
+    :sound => @sound_revision
   }
+}
+
+pub fn Take.set_judgement(edit self, track: Track, judgement: Judgement?) {
+  var revision = @verdict_revision(track)
+  if judgement?.verdict != @judgement(track)?.verdict { revision += 1 }
+  match track {
+    :picture => (@picture, @picture_revision) = (judgement, revision)
+    :sound => (@sound, @sound_revision) = (judgement, revision)
+  }
+}
+
+pub fn Take.copy_revision(self, drive_id: Str) -> Size { @copy_revisions.get(drive_id) else 0 }
+
+pub fn Take.set_copy(edit self, drive_id: Str, is_there: Bool) {
+  if @drive_ids.has(drive_id) == is_there { return }
+  if is_there { @drive_ids.push(drive_id) } else { @drive_ids.retain(id => id != drive_id) }
+  @copy_revisions[drive_id] = @copy_revision(drive_id) + 1
 }
 
 pub fn Take.is_judged(self) -> Bool { @picture is not none or @sound is not none }

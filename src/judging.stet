@@ -7,6 +7,7 @@ import ../share/tracks { Track, Verdict }
 import ./coverage
 import ./film { Film, Judgement }
 import ./history
+import ./revisions
 import ./state { State }
 import ./take_cards { Ruling, TakeCard }
 import ./takes
@@ -15,26 +16,39 @@ import ./takes
 // is refused, so that it can't cover lines that the director never meant.
 pub data Subject { take_id: Text, track: Track, details: takes.Details, ruling: Ruling? }
 
-// A verdict of none clears the one that's there.
+// A verdict of none clears the one that's there. Only an acceptance needs the verdict's latest
+// `revision`, so that isn't part of `seen`.
 export mutation judge(
   user: User,
   edit db: State,
   edit tx: Tx,
   seen: Seen<Subject>,
+  revision: Size,
   verdict: Verdict?,
   reason: Note,
 ) {
+  claim if succeeds and verdict == :accepted {
+    (old db).saved_film().takes.row(seen.value.take_id) is some(was)
+      and revision
+        == if seen.value.track == :picture { was.picture_revision } else { was.sound_revision }
+  }
+
   Subject { take_id, track, .. } = seen.value
   card = take_cards.card(db, user, take_id)
   ruling = if track is :picture { card.picture } else { card.sound }
 
   edit film = db.film_to_change(tx, :judge)
+  var logged = takes.find(film, take_id)
+  if verdict == :accepted {
+    what = "The verdict on the {track.name} of {card.name}"
+    revisions.check(revision, logged.verdict_revision(track), what)
+  }
+
   seen.check_unchanged(Subject { take_id, track, details: card.details, ruling })
   if not card.details.recording.has(track) {
     fail calls.invalid("No {track.name} was recorded for take {card.name}.")
   }
 
-  var logged = takes.find(film, take_id)
   logged.set_judgement(track, verdict.map(it => Judgement {
     verdict: it,
     stamp: history.stamp(film, tx),

@@ -1,8 +1,10 @@
 // Presses that reach the server after someone else's change.
-import calls { ExportCall }
-import server/scenarios
+import calls { Edit, ExportCall }
+import test_tabs { css }
+import server/scenarios { wait }
 import ../share/tracks { Track, Verdict }
-import ./board
+import ./activity
+import ./drives
 import ./main { play }
 import ./on_set { Shoot, one_take }
 import ./people { invited }
@@ -63,6 +65,90 @@ test "a late Accept doesn't bring back an acceptance that was cleared" {
     shoot.judge(id, :sound, none)
     expect shoot.unit.director.send(late) fails e and e.message.contains("Look again")
     expect progress(shoot) == "To judge"
+  })
+}
+
+test "if one of the ticked takes is refused, none is copied" {
+  play(() => {
+    shoot = Shoot()
+    (ids, crew) = (List.filled_by(3, _ => shoot.log([1], [])), shoot.unit.crew)
+    late = shoot.copying(ids, shoot.blue)
+    shoot.add_copy(ids[1], shoot.blue)
+    shoot.remove_copy(ids[1], shoot.blue)
+    entries = crew.send(Server.activity.newest(none))
+    expect crew.send(late) fails e
+      and e.message.starts_with("The copy of 4/1/2 on Blue has changed")
+    expect ids.all(id => shoot.card(id).drives.is_empty())
+    expect crew.send(Server.activity.newest(none)) == entries
+  })
+}
+
+test "editing a drive doesn't let a late “It's been found” through" {
+  play(() => {
+    (shoot, _) = one_take()
+    shoot.unit.set_lost(shoot.blue, true)
+    late = shoot.unit.reporting(shoot.blue, false)
+    shoot.unit.set_lost(shoot.blue, false)
+    details = shoot.unit.drive(shoot.blue).details
+    _ = shoot.unit.crew.send(Server.drives.update(shoot.blue, Edit.of(details, details)))
+    shoot.unit.set_lost(shoot.blue, true)
+    expect shoot.unit.crew.send(late) fails e and e.message.contains("Look again")
+  })
+}
+
+// ## Through the page
+
+type Button = on_blue | copied_to | found | accept
+
+// Gives the take what that button would, or takes it away.
+fn set_by_hand(shoot: Shoot, id: Str, button: Button, is_given: Bool) {
+  match button {
+    :on_blue | :copied_to if is_given => shoot.add_copy(id, shoot.blue)
+    :on_blue | :copied_to => shoot.remove_copy(id, shoot.blue)
+    :found => shoot.unit.set_lost(shoot.blue, not is_given)
+    :accept => shoot.judge(id, :sound, if is_given { some(:accepted) } else { none })
+  }
+}
+
+test "each button's late press says to look again, and the next press is saved" with test_tabs {
+  set_time_limit(5m)
+  button = each(Button.all)
+  play(() => {
+    (shoot, id) = one_take()
+    shoot.add_copy(id, shoot.blue)
+    set_by_hand(shoot, id, button, false)
+    (address, steps): (Text, List<Text>) = match button {
+      :on_blue => ("/takes/{id}", ["Add a copy of 4/1/1", "It's on Blue"])
+      :copied_to => ("/takes", ["Copied to…", "Blue"])
+      :found => ("/drives", ["Change Blue", "It's been found", "Its copies are good"])
+      :accept => ("/takes/{id}", ["Accept the sound of 4/1/1"])
+    }
+
+    tab = shoot.unit.director.open_tab(address)
+    if button is :copied_to { tab.click("Select 4/1/1") }
+    tab.set_network(:lost_request(1))  // The page sends it again two seconds later.
+    for step in steps { tab.click(step) }
+    for is_given in [true, false] { set_by_hand(shoot, id, button, is_given) }
+    wait(10s)
+    expect tab.has_text(css("body"), "Look again.") and shoot.stages().0 == :needed
+
+    for step in steps { tab.click(step) }
+    expect shoot.stages().0 == :ready
+  })
+}
+
+test "a drive that's found and lost while the question is open stays lost" with test_tabs {
+  play(() => {
+    (shoot, _) = one_take()
+    shoot.unit.set_lost(shoot.blue, true)
+    tab = shoot.unit.crew.open_tab("/drives")
+    for step in ["Change Blue", "It's been found"] { tab.click(step) }
+    if each(false, true) { tab.hide() }
+    for is_lost in [false, true] { shoot.unit.set_lost(shoot.blue, is_lost) }
+    tab.show()
+    wait(5s)
+    tab.click("Its copies are good")
+    expect tab.has_text(css("body"), "has changed since") and shoot.unit.drive(shoot.blue).is_lost
   })
 }
 

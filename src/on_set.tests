@@ -4,7 +4,7 @@ import server/scenarios { TestClient }
 import ../share/tracks { Recording, Track, Verdict }
 import ./account { signed_in }
 import ./cast
-import ./copies
+import ./copies { SeenCopy }
 import ./drives { ListedDrive }
 import ./judging { Subject }
 import ./lines { ScriptLine }
@@ -53,7 +53,8 @@ pub fn Unit.drive(self, id: Str) -> ListedDrive {
 
 // The call that reports a drive as it is now, to send at once or later.
 pub fn Unit.reporting(self, id: Str, is_lost: Bool) -> ExportCall<()> {
-  Server.drives.set_lost(Seen.of(@drive(id)), is_lost)
+  shown = @crew.send(Server.drives.holdings()).first_where(it => it.drive.id == id) else never
+  Server.drives.set_lost(Seen.of(shown.drive), shown.revision, is_lost)
 }
 
 pub fn Unit.set_lost(self, id: Str, is_lost: Bool) { @crew.send(@reporting(id, is_lost)) }
@@ -112,7 +113,12 @@ pub fn Shoot.card(self, id: Str) -> TakeCard { @unit.crew.send(Server.take_cards
 
 // The call that copies these takes as they are now, to send at once or later.
 pub fn Shoot.copying(self, take_ids: List<Text>, drive_id: Str) -> ExportCall<()> {
-  Server.copies.add(take_ids, drive_id)
+  seen = take_ids.map(take_id => SeenCopy {
+    take_id,
+    revision: @card(take_id).copy_revisions.get(drive_id) else 0,
+  })
+
+  Server.copies.add(seen, drive_id)
 }
 
 pub fn Shoot.add_copy(self, take_id: Str, drive_id: Str) {
@@ -134,7 +140,8 @@ pub fn Shoot.judging(
   card = @card(take_id)
   ruling = if track is :picture { card.picture } else { card.sound }
   subject = Subject { take_id, track, details: card.details, ruling }
-  Server.judging.judge(Seen.of(subject), verdict, reason)
+  revision = if track is :picture { card.picture_revision } else { card.sound_revision }
+  Server.judging.judge(Seen.of(subject), revision, verdict, reason)
 }
 
 pub fn Shoot.judge(self, take_id: Str, track: Track, verdict: Verdict?, reason: Str = "") {

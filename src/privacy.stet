@@ -77,6 +77,7 @@ pub fn reason_is_saved_nowhere_else(
   edit tx: Tx,
   user: User,
   seen: Seen<judging.Subject>,
+  revision: Size,
   verdict: Verdict?,
   reason: Note,
   other_reason: Note,
@@ -84,10 +85,12 @@ pub fn reason_is_saved_nowhere_else(
   claim result
 
   var other = copy db, other_tx = copy tx
-  judging.judge(user, edit db, edit tx, seen, verdict, reason) catch _ { return proof_only(true) }
+  judging.judge(user, edit db, edit tx, seen, revision, verdict, reason) catch _ {
+    return proof_only(true)
+  }
 
   // allow(lost-edit): This second run is only compared with the first.
-  judging.judge(user, edit other, edit other_tx, seen, verdict, other_reason) catch _ {
+  judging.judge(user, edit other, edit other_tx, seen, revision, verdict, other_reason) catch _ {
     return proof_only(false)
   }
 

@@ -126,11 +126,11 @@ pub fn only_the_producer_plans(call: Planning, user: User, edit db: State, edit 
 // ## Takes, drives and copies
 
 pub type Logging =
-  | copies_add(List<Text>, Text)
+  | copies_add(List<copies.SeenCopy>, Text)
   | copies_remove(Text, Text)
   | drives_add(drives.Details)
   | drives_update(Text, Edit<drives.Details>)
-  | drives_set_lost(Seen<drives.ListedDrive>, Bool)
+  | drives_set_lost(Seen<drives.ListedDrive>, Size, Bool)
   | drives_remove(Seen<drives.ListedDrive>)
   | takes_log(Text, takes.Details, List<Text>)
   | takes_correct(Text, Edit<takes.Details>)
@@ -141,11 +141,12 @@ pub fn an_actor_logs_nothing(call: Logging, edit db: State, edit tx: Tx) -> Bool
 
   if roles.with_rank(tx.role) is not :actor { return true }
   is_refused(:log, () => match call {
-    :copies_add(take_ids, drive_id) => copies.add(edit db, edit tx, take_ids, drive_id)
+    :copies_add(seen, drive_id) => copies.add(edit db, edit tx, seen, drive_id)
     :copies_remove(take_id, drive_id) => copies.remove(edit db, edit tx, take_id, drive_id)
     :drives_add(details) => _ = drives.add(edit db, edit tx, details)
     :drives_update(id, change) => _ = drives.update(edit db, edit tx, id, change)
-    :drives_set_lost(seen, is_lost) => drives.set_lost(edit db, edit tx, seen, is_lost)
+    :drives_set_lost(seen, revision, is_lost) =>
+      drives.set_lost(edit db, edit tx, seen, revision, is_lost)
     :drives_remove(seen) => drives.remove(edit db, edit tx, seen)
     :takes_log(scene_id, details, drive_ids) =>
       _ = takes.log(edit db, edit tx, scene_id, details, drive_ids)
@@ -174,11 +175,12 @@ pub fn an_actor_judges_nothing(
   edit db: State,
   edit tx: Tx,
   seen: Seen<judging.Subject>,
+  revision: Size,
   verdict: Verdict?,
   reason: Note,
 ) -> Bool fails nothing {
   claim result
 
   if roles.with_rank(user.role) is not :actor { return true }
-  is_refused(:see, () => judging.judge(user, edit db, edit tx, seen, verdict, reason))
+  is_refused(:see, () => judging.judge(user, edit db, edit tx, seen, revision, verdict, reason))
 }

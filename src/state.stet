@@ -133,6 +133,12 @@ pub State is saved_state.Stored {
     )
     proved require kept_losses
 
+    kept_revisions = tx.keeps_rule(
+      "a revision goes up exactly when its copy, its drive's loss or its verdict changes",
+      changes.counts_losses(was, now) and changes.counts_verdicts_and_copies(was, now),
+    )
+    proved require kept_revisions
+
     kept_labels =
       tx.keeps_rule("no drive is given another's label", changes.keeps_labels_apart(was, now))
     proved require kept_labels

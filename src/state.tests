@@ -124,7 +124,7 @@ test "an actor changes no take or drive" {
 test "a drive is only lost or found on the record, and never as part of an edit" {
   id = each("teal", "lost")
   drive = sample_state().film.drives.get(id) else never
-  reported = film.Drive { ..drive, is_lost: not drive.is_lost }
+  reported = film.Drive { ..drive, is_lost: not drive.is_lost, revision: 1 }
   expect roles_allowed(db => db.film.drives.put(id, reported)) == everyone_on_set
   expect not is_allowed_off_the_record(db => db.film.drives.put(id, reported))
   for edited in [
@@ -132,6 +132,29 @@ test "a drive is only lost or found on the record, and never as part of an edit"
     film.Drive { ..reported, kept_by: "Bo" },
   ] {
     expect roles_allowed(db => db.film.drives.put(id, edited)).is_empty()
+  }
+}
+
+test "a revision goes up exactly when its copy, its drive's loss or its verdict changes" {
+  var before = sample_state(), good = accepted_take(["greeting"], ["red", "blue"])
+  for is_there in [true, false] { good.set_copy("teal", is_there) }
+  before.film.takes.put("good", good)
+  miscounted: List<film.Take> = [
+    film.Take { ..good, picture: none },
+    film.Take { ..good, sound: none },
+    film.Take { ..good, sound_revision: 1 },
+    film.Take { ..good, drive_ids: ["red"] },
+    film.Take { ..good, drive_ids: ["red", "blue", "teal"] },
+    film.Take { ..good, copy_revisions: Map() },
+  ]
+
+  for edited in miscounted {
+    expect not is_allowed_from(before, :director, db => db.film.takes.put("good", edited))
+  }
+
+  teal = before.film.drives.get("teal") else never
+  for edited in [film.Drive { ..teal, is_lost: true }, film.Drive { ..teal, revision: 1 }] {
+    expect not is_allowed(:director, db => db.film.drives.put("teal", edited))
   }
 }
 
@@ -145,7 +168,7 @@ test "no drive is given another's label" {
 
 test "a take is only copied to a drive that's listed and isn't lost" {
   id = each("lost", "made up")
-  expect roles_allowed_on_take("new", logged => logged.drive_ids.push(id)).is_empty()
+  expect roles_allowed_on_take("new", logged => logged.set_copy(id, true)).is_empty()
   copied = film.Take { ..unjudged_take([], [id]), logged: stamp_of("ann") }
   expect roles_allowed(db => db.film.takes.put("more", copied)).is_empty()
 }
@@ -160,21 +183,23 @@ test "a take is logged in the caller's own name, and keeps it" {
 
 test "only the director judges takes, and in their own name" {
   verdict = judged(each(:accepted, :rejected))
-  expect roles_allowed_on_take("new", logged => logged.picture = verdict) == [:director]
-  expect roles_allowed_on_take("new", logged => logged.sound = verdict) == [:director]
-  expect roles_allowed_on_take("good", logged => logged.sound = none) == [:director]
+  expect roles_allowed_on_take("new", logged => logged.set_judgement(:picture, verdict))
+    == [:director]
+  expect roles_allowed_on_take("new", logged => logged.set_judgement(:sound, verdict))
+    == [:director]
+  expect roles_allowed_on_take("good", logged => logged.set_judgement(:sound, none)) == [:director]
   already_judged = film.Take { ..accepted_take([], []), logged: stamp_of("ann") }
   expect roles_allowed(db => db.film.takes.put("more", already_judged)) == [:director]
   expect roles_allowed(db => db.film.reasons.put(("new", "sound"), Private("", "Hum")))
     == [:director]
 
   forged = judged(:accepted, by: "bo")
-  expect roles_allowed_on_take("new", logged => logged.sound = forged).is_empty()
+  expect roles_allowed_on_take("new", logged => logged.set_judgement(:sound, forged)).is_empty()
 }
 
 test "what has been judged isn't changed or deleted" {
   expect roles_allowed_on_take("new", logged => logged.slate.line_ids.clear()) == everyone_on_set
-  expect roles_allowed_on_take("good", logged => logged.drive_ids.push("teal")) == everyone_on_set
+  expect roles_allowed_on_take("good", logged => logged.set_copy("teal", true)) == everyone_on_set
   expect roles_allowed_on_take("good", logged => logged.slate.line_ids.push("reply")).is_empty()
   expect roles_allowed_on_take("good", logged => logged.scene_id = "bridge").is_empty()
   expect roles_allowed(db => db.film.takes.remove("good")).is_empty()
@@ -241,7 +266,7 @@ test "a change that signs a release does nothing else" {
       sign(edit db, "emeka")
       match extra {
         0 => {
-          _ = db.film.takes.update("new", logged => logged.drive_ids.push("blue"))
+          _ = db.film.takes.update("new", logged => logged.set_copy("blue", true))
         }
         1 => {
           _ = db.film.drives.update("red", drive => drive.kept_by = "Ann")
@@ -261,7 +286,7 @@ test "each signing, withdrawal and reopening is in the history" {
   expect roles_allowed(db => db.film.signatures.put("emeka", stamp_of("ann"))).is_empty()
   expect roles_allowed(db => db.film.signatures.remove("ngozi")).is_empty()
   expect roles_allowed(db => {
-    _ = db.film.takes.update("good", logged => logged.drive_ids.clear())
+    _ = db.film.takes.update("good", logged => logged.set_copy("red", false))
     db.film.signatures.remove("ngozi")
     db.film.history.put("second", event_by("ann"))
   }).is_empty()
@@ -277,7 +302,7 @@ test "the history has no signing, withdrawal or reopening that didn't happen" {
 
   expect roles_allowed(db => unsign_ngozi(edit db, steps[2])).is_empty()
   allowed_once_uncovered = steps.map(step => roles_allowed(db => {
-    _ = db.film.takes.update("good", logged => logged.drive_ids.clear())
+    _ = db.film.takes.update("good", logged => logged.set_copy("red", false))
     unsign_ngozi(edit db, step)
   }))
 
@@ -285,7 +310,7 @@ test "the history has no signing, withdrawal or reopening that didn't happen" {
 
   // Emeka's line is uncovered here, but he had no release to reopen.
   expect not is_allowed(:producer, db => {
-    _ = db.film.takes.update("emeka's", logged => logged.drive_ids.clear())
+    _ = db.film.takes.update("emeka's", logged => logged.set_copy("red", false))
     record_step(edit db, "emeka", steps[2])
   })
 }
@@ -310,7 +335,7 @@ test "nothing is stamped with another time, or with another of the caller's name
   event = film.Event { ..event_by("ann"), stamp }
   expect roles_allowed(db => db.film.history.put("second", event)).is_empty()
   verdict = film.Judgement { verdict: :accepted, stamp }
-  expect roles_allowed_on_take("new", logged => logged.sound = verdict).is_empty()
+  expect roles_allowed_on_take("new", logged => logged.set_judgement(:sound, verdict)).is_empty()
   expect not is_allowed(:producer, db => {
     sign(edit db, "emeka")
     db.film.signatures.put("emeka", stamp)

@@ -26,6 +26,9 @@ pub data TakeCard {
   copies: Copies,
   coverage: Coverage,  // how far this take alone brings its lines
   logged: Byline,
+  picture_revision: Size,
+  sound_revision: Size,
+  copy_revisions: Map<Text, Size>,
 }
 
 pub fn card(db: State, user: User, id: Str) -> TakeCard {
@@ -47,6 +50,9 @@ pub fn card(db: State, user: User, id: Str) -> TakeCard {
       sound: coverage.of_take(film, logged, :sound),
     },
     logged: account.byline(db, logged.logged),
+    picture_revision: logged.picture_revision,
+    sound_revision: logged.sound_revision,
+    copy_revisions: logged.copy_revisions,
   }
 }
 

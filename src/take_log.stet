@@ -1,6 +1,7 @@
 // Every take in the film, a page at a time, since a feature has thousands.
 import csv
 import fields
+import json
 import text_search
 import extra/data_table { Query, ServerPage }
 import server/backend { User }
@@ -24,11 +25,13 @@ pub data LogRow {
   sound: Mark,
   copies: Copies,
   drives: Text,  // the working ones
+  copy_revisions: Map<Text, Size> = Map(),
   note: Text,
   logged_at: Moment,
 }
 
-pub LogRow is fields.Fields
+pub LogRow is fields.Fields { skip copy_revisions }  // It's sent, but isn't a column.
+pub LogRow is json.Json
 
 fn mark_of(logged: Take, track: Track) -> Mark {
   if not logged.slate.recording.has(track) { return :unrecorded }
@@ -65,6 +68,7 @@ fn row_of(film: Film, id: Str, logged: Take) -> LogRow {
     sound: mark_of(logged, :sound),
     copies: coverage.copies_of(film, logged),
     drives: working.map(drive => Text(drive.label)).sorted().join(", "),
+    copy_revisions: logged.copy_revisions,
     note: logged.note,
     logged_at: logged.logged.at,
   }

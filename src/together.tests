@@ -66,6 +66,25 @@ test "two copies and a verdict that are saved at once are all kept" {
   })
 }
 
+test "whichever of a late copy and its removal lands first, the copy is gone" {
+  play(() => {
+    shoot = Shoot()
+    take_id = shoot.log([2], [])
+    sends = [
+      (shoot.unit.crew, shoot.copying([take_id], shoot.blue)),
+      (shoot.unit.producer, Server.copies.remove(take_id, shoot.blue)),
+    ]
+
+    shoot.add_copy(take_id, shoot.blue)
+    first = each(0, 1)
+    simulate(only: [], () => {
+      _ = tasks.map_index(2, i => sends[(first + i) % 2].0.post_call(sends[(first + i) % 2].1))
+    })
+
+    expect shoot.card(take_id).drives.is_empty()
+  })
+}
+
 test "a rejection and its reopening are saved together, even if the server crashes" {
   set_time_limit(5m)
   play(() => {

@@ -18,8 +18,7 @@ export query reopened_by(user: User, db: State, loss: Loss) -> List<Text> {
   // allow(lost-edit): This is a dry run.
   _ = match loss {
     :verdict(take_id, track) => film.takes.update(take_id, it => it.set_judgement(track, none))
-    :one_copy(take_id, drive_id) =>
-      film.takes.update(take_id, it => it.drive_ids.retain(id => id != drive_id))
+    :one_copy(take_id, drive_id) => film.takes.update(take_id, it => it.set_copy(drive_id, false))
     :drive(drive_id) => film.drives.update(drive_id, it => it.is_lost = true)
   }
 

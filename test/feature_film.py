@@ -87,7 +87,7 @@ def shoot_scene(producer, director, number, drives):
         take_id = producer.call("takes/log", scene_id=scene, details=details, drive_ids=drives)
     for track in ["picture", "sound"]:
         subject = {"take_id": take_id, "track": track, "details": details}
-        director.call("judging/judge", seen=subject, verdict="accepted", reason="")
+        director.call("judging/judge", seen=subject, revision=0, verdict="accepted", reason="")
     return scene
 
 
@@ -122,5 +122,5 @@ with server(SETTINGS):
 with server(SETTINGS):
     assert stages(producer, actors) == {"released"}
     timed(producer, "drives/add", details={"label": "Teal", "kept_by": ""})
-    timed(producer, "drives/set_lost", seen=producer.call("drives/list")[0], is_lost=True)
+    timed(producer, "drives/set_lost", seen=producer.call("drives/list")[0], revision=0, is_lost=True)
     assert stages(producer, actors) == {"needed"}

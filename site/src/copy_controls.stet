@@ -1,11 +1,15 @@
 // The drives that hold a take, and the menu that adds one.
 import icons { Icon }
 import widgets/menus
-import ../../src/copies
+import ../../src/copies { SeenCopy }
 import ../../src/drives { ListedDrive }
 import ../../src/take_cards { TakeCard }
 import ./loss_warnings { LossDialog }
 import ./marks { copies_label }
+
+pub fn seen_copy(take_id: Str, revisions: Map<Text, Size>, drive_id: Str) -> SeenCopy {
+  SeenCopy { take_id, revision: revisions.get(drive_id) else 0 }
+}
 
 pub view CopiesRow(card: TakeCard) {
   live all = Server.drives.list()
@@ -23,7 +27,11 @@ pub view CopiesRow(card: TakeCard) {
       <menus.Menu class="small ghost" aria-label="Add a copy of {card.name}">
         view label() { <Icon name={icons.plus}/> "Copy" }
         for drive in @others {
-          <menus.MenuItem on.click={await Server.copies.add([card.id], drive.id)}>
+          <menus.MenuItem
+            on.click={
+              await Server.copies.add([seen_copy(card.id, card.copy_revisions, drive.id)], drive.id)
+            }
+          >
             "It's on {drive.details.label}"
           </menus.MenuItem>
         }

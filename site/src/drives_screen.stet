@@ -52,7 +52,7 @@ view DriveCard(holdings: Holdings) {
       <div>
         <h2>{@drive.details.label}</h2><small class="muted">{@drive.details.kept_by}</small>
       </div>
-      <DriveMenu drive={@drive} is_empty={holdings.take_count == 0}/>
+      <DriveMenu drive={@drive} revision={holdings.revision} is_empty={holdings.take_count == 0}/>
     </div>
     <div class="row">
       <span>{holdings.take_count.with_noun("take", "takes")}</span>
@@ -65,20 +65,22 @@ view DriveCard(holdings: Holdings) {
   </li>
 }
 
-view DriveMenu(drive: ListedDrive, is_empty: Bool) {
+view DriveMenu(drive: ListedDrive, revision: Size, is_empty: Bool) {
   live decision = calls.deciding_on(drive)
   live name = drive.details.label
   var is_editing = false
   var is_reporting_lost = false
 
-  fn report_found() {
+  // The drive may change while the question is open, so this keeps the revision that it asked
+  // about.
+  fn report_found(asked_about: Size) {
     detail = "Its copies will count again, so first check that they play."
     if await dialog.confirm(
       "Has {@name} been found?",
       detail: detail,
       accept: "Its copies are good",
     ) {
-      await Server.drives.set_lost(@decision.seen, false)
+      await Server.drives.set_lost(@decision.seen, asked_about, false)
     }
   }
 
@@ -86,7 +88,7 @@ view DriveMenu(drive: ListedDrive, is_empty: Bool) {
     view label() { <Icon name={icons.ellipsis}/> }
     <menus.MenuItem on.click={@is_editing = true}>"Edit the drive"</menus.MenuItem>
     if drive.is_lost {
-      <menus.MenuItem on.click={await report_found()}>"It's been found"</menus.MenuItem>
+      <menus.MenuItem on.click={await report_found(revision)}>"It's been found"</menus.MenuItem>
     } else {
       <menus.MenuItem on.click={@is_reporting_lost = true}>"It's lost or broken"</menus.MenuItem>
     }
@@ -101,7 +103,7 @@ view DriveMenu(drive: ListedDrive, is_empty: Bool) {
       loss={:drive(drive.id)}
       question="Is {@name} lost or broken?"
       accept="Report it lost"
-      on.confirm={await Server.drives.set_lost(@decision.seen, true)}
+      on.confirm={await Server.drives.set_lost(@decision.seen, revision, true)}
       on.close={@is_reporting_lost = false}
     />
   }

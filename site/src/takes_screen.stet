@@ -9,6 +9,7 @@ import ../../src/copies
 import ../../src/coverage { Copies }
 import ../../src/drives { ListedDrive }
 import ../../src/take_log { LogRow, Mark }
+import ./copy_controls { seen_copy }
 import ./marks { copies_label }
 import ./shell { Shell }
 
@@ -74,12 +75,14 @@ view TakesScreen(
     on.query: (@search, @filter, @sort, @page, @page_size) = value.parts(),
   )
 
+  // This goes by the rows as they're shown, and not as they were ticked, so that a press that was
+  // refused can be made again.
   fn copy_selected(drive: ListedDrive) {
-    ids = @table.rows_when_selected().map(row => row.id)
-    await Server.copies.add(ids, drive.id)
+    seen = @table.selected_rows().map(row => seen_copy(row.id, row.copy_revisions, drive.id))
+    await Server.copies.add(seen, drive.id)
     @table.clear_selection()
     toasts.show(
-      "{ids.size.with_noun("take is", "takes are")} on {drive.details.label}.",
+      "{seen.size.with_noun("take is", "takes are")} on {drive.details.label}.",
       kind: :success,
     )
   }

@@ -12,6 +12,7 @@ import ./marks { TrackIcon }
 
 pub view TrackRow(card: TakeCard, track: Track, may_judge: Bool, has_just_moved: Bool) {
   live ruling = if track is :picture { card.picture } else { card.sound }
+  live revision = if track is :picture { card.picture_revision } else { card.sound_revision }
 
   <div class="track {track.name}">
     <span class="track-name">
@@ -23,6 +24,7 @@ pub view TrackRow(card: TakeCard, track: Track, may_judge: Bool, has_just_moved:
       <VerdictButtons
         name={card.name}
         subject={Subject { take_id: card.id, track, details: card.details, ruling: @ruling }}
+        revision={@revision}
         has_just_moved={has_just_moved}
       />
     } else {
@@ -43,7 +45,7 @@ view VerdictBadge(ruling: Ruling?) {
 }
 
 // Pressing the verdict that's already given clears it.
-view VerdictButtons(name: Text, subject: Subject, has_just_moved: Bool) {
+view VerdictButtons(name: Text, subject: Subject, revision: Size, has_just_moved: Bool) {
   live decision = calls.deciding_on(subject)
   live verdict = subject.ruling?.verdict
   live what = "the {subject.track.name} of {name}"
@@ -62,7 +64,7 @@ view VerdictButtons(name: Text, subject: Subject, has_just_moved: Bool) {
         } else if has_just_moved {
           fail calls.invalid("The takes moved just as you pressed, so nothing was accepted.")
         } else {
-          await Server.judging.judge(@decision.seen, :accepted, "")
+          await Server.judging.judge(@decision.seen, revision, :accepted, "")
         }
       }
     >
@@ -84,7 +86,7 @@ view VerdictButtons(name: Text, subject: Subject, has_just_moved: Bool) {
       loss={@loss}
       question="Clear your verdict on {@what}?"
       accept="Clear it"
-      on.confirm={await Server.judging.judge(@decision.seen, none, "")}
+      on.confirm={await Server.judging.judge(@decision.seen, revision, none, "")}
       on.close={@is_clearing = false}
     />
   }
@@ -92,7 +94,7 @@ view VerdictButtons(name: Text, subject: Subject, has_just_moved: Bool) {
     <FormDialog title="Reject {@what}?" on.close={@is_rejecting = false}>
       <form
         on.submit={
-          await Server.judging.judge(@decision.seen, :rejected, form)
+          await Server.judging.judge(@decision.seen, revision, :rejected, form)
           @is_rejecting = false
         }
       >
