@@ -1,7 +1,7 @@
 import test_tabs { css }
 import server/scenarios
 import ./main { play }
-import ./on_set { Unit }
+import ./on_set { Shoot, Unit, one_take }
 
 const actors: List<(Text, Actor)> = [
   ("ngozi", Actor { name: "Ngozi Eze", character: "Amara" }),
@@ -78,6 +78,23 @@ test "a paste may have 200,000 characters, however many bytes each takes" {
   letter = each("a", "ọ")
   expect Dialogue.of(letter.repeat(200_000)) is not none
   expect Dialogue.of(letter.repeat(200_001)) is none
+}
+
+test "a row that has a second speaker stops the paste, but can be added by hand" with scenarios {
+  play(() => {
+    (Shoot { unit, scene, ngozi, .. }, _) = one_take()
+    for row in ["AMARA: Who is there? OBI: It's me.", "AMARA: Listen, Emeka: go home."] {
+      expect unit.producer.send(Server.pasting.add(scene, "OBI: Open up.\n{row}")) fails e
+        and e.message
+          == "“{row}” seems to have a second speaker. Split the row, or add the line by hand."
+      expect unit.lines_of(scene).size == 1
+    }
+
+    unit.producer.send(Server.pasting.add(scene, "AMARA: Back from Nairobi: 10:30 tonight, Obi."))
+    unit.add_lines(scene, ngozi, "3", words: "Listen, Emeka: go home.")
+    expect unit.lines_of(scene)[1..].map(it => "{it.speaker.name} {it.details.words}")
+      == ["Ngozi Back from Nairobi: 10:30 tonight, Obi.", "Ngozi Listen, Emeka: go home."]
+  })
 }
 
 test "the producer pastes a scene, and mends a mistake in it" with scenarios, test_tabs {
