@@ -62,6 +62,51 @@ test "each row that's pasted is one line of its own speaker's" (first: Row, othe
   expect read_back(dialogue) == expected
 }
 
+// What comes before a name in a speech, and whether a new word starts after it.
+table LeadIn     | text: Str         | ends_word: Bool {
+  nothing        | ""                | true
+  sentence       | "At 9:30, then. " | true
+  unspaced       | "Who is there?"   | true
+  numbered       | "Go. 12."         | true
+  no_break_space | "Go\u{a0}"        | true
+  quoted         | "He said “"       | true
+  letters        | "Nair"            | false
+  accent         | "Ẹ\u{301}"        | false
+  soft_hyphen    | "Nair\u{ad}"      | false
+}
+
+table Mention   | text: Str               | is_in_cast: Bool {
+  character     | "amara"                 | true
+  two_words     | "NGOZI EZE"             | true
+  accented      | "DR. ỌLÁ"               | true
+  decomposed    | "Dr. O\u{323}la\u{301}" | true
+  smudged       | "So\u{200b}la"          | true
+  of_two_actors | "Twin"                  | true
+  of_an_extra   | "Musa"                  | true
+  half_a_name   | "Eze"                   | false
+  longer_name   | "Solape"                | false
+  unaccented    | "Dr. Ola"               | false
+  nobody        | ""                      | false
+}
+
+table Sequel | text: Str             | is_colon: Bool {
+  colon      | ":"                   | true
+  speech     | ": It's me: open up." | true
+  spaced     | " \u{200e}\t:Me."     | true
+  comma      | ", listen: no."       | false
+  stop       | "."                   | false
+}
+
+test "a row is refused just if it has a whole name from the cast, and then a colon" {
+  (lead_in, mention, sequel) = (each(LeadIn.all), each(Mention.all), each(Sequel.all))
+  words = "{lead_in.text}{mention.text}{sequel.text}"
+  if lead_in.ends_word and mention.is_in_cast and sequel.is_colon {
+    expect read_back("AMARA:{words}") fails e and e.message.contains("“AMARA:{words}”")
+  } else {
+    expect read_back("AMARA:{words}") == ["5 ngozi {words.trim()}"]
+  }
+}
+
 test "a row that can't be read is refused, and never skipped" {
   (row, message) = each(
     ("and then she left", "“and then she left” doesn't begin with a speaker and a colon."),
