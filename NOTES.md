@@ -11,7 +11,6 @@ The brief is silent or loose on these. Each says what the app does until the own
 6. **Can two accounts have the same name?** Yes, since two people may. So someone can take the director's name for what they do next, though not their rights, and the activity shows the change.
 7. **Should invitations, roles and links to the cast be in the activity?** They aren't. With 3 and 6, a producer can invite their own second address as a director called Kemi, and accept takes. The activity then says that Kemi did, and only People shows that there are two.
 8. **May the producer change what a release rests on, without the director?** Yes, on their word, and the activity says that they did. Wholly new words that are called a correction keep the line's takes, as do words that fill a blank, and the old words aren't kept. Renaming an actor puts a signed release in the new name. Each could reopen the release instead.
-10. **Should a pasted row that seems to have two speakers be refused?** It isn't, since a speech may have a name and a colon in it. So "AMARA: Hi. OBI: Hello." on one row is all Amara's, who can read it, and nobody waits for Obi's line.
 11. **Is a screen enough to call an actor back?** A reopened release sends no mail. A phone that has lost its connection still says "You're clear to go home", with a notice that it couldn't be brought up to date. The producer isn't warned first that adding a line will reopen a release.
 
 ## Rules that always hold
@@ -56,6 +55,7 @@ The brief is silent or loose on these. Each says what the app does until the own
 - Renaming an actor keeps their takes and their release. To recast a part, add the new actor and give them its lines, which then have to be shot again.
 - Cutting an actor's last uncovered line makes them ready to sign. Cutting all the lines of someone who's released leaves them released.
 - At most 300 lines are added at once. Any line break ends a pasted row, even a word processor's soft one. A row that can't be read stops the whole paste, and is never skipped.
+- A pasted row stops the whole paste if its words have the name or the character of anyone in the cast, even its own speaker, as whole words and followed by a colon. Names are matched as speakers are, whatever their capitals or invisible characters. The message shows the row, and such a line can still be added by hand.
 - A take whose every copy is on a lost drive counts as still to shoot, and leaves the director's queue.
 - A director who's given another role can't judge any more, but their verdicts stand.
 - The name on an account can be changed at most 100 times, since each former name is kept.

@@ -55,7 +55,7 @@ These cover the exports that are listed in src/privacy.stet and src/refusals.ste
 - In any export, even a later one, only two functions can open a reason or a line's words. One refuses actors, and the other makes an actor's own screen.
 
 ## What's only tested
-- Reading the line numbers that the producer types, and the dialogue that they paste. The proofs go by the lines that are listed, so can't tell if one is missing.
+- Reading the line numbers that the producer types, and the dialogue that they paste. The proofs go by the lines that are listed, so can't tell if one is missing. A pasted row with a second speaker is refused, but one who isn't in the cast goes unnoticed.
 - That the producer's edits don't copy one actor's words to somewhere that another can see, and that only the producer sees email addresses. Each route is tried with two different secrets (src/access.tests).
 - Each route against each role, including People's. That test can't replay removing an actor, so src/cast.tests does it by hand.
 - That a verdict is refused if the take has changed since the director saw it, and that a line which is cut and added again has no takes.

@@ -23,12 +23,23 @@ export mutation add(edit db: State, edit tx: Tx, scene_id: Text, dialogue: Dialo
 // A row that has no number of its own follows the one before it. A row that can't be read is
 // refused and never skipped, since a line that's left out would let its actor go home early.
 fn parse(dialogue: Str, actors: [(Text, Actor)], last_number: Int) -> List<Details> {
+  name_keys = actors
+    .flat_map(((_, actor)) => [spelling.key(actor.name), spelling.key(actor.character)])
+    .filter(key => not key.is_empty())
+
   var parsed = List<Details>()
   for piece in unicode.split_where(dialogue, ends_row) {
     row = unicode.trim(piece)
     if row.is_empty() { continue }
     previous = Int(parsed.last()?.number else last_number)
-    parsed.push(parse_row(row, actors, previous + 1))
+    line = parse_row(row, actors, previous + 1)
+    if has_speaker(line.words, name_keys) {
+      fail refusal(
+        "“{row}” seems to have a second speaker. Split the row, or add the line by hand."
+      )
+    }
+
+    parsed.push(line)
   }
 
   if parsed.is_empty() { fail refusal("Paste at least one line of dialogue.") }
@@ -75,6 +86,27 @@ fn find_speaker(speaker: Str, actors: [(Text, Actor)]) -> Text {
     1 => found[0].0
     else => fail refusal("“{name}” fits more than one actor. Write the actor's own name.")
   }
+}
+
+// Whether one of these names comes just before a colon.
+fn has_speaker(words: Str, name_keys: [Text]) -> Bool {
+  if not words.has(':') { return false }
+  text = spelling.key(words)
+  for (at, char) in unicode.char_indices(text) {
+    if char != ':' { continue }
+    lead = unicode.trim(text[..at])
+    if name_keys.any(name => ends_with_whole(lead, name)) { return true }
+  }
+
+  false
+}
+
+// "Nairobi" doesn't end with the name "Obi".
+fn ends_with_whole(text: Str, name: Str) -> Bool {
+  front = text.strip_suffix(name) else return false
+  (_, word_before) = unicode.split_suffix_where(front, unicode.is_word_char)
+  (first_word, _) = unicode.split_prefix_where(name, unicode.is_word_char)
+  word_before.is_empty() or first_word.is_empty()
 }
 
 fn refusal(message: Str) -> calls.CallError { calls.invalid(message, field: "dialogue") }

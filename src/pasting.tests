@@ -45,7 +45,7 @@ table Speaker | heading: Str {
 table Speech | words: Str {
   nothing    | ""
   plain      | "Who is there?"
-  with_colon | "Tell Sola: it's 9:30."
+  with_colon | "Tell him: it's 9:30."
   spaced     | "Ẹ\u{a0}káàárọ̀,\tsir."
 }
 
@@ -107,6 +107,12 @@ test "a row is refused just if it has a whole name from the cast, and then a col
   }
 }
 
+test "a second speaker is noticed even if their name has odd letters or signs" {
+  (character, written) = each(("#1", "no#1"), ("Voice: radio", "VOICE: RADIO"), ("Νίκος", "ΝΊΚΟΣ"))
+  cast = actors + [("odd", Actor { name: "Bo", character })]
+  expect parse("AMARA: {written}:Go.", cast, 0) fails e and e.message.contains("second speaker")
+}
+
 test "a row that can't be read is refused, and never skipped" {
   (row, message) = each(
     ("and then she left", "“and then she left” doesn't begin with a speaker and a colon."),
@@ -154,6 +160,10 @@ test "the producer pastes a scene, and mends a mistake in it" with scenarios, te
     tab.type("Dialogue", "AMARA: Who is it?\n2. OBI: Me.")
     tab.click("Add to the scene")
     expect tab.is_visible("This scene already has a line 2.") and unit.lines_of(scene).size == 1
+
+    tab.type("Dialogue", "AMARA: Who is it? OBI: Me.")
+    tab.click("Add to the scene")
+    expect tab.has_text(css("dialog"), "“AMARA: Who is it? OBI: Me.” seems to have a second")
 
     tab.type("Dialogue", "AMARA: Who is it?\nOBI: Me.")
     tab.click("Add to the scene")
