@@ -1,8 +1,8 @@
 import calls { Seen }
-import test_tabs { css }
+import test_tabs { BrowserTab, css }
 import server/scenarios { becomes_true, wait }
 import ./main { play }
-import ./on_set { Shoot }
+import ./on_set { Shoot, one_take }
 import ./people { invited }
 import ./board
 
@@ -92,5 +92,38 @@ test "looking through the cast with the arrow keys links the account to nobody" 
 
     for step in ["Who ngozi is in the cast", "Not linked to the cast"] { office.click(step) }
     expect becomes_true(5s, () => phone.has_text(css("main"), "once the producer links"))
+  })
+}
+
+// ## A phone that's cut off
+
+// Returns Ngozi's phone, which says that she can go, and the take that her release rests on.
+fn released_phone() -> (Shoot, BrowserTab, Text) {
+  ((shoot, take_id), (actor, id)) = (one_take(), invited("ngozi"))
+  shoot.unit.producer.send(Server.own_part.link(id, shoot.ngozi))
+  shoot.add_copy(take_id, shoot.blue)
+  shoot.sign(shoot.ngozi)
+  phone = actor.open_tab("/")
+  expect phone.is_visible("You're clear to go home")
+  (shoot, phone, take_id)
+}
+
+fn says_it_cannot_check(phone: BrowserTab) -> Bool {
+  shown = phone.screen().lower_ascii()
+  shown.contains("can't check")
+    and shown.contains("ask the producer before you leave")
+    and not shown.contains("clear to go")
+    and not shown.contains("was signed")
+    and phone.count(css(".released")) == 0
+}
+
+test "a phone that's cut off says that it can't check, until it's back" with test_tabs {
+  play(() => {
+    (shoot, phone, take_id) = released_phone()
+    phone.set_network(:offline)
+    shoot.judge(take_id, :sound, :rejected)
+    expect becomes_true(10s, () => says_it_cannot_check(phone))
+    phone.set_network(:ok)
+    expect becomes_true(10s, () => phone.is_visible("Please don't leave yet"))
   })
 }
