@@ -1,6 +1,7 @@
 import calls { Seen }
+import test_server
 import test_tabs { BrowserTab, css }
-import server/scenarios { becomes_true, wait }
+import server/scenarios { becomes_true, kill, start, wait }
 import ./main { play }
 import ./on_set { Shoot, one_take }
 import ./people { invited }
@@ -125,5 +126,62 @@ test "a phone that's cut off says that it can't check, until it's back" with tes
     expect becomes_true(10s, () => says_it_cannot_check(phone))
     phone.set_network(:ok)
     expect becomes_true(10s, () => phone.is_visible("Please don't leave yet"))
+  })
+}
+
+type Outage = no_signal | calls_lost | server_down | signal_but_no_data
+
+fn cut_off(phone: BrowserTab, outage: Outage) {
+  if outage is :server_down { kill() }
+  if outage is :no_signal | :signal_but_no_data { phone.set_network(:offline) }
+  if outage is :calls_lost | :signal_but_no_data {
+    wait(1s)
+    phone.set_network(:lost_request(test_server.every_time), only: "/_calls/")
+  }
+}
+
+fn dismiss_notices(phone: BrowserTab) {
+  while phone.is_visible("Dismiss") { phone.click("Dismiss") }
+}
+
+type Fidget = dismisses | dismisses_elsewhere | locks_phone
+
+test "nothing that an actor does in an outage brings back “clear to go home”" with test_tabs {
+  set_time_limit(5m)
+  (outage, fidget) = (each(Outage.all), each(Fidget.all))
+  play(() => {
+    (shoot, phone, take_id) = released_phone()
+    if fidget is :dismisses_elsewhere {
+      for step in ["Your account and more", "Your account"] { phone.click(step) }
+    }
+
+    cut_off(phone, outage)
+    if outage is not :server_down { shoot.judge(take_id, :sound, :rejected) }
+    wait(10s)
+    dismiss_notices(phone)
+    if fidget is :dismisses_elsewhere { phone.back() }
+    if fidget is :locks_phone {
+      phone.hide()
+      wait(1m)
+      phone.show()
+    }
+
+    expect not becomes_true(15s, () => not says_it_cannot_check(phone))
+    if outage is :server_down {
+      start([])
+      expect becomes_true(15s, () => phone.is_visible("You're clear to go home"))
+    } else {
+      phone.set_network(:ok)
+      expect not becomes_true(15s, () => phone.is_visible("You're clear to go home"))
+      expect phone.is_visible("Please don't leave yet")
+    }
+  })
+}
+
+test "a signal that comes back isn't enough, until the server has answered" with test_tabs {
+  play(() => {
+    (_, phone, _) = released_phone()
+    cut_off(phone, :signal_but_no_data)
+    expect not becomes_true(10s, () => not says_it_cannot_check(phone))
   })
 }
