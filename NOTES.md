@@ -11,7 +11,6 @@ The brief is silent or loose on these. Each says what the app does until the own
 6. **Can two accounts have the same name?** Yes, since two people may. So someone can take the director's name for what they do next, though not their rights, and the activity shows the change.
 7. **Should invitations, roles and links to the cast be in the activity?** They aren't. With 3 and 6, a producer can invite their own second address as a director called Kemi, and accept takes. The activity then says that Kemi did, and only People shows that there are two.
 8. **May the producer change what a release rests on, without the director?** Yes, on their word, and the activity says that they did. Wholly new words that are called a correction keep the line's takes, as do words that fill a blank, and the old words aren't kept. Renaming an actor puts a signed release in the new name. Each could reopen the release instead.
-11. **Is a screen enough to call an actor back?** A reopened release sends no mail. A phone that has lost its connection still says "You're clear to go home", with a notice that it couldn't be brought up to date. The producer isn't warned first that adding a line will reopen a release.
 
 ## Rules that always hold
 | | Producer | Director | Crew | Actor |
@@ -52,6 +51,8 @@ The brief is silent or loose on these. Each says what the app does until the own
 - Nothing can be copied to a lost drive. It stays lost when its label or its keeper is changed. If it's found again, its copies count again.
 - An actor who has lines or a signed release can't be removed, nor a scene that has takes, nor a drive that holds copies.
 - An account is linked to at most one member of the cast. An actor sees whether each of their lines is covered, but not why it isn't.
+- Once an actor's screen finds that it can't be brought up to date, it says that it can't check, and to ask the producer before leaving. It keeps their lines, but not which are covered. Finding out is immediate if the phone knows that it's offline, and takes a few seconds if calls fail, or about 40 if the connection dies with no sign. An actor can't dismiss the notice, and the true answer comes back by itself.
+- A reopened release sends no mail, and the producer isn't warned first that adding a line will reopen one.
 - Renaming an actor keeps their takes and their release. To recast a part, add the new actor and give them its lines, which then have to be shot again.
 - Cutting an actor's last uncovered line makes them ready to sign. Cutting all the lines of someone who's released leaves them released.
 - At most 300 lines are added at once. Any line break ends a pasted row, even a word processor's soft one. A row that can't be read stops the whole paste, and is never skipped.

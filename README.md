@@ -5,7 +5,7 @@ A film crew's take log. It lets an actor go home only when every line of theirs 
 - **The producer** lists the cast, the scenes and the numbered lines, or pastes a scene's dialogue. For each actor they see either a release to sign, or the lines that are still to shoot, to judge or to back up.
 - **The crew** logs takes, and says which drives hold them. Each scene is drawn as a lined script, and the whole log downloads as a spreadsheet.
 - **The director** accepts or rejects each take's picture and sound, and is told first if a rejection will reopen a signed release.
-- **An actor** may be given an account, which shows only their own lines and whether they can go.
+- **An actor** may be given an account, which shows only their own lines and whether they can go. If their phone is cut off, it says to ask the producer.
 
 NOTES.md has the rules, and the questions that the brief leaves open.
 

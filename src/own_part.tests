@@ -115,6 +115,7 @@ fn says_it_cannot_check(phone: BrowserTab) -> Bool {
     and shown.contains("ask the producer before you leave")
     and not shown.contains("clear to go")
     and not shown.contains("was signed")
+    and not shown.contains("in the can")
     and phone.count(css(".released")) == 0
 }
 
@@ -134,8 +135,8 @@ type Outage = no_signal | calls_lost | server_down | signal_but_no_data
 fn cut_off(phone: BrowserTab, outage: Outage) {
   if outage is :server_down { kill() }
   if outage is :no_signal | :signal_but_no_data { phone.set_network(:offline) }
+  if outage is :signal_but_no_data { wait(1s) }
   if outage is :calls_lost | :signal_but_no_data {
-    wait(1s)
     phone.set_network(:lost_request(test_server.every_time), only: "/_calls/")
   }
 }

@@ -2,11 +2,17 @@
 import icons { Icon }
 import locale
 import ../../src/own_part { OwnLine, OwnPart }
+import ./connection { freshness }
 
 pub view OwnPartView(part: OwnPart?) {
+  live check = freshness(part)
+
   <title>"Can I go home?"</title>
   <main class="flow narrow">
-    if part is some(own) {
+    if @check.is_in_doubt {
+      <NoAnswer/>
+      <OwnLines title="Your lines" lines={part?.lines else []}/>
+    } else if part is some(own) {
       <Answer part={own}/>
       <OwnLines title="Not covered yet" lines={own.lines.filter(line => not line.is_covered)}/>
       <OwnLines title="In the can" lines={own.lines.filter(line => line.is_covered)}/>
@@ -16,6 +22,14 @@ pub view OwnPartView(part: OwnPart?) {
       </p>
     }
   </main>
+}
+
+view NoAnswer() {
+  <div class="card stack clapper answer" role="alert">
+    <Icon name={icons.wifi_off} class="picture"/>
+    <h1>"We can't check right now"</h1>
+    <p>"Ask the producer before you leave."</p>
+  </div>
 }
 
 view Answer(part: OwnPart) {

@@ -9,6 +9,7 @@ import widgets/tooltips
 import ../../src/account { Me }
 import ../../src/board
 import ../../src/judging
+import ./connection { OutageNotice }
 import ./layout { Layout }
 
 pub view Shell(children: view()) in Layout {
@@ -23,6 +24,7 @@ pub view Shell(children: view()) in Layout {
       if @me.rights.has(:see) { <Sections/> }
       <AccountMenu me={@me}/>
     </header>
+    if not @me.rights.has(:see) { <OutageNotice/> }
     children()
   </div>
   <dialog.ConfirmDialog/>

@@ -1,0 +1,1 @@
+.outage .alert { margin: 1rem 1rem 0 }
