@@ -1,8 +1,9 @@
 import test_tabs { css }
 import server/scenarios
 import ./main { play }
-import ./on_set { Shoot, Unit, rename }
-import ./people { invited }
+import ./on_set { Shoot, Unit, one_take, rename }
+import ./own_part
+import ./people { id_of, invited }
 
 with scenarios, test_tabs
 
@@ -79,5 +80,31 @@ test "an actor can't fill the server by changing their name over and over" {
     expect rename(actor, "Ngozi again") fails e
       and e.message == "A name can only be changed 100 times."
     rename(actor, "Ngozi 100")
+  })
+}
+
+test "the crew can read who was invited, given a role or linked to the cast" {
+  play(() => {
+    ((shoot, _), (_, account_id)) = (one_take(), invited("Ngo"))
+    Unit { producer, crew, .. } = shoot.unit
+    earlier = crew.open_tab("/activity").texts(css(".entry"))
+    producer.send(Server.people.invite("Kemi", "second@example.com", :director))
+    for _ in 0..2 {
+      producer.send(Server.people.set_role(id_of(producer, "Tunde"), :director))
+    }
+
+    producer.send(Server.own_part.link(account_id, shoot.ngozi))
+    expect crew.send(Server.people.invite("Bo", "bo@example.com", :crew)) fails e
+      and e.kind is :forbidden
+
+    tab = crew.open_tab("/activity")
+    added: List<Text> = [
+      "Funke linked the account of Ngo to Ngozi in the cast",
+      "Funke changed the role of Tunde from crew to director",
+      "Funke invited Kemi as director",
+    ]
+
+    expect tab.texts(css(".entry")) == added + earlier
+    expect not tab.received_text().contains("@example.com")
   })
 }

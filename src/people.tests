@@ -15,7 +15,7 @@ pub fn invited(name: Str, role: Role = :actor) -> (TestClient, Text) {
   (signed_in(name), id_of(producer, name))
 }
 
-fn id_of(producer: TestClient, name: Str) -> Text {
+pub fn id_of(producer: TestClient, name: Str) -> Text {
   everyone = producer.send(Server.people.list())
   copy (everyone.first_where(it => it.email == "{name.lower_ascii()}@example.com")
     else panic("not listed")).id
