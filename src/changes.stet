@@ -188,6 +188,10 @@ pub fn records_lines_and_takes(before: Film, after: Film) -> Bool {
       and after.takes.all_changes(before.takes, (_, _, _) => false))
 }
 
+pub fn records_links(before: Film, after: Film) -> Bool {
+  has_new_entry(before, after) or after.accounts.all_changes(before.accounts, (_, _, _) => false)
+}
+
 pub fn has_new_entry(before: Film, after: Film) -> Bool {
   after.history.size() > before.history.size()
 }

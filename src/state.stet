@@ -206,6 +206,12 @@ pub State is saved_state.Stored {
     )
     proved require kept_record
 
+    kept_links = tx.keeps_rule(
+      "each change to an account's link to the cast has an entry in the history",
+      changes.records_links(was, now),
+    )
+    proved require kept_links
+
     kept_history = tx.keeps_rule(
       "the history only grows, in the caller's own name",
       changes.only_adds_history(was, now, caller),

@@ -322,6 +322,14 @@ test "each change to a line or a take has an entry in the history" {
   expect not is_allowed_off_the_record(db => db.film.takes.remove("new"))
 }
 
+test "each change to an account's link to the cast has an entry in the history" {
+  var linked = sample_state()
+  linked.film.accounts.put("bo", "ngozi")
+  expect not passes_rules(linked, :producer, db => db.film.accounts.put("cy", "emeka"))
+  expect not passes_rules(linked, :producer, db => db.film.accounts.put("bo", "emeka"))
+  expect not passes_rules(linked, :producer, db => db.film.accounts.remove("bo"))
+}
+
 test "the history only grows, in the caller's own name" {
   expect roles_allowed(db => db.film.history.put("second", event_by("ann"))) == Role.all
   expect roles_allowed(db => db.film.history.put("second", event_by("bo"))).is_empty()
