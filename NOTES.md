@@ -9,7 +9,6 @@ The brief is silent or loose on these. Each says what the app does until the own
 4. **Who signs a release?** The producer does. It's permission to go home, and not a contract that the actor signs.
 5. **Is there more than one film?** A server holds one. The next film gets a new data folder.
 6. **Can two accounts have the same name?** Yes, since two people may. So someone can take the director's name for what they do next, though not their rights, and the activity shows the change.
-7. **Should invitations, roles and links to the cast be in the activity?** They aren't. With 3 and 6, a producer can invite their own second address as a director called Kemi, and accept takes. The activity then says that Kemi did, and only People shows that there are two.
 8. **May the producer change what a release rests on, without the director?** Yes, on their word, and the activity says that they did. Wholly new words that are called a correction keep the line's takes, as do words that fill a blank, and the old words aren't kept. Renaming an actor puts a signed release in the new name. Each could reopen the release instead.
 
 ## Rules that always hold
@@ -28,6 +27,7 @@ The brief is silent or loose on these. Each says what the app does until the own
 - A release whose lines are all still covered stays signed, unless the producer withdraws it.
 - Only the producer signs a release, and in their own name. A reopened release never signs itself again.
 - Each signing, withdrawal and reopening is in the history, as is each change to a line or a take.
+- Nobody's role, access or link to the cast changes without an entry in the activity, apart from a producer who's added by the server's settings.
 - Only the director judges takes, and in their own name.
 - Nobody can change or delete what the director has judged, so a verdict never spreads to lines that they didn't see.
 - A press never brings back a copy, a drive or an acceptance that was taken away after its screen was drawn.
@@ -58,6 +58,8 @@ The brief is silent or loose on these. Each says what the app does until the own
 - At most 300 lines are added at once. Any line break ends a pasted row, even a word processor's soft one. A row that can't be read stops the whole paste, and is never skipped.
 - A pasted row stops the whole paste if its words have the name or the character of anyone in the cast, even its own speaker, as whole words and followed by a colon. Names are matched as speakers are, whatever their capitals or invisible characters. The message shows the row, and such a line can still be added by hand.
 - A take whose every copy is on a lost drive counts as still to shoot, and leaves the director's queue.
+- The activity has each invitation with its role, each withdrawn invitation, each change of role from what to what, each account that's disabled or enabled, and each link to the cast that's made, changed or undone. An entry has both people's names, as they were typed, and never an account's email address. A request that's refused or changes nothing adds none.
+- Inviting someone again sends a new link, so it's an entry too, as is any change of role that comes with it. Removing an actor or withdrawing an invitation adds an entry for each link that it undoes. Choosing a password adds none.
 - A director who's given another role can't judge any more, but their verdicts stand.
 - The name on an account can be changed at most 100 times, since each former name is kept.
 - The first producer is called Producer until they give their name, and what they did before that stays under it.

@@ -33,7 +33,7 @@ These hold for every change that the server can make, including any that's added
 - A new take, verdict, signature or entry has the name of whoever made it, and the time. No entry is ever edited or erased, and a take keeps who logged it.
 - Changing someone's name never changes the name on what they've already done, and only the producer can change another person's. That the screens look names up this way is only tested.
 - No account's name is changed more than 100 times.
-- The history gains an entry whenever a line, a take or a person's name changes, or a drive is lost or found. What the entry says is only tested.
+- The history gains an entry whenever a line, a take, a person's name or their link to the cast changes, or a drive is lost or found. What the entry says is only tested.
 
 ### Of the functions that decide
 That the exports pass these the right values, and that the screens show their answers, is only tested.
@@ -58,6 +58,7 @@ These cover the exports that are listed in src/privacy.stet and src/refusals.ste
 - Reading the line numbers that the producer types, and the dialogue that they paste. The proofs go by the lines that are listed, so can't tell if one is missing. A pasted row with a second speaker is refused, but one who isn't in the cast goes unnoticed.
 - That the producer's edits don't copy one actor's words to somewhere that another can see, and that only the producer sees email addresses. Each route is tried with two different secrets (src/access.tests).
 - Each route against each role, including People's. That test can't replay removing an actor, so src/cast.tests does it by hand.
+- That each invitation, withdrawal, change of role, disabling and enabling has its entry in the activity (src/account_changes.tests). The rules on changes can't see accounts, so src/main.stet lists the functions that may do those things, and the compiler checks that.
 - That a verdict is refused if the take has changed since the director saw it, and that a line which is cut and added again has no takes.
 - Whether an uncovered line is waiting to be shot, judged or backed up, the order of a release's steps, the flag on a reopened release, and the warnings before one is reopened. A warning can miss a signature that hasn't reached that screen yet, though the release still reopens.
 - That valid requests are accepted, and the "other rules" in NOTES.md that aren't named above.

@@ -159,10 +159,22 @@ test "only the producer can tell what someone's email address is" {
       shoot,
       producer,
       shoot.unit.director,
-      () => producer.post_call(Server.people.invite("Ann", "ann@example.com", :crew)),
-      () => producer.post_call(Server.people.invite("Ann", "amy@example.com", :crew)),
+      () => manage_ann(shoot, "ann@example.com"),
+      () => manage_ann(shoot, "amy@example.com"),
     )
   })
+}
+
+// Takes an account through each change that the activity tells of, and leaves it invited.
+fn manage_ann(shoot: Shoot, email: Str) -> Reply {
+  (producer, inviting) = (shoot.unit.producer, Server.people.invite("Ann", email, :crew))
+  producer.send(inviting)
+  id = copy (producer.send(Server.people.list()).first_where(it => it.email == email) else never).id
+  producer.send(Server.people.set_role(id, :actor))
+  producer.send(Server.own_part.link(id, shoot.ngozi))
+  for is_disabled in [true, false] { producer.send(Server.people.set_disabled(id, is_disabled)) }
+  producer.send(Server.people.withdraw(id))
+  producer.post_call(inviting)
 }
 
 // The owner does one of two things, and the outsiders then try to find out which.

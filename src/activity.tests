@@ -38,6 +38,8 @@ test "the second page starts where the first one ends" {
     expect tab.texts(css(".entry")) == [
       "Funke added scene 2",
       "Funke added scene 1",
+      "Funke invited Tunde as crew",
+      "Funke invited Kemi as director",
       "Funke changed their name from Producer to Funke",
     ]
   })

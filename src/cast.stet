@@ -5,6 +5,7 @@ import server/backend { Tx, User }
 import ../share/entries { Caption, Name }
 import ./film { Actor, Film }
 import ./history
+import ./own_part
 import ./state { State }
 
 pub data Details { name: Name, character: Caption }
@@ -58,6 +59,7 @@ export mutation update(edit db: State, edit tx: Tx, id: Text, change: Edit<Detai
 }
 
 export mutation remove(edit db: State, edit tx: Tx, seen: Seen<CastMember>) {
+  user_names = copy db.names
   edit film = db.film_to_change(tx, :plan)
   saved = listed(film, seen.value.id)
   seen.check_unchanged(saved)
@@ -70,10 +72,20 @@ export mutation remove(edit db: State, edit tx: Tx, seen: Seen<CastMember>) {
     fail calls.invalid("{name} has a signed release, so stays on the list.")
   }
 
-  film.actors.remove(id)
+  spec start = film
   for user_id, actor_id in film.accounts.all().to_map() {
-    if actor_id == id { film.accounts.remove(user_id) }
+    invariant identical(film, Film { ..start, accounts: film.accounts, history: film.history })
+    invariant history.has_only_grown(start.history, film.history, history.stamp(film, tx))
+    invariant film.history.size() >= start.history.size()
+    invariant every key: Text {
+      film.history.row(key)?.release == start.history.row(key)?.release
+    }
+
+    if actor_id != id { continue }
+    user_name = user_names.get(user_id) else panic("every account is given a name")
+    own_part.set_link(edit film, edit tx, user_id, user_name, none)
   }
 
+  film.actors.remove(id)
   history.record(edit film, edit tx, "removed {name} from the cast")
 }

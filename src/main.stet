@@ -10,6 +10,8 @@ import server/compression
 import server/config
 import server/earlier_pages
 import server/http
+import server/members
+import server/password_reset
 import server/private_rows
 import server/saved_state
 import ./people
@@ -18,6 +20,19 @@ import ./state { database }
 
 // Only src/access.stet can look inside the script's words and the director's reasons.
 claim never uses private_rows.read_as except [state.secret, state.State.part_of]
+
+// State's rules can't see accounts, so these are kept to the functions that add their entries.
+claim never uses password_reset.invite except [people.Invitation.save]
+claim never uses members.withdraw_invitation except [people.withdraw]
+
+claim never uses members.set_role except [
+  people.Invitation.save,
+  people.set_role,
+  people.add_first_producer,
+]
+
+claim never uses members.disable except [people.set_disabled]
+claim never uses members.enable except [people.set_disabled]
 
 fn main() {
   system.private_file_modes()  // so that this machine's other users can't read what it saves

@@ -3,9 +3,11 @@
 import calls
 import server/backend { Tx, User }
 import server/private_rows { Reader }
+import ./account
 import ./cast { CastMember }
 import ./coverage
 import ./film { Film }
+import ./history
 import ./parts
 import ./state { State }
 
@@ -56,13 +58,22 @@ export query links(user: User, db: State) -> List<Link> {
 
 // Says which member of the cast an account belongs to, if any.
 export mutation link(edit db: State, edit tx: Tx, user_id: Text, actor_id: Text?) {
+  name = account.name_of(db, user_id)
   edit film = db.film_to_change(tx, :plan)
   if tx.members.get(user_id) is none { fail calls.not_found("That account has been removed.") }
-  match actor_id {
-    some(id) => {
-      _ = cast.find(film, id)
-      film.accounts.put(user_id, id)
-    }
-    none => film.accounts.remove(user_id)
+  set_link(edit film, edit tx, user_id, name, actor_id)
+}
+
+pub fn set_link(edit film: Film, edit tx: Tx, user_id: Str, user_name: Str, actor_id: Text?) {
+  whose = "the account of {user_name}"
+  what = match (film.accounts.get(user_id), actor_id) {
+    (none, some(to)) => "linked {whose} to {cast.find(film, to).name}"
+    (some(from), none) => "unlinked {whose} from {cast.find(film, from).name}"
+    (some(from), some(to)) if from != to =>
+      "relinked {whose} from {cast.find(film, from).name} to {cast.find(film, to).name}"
+    else => return
   }
+
+  if actor_id is some(id) { film.accounts.put(user_id, id) } else { film.accounts.remove(user_id) }
+  history.record(edit film, edit tx, "{what} in the cast")
 }

@@ -9,6 +9,8 @@ import server/password_reset
 import ../share/entries { Name }
 import ./account
 import ./account_mail
+import ./history
+import ./own_part
 import ./roles
 import ./roles { Role }
 import ./state { database, State }
@@ -60,32 +62,57 @@ data Invitation { name: Name, email: Text, role: Role }
 Invitation is backend.Change {
   fn save(self, staff: Staff, edit db: State, edit tx: Tx) {
     member = password_reset.invite(edit tx, @email, members.as_staff(staff), database)
+    was_invited = db.names.has(member.id)
     members.set_role(edit tx, member.id, @role.rank(), members.as_staff(staff), database)
     db.set_name(edit tx, member.id, @name)
+    if was_invited { record_role(edit db, edit tx, member, @role) }
+    record(edit db, edit tx, "invited {@name} as {@role.name}")
   }
 }
 
 // Removes someone who hasn't accepted, which ends their link and frees their address.
 export mutation withdraw(staff: Staff, edit db: State, edit tx: Tx, id: Text) {
   members.withdraw_invitation(edit tx, id, members.as_staff(staff), database)
-  db.film_to_change(tx, :plan).accounts.remove(id)
+  name = account.name_of(db, id)
+  own_part.set_link(edit db.film_to_change(tx, :plan), edit tx, id, name, none)
+  record(edit db, edit tx, "withdrew the invitation of {name}")
 }
 
-export mutation set_role(staff: Staff, edit _db: State, edit tx: Tx, id: Text, role: Role) {
+export mutation set_role(staff: Staff, edit db: State, edit tx: Tx, id: Text, role: Role) {
+  earlier = tx.members.get(id)
   members.set_role(edit tx, id, role.rank(), members.as_staff(staff), database)
+  if earlier is some(member) { record_role(edit db, edit tx, member, role) }
 }
 
 // For someone who has left. They're signed out and can't sign in, and their rows stay.
 export mutation set_disabled(
   staff: Staff,
-  edit _db: State,
+  edit db: State,
   edit tx: Tx,
   id: Text,
   is_disabled: Bool,
 ) {
+  was_disabled = tx.members.get(id)?.disabled
   if is_disabled {
     members.disable(edit tx, id, members.as_staff(staff), database)
   } else {
     members.enable(edit tx, id, members.as_staff(staff), database)
   }
+
+  if was_disabled != is_disabled {
+    verb = if is_disabled { "disabled" } else { "enabled" }
+    record(edit db, edit tx, "{verb} the account of {account.name_of(db, id)}")
+  }
+}
+
+fn record_role(edit db: State, edit tx: Tx, earlier: members.Member, role: Role) {
+  (name, former) = (account.name_of(db, earlier.id), roles.with_rank(earlier.role))
+  if former != role {
+    record(edit db, edit tx, "changed the role of {name} from {former.name} to {role.name}")
+  }
+}
+
+// The whole crew reads this, so it mustn't have a member's `name`, which is their email address.
+fn record(edit db: State, edit tx: Tx, what: Str) {
+  history.record(edit db.film_to_change(tx, :plan), edit tx, what)
 }

@@ -73,8 +73,12 @@ test "inviting again mends a name, on the record, but not once they've accepted"
     expect producer.send(Server.people.invite("Bayo", "kemi@example.com", :crew)) fails _
     expect producer.send(Server.people.list()).map(it => it.name).sorted()
       == ["Ann", "Kemi", "Producer"]
-    expect producer.send(Server.activity.newest(none)).entries.map(it => it.what)
-      == ["changed the name on an account from Ane to Ann"]
+    expect producer.send(Server.activity.newest(none)).entries.map(it => it.what) == [
+      "invited Ann as crew",
+      "changed the name on an account from Ane to Ann",
+      "invited Ane as crew",
+      "invited Kemi as director",
+    ]
 
     producer.send(Server.people.withdraw(id_of(producer, "Ann")))
     expect producer.send(Server.people.list()).size == 2
