@@ -1,5 +1,7 @@
+import calls { Edit }
 import test_tabs { css }
-import server/scenarios
+import server/scenarios { becomes_true }
+import ./lines
 import ./main { play }
 import ./on_set { Shoot, Unit, one_take, rename }
 import ./own_part
@@ -108,5 +110,46 @@ test "the crew can read who was invited, given a role or linked to the cast" {
 
     expect tab.texts(css(".entry")) == added + earlier
     expect not tab.received_text().contains("@example.com")
+  })
+}
+
+// ## Corrections
+
+fn edit_first_line(shoot: Shoot, edited: lines.Details, is_correction: Bool) {
+  line = copy shoot.unit.lines_of(shoot.scene)[0]
+  _ = shoot.unit.producer.send(
+    Server.lines.update(line.id, Edit.of(line.details, edited), is_correction)
+  )
+}
+
+test "the director reads both wordings of a correction, and the line's next actor reads neither" {
+  play(() => {
+    ((shoot, take_id), (emeka, id)) = (one_take(), invited("emeka"))
+    shoot.unit.producer.send(Server.own_part.link(id, shoot.emeka))
+    shoot.add_copy(take_id, shoot.blue)
+    shoot.sign(shoot.ngozi)
+    phone = emeka.open_tab("/")
+    corrected = lines.Details { number: 1, actor_id: shoot.ngozi, words: "I sold the land." }
+    edit_first_line(shoot, corrected, true)
+    expect shoot.stages().0 == :released
+    tab = shoot.unit.director.open_tab("/activity")
+    wordings: List<Text> = ["Before", "Who is there?", "After", "I sold the land."]
+    expect tab.texts(css(".entry"))[0] == "Funke corrected line 1 of scene 4"
+    expect tab.texts(css(".rewording > *")) == wordings
+
+    edit_first_line(
+      shoot,
+      lines.Details { number: 1, actor_id: shoot.emeka, words: "Good evening." },
+      true,
+    )
+    expect becomes_true(5s, () => phone.is_visible("Good evening."))
+    phone.visit("/activity")
+    expect phone.has_text(css("h1"), "That's only for the crew.")
+    sent = phone.received_text()
+    expect sent.contains("Good evening.")
+      and not sent.contains("Who is there")
+      and not sent.contains("sold the land")
+    tab.reload()
+    expect tab.texts(css(".rewording > *")) == wordings
   })
 }
