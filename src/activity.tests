@@ -153,3 +153,41 @@ test "the director reads both wordings of a correction, and the line's next acto
     expect tab.texts(css(".rewording > *")) == wordings
   })
 }
+
+table Wording | words: Str              | shown: Str {
+  blank       | ""                      | "No words"
+  first       | "Who is there?"         | "Who is there?"
+  shouted     | "WHO is there?"         | "WHO is there?"
+  quoting     | "Ọlá said “<b>go</b>”." | "Ọlá said “<b>go</b>”."
+}
+
+type AlsoChanged = nothing | number | speaker
+data LineEdit { wording: Wording, also: AlsoChanged, is_correction: Bool }
+
+test "an entry has both wordings just if the words changed and the line kept its takes" (
+  edits: [LineEdit; 16],
+) {
+  set_time_limit(5m)
+  play(() => {
+    (shoot, _) = one_take()
+    var earlier = Wording.first, expected = List<Text>()
+    for LineEdit { wording, also, is_correction } in edits {
+      saved = copy shoot.unit.lines_of(shoot.scene)[0].details
+      take_id = shoot.log([saved.number], [])
+      var edited = lines.Details { ..saved, words: wording.words }
+      if also is :number { edited.number += 1 }
+      if also is :speaker {
+        edited.actor_id = if edited.actor_id == shoot.ngozi { shoot.emeka } else { shoot.ngozi }
+      }
+
+      edit_first_line(shoot, edited, is_correction)
+      if wording != earlier and not shoot.card(take_id).details.line_ids.is_empty() {
+        expected = [Text(earlier.shown), Text(wording.shown)] + expected
+      }
+
+      earlier = wording
+    }
+
+    expect shoot.unit.director.open_tab("/activity").texts(css(".rewording dd")) == expected
+  })
+}
