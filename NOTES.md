@@ -9,7 +9,6 @@ The brief is silent or loose on these. Each says what the app does until the own
 4. **Who signs a release?** The producer does. It's permission to go home, and not a contract that the actor signs.
 5. **Is there more than one film?** A server holds one. The next film gets a new data folder.
 6. **Can two accounts have the same name?** Yes, since two people may. So someone can take the director's name for what they do next, though not their rights, and the activity shows the change.
-8. **May the producer change what a release rests on, without the director?** Yes, on their word, and the activity says that they did. Wholly new words that are called a correction keep the line's takes, as do words that fill a blank, and the old words aren't kept. Renaming an actor puts a signed release in the new name. Each could reopen the release instead.
 
 ## Rules that always hold
 | | Producer | Director | Crew | Actor |
@@ -34,13 +33,14 @@ The brief is silent or loose on these. Each says what the app does until the own
 - Only the producer changes the cast and the script.
 - A take of one actor never counts for another: a line keeps its speaker and its scene.
 - Nobody can edit or erase the record of who did what. It keeps the name that each person had at the time, and every change of name is in it.
-- An actor never sees the director's reasons, or another actor's lines. Someone who hasn't been invited sees nothing.
+- An actor never sees the director's reasons, the activity, or another actor's lines or words, past or present. Only the producer sees email addresses. Someone who hasn't been invited sees nothing.
 
 ## Other rules
 - Two scenes can't share a number, even with an invisible character in it, nor two lines of a scene. Two takes of a scene can't share a shot and a take number.
 - Two drives can't share a label, whatever its capitals, its spacing or any invisible characters, so one drive can't be counted twice under the same name.
 - A line has one speaker. Its words are optional.
 - A line that gets a new speaker or new words has to be shot again. For words, the producer can say that it's only a correction. Renumbering a line, or filling in words that were blank, keeps its takes.
+- A correction is on the producer's word, even if it replaces every word, and leaves a release signed. Whenever a line's words change and it keeps its takes, its entry in the activity shows the words before and after. That includes emptying them and filling a blank. An entry that an earlier build saved has neither.
 - A line that's cut and then added again is a new line, with no takes.
 - A take is of one scene, and may have no lines, as a cutaway does. It may be picture only or sound only, and what wasn't recorded can't be judged.
 - For a second after the takes on a screen move, Accept does nothing and says so, since the tap may have been meant for another take.

@@ -34,6 +34,7 @@ These hold for every change that the server can make, including any that's added
 - Changing someone's name never changes the name on what they've already done, and only the producer can change another person's. That the screens look names up this way is only tested.
 - No account's name is changed more than 100 times.
 - The history gains an entry whenever a line, a take, a person's name or their link to the cast changes, or a drive is lost or found. What the entry says is only tested.
+- When a line's words change and it keeps its takes, an entry is saved with the words before and after. That the activity shows them is only tested.
 
 ### Of the functions that decide
 That the exports pass these the right values, and that the screens show their answers, is only tested.
@@ -50,7 +51,7 @@ That the exports pass these the right values, and that the screens show their an
 ### Of what an actor can learn
 These cover the exports that are listed in src/privacy.stet and src/refusals.stet, which today is all that read or change the film, apart from People's. One that's added later has to be listed. They say nothing of how long a reply takes.
 
-- No reply to an actor, and no refusal, depends on the director's reasons or on another actor's words. All of the crew's exports refuse an actor, in fixed words.
+- No reply to an actor, and no refusal, depends on the director's reasons, on another actor's words or on the earlier wordings in the history. All of the crew's exports refuse an actor, in fixed words.
 - Judging a take saves the reason nowhere but in the table of reasons.
 - In any export, even a later one, only two functions can open a reason or a line's words. One refuses actors, and the other makes an actor's own screen.
 

@@ -4,7 +4,15 @@ import ./account { Byline }
 import ./film { ReleaseChange }
 import ./state { State }
 
-pub data Entry { key id: Text, byline: Byline, what: Text, release: ReleaseChange? }
+pub data Wordings { before: Text, after: Text }
+
+pub data Entry {
+  key id: Text,
+  byline: Byline,
+  what: Text,
+  release: ReleaseChange?,
+  wordings: Wordings?,
+}
 
 // `next` is what to pass as `before` for the following page, if there is one.
 pub data EntryPage { entries: List<Entry>, next: Text? }
@@ -18,6 +26,10 @@ export query newest(user: User, db: State, before: Text?) -> EntryPage {
     byline: account.byline(db, event.stamp),
     what: event.what,
     release: event.release,
+    wordings: event.rewording.map(it => Wordings {
+      before: state.secret(user, it.before),
+      after: state.secret(user, it.after),
+    }),
   })
 
   EntryPage { entries: page.items, next: page.next }

@@ -2,7 +2,7 @@
 // as it was before the change, and as it is after.
 import ./coverage
 import ./drives
-import ./film { Drive, Film, History, Judgement, ReleaseChange, Stamp, Take }
+import ./film { Drive, Film, History, Judgement, ReleaseChange, Rewording, Stamp, Take }
 import ./history
 
 pub fn leaves_script(before: Film, after: Film) -> Bool {
@@ -186,6 +186,17 @@ pub fn records_lines_and_takes(before: Film, after: Film) -> Bool {
     or (after.lines.all_changes(before.lines, (_, _, _) => false)
       and after.words.all_changes(before.words, (_, _, _) => false)
       and after.takes.all_changes(before.takes, (_, _, _) => false))
+}
+
+// A line keeps its takes for as long as it keeps its id.
+pub fn records_rewordings(before: Film, after: Film) -> Bool {
+  after.words.all_changes(before.words, (line_id, old_words, new_words) => {
+    (some(earlier), some(later)) = (old_words, new_words) else return true
+    after.history.all_with_key(it => it.reworded, line_id).keys().any(id => {
+      not before.history.has(id)
+        and after.history.get(id)?.rewording == Rewording { line_id, before: earlier, after: later }
+    })
+  })
 }
 
 pub fn records_links(before: Film, after: Film) -> Bool {

@@ -103,13 +103,18 @@ pub TakeIndexes is store.Indexes<Text, Take> {
 // A reopening has its cause, as in "rejected the sound of 4/1/2".
 pub type ReleaseStep = signed | withdrawn | reopened(cause: Text)
 pub data ReleaseChange { actor_id: Text, step: ReleaseStep }
-pub data Event { stamp: Stamp, what: Text, release: ReleaseChange? }
 
-pub data EventIndexes { release: store.Index<Text> }
+// A line's words on each side of an edit that kept its takes. They're as private as the line's.
+pub data Rewording { line_id: Text, before: Private<Words>, after: Private<Words> }
+
+pub data Event { stamp: Stamp, what: Text, release: ReleaseChange?, rewording: Rewording? = none }
+
+pub data EventIndexes { release: store.Index<Text>, reworded: store.Index<Text> }
 
 pub EventIndexes is store.Indexes<Text, Event> {
   fn add_keys(edit self, _id: Text, event: Event) {
     if event.release is some(change) { @release.add(change.actor_id) }
+    if event.rewording is some(rewording) { @reworded.add(rewording.line_id) }
   }
 }
 

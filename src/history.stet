@@ -1,14 +1,20 @@
-// The record of who did what. The whole crew reads it, so it has no words or reasons in it.
+// The record of who did what. An entry's `what` isn't private, so put no words or reasons in it.
 import server/saved_state { Tx }
-import ./film { Event, Film, History, ReleaseChange, Stamp }
+import ./film { Event, Film, History, ReleaseChange, Rewording, Stamp }
 
 pub fn stamp(film: Film, tx: Tx) -> Stamp {
   Stamp { by: tx.user_id, at: tx.now, renamings: film.former_names_of(tx.user_id).size }
 }
 
 // `what` follows the person's name, as in "Kemi rejected the sound of 4/1/2".
-pub fn record(edit film: Film, edit tx: Tx, what: Str, release: ReleaseChange? = none) {
-  event = Event { stamp: stamp(film, tx), what, release }
+pub fn record(
+  edit film: Film,
+  edit tx: Tx,
+  what: Str,
+  release: ReleaseChange? = none,
+  rewording: Rewording? = none,
+) {
+  event = Event { stamp: stamp(film, tx), what, release, rewording }
   film.history.insert(tx.new_id(), event)
 }
 

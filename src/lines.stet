@@ -8,7 +8,7 @@ import ../share/line_numbers
 import ../share/progress { Coverage }
 import ./cast
 import ./coverage
-import ./film { Film, Line }
+import ./film { Film, Line, Rewording }
 import ./history
 import ./scenes
 import ./state { State }
@@ -71,6 +71,12 @@ spec fn has_line(film: Film, scene_id: Str, details: Details) -> Bool {
   }
 }
 
+spec fn rewords_nothing(before: Film, after: Film) -> Bool {
+  every id: Text {
+    if before.words.row(id) is not none { identical(after.words.row(id), before.words.row(id)) }
+  }
+}
+
 pub fn add_all(edit film: Film, edit tx: Tx, scene_id: Str, added: [Details]) {
   claim if succeeds {
     every details in added { has_line(film, scene_id, details) }
@@ -89,6 +95,8 @@ pub fn add_all(edit film: Film, edit tx: Tx, scene_id: Str, added: [Details]) {
       if (old film).lines.row(id) is some(line) { film.lines.row(id) == line }
     }
 
+    invariant rewords_nothing(old film, film)
+
     check_number_is_free(film, scene_id, details.number)
     insert(edit film, tx.new_id(), scene_id, details)
   }
@@ -106,7 +114,7 @@ fn check_number_is_free(film: Film, scene_id: Str, number: Number) {
 fn insert(edit film: Film, id: Str, scene_id: Str, details: Details) {
   _ = cast.find(film, details.actor_id)
   film.lines.insert(id, Line { scene_id, actor_id: details.actor_id, number: details.number })
-  film.words.put(id, Private(details.actor_id, details.words))
+  film.words.insert(id, Private(details.actor_id, details.words))
 }
 
 fn remove(edit film: Film, id: Str) {
@@ -171,8 +179,11 @@ fn save_edit(
       == Line { scene_id, actor_id: edited.actor_id, number: edited.number }
   } else {
     _ = film.lines.update(id, line => line.number = edited.number)
-    film.words.put(id, Private(saved.actor_id, edited.words))
-    history.record(edit film, edit tx, "corrected {name}")
+    before = film.words.get(id) else panic("every line is given its words")
+    after = Private(saved.actor_id, edited.words)
+    film.words.put(id, after)
+    rewording = if before == after { none } else { some(Rewording { line_id: id, before, after }) }
+    history.record(edit film, edit tx, "corrected {name}", rewording: rewording)
   }
 }
 
@@ -188,7 +199,15 @@ export mutation cut(user: User, edit db: State, edit tx: Tx, seen: Seen<List<Lis
     fail calls.invalid("Cut the lines of one scene at a time.")
   }
 
-  for line in saved { remove(edit film, line.id) }
+  spec start = film
+  for line in saved {
+    invariant every id: Text {
+      film.words.row(id) is none or identical(film.words.row(id), start.words.row(id))
+    }
+
+    remove(edit film, line.id)
+  }
+
   numbers = line_numbers.describe(saved.map(line => line.details.number))
   scene = scenes.find(film, scene_id)
   history.record(edit film, edit tx, "cut {numbers} from scene {scene.number}")

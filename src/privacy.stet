@@ -63,6 +63,7 @@ pub fn secrets_change_no_account(
   var other_db = copy db, other_tx = copy tx
   db.film.reasons = copy other.reasons
   db.film.words = copy other.words
+  db.film.history = copy other.history
   (me, other_me) = (outcome(() => account.me(user, db)), outcome(() => account.me(user, other_db)))
   renamed = outcome(() => account.rename(user, edit db, edit tx, name))
 

@@ -206,6 +206,12 @@ pub State is saved_state.Stored {
     )
     proved require kept_record
 
+    kept_wordings = tx.keeps_rule(
+      "when a line's words change and it keeps its takes, the history has both wordings",
+      changes.records_rewordings(was, now),
+    )
+    proved require kept_wordings
+
     kept_links = tx.keeps_rule(
       "each change to an account's link to the cast has an entry in the history",
       changes.records_links(was, now),

@@ -322,6 +322,25 @@ test "each change to a line or a take has an entry in the history" {
   expect not is_allowed_off_the_record(db => db.film.takes.remove("new"))
 }
 
+test "when a line's words change and it keeps its takes, the history has both wordings" {
+  (yes, no) = (Private("emeka", Words("Yes.")), Private("emeka", Words("No.")))
+  var worded = sample_state()
+  worded.film.words.put("reply", yes)
+  rewordings: List<film.Rewording?> = [
+    film.Rewording { line_id: "reply", before: yes, after: no },
+    film.Rewording { line_id: "reply", before: no, after: no },
+    film.Rewording { line_id: "reply", before: yes, after: yes },
+    none,
+  ]
+
+  allowed = rewordings.map(rewording => passes_rules(worded, :producer, db => {
+    db.film.words.put("reply", no)
+    db.film.history.put("second", film.Event { ..event_by("ann"), rewording })
+  }))
+
+  expect allowed == [true, false, false, false]
+}
+
 test "each change to an account's link to the cast has an entry in the history" {
   var linked = sample_state()
   linked.film.accounts.put("bo", "ngozi")

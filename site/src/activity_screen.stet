@@ -34,7 +34,18 @@ view EntryRow(entry: Entry) {
           "{entry.what}"
         }
       </p>
+      if entry.wordings is some(wordings) {
+        <dl class="rewording">
+          <Wording label="Before" words={wordings.before}/>
+          <Wording label="After" words={wordings.after}/>
+        </dl>
+      }
       <small><RelativeTime at={entry.byline.at} is_past={true}/></small>
     </div>
   </li>
+}
+
+view Wording(label: Str, words: Str) {
+  <dt>{label}</dt>
+  if words.is_blank() { <dd class="muted">"No words"</dd> } else { <dd class="script">{words}</dd> }
 }
