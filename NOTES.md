@@ -1,14 +1,7 @@
 # Notes
 
 ## Open questions
-The brief is silent or loose on these. Each says what the app does until the owner decides.
-
-1. **Must a line's picture and sound come from one take?** They may come from two, as when a wild track replaces noisy sound. Each of those takes has to be on two different drives, so picture on one drive and sound on another is not enough.
-2. **Can an actor with no lines be released?** No. Most likely their lines haven't been listed yet, and signing would send them home with nothing shot.
-3. **Can one person be both producer and director?** Not with one account, since only the director judges. The producer gives out the roles, so could invite a second address of their own, or name two directors.
-4. **Who signs a release?** The producer does. It's permission to go home, and not a contract that the actor signs.
-5. **Is there more than one film?** A server holds one. The next film gets a new data folder.
-6. **Can two accounts have the same name?** Yes, since two people may. So someone can take the director's name for what they do next, though not their rights, and the activity shows the change.
+There are none.
 
 ## Rules that always hold
 | | Producer | Director | Crew | Actor |
@@ -36,6 +29,11 @@ The brief is silent or loose on these. Each says what the app does until the own
 - An actor never sees the director's reasons, the activity, or another actor's lines or words, past or present. Only the producer sees email addresses. Someone who hasn't been invited sees nothing.
 
 ## Other rules
+- A server holds one film. The next gets a new data folder.
+- A line's picture and sound may come from two takes, as when a wild track replaces noisy sound. Each of those takes has to be on two different drives.
+- A release is the producer's permission to go home, and not a contract that the actor signs. An actor with no lines can't be released.
+- An account has one role, so it can't be both producer and director. The producer may invite a second address of their own, or name two directors.
+- Two accounts may have the same name. So someone can take the director's name for what they do next, though not their rights, and the activity shows the change.
 - Two scenes can't share a number, even with an invisible character in it, nor two lines of a scene. Two takes of a scene can't share a shot and a take number.
 - Two drives can't share a label, whatever its capitals, its spacing or any invisible characters, so one drive can't be counted twice under the same name.
 - A line has one speaker. Its words are optional.
@@ -53,7 +51,7 @@ The brief is silent or loose on these. Each says what the app does until the own
 - An account is linked to at most one member of the cast. An actor sees whether each of their lines is covered, but not why it isn't.
 - Once an actor's screen finds that it can't be brought up to date, it says that it can't check, and to ask the producer before leaving. It keeps their lines, but not which are covered. Finding out is immediate if the phone knows that it's offline, and takes a few seconds if calls fail, or about 40 if the connection dies with no sign. An actor can't dismiss the notice, and the true answer comes back by itself.
 - A reopened release sends no mail, and the producer isn't warned first that adding a line will reopen one.
-- Renaming an actor keeps their takes and their release. To recast a part, add the new actor and give them its lines, which then have to be shot again.
+- Renaming an actor keeps their takes and their release, which is then in the new name. To recast a part, add the new actor and give them its lines, which then have to be shot again.
 - Cutting an actor's last uncovered line makes them ready to sign. Cutting all the lines of someone who's released leaves them released.
 - At most 300 lines are added at once. Any line break ends a pasted row, even a word processor's soft one. A row that can't be read stops the whole paste, and is never skipped.
 - A pasted row stops the whole paste if its words have the name or the character of anyone in the cast, even its own speaker, as whole words and followed by a colon. Names are matched as speakers are, whatever their capitals or invisible characters. The message shows the row, and such a line can still be added by hand.

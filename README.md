@@ -65,6 +65,7 @@ These cover the exports that are listed in src/privacy.stet and src/refusals.ste
 - That valid requests are accepted, and the "other rules" in NOTES.md that aren't named above.
 - That each rule on changes refuses a bad one (src/state.tests).
 - Generated days on set against a plain model (src/days.tests). They add, rewrite, recast, renumber and cut lines, log, correct, judge, copy and delete takes, lose and edit drives, and sign and withdraw releases.
+- Drawn presses that arrive late, against another plain model, and each button's late press through the page (src/late_presses.tests).
 - Races, lost replies, crashes and restarts (src/together.tests), and a film of 1,500 lines and 1,500 takes through the built server (test/feature_film.py).
 - The page. Nothing that it draws is proved, and nor is that a press lands on the take or the actor that it was meant for.
 
