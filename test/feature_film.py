@@ -2,7 +2,8 @@
 """Runs a feature film through the built server, which first has to start with no settings.
 
 It has 20 actors, 100 scenes, 1,500 lines and 1,500 takes. Every actor is released, and then one lost
-drive has to reopen them all. It prints how long each screen's query takes at that size.
+drive has to reopen them all. It prints how long each screen's query takes at that size, and so
+do the largest paste, copy and page of corrections.
 """
 import contextlib
 import http.client
@@ -124,3 +125,22 @@ with server(SETTINGS):
     timed(producer, "drives/add", details={"label": "Teal", "kept_by": ""})
     timed(producer, "drives/set_lost", seen=producer.call("drives/list")[0], revision=0, is_lost=True)
     assert stages(producer, actors) == {"needed"}
+
+    # Every take is copied at once.
+    green = producer.call("drives/add", details={"label": "Green", "kept_by": ""})
+    cards = [card for scene in scenes for card in producer.call("take_cards/of_scene", scene_id=scene)]
+    timed(producer, "copies/add", seen=[{"take_id": card["id"], "revision": 0} for card in cards], drive_id=green)
+    assert stages(producer, actors) == {"ready"}
+
+    # Each of this paste's colons could follow a second speaker.
+    scene = producer.call("scenes/add", details={"number": "101", "heading": ""})
+    timed(producer, "pasting/add", scene_id=scene, dialogue=("Actor 1" + ":" * 4_992 + "\n") * 40)
+
+    # A whole page of the activity is corrections of the longest line.
+    line = producer.call("lines/of_scene", scene_id=scene)[0]
+    was = line["details"]
+    for letter in "ọẹ" * 25:
+        change = {"was": was, "now": {**was, "words": letter * 5_000}}
+        was = producer.call("lines/update", id=line["id"], change=change, is_correction=True)
+    newest = timed(director, "activity/newest")["entries"][0]
+    assert newest["wordings"] == {"before": "ọ" * 5_000, "after": "ẹ" * 5_000}
