@@ -1,7 +1,9 @@
 # Notes
 
 ## Open questions
-There are none.
+Each says what the app does until the owner decides.
+
+1. **Should a name that looks like an email address be refused?** It isn't. Entries never use an account's address, but if someone types one as a name, the crew sees it as they would any name.
 
 ## Rules that always hold
 | | Producer | Director | Crew | Actor |

@@ -29,7 +29,7 @@ These hold for every change that the server can make, including any that's added
 - Only the director gives or clears a verdict. While a take has even one, nobody can delete it, or change its scene, its numbers, its lines or what it recorded.
 - Only the producer changes the cast and the script, and a line keeps its speaker and its scene. An actor's account changes no take or drive.
 - Changing a drive's label or keeper never changes whether it's lost. Nothing is copied to a lost drive, and no drive is given another's label. Which spellings count as the same label is only tested.
-- Each copy, each drive's loss and each verdict has a revision, which goes up whenever that thing changes, and at no other time.
+- Each copy, each drive's loss and each verdict has a revision. Once its take or drive is listed, that goes up whenever the thing changes, and otherwise stays as it is.
 - A new take, verdict, signature or entry has the name of whoever made it, and the time. No entry is ever edited or erased, and a take keeps who logged it.
 - Changing someone's name never changes the name on what they've already done, and only the producer can change another person's. That the screens look names up this way is only tested.
 - No account's name is changed more than 100 times.
@@ -42,7 +42,7 @@ That the exports pass these the right values, and that the screens show their an
 - A line counts as covered exactly when the rule above says so. A release is ready to sign exactly when it's unsigned, has a line and has no uncovered one.
 - The step that ends each change takes away just the signatures that are left with an uncovered line, and adds none.
 - A release is only signed or withdrawn from a screen that has the actor's present lines, and counts every step of their release so far.
-- A copy is only added to a take, a drive found or a track accepted, by a press that has that thing's latest revision. That the page sends the one that it showed is only tested.
+- "It's on Blue", "It's been found" and Accept only add a copy, find a drive or accept a track if the press has that thing's latest revision. That the page sends the one that it showed, and that such a press is saved, is only tested.
 - The board shows an actor as released exactly when they're signed for, and their tally is full exactly when every line is covered.
 - An actor's own screen is for the cast member that they're linked to. It has all of their lines and no others, and is right about which are covered and whether they're released.
 - An edit makes a line a new one to shoot exactly when it has a new speaker, or has new words that aren't a correction and don't fill a blank.
