@@ -3,16 +3,19 @@
 ## Open questions
 Each says what the app does until the owner decides.
 
-1. **Should a name that looks like an email address be refused?** It isn't. Entries never use an account's address, but if someone types one as a name, the crew sees it as they would any name.
+1. **Which scenes need a day while no day is current?** Those that have an uncovered line and are on no day at all, so that the list shrinks as a shoot is planned. Once a day is current, earlier days stop counting.
+2. **Does a verdict, a copy or a drive change an actor's lines, for a late press?** No: their lines change when one is added, cut, renumbered, reworded or recast. But a sign-out is also refused if the carried-over lines or the next date are no longer the ones that the producer was shown. A withdrawal isn't.
 
 ## Rules that always hold
 | | Producer | Director | Crew | Actor |
 |-|-|-|-|-|
-| See the script, takes, drives, releases and activity | yes | yes | yes | only their own lines and release |
+| See the script, schedule, takes, drives, releases, sign-outs and activity | yes | yes | yes | only their own lines, release, sign-out and next date, and the current date |
 | List the cast, the scenes and the lines | yes | | | |
+| Change the schedule or the current day | yes | | | |
 | Log takes, drives and copies | yes | yes | yes | |
 | Accept or reject picture and sound | | yes | | |
 | Sign or withdraw a release | yes | | | |
+| Sign an actor out for the day, or withdraw that | yes | | | |
 | Invite people and give them roles | yes | | | |
 
 - A line is covered only when it has accepted picture and accepted sound, each from a take that's on two different drives. A lost drive doesn't count.
@@ -21,6 +24,14 @@ Each says what the app does until the owner decides.
 - A release whose lines are all still covered stays signed, unless the producer withdraws it.
 - Only the producer signs a release, and in their own name. A reopened release never signs itself again.
 - Each signing, withdrawal and reopening is in the history, as is each change to a line or a take.
+- An uncovered line is due unless its scene is on a day after the current one. Nobody is signed out while one of their lines is due, or while no day is current.
+- Whatever makes a signed-out actor's line due reopens their sign-out at once, including a change to the schedule.
+- Only the producer changes the schedule or signs anyone out. A sign-out that has ended never comes back by itself.
+- Changing which day is current ends every sign-out, and signing a release ends that actor's. The clock never changes the day.
+- No two days share a date, and the current day is never redated or removed.
+- The schedule makes no difference to when a release can be signed, or is reopened. Only a release makes anyone "clear to go home".
+- A sign-out or its withdrawal is refused if that actor's lines, release or sign-out, or which day is current, changed after its screen was drawn, even back again.
+- Each change to the schedule or the current day is in the history, as is each sign-out, withdrawal and reopening, with its cause.
 - Nobody's role, access or link to the cast changes without an entry in the activity, apart from a producer who's added by the server's settings.
 - Only the director judges takes, and in their own name.
 - Nobody can change or delete what the director has judged, so a verdict never spreads to lines that they didn't see.
@@ -28,7 +39,7 @@ Each says what the app does until the owner decides.
 - Only the producer changes the cast and the script.
 - A take of one actor never counts for another: a line keeps its speaker and its scene.
 - Nobody can edit or erase the record of who did what. It keeps the name that each person had at the time, and every change of name is in it.
-- An actor never sees the director's reasons, the activity, or another actor's lines or words, past or present. Only the producer sees email addresses. Someone who hasn't been invited sees nothing.
+- An actor never sees the director's reasons, the activity, or another actor's lines or words, past or present. Apart from the current date, they see no day, scene or sign-out that isn't theirs. Only the producer sees email addresses. Someone who hasn't been invited sees nothing.
 
 ## Other rules
 - A server holds one film. The next gets a new data folder.
@@ -36,6 +47,7 @@ Each says what the app does until the owner decides.
 - A release is the producer's permission to go home, and not a contract that the actor signs. An actor with no lines can't be released.
 - An account has one role, so it can't be both producer and director. The producer may invite a second address of their own, or name two directors.
 - Two accounts may have the same name. So someone can take the director's name for what they do next, though not their rights, and the activity shows the change.
+- A name may look like an email address, and is shown like any other.
 - Two scenes can't share a number, even with an invisible character in it, nor two lines of a scene. Two takes of a scene can't share a shot and a take number.
 - Two drives can't share a label, whatever its capitals, its spacing or any invisible characters, so one drive can't be counted twice under the same name.
 - A line has one speaker. Its words are optional.
@@ -52,9 +64,16 @@ Each says what the app does until the owner decides.
 - An actor who has lines or a signed release can't be removed, nor a scene that has takes, nor a drive that holds copies.
 - An account is linked to at most one member of the cast. An actor sees whether each of their lines is covered, but not why it isn't.
 - Once an actor's screen finds that it can't be brought up to date, it says that it can't check, and to ask the producer before leaving. It keeps their lines, but not which are covered. Finding out is immediate if the phone knows that it's offline, and takes a few seconds if calls fail, or about 40 if the connection dies with no sign. An actor can't dismiss the notice, and the true answer comes back by itself.
-- A reopened release sends no mail, and the producer isn't warned first that adding a line will reopen one.
+- A reopened release or sign-out sends no mail, and the producer isn't warned first that adding a line will reopen one.
+- A day's date is the same in every time zone, and is written as "11 January 2027". A scene may be on several days, or none, and removing it takes it off them.
+- An uncovered line is carried over if its scene is on both the current day and a later one. An actor's next date is the earliest later day that has an uncovered line of theirs.
+- While a day is current, the board shows an unreleased actor who has lines as the first that fits of: signed out, held for their due lines, ready for their release, ready to sign out (if they have a line in the day's scenes), and not called. Its totals still count every line.
+- Any unreleased actor who has lines and none due can be signed out from their own screen, even one who isn't called or is ready for their release.
+- A reopened sign-out is flagged until nothing of that actor's is due, or the current day changes. The flag doesn't come back if a line is due again. A reopened release stays flagged while a line is uncovered, even one that isn't due.
+- Before the current day changes, the producer is told whose sign-outs that ends. The change is refused if the current day has changed since her screen was drawn. A sign-out that ends with the day or with a release has no entry of its own.
+- A phone says that its actor is done for the date, or isn't called on it, with any next date. A held actor is told how many lines are due. One who's ready to sign out is still asked not to leave.
 - Renaming an actor keeps their takes and their release, which is then in the new name. To recast a part, add the new actor and give them its lines, which then have to be shot again.
-- Cutting an actor's last uncovered line makes them ready to sign. Cutting all the lines of someone who's released leaves them released.
+- Cutting an actor's last uncovered line makes them ready to sign. Cutting all the lines of someone who's released or signed out leaves them so. Removing them from the cast then ends a sign-out.
 - At most 300 lines are added at once. Any line break ends a pasted row, even a word processor's soft one. A row that can't be read stops the whole paste, and is never skipped.
 - A pasted row stops the whole paste if its words have the name or the character of anyone in the cast, even its own speaker, as whole words and followed by a colon. Names are matched as speakers are, whatever their capitals or invisible characters. The message shows the row, and such a line can still be added by hand.
 - A take whose every copy is on a lost drive counts as still to shoot, and leaves the director's queue.
