@@ -3,25 +3,26 @@
 part of state
 
 // What someone may do. To plan is to list the cast, the scenes and the lines.
-pub type Right = see | plan | log | judge | sign
+pub type Right = see | plan | schedule | log | judge | sign
 
 table may(role: Role, right: Right) -> Bool {
-  :actor    | _              => false
-  _         | :see or :log   => true
-  :director | :judge         => true
-  :producer | :plan or :sign => true
-  _         | _              => false
+  :actor    | _                           => false
+  _         | :see or :log                => true
+  :director | :judge                      => true
+  :producer | :plan or :schedule or :sign => true
+  _         | _                           => false
 }
 
 claim every role: Role { may(role, :judge) == (role == :director) }
 claim every role: Role { may(role, :sign) == (role == :producer) }
 
 table refusal(right: Right) -> Str {
-  :see   => "That's only for the crew. Your own lines are on the first screen."
-  :plan  => "Only the producer can change the cast or the script."
-  :log   => "Only the crew can log takes and copies."
-  :judge => "Only the director can judge takes."
-  :sign  => "Only the producer can sign or withdraw a release."
+  :see      => "That's only for the crew. Your own lines are on the first screen."
+  :plan     => "Only the producer can change the cast or the script."
+  :schedule => "Only the producer can change the schedule."
+  :log      => "Only the crew can log takes and copies."
+  :judge    => "Only the director can judge takes."
+  :sign     => "Only the producer can sign or withdraw a release."
 }
 
 // The page asks this, so that it offers only what the server would allow.

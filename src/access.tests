@@ -4,7 +4,7 @@ import server/scenarios { anonymous, Reply, TestClient }
 import server/two_worlds
 import ./account { signed_in }
 import ./main { play }
-import ./on_set { Shoot, Unit }
+import ./on_set { january, Shoot, Unit }
 import ./people { invited }
 import ./scenes
 import ./pasting
@@ -34,7 +34,7 @@ const closed_to_crew = """
   /_calls/scenes/list /_calls/scenes/one /_calls/lines/of_scene /_calls/releases/one
   /_calls/drives/* /_calls/takes/* /_calls/copies/* /_calls/take_cards/* /_calls/take_log/*
   /_calls/judging/queue /_calls/judging/needed_count /_calls/warnings/* /_calls/activity/*
-  /_calls/board/called_back_count
+  /_calls/board/called_back_count /_calls/schedule/calendar
   """
 
 const closed_to_directors = "{closed_to_crew} /_calls/judging/judge"
@@ -187,6 +187,7 @@ fn pry(
   second: fn() -> Reply,
 ) {
   outsiders = [outsider, anonymous()]
+  shoot.add_day(1)
   reply = worlds.secretly_either(owner: owner, outsiders: outsiders, first, second)
   expect reply.status() < 300
   for person in outsiders { send_awkward_calls(shoot, person) }
@@ -211,6 +212,9 @@ fn send_awkward_calls(shoot: Shoot, outsider: TestClient) {
   line = copy shoot.unit.lines_of(shoot.scene).last() else never
   guess = lines.Details { ..line.details, words: "I killed him." }
   _ = outsider.post_call(Server.lines.update(line.id, Edit.of(guess, guess), false))
+
+  day = shoot.calendar().days.first() else never
+  _ = outsider.post_call(Server.schedule.redate(day.id, Edit.of(day.date, january(20))))
 
   _ = outsider.post_call(Server.releases.sign(shoot.terms(shoot.ngozi)))
   _ = outsider.post_call(Server.releases.withdraw(shoot.terms(shoot.ngozi)))

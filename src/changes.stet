@@ -14,6 +14,28 @@ pub fn leaves_script(before: Film, after: Film) -> Bool {
     and after.words.all_changes(before.words, (_, _, _) => false)
 }
 
+pub fn leaves_schedule(before: Film, after: Film) -> Bool {
+  after.current_day_id == before.current_day_id
+    and after.days.all_changes(before.days, (_, _, _) => false)
+    and after.scenes.all_changes(before.scenes, (_, old_scene, new_scene) => {
+      (old_scene?.day_ids else []) == (new_scene?.day_ids else [])
+    })
+}
+
+pub fn keeps_dates_apart(before: Film, after: Film) -> Bool {
+  after.days.all_changes(before.days, (id, _, new_day) => {
+    day = new_day else return true
+    after.days.all().to_list().all(((other_id, other)) => other_id == id or other.date != day.date)
+  })
+}
+
+pub fn keeps_current_day(before: Film, after: Film) -> Bool {
+  has_changed = after.current_day_id != before.current_day_id
+  is_counted(has_changed, before.day_revision, after.day_revision)
+    and (not has_changed or after.current_day_id.map(id => after.days.has(id)) != false)
+    and after.days.all_changes(before.days, (id, _, _) => before.current_day_id != id)
+}
+
 pub fn leaves_speakers(before: Film, after: Film) -> Bool {
   after.lines.all_changes(before.lines, (_, old_line, new_line) => {
     (some(earlier), some(later)) = (old_line, new_line) else return true

@@ -1,4 +1,5 @@
 // What's saved about the film. state.stet has the rules that every change to it follows.
+import time { Date }
 import server/private_rows { Private }
 import server/store
 import ../share/entries { Caption, DriveLabel, Name, Note, Number, SceneNumber, Words }
@@ -11,7 +12,7 @@ pub data Stamp { by: Text, at: Moment, renamings: Size = 0 }
 // ## The script
 
 pub data Actor { name: Name, character: Caption }
-pub data Scene { number: SceneNumber, heading: Caption }
+pub data Scene { number: SceneNumber, heading: Caption, day_ids: List<Text> = [] }
 
 // Takes refer to a line by its id. So a line that has to be shot again gets a new one.
 pub data Line { scene_id: Text, actor_id: Text, number: Number }
@@ -24,6 +25,11 @@ pub LineIndexes is store.Indexes<Text, Line> {
     @actor.add(line.actor_id)
   }
 }
+
+// ## The schedule
+
+// Each scene lists the days that it's on.
+pub data ShootingDay { date: Date }
 
 // ## Takes
 
@@ -131,6 +137,11 @@ pub data Film {
   drives: store.Table<Text, Drive> = store.Table(),
   takes: store.Table<Text, Take, store.InMemory, TakeIndexes> = store.Table(),
   history: History = store.Table(),
+  days: store.Table<Text, ShootingDay> = store.Table(),
+
+  // Only the producer changes this, and never the clock. The revision counts its changes.
+  current_day_id: Text? = none,
+  day_revision: Size = 0,
 
   // The actor that each actor's account belongs to, by the user's id.
   accounts: store.Table<Text, Text> = store.Table(),

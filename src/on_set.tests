@@ -1,8 +1,10 @@
 // The people and the steps that the tests share.
 import calls { Edit, ExportCall, Seen }
+import time { Date }
 import server/scenarios { TestClient }
 import ../share/tracks { Recording, Track, Verdict }
 import ./account { signed_in }
+import ./activity
 import ./cast
 import ./copies { SeenCopy }
 import ./drives { ListedDrive }
@@ -11,6 +13,7 @@ import ./lines { ScriptLine }
 import ./people { invited }
 import ./releases { Release, Stage, Terms }
 import ./scenes
+import ./schedule { Calendar, Choice, ListedDay }
 import ./take_cards { TakeCard }
 import ./takes
 
@@ -171,3 +174,50 @@ pub fn Shoot.sign(self, actor_id: Str) {
 
 // Ngozi's stage, and Emeka's.
 pub fn Shoot.stages(self) -> (Stage, Stage) { (@release(@ngozi).stage, @release(@emeka).stage) }
+
+// ## The schedule
+// These name a day by its date in January 2027.
+
+pub fn january(day: Int) -> Date { Date.of(2027, 1, day) else never }
+
+pub fn Shoot.calendar(self) -> Calendar { @unit.crew.send(Server.schedule.calendar()) }
+
+pub fn Shoot.day(self, day: Int) -> ListedDay {
+  @calendar().days.first_where(it => it.date == january(day)) else fail calls.not_found()
+}
+
+pub fn Shoot.add_day(self, day: Int, scene_ids: List<Text> = []) {
+  _ = @unit.producer.send(Server.schedule.add(january(day)))
+  @put_on(day, scene_ids)
+}
+
+pub fn Shoot.redate(self, from: Int, to: Int) {
+  change = Edit.of(january(from), january(to))
+  _ = @unit.producer.send(Server.schedule.redate(@day(from).id, change))
+}
+
+pub fn Shoot.remove_day(self, day: Int) {
+  @unit.producer.send(Server.schedule.remove(Seen.of(@day(day))))
+}
+
+pub fn Shoot.put_on(self, day: Int, scene_ids: List<Text>) {
+  @unit.producer.send(Server.schedule.add_scenes(Seen.of(@day(day)), scene_ids))
+}
+
+pub fn Shoot.take_off(self, day: Int, scene_id: Str) {
+  @unit.producer.send(Server.schedule.remove_scene(Seen.of(@day(day)), scene_id))
+}
+
+// The call that makes a day current from the schedule as it is now, to send at once or later.
+pub fn Shoot.making_current(self, day: Int?) -> ExportCall<()> {
+  choice = Choice { day: day.map(it => @day(it)), revision: @calendar().revision }
+  Server.schedule.make_current(Seen.of(choice))
+}
+
+pub fn Shoot.make_current(self, day: Int?) { @unit.producer.send(@making_current(day)) }
+
+// The newest entries in the activity, newest first.
+pub fn Shoot.latest(self, count: Size) -> List<Text> {
+  entries = @unit.crew.send(Server.activity.newest(none)).entries
+  entries[..count].map(entry => "{entry.byline.name} {entry.what}")
+}

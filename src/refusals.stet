@@ -4,6 +4,7 @@ part of state
 
 import calls { Edit, Seen }
 import error
+import time { Date }
 import extra/data_table { Query }
 import ../share/entries { Caption, Note, Words }
 import ../share/tracks { Verdict }
@@ -18,6 +19,7 @@ import ./parts
 import ./pasting
 import ./releases
 import ./scenes
+import ./schedule
 import ./take_cards
 import ./take_log
 import ./takes
@@ -49,6 +51,7 @@ pub type Reading =
   | releases_one(Text)
   | scenes_list
   | scenes_one(Text)
+  | schedule_calendar
   | take_cards_one(Text)
   | take_cards_of_scene(Text)
   | take_log_page(Query)
@@ -75,6 +78,7 @@ pub fn an_actor_reads_nothing(call: Reading, user: User, db: State) -> Bool fail
     :releases_one(actor_id) => _ = releases.one(user, db, actor_id)
     :scenes_list => _ = scenes.list(user, db)
     :scenes_one(id) => _ = scenes.one(user, db, id)
+    :schedule_calendar => _ = schedule.calendar(user, db)
     :take_cards_one(id) => _ = take_cards.one(user, db, id)
     :take_cards_of_scene(scene_id) => _ = take_cards.of_scene(user, db, scene_id)
     :take_log_page(query) => _ = take_log.page(user, db, query)
@@ -120,6 +124,32 @@ pub fn only_the_producer_plans(call: Planning, user: User, edit db: State, edit 
     :scenes_update(id, change) => _ = scenes.update(edit db, edit tx, id, change)
     :scenes_remove(seen) => scenes.remove(edit db, edit tx, seen)
     :title_set(change) => _ = title.set(edit db, edit tx, change)
+  })
+}
+
+// ## The schedule
+
+pub type Scheduling =
+  | schedule_add(Date)
+  | schedule_redate(Text, Edit<Date>)
+  | schedule_remove(Seen<schedule.ListedDay>)
+  | schedule_add_scenes(Seen<schedule.ListedDay>, List<Text>)
+  | schedule_remove_scene(Seen<schedule.ListedDay>, Text)
+  | schedule_make_current(Seen<schedule.Choice>)
+
+pub fn only_the_producer_schedules(call: Scheduling, edit db: State, edit tx: Tx) -> Bool
+    fails nothing {
+  claim result
+
+  if roles.with_rank(tx.role) is :producer { return true }
+  is_refused(:schedule, () => match call {
+    :schedule_add(date) => _ = schedule.add(edit db, edit tx, date)
+    :schedule_redate(id, change) => _ = schedule.redate(edit db, edit tx, id, change)
+    :schedule_remove(seen) => schedule.remove(edit db, edit tx, seen)
+    :schedule_add_scenes(seen, scene_ids) => schedule.add_scenes(edit db, edit tx, seen, scene_ids)
+    :schedule_remove_scene(seen, scene_id) =>
+      schedule.remove_scene(edit db, edit tx, seen, scene_id)
+    :schedule_make_current(seen) => schedule.make_current(edit db, edit tx, seen)
   })
 }
 

@@ -17,6 +17,7 @@ import ./people
 import ./releases
 import ./reset
 import ./scenes
+import ./schedule
 import ./state { database }
 import ./take_cards
 import ./take_log
@@ -48,6 +49,7 @@ pub fn add(edit router: backend.Router) {
   releases.add_routes(edit router)
   reset.add_routes(edit router)
   scenes.add_routes(edit router)
+  schedule.add_routes(edit router)
   take_cards.add_routes(edit router)
   take_log.add_routes(edit router)
   takes.add_routes(edit router)

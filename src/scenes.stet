@@ -4,11 +4,13 @@ import fields
 import unicode
 import extra/text_order
 import server/backend { Tx, User }
+import ../share/dates
 import ../share/entries { Caption, SceneNumber }
 import ./cast
 import ./coverage
 import ./film { Film, Scene }
 import ./history
+import ./schedule
 import ./spelling
 import ./state { State }
 
@@ -76,7 +78,7 @@ export mutation add(edit db: State, edit tx: Tx, details: Details) -> Text {
 export mutation update(edit db: State, edit tx: Tx, id: Text, change: Edit<Details>) -> Details {
   edit film = db.film_to_change(tx, :plan)
   saved = find(film, id)
-  scene = checked(film, id, change.over(Details(saved)))
+  scene = Scene { ..checked(film, id, change.over(Details(saved))), day_ids: saved.day_ids }
   film.scenes.put(id, scene)
   if scene.number != saved.number {
     history.record(edit film, edit tx, "renumbered scene {saved.number} as {scene.number}")
@@ -112,5 +114,8 @@ export mutation remove(edit db: State, edit tx: Tx, seen: Seen<Heading>) {
   }
 
   film.scenes.remove(id)
-  history.record(edit film, edit tx, "removed scene {scene.number}")
+  days = schedule.in_order(film).filter(day => scene.day_ids.has(day.id))
+  on_dates = days.map(day => dates.describe(day.date)).join(", ")
+  also = if days.is_empty() { "" } else { ", and so took it off {on_dates}" }
+  history.record(edit film, edit tx, "removed scene {scene.number}{also}")
 }

@@ -79,6 +79,9 @@ pub State is saved_state.Stored {
       signatures: _,
       history: _,
       former_names: _,
+      days: _,
+      current_day_id: _,
+      day_revision: _,
     } = now
 
     was = before.film
@@ -116,6 +119,22 @@ pub State is saved_state.Stored {
       role is :producer or changes.leaves_script(was, now),
     )
     proved require kept_script
+
+    kept_schedule = tx.keeps_rule(
+      "only the producer changes the schedule, and each change has an entry in the history",
+      changes.leaves_schedule(was, now) or (role is :producer and changes.has_new_entry(was, now)),
+    )
+    proved require kept_schedule
+
+    kept_dates =
+      tx.keeps_rule("no day is given another's date", changes.keeps_dates_apart(was, now))
+    proved require kept_dates
+
+    kept_current_day = tx.keeps_rule(
+      "the current day is in the schedule, keeps its date, and has its changes counted",
+      changes.keeps_current_day(was, now),
+    )
+    proved require kept_current_day
 
     kept_speakers =
       tx.keeps_rule("a line keeps its speaker and its scene", changes.leaves_speakers(was, now))

@@ -4,9 +4,10 @@
 import server/private_rows { Private }
 import ../share/tracks { Recording, Track }
 import ./film { accepted_take, judged, unjudged_take, unshot_film }
+import ./on_set { january }
 
 // The take "good" covers Ngozi's line, and her release is signed. Emeka's line is covered too, but
-// he's not signed for. The take "new" isn't judged yet.
+// he's not signed for. The take "new" isn't judged yet. Of the two days, Monday is current.
 fn sample_state() -> State {
   var sample = State { film: unshot_film() }
   sample.film.takes.insert("good", accepted_take(["greeting"], ["red", "blue"]))
@@ -19,6 +20,9 @@ fn sample_state() -> State {
   sample.film.history.insert("signing", film.Event { ..event_by("funke"), release: signing })
   sample.names.insert("funke", "Funke")
   sample.film.former_names.insert("funke", ["Producer"])
+  sample.film.days.insert("monday", day_on(11))
+  sample.film.days.insert("tuesday", day_on(12))
+  sample.film.current_day_id = "monday"
   sample
 }
 
@@ -107,6 +111,43 @@ test "only the producer changes the cast and the script" {
   expect roles_allowed(db => db.film.scenes.remove("market")) == [:producer]
   expect roles_allowed(db => db.film.lines.remove("reply")) == [:producer]
   expect roles_allowed(db => db.film.words.put("reply", Private("emeka", "No."))) == [:producer]
+}
+
+fn day_on(day: Int) -> film.ShootingDay { film.ShootingDay { date: january(day) } }
+
+fn make_current(edit db: State, day_id: Text?) {
+  db.film.current_day_id = day_id
+  db.film.day_revision += 1
+}
+
+fn change_schedule(edit db: State, which: Int) {
+  match which {
+    0 => db.film.days.put("friday", day_on(15))
+    1 => db.film.days.put("tuesday", day_on(15))
+    2 => db.film.days.remove("tuesday")
+    3 => _ = db.film.scenes.update("market", scene => scene.day_ids.push("monday"))
+    4 => make_current(edit db, "tuesday")
+    else => make_current(edit db, none)
+  }
+}
+
+test "only the producer changes the schedule, and each change has an entry in the history" {
+  which = each(0..=5)
+  expect roles_allowed(db => change_schedule(edit db, which)) == [:producer]
+  expect not is_allowed_off_the_record(db => change_schedule(edit db, which))
+}
+
+test "no day is given another's date" {
+  id = each("tuesday", "friday")
+  expect roles_allowed(db => db.film.days.put(id, day_on(11))).is_empty()
+}
+
+test "the current day is in the schedule, keeps its date, and has its changes counted" {
+  expect roles_allowed(db => make_current(edit db, "made up")).is_empty()
+  expect roles_allowed(db => db.film.days.remove("monday")).is_empty()
+  expect roles_allowed(db => db.film.days.put("monday", day_on(15))).is_empty()
+  expect roles_allowed(db => db.film.current_day_id = "tuesday").is_empty()
+  expect roles_allowed(db => db.film.day_revision += 1).is_empty()
 }
 
 test "a line keeps its speaker and its scene" {
