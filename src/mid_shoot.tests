@@ -53,6 +53,11 @@ pub fn mid_shoot() -> Shoot {
   on_the_bus = Shoot { ..shoot, scene: written(unit, "7A", "INT. DANFO BUS – DUSK", bus) }
   at_home = Shoot { ..shoot, scene: written(unit, "12", "INT. CHIEF'S PARLOR – NIGHT", parlor) }
 
+  shoot.add_day(11, scene_ids: [scene, on_the_bus.scene])
+  shoot.add_day(12, scene_ids: [on_the_bus.scene])
+  shoot.add_day(14, scene_ids: [at_home.scene])
+  shoot.make_current(11)
+
   master = shoot.cover([1, 2, 3, 7])
   shoot.judge(shoot.log([1, 2, 3, 4, 5], [red, blue]), :picture, :rejected, reason: "Boom in shot")
   shoot.accept(shoot.log([4, 5], [red]))
@@ -72,7 +77,16 @@ fn written(unit: Unit, number: Str, heading: Str, dialogue: Str) -> Text {
 }
 
 fn screens(shoot: Shoot) -> List<Text> {
-  ["/", "/scenes", "/scenes/{shoot.scene}", "/cast/{shoot.ngozi}", "/takes", "/review", "/drives"]
+  [
+    "/",
+    "/schedule",
+    "/scenes",
+    "/scenes/{shoot.scene}",
+    "/cast/{shoot.ngozi}",
+    "/takes",
+    "/review",
+    "/drives",
+  ]
 }
 
 test "no screen is too wide for a phone" with scenarios, test_tabs {

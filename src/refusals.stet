@@ -12,6 +12,7 @@ import ./activity
 import ./board
 import ./cast
 import ./copies
+import ./day_sheets
 import ./drives
 import ./judging
 import ./lines
@@ -40,6 +41,7 @@ pub type Reading =
   | activity_newest(Text?)
   | board_called_back_count
   | cast_list
+  | day_sheets_all
   | drives_list
   | drives_holdings
   | drives_short_count
@@ -67,6 +69,7 @@ pub fn an_actor_reads_nothing(call: Reading, user: User, db: State) -> Bool fail
     :activity_newest(before) => _ = activity.newest(user, db, before)
     :board_called_back_count => _ = board.called_back_count(user, db)
     :cast_list => _ = cast.list(user, db)
+    :day_sheets_all => _ = day_sheets.all(user, db)
     :drives_list => _ = drives.list(user, db)
     :drives_holdings => _ = drives.holdings(user, db)
     :drives_short_count => _ = drives.short_count(user, db)

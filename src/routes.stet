@@ -7,6 +7,7 @@ import ./activity
 import ./board
 import ./cast
 import ./copies
+import ./day_sheets
 import ./drives
 import ./judging
 import ./lines
@@ -39,6 +40,7 @@ pub fn add(edit router: backend.Router) {
   board.add_routes(edit router)
   cast.add_routes(edit router)
   copies.add_routes(edit router)
+  day_sheets.add_routes(edit router)
   drives.add_routes(edit router)
   judging.add_routes(edit router)
   lines.add_routes(edit router)

@@ -13,6 +13,7 @@ import ./reset_screens
 import ./review_screen
 import ./scene_screen
 import ./scenes_screen
+import ./schedule_screen
 import ./sign_in { SignInForm }
 import ./take_screen
 import ./takes_screen

@@ -45,6 +45,10 @@ view Sections() {
         <span class="count urgent" data-tip="Releases reopened">{count}</span>
       }
     </a>
+    <a href="/schedule" aria-current={if @section == "schedule" { "page" }}>
+      <Icon name={icons.calendar_days}/>
+      "Schedule"
+    </a>
     <a href="/scenes" aria-current={if @section == "scenes" { "page" }}>
       <Icon name={icons.scroll_text}/>
       "Scenes"
