@@ -1,9 +1,11 @@
 // The whole cast at a glance: who can go home, and what everyone else is waiting for.
+import time { Date }
 import server/backend { User }
 import ../share/line_numbers
 import ../share/progress { Progress }
 import ./cast { CastMember }
 import ./coverage
+import ./due_lines { DayStage }
 import ./film { Film }
 import ./own_part { OwnPart }
 import ./parts { PartLine }
@@ -15,6 +17,15 @@ pub data SceneLines { key scene_id: Text, scene: Text, numbers: Text }
 // The lines of an actor's that have come this far and no further.
 pub data Wait { key progress: Progress, count: Int, scenes: List<SceneLines> }
 
+// How an actor stands on the current day.
+pub data Today {
+  stage: DayStage,
+  due: List<Wait>,
+  carried_over: List<SceneLines>,
+  next_date: Date?,
+}
+
+// `waits` has all of their uncovered lines, whether or not they're due.
 pub data Standing {
   actor: CastMember,
   stage: Stage,
@@ -23,15 +34,17 @@ pub data Standing {
   line_count: Int,
   covered_count: Int,
   waits: List<Wait>,
+  today: Today?,
 }
 
 // The first screen, which for an actor has only their own part.
-pub type Home = everyone(List<Standing>) | own(OwnPart?)
+pub type Home = everyone(List<Standing>, current_date: Date?) | own(OwnPart?)
 
 export query home(user: User, db: State) -> Home {
   if not state.rights_of(user).has(:see) { return :own(db.part_of(user)) }
   film = db.film_to_read(user)
-  :everyone(cast.in_order(film).map(actor => standing(db, film, actor)))
+  standings = cast.in_order(film).map(actor => standing(db, film, actor))
+  :everyone(standings, due_lines.current_date(film))
 }
 
 // Whatever screen the crew is on, it shows this.
@@ -69,19 +82,44 @@ fn standing(db: State, film: Film, actor: CastMember) -> Standing {
     last_step: releases.steps_of(db, film, actor.id).last(),
     line_count: part.size,
     covered_count: part.count(line => line.coverage.is_covered()),
-    waits: Progress.all.filter_map(progress => wait_at(progress, part)),
+    waits: waits_of(part),
+    today: today_of(film, actor.id, part),
   }
+}
+
+pub fn today_of(film: Film, actor_id: Str, part: [PartLine]) -> Today? {
+  stage = try due_lines.stage_of(film, actor_id)
+  due_ids = Set.of(due_lines.due_ids(film, actor_id))
+  carried_over = part.filter(line => {
+    not line.coverage.is_covered()
+      and due_lines.is_on_current_day(film, line.scene_id)
+      and due_lines.is_on_later_day(film, line.scene_id)
+  })
+
+  Today {
+    stage,
+    due: waits_of(part.filter(line => due_ids.has(line.id))),
+    carried_over: by_scene(carried_over),
+    next_date: due_lines.next_date(film, actor_id),
+  }
+}
+
+fn waits_of(lines: [PartLine]) -> List<Wait> {
+  Progress.all.filter_map(progress => wait_at(progress, lines))
 }
 
 fn wait_at(progress: Progress, part: [PartLine]) -> Wait? {
   waiting = part.filter(line => line.coverage.overall() == progress)
   if progress is :usable or waiting.is_empty() { return none }
+  Wait { progress, count: waiting.size, scenes: by_scene(waiting) }
+}
 
+fn by_scene(lines: [PartLine]) -> List<SceneLines> {
   var scenes = List<SceneLines>()
-  for scene_id, scene in Map.of(waiting, line => (line.scene_id, line.scene)) {
-    numbers = waiting.filter(line => line.scene_id == scene_id).map(line => line.number)
+  for scene_id, scene in Map.of(lines, line => (line.scene_id, line.scene)) {
+    numbers = lines.filter(line => line.scene_id == scene_id).map(line => line.number)
     scenes.push(SceneLines { scene_id, scene, numbers: line_numbers.describe(numbers) })
   }
 
-  Wait { progress, count: waiting.size, scenes }
+  scenes
 }

@@ -186,7 +186,7 @@ fn Day.warning_before(self, move: Move) -> List<Text>? {
 
 fn Day.compare(self) {
   producer = @shoot.unit.producer
-  :everyone(standings) = producer.send(Server.board.home()) else never
+  :everyone(standings, _) = producer.send(Server.board.home()) else never
   for who in Who.all {
     @compare_standing(who, standings.first_where(it => it.actor.id == @id_of(who)) else never)
     @compare_phone(who)

@@ -1,11 +1,13 @@
 // What an actor who signs in is shown: their own lines, and whether they can go home. It says
 // nothing of takes, verdicts or anyone else's lines.
 import calls
+import time { Date }
 import server/backend { Tx, User }
 import server/private_rows { Reader }
 import ./account
 import ./cast { CastMember }
 import ./coverage
+import ./due_lines { DayStage }
 import ./film { Film }
 import ./history
 import ./parts
@@ -13,7 +15,10 @@ import ./state { State }
 
 pub data OwnLine { key id: Text, scene: Text, number: Int, words: Text, is_covered: Bool }
 
-pub data OwnPart { actor: CastMember, released_at: Moment?, lines: List<OwnLine> }
+// `date` is the current day's, which is all that they're told of a day that isn't theirs.
+pub data OwnDay { date: Date, stage: DayStage, due_count: Int, next_date: Date? }
+
+pub data OwnPart { actor: CastMember, released_at: Moment?, lines: List<OwnLine>, today: OwnDay? }
 
 // Whether it has just that actor's lines, and is right about each one and about their release.
 pub spec fn is_true_of(film: Film, own: OwnPart) -> Bool {
@@ -40,7 +45,17 @@ pub fn read_with(film: Film, reader: Reader) -> OwnPart {
   })
 
   released_at = film.signatures.get(reader.owner)?.at
-  OwnPart { actor: cast.listed(film, reader.owner), released_at, lines }
+  today = today_of(film, reader.owner)
+  OwnPart { actor: cast.listed(film, reader.owner), released_at, lines, today }
+}
+
+fn today_of(film: Film, actor_id: Str) -> OwnDay? {
+  OwnDay {
+    date: try due_lines.current_date(film),
+    stage: try due_lines.stage_of(film, actor_id),
+    due_count: due_lines.due_ids(film, actor_id).size,
+    next_date: due_lines.next_date(film, actor_id),
+  }
 }
 
 fn words_of(film: Film, reader: Reader, line_id: Str) -> Text {

@@ -1,5 +1,8 @@
 // The film that the tests of the schedule and of sign-outs start from.
+import test_tabs { BrowserTab, css }
 import ./on_set { Shoot, Unit }
+import ./own_part
+import ./people { invited }
 
 // Ngozi and Emeka each have a line in scene 4, which is the Shoot's. Bisi has one in scene 9, and
 // Ngozi in scene 7. The only take covers scene 4. The texts are ids.
@@ -32,4 +35,22 @@ pub fn Week.new() -> Week {
   week.shoot.add_day(13, scene_ids: [week.seven])
   week.shoot.make_current(11)
   week
+}
+
+// The first screen of an account that's linked to this actor.
+pub fn Week.phone(self, name: Str, actor_id: Str) -> BrowserTab {
+  (actor, user_id) = invited(name)
+  @shoot.unit.producer.send(Server.own_part.link(user_id, actor_id))
+  actor.open_tab("/")
+}
+
+pub fn answer(phone: BrowserTab) -> List<Text> { phone.texts(css(".answer :is(h1, p)")) }
+
+// Where the board has an actor, and then what their card says of their lines and their next date.
+pub fn Week.card(self, name: Str) -> List<Text> {
+  tab = @shoot.unit.producer.open_tab("/")
+  card = "[aria-label={name}]"
+  shown = tab.texts(css("section:has({card}) > h2, {card} :is(.wait :is(b, li), .next-date)"))
+  tab.close()
+  shown
 }

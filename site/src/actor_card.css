@@ -16,3 +16,5 @@
 .wait ul { margin: 0; padding: 0; list-style: none }
 .wait li { margin: 0 }
 .wait a { color: inherit }
+.carried-over { --tint: var(--foreground) }
+.next-date { font-size: 0.92em; font-weight: 600 }

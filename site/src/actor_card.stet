@@ -2,7 +2,8 @@
 import avatar { Avatar }
 import icons { Icon }
 import widgets/relative_time { RelativeTime }
-import ../../src/board { Standing, Wait }
+import ../../share/dates
+import ../../src/board { SceneLines, Standing, Today, Wait }
 import ../../src/releases { Step }
 
 const scenes_shown = 3
@@ -25,7 +26,11 @@ pub view ActorCard(standing: Standing, may_sign: Bool) {
     </div>
     if standing.line_count > 0 { <CoverageBar standing={standing}/> }
     if standing.last_step is some(step) { <LastStep step={step}/> }
-    for wait in standing.waits { <WaitRow wait={wait}/> }
+    if standing.today is some(today) {
+      <TodayRows today={today}/>
+    } else {
+      for wait in standing.waits { <WaitRow wait={wait}/> }
+    }
     match standing.stage {
       :no_lines => <p class="muted">"No lines have been listed yet."</p>
       :ready if may_sign => <a class="button primary" href="/cast/{@actor.id}">
@@ -65,18 +70,35 @@ pub view LastStep(step: Step) {
   </p>
 }
 
-view WaitRow(wait: Wait) {
+// Unless it `is_full`, each row lists only its first few scenes.
+pub view TodayRows(today: Today, is_full: Bool = false) {
+  for wait in today.due { <WaitRow wait={wait} is_full={is_full}/> }
+  if today.stage is not :held {
+    if not today.carried_over.is_empty() {
+      <div class="wait carried-over">
+        <b>"Carried over"</b><Places scenes={today.carried_over} is_full={is_full}/>
+      </div>
+    }
+    if today.next_date is some(date) { <p class="next-date">"Next on {dates.describe(date)}"</p> }
+  }
+}
+
+view WaitRow(wait: Wait, is_full: Bool = false) {
   <div class="wait {wait.progress.name}">
     <b>"{wait.count} {wait.progress.label.lower_ascii()}"</b>
-    <ul>
-      for i, place in wait.scenes if i < scenes_shown {
-        <li><a href="/scenes/{place.scene_id}">"Scene {place.scene}"</a> ", {place.numbers}"</li>
-      }
-      if wait.scenes.size > scenes_shown {
-        <li class="muted">
-          "and {(wait.scenes.size - scenes_shown).with_noun("more scene", "more scenes")}"
-        </li>
-      }
-    </ul>
+    <Places scenes={wait.scenes} is_full={is_full}/>
   </div>
+}
+
+view Places(scenes: List<SceneLines>, is_full: Bool) {
+  live shown = if is_full { scenes.size } else { scenes_shown }
+
+  <ul>
+    for i, place in scenes if i < @shown {
+      <li><a href="/scenes/{place.scene_id}">"Scene {place.scene}"</a> ", {place.numbers}"</li>
+    }
+    if scenes.size > @shown {
+      <li class="muted">"and {(scenes.size - @shown).with_noun("more scene", "more scenes")}"</li>
+    }
+  </ul>
 }

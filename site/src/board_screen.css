@@ -10,6 +10,7 @@
   .stats dd { font-size: 1.4rem }
 }
 
+.current-day { display: flex; align-items: center; gap: 0.5rem; font-weight: 600 }
 .first-steps { display: grid; gap: 0.5rem; margin: 0; padding-inline-start: 1.4rem }
 
 /* Those who have to stay are on the left, and those who can go are on the right. */
@@ -19,12 +20,12 @@
 .board > :empty { display: none }
 .board section { display: grid; gap: 0.75rem }
 .board section > * { margin: 0 }
-.group-called_back .cards { grid-template-columns: repeat(auto-fit, minmax(min(19rem, 100%), 1fr)) }
+:is(.group-called_back, .group-held_called_back) .cards { grid-template-columns: repeat(auto-fit, minmax(min(19rem, 100%), 1fr)) }
 
 /* In one column, whatever needs the producer comes first. */
 @media (max-width: 64rem) {
   .board { grid-template-columns: minmax(0, 1fr) }
   .board > div { display: contents }
-  .group-needed { order: 1 }
-  .group-released { order: 2 }
+  .group-needed, .group-held { order: 1 }
+  .group-not_called, .group-released { order: 2 }
 }

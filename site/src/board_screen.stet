@@ -1,5 +1,7 @@
 // The first screen, which says who is clear to wrap.
 import icons { Icon }
+import time { Date }
+import ../../share/dates
 import ../../share/progress { Progress }
 import ../../src/account { Me }
 import ../../src/board { Standing }
@@ -9,15 +11,30 @@ import ./film_title { FilmTitle }
 import ./own_part_view { OwnPartView }
 import ./shell { Shell }
 
-// The board's sections.
-table Group   | title: Str {
-  called_back | "Release reopened"
-  ready       | "Ready to sign"
-  needed      | "Still needed"
-  released    | "Clear to go home"
+// The board's sections, in order. Those who have to stay are on the left.
+table Group         | title: Str                | is_left: Bool {
+  called_back       | "Release reopened"        | true
+  held_called_back  | "Held: release reopened"  | true
+  held              | "Held"                    | true
+  needed            | "Still needed"            | true
+  ready             | "Ready to sign"           | false
+  ready_for_release | "Ready for their release" | false
+  ready_to_sign_out | "Ready to sign out"       | false
+  not_called        | "Not called"              | false
+  released          | "Clear to go home"        | false
 }
 
 fn group_of(standing: Standing) -> Group {
+  if standing.today is some(today) {
+    return match today.stage {
+      :held if standing.is_called_back => :held_called_back
+      :held => :held
+      :ready_for_release => :ready_for_release
+      :ready_to_sign_out => :ready_to_sign_out
+      :not_called => :not_called
+    }
+  }
+
   match standing.stage {
     :released => :released
     :ready => :ready
@@ -31,12 +48,12 @@ view HomeScreen() at "/" in Shell {
   live home = await Server.board.home()
 
   match @home {
-    :everyone(standings) => <Board standings={standings} me={@me}/>
+    :everyone(standings, date) => <Board standings={standings} current_date={date} me={@me}/>
     :own(part) => <OwnPartView part={part}/>
   }
 }
 
-view Board(standings: List<Standing>, me: Me) {
+view Board(standings: List<Standing>, current_date: Date?, me: Me) {
   live may_sign = me.rights.has(:sign)
   var is_adding = false
 
@@ -49,20 +66,25 @@ view Board(standings: List<Standing>, me: Me) {
         <button on.click={@is_adding = true}><Icon name={icons.plus}/>"Add an actor"</button>
       }
     </header>
+    if current_date is some(date) {
+      <p class="current-day">
+        <Icon name={icons.calendar_days}/>
+        <span>"The current day is " <a href="/schedule">{dates.describe(date)}</a> "."</span>
+      </p>
+    }
     if standings.all(standing => standing.stage is :no_lines) {
       <FirstSteps may_plan={me.rights.has(:plan)}/>
     } else {
       <Totals standings={standings}/>
     }
     <div class="board">
-      <div>
-        <Section group={:called_back} standings={standings} may_sign={@may_sign}/>
-        <Section group={:needed} standings={standings} may_sign={@may_sign}/>
-      </div>
-      <div>
-        <Section group={:ready} standings={standings} may_sign={@may_sign}/>
-        <Section group={:released} standings={standings} may_sign={@may_sign}/>
-      </div>
+      for is_left in [true, false] {
+        <div>
+          for group in Group.all if group.is_left == is_left {
+            <Section group={group} standings={standings} may_sign={@may_sign}/>
+          }
+        </div>
+      }
     </div>
   </main>
   if @is_adding { <NewActorDialog on.close={@is_adding = false}/> }

@@ -1,7 +1,8 @@
 // An actor's own screen, which says whether they can go home.
 import icons { Icon }
 import locale
-import ../../src/own_part { OwnLine, OwnPart }
+import ../../share/dates
+import ../../src/own_part { OwnDay, OwnLine, OwnPart }
 import ./connection { freshness }
 
 pub view OwnPartView(part: OwnPart?) {
@@ -38,6 +39,7 @@ view Answer(part: OwnPart) {
   <div
     class="card stack clapper answer"
     class.released={part.released_at is not none}
+    class.off={part.today?.stage == :not_called}
     role="status"
   >
     if part.released_at is some(signed_at) {
@@ -46,12 +48,18 @@ view Answer(part: OwnPart) {
       <p>
         "Thank you, {part.actor.details.name}. Your release was signed on {locale.date_time(signed_at)}."
       </p>
+    } else if part.today is some(today) and today.stage is :not_called {
+      <Icon name={icons.calendar_days} class="picture"/>
+      <h1>"You aren't called on {dates.describe(today.date)}"</h1>
+      <NextDate lead="You're next on" today={today}/>
     } else {
       <Icon name={icons.hand} class="picture"/>
       <h1>"Please don't leave yet"</h1>
       <p>
         if part.lines.is_empty() {
           "Your lines haven't been listed yet."
+        } else if part.today is some(today) and today.stage is :held {
+          "{today.due_count.with_noun("line of yours is", "lines of yours are")} due."
         } else if @left == 0 {
           "All your lines are covered. Wait for the producer to sign your release."
         } else {
@@ -60,6 +68,10 @@ view Answer(part: OwnPart) {
       </p>
     }
   </div>
+}
+
+view NextDate(lead: Str, today: OwnDay) {
+  if today.next_date is some(date) { <p>"{lead} {dates.describe(date)}."</p> }
 }
 
 view OwnLines(title: Str, lines: List<OwnLine>) {
