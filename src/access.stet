@@ -3,14 +3,14 @@
 part of state
 
 // What someone may do. To plan is to list the cast, the scenes and the lines.
-pub type Right = see | plan | schedule | log | judge | sign
+pub type Right = see | plan | schedule | log | judge | sign | sign_out
 
 table may(role: Role, right: Right) -> Bool {
-  :actor    | _                           => false
-  _         | :see or :log                => true
-  :director | :judge                      => true
-  :producer | :plan or :schedule or :sign => true
-  _         | _                           => false
+  :actor    | _                                        => false
+  _         | :see or :log                             => true
+  :director | :judge                                   => true
+  :producer | :plan or :schedule or :sign or :sign_out => true
+  _         | _                                        => false
 }
 
 claim every role: Role { may(role, :judge) == (role == :director) }
@@ -23,6 +23,7 @@ table refusal(right: Right) -> Str {
   :log      => "Only the crew can log takes and copies."
   :judge    => "Only the director can judge takes."
   :sign     => "Only the producer can sign or withdraw a release."
+  :sign_out => "Only the producer can sign someone out, or withdraw a sign-out."
 }
 
 // The page asks this, so that it offers only what the server would allow.

@@ -34,7 +34,7 @@ const closed_to_crew = """
   /_calls/scenes/list /_calls/scenes/one /_calls/lines/of_scene /_calls/releases/one
   /_calls/drives/* /_calls/takes/* /_calls/copies/* /_calls/take_cards/* /_calls/take_log/*
   /_calls/judging/queue /_calls/judging/needed_count /_calls/warnings/* /_calls/activity/*
-  /_calls/board/called_back_count /_calls/schedule/calendar /_calls/day_sheets/all
+  /_calls/board/called_back_count /_calls/schedule/calendar /_calls/day_sheets/all /_calls/sign_outs/one
   """
 
 const closed_to_directors = "{closed_to_crew} /_calls/judging/judge"
@@ -218,4 +218,6 @@ fn send_awkward_calls(shoot: Shoot, outsider: TestClient) {
 
   _ = outsider.post_call(Server.releases.sign(shoot.terms(shoot.ngozi)))
   _ = outsider.post_call(Server.releases.withdraw(shoot.terms(shoot.ngozi)))
+  _ = outsider.post_call(shoot.signing_out(shoot.emeka))
+  _ = outsider.post_call(shoot.withdrawing(shoot.emeka))
 }

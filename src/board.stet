@@ -3,6 +3,7 @@ import time { Date }
 import server/backend { User }
 import ../share/line_numbers
 import ../share/progress { Progress }
+import ./account
 import ./cast { CastMember }
 import ./coverage
 import ./due_lines { DayStage }
@@ -17,12 +18,14 @@ pub data SceneLines { key scene_id: Text, scene: Text, numbers: Text }
 // The lines of an actor's that have come this far and no further.
 pub data Wait { key progress: Progress, count: Int, scenes: List<SceneLines> }
 
-// How an actor stands on the current day.
+// How an actor stands on the current day. `sign_out` is its signing while they're signed out, and
+// its reopening while that's flagged.
 pub data Today {
   stage: DayStage,
   due: List<Wait>,
   carried_over: List<SceneLines>,
   next_date: Date?,
+  sign_out: Step?,
 }
 
 // `waits` has all of their uncovered lines, whether or not they're due.
@@ -50,7 +53,7 @@ export query home(user: User, db: State) -> Home {
 // Whatever screen the crew is on, it shows this.
 export query called_back_count(user: User, db: State) -> Int {
   film = db.film_to_read(user)
-  film.actors.all().keys().count(actor_id => is_called_back(film, actor_id))
+  film.actors.all().keys().count(id => film.recalls.has(id) or is_called_back(film, id))
 }
 
 // Whether an actor who was told that they could go is needed after all.
@@ -83,25 +86,37 @@ fn standing(db: State, film: Film, actor: CastMember) -> Standing {
     line_count: part.size,
     covered_count: part.count(line => line.coverage.is_covered()),
     waits: waits_of(part),
-    today: today_of(film, actor.id, part),
+    today: today_of(db, film, actor.id, part),
   }
 }
 
-pub fn today_of(film: Film, actor_id: Str, part: [PartLine]) -> Today? {
+pub fn today_of(db: State, film: Film, actor_id: Str, part: [PartLine]) -> Today? {
   stage = try due_lines.stage_of(film, actor_id)
   due_ids = Set.of(due_lines.due_ids(film, actor_id))
-  carried_over = part.filter(line => {
-    not line.coverage.is_covered()
-      and due_lines.is_on_current_day(film, line.scene_id)
-      and due_lines.is_on_later_day(film, line.scene_id)
-  })
-
   Today {
     stage,
     due: waits_of(part.filter(line => due_ids.has(line.id))),
-    carried_over: by_scene(carried_over),
+    carried_over: carried_over(film, part),
     next_date: due_lines.next_date(film, actor_id),
+    sign_out: sign_out_step(db, film, actor_id),
   }
+}
+
+pub fn carried_over(film: Film, part: [PartLine]) -> List<SceneLines> {
+  by_scene(part.filter(line => {
+    not line.coverage.is_covered()
+      and due_lines.is_on_current_day(film, line.scene_id)
+      and due_lines.is_on_later_day(film, line.scene_id)
+  }))
+}
+
+fn sign_out_step(db: State, film: Film, actor_id: Str) -> Step? {
+  if film.sign_outs.get(actor_id) is some(stamp) {
+    return Step { step: :signed, byline: account.byline(db, stamp) }
+  }
+
+  recall = try film.recalls.get(actor_id)
+  Step { step: :reopened(recall.cause), byline: account.byline(db, recall.stamp) }
 }
 
 fn waits_of(lines: [PartLine]) -> List<Wait> {

@@ -87,5 +87,6 @@ export mutation remove(edit db: State, edit tx: Tx, seen: Seen<CastMember>) {
   }
 
   film.actors.remove(id)
+  film.sign_outs.remove(id)
   history.record(edit film, edit tx, "removed {name} from the cast")
 }

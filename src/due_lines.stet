@@ -7,6 +7,10 @@ import ./film { Film }
 // ## The rule, as the producer gives it
 // These are only for claims, and share no code with the functions below.
 
+pub spec fn has_current_day(film: Film) -> Bool {
+  film.current_day_id is some(id) and film.days.row(id) is not none
+}
+
 // Whether the scene is on a day with this date, which is after the current one.
 spec fn is_on_later_date(film: Film, scene_id: Str, date: Date) -> Bool {
   film.current_day_id is some(current_id)
@@ -101,11 +105,12 @@ fn dates_wanted(film: Film, line_id: Str) -> List<Date> {
 
 // ## Where an actor stands
 
-pub type DayStage = held | ready_for_release | ready_to_sign_out | not_called
+pub type DayStage = signed_out | held | ready_for_release | ready_to_sign_out | not_called
 
-// It's none if no day is current, or if they're released or have no lines.
+// It's none if no day is current, if they're released, or if they have no lines and no sign-out.
 pub fn stage_of(film: Film, actor_id: Str) -> DayStage? {
   if current_date(film) is none or film.signatures.has(actor_id) { return none }
+  if film.sign_outs.has(actor_id) { return :signed_out }
   lines = film.lines.all_with_key(it => it.actor, actor_id).values()
   if lines.is_empty() { return none }
   if has_due_line(film, actor_id) { return :held }

@@ -31,6 +31,9 @@ pub LineIndexes is store.Indexes<Text, Line> {
 // Each scene lists the days that it's on.
 pub data ShootingDay { date: Date }
 
+// The flag on a sign-out that has been reopened.
+pub data Recall { cause: Text, stamp: Stamp }
+
 // ## Takes
 
 // A revision counts the changes to one thing. A drive's is for whether it's lost.
@@ -110,17 +113,31 @@ pub TakeIndexes is store.Indexes<Text, Take> {
 pub type ReleaseStep = signed | withdrawn | reopened(cause: Text)
 pub data ReleaseChange { actor_id: Text, step: ReleaseStep }
 
+// A sign-out goes through the same steps.
+pub data SignOutChange { actor_id: Text, step: ReleaseStep }
+
 // A line's words on each side of an edit that kept its takes. They're as private as the line's.
 pub data Rewording { line_id: Text, before: Private<Words>, after: Private<Words> }
 
-pub data Event { stamp: Stamp, what: Text, release: ReleaseChange?, rewording: Rewording? = none }
+pub data Event {
+  stamp: Stamp,
+  what: Text,
+  release: ReleaseChange?,
+  rewording: Rewording? = none,
+  sign_out: SignOutChange? = none,
+}
 
-pub data EventIndexes { release: store.Index<Text>, reworded: store.Index<Text> }
+pub data EventIndexes {
+  release: store.Index<Text>,
+  reworded: store.Index<Text>,
+  sign_out: store.Index<Text>,
+}
 
 pub EventIndexes is store.Indexes<Text, Event> {
   fn add_keys(edit self, _id: Text, event: Event) {
     if event.release is some(change) { @release.add(change.actor_id) }
     if event.rewording is some(rewording) { @reworded.add(rewording.line_id) }
+    if event.sign_out is some(change) { @sign_out.add(change.actor_id) }
   }
 }
 
@@ -151,6 +168,10 @@ pub data Film {
 
   // An actor's release is signed for as long as there's a row here under their id.
   signatures: store.Table<Text, Stamp> = store.Table(),
+
+  // These are by the actor's id too. They're for the current day, and are emptied when it changes.
+  sign_outs: store.Table<Text, Stamp> = store.Table(),
+  recalls: store.Table<Text, Recall> = store.Table(),
 
   // These two would hurt most to leak. A line's words are kept by its id, and their owner is its
   // actor's id. The director's reason for a rejection is kept by the take's id and the track's

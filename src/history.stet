@@ -1,6 +1,6 @@
 // The record of who did what. An entry's `what` isn't private, so put no words or reasons in it.
 import server/saved_state { Tx }
-import ./film { Event, Film, History, ReleaseChange, Rewording, Stamp }
+import ./film { Event, Film, History, ReleaseChange, Rewording, SignOutChange, Stamp }
 
 pub fn stamp(film: Film, tx: Tx) -> Stamp {
   Stamp { by: tx.user_id, at: tx.now, renamings: film.former_names_of(tx.user_id).size }
@@ -13,8 +13,9 @@ pub fn record(
   what: Str,
   release: ReleaseChange? = none,
   rewording: Rewording? = none,
+  sign_out: SignOutChange? = none,
 ) {
-  event = Event { stamp: stamp(film, tx), what, release, rewording }
+  event = Event { stamp: stamp(film, tx), what, release, rewording, sign_out }
   film.history.insert(tx.new_id(), event)
 }
 

@@ -8,12 +8,14 @@ import ./activity
 import ./cast
 import ./copies { SeenCopy }
 import ./drives { ListedDrive }
+import ./due_lines { DayStage }
 import ./judging { Subject }
 import ./lines { ScriptLine }
 import ./people { invited }
 import ./releases { Release, Stage, Terms }
 import ./scenes
 import ./schedule { Calendar, Choice, ListedDay }
+import ./sign_outs { Sheet }
 import ./take_cards { TakeCard }
 import ./takes
 
@@ -215,6 +217,21 @@ pub fn Shoot.making_current(self, day: Int?) -> ExportCall<()> {
 }
 
 pub fn Shoot.make_current(self, day: Int?) { @unit.producer.send(@making_current(day)) }
+
+pub fn Shoot.sheet(self, actor_id: Str) -> Sheet { @unit.crew.send(Server.sign_outs.one(actor_id)) }
+
+// The calls that sign an actor out and withdraw that, from their screen as it is now.
+pub fn Shoot.signing_out(self, actor_id: Str) -> ExportCall<()> {
+  Server.sign_outs.sign(Seen.of(@sheet(actor_id).terms))
+}
+
+pub fn Shoot.withdrawing(self, actor_id: Str) -> ExportCall<()> {
+  Server.sign_outs.withdraw(Seen.of(@sheet(actor_id).terms.basis))
+}
+
+pub fn Shoot.sign_out(self, actor_id: Str) { @unit.producer.send(@signing_out(actor_id)) }
+
+pub fn Shoot.day_stage(self, actor_id: Str) -> DayStage? { @sheet(actor_id).today?.stage }
 
 // The newest entries in the activity, newest first.
 pub fn Shoot.latest(self, count: Size) -> List<Text> {

@@ -21,6 +21,7 @@ import ./pasting
 import ./releases
 import ./scenes
 import ./schedule
+import ./sign_outs
 import ./take_cards
 import ./take_log
 import ./takes
@@ -54,6 +55,7 @@ pub type Reading =
   | scenes_list
   | scenes_one(Text)
   | schedule_calendar
+  | sign_outs_one(Text)
   | take_cards_one(Text)
   | take_cards_of_scene(Text)
   | take_log_page(Query)
@@ -82,6 +84,7 @@ pub fn an_actor_reads_nothing(call: Reading, user: User, db: State) -> Bool fail
     :scenes_list => _ = scenes.list(user, db)
     :scenes_one(id) => _ = scenes.one(user, db, id)
     :schedule_calendar => _ = schedule.calendar(user, db)
+    :sign_outs_one(actor_id) => _ = sign_outs.one(user, db, actor_id)
     :take_cards_one(id) => _ = take_cards.one(user, db, id)
     :take_cards_of_scene(scene_id) => _ = take_cards.of_scene(user, db, scene_id)
     :take_log_page(query) => _ = take_log.page(user, db, query)
@@ -188,7 +191,7 @@ pub fn an_actor_logs_nothing(call: Logging, edit db: State, edit tx: Tx) -> Bool
   })
 }
 
-// ## Releases and verdicts
+// ## Releases, sign-outs and verdicts
 
 pub type Signing = releases_sign(Seen<releases.Terms>) | releases_withdraw(Seen<releases.Terms>)
 
@@ -199,6 +202,21 @@ pub fn only_the_producer_signs(call: Signing, edit db: State, edit tx: Tx) -> Bo
   is_refused(:sign, () => match call {
     :releases_sign(seen) => releases.sign(edit db, edit tx, seen)
     :releases_withdraw(seen) => releases.withdraw(edit db, edit tx, seen)
+  })
+}
+
+pub type SigningOut =
+  | sign_outs_sign(Seen<sign_outs.Terms>)
+  | sign_outs_withdraw(Seen<sign_outs.Basis>)
+
+pub fn only_the_producer_signs_out(call: SigningOut, edit db: State, edit tx: Tx) -> Bool
+    fails nothing {
+  claim result
+
+  if roles.with_rank(tx.role) is :producer { return true }
+  is_refused(:sign_out, () => match call {
+    :sign_outs_sign(seen) => sign_outs.sign(edit db, edit tx, seen)
+    :sign_outs_withdraw(seen) => sign_outs.withdraw(edit db, edit tx, seen)
   })
 }
 

@@ -25,7 +25,7 @@ pub fn stage_of(film: Film, actor_id: Str) -> Stage {
   if coverage.has_uncovered_line(film, actor_id) { :needed } else { :ready }
 }
 
-spec fn has_a_line(film: Film, actor_id: Str) -> Bool {
+pub spec fn has_a_line(film: Film, actor_id: Str) -> Bool {
   any line_id: Text { film.lines.row(line_id)?.actor_id == actor_id }
 }
 
@@ -82,6 +82,7 @@ fn sign_on(edit film: Film, edit tx: Tx, seen: Seen<Terms>) {
   stamp = history.stamp(film, tx)
   add_signature(edit film, actor_id, name, stamp)
   seen.check_unchanged(terms)
+  film.sign_outs.remove(actor_id)
   change = ReleaseChange { actor_id, step: :signed }
   history.record(edit film, edit tx, "signed the release of {name}", release: change)
   prove coverage.is_all_covered(film, actor_id)  // so this same change won't reopen it

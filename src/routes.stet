@@ -19,6 +19,7 @@ import ./releases
 import ./reset
 import ./scenes
 import ./schedule
+import ./sign_outs
 import ./state { database }
 import ./take_cards
 import ./take_log
@@ -52,6 +53,7 @@ pub fn add(edit router: backend.Router) {
   reset.add_routes(edit router)
   scenes.add_routes(edit router)
   schedule.add_routes(edit router)
+  sign_outs.add_routes(edit router)
   take_cards.add_routes(edit router)
   take_log.add_routes(edit router)
   takes.add_routes(edit router)

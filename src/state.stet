@@ -16,6 +16,7 @@ import ./changes
 import ./film { Film, Stamp }
 import ./history
 import ./own_part { OwnPart }
+import ./recalls
 import ./reopening
 import ./roles
 import ./roles { Role }
@@ -50,15 +51,23 @@ pub State is saved_state.Stored {
   fn add_to_change(before: State, edit after: State, edit tx: Tx) {
     cause = history.last_recorded(before.film, after.film) else "made a change"
     reopening.reopen_uncovered(edit after.film, edit tx, cause)
+    recalls.reopen_due(edit after.film, edit tx, cause)
+    recalls.drop_settled(edit after.film)
   }
 
-  // The rule that the app is for. A new build also tests it on the rows that it starts with.
+  // The rules that the app is for. A new build also tests them on the rows that it starts with.
   fn invariants(_before: State, after: State, edit checks: saved_state.Checks) {
     kept_covered = checks.keeps_rule(
       "nobody has a signed release while one of their lines is uncovered",
       reopening.due(after.film).is_empty(),
     )
     proved require kept_covered
+
+    kept_none_due = checks.keeps_rule(
+      "nobody is signed out while one of their lines is due",
+      recalls.wanted(after.film).is_empty(),
+    )
+    proved require kept_none_due
   }
 
   // This runs after every change, and if a rule is broken, nothing is saved. Each `proved require`
@@ -82,6 +91,8 @@ pub State is saved_state.Stored {
       days: _,
       current_day_id: _,
       day_revision: _,
+      sign_outs: _,
+      recalls: _,
     } = now
 
     was = before.film

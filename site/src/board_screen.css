@@ -20,12 +20,12 @@
 .board > :empty { display: none }
 .board section { display: grid; gap: 0.75rem }
 .board section > * { margin: 0 }
-:is(.group-called_back, .group-held_called_back) .cards { grid-template-columns: repeat(auto-fit, minmax(min(19rem, 100%), 1fr)) }
+:is(.group-called_back, .group-recalled, .group-held_called_back) .cards { grid-template-columns: repeat(auto-fit, minmax(min(19rem, 100%), 1fr)) }
 
 /* In one column, whatever needs the producer comes first. */
 @media (max-width: 64rem) {
   .board { grid-template-columns: minmax(0, 1fr) }
   .board > div { display: contents }
   .group-needed, .group-held { order: 1 }
-  .group-not_called, .group-released { order: 2 }
+  .group-signed_out, .group-not_called, .group-released { order: 2 }
 }

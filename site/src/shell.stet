@@ -42,7 +42,7 @@ view Sections() {
       <Icon name={icons.users}/>
       "Wrap"
       if @called_back is some(count) and count > 0 {
-        <span class="count urgent" data-tip="Releases reopened">{count}</span>
+        <span class="count urgent" data-tip="Releases or sign-outs reopened">{count}</span>
       }
     </a>
     <a href="/schedule" aria-current={if @section == "schedule" { "page" }}>

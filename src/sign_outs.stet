@@ -1,0 +1,87 @@
+// Signing an actor out for the current day, and withdrawing that. recalls.stet reopens a sign-out
+// when it has to.
+import calls { Seen }
+import time { Date }
+import server/backend { Tx, User }
+import ../share/dates
+import ./board { SceneLines, Today }
+import ./cast
+import ./due_lines
+import ./film { Film, SignOutChange, Stamp }
+import ./history
+import ./parts
+import ./releases
+import ./state { State }
+
+// Whom a press is about.
+pub data Basis { actor_id: Text }
+
+// What the producer is shown before she signs someone out.
+pub data Terms { basis: Basis, carried_over: List<SceneLines>, next_date: Date? }
+
+pub data Sheet { terms: Terms, date: Date?, today: Today? }
+
+fn terms_of(film: Film, actor_id: Str) -> Terms {
+  Terms {
+    basis: Basis { actor_id },
+    carried_over: board.carried_over(film, parts.lines_of(film, actor_id)),
+    next_date: due_lines.next_date(film, actor_id),
+  }
+}
+
+export query one(user: User, db: State, actor_id: Text) -> Sheet {
+  film = db.film_to_read(user)
+  Sheet {
+    terms: terms_of(film, actor_id),
+    date: due_lines.current_date(film),
+    today: board.today_of(db, film, actor_id, parts.lines_of(film, actor_id)),
+  }
+}
+
+export mutation sign(edit db: State, edit tx: Tx, seen: Seen<Terms>) {
+  edit film = db.film_to_change(tx, :sign_out)
+  actor_id = seen.value.basis.actor_id
+  (name, terms) = (cast.find(film, actor_id).name, terms_of(film, actor_id))
+  stamp = history.stamp(film, tx)
+  date = add_sign_out(edit film, actor_id, name, stamp)
+  seen.check_unchanged(terms)
+  what = "signed out {name} for {dates.describe(date)}"
+  history.record(edit film, edit tx, what, sign_out: SignOutChange { actor_id, step: :signed })
+}
+
+// Returns the day's date. The rules would all hold if every sign-out were refused, so this claims
+// exactly when one is made.
+fn add_sign_out(edit film: Film, actor_id: Str, name: Str, stamp: Stamp) -> Date {
+  claim succeeds
+    == (due_lines.has_current_day(old film)
+      and (old film).sign_outs.row(actor_id) is none
+      and (old film).signatures.row(actor_id) is none
+      and releases.has_a_line(old film, actor_id)
+      and due_lines.has_none_due(old film, actor_id))
+  claim if succeeds { film.sign_outs.row(actor_id) == stamp }
+
+  date = due_lines.current_date(film)
+    else fail calls.invalid("No day is current, so nobody can be signed out.")
+
+  if film.signatures.has(actor_id) { fail calls.invalid("{name} has already been released.") }
+  match due_lines.stage_of(film, actor_id) {
+    none => fail calls.invalid("{name} has no lines yet. List them before you sign them out.")
+    some(:signed_out) => fail calls.invalid("{name} has already been signed out.")
+    some(:held) => fail calls.invalid("{name} can't go yet, because a line of theirs is due.")
+    some(_) => film.sign_outs.insert(actor_id, stamp)
+  }
+
+  date
+}
+
+// For a sign-out that was made by mistake, or an actor who's wanted for something else.
+export mutation withdraw(edit db: State, edit tx: Tx, seen: Seen<Basis>) {
+  edit film = db.film_to_change(tx, :sign_out)
+  actor_id = seen.value.actor_id
+  name = cast.find(film, actor_id).name
+  if not film.sign_outs.has(actor_id) { fail calls.invalid("{name} isn't signed out.") }
+
+  film.sign_outs.remove(actor_id)
+  change = SignOutChange { actor_id, step: :withdrawn }
+  history.record(edit film, edit tx, "withdrew the sign-out of {name}", sign_out: change)
+}
