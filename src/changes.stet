@@ -43,6 +43,20 @@ pub fn leaves_speakers(before: Film, after: Film) -> Bool {
   })
 }
 
+pub fn counts_changes_to_lines(before: Film, after: Film) -> Bool {
+  after.line_revisions.all_changes(
+    before.line_revisions,
+    (_, was, now) => (now else 0) >= (was else 0),
+  )
+    and after.lines.all_changes(before.lines, (id, _, _) => counts_line(before, after, id))
+    and after.words.all_changes(before.words, (id, _, _) => counts_line(before, after, id))
+}
+
+fn counts_line(before: Film, after: Film, id: Str) -> Bool {
+  line = before.lines.get(id) else after.lines.get(id) else return true
+  after.line_revision(line.actor_id) > before.line_revision(line.actor_id)
+}
+
 pub fn leaves_takes_and_drives(before: Film, after: Film) -> Bool {
   after.takes.all_changes(before.takes, (_, _, _) => false)
     and after.drives.all_changes(before.drives, (_, _, _) => false)

@@ -173,6 +173,9 @@ pub data Film {
   sign_outs: store.Table<Text, Stamp> = store.Table(),
   recalls: store.Table<Text, Recall> = store.Table(),
 
+  // Counts the changes to each actor's lines, by their id.
+  line_revisions: store.Table<Text, Size> = store.Table(),
+
   // These two would hurt most to leak. A line's words are kept by its id, and their owner is its
   // actor's id. The director's reason for a rejection is kept by the take's id and the track's
   // name.
@@ -183,3 +186,5 @@ pub data Film {
 pub Film is store.Tables
 
 pub fn Film.former_names_of(self, user_id: Str) -> List<Name> { @former_names.get(user_id) else [] }
+
+pub fn Film.line_revision(self, actor_id: Str) -> Size { @line_revisions.get(actor_id) else 0 }

@@ -115,9 +115,17 @@ fn insert(edit film: Film, id: Str, scene_id: Str, details: Details) {
   _ = cast.find(film, details.actor_id)
   film.lines.insert(id, Line { scene_id, actor_id: details.actor_id, number: details.number })
   film.words.insert(id, Private(details.actor_id, details.words))
+  count_change(edit film, id)
+}
+
+// Call this while the line is in the script.
+fn count_change(edit film: Film, id: Str) {
+  line = film.lines.get(id) else return
+  film.line_revisions.put(line.actor_id, film.line_revision(line.actor_id) + 1)
 }
 
 fn remove(edit film: Film, id: Str) {
+  count_change(edit film, id)
   film.lines.remove(id)
   film.words.remove(id)
 }
@@ -182,6 +190,7 @@ fn save_edit(
     before = film.words.get(id) else panic("every line is given its words")
     after = Private(saved.actor_id, edited.words)
     film.words.put(id, after)
+    count_change(edit film, id)
     rewording = if before == after { none } else { some(Rewording { line_id: id, before, after }) }
     history.record(edit film, edit tx, "corrected {name}", rewording: rewording)
   }

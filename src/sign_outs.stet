@@ -13,17 +13,43 @@ import ./parts
 import ./releases
 import ./state { State }
 
-// Whom a press is about.
-pub data Basis { actor_id: Text }
+// Whom a press is about, and how often each thing that it depends on has changed. So a press that
+// arrives late is refused, even if that thing was changed back.
+pub data Basis {
+  actor_id: Text,
+  line_revision: Size,
+  day_revision: Size,
+  release_steps: Int,
+  sign_out_steps: Int,
+}
 
 // What the producer is shown before she signs someone out.
 pub data Terms { basis: Basis, carried_over: List<SceneLines>, next_date: Date? }
 
 pub data Sheet { terms: Terms, date: Date?, today: Today? }
 
+// Whether it counts every change so far.
+spec fn is_current(film: Film, basis: Basis) -> Bool {
+  (id, entries) = (basis.actor_id, film.history)
+  basis.line_revision == (film.line_revisions.row(id) else 0)
+    and basis.day_revision == film.day_revision
+    and basis.release_steps == min(entries.rows_with(it => it.release, id).size(), 1 << 50)
+    and basis.sign_out_steps == min(entries.rows_with(it => it.sign_out, id).size(), 1 << 50)
+}
+
+fn basis_of(film: Film, actor_id: Str) -> Basis {
+  Basis {
+    actor_id,
+    line_revision: film.line_revision(actor_id),
+    day_revision: film.day_revision,
+    release_steps: film.history.count_by(it => it.release, actor_id),
+    sign_out_steps: film.history.count_by(it => it.sign_out, actor_id),
+  }
+}
+
 fn terms_of(film: Film, actor_id: Str) -> Terms {
   Terms {
-    basis: Basis { actor_id },
+    basis: basis_of(film, actor_id),
     carried_over: board.carried_over(film, parts.lines_of(film, actor_id)),
     next_date: due_lines.next_date(film, actor_id),
   }
@@ -39,6 +65,8 @@ export query one(user: User, db: State, actor_id: Text) -> Sheet {
 }
 
 export mutation sign(edit db: State, edit tx: Tx, seen: Seen<Terms>) {
+  claim if succeeds { is_current((old db).saved_film(), seen.value.basis) }
+
   edit film = db.film_to_change(tx, :sign_out)
   actor_id = seen.value.basis.actor_id
   (name, terms) = (cast.find(film, actor_id).name, terms_of(film, actor_id))
@@ -76,11 +104,14 @@ fn add_sign_out(edit film: Film, actor_id: Str, name: Str, stamp: Stamp) -> Date
 
 // For a sign-out that was made by mistake, or an actor who's wanted for something else.
 export mutation withdraw(edit db: State, edit tx: Tx, seen: Seen<Basis>) {
+  claim if succeeds { is_current((old db).saved_film(), seen.value) }
+
   edit film = db.film_to_change(tx, :sign_out)
   actor_id = seen.value.actor_id
   name = cast.find(film, actor_id).name
   if not film.sign_outs.has(actor_id) { fail calls.invalid("{name} isn't signed out.") }
 
+  seen.check_unchanged(basis_of(film, actor_id))
   film.sign_outs.remove(actor_id)
   change = SignOutChange { actor_id, step: :withdrawn }
   history.record(edit film, edit tx, "withdrew the sign-out of {name}", sign_out: change)

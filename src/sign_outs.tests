@@ -1,3 +1,4 @@
+import calls { Edit }
 import server/scenarios { kill, start, wait }
 import ./day_sheets
 import ./lines
@@ -140,12 +141,106 @@ test "someone whose lines are all cut stays signed out, and can still be removed
     week = Week()
     (shoot, producer) = (week.shoot, week.shoot.unit.producer)
     shoot.sign_out(week.bisi)
-    line = copy shoot.unit.lines_of(week.nine)[0]
-    producer.send(Server.lines.cut(Seen.of([
-      lines.ListedLine { id: line.id, details: line.details },
-    ])))
+    cut_last_line(shoot, week.nine)
     expect shoot.day_stage(week.bisi) == :signed_out
     producer.send(Server.cast.remove(Seen.of(shoot.release(week.bisi).terms.actor)))
     expect shoot.day_stage(week.bisi) is none
+  })
+}
+
+fn cut_last_line(shoot: Shoot, scene_id: Str) {
+  line = shoot.unit.lines_of(scene_id).last() else never
+  listed = lines.ListedLine { id: line.id, details: line.details }
+  shoot.unit.producer.send(Server.lines.cut(Seen.of([listed])))
+}
+
+// ## Presses that arrive late
+
+type Detour = day | no_day | added_line | renumbering | correction | recasting | release | sign_out
+
+// Changes something that Emeka's sign-out depends on, and leaves it all as it was.
+fn go_there_and_back(week: Week, detour: Detour) {
+  (shoot, producer) = (week.shoot, week.shoot.unit.producer)
+  was_signed_out = shoot.day_stage(shoot.emeka) == :signed_out
+  match detour {
+    :day | :no_day => {
+      shoot.make_current(if detour is :day { some(12) } else { none })
+      shoot.make_current(11)
+    }
+    :added_line => {
+      shoot.unit.add_lines(week.nine, shoot.emeka, "2")
+      cut_last_line(shoot, week.nine)
+    }
+    :renumbering => edit_and_undo(shoot, shoot.scene, it => it.number = 9)
+    :correction => edit_and_undo(shoot, shoot.scene, it => it.words = "No.")
+    :recasting => edit_and_undo(shoot, week.nine, it => it.actor_id = shoot.emeka)
+    :release => {
+      shoot.sign(shoot.emeka)
+      producer.send(Server.releases.withdraw(shoot.terms(shoot.emeka)))
+    }
+    :sign_out => {
+      if not was_signed_out { shoot.sign_out(shoot.emeka) }
+      producer.send(shoot.withdrawing(shoot.emeka))
+    }
+  }
+
+  if was_signed_out and shoot.day_stage(shoot.emeka) != :signed_out { shoot.sign_out(shoot.emeka) }
+}
+
+// Edits the scene's last line.
+fn edit_and_undo(shoot: Shoot, scene_id: Str, make_edit: fn(edit lines.Details)) {
+  was = (shoot.unit.lines_of(scene_id).last() else never).details
+  var edited = copy was
+  make_edit(edit edited)
+  for change in [Edit.of(was, edited), Edit.of(edited, was)] {
+    line = shoot.unit.lines_of(scene_id).last() else never
+    _ = shoot.unit.producer.send(Server.lines.update(line.id, change, true))
+  }
+}
+
+test "either press is refused after a change to the actor's lines, release or sign-out, or the day" {
+  set_time_limit(5m)
+  (detour, is_withdrawal) = (each(Detour.all), each(false, true))
+  play(() => {
+    week = Week()
+    (shoot, emeka) = (week.shoot, week.shoot.emeka)
+    if is_withdrawal { shoot.sign_out(emeka) }
+    late = if is_withdrawal { shoot.withdrawing(emeka) } else { shoot.signing_out(emeka) }
+    go_there_and_back(week, detour)
+    expect shoot.unit.producer.send(late) fails e and e.code == "changed_elsewhere"
+    expect (shoot.day_stage(emeka) == :signed_out) == is_withdrawal
+
+    if is_withdrawal {
+      shoot.unit.producer.send(shoot.withdrawing(emeka))
+    } else {
+      shoot.sign_out(emeka)
+    }
+  })
+}
+
+test "neither press is refused for a change to someone else" {
+  play(() => {
+    week = Week()
+    (shoot, producer) = (week.shoot, week.shoot.unit.producer)
+    late = shoot.signing_out(shoot.ngozi)
+    for detour in [Detour.added_line, :release, :sign_out] { go_there_and_back(week, detour) }
+    producer.send(late)
+
+    withdrawal = shoot.withdrawing(shoot.ngozi)
+    shoot.sign_out(shoot.emeka)
+    shoot.redate(13, 14)
+    producer.send(withdrawal)
+  })
+}
+
+test "nobody is signed out from a screen that had other carried-over lines, or another next date" {
+  play(() => {
+    week = Week()
+    shoot = week.shoot
+    shoot.put_on(13, [shoot.scene])
+    late = shoot.signing_out(shoot.ngozi)
+    if each(false, true) { shoot.redate(13, 14) } else { shoot.unit.set_lost(shoot.blue, true) }
+    expect shoot.unit.producer.send(late) fails e and e.code == "changed_elsewhere"
+    shoot.sign_out(shoot.ngozi)
   })
 }

@@ -93,6 +93,7 @@ pub State is saved_state.Stored {
       day_revision: _,
       sign_outs: _,
       recalls: _,
+      line_revisions: _,
     } = now
 
     was = before.film
@@ -150,6 +151,12 @@ pub State is saved_state.Stored {
     kept_speakers =
       tx.keeps_rule("a line keeps its speaker and its scene", changes.leaves_speakers(was, now))
     proved require kept_speakers
+
+    kept_line_revisions = tx.keeps_rule(
+      "an actor's revision goes up with each change to their lines, and never goes down",
+      changes.counts_changes_to_lines(was, now),
+    )
+    proved require kept_line_revisions
 
     kept_log = tx.keeps_rule(
       "an actor changes no take or drive",

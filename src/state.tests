@@ -53,8 +53,13 @@ fn is_allowed_off_the_record(make_edit: fn(edit State)) -> Bool {
   passes_rules(sample_state(), :producer, (edit db) => make_edit(edit db))
 }
 
+// For the same reason, this begins by counting a change to each actor's lines.
 fn passes_rules(before: State, role: Role, make_edit: fn(edit State)) -> Bool {
   var after = copy before, tx = saved_state.fake_tx("ann", Moment.epoch(), role.rank())
+  for id in ["ngozi", "emeka"] {
+    after.film.line_revisions.put(id, before.film.line_revision(id) + 1)
+  }
+
   make_edit(edit after)
   saved_state.run_rules(before, after, edit tx)
   tx.broken_rule is none
@@ -155,6 +160,24 @@ test "a line keeps its speaker and its scene" {
   expect is_allowed(:producer, db => db.film.lines.put("reply", film.Line { ..line, number: 9 }))
   moved = each(film.Line { ..line, actor_id: "ngozi" }, film.Line { ..line, scene_id: "bridge" })
   expect roles_allowed(db => db.film.lines.put("reply", moved)).is_empty()
+}
+
+test "an actor's revision goes up with each change to their lines, and never goes down" {
+  line = sample_state().film.lines.get("reply") else never
+  (which, is_counted) = (each(0..4), each(false, true))
+  expect is_counted == is_allowed(:producer, db => {
+    if not is_counted { db.film.line_revisions.remove("emeka") }
+    match which {
+      0 => db.film.lines.put("more", film.Line { ..line, number: 9 })
+      1 => db.film.lines.put("reply", film.Line { ..line, number: 9 })
+      2 => db.film.lines.remove("reply")
+      else => db.film.words.put("reply", Private("emeka", "No."))
+    }
+  })
+
+  var counted = sample_state()
+  counted.film.line_revisions.put("emeka", 2)
+  expect not is_allowed_from(counted, :producer, db => db.film.line_revisions.put("emeka", 1))
 }
 
 test "an actor changes no take or drive" {
