@@ -40,3 +40,9 @@ pub spec fn has_new_step(before: History, after: History, actor_id: Str) -> Bool
     before.row(id) is none and after.row(id)?.release?.actor_id == actor_id
   }
 }
+
+pub spec fn has_new_sign_out_step(before: History, after: History, actor_id: Str) -> Bool {
+  any id: Text {
+    before.row(id) is none and after.row(id)?.sign_out?.actor_id == actor_id
+  }
+}

@@ -20,6 +20,7 @@ import ./recalls
 import ./reopening
 import ./roles
 import ./roles { Role }
+import ./sign_out_changes
 
 pub type State {
   // By user id. Show these to others, and not email addresses. Change one with `set_name`.
@@ -73,7 +74,7 @@ pub State is saved_state.Stored {
   // This runs after every change, and if a rule is broken, nothing is saved. Each `proved require`
   // shows that no mutation can break its rule, including any that's added later.
   fn rules(before: State, after: State, edit tx: Tx) {
-    // A new table won't compile until it's listed here. Give it a rule in changes.stet too.
+    // A new table won't compile until it's listed here. Give it a rule below too.
     State { names, film: now } = after
     Film {
       title: _,
@@ -236,6 +237,48 @@ pub State is saved_state.Stored {
       changes.records_only_true_steps(was, now, producer),
     )
     proved require kept_true_steps
+
+    kept_sign_outs = tx.keeps_rule(
+      "only the producer signs someone out, or ends a sign-out while nothing is due",
+      sign_out_changes.is_made_only_by(was, now, producer),
+    )
+    proved require kept_sign_outs
+
+    kept_signing_out_apart = tx.keeps_rule(
+      "a change that signs someone out leaves the script, the schedule and the takes",
+      sign_out_changes.is_made_by_itself(was, now),
+    )
+    proved require kept_signing_out_apart
+
+    kept_sign_outs_fitting = tx.keeps_rule(
+      "a sign-out is for a current day, and an unreleased actor who has lines",
+      sign_out_changes.is_made_only_for_the_unreleased(was, now),
+    )
+    proved require kept_sign_outs_fitting
+
+    kept_sign_outs_ending = tx.keeps_rule(
+      "another current day ends every sign-out and flag, and a release ends its actor's",
+      sign_out_changes.ends_with_day_or_release(was, now),
+    )
+    proved require kept_sign_outs_ending
+
+    kept_sign_out_steps = tx.keeps_rule(
+      "each sign-out, and its withdrawal or reopening, is in the history",
+      sign_out_changes.records_each_step(was, now),
+    )
+    proved require kept_sign_out_steps
+
+    kept_true_sign_out_steps = tx.keeps_rule(
+      "the history has no step of a sign-out that didn't happen",
+      sign_out_changes.records_only_true_steps(was, now, producer),
+    )
+    proved require kept_true_sign_out_steps
+
+    kept_flags = tx.keeps_rule(
+      "only a reopened sign-out is flagged, and stays so that day while a line is due",
+      sign_out_changes.keeps_flags(was, now),
+    )
+    proved require kept_flags
 
     kept_record = tx.keeps_rule(
       "each change to a line or a take has an entry in the history",

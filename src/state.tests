@@ -379,6 +379,123 @@ test "the history has no signing, withdrawal or reopening that didn't happen" {
   })
 }
 
+// ## Sign-outs
+// Emeka's line is covered, and he isn't released.
+
+fn record_sign_out(edit db: State, actor_id: Str, step: film.ReleaseStep) {
+  sign_out = film.SignOutChange { actor_id, step }
+  db.film.history.put("sign-out", film.Event { ..event_by("ann"), sign_out })
+}
+
+fn sign_out(edit db: State, actor_id: Str, by: Str = "ann") {
+  db.film.sign_outs.put(actor_id, stamp_of(by))
+  record_sign_out(edit db, actor_id, :signed)
+}
+
+fn end_sign_out(edit db: State, step: film.ReleaseStep) {
+  db.film.sign_outs.remove("emeka")
+  record_sign_out(edit db, "emeka", step)
+}
+
+fn uncover_emeka(edit db: State) {
+  _ = db.film.takes.update("emeka's", logged => logged.set_copy("red", false))
+}
+
+fn roles_allowed_once_signed_out(make_edit: fn(edit State)) -> List<Role> {
+  var before = sample_state()
+  before.film.sign_outs.put("emeka", stamp_of("funke"))
+  Role.all.filter(role => is_allowed_from(before, role, (edit db) => make_edit(edit db)))
+}
+
+test "only the producer signs someone out, or ends a sign-out while nothing is due" {
+  expect roles_allowed(db => sign_out(edit db, "emeka")) == [:producer]
+  expect roles_allowed(db => sign_out(edit db, "emeka", by: "bo")).is_empty()
+  expect roles_allowed_once_signed_out(db => end_sign_out(edit db, :withdrawn)) == [:producer]
+  expect roles_allowed_once_signed_out(db => uncover_emeka(edit db)) == everyone_on_set
+}
+
+test "a change that signs someone out leaves the script, the schedule and the takes" {
+  extra = each(0..3)
+  expect not is_allowed(:producer, db => {
+    sign_out(edit db, "emeka")
+    match extra {
+      0 => db.film.title = "Go-Slow"
+      1 => db.film.days.remove("tuesday")
+      else => db.film.takes.remove("new")
+    }
+  })
+}
+
+test "a sign-out is for a current day, and an unreleased actor who has lines" {
+  for actor_id in ["ngozi", "musa"] {
+    expect roles_allowed(db => sign_out(edit db, actor_id)).is_empty()
+  }
+
+  var between_days = sample_state()
+  between_days.film.current_day_id = none
+  expect not is_allowed_from(between_days, :producer, db => sign_out(edit db, "emeka"))
+}
+
+test "another current day ends every sign-out and flag, and a release ends its actor's" {
+  is_ended = each(false, true)
+  for is_release in [false, true] {
+    allowed = roles_allowed_once_signed_out(db => {
+      if is_release { sign(edit db, "emeka") } else { make_current(edit db, "tuesday") }
+      if is_ended { db.film.sign_outs.remove("emeka") }
+    })
+
+    expect allowed.has(:producer) == is_ended
+  }
+
+  expect is_ended == is_allowed_from(flagged_state(), :producer, db => {
+    make_current(edit db, "tuesday")
+    if is_ended { db.film.recalls.remove("emeka") }
+  })
+}
+
+test "each sign-out, and its withdrawal or reopening, is in the history" {
+  expect roles_allowed(db => db.film.sign_outs.put("emeka", stamp_of("ann"))).is_empty()
+  is_due = each(false, true)
+  expect roles_allowed_once_signed_out(db => {
+    if is_due { uncover_emeka(edit db) }
+    db.film.sign_outs.remove("emeka")
+  }).is_empty()
+}
+
+test "the history has no step of a sign-out that didn't happen" {
+  steps: List<film.ReleaseStep> = [:signed, :withdrawn, :reopened("did something")]
+  for step in steps {
+    expect roles_allowed(db => record_sign_out(edit db, "emeka", step)).is_empty()
+    expect roles_allowed_once_signed_out(db => record_sign_out(edit db, "emeka", step)).is_empty()
+  }
+
+  expect roles_allowed_once_signed_out(db => end_sign_out(edit db, steps[2])).is_empty()
+  allowed_once_due = steps.map(step => roles_allowed_once_signed_out(db => {
+    uncover_emeka(edit db)
+    end_sign_out(edit db, step)
+  }))
+
+  expect allowed_once_due == [[], [:producer], everyone_on_set]
+}
+
+fn flag_emeka(edit db: State) {
+  uncover_emeka(edit db)
+  db.film.recalls.put("emeka", film.Recall { cause: "did something", stamp: stamp_of("ann") })
+}
+
+fn flagged_state() -> State {
+  var flagged = sample_state()
+  flag_emeka(edit flagged)
+  flagged
+}
+
+test "only a reopened sign-out is flagged, and stays so that day while a line is due" {
+  expect roles_allowed(db => flag_emeka(edit db)).is_empty()
+  expect not is_allowed_from(flagged_state(), :producer, db => db.film.recalls.remove("emeka"))
+}
+
+// ## The history
+
 test "each change to a line or a take has an entry in the history" {
   expect is_allowed_off_the_record(db => db.film.title = "Go-Slow")
   expect not is_allowed_off_the_record(db => db.film.lines.remove("reply"))
