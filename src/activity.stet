@@ -1,7 +1,7 @@
 // The history, as the crew reads it.
 import server/backend { User }
 import ./account { Byline }
-import ./film { ReleaseChange }
+import ./film { ReleaseChange, SignOutChange }
 import ./state { State }
 
 pub data Wordings { before: Text, after: Text }
@@ -11,6 +11,7 @@ pub data Entry {
   byline: Byline,
   what: Text,
   release: ReleaseChange?,
+  sign_out: SignOutChange?,
   wordings: Wordings?,
 }
 
@@ -26,6 +27,7 @@ export query newest(user: User, db: State, before: Text?) -> EntryPage {
     byline: account.byline(db, event.stamp),
     what: event.what,
     release: event.release,
+    sign_out: event.sign_out,
     wordings: event.rewording.map(it => Wordings {
       before: state.secret(user, it.before),
       after: state.secret(user, it.after),

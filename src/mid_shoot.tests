@@ -42,7 +42,7 @@ pub fn mid_shoot() -> Shoot {
     (unit.add_actor("Ngozi Eze", character: "Amara"), unit.add_actor("Emeka Obi", character: "Obi"))
   bisi = unit.add_actor("Bisi Ogunleye", character: "Mama Put")
   musa = unit.add_actor("Musa Danjuma", character: "Conductor")
-  _ = (
+  (olumide, _) = (
     unit.add_actor("Olumide Bankole", character: "Chief"),
     unit.add_actor("Yewande Coker", character: "Sisi"),
   )
@@ -63,6 +63,7 @@ pub fn mid_shoot() -> Shoot {
   shoot.accept(shoot.log([4, 5], [red]))
   _ = (on_the_bus.cover([1, 2, 3]), at_home.cover([4]), at_home.log([1, 2], []))
   for actor_id in [bisi, musa] { shoot.sign(actor_id) }
+  shoot.sign_out(olumide)
 
   wait(20m)
   shoot.judge(master, :sound, :rejected, reason: "A generator starts under Mama Put's last line")

@@ -1,10 +1,11 @@
 import calls { Edit }
-import server/scenarios { kill, start, wait }
+import test_tabs { BrowserTab, css }
+import server/scenarios { becomes_true, kill, start, wait }
 import ./day_sheets
 import ./lines
 import ./main { play }
 import ./on_set { january, Shoot }
-import ./week { unscheduled_week, Week }
+import ./week { answer, unscheduled_week, Week }
 
 with scenarios
 
@@ -242,5 +243,143 @@ test "nobody is signed out from a screen that had other carried-over lines, or a
     if each(false, true) { shoot.redate(13, 14) } else { shoot.unit.set_lost(shoot.blue, true) }
     expect shoot.unit.producer.send(late) fails e and e.code == "changed_elsewhere"
     shoot.sign_out(shoot.ngozi)
+  })
+}
+
+// ## Through the page
+
+fn flags(board: BrowserTab) -> List<Text> {
+  board.texts(css(".reopened")).map(text => Text(text.cut(',').0))
+}
+
+test "the producer signs Ngozi out, and her phone tells her of no day but her own" with test_tabs {
+  set_time_limit(2m)
+  play(() => {
+    week = Week()
+    phone = week.phone("ngozi", week.shoot.ngozi)
+    expect not week.shoot.unit.crew.open_tab("/cast/{week.shoot.ngozi}").is_visible(sign_out_button)
+    tab = week.shoot.unit.producer.open_tab("/")
+    tab.click("Review and sign out")
+    expect tab.texts(css(".sign-out :is(h2, p)")) == [
+      "Ready to sign out for 11 January 2027",
+      "Nothing of theirs is due or carried over.",
+      "Next on 13 January 2027",
+    ]
+
+    tab.click(sign_out_button)
+    done: List<Text> = ["You're done for 11 January 2027", "You're back on 13 January 2027."]
+    expect becomes_true(5s, () => answer(phone) == done)
+    expect week.card("Ngozi") == ["Signed out", "Next on 13 January 2027"]
+    expect not phone.screen().contains("clear to go") and phone.count(css(".released")) == 0
+
+    sent = phone.received_text()
+    expect sent.contains("2027-01-13") and sent.contains(`"scene":"7"`)
+    for secret in ["2027-01-12", `"scene":"9"`, week.nine, week.shoot.day(12).id, "Bisi"] {
+      expect not sent.contains(secret)
+    }
+
+    for step in ["Withdraw the sign-out", "Withdraw it"] { tab.click(step) }
+    expect becomes_true(5s, () => phone.is_visible("Please don't leave yet"))
+  })
+}
+
+const sign_out_button = "Sign out for the day"
+
+test "the producer is shown every carried-over line before she signs someone out" with test_tabs {
+  play(() => {
+    week = Week()
+    shoot = week.shoot
+    scene_ids = [20, 21, 22, 23].map(number => shoot.unit.add_scene("{number}"))
+    for scene_id in scene_ids { shoot.unit.add_lines(scene_id, shoot.ngozi, "1-2") }
+    for day in [11, 12] { shoot.put_on(day, scene_ids) }
+    tab = shoot.unit.producer.open_tab("/cast/{shoot.ngozi}")
+    expect tab.texts(css(".carried-over li")) == [20, 21, 22, 23].map(it => "Scene {it}, lines 1–2")
+    expect tab.is_visible("Next on 12 January 2027")
+  })
+}
+
+test "a rejection flags and holds both someone who's signed out and someone released"
+    with test_tabs {
+  play(() => {
+    week = Week()
+    shoot = week.shoot
+    shoot.sign_out(shoot.ngozi)
+    shoot.sign(shoot.emeka)
+    (phone, board) = (week.phone("ngozi", shoot.ngozi), shoot.unit.crew.open_tab("/"))
+    shoot.judge(week.take_id, :sound, :rejected)
+    expect week.card("Ngozi") == ["Held: sign-out reopened", "1 to shoot", "Scene 4, line 1"]
+    expect week.card("Emeka") == ["Held: release reopened", "1 to shoot", "Scene 4, line 2"]
+    expect becomes_true(5s, () => board.texts(css(".urgent")) == ["2"])
+    expect flags(board) == [
+      "Sign-out reopened when Kemi rejected the sound of take 4/1/1",
+      "Release reopened when Kemi rejected the sound of take 4/1/1",
+    ]
+
+    expect answer(phone) == ["Please don't leave yet", "1 line of yours is due."]
+
+    shoot.judge(week.take_id, :sound, :accepted)
+    expect week.card("Ngozi") == ["Ready to sign out", "Next on 13 January 2027"]
+    expect becomes_true(5s, () => board.count(css(".urgent, [aria-label=Ngozi] .reopened")) == 0)
+    board.click("Activity")
+    expect board.texts(css(".entry")).filter(entry => entry.contains("Ngozi"))[..3] == [
+      "Kemi reopened the sign-out of Ngozi when they rejected the sound of take 4/1/1",
+      "Funke linked the account of ngozi to Ngozi in the cast",
+      "Funke signed out Ngozi for 11 January 2027",
+    ]
+  })
+}
+
+test "a press from a phone is refused if the day changed and changed back" with test_tabs {
+  play(() => {
+    shoot = Week().shoot
+    tab = shoot.unit.producer.open_tab("/cast/{shoot.ngozi}")
+    tab.set_network(:lost_request(1))  // The page sends it again two seconds later.
+    tab.click(sign_out_button)
+    for day in [12, 11] { shoot.make_current(day) }
+    wait(10s)
+    expect tab.has_text(css("body"), "has changed since")
+    expect shoot.day_stage(shoot.ngozi) == :ready_to_sign_out
+
+    tab.click(sign_out_button)
+    expect shoot.day_stage(shoot.ngozi) == :signed_out
+    for day in [12, 11] { shoot.make_current(day) }
+    expect shoot.day_stage(shoot.ngozi) == :ready_to_sign_out
+  })
+}
+
+test "a phone that's cut off doesn't say that its actor is done, or isn't called" with test_tabs {
+  play(() => {
+    week = Week()
+    week.shoot.sign_out(week.shoot.ngozi)
+    phone = week.phone("actor", each(week.shoot.ngozi, week.bisi))
+    shown = answer(phone)
+    phone.set_network(:offline)
+    expect becomes_true(10s, () => phone.is_visible("We can't check right now"))
+    for words in ["done", "called", "January"] { expect not phone.screen().contains(words) }
+    phone.set_network(:ok)
+    expect becomes_true(10s, () => answer(phone) == shown)
+  })
+}
+
+test "a release ends a sign-out, which stays ended when the release reopens" with test_tabs {
+  set_time_limit(2m)
+  play(() => {
+    week = Week()
+    shoot = week.shoot
+    shoot.sign_out(shoot.ngozi)
+    green = shoot.unit.add_drive("Green")
+    _ = Shoot { ..shoot, scene: week.seven, blue: green }.cover([1])
+    expect week.card("Ngozi") == ["Signed out"]
+    expect answer(week.phone("ngozi", shoot.ngozi)) == ["You're done for 11 January 2027"]
+
+    tab = shoot.unit.producer.open_tab("/")
+    tab.click(css("[aria-label=Ngozi] a", text: "Review and sign"))
+    tab.click("Sign the release")
+    expect week.card("Ngozi") == ["Clear to go home"]
+
+    shoot.unit.set_lost(green, true)
+    expect week.card("Ngozi") == ["Ready to sign out", "Next on 13 January 2027"]
+    tab.visit("/")
+    expect flags(tab) == ["Release reopened when Tunde reported the drive Green lost"]
   })
 }

@@ -30,6 +30,9 @@ view EntryRow(entry: Entry) {
         " "
         if entry.release is some(change) {
           <a href="/cast/{change.actor_id}" class.danger={change.step != :signed}>{entry.what}</a>
+        } else if entry.sign_out is some(change) {
+          <a href="/cast/{change.actor_id}" class.danger={change.step != :signed}>{entry.what}</a>
+          if change.step is :reopened(cause) { " when they {cause}" }
         } else {
           "{entry.what}"
         }

@@ -25,10 +25,12 @@ pub view ActorCard(standing: Standing, may_sign: Bool) {
       }
     </div>
     if standing.line_count > 0 { <CoverageBar standing={standing}/> }
-    if standing.last_step is some(step) { <LastStep step={step}/> }
     if standing.today is some(today) {
+      if standing.last_step is some(step) { <LastStep step={step} of={:release}/> }
+      if today.sign_out is some(step) { <LastStep step={step} of={:sign_out}/> }
       <TodayRows today={today}/>
     } else {
+      if standing.last_step is some(step) { <LastStep step={step}/> }
       for wait in standing.waits { <WaitRow wait={wait}/> }
     }
     match standing.stage {
@@ -37,6 +39,12 @@ pub view ActorCard(standing: Standing, may_sign: Bool) {
         <Icon name={icons.signature}/>"Review and sign"
       </a>
       :ready => <p class="muted">"Every line is covered. The producer has yet to sign."</p>
+      :needed if may_sign and standing.today?.stage == :ready_to_sign_out => <a
+        class="button primary"
+        href="/cast/{@actor.id}"
+      >
+        <Icon name={icons.moon}/>"Review and sign out"
+      </a>
       else => {}
     }
   </li>
@@ -57,14 +65,21 @@ view CoverageBar(standing: Standing) {
   </div>
 }
 
-pub view LastStep(step: Step) {
+// What a step is of. It's `unnamed` where it could only be a release's.
+pub table Subject | signed: Str      | withdrawn: Str       | reopened: Str {
+  unnamed         | "Signed"         | "Withdrawn"          | "Reopened"
+  release         | "Release signed" | "Release withdrawn"  | "Release reopened"
+  sign_out        | "Signed out"     | "Sign-out withdrawn" | "Sign-out reopened"
+}
+
+pub view LastStep(step: Step, of: Subject = :unnamed) {
   live who = step.byline.name
 
   <p class="last-step" class.reopened={step.step is :reopened(_)}>
     match step.step {
-      :signed => "Signed by {@who}, "
-      :withdrawn => "Withdrawn by {@who}, "
-      :reopened(cause) => "Reopened when {@who} {cause}, "
+      :signed => "{of.signed} by {@who}, "
+      :withdrawn => "{of.withdrawn} by {@who}, "
+      :reopened(cause) => "{of.reopened} when {@who} {cause}, "
     }
     <RelativeTime at={step.byline.at} is_past={true}/>
   </p>

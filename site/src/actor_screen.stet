@@ -2,16 +2,19 @@
 import ../../src/account
 import ../../src/parts { Evidence }
 import ../../src/releases { Release }
+import ../../src/sign_outs
 import ./actor_card { LastStep }
 import ./cast_forms { ActorMenu }
 import ./evidence_table { EvidenceTable }
 import ./release_sheet { ReleaseSheet }
 import ./shell { Shell }
+import ./sign_out_sheet { SignOutSheet }
 
 view ActorScreen(id: Text) at "/cast/{id}" in Shell {
   live me = await Server.account.me()
   live release = await Server.releases.one(id)
   live part = await Server.parts.evidence(id)
+  live sheet = await Server.sign_outs.one(id)
   live actor = @release.terms.actor
   live uncovered = @part.filter(it => not it.line.coverage.is_covered())
   live covered = @part.filter(it => it.line.coverage.is_covered())
@@ -27,12 +30,21 @@ view ActorScreen(id: Text) at "/cast/{id}" in Shell {
         <ActorMenu actor={@actor} may_remove={@release.stage is :no_lines}/>
       }
     </header>
+    <SignOutSheet
+      name={@actor.details.name}
+      sheet={@sheet}
+      may_sign_out={@me.rights.has(:sign_out)}
+    />
     match @release.stage {
       :no_lines => <p class="empty">
         "There's no release to sign until their lines are listed in "
         <a href="/scenes">"the scenes"</a> "."
       </p>
-      :needed => <StillNeeded release={@release} uncovered={@uncovered}/>
+      :needed => <StillNeeded
+        release={@release}
+        uncovered={@uncovered}
+        must_stay={(@sheet.today?.stage else :held) is :held}
+      />
       :ready | :released => <ReleaseSheet
         release={@release}
         part={@part}
@@ -56,7 +68,7 @@ view ActorScreen(id: Text) at "/cast/{id}" in Shell {
   </main>
 }
 
-view StillNeeded(release: Release, uncovered: List<Evidence>) {
+view StillNeeded(release: Release, uncovered: List<Evidence>, must_stay: Bool) {
   live to_shoot = uncovered.count(it => it.line.coverage.overall() is :to_shoot)
 
   <div class="alert verdict" class.danger={@to_shoot > 0} class.warning={@to_shoot == 0}>
@@ -64,8 +76,10 @@ view StillNeeded(release: Release, uncovered: List<Evidence>) {
       <b>"Not clear to wrap. "</b>
       if @to_shoot > 0 {
         "{@to_shoot.with_noun("line is", "lines are")} still to be shot."
-      } else {
+      } else if must_stay {
         "Everything is shot, but keep them until it's all accepted and on two drives."
+      } else {
+        "Everything is shot, but their release waits until it's all accepted and on two drives."
       }
     </p>
   </div>

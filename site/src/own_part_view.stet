@@ -39,7 +39,7 @@ view Answer(part: OwnPart) {
   <div
     class="card stack clapper answer"
     class.released={part.released_at is not none}
-    class.off={part.today?.stage == :not_called}
+    class.off={part.today?.stage is some(:signed_out | :not_called)}
     role="status"
   >
     if part.released_at is some(signed_at) {
@@ -48,6 +48,10 @@ view Answer(part: OwnPart) {
       <p>
         "Thank you, {part.actor.details.name}. Your release was signed on {locale.date_time(signed_at)}."
       </p>
+    } else if part.today is some(today) and today.stage is :signed_out {
+      <Icon name={icons.moon} class="picture"/>
+      <h1>"You're done for {dates.describe(today.date)}"</h1>
+      <NextDate lead="You're back on" today={today}/>
     } else if part.today is some(today) and today.stage is :not_called {
       <Icon name={icons.calendar_days} class="picture"/>
       <h1>"You aren't called on {dates.describe(today.date)}"</h1>
