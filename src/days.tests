@@ -179,7 +179,7 @@ fn Day.warning_before(self, move: Move) -> List<Text>? {
     else => return none
   }
 
-  @shoot.unit.crew.send(Server.warnings.reopened_by(loss))
+  @shoot.unit.crew.send(Server.warnings.reopened_by(loss)).releases
 }
 
 // ## Comparing

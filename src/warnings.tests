@@ -2,6 +2,7 @@ import test_tabs { BrowserTab, css }
 import server/scenarios { becomes_true, wait }
 import ./main { play }
 import ./on_set { Shoot }
+import ./week { Week }
 
 with scenarios, test_tabs
 
@@ -116,5 +117,93 @@ test "whenever a question can be answered, it names the release that a yes reope
     tab.click(yes)
     wait(5s)  // for the late request
     expect shoot.stages().1 == :needed and tab.count(css("dialog")) == 0
+  })
+}
+
+// ## Sign-outs
+
+test "the director is warned of both a release and a sign-out" {
+  play(() => {
+    week = Week()
+    shoot = week.shoot
+    shoot.sign_out(shoot.ngozi)
+    shoot.sign(shoot.emeka)
+    tab = shoot.unit.director.open_tab("/takes/{week.take_id}")
+    tab.click("Reject the sound of 4/1/1")
+    expect tab.is_visible("This reopens the signed release of Emeka, and the sign-out of Ngozi.")
+    expect shoot.day_stage(shoot.ngozi) == :signed_out
+    tab.click("Reject it")
+    for actor_id in [shoot.ngozi, shoot.emeka] { expect shoot.day_stage(actor_id) == :held }
+  })
+}
+
+test "the producer is warned before she takes a carried-over scene off its later day" {
+  set_time_limit(2m)
+  play(() => {
+    week = Week()
+    shoot = week.shoot
+    pair = [("Ngozi", shoot.ngozi, "Scene 4, line 1"), ("Emeka", shoot.emeka, "Scene 4, line 2")]
+    shoot.unit.set_lost(shoot.blue, true)
+    for (name, actor_id, line) in pair {
+      expect week.card(name) == ["Held", "1 to back up", line]
+      expect shoot.sign_out(actor_id) fails e and e.message.contains("is due")
+    }
+
+    shoot.put_on(12, [shoot.scene])
+    for (name, actor_id, line) in pair {
+      shoot.sign_out(actor_id)
+      expect week.card(name) == ["Signed out", "Carried over", line, "Next on 12 January 2027"]
+    }
+
+    tab = shoot.unit.producer.open_tab("/schedule")
+    tab.click("Take scene 4 off 12 January 2027")
+    expect tab.is_visible("This reopens the sign-outs of Emeka and Ngozi.")
+    tab.click("Take it off")
+    for (name, _, _) in pair { expect week.card(name)[0] == "Held: sign-out reopened" }
+  })
+}
+
+test "the producer is warned before she removes a day, redates it or changes the current one" {
+  play(() => {
+    shoot = Week().shoot
+    shoot.sign_out(shoot.ngozi)
+    tab = shoot.unit.producer.open_tab("/schedule")
+    (reopens, harmless) = ("This reopens the sign-out of Ngozi.", "No sign-out depends on it.")
+    for (day, item, warning) in [
+      (12, "Remove the day", harmless),
+      (13, "Remove the day", reopens),
+      (13, "Make it current", "This ends the sign-out of Ngozi."),
+      (11, "Have no current day", "This ends the sign-out of Ngozi."),
+    ] {
+      tab.click("Change {day} January 2027")
+      tab.click(item)
+      expect tab.is_visible(warning)
+      tab.click("Cancel")
+    }
+
+    for step in ["Change 13 January 2027", "Change the date"] { tab.click(step) }
+    for (date, warning) in [("2027-01-14", harmless), ("2027-01-10", reopens)] {
+      tab.type("New date", date)
+      expect becomes_true(5s, () => tab.is_visible(warning))
+    }
+
+    expect shoot.day_stage(shoot.ngozi) == :signed_out
+    tab.click("Redate it")
+    expect shoot.day_stage(shoot.ngozi) == :held
+  })
+}
+
+test "the warning on a line's new speaker names the sign-out that it reopens" {
+  play(() => {
+    week = Week()
+    shoot = week.shoot
+    shoot.sign_out(week.bisi)
+    tab = shoot.unit.producer.open_tab("/scenes/{shoot.scene}")
+    for step in ["Change line 1", "Edit the line"] { tab.click(step) }
+    warning = "With a new speaker, this line has to be shot again."
+    for (speaker, more) in [("Emeka", ""), ("Bisi", " This reopens the sign-out of Bisi.")] {
+      tab.type("Who speaks", speaker)
+      expect becomes_true(5s, () => tab.texts(css("dialog .alert")) == ["{warning}{more}"])
+    }
   })
 }

@@ -8,6 +8,7 @@ import ../../src/scenes
 import ../../src/schedule { ListedDay }
 import ./form_dialog { FormButtons, FormDialog }
 import ./layout { Field }
+import ./loss_warnings { WithWarning }
 
 pub view NewDayDialog(on.close) {
   <FormDialog title="Add a day" on.close={on.close()}>
@@ -37,7 +38,11 @@ pub view RedateDialog(day: ListedDay, on.close) {
       }
     >
       <Field label="New date" type="date" value={edit @draft} required autofocus/>
-      <FormButtons submit="Redate it" on.cancel={on.close()}/>
+      <WithWarning
+        loss={:date(day.id, @draft.value() else day.date)}
+        accept="Redate it"
+        on.cancel={on.close()}
+      />
     </form>
   </FormDialog>
 }

@@ -7,8 +7,10 @@ import ../../share/line_numbers
 import ../../src/cast { CastMember }
 import ../../src/lines { ListedLine, ScriptLine }
 import ../../src/pasting
+import ../../src/warnings { Loss }
 import ./form_dialog { FormButtons, FormDialog }
 import ./layout { Field }
+import ./loss_warnings { SignOutsReopened }
 
 table Method | label: Str {
   by_number  | "By number"
@@ -109,6 +111,7 @@ pub view EditLineDialog(line: ScriptLine, actors: List<CastMember>, on.close) {
   var draft = Draft.of(line.details)
   live is_recast = @draft.actor_id.value() != line.details.actor_id
   live is_reworded = not line.details.words.is_blank() and @draft.words.text() != line.details.words
+  live loss = Loss.rewrite(line.id, @draft.actor_id.value() else line.details.actor_id)
 
   <FormDialog title="Edit line {line.details.number}" on.close={on.close()}>
     <form
@@ -126,10 +129,14 @@ pub view EditLineDialog(line: ScriptLine, actors: List<CastMember>, on.close) {
       </label>
       <label>"Words" <textarea class="script" value={edit @draft.words}></textarea></label>
       if @is_recast {
-        <p class="alert warning">"With a new speaker, this line has to be shot again."</p>
+        <p class="alert warning">
+          "With a new speaker, this line has to be shot again." <SignOutsReopened loss={@loss}/>
+        </p>
       } else if @is_reworded {
         <p class="alert warning">
-          "With new words, this line has to be shot again, and a signed release reopens. Unless:"
+          "With new words, this line has to be shot again, and a signed release reopens."
+          <SignOutsReopened loss={@loss}/>
+          " Unless:"
         </p>
       }
       <label hidden={@is_recast or not @is_reworded}>

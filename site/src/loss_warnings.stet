@@ -1,12 +1,25 @@
-// What someone is told before they take away a verdict, a copy or a drive.
+// What someone is told before they take away a verdict, a copy, a drive or part of the schedule.
 import locale
-import ../../src/warnings { Loss }
+import ../../src/warnings { Loss, Reopened }
 import ./form_dialog { FormDialog }
 
-fn consequence(names: [Text]) -> Text {
-  if names.is_empty() { return "No signed release depends on it." }
-  releases = if names.size == 1 { "release" } else { "releases" }
-  "This reopens the signed {releases} of {locale.list(names)}."
+// As in "the signed releases of Emeka and Ngozi".
+fn those(what: Str, names: [Text]) -> List<Text> {
+  if names.is_empty() { return [] }
+  ["the {what}{if names.size == 1 { "" } else { "s" }} of {locale.list(names)}"]
+}
+
+fn is_about_schedule(loss: Loss) -> Bool {
+  loss is :day(_) | :date(_, _) | :scene_on_day(_, _) | :current_day
+}
+
+fn consequence(loss: Loss, reopened: Reopened) -> Text {
+  lost = those("signed release", reopened.releases) + those("sign-out", reopened.sign_outs)
+  if lost.is_empty() {
+    return "No {if is_about_schedule(loss) { "sign-out" } else { "signed release" }} depends on it."
+  }
+
+  "This {if loss is :current_day { "ends" } else { "reopens" }} {lost.join(", and ")}."
 }
 
 pub view LossDialog(loss: Loss, question: Str, accept: Str, on.confirm, on.close) {
@@ -25,18 +38,26 @@ pub view LossDialog(loss: Loss, question: Str, accept: Str, on.confirm, on.close
 // Goes around a form's fields. The warning follows what the producer signs meanwhile, and the form
 // can't be sent until it's there.
 pub view WithWarning(loss: Loss, accept: Str, on.cancel, children: view() = view() {}) {
-  live names = Server.warnings.reopened_by(loss)
+  live reopened = Server.warnings.reopened_by(loss)
 
-  if @names is some(names) {
-    <p role="status" class={if names.is_empty() { "muted" } else { "alert danger" }}>
-      {consequence(names)}
+  if @reopened is some(reopened) {
+    is_harmless = reopened.releases.is_empty() and reopened.sign_outs.is_empty()
+    <p role="status" class={if is_harmless { "muted" } else { "alert danger" }}>
+      {consequence(loss, reopened)}
     </p>
   } else {
-    <p class="muted">"Checking the signed releases…"</p>
+    <p class="muted">"Checking the signed releases and the sign-outs…"</p>
   }
   children()
   <footer>
     <button type="button" on.click={on.cancel()}>"Cancel"</button>
-    <button class="danger" disabled={@names is none}>{accept}</button>
+    <button class="danger" disabled={@reopened is none}>{accept}</button>
   </footer>
+}
+
+// A sentence to add to another warning, if there's a sign-out to name.
+pub view SignOutsReopened(loss: Loss) {
+  live reopened = Server.warnings.reopened_by(loss)
+
+  for lost in those("sign-out", @reopened?.sign_outs else []) { " This reopens {lost}." }
 }

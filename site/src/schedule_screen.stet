@@ -1,13 +1,13 @@
 // The shooting days in order, and the scenes that still need one.
 import calls
 import icons { Icon }
-import widgets/dialog
 import widgets/menus
 import ../../share/dates
 import ../../src/account
 import ../../src/day_sheets { DaySheet, SceneCount }
 import ../../src/schedule { Calendar, Choice, ListedDay }
 import ./day_forms { AddScenesDialog, NewDayDialog, RedateDialog }
+import ./loss_warnings { LossDialog }
 import ./shell { Shell }
 
 view ScheduleScreen() at "/schedule" in Shell {
@@ -95,18 +95,20 @@ view Left(count: Int) {
 view TakeOffButton(day: ListedDay, scene: SceneCount) {
   live decision = calls.deciding_on(day)
   live what = "scene {scene.number} off {dates.describe(day.date)}"
+  var is_asking = false
 
-  <button
-    class="ghost icon small"
-    aria-label="Take {@what}"
-    on.click={
-      if await dialog.confirm("Take {@what}?", accept: "Take it off", is_destructive: true) {
-        await Server.schedule.remove_scene(@decision.seen, scene.id)
-      }
-    }
-  >
+  <button class="ghost icon small" aria-label="Take {@what}" on.click={@is_asking = true}>
     <Icon name={icons.x}/>
   </button>
+  if @is_asking {
+    <LossDialog
+      loss={:scene_on_day(scene.id, day.id)}
+      question="Take {@what}?"
+      accept="Take it off"
+      on.confirm={await Server.schedule.remove_scene(@decision.seen, scene.id)}
+      on.close={@is_asking = false}
+    />
+  }
 }
 
 view DayMenu(sheet: DaySheet, revision: Size, is_current: Bool) {
@@ -115,31 +117,24 @@ view DayMenu(sheet: DaySheet, revision: Size, is_current: Bool) {
   live decision = calls.deciding_on(@day)
   var is_adding_scenes = false
   var is_redating = false
+  var is_removing = false
 
-  fn choose(chosen: ListedDay?) {
-    // allow(unchecked-edit): The question shows the day as it is at this moment.
-    seen = calls.Seen.of(Choice { day: chosen, revision })
-    question = if chosen is none { "Have no current day?" } else { "Make {@date} current?" }
-    if await dialog.confirm(question, accept: "Change the day") {
-      await Server.schedule.make_current(seen)
-    }
-  }
-
-  fn remove() {
-    if await dialog.confirm("Remove {@date}?", accept: "Remove", is_destructive: true) {
-      await Server.schedule.remove(@decision.seen)
-    }
-  }
+  // The current day may change while the question is open, so this keeps what it asked about.
+  var asked: Choice? = none
 
   <menus.Menu class="ghost icon small" aria-label="Change {@date}">
     view label() { <Icon name={icons.ellipsis}/> }
     <menus.MenuItem on.click={@is_adding_scenes = true}>"Add scenes"</menus.MenuItem>
     if is_current {
-      <menus.MenuItem on.click={await choose(none)}>"Have no current day"</menus.MenuItem>
+      <menus.MenuItem on.click={@asked = Choice { day: none, revision }}>
+        "Have no current day"
+      </menus.MenuItem>
     } else {
-      <menus.MenuItem on.click={await choose(@day)}>"Make it current"</menus.MenuItem>
+      <menus.MenuItem on.click={@asked = Choice { day: @day, revision }}>
+        "Make it current"
+      </menus.MenuItem>
       <menus.MenuItem on.click={@is_redating = true}>"Change the date"</menus.MenuItem>
-      <menus.MenuItem on.click={await remove()}>"Remove the day"</menus.MenuItem>
+      <menus.MenuItem on.click={@is_removing = true}>"Remove the day"</menus.MenuItem>
     }
   </menus.Menu>
   if @is_adding_scenes {
@@ -147,6 +142,27 @@ view DayMenu(sheet: DaySheet, revision: Size, is_current: Bool) {
       sheet={sheet}
       on.add={await Server.schedule.add_scenes(@decision.seen, value)}
       on.close={@is_adding_scenes = false}
+    />
+  }
+  if @asked is some(choice) {
+    <LossDialog
+      loss={:current_day}
+      question={if choice.day is none { "Have no current day?" } else { "Make {@date} current?" }}
+      accept="Change the day"
+      on.confirm={
+        // allow(unchecked-edit): No refresh changes what was asked.
+        await Server.schedule.make_current(calls.Seen.of(choice))
+      }
+      on.close={@asked = none}
+    />
+  }
+  if @is_removing {
+    <LossDialog
+      loss={:day(@day.id)}
+      question="Remove {@date}?"
+      accept="Remove"
+      on.confirm={await Server.schedule.remove(@decision.seen)}
+      on.close={@is_removing = false}
     />
   }
   if @is_redating {
