@@ -3,27 +3,31 @@
 import calls { Edit, Seen }
 import server/scenarios { TestClient }
 import ../share/progress { Progress }
+import ./activity
 import ./board { Standing }
 import ./copies
+import ./day_sheets
 import ./drives
+import ./due_lines { DayStage }
 import ./lines { ScriptLine }
 import ./main { play }
-import ./model { LineNumber, Model, ModelLine, Move, StepKind, TakeAge, Who }
-import ./on_set { Shoot }
+import ./model { LineNumber, Model, ModelLine, Move, Place, Plan, StepKind, TakeAge, Who }
+import ./on_set { january, Shoot }
 import ./own_part
 import ./people { invited }
 import ./releases { Stage }
 import ./take_cards { TakeCard }
 import ./takes
-import ./warnings { Loss }
+import ./warnings { Loss, Reopened }
 import ./film
 
 with scenarios
 
-// `phones` are the actors' own accounts, in Who's order.
+// `phones` are the actors' own accounts, in Who's order, and `scene_ids` are in Place's.
 data Day {
   shoot: Shoot,
   drive_ids: List<Text>,
+  scene_ids: List<Text>,
   phones: List<TestClient>,
   model: Model,
   turn: Int = 0,
@@ -35,6 +39,7 @@ fn Day.new() -> Day {
   var day = Day {
     shoot,
     drive_ids: [shoot.red, shoot.blue, shoot.unit.add_drive("Teal")],
+    scene_ids: [shoot.scene, shoot.unit.add_scene("5"), shoot.unit.add_scene("6")],
     phones: [],
     model: Model { lines: Map() },
   }
@@ -68,9 +73,25 @@ fn Day.shoot_well(edit self, numbers: List<LineNumber>) {
 // Returns whether the move was allowed.
 fn Day.make(edit self, move: Move) -> Bool {
   @turn += 1
-  (warned, known_steps) = (@warning_before(move), @model.steps.size)
+  (warned, earlier) = (@warning(@loss_in(move)), copy @model)
   is_allowed = @model.apply(move, @fresh_text())
-  @send(move) catch refusal {
+  @check_outcome(is_allowed, warned, earlier, () => @send(move))
+}
+
+fn Day.follow(edit self, plan: Plan) -> Bool {
+  (warned, earlier) = (@warning(@loss_in_plan(plan)), copy @model)
+  is_allowed = @model.follow(plan)
+  @check_outcome(is_allowed, warned, earlier, () => @send_plan(plan))
+}
+
+fn Day.check_outcome(
+  self,
+  is_allowed: Bool,
+  warned: Reopened?,
+  earlier: Model,
+  send: fn() fails calls.CallError,
+) -> Bool {
+  send() catch refusal {
     // Any other kind, as for a broken rule, would be the server's own fault.
     expect not is_allowed and refusal.kind is :invalid | :not_found
     return false
@@ -78,8 +99,11 @@ fn Day.make(edit self, move: Move) -> Bool {
 
   expect is_allowed
   if warned is some(names) {
-    reopened = @model.steps[known_steps..].map(step => Text(step.0.name))
-    expect names.map(name => name.lower_ascii()) == reopened.sorted()
+    reopened = @model.steps[earlier.steps.size..].map(step => Text(step.0.name))
+    expect names.releases.map(name => name.lower_ascii()) == reopened.sorted()
+    ended = earlier.signed_out.filter(who => not @model.signed_out.has(who))
+    expect names.sign_outs.map(name => name.lower_ascii())
+      == ended.map(it => Text(it.name)).sorted()
   }
 
   true
@@ -168,25 +192,68 @@ fn Day.edit_line(self, number: Int, is_correction: Bool, make_edit: fn(edit line
   )
 }
 
-// Whose releases the page says that this move would reopen, if it's one that the page warns of.
-fn Day.warning_before(self, move: Move) -> List<Text>? {
-  loss: Loss = match move {
+fn Day.send_plan(self, plan: Plan) {
+  (shoot, producer) = (@shoot, @shoot.unit.producer)
+  match plan {
+    :add_day(day) => shoot.add_day(day)
+    :redate(from, to) => shoot.redate(from, to)
+    :remove_day(day) => shoot.remove_day(day)
+    :put_on(place, day) => shoot.put_on(day, [@scene_ids[Int(place)]])
+    :take_off(place, day) => shoot.take_off(day, @scene_ids[Int(place)])
+    :make_current(day) => shoot.make_current(day.map(it => Int(it)))
+    :set_aside(:market, _, _) => fail calls.not_found()
+    :set_aside(place, who, true) =>
+      shoot.unit.add_lines(@scene_ids[Int(place)], @id_of(who), "{Int(who) + 1}")
+    :set_aside(place, who, false) => {
+      script = shoot.unit.lines_of(@scene_ids[Int(place)])
+      line =
+        script.first_where(it => it.details.actor_id == @id_of(who)) else fail calls.not_found()
+      producer.send(Server.lines.cut(Seen.of([
+        lines.ListedLine { id: line.id, details: line.details },
+      ])))
+    }
+    :sign_out(who) => shoot.sign_out(@id_of(who))
+    :withdraw_sign_out(who) => producer.send(shoot.withdrawing(@id_of(who)))
+  }
+}
+
+// ## Warnings
+// A move or a plan has a loss if it's one that the page warns of.
+
+fn Day.warning(self, loss: Loss?) -> Reopened? {
+  @shoot.unit.crew.send(Server.warnings.reopened_by(try loss))
+}
+
+fn Day.loss_in(self, move: Move) -> Loss? {
+  match move {
     :judge(age, track, none | some(:rejected)) if age < @model.takes.size =>
       :verdict(@card(age).id, track)
     :set_copy(age, drive, false) if age < @model.takes.size =>
       :one_copy(@card(age).id, @drive_ids[drive])
     :set_lost(drive, true) => :drive(@drive_ids[drive])
-    else => return none
+    :recast(number) if @model.lines.get(number) is some(line) =>
+      :rewrite(@line(number).id, @id_of(if line.speaker is :ngozi { :emeka } else { :ngozi }))
+    else => none
   }
+}
 
-  @shoot.unit.crew.send(Server.warnings.reopened_by(loss)).releases
+fn Day.loss_in_plan(self, plan: Plan) -> Loss? {
+  match plan {
+    :redate(from, to) if @model.days.has(from) => :date(@shoot.day(from).id, january(to))
+    :remove_day(day) if @model.days.has(day) => :day(@shoot.day(day).id)
+    :take_off(place, day) if @model.days.has(day) =>
+      :scene_on_day(@scene_ids[Int(place)], @shoot.day(day).id)
+    :make_current(day) if day.map(it => Int(it)) != @model.current => :current_day
+    else => none
+  }
 }
 
 // ## Comparing
 
 fn Day.compare(self) {
   producer = @shoot.unit.producer
-  :everyone(standings, _) = producer.send(Server.board.home()) else never
+  :everyone(standings, date) = producer.send(Server.board.home()) else never
+  expect date == @model.current.map(january)
   for who in Who.all {
     @compare_standing(who, standings.first_where(it => it.actor.id == @id_of(who)) else never)
     @compare_phone(who)
@@ -194,11 +261,55 @@ fn Day.compare(self) {
   }
 
   expect producer.send(Server.board.called_back_count())
-    == Who.all.count(who => @is_called_back(who))
+    == Who.all.count(who => @is_called_back(who) or @model.flagged.has(who))
+}
+
+fn Day.compare_schedule(self) {
+  sheets = @shoot.unit.crew.send(Server.day_sheets.all())
+  days = @model.days.keys().sorted()
+  expect sheets.days.map(sheet => sheet.day.date) == days.map(january)
+  for i, sheet in sheets.days {
+    places = Place.all.filter(place => (@model.days.get(days[i]) else never).has(place))
+    expect sheet.scenes.map(it => (it.id, it.uncovered_count))
+      == places.map(place => (@scene_ids[Int(place)], @model.left_in(place)))
+
+    for who in Who.all {
+      part = @model.part(who).filter(line => places.has(line.0))
+      left = if part.is_empty() { none } else { some(Int(part.count(it => it.1 is not :usable))) }
+      expect sheet.actors.first_where(it => it.id == @id_of(who))?.uncovered_count == left
+    }
+  }
+
+  expect sheets.need_a_day.map(it => it.id)
+    == Place.all.filter(place => @model.needs_a_day(place)).map(place => @scene_ids[Int(place)])
+
+  // The first page has only the newest steps.
+  entries = @shoot.unit.crew.send(Server.activity.newest(none)).entries
+  for who in Who.all {
+    shown = entries.filter_map(it => it.sign_out).filter(it => it.actor_id == @id_of(who))
+    steps = @model.sign_out_steps.filter(it => it.0 == who).map(it => it.1).reversed()
+    expect steps[..shown.size] == shown.map(it => kind_of(it.step))
+    expect @shoot.sheet(@id_of(who)).terms.basis.sign_out_steps == steps.size
+  }
+}
+
+fn Day.compare_today(self, who: Who, today: board.Today?) {
+  expect today?.stage == @day_stage_of(who)
+  shown = today else return
+  for progress in Progress.all {
+    expect (shown.due.first_where(it => it.progress == progress)?.count else 0)
+      == @model.due(who).count(it => it == progress)
+  }
+
+  expect shown.carried_over.map(it => it.scene_id)
+    == @model.carried_over(who).map(place => @scene_ids[Int(place)])
+  expect shown.next_date == @model.next_day(who).map(january)
+  expect (shown.sign_out?.step is some(:reopened(_))) == @model.flagged.has(who)
 }
 
 fn Day.compare_standing(self, who: Who, standing: Standing) {
-  progresses = @model.numbers_of(who).map(number => @model.progress(number))
+  progresses = @model.part(who).map(line => line.1)
+  @compare_today(who, standing.today)
   expect standing.stage == @stage_of(who) and standing.is_called_back == @is_called_back(who)
   expect standing.last_step.map(it => kind_of(it.step)) == @model.steps_of(who).last()
   expect standing.line_count == progresses.size
@@ -212,15 +323,33 @@ fn Day.compare_standing(self, who: Who, standing: Standing) {
 fn Day.compare_phone(self, who: Who) {
   :own(some(part)) = @phones[Int(who)].send(Server.board.home()) else never
   expect (part.released_at is not none) == @model.is_signed(who)
-  expect part.lines.map(line => (line.number, line.words, line.is_covered))
+  expect part.today == @day_stage_of(who).map(stage => own_part.OwnDay {
+    date: january(@model.current else never),
+    stage,
+    due_count: @model.due(who).size,
+    next_date: @model.next_day(who).map(january),
+  })
+
+  expect part.lines.size == @model.part(who).size
+  expect part.lines
+      .filter(line => line.scene == "4")
+      .map(line => (line.number, line.words, line.is_covered))
     == @model.numbers_of(who)
       .map(number => (number, @model.line(number).words, @model.progress(number) is :usable))
 }
 
 fn Day.stage_of(self, who: Who) -> Stage {
   if @model.is_signed(who) { return :released }
-  if @model.numbers_of(who).is_empty() { return :no_lines }
+  if @model.part(who).is_empty() { return :no_lines }
   if @model.is_all_covered(who) { :ready } else { :needed }
+}
+
+fn Day.day_stage_of(self, who: Who) -> DayStage? {
+  if @model.signed_out.has(who) { return :signed_out }
+  if @model.current is none or @stage_of(who) is :released | :no_lines { return none }
+  if not @model.due(who).is_empty() { return :held }
+  if @model.is_all_covered(who) { return :ready_for_release }
+  if @model.is_called(who) { :ready_to_sign_out } else { :not_called }
 }
 
 fn Day.is_called_back(self, who: Who) -> Bool {
@@ -295,5 +424,83 @@ test "a day with every kind of move" {
     expect day.model.steps_of(:ngozi) == [:signed, :reopened, :signed, :reopened]
     expect day.model.steps_of(:emeka)
       == [:signed, :reopened, :signed, :reopened, :signed, :withdrawn]
+  })
+}
+
+// ## Days with a schedule
+
+// The market is on the 11th, which is current. Each actor has an aside on a later day, and is
+// signed out.
+fn scheduled_day() -> Day {
+  var day = Day()
+  opening: List<Plan> = [
+    :add_day(11), :add_day(12), :add_day(13),
+    :put_on(:market, 11), :put_on(:bus, 12), :put_on(:parlor, 13), :make_current(11),
+    :set_aside(:parlor, :ngozi, true), :set_aside(:bus, :emeka, true),
+    :sign_out(:ngozi), :sign_out(:emeka),
+  ]
+
+  for plan in opening { expect day.follow(plan) }
+  day
+}
+
+// Drawn plans seldom leave anyone free to go. So after each few, the producer puts what's left on
+// the last day, tries to make an earlier one current if she has to, and tries to sign both out.
+data Shift { steps: [(Move, Plan, Plan); 2], restart_on: model.DayNumber }
+
+test "every screen agrees with the model after every move and every plan" (shifts: [Shift; 4]) {
+  set_time_limit(10m)
+  play(() => {
+    var day = scheduled_day()
+    for Shift { steps, restart_on } in shifts {
+      for (move, first, second) in steps {
+        _ = day.make(move)
+        day.compare()
+        for plan in [first, second] {
+          _ = day.follow(plan)
+          day.compare()
+        }
+
+        day.compare_schedule()
+      }
+
+      _ = day.follow(:add_day(14))
+      if day.model.current is none | some(14) { _ = day.follow(:make_current(restart_on)) }
+      for place in Place.all {
+        if day.model.left_in(place) > 0 { _ = day.follow(:put_on(place, 14)) }
+      }
+
+      day.compare()
+      for who in Who.all { _ = day.follow(:sign_out(who)) }
+      day.compare()
+    }
+  })
+}
+
+test "a day with every kind of plan" {
+  play(() => {
+    var day = scheduled_day()
+    plans: List<Plan> = [
+      :withdraw_sign_out(:emeka),
+      :redate(13, 14),
+      :take_off(:parlor, 14),  // This reopens Ngozi's.
+      :put_on(:parlor, 12),
+      :put_on(:parlor, 11),  // Her aside is carried over.
+      :sign_out(:ngozi),
+      :remove_day(12),
+      :set_aside(:bus, :emeka, false),
+      :sign_out(:emeka),
+      :make_current(14),
+      :make_current(none),
+    ]
+
+    for plan in plans {
+      expect day.follow(plan)
+      day.compare()
+      day.compare_schedule()
+    }
+
+    expect day.model.sign_out_steps.filter(it => it.0 is :ngozi).map(it => it.1)
+      == [:signed, :reopened, :signed, :reopened]
   })
 }

@@ -27,6 +27,24 @@ pub type Move =
   | sign(Who)
   | withdraw(Who)
 
+// Every take and numbered line is in the market. An actor may also have an aside in each other
+// place, which is a line that's never shot.
+pub type Place = market | bus | parlor
+
+// A date in January.
+pub type DayNumber = Int where 11 <= it <= 14
+
+pub type Plan =
+  | add_day(DayNumber)
+  | redate(DayNumber, DayNumber)
+  | remove_day(DayNumber)
+  | put_on(Place, DayNumber)
+  | take_off(Place, DayNumber)
+  | make_current(DayNumber?)
+  | set_aside(Place, Who, Bool)
+  | sign_out(Who)
+  | withdraw_sign_out(Who)
+
 pub type StepKind = signed | withdrawn | reopened
 
 pub data ModelLine { speaker: Who, words: Text }
@@ -43,6 +61,12 @@ pub data Model {
   takes: List<ModelTake> = [],  // newest first
   lost: List<Int> = [],
   steps: List<(Who, StepKind)> = [],
+  asides: List<(Place, Who)> = [],
+  days: Map<Int, List<Place>> = Map(),
+  current: Int? = none,
+  signed_out: List<Who> = [],
+  flagged: List<Who> = [],
+  sign_out_steps: List<(Who, StepKind)> = [],
 }
 
 // ## What it knows
@@ -57,8 +81,12 @@ pub fn Model.steps_of(self, who: Who) -> List<StepKind> {
 
 pub fn Model.is_signed(self, who: Who) -> Bool { @steps_of(who).last() == :signed }
 
-pub fn Model.is_all_covered(self, who: Who) -> Bool {
-  @numbers_of(who).all(number => @progress(number) is :usable)
+pub fn Model.is_all_covered(self, who: Who) -> Bool { @part(who).all(line => line.1 is :usable) }
+
+// Where each of their lines is, and how far it has come.
+pub fn Model.part(self, who: Who) -> List<(Place, Progress)> {
+  @numbers_of(who).map(number => (Place.market, @progress(number)))
+    + @asides.filter(aside => aside.1 == who).map(aside => (aside.0, Progress.to_shoot))
 }
 
 pub fn Model.progress(self, number: Int) -> Progress {
@@ -87,17 +115,71 @@ fn was_recorded(shot: ModelTake, track: Track) -> Bool {
   shot.recording != if track is :picture { :sound_only } else { :picture_only }
 }
 
+fn Model.is_on(self, place: Place, day: Int?) -> Bool {
+  @days.any((number, places) => day == number and places.has(place))
+}
+
+fn Model.later_days(self) -> List<Int> {
+  @days.keys().filter(day => @current is some(today) and day > today).sorted()
+}
+
+fn Model.is_on_later_day(self, place: Place) -> Bool {
+  @later_days().any(day => @is_on(place, day))
+}
+
+fn Model.uncovered(self, who: Who) -> List<(Place, Progress)> {
+  @part(who).filter(line => line.1 is not :usable)
+}
+
+pub fn Model.due(self, who: Who) -> List<Progress> {
+  @uncovered(who).filter(line => not @is_on_later_day(line.0)).map(line => line.1)
+}
+
+pub fn Model.carried_over(self, who: Who) -> List<Place> {
+  Place.all.filter(place => {
+    @uncovered(who).any(line => line.0 == place)
+      and @is_on(place, @current)
+      and @is_on_later_day(place)
+  })
+}
+
+pub fn Model.next_day(self, who: Who) -> Int? {
+  @later_days().first_where(day => @uncovered(who).any(line => @is_on(line.0, day)))
+}
+
+pub fn Model.is_called(self, who: Who) -> Bool { @part(who).any(line => @is_on(line.0, @current)) }
+
+pub fn Model.left_in(self, place: Place) -> Int {
+  Who.all.sum(who => @uncovered(who).count(line => line.0 == place))
+}
+
+pub fn Model.needs_a_day(self, place: Place) -> Bool {
+  is_planned = @days.any((day, places) => places.has(place) and day >= (@current else 0))
+  @left_in(place) > 0 and not is_planned
+}
+
 // ## Moves
 
 // Returns whether the move is allowed. `words` are for a line that gets new ones.
 pub fn Model.apply(edit self, move: Move, words: Str) -> Bool {
   if not @allows(move) { return false }
   @make(move, words)
+  @settle()
+  true
+}
+
+fn Model.settle(edit self) {
   for who in Who.all {
     if @is_signed(who) and not @is_all_covered(who) { @steps.push((who, :reopened)) }
+    if @is_signed(who) { set(edit @signed_out, who, false) }
+    if @due(who).is_empty() {
+      set(edit @flagged, who, false)
+    } else if @signed_out.has(who) {
+      set(edit @signed_out, who, false)
+      set(edit @flagged, who, true)
+      @sign_out_steps.push((who, :reopened))
+    }
   }
-
-  true
 }
 
 fn Model.allows(self, move: Move) -> Bool {
@@ -117,7 +199,7 @@ fn Model.allows(self, move: Move) -> Bool {
     :judge(age, track, _) => @takes.get(age) is some(shot) and was_recorded(shot, track)
     :set_copy(age, drive, is_there) => age < @takes.size and not (is_there and @lost.has(drive))
     :set_lost(_, _) | :edit_drive(_) => true
-    :sign(who) => not @is_signed(who) and not @numbers_of(who).is_empty() and @is_all_covered(who)
+    :sign(who) => not @is_signed(who) and not @part(who).is_empty() and @is_all_covered(who)
     :withdraw(who) => @is_signed(who)
   }
 }
@@ -176,7 +258,58 @@ fn Model.forget(edit self, number: Int) {
   for edit shot in @takes { set(edit shot.lines, number, false) }
 }
 
-fn set(edit members: List<Int>, member: Int, is_in: Bool) {
+fn set<T: Equal + Copy + Owned>(edit members: List<T>, member: T, is_in: Bool) {
   members.retain(it => it != member)
   if is_in { members.push(member) }
+}
+
+// ## Plans
+
+// Returns whether the plan is allowed.
+pub fn Model.follow(edit self, plan: Plan) -> Bool {
+  if not @allows_plan(plan) { return false }
+  match plan {
+    :add_day(day) => @days[day] = []
+    :redate(from, to) => {
+      places = @days.swap_remove(from) else never
+      @days[to] = places
+    }
+    :remove_day(day) => _ = @days.swap_remove(day)
+    :put_on(place, day) => set(edit @days.get_or_insert(day, []), place, true)
+    :take_off(place, day) => set(edit @days.get_or_insert(day, []), place, false)
+    :make_current(day) => {
+      chosen = day.map(it => Int(it))
+      if chosen != @current { (@current, @signed_out, @flagged) = (chosen, [], []) }
+    }
+    :set_aside(place, who, is_there) => set(edit @asides, (place, who), is_there)
+    :sign_out(who) => {
+      @signed_out.push(who)
+      @sign_out_steps.push((who, :signed))
+    }
+    :withdraw_sign_out(who) => {
+      set(edit @signed_out, who, false)
+      @sign_out_steps.push((who, :withdrawn))
+    }
+  }
+
+  @settle()
+  true
+}
+
+fn Model.allows_plan(self, plan: Plan) -> Bool {
+  match plan {
+    :add_day(day) => not @days.has(day)
+    :redate(from, to) =>
+      @days.has(from) and (to == from or (@current != from and not @days.has(to)))
+    :remove_day(day) => @days.has(day) and @current != day
+    :put_on(_, day) | :take_off(_, day) | :make_current(some(day)) => @days.has(day)
+    :make_current(none) => true
+    :set_aside(place, who, is_there) => place != :market and @asides.has((place, who)) != is_there
+    :sign_out(who) => @current is not none
+      and not @is_signed(who)
+      and not @signed_out.has(who)
+      and not @part(who).is_empty()
+      and @due(who).is_empty()
+    :withdraw_sign_out(who) => @signed_out.has(who)
+  }
 }
