@@ -13,6 +13,7 @@ import ./cast
 import ./takes
 import ./title
 import ./warnings
+import ./week { Week }
 
 with scenarios
 
@@ -78,6 +79,11 @@ fn shoot_for(unit: Unit, name: Str) -> Shoot {
   shoot = Shoot { unit, scene, ngozi, emeka, red, blue }
   _ = (shoot.cover([1, 2]), shoot.log([1], [red]))
   shoot.sign(emeka)
+  day = shoot.calendar().days.size + 1
+  shoot.add_day(day, scene_ids: [scene])
+  shoot.make_current(day)
+  shoot.sign_out(ngozi)
+  unit.producer.send(shoot.withdrawing(ngozi))
 
   extra = shoot.release(unit.add_actor("Extra {name}")).terms.actor
   unit.producer.send(Server.cast.remove(Seen.of(extra)))
@@ -127,6 +133,28 @@ test "an actor can't tell what another actor says" {
       ngozi,
       () => give_emeka(shoot, "I killed him."),
       () => give_emeka(shoot, "I was at home all night."),
+    )
+  })
+}
+
+test "an actor can't tell when someone else is called, or whether they're signed out" {
+  set_time_limit(10m)
+  two_worlds.run(play, worlds => {
+    week = Week()
+    shoot = week.shoot
+    ngozi = linked_actor(shoot, "ngozi")
+    shoot.sign_out(shoot.ngozi)
+    pry(
+      edit worlds,
+      shoot,
+      shoot.unit.producer,
+      ngozi,
+      () => shoot.unit.producer.post_call(shoot.signing_out(week.bisi)),
+      () => {
+        shoot.redate(12, 25)
+        shoot.put_on(13, [week.nine])
+        shoot.unit.producer.post_call(Server.schedule.add(january(12)))
+      },
     )
   })
 }

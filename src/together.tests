@@ -1,5 +1,5 @@
 // What happens between people: races, lost replies, crashes and screens that are behind.
-import calls { Edit }
+import calls { Edit, Seen }
 import tasks
 import test_tabs { css }
 import server/scenarios { becomes_true, kill, start, wait }
@@ -10,6 +10,9 @@ import ./releases
 import ./takes
 import ./copies
 import ./lines
+import ./week { Week }
+import ./schedule
+import ./board
 
 with scenarios
 
@@ -31,6 +34,38 @@ test "whichever of a signature and a rejection lands first, the actor isn't left
     expect shoot.stages() == (:needed, :needed)
     steps = shoot.release(shoot.emeka).steps.map(it => it.step)
     expect steps.is_empty() or steps == [:signed, :reopened("rejected the sound of take 4/1/1")]
+  })
+}
+
+type Rival = rejection | day_removed | next_day | second_press
+
+test "whichever of a sign-out and a rival lands first, nobody's signed out twice or wrongly" {
+  (rival, first) = (each(Rival.all), each(0, 1))
+  play(() => {
+    week = Week()
+    (shoot, producer) = (week.shoot, week.shoot.unit.producer)
+    sends = [
+      (producer, shoot.signing_out(shoot.ngozi)),
+      match rival {
+        :rejection => (shoot.unit.director, shoot.judging(week.take_id, :sound, :rejected))
+        :day_removed => (producer, Server.schedule.remove(Seen.of(shoot.day(13))))
+        :next_day => (producer, shoot.making_current(12))
+        :second_press => (producer, shoot.signing_out(shoot.ngozi))
+      },
+    ]
+
+    simulate(only: [], () => {
+      _ = tasks.map_index(2, i => sends[(first + i) % 2].0.post_call(sends[(first + i) % 2].1))
+    })
+
+    signings = shoot.latest(3).count(entry => entry.contains("signed out Ngozi"))
+    is_flagged = producer.send(Server.board.called_back_count()) == 1
+    expect match rival {
+      :rejection | :day_removed =>
+        shoot.day_stage(shoot.ngozi) == :held and is_flagged == (signings == 1)
+      :next_day => shoot.day_stage(shoot.ngozi) == :not_called and not is_flagged
+      :second_press => shoot.day_stage(shoot.ngozi) == :signed_out and signings == 1
+    }
   })
 }
 
