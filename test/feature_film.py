@@ -3,9 +3,11 @@
 
 It has 20 actors, 100 scenes, 1,500 lines and 1,500 takes. Every actor is released, and then one lost
 drive has to reopen them all. It prints how long each screen's query takes at that size, and so
-do the largest paste, copy and page of corrections.
+do the largest paste, copy and page of corrections. Then every scene goes on each of 100 days, and
+everyone is signed out and called back.
 """
 import contextlib
+import datetime
 import http.client
 import json
 import os
@@ -103,6 +105,17 @@ def stages(producer, actors):
     return {producer.call("releases/one", actor_id=actor)["stage"] for actor in actors}
 
 
+def day_stages(producer, actors):
+    return {producer.call("sign_outs/one", actor_id=actor)["today"]["stage"] for actor in actors}
+
+
+def sign_out_everyone(producer, actors):
+    terms = [producer.call("sign_outs/one", actor_id=actor)["terms"] for actor in actors]
+    for seen in terms[:-1]:
+        producer.call("sign_outs/sign", seen=seen)
+    timed(producer, "sign_outs/sign", seen=terms[-1])
+
+
 with server({}):
     pass
 
@@ -144,3 +157,28 @@ with server(SETTINGS):
         was = producer.call("lines/update", id=line["id"], change=change, is_correction=True)
     newest = timed(director, "activity/newest")["entries"][0]
     assert newest["wordings"] == {"before": "ọ" * 5_000, "after": "ẹ" * 5_000}
+
+    # Every line is uncovered again, and carried over to each of the later days.
+    lost = next(drive for drive in producer.call("drives/list") if drive["id"] == green)
+    producer.call("drives/set_lost", seen=lost, revision=0, is_lost=True)
+    for offset in range(100):
+        producer.call("schedule/add", date=str(datetime.date(2027, 1, 11) + datetime.timedelta(offset)))
+    days = producer.call("schedule/calendar")["days"]
+    for day in days[:-1]:
+        producer.call("schedule/add_scenes", seen=day, scene_ids=[*scenes, scene])
+    timed(producer, "schedule/add_scenes", seen=days[-1], scene_ids=[*scenes, scene])
+    producer.call("schedule/make_current", seen={"day": days[0], "revision": 0})
+    sign_out_everyone(producer, actors)
+    for name in ["board/home", "board/called_back_count", "day_sheets/all"]:
+        timed(producer, name)
+    timed(producer, "sign_outs/one", actor_id=actors[0])
+    timed(producer, "schedule/remove", seen=days[1])
+    timed(producer, "schedule/make_current", seen={"day": days[-2], "revision": 1})
+    sign_out_everyone(producer, actors)
+
+with server(SETTINGS):
+    assert day_stages(producer, actors) == {"signed_out"}
+    timed(producer, "schedule/redate", id=days[-1]["id"], change={"was": days[-1]["date"], "now": "2027-01-01"})
+    assert day_stages(producer, actors) == {"held"}
+    assert producer.call("board/called_back_count") == 20
+    assert len(timed(producer, "day_sheets/all")["days"]) == 99
