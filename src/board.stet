@@ -77,6 +77,10 @@ fn standing(db: State, film: Film, actor: CastMember) -> Standing {
     (result.covered_count == result.line_count) == is_all_covered
   }
 
+  claim if succeeds {
+    result.today?.stage == due_lines.first_that_fits(film, actor.id)
+  }
+
   part = parts.lines_of(film, actor.id)
   Standing {
     actor,

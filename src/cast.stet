@@ -79,6 +79,7 @@ export mutation remove(edit db: State, edit tx: Tx, seen: Seen<CastMember>) {
     invariant film.history.size() >= start.history.size()
     invariant every key: Text {
       film.history.row(key)?.release == start.history.row(key)?.release
+        and film.history.row(key)?.sign_out == start.history.row(key)?.sign_out
     }
 
     if actor_id != id { continue }

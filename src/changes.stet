@@ -33,7 +33,10 @@ pub fn keeps_current_day(before: Film, after: Film) -> Bool {
   has_changed = after.current_day_id != before.current_day_id
   is_counted(has_changed, before.day_revision, after.day_revision)
     and (not has_changed or after.current_day_id.map(id => after.days.has(id)) != false)
-    and after.days.all_changes(before.days, (id, _, _) => before.current_day_id != id)
+    and after.days.all_changes(
+      before.days,
+      (id, old_day, _) => old_day is none or before.current_day_id != id,
+    )
 }
 
 pub fn leaves_speakers(before: Film, after: Film) -> Bool {
@@ -108,10 +111,20 @@ fn is_counted(has_changed: Bool, earlier: Size, later: Size) -> Bool {
 pub fn keeps_labels_apart(before: Film, after: Film) -> Bool {
   after.drives.all_changes(before.drives, (id, old_drive, new_drive) => {
     drive = new_drive else return true
-    old_drive?.label == drive.label or after.drives.all().to_list().all(((other_id, other)) => {
-      other_id == id or drives.label_key(other.label) != drives.label_key(drive.label)
-    })
+    old_drive?.label == drive.label or is_only_label(after, id, drives.label_key(drive.label))
   })
+}
+
+fn is_only_label(film: Film, id: Str, key: Str) -> Bool {
+  claim result == every other_id: Text {
+    if other_id != id and film.drives.row(other_id) is some(other) {
+      drives.label_key(other.label) != key
+    }
+  }
+
+  film.drives.all()
+    .to_list()
+    .all(((other_id, other)) => other_id == id or drives.label_key(other.label) != key)
 }
 
 pub fn copies_to_working_drives(before: Film, after: Film) -> Bool {
@@ -173,7 +186,10 @@ pub fn signs_by_itself(before: Film, after: Film) -> Bool {
   after.signatures.all_changes(before.signatures, (_, _, later) => later is none)
     or (leaves_script(before, after)
       and leaves_takes_and_drives(before, after)
-      and after.history.all_changes(before.history, (_, _, event) => event?.release is not none))
+      and leaves_schedule(before, after)
+      and after.history.all_changes(before.history, (_, _, event) => {
+        event?.release is not none or event?.sign_out?.step is some(:reopened(_))
+      }))
 }
 
 pub fn signs_only_for_speakers(before: Film, after: Film) -> Bool {
@@ -228,11 +244,25 @@ pub fn records_lines_and_takes(before: Film, after: Film) -> Bool {
 pub fn records_rewordings(before: Film, after: Film) -> Bool {
   after.words.all_changes(before.words, (line_id, old_words, new_words) => {
     (some(earlier), some(later)) = (old_words, new_words) else return true
-    after.history.all_with_key(it => it.reworded, line_id).keys().any(id => {
-      not before.history.has(id)
-        and after.history.get(id)?.rewording == Rewording { line_id, before: earlier, after: later }
+    has_new_rewording(before.history, after.history, Rewording {
+      line_id,
+      before: earlier,
+      after: later,
     })
   })
+}
+
+fn has_new_rewording(before: History, after: History, rewording: Rewording) -> Bool {
+  claim result == any id: Text {
+    before.row(id) is none and after.row(id)?.rewording == rewording
+  }
+
+  ids = after.all_with_key(it => it.reworded, rewording.line_id).keys()
+  prove every id: Text {
+    ids.has(id) == (after.row(id)?.rewording?.line_id == rewording.line_id)
+  }
+
+  ids.any(id => not before.has(id) and after.get(id)?.rewording == rewording)
 }
 
 pub fn records_links(before: Film, after: Film) -> Bool {

@@ -3,6 +3,7 @@
 import time { Date }
 import ./coverage
 import ./film { Film }
+import ./releases
 
 // ## The rule, as the producer gives it
 // These are only for claims, and share no code with the functions below.
@@ -20,10 +21,6 @@ spec fn is_on_later_date(film: Film, scene_id: Str, date: Date) -> Bool {
     and any day_id in scene.day_ids { film.days.row(day_id)?.date == date }
 }
 
-spec fn is_left_for(film: Film, line_id: Str, actor_id: Str) -> Bool {
-  film.lines.row(line_id)?.actor_id == actor_id and not coverage.is_covered(film, line_id)
-}
-
 pub spec fn is_due(film: Film, line_id: Str) -> Bool {
   film.lines.row(line_id) is some(line)
     and not coverage.is_covered(film, line_id)
@@ -36,12 +33,16 @@ pub spec fn has_none_due(film: Film, actor_id: Str) -> Bool {
   }
 }
 
+spec fn is_left_until(film: Film, line_id: Str, date: Date) -> Bool {
+  film.lines.row(line_id) is some(line)
+    and not coverage.is_covered(film, line_id)
+    and is_on_later_date(film, line.scene_id, date)
+}
+
 // Whether a later day with this date has an uncovered line of theirs.
-pub spec fn is_wanted_on(film: Film, actor_id: Str, date: Date) -> Bool {
+spec fn is_wanted_on(film: Film, actor_id: Str, date: Date) -> Bool {
   any line_id: Text {
-    is_left_for(film, line_id, actor_id)
-      and film.lines.row(line_id) is some(line)
-      and is_on_later_date(film, line.scene_id, date)
+    film.lines.row(line_id)?.actor_id == actor_id and is_left_until(film, line_id, date)
   }
 }
 
@@ -49,6 +50,24 @@ pub spec fn is_next_date(film: Film, actor_id: Str, next: Date?) -> Bool {
   (if next is some(date) { is_wanted_on(film, actor_id, date) }) and every other: Date {
     if is_wanted_on(film, actor_id, other) { next is some(date) and date <= other }
   }
+}
+
+spec fn has_line_today(film: Film, actor_id: Str) -> Bool {
+  any line_id: Text {
+    film.lines.row(line_id) is some(line)
+      and line.actor_id == actor_id
+      and film.scenes.row(line.scene_id) is some(scene)
+      and any day_id in scene.day_ids { film.current_day_id == day_id }
+  }
+}
+
+pub spec fn first_that_fits(film: Film, actor_id: Str) -> DayStage? {
+  if not has_current_day(film) or film.signatures.row(actor_id) is not none { return none }
+  if film.sign_outs.row(actor_id) is not none { return :signed_out }
+  if not releases.has_a_line(film, actor_id) { return none }
+  if not has_none_due(film, actor_id) { return :held }
+  if coverage.is_all_covered(film, actor_id) { return :ready_for_release }
+  if has_line_today(film, actor_id) { :ready_to_sign_out } else { :not_called }
 }
 
 // ## The code
@@ -94,10 +113,14 @@ pub fn has_due_line(film: Film, actor_id: Str) -> Bool {
 pub fn next_date(film: Film, actor_id: Str) -> Date? {
   claim is_next_date(film, actor_id, result)
 
-  coverage.line_ids_of(film, actor_id).flat_map(id => dates_wanted(film, id)).min()
+  dates = coverage.line_ids_of(film, actor_id).flat_map(id => dates_wanted(film, id))
+  prove every date: Date { dates.has(date) == is_wanted_on(film, actor_id, date) }
+  dates.min()
 }
 
 fn dates_wanted(film: Film, line_id: Str) -> List<Date> {
+  claim every date: Date { result.has(date) == is_left_until(film, line_id, date) }
+
   line = film.lines.get(line_id) else return []
   dates = later_dates(film, line.scene_id)
   if dates.is_empty() or coverage.of_line(film, line_id).is_covered() { [] } else { dates }
@@ -109,6 +132,8 @@ pub type DayStage = signed_out | held | ready_for_release | ready_to_sign_out | 
 
 // It's none if no day is current, if they're released, or if they have no lines and no sign-out.
 pub fn stage_of(film: Film, actor_id: Str) -> DayStage? {
+  claim result == first_that_fits(film, actor_id)
+
   if current_date(film) is none or film.signatures.has(actor_id) { return none }
   if film.sign_outs.has(actor_id) { return :signed_out }
   lines = film.lines.all_with_key(it => it.actor, actor_id).values()

@@ -77,6 +77,20 @@ spec fn rewords_nothing(before: Film, after: Film) -> Bool {
   }
 }
 
+// Whether no revision has gone down, and each line that's new or gone has raised its actor's.
+spec fn counts_new_and_gone(before: Film, after: Film) -> Bool {
+  (every actor_id: Text {
+    after.line_revision(actor_id) >= before.line_revision(actor_id)
+  })
+    and every id: Text {
+      is_same = after.lines.row(id) == before.lines.row(id)
+        and identical(after.words.row(id), before.words.row(id))
+      if not is_same and (before.lines.row(id) else after.lines.row(id)) is some(line) {
+        after.line_revision(line.actor_id) > before.line_revision(line.actor_id)
+      }
+    }
+}
+
 pub fn add_all(edit film: Film, edit tx: Tx, scene_id: Str, added: [Details]) {
   claim if succeeds {
     every details in added { has_line(film, scene_id, details) }
@@ -96,6 +110,7 @@ pub fn add_all(edit film: Film, edit tx: Tx, scene_id: Str, added: [Details]) {
     }
 
     invariant rewords_nothing(old film, film)
+    invariant counts_new_and_gone(old film, film)
 
     check_number_is_free(film, scene_id, details.number)
     insert(edit film, tx.new_id(), scene_id, details)
@@ -213,6 +228,12 @@ export mutation cut(user: User, edit db: State, edit tx: Tx, seen: Seen<List<Lis
     invariant every id: Text {
       film.words.row(id) is none or identical(film.words.row(id), start.words.row(id))
     }
+
+    invariant every id: Text {
+      film.lines.row(id) is none or film.lines.row(id) == start.lines.row(id)
+    }
+
+    invariant counts_new_and_gone(start, film)
 
     remove(edit film, line.id)
   }

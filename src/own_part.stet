@@ -20,7 +20,7 @@ pub data OwnDay { date: Date, stage: DayStage, due_count: Int, next_date: Date? 
 
 pub data OwnPart { actor: CastMember, released_at: Moment?, lines: List<OwnLine>, today: OwnDay? }
 
-// Whether it has just that actor's lines, and is right about each one and about their release.
+// Whether it has just that actor's lines, and is right about each one, their release and their day.
 pub spec fn is_true_of(film: Film, own: OwnPart) -> Bool {
   has_own_lines = every line_id: Text {
     (any line in own.lines { line.id == line_id })
@@ -30,6 +30,16 @@ pub spec fn is_true_of(film: Film, own: OwnPart) -> Bool {
   has_own_lines
     and (every line in own.lines { line.is_covered == coverage.is_covered(film, line.id) })
     and own.released_at == film.signatures.row(own.actor.id)?.at
+    and is_true_today(film, own.actor.id, own.today)
+}
+
+spec fn is_true_today(film: Film, actor_id: Str, today: OwnDay?) -> Bool {
+  today?.stage == due_lines.first_that_fits(film, actor_id)
+    and if today is some(day) {
+      film.current_day_id is some(day_id)
+        and film.days.row(day_id)?.date == day.date
+        and due_lines.is_next_date(film, actor_id, day.next_date)
+    }
 }
 
 // The reader's owner is the actor's id, so it can't open anyone else's words.
@@ -50,6 +60,13 @@ pub fn read_with(film: Film, reader: Reader) -> OwnPart {
 }
 
 fn today_of(film: Film, actor_id: Str) -> OwnDay? {
+  claim is_true_today(film, actor_id, result)
+
+  // Nobody who's still needed is told to stay away without being given a day to come back.
+  claim if result is some(day) and day.stage == :not_called {
+    day.next_date is some(next) and next > day.date
+  }
+
   OwnDay {
     date: try due_lines.current_date(film),
     stage: try due_lines.stage_of(film, actor_id),

@@ -1,7 +1,7 @@
-// Proves that an actor can't learn the director's reasons or another actor's words. Nothing calls
-// this code. Each proof makes a call twice, changing only what's hidden, and compares the outcomes.
-// `board.home` is the one export that shows an actor any of the film, and refusals.stet has the
-// rest.
+// Proves that an actor can't learn the director's reasons, or another actor's words or sign-out.
+// Nothing calls this code. Each proof makes a call twice, changing only what's hidden, and compares
+// the outcomes. `board.home` is the one export that shows an actor any of the film, and
+// refusals.stet has the rest.
 part of state
 
 import calls { Edit, Seen }
@@ -51,6 +51,21 @@ pub fn others_words_change_no_home(
   proof_only(identical(before, after))
 }
 
+pub fn others_sign_outs_change_no_home(edit db: State, user: User, other: Film) -> ProofOnly<Bool>
+    fails nothing {
+  claim result
+
+  has_same_own = db.film.accounts.get(user.id)
+      .map(id => db.film.sign_outs.has(id) == other.sign_outs.has(id))
+    else true
+  if not is_actor(user) or not has_same_own { return proof_only(true) }
+  before = outcome(() => board.home(user, db))
+  db.film.sign_outs = copy other.sign_outs
+  db.film.recalls = copy other.recalls
+  after = outcome(() => board.home(user, db))
+  proof_only(identical(before, after))
+}
+
 pub fn secrets_change_no_account(
   edit db: State,
   edit tx: Tx,
@@ -64,6 +79,10 @@ pub fn secrets_change_no_account(
   db.film.reasons = copy other.reasons
   db.film.words = copy other.words
   db.film.history = copy other.history
+  db.film.days = copy other.days
+  db.film.scenes = copy other.scenes
+  db.film.sign_outs = copy other.sign_outs
+  db.film.recalls = copy other.recalls
   (me, other_me) = (outcome(() => account.me(user, db)), outcome(() => account.me(user, other_db)))
   renamed = outcome(() => account.rename(user, edit db, edit tx, name))
 

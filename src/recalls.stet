@@ -1,9 +1,11 @@
 // Reopens the sign-outs that are left with a due line, and keeps each flagged until nothing is due.
 // State runs this at the end of every change, so no mutation has to remember to.
 import server/saved_state { Tx }
+import ./coverage
 import ./due_lines
 import ./film { Film, Recall, SignOutChange }
 import ./history
+import ./reopening
 
 // The actors who are signed out and have a due line.
 pub fn wanted(film: Film) -> List<Text> {
@@ -17,7 +19,51 @@ pub fn wanted(film: Film) -> List<Text> {
 
 // `cause` is what the caller did, in the history's words.
 pub fn reopen_due(edit film: Film, edit tx: Tx, cause: Str) {
-  for actor_id in wanted(film) {
+  // It reopens just those sign-outs, and the rest stay as they were made.
+  claim every actor_id: Text {
+    film.sign_outs.row(actor_id)
+      == if due_lines.has_none_due(old film, actor_id) {
+        (old film).sign_outs.row(actor_id)
+      } else {
+        none
+      }
+  }
+
+  // It flags those, and takes the flag off everyone who has nothing due any more.
+  claim every actor_id: Text {
+    if due_lines.has_none_due(old film, actor_id) {
+      film.recalls.row(actor_id) is none
+    } else if (old film).sign_outs.row(actor_id) is not none {
+      film.recalls.row(actor_id) is not none
+    } else {
+      film.recalls.row(actor_id) == (old film).recalls.row(actor_id)
+    }
+  }
+
+  claim wanted(film).is_empty()
+  claim if reopening.due(old film).is_empty() { reopening.due(film).is_empty() }
+  claim changes_no_line(old film, film)
+  claim changes_only_sign_outs(old film, film)
+  claim history.has_only_grown(old film.history, film.history, history.stamp(film, tx))
+  claim records_reopenings(old film, film)
+  claim film.history.size() >= (old film).history.size()
+  claim tx.user_id == old tx.user_id and tx.role == old tx.role and tx.now == old tx.now
+
+  drop_settled(edit film)
+  spec start = film
+  actor_ids = wanted(film)
+  for done, actor_id in actor_ids {
+    invariant flags_reopenings(start, film)
+    invariant changes_only_sign_outs(start, film)
+    invariant history.has_only_grown(start.history, film.history, history.stamp(film, tx))
+    invariant records_reopenings(start, film)
+    invariant film.history.size() >= start.history.size()
+    invariant tx.user_id == old tx.user_id and tx.role == old tx.role and tx.now == old tx.now
+    invariant every id: Text {
+      film.sign_outs.row(id)
+        == if actor_ids[..done].has(id) { none } else { start.sign_outs.row(id) }
+    }
+
     film.sign_outs.remove(actor_id)
     film.recalls.put(actor_id, Recall { cause, stamp: history.stamp(film, tx) })
     name = film.actors.get(actor_id)?.name else "an actor"
@@ -26,7 +72,77 @@ pub fn reopen_due(edit film: Film, edit tx: Tx, cause: Str) {
   }
 }
 
-pub fn drop_settled(edit film: Film) {
+fn drop_settled(edit film: Film) {
+  claim every actor_id: Text {
+    film.recalls.row(actor_id)
+      == if due_lines.has_none_due(old film, actor_id) {
+        none
+      } else {
+        (old film).recalls.row(actor_id)
+      }
+  }
+
+  claim changes_no_line(old film, film)
+  claim identical(film, Film { ..old film, recalls: film.recalls })
+
+  spec start = film
   settled = film.recalls.all().keys().filter(id => not due_lines.has_due_line(film, id))
-  for actor_id in settled { film.recalls.remove(actor_id) }
+  for done, actor_id in settled {
+    invariant identical(film, Film { ..start, recalls: film.recalls })
+    invariant every id: Text {
+      film.recalls.row(id) == if settled[..done].has(id) { none } else { start.recalls.row(id) }
+    }
+
+    film.recalls.remove(actor_id)
+  }
+}
+
+// Whether everyone has uncovered lines, and due ones, just if they had before.
+spec fn changes_no_line(before: Film, after: Film) -> Bool {
+  every id: Text {
+    coverage.is_all_covered(after, id) == coverage.is_all_covered(before, id)
+      and due_lines.has_none_due(after, id) == due_lines.has_none_due(before, id)
+  }
+}
+
+spec fn changes_only_sign_outs(before: Film, after: Film) -> Bool {
+  identical(after, Film {
+    ..before,
+    sign_outs: after.sign_outs,
+    recalls: after.recalls,
+    history: after.history,
+  })
+}
+
+spec fn flags_reopenings(before: Film, after: Film) -> Bool {
+  every id: Text {
+    if has_lost_sign_out(before, after, id) {
+      after.recalls.row(id) is not none
+    } else {
+      after.recalls.row(id) == before.recalls.row(id)
+    }
+  }
+}
+
+// Whether each sign-out that's gone has a new entry, and each new entry is the reopening of one.
+spec fn records_reopenings(before: Film, after: Film) -> Bool {
+  has_each = every actor_id: Text {
+    if has_lost_sign_out(before, after, actor_id) {
+      history.has_new_sign_out_step(before.history, after.history, actor_id)
+    }
+  }
+
+  has_no_other = every id: Text {
+    if before.history.row(id) is none and after.history.row(id) is some(event) {
+      event.release is none
+        and event.sign_out is some(SignOutChange { actor_id, step: :reopened(_) })
+        and has_lost_sign_out(before, after, actor_id)
+    }
+  }
+
+  has_each and has_no_other
+}
+
+spec fn has_lost_sign_out(before: Film, after: Film, actor_id: Str) -> Bool {
+  before.sign_outs.row(actor_id) is not none and after.sign_outs.row(actor_id) is none
 }

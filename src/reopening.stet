@@ -2,6 +2,7 @@
 // change, so no mutation has to remember to.
 import server/saved_state { Tx }
 import ./coverage
+import ./due_lines
 import ./film { Film, ReleaseChange }
 import ./history
 
@@ -31,6 +32,11 @@ pub fn reopen_uncovered(edit film: Film, edit tx: Tx, cause: Str) {
     coverage.is_all_covered(film, actor_id) == coverage.is_all_covered(old film, actor_id)
   }
 
+  claim every actor_id: Text {
+    due_lines.has_none_due(film, actor_id) == due_lines.has_none_due(old film, actor_id)
+  }
+
+  claim due(film).is_empty()
   claim identical(film, Film { ..old film, signatures: film.signatures, history: film.history })
   claim history.has_only_grown(old film.history, film.history, history.stamp(film, tx))
   claim records_reopenings(old film, film)
@@ -73,6 +79,7 @@ spec fn records_reopenings(before: Film, after: Film) -> Bool {
     if before.history.row(id) is none and after.history.row(id) is some(event) {
       event.release is some(ReleaseChange { actor_id, step: :reopened(_) })
         and has_lost_signature(before, after, actor_id)
+        and event.sign_out is none
     }
   }
 

@@ -101,7 +101,10 @@ export mutation add_scenes(
   day = listed(film, seen.value.id)
   seen.check_unchanged(day)
   var numbers = List<Text>()
+  spec start = film
   for scene_id in scene_ids {
+    invariant if numbers.is_empty() { identical(film, start) }
+
     scene = scenes.find(film, scene_id)
     if scene.day_ids.has(day.id) { continue }
     numbers.push(scene.number)

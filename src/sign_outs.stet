@@ -65,9 +65,15 @@ export query one(user: User, db: State, actor_id: Text) -> Sheet {
 }
 
 export mutation sign(edit db: State, edit tx: Tx, seen: Seen<Terms>) {
-  claim if succeeds { is_current((old db).saved_film(), seen.value.basis) }
+  sign_on(edit db.film_to_change(tx, :sign_out), edit tx, seen)
+}
 
-  edit film = db.film_to_change(tx, :sign_out)
+fn sign_on(edit film: Film, edit tx: Tx, seen: Seen<Terms>) {
+  claim if succeeds { is_current(old film, seen.value.basis) }
+
+  // So this same change won't reopen it.
+  claim if succeeds { due_lines.has_none_due(film, seen.value.basis.actor_id) }
+
   actor_id = seen.value.basis.actor_id
   (name, terms) = (cast.find(film, actor_id).name, terms_of(film, actor_id))
   stamp = history.stamp(film, tx)

@@ -53,7 +53,6 @@ pub State is saved_state.Stored {
     cause = history.last_recorded(before.film, after.film) else "made a change"
     reopening.reopen_uncovered(edit after.film, edit tx, cause)
     recalls.reopen_due(edit after.film, edit tx, cause)
-    recalls.drop_settled(edit after.film)
   }
 
   // The rules that the app is for. A new build also tests them on the rows that it starts with.
