@@ -1,5 +1,6 @@
 import test_tabs { css }
 import server/scenarios { becomes_true }
+import ./day_sheets
 import ./main { play }
 import ./week { answer, unscheduled_week, Week }
 
@@ -80,14 +81,21 @@ test "with no current day, the board and the phones go by every uncovered line" 
   })
 }
 
-test "a first day with no scenes holds everyone who has an uncovered line" {
+test "a film with no days signs nobody out, and an empty first day holds whoever has a line left" {
+  set_time_limit(2m)
   play(() => {
     week = unscheduled_week()
     week.shoot.sign(week.shoot.emeka)
+    expect week.card("Ngozi") == ["Still needed", "1 to shoot", "Scene 7, line 1"]
+    expect answer(week.phone("ngozi", week.shoot.ngozi))[0] == "Please don't leave yet"
+    expect week.shoot.sign_out(week.shoot.ngozi) fails e and e.message.contains("No day is current")
+
     week.shoot.add_day(11)
     week.shoot.make_current(11)
     expect week.card("Ngozi") == ["Held", "1 to shoot", "Scene 7, line 1"]
     expect week.card("Bisi") == ["Held", "1 to shoot", "Scene 9, line 1"]
     expect week.card("Emeka") == ["Clear to go home"]
+    need_a_day = week.shoot.unit.crew.send(Server.day_sheets.all()).need_a_day
+    expect need_a_day.map(scene => scene.number) == ["7", "9"]
   })
 }

@@ -325,7 +325,7 @@ test "only the producer signs a release, or withdraws one whose lines are covere
 }
 
 test "a change that signs a release does nothing else" {
-  for extra in 0..4 {
+  for extra in 0..5 {
     expect not is_allowed(:producer, db => {
       sign(edit db, "emeka")
       match extra {
@@ -336,6 +336,7 @@ test "a change that signs a release does nothing else" {
           _ = db.film.drives.update("red", drive => drive.kept_by = "Ann")
         }
         2 => db.film.lines.remove("greeting")
+        3 => db.film.days.remove("tuesday")
         else => db.film.history.put("second", event_by("ann"))
       }
     })
