@@ -66,6 +66,7 @@ Each says what the app does until the owner decides.
 - Once an actor's screen finds that it can't be brought up to date, it says that it can't check, and to ask the producer before leaving. It keeps their lines, but not which are covered. Finding out is immediate if the phone knows that it's offline, and takes a few seconds if calls fail, or about 40 if the connection dies with no sign. An actor can't dismiss the notice, and the true answer comes back by itself.
 - A reopened release or sign-out sends no mail, and the producer isn't warned first that adding a line will reopen one.
 - A day's date is the same in every time zone, and is written as "11 January 2027". A scene may be on several days, or none, and removing it takes it off them.
+- Removing a day, changing its scenes or making it current is refused if it has been redated since the screen was drawn.
 - An uncovered line is carried over if its scene is on both the current day and a later one. An actor's next date is the earliest later day that has an uncovered line of theirs.
 - While a day is current, the board shows an unreleased actor who has lines as the first that fits of: signed out, held for their due lines, ready for their release, ready to sign out (if they have a line in the day's scenes), and not called. Its totals still count every line.
 - Any unreleased actor who has lines and none due can be signed out from their own screen, even one who isn't called or is ready for their release.

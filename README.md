@@ -2,10 +2,10 @@
 
 A film crew's take log. It lets an actor go home only when every line of theirs has accepted picture and accepted sound, from takes that are on two different drives.
 
-- **The producer** lists the cast, the scenes and the numbered lines, or pastes a scene's dialogue. For each actor they see either a release to sign, or the lines that are still to shoot, to judge or to back up.
+- **The producer** lists the cast, the scenes and the numbered lines, or pastes a scene's dialogue. For each actor they see either a release to sign, or the lines that are still to shoot, to judge or to back up. They also keep the shooting days, make one current, and sign out for the night an actor who has no line due.
 - **The crew** logs takes, and says which drives hold them. Each scene is drawn as a lined script, and the whole log downloads as a spreadsheet.
-- **The director** accepts or rejects each take's picture and sound, and is told first if a rejection will reopen a signed release.
-- **An actor** may be given an account, which shows only their own lines and whether they can go. If their phone is cut off, it says to ask the producer.
+- **The director** accepts or rejects each take's picture and sound, and is told first if a rejection will reopen a signed release or a sign-out.
+- **An actor** may be given an account, which shows only their own lines, whether they can go and when they're next wanted. If their phone is cut off, it says to ask the producer.
 
 NOTES.md has the rules, and the questions that the brief leaves open.
 
@@ -20,17 +20,23 @@ Open http://127.0.0.1:8081 and sign in with those, as the producer. Invite every
 The proofs take Stet's store and its sign-in on trust, and say nothing of a call that panics.
 
 ### Of every change
-These hold for every change that the server can make, including any that's added later. They're also checked as each change is saved. Only the first is checked on rows that an earlier build saved.
+These hold for every change that the server can make, including any that's added later. They're also checked as each change is saved. Only the first two are checked on rows that an earlier build saved.
 
 - Nobody has a signed release while one of their lines lacks accepted picture or accepted sound from a take that's on two different drives, neither of them lost.
+- Nobody is signed out while one of their lines is due, which means uncovered and in a scene that's on no day after the current one.
 - Nobody but the producer can take away a signature whose lines are all covered.
 - Only the producer signs a release, and only for an actor who has lines. A change that signs does nothing to the script, the takes or the drives, so covering a line again never brings a signature back.
 - Each signing, withdrawal and reopening has an entry in the history, and no entry tells of one that didn't happen.
+- Only the producer changes the days, their scenes or which is current, and the history then gains an entry. No day is given another's date, and the current day isn't redated or removed.
+- Only the producer signs someone out, and only an unreleased actor who has lines, while a day is current. That change does nothing to the script, the schedule, the takes or the drives, so none of those ever brings a sign-out back. Nobody else can end one while nothing is due.
+- Changing the current day leaves no sign-out or flag, and signing a release leaves its actor with no sign-out. Otherwise a reopened sign-out's flag stays for as long as a line is due.
+- Each sign-out has an entry in the history, and so does its end, unless that came with a new day, a release or the actor's removal. No entry tells of one that didn't happen.
+- Each actor's lines have a revision, which goes up whenever one is added, cut or edited. So does the current day, whenever it changes. Neither goes down.
 - Only the director gives or clears a verdict. While a take has even one, nobody can delete it, or change its scene, its numbers, its lines or what it recorded.
 - Only the producer changes the cast and the script, and a line keeps its speaker and its scene. An actor's account changes no take or drive.
 - Changing a drive's label or keeper never changes whether it's lost. Nothing is copied to a lost drive, and no drive is given another's label. Which spellings count as the same label is only tested.
 - Each copy, each drive's loss and each verdict has a revision. Once its take or drive is listed, that goes up whenever the thing changes, and otherwise stays as it is.
-- A new take, verdict, signature or entry has the name of whoever made it, and the time. No entry is ever edited or erased, and a take keeps who logged it.
+- A new take, verdict, signature, sign-out or entry has the name of whoever made it, and the time. No entry is ever edited or erased, and a take keeps who logged it.
 - Changing someone's name never changes the name on what they've already done, and only the producer can change another person's. That the screens look names up this way is only tested.
 - No account's name is changed more than 100 times.
 - The history gains an entry whenever a line, a take, a person's name or their link to the cast changes, or a drive is lost or found. What the entry says is only tested.
@@ -42,39 +48,43 @@ That the exports pass these the right values, and that the screens show their an
 - A line counts as covered exactly when the rule above says so. A release is ready to sign exactly when it's unsigned, has a line and has no uncovered one.
 - The step that ends each change takes away just the signatures that are left with an uncovered line, and adds none.
 - A release is only signed or withdrawn from a screen that has the actor's present lines, and counts every step of their release so far.
+- An actor can be signed out exactly when a day is current, and they have lines, none due, no release and no sign-out. The step that ends each change takes away just the sign-outs that are left with a due line and flags them, and drops the flag of anyone who has nothing due.
+- A sign-out is only made or withdrawn from a screen that has the latest revisions of the actor's lines and of the current day, and counts every step of their release and their sign-outs.
+- The board and an actor's own screen have the first that fits of signed out, held, ready for their release, ready to sign out and not called.
 - "It's on Blue", "It's been found" and Accept only add a copy, find a drive or accept a track if the press has that thing's latest revision. That the page sends the one that it showed, and that such a press is saved, is only tested.
 - The board shows an actor as released exactly when they're signed for, and their tally is full exactly when every line is covered.
-- An actor's own screen is for the cast member that they're linked to. It has all of their lines and no others, and is right about which are covered and whether they're released.
+- An actor's own screen is for the cast member that they're linked to. It has all of their lines and no others, and is right about which are covered and whether they're released. Its date is the current day's, and its next date is the earliest later one that has an uncovered line of theirs. Someone who isn't called always has one.
 - An edit makes a line a new one to shoot exactly when it has a new speaker, or has new words that aren't a correction and don't fill a blank.
 - A line that's added or edited is then in the script, with the speaker and the number that it was given.
 
 ### Of what an actor can learn
 These cover the exports that are listed in src/privacy.stet and src/refusals.stet, which today is all that read or change the film, apart from People's. One that's added later has to be listed. They say nothing of how long a reply takes.
 
-- No reply to an actor, and no refusal, depends on the director's reasons, on another actor's words or on the earlier wordings in the history. All of the crew's exports refuse an actor, in fixed words.
+- No reply to an actor, and no refusal, depends on the director's reasons, on another actor's words or sign-out, or on the earlier wordings in the history. All of the crew's exports refuse an actor, in fixed words.
 - Judging a take saves the reason nowhere but in the table of reasons.
 - In any export, even a later one, only two functions can open a reason or a line's words. One refuses actors, and the other makes an actor's own screen.
 
 ## What's only tested
 - Reading the line numbers that the producer types, and the dialogue that they paste. The proofs go by the lines that are listed, so can't tell if one is missing. A pasted row with a second speaker is refused, but one who isn't in the cast goes unnoticed.
-- That the producer's edits don't copy one actor's words to somewhere that another can see, and that only the producer sees email addresses. Each route is tried with two different secrets (src/access.tests).
+- That the producer's edits don't copy one actor's words to somewhere that another can see, that an actor learns nothing of other people's days and scenes, and that only the producer sees email addresses. Each route is tried with two different secrets (src/access.tests).
 - Each route against each role, including People's. That test can't replay removing an actor, so src/cast.tests does it by hand.
 - That each invitation, withdrawal, change of role, disabling and enabling has its entry in the activity (src/account_changes.tests). The rules on changes can't see accounts, so src/main.stet lists the functions that may do those things, and the compiler checks that.
 - That a verdict is refused if the take has changed since the director saw it, and that a line which is cut and added again has no takes.
-- Whether an uncovered line is waiting to be shot, judged or backed up, the order of a release's steps, the flag on a reopened release, and the warnings before one is reopened. A warning can miss a signature that hasn't reached that screen yet, though the release still reopens.
+- Whether an uncovered line is waiting to be shot, judged or backed up, the order of a release's steps, the flag on a reopened release, and the warnings before a release or a sign-out is reopened. A warning can miss one that hasn't reached that screen yet, though it still reopens.
+- The schedule's counts and the scenes that need a day, the due and carried-over lines that the screens list or count, and the cause that a reopening gives.
 - That valid requests are accepted, and the "other rules" in NOTES.md that aren't named above.
 - That each rule on changes refuses a bad one (src/state.tests).
-- Generated days on set against a plain model (src/days.tests). They add, rewrite, recast, renumber and cut lines, log, correct, judge, copy and delete takes, lose and edit drives, and sign and withdraw releases.
-- Drawn presses that arrive late, against another plain model, and each button's late press through the page (src/late_presses.tests).
-- Races, lost replies, crashes and restarts (src/together.tests), and a film of 1,500 lines and 1,500 takes through the built server (test/feature_film.py).
+- Generated days on set against a plain model (src/days.tests). They add, rewrite, recast, renumber and cut lines, log, correct, judge, copy and delete takes, lose and edit drives, sign and withdraw releases, change the schedule and sign actors out.
+- Drawn presses that arrive late, against another plain model, and each button's late press through the page (src/late_presses.tests). Late sign-outs are in src/sign_outs.tests.
+- Races, lost replies, crashes and restarts (src/together.tests), and a film of 1,500 lines, 1,500 takes and 100 days through the built server (test/feature_film.py).
 - The page. Nothing that it draws is proved, and nor is that a press lands on the take or the actor that it was meant for.
 
-The app takes the crew's word that a copy exists, and that two labels are two drives. It never reads the footage. It needs a connection, and a reopened release shows on the screens but sends no mail.
+The app takes the crew's word that a copy exists, and that two labels are two drives. It never reads the footage. It needs a connection, and a reopened release or sign-out shows on the screens but sends no mail.
 
 ## Finding your way
-Start with src/film.stet for the data, src/coverage.stet for the main rule, src/state.stet for the rules on every change, and src/access.stet for who may do what. Most other files in src/ export what the screens in site/src/ call, and share/ has what both sides use. After changing a saved type, run `stet accept`.
+Start with src/film.stet for the data, src/coverage.stet for the main rule, src/due_lines.stet for what's due on a day, src/state.stet for the rules on every change, and src/access.stet for who may do what. Most other files in src/ export what the screens in site/src/ call, and share/ has what both sides use. After changing a saved type, run `stet accept`.
 
-The page uses Stet's look, data tables, dialogs, menus, tabs, toasts, tooltips and icons. It leaves out two parts that might have fitted. Lines and drives are ticked with checkboxes and not a MultiSelect, so that the crew can read each line's words while they tap. There are no keyboard shortcuts, since on a set it's mostly used on phones.
+The page uses Stet's look, data tables, dialogs, menus, tabs, toasts, tooltips and icons, and a MultiSelect for a day's scenes. It leaves out three parts that might have fitted. A day's scenes and actors are short lists on its card and not data tables, since there's nothing to sort or search. Lines and drives are ticked with checkboxes and not a MultiSelect, so that the crew can read each line's words while they tap. There are no keyboard shortcuts, since on a set it's mostly used on phones.
 
 ## Putting it online
 Stet's pages are experimental, and `stet doc KNOWN.pages` lists their known bugs.
