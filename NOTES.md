@@ -3,13 +3,12 @@
 ## Open questions
 Each says what the app does until the owner decides.
 
-1. **Which scenes need a day while no day is current?** Those that have an uncovered line and are on no day at all, so that the list shrinks as a shoot is planned. Once a day is current, earlier days stop counting.
-2. **Does a verdict, a copy or a drive change an actor's lines, for a late press?** No: their lines change when one is added, cut, renumbered, reworded or recast. But a sign-out is also refused if the carried-over lines or the next date are no longer the ones that the producer was shown. A withdrawal isn't.
+1. **Does a phone list a day's scenes in which its actor has no line?** No. The ticket asks for "the current day's scenes" and those "on their next date", but an actor sees no scene that isn't theirs, and that rule always holds. So each list has just the scenes in which they have a line, covered or not.
 
 ## Rules that always hold
 | | Producer | Director | Crew | Actor |
 |-|-|-|-|-|
-| See the script, schedule, takes, drives, releases, sign-outs and activity | yes | yes | yes | only their own lines, release, sign-out and next date, and the current date |
+| See the script, schedule, takes, drives, releases, sign-outs and activity | yes | yes | yes | only their own lines, release, sign-out and next date, the current date, and their own scenes on those two dates |
 | List the cast, the scenes and the lines | yes | | | |
 | Change the schedule or the current day | yes | | | |
 | Log takes, drives and copies | yes | yes | yes | |
@@ -30,6 +29,7 @@ Each says what the app does until the owner decides.
 - Changing which day is current ends every sign-out, and signing a release ends that actor's. The clock never changes the day.
 - No two days share a date, and the current day is never redated or removed.
 - The schedule makes no difference to when a release can be signed, or is reopened. Only a release makes anyone "clear to go home".
+- On a phone, a scene is never listed under a date that it isn't on, and its count is right. The lists make no difference to the phone's answer on whether its actor can go.
 - A sign-out or its withdrawal is refused if that actor's lines, release or sign-out, or which day is current, changed after its screen was drawn, even back again.
 - Each change to the schedule or the current day is in the history, as is each sign-out, withdrawal and reopening, with its cause.
 - Nobody's role, access or link to the cast changes without an entry in the activity, apart from a producer who's added by the server's settings.
@@ -63,16 +63,20 @@ Each says what the app does until the owner decides.
 - Nothing can be copied to a lost drive. It stays lost when its label or its keeper is changed. If it's found again, its copies count again.
 - An actor who has lines or a signed release can't be removed, nor a scene that has takes, nor a drive that holds copies.
 - An account is linked to at most one member of the cast. An actor sees whether each of their lines is covered, but not why it isn't.
-- Once an actor's screen finds that it can't be brought up to date, it says that it can't check, and to ask the producer before leaving. It keeps their lines, but not which are covered. Finding out is immediate if the phone knows that it's offline, and takes a few seconds if calls fail, or about 40 if the connection dies with no sign. An actor can't dismiss the notice, and the true answer comes back by itself.
+- Once an actor's screen finds that it can't be brought up to date, it says that it can't check, and to ask the producer before leaving. It keeps their lines, but not which are covered, and lists no day's scenes. Finding out is immediate if the phone knows that it's offline, and takes a few seconds if calls fail, or about 40 if the connection dies with no sign. An actor can't dismiss the notice, and the true answer comes back by itself.
 - A reopened release or sign-out sends no mail, and the producer isn't warned first that adding a line will reopen one.
 - A day's date is the same in every time zone, and is written as "11 January 2027". A scene may be on several days, or none, and removing it takes it off them.
 - Removing a day, changing its scenes or making it current is refused if it has been redated since the screen was drawn.
+- A scene needs a day if it has an uncovered line, and isn't on the current day or a later one. With no current day, it needs one only if it's on none.
 - An uncovered line is carried over if its scene is on both the current day and a later one. An actor's next date is the earliest later day that has an uncovered line of theirs.
 - While a day is current, the board shows an unreleased actor who has lines as the first that fits of: signed out, held for their due lines, ready for their release, ready to sign out (if they have a line in the day's scenes), and not called. Its totals still count every line.
 - Any unreleased actor who has lines and none due can be signed out from their own screen, even one who isn't called or is ready for their release.
+- For a late press, an actor's lines change when one is added, cut, renumbered, reworded or recast, and not with a verdict, a copy or a drive. But a sign-out is also refused if the carried-over lines or the next date are no longer the ones that the producer was shown. A withdrawal isn't.
 - A reopened sign-out is flagged until nothing of that actor's is due, or the current day changes. The flag doesn't come back if a line is due again. A reopened release stays flagged while a line is uncovered, even one that isn't due.
 - Before the current day changes, the producer is told whose sign-outs that ends. The change is refused if the current day has changed since her screen was drawn. A sign-out that ends with the day or with a release has no entry of its own.
 - A phone says that its actor is done for the date, or isn't called on it, with any next date. A held actor is told how many lines are due. One who's ready to sign out is still asked not to leave.
+- While a day is current, an unreleased actor's phone has up to two lists between its answer and their lines, each headed by its date. The first has their scenes on the current day, unless they're signed out or not called. The second has their scenes on their next date, even while they're held. A list with no scenes is left out, along with its date.
+- Those lists are in the schedule's order, and a scene that's on both days is in both. Each scene has its number, its heading and how many of that actor's lines in it are uncovered, and stays listed when that's none.
 - Renaming an actor keeps their takes and their release, which is then in the new name. To recast a part, add the new actor and give them its lines, which then have to be shot again.
 - Cutting an actor's last uncovered line makes them ready to sign. Cutting all the lines of someone who's released or signed out leaves them so. Removing them from the cast then ends a sign-out.
 - At most 300 lines are added at once. Any line break ends a pasted row, even a word processor's soft one. A row that can't be read stops the whole paste, and is never skipped.
