@@ -330,6 +330,13 @@ fn Day.compare_phone(self, who: Who) {
     next_date: @model.next_day(who).map(january),
   })
 
+  lists = @model.scene_lists(who)
+  expect part.scene_lists.map(list => list.date) == lists.map(list => january(list.0))
+  for i, list in part.scene_lists {
+    expect list.scenes.map(it => (it.id, it.uncovered_count))
+      == lists[i].1.map(((place, left)) => (@scene_ids[Int(place)], left))
+  }
+
   expect part.lines.size == @model.part(who).size
   expect part.lines
       .filter(line => line.scene == "4")

@@ -153,6 +153,21 @@ pub fn Model.left_in(self, place: Place) -> Int {
   Who.all.sum(who => @uncovered(who).count(line => line.0 == place))
 }
 
+// The lists on a phone: each one's day, and its places with how many of their lines are left there.
+pub fn Model.scene_lists(self, who: Who) -> List<(Int, List<(Place, Int)>)> {
+  if @current is none or @is_signed(who) { return [] }
+  var lists = List<(Int, List<(Place, Int)>)>()
+  for day in @days.keys().sorted() {
+    is_for_today = @current == day and not @signed_out.has(who)
+    if not is_for_today and @next_day(who) != day { continue }
+    places = Place.all.filter(place => @is_on(place, day) and @part(who).any(it => it.0 == place))
+    counts = places.map(place => (place, Int(@uncovered(who).count(line => line.0 == place))))
+    if not counts.is_empty() { lists.push((day, counts)) }
+  }
+
+  lists
+}
+
 pub fn Model.needs_a_day(self, place: Place) -> Bool {
   is_planned = @days.any((day, places) => places.has(place) and day >= (@current else 0))
   @left_in(place) > 0 and not is_planned

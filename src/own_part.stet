@@ -1,5 +1,5 @@
-// What an actor who signs in is shown: their own lines, and whether they can go home. It says
-// nothing of takes, verdicts or anyone else's lines.
+// What an actor who signs in is shown: their own lines and scenes, and whether they can go home. It
+// says nothing of takes, verdicts or anyone else's lines.
 import calls
 import time { Date }
 import server/backend { Tx, User }
@@ -10,6 +10,7 @@ import ./coverage
 import ./due_lines { DayStage }
 import ./film { Film }
 import ./history
+import ./own_scenes { SceneList }
 import ./parts
 import ./state { State }
 
@@ -18,7 +19,13 @@ pub data OwnLine { key id: Text, scene: Text, number: Int, words: Text, is_cover
 // `date` is the current day's, which is all that they're told of a day that isn't theirs.
 pub data OwnDay { date: Date, stage: DayStage, due_count: Int, next_date: Date? }
 
-pub data OwnPart { actor: CastMember, released_at: Moment?, lines: List<OwnLine>, today: OwnDay? }
+pub data OwnPart {
+  actor: CastMember,
+  released_at: Moment?,
+  lines: List<OwnLine>,
+  today: OwnDay?,
+  scene_lists: List<SceneList>,
+}
 
 // Whether it has just that actor's lines, and is right about each one, their release and their day.
 pub spec fn is_true_of(film: Film, own: OwnPart) -> Bool {
@@ -46,7 +53,8 @@ spec fn is_true_today(film: Film, actor_id: Str, today: OwnDay?) -> Bool {
 pub fn read_with(film: Film, reader: Reader) -> OwnPart {
   claim if succeeds { result.actor.id == reader.owner and is_true_of(film, result) }
 
-  lines = parts.lines_of(film, reader.owner).map(line => OwnLine {
+  part = parts.lines_of(film, reader.owner)
+  lines = part.map(line => OwnLine {
     id: line.id,
     scene: line.scene,
     number: line.number,
@@ -56,7 +64,16 @@ pub fn read_with(film: Film, reader: Reader) -> OwnPart {
 
   released_at = film.signatures.get(reader.owner)?.at
   today = today_of(film, reader.owner)
-  OwnPart { actor: cast.listed(film, reader.owner), released_at, lines, today }
+  scene_lists = dates_to_list(today).filter_map(date => own_scenes.list_for(film, part, date))
+  OwnPart { actor: cast.listed(film, reader.owner), released_at, lines, today, scene_lists }
+}
+
+fn dates_to_list(today: OwnDay?) -> List<Date> {
+  day = today else return []
+  var dates = List<Date>()
+  if day.stage is not (:signed_out | :not_called) { dates.push(day.date) }
+  if day.next_date is some(next) { dates.push(next) }
+  dates
 }
 
 fn today_of(film: Film, actor_id: Str) -> OwnDay? {
