@@ -3,6 +3,7 @@ import icons { Icon }
 import locale
 import ../../share/dates
 import ../../src/own_part { OwnDay, OwnLine, OwnPart }
+import ../../src/own_scenes { SceneList }
 import ./connection { freshness }
 
 pub view OwnPartView(part: OwnPart?) {
@@ -15,6 +16,7 @@ pub view OwnPartView(part: OwnPart?) {
       <OwnLines title="Your lines" lines={part?.lines else []}/>
     } else if part is some(own) {
       <Answer part={own}/>
+      for list in own.scene_lists { <OwnScenes list={list}/> }
       <OwnLines title="Not covered yet" lines={own.lines.filter(line => not line.is_covered)}/>
       <OwnLines title="In the can" lines={own.lines.filter(line => line.is_covered)}/>
     } else {
@@ -76,6 +78,25 @@ view Answer(part: OwnPart) {
 
 view NextDate(lead: Str, today: OwnDay) {
   if today.next_date is some(date) { <p>"{lead} {dates.describe(date)}."</p> }
+}
+
+view OwnScenes(list: SceneList) {
+  live date = dates.describe(list.date)
+
+  <section class="scenes" aria-label={@date}>
+    <h2>{@date}</h2>
+    <ul class="list">
+      for scene in list.scenes {
+        <li>
+          <span class="slate">{scene.number}</span>
+          <div>{scene.heading}</div>
+          <span class="left" class.muted={scene.uncovered_count == 0}>
+            "{scene.uncovered_count.with_noun("line", "lines")} left"
+          </span>
+        </li>
+      }
+    </ul>
+  </section>
 }
 
 view OwnLines(title: Str, lines: List<OwnLine>) {
