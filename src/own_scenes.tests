@@ -1,9 +1,10 @@
 import calls { Edit }
 import test_tabs { BrowserTab, css }
-import server/scenarios { becomes_true }
+import server/scenarios { becomes_true, wait }
 import ./main { play }
 import ./on_set { Shoot }
 import ./week { answer, Week }
+import ./lines
 
 with scenarios, test_tabs
 
@@ -146,6 +147,36 @@ test "a held actor who has no scene today isn't shown today's date" {
     phone = week.phone("bisi", week.bisi)
     expect answer(phone) == ["Please don't leave yet", "1 line of yours is due."]
     expect lists(phone) == the_12th
+  })
+}
+
+test "a phone is sent nothing of other people's scenes, even on its actor's own days" {
+  play(() => {
+    (week, _) = headed_week()
+    shoot = week.shoot
+    phone = week.phone("ngozi", shoot.ngozi)
+    silent = shoot.unit.add_scene("1", heading: "EXT. LAGOON – DAWN")
+    for day in [11, 13] { shoot.put_on(day, [week.nine, silent]) }
+    for scene_id in [shoot.scene, week.seven] { shoot.unit.add_lines(scene_id, week.bisi, "5-9") }
+    wait(5s)
+    phone.reload()
+    expect comes_to_list(phone, [the_11th, the_13th])
+    sent = phone.received_text()
+    expect sent.contains("PARLOR") and sent.contains(week.seven)
+    for secret in ["INT. BUS", week.nine, "LAGOON", silent] { expect not sent.contains(secret) }
+  })
+}
+
+test "a scene leaves the lists with its actor's last line in it, or when it's taken off the day" {
+  play(() => {
+    (week, ten) = headed_week()
+    shoot = week.shoot
+    phone = week.phone("ngozi", shoot.ngozi)
+    line = copy shoot.unit.lines_of(ten)[0]
+    recast = Edit.of(line.details, lines.Details { ..line.details, actor_id: week.bisi })
+    _ = shoot.unit.producer.send(Server.lines.update(line.id, recast, false))
+    shoot.take_off(11, shoot.scene)
+    expect comes_to_list(phone, ["13 January 2027 | 7 | INT. PARLOR – NIGHT | 2 lines left"])
   })
 }
 
