@@ -234,6 +234,35 @@ test "neither press is refused for a change to someone else" {
   })
 }
 
+type Mishap = verdict | removed_copy | lost_drive
+
+test "neither press is refused for a verdict, a copy or a drive that changed and changed back" {
+  (mishap, is_withdrawal) = (each(Mishap.all), each(false, true))
+  play(() => {
+    week = Week()
+    (shoot, emeka, take_id) = (week.shoot, week.shoot.emeka, week.take_id)
+    shoot.put_on(13, [shoot.scene])  // His line is then never due, so a sign-out stands.
+    if is_withdrawal { shoot.sign_out(emeka) }
+    late = if is_withdrawal { shoot.withdrawing(emeka) } else { shoot.signing_out(emeka) }
+    match mishap {
+      :verdict => {
+        shoot.judge(take_id, :sound, :rejected)
+        shoot.judge(take_id, :sound, :accepted)
+      }
+      :removed_copy => {
+        shoot.remove_copy(take_id, shoot.blue)
+        shoot.add_copy(take_id, shoot.blue)
+      }
+      :lost_drive => {
+        for is_lost in [true, false] { shoot.unit.set_lost(shoot.blue, is_lost) }
+      }
+    }
+
+    shoot.unit.producer.send(late)
+    expect (shoot.day_stage(emeka) == :signed_out) != is_withdrawal
+  })
+}
+
 test "nobody is signed out from a screen that had other carried-over lines, or another next date" {
   play(() => {
     week = Week()
