@@ -27,7 +27,8 @@ pub data OwnPart {
   scene_lists: List<SceneList>,
 }
 
-// Whether it has just that actor's lines, and is right about each one, their release and their day.
+// Whether it has just that actor's lines, and is right about each one, their release, their day and
+// their scenes.
 pub spec fn is_true_of(film: Film, own: OwnPart) -> Bool {
   has_own_lines = every line_id: Text {
     (any line in own.lines { line.id == line_id })
@@ -38,6 +39,7 @@ pub spec fn is_true_of(film: Film, own: OwnPart) -> Bool {
     and (every line in own.lines { line.is_covered == coverage.is_covered(film, line.id) })
     and own.released_at == film.signatures.row(own.actor.id)?.at
     and is_true_today(film, own.actor.id, own.today)
+    and has_true_lists(film, own.actor.id, own.today, own.scene_lists)
 }
 
 spec fn is_true_today(film: Film, actor_id: Str, today: OwnDay?) -> Bool {
@@ -49,12 +51,30 @@ spec fn is_true_today(film: Film, actor_id: Str, today: OwnDay?) -> Bool {
     }
 }
 
+spec fn has_true_lists(film: Film, actor_id: Str, today: OwnDay?, lists: [SceneList]) -> Bool {
+  (every list in lists { own_scenes.is_true_list(film, actor_id, list) }) and every date: Date {
+    (any list in lists { list.date == date })
+      == (is_date_to_list(today, date)
+        and any scene_id: Text { own_scenes.is_theirs_on(film, actor_id, scene_id, date) })
+  }
+}
+
+spec fn is_date_to_list(today: OwnDay?, date: Date) -> Bool {
+  day = today else return false
+  day.next_date == date
+    or (day.date == date and day.stage != :signed_out and day.stage != :not_called)
+}
+
 // The reader's owner is the actor's id, so it can't open anyone else's words.
 pub fn read_with(film: Film, reader: Reader) -> OwnPart {
   claim if succeeds { result.actor.id == reader.owner and is_true_of(film, result) }
 
-  part = parts.lines_of(film, reader.owner)
-  lines = part.map(line => OwnLine {
+  // Nobody is given a date to come back on without being told what's shot then.
+  claim if succeeds and result.today?.next_date is some(next) {
+    any list in result.scene_lists { list.date == next }
+  }
+
+  lines = parts.lines_of(film, reader.owner).map(line => OwnLine {
     id: line.id,
     scene: line.scene,
     number: line.number,
@@ -64,16 +84,18 @@ pub fn read_with(film: Film, reader: Reader) -> OwnPart {
 
   released_at = film.signatures.get(reader.owner)?.at
   today = today_of(film, reader.owner)
-  scene_lists = dates_to_list(today).filter_map(date => own_scenes.list_for(film, part, date))
+  scene_lists = lists_for(film, reader.owner, today)
   OwnPart { actor: cast.listed(film, reader.owner), released_at, lines, today, scene_lists }
 }
 
-fn dates_to_list(today: OwnDay?) -> List<Date> {
+fn lists_for(film: Film, actor_id: Str, today: OwnDay?) -> List<SceneList> {
+  claim has_true_lists(film, actor_id, today, result)
+
   day = today else return []
   var dates = List<Date>()
   if day.stage is not (:signed_out | :not_called) { dates.push(day.date) }
   if day.next_date is some(next) { dates.push(next) }
-  dates
+  dates.filter_map(date => own_scenes.list_for(film, actor_id, date))
 }
 
 fn today_of(film: Film, actor_id: Str) -> OwnDay? {

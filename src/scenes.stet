@@ -37,6 +37,11 @@ pub fn find(film: Film, id: Str) -> Scene {
 
 // Scene 2 comes before 10, and 10 before 10A.
 pub fn in_order(film: Film) -> List<(Text, Scene)> {
+  claim every (id, scene) in result { film.scenes.row(id) == scene }
+  claim every id: Text {
+    film.scenes.row(id) is none or any listed in result { listed.0 == id }
+  }
+
   var all = film.scenes.all().to_list()
   text_order.sort_by(edit all, ((_, scene)) => scene.number)
   all
