@@ -4,7 +4,7 @@
 It has 20 actors, 100 scenes, 1,500 lines and 1,500 takes. Every actor is released, and then one lost
 drive has to reopen them all. It prints how long each screen's query takes at that size, and so
 do the largest paste, copy and page of corrections. Then every scene goes on each of 100 days, and
-everyone is signed out and called back.
+everyone is signed out and called back. A lead who speaks in every scene has them all on their phone.
 """
 import contextlib
 import datetime
@@ -73,11 +73,11 @@ def signed_in(name):
     return client
 
 
-def invite_director(producer):
-    producer.call("people/invite", name="Kemi", email="director@example.com", role="director")
+def invite(producer, name, role):
+    producer.call("people/invite", name=name, email=f"{role}@example.com", role=role)
     link = wait_for(lambda: re.search(r"/reset#([\w-]+)", open("server.log").read()))
     Client().call("reset/set_password", code=link[1], password=PASSWORD)
-    return signed_in("director")
+    return signed_in(role)
 
 
 def shoot_scene(producer, director, number, drives):
@@ -121,7 +121,7 @@ with server({}):
 
 with server(SETTINGS):
     producer = signed_in("producer")
-    director = invite_director(producer)
+    director = invite(producer, "Kemi", "director")
     actors = [producer.call("cast/add", details={"name": f"Actor {n}", "character": ""}) for n in range(20)]
     drives = [producer.call("drives/add", details={"label": label, "kept_by": ""}) for label in ["Red", "Blue"]]
     scenes = [shoot_scene(producer, director, number, drives) for number in range(1, 101)]
@@ -182,3 +182,17 @@ with server(SETTINGS):
     assert day_stages(producer, actors) == {"held"}
     assert producer.call("board/called_back_count") == 20
     assert len(timed(producer, "day_sheets/all")["days"]) == 99
+
+    # A lead with 15 more lines in each scene has all of those scenes on both of their lists.
+    lead = producer.call("cast/add", details={"name": "Lead", "character": ""})
+    for scene in scenes:
+        producer.call("lines/add", scene_id=scene, actor_id=lead, numbers="16-30", words="")
+    phone = invite(producer, "Ngozi", "actor")
+    account = next(person for person in producer.call("people/list") if person["name"] == "Ngozi")
+    producer.call("own_part/link", user_id=account["id"], actor_id=lead)
+    producer.call("schedule/make_current", seen={"day": days[0], "revision": 2})
+    home = timed(phone, "board/home")
+    lists = home["own"]["scene_lists"]
+    assert [it["date"] for it in lists] == ["2027-01-11", "2027-01-13"]
+    for it in lists:
+        assert [(s["number"], s["uncovered_count"]) for s in it["scenes"]] == [(str(n), 15) for n in range(1, 101)]
