@@ -5,7 +5,7 @@ A film crew's take log. It lets an actor go home only when every line of theirs 
 - **The producer** lists the cast, the scenes and the numbered lines, or pastes a scene's dialogue. For each actor they see either a release to sign, or the lines that are still to shoot, to judge or to back up. They also keep the shooting days, make one current, and sign out for the night an actor who has no line due.
 - **The crew** logs takes, and says which drives hold them. Each scene is drawn as a lined script, and the whole log downloads as a spreadsheet.
 - **The director** accepts or rejects each take's picture and sound, and is told first if a rejection will reopen a signed release or a sign-out.
-- **An actor** may be given an account, which shows only their own lines, whether they can go and when they're next wanted. If their phone is cut off, it says to ask the producer.
+- **An actor** may be given an account, which shows only their own lines, whether they can go, when they're next wanted, and their scenes on the current day and on that next date. If their phone is cut off, it says to ask the producer.
 
 NOTES.md has the rules, and the questions that the brief leaves open.
 
@@ -54,6 +54,7 @@ That the exports pass these the right values, and that the screens show their an
 - "It's on Blue", "It's been found" and Accept only add a copy, find a drive or accept a track if the press has that thing's latest revision. That the page sends the one that it showed, and that such a press is saved, is only tested.
 - The board shows an actor as released exactly when they're signed for, and their tally is full exactly when every line is covered.
 - An actor's own screen is for the cast member that they're linked to. It has all of their lines and no others, and is right about which are covered and whether they're released. Its date is the current day's, and its next date is the earliest later one that has an uncovered line of theirs. Someone who isn't called always has one.
+- That screen's lists of scenes are for the current date, unless the actor is signed out or not called, and for their next date. Each has exactly the scenes on its date in which they have a line, with the right number, heading and count of their uncovered lines. No list is empty, there's none for someone who's released or while no day is current, and someone who has a next date always has its list.
 - An edit makes a line a new one to shoot exactly when it has a new speaker, or has new words that aren't a correction and don't fill a blank.
 - A line that's added or edited is then in the script, with the speaker and the number that it was given.
 
@@ -72,6 +73,7 @@ These cover the exports that are listed in src/privacy.stet and src/refusals.ste
 - That a verdict is refused if the take has changed since the director saw it, and that a line which is cut and added again has no takes.
 - Whether an uncovered line is waiting to be shot, judged or backed up, the order of a release's steps, the flag on a reopened release, and the warnings before a release or a sign-out is reopened. A warning can miss one that hasn't reached that screen yet, though it still reopens.
 - The schedule's counts and the scenes that need a day, the due and carried-over lines that the screens list or count, and the cause that a reopening gives.
+- The order of a phone's lists and of their scenes, that neither is repeated, and that a cut-off phone hides them (src/own_scenes.tests).
 - That valid requests are accepted, and the "other rules" in NOTES.md that aren't named above.
 - That each rule on changes refuses a bad one (src/state.tests).
 - Generated days on set against a plain model (src/days.tests). They add, rewrite, recast, renumber and cut lines, log, correct, judge, copy and delete takes, lose and edit drives, sign and withdraw releases, change the schedule and sign actors out.
@@ -84,7 +86,7 @@ The app takes the crew's word that a copy exists, and that two labels are two dr
 ## Finding your way
 Start with src/film.stet for the data, src/coverage.stet for the main rule, src/due_lines.stet for what's due on a day, src/state.stet for the rules on every change, and src/access.stet for who may do what. Most other files in src/ export what the screens in site/src/ call, and share/ has what both sides use. After changing a saved type, run `stet accept`.
 
-The page uses Stet's look, data tables, dialogs, menus, tabs, toasts, tooltips and icons, and a MultiSelect for a day's scenes. It leaves out three parts that might have fitted. A day's scenes and actors are short lists on its card and not data tables, since there's nothing to sort or search. Lines and drives are ticked with checkboxes and not a MultiSelect, so that the crew can read each line's words while they tap. There are no keyboard shortcuts, since on a set it's mostly used on phones.
+The page uses Stet's look, data tables, dialogs, menus, tabs, toasts, tooltips and icons, and a MultiSelect for a day's scenes. It leaves out three parts that might have fitted. A day's scenes and actors are short lists on its card, as an actor's scenes are on their phone, and not data tables, since there's nothing to sort or search. Lines and drives are ticked with checkboxes and not a MultiSelect, so that the crew can read each line's words while they tap. There are no keyboard shortcuts, since on a set it's mostly used on phones.
 
 ## Putting it online
 Stet's pages are experimental, and `stet doc KNOWN.pages` lists their known bugs.
