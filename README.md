@@ -17,56 +17,58 @@ Open http://127.0.0.1:8081 and sign in with those, as the producer. Invite every
 `stet test` runs the tests, and needs Node 22.15 or later and Chromium. With `--scripts` it needs Python too. `stet prove` proves the claims.
 
 ## What's proved
-The proofs take Stet's store and its sign-in on trust, and say nothing of a call that panics.
+The proofs are about the server. They take Stet's store and its sign-in on trust, and say nothing of a call that panics. What a screen shows, and whether it's up to date, is only tested. REVIEWS.md has a case in which a phone keeps an old answer.
 
 ### Of every change
-These hold for every change that the server can make, including any that's added later. They're also checked as each change is saved. Only the first two are checked on rows that an earlier build saved.
+These hold for every change that the server can make, including any that's added later. They're also checked as each change is saved. Only the first two are checked on what an earlier build saved.
 
-- Nobody has a signed release while one of their lines lacks accepted picture or accepted sound from a take that's on two different drives, neither of them lost.
-- Nobody is signed out while one of their lines is due, which means uncovered and in a scene that's on no day after the current one.
-- Nobody but the producer can take away a signature whose lines are all covered.
-- Only the producer signs a release, and only for an actor who has lines. A change that signs does nothing to the script, the takes or the drives, so covering a line again never brings a signature back.
-- Each signing, withdrawal and reopening has an entry in the history, and no entry tells of one that didn't happen.
-- Only the producer changes the days, their scenes or which is current, and the history then gains an entry. No day is given another's date, and the current day isn't redated or removed.
-- Only the producer signs someone out, and only an unreleased actor who has lines, while a day is current. That change does nothing to the script, the schedule, the takes or the drives, so none of those ever brings a sign-out back. Nobody else can end one while nothing is due.
-- Changing the current day leaves no sign-out or flag, and signing a release leaves its actor with no sign-out. Otherwise a reopened sign-out's flag stays for as long as a line is due.
-- Each sign-out has an entry in the history, and so does its end, unless that came with a new day, a release or the actor's removal. No entry tells of one that didn't happen.
-- Each actor's lines have a revision, which goes up whenever one is added, cut or edited. So does the current day, whenever it changes. Neither goes down.
-- Only the director gives or clears a verdict. While a take has even one, nobody can delete it, or change its scene, its numbers, its lines or what it recorded.
-- Only the producer changes the cast and the script, and a line keeps its speaker and its scene. An actor's account changes no take or drive.
+Where a rule says that the history has an entry, what's proved is that one is saved. Its wording is only tested.
+
+- Nobody has a signed release while one of their lines is uncovered. A line is covered when it has accepted picture and accepted sound, each from a take that's on two different drives, neither of them lost.
+- Nobody is signed out while one of their lines is due. An uncovered line is due unless its scene is on a day after the current one.
+- Only the producer signs a release, and only for an actor who has lines. Nobody else can take one away while its lines are all covered.
+- A change to the script, the schedule, the takes or the drives never signs a release or signs anyone out. So covering a line again brings neither back.
+- Each signing, withdrawal and reopening of a release has an entry in the history, and none is recorded that didn't happen.
+- Only the producer changes the days, their scenes or which is current, and each such change has an entry. No day is given another's date, and the current day isn't redated or removed.
+- Only the producer signs someone out, and only an unreleased actor who has lines, while a day is current. Nobody else can end a sign-out while nothing of that actor's is due.
+- Changing the current day ends every sign-out, and signing a release ends that actor's. A reopened sign-out stays flagged until nothing of theirs is due, or the current day changes.
+- Each sign-out has an entry, and so does its end, unless that came with a new day, a release or the actor's removal. None is recorded that didn't happen.
+- Only the director gives or clears a verdict. While a take has even one, nobody can delete it, or change its scene, its numbers, which lines it has or what it recorded.
+- Only the producer changes the cast and the script. An actor's account changes no take or drive.
+- A line's takes never pass to another actor or scene. Giving it a new speaker makes it a new line.
 - Changing a drive's label or keeper never changes whether it's lost. Nothing is copied to a lost drive, and no drive is given another's label. Which spellings count as the same label is only tested.
-- Each copy, each drive's loss and each verdict has a revision. Once its take or drive is listed, that goes up whenever the thing changes, and otherwise stays as it is.
+- So that a late press can be noticed, the server counts each change to an actor's lines, the current day, a take's copies and verdicts, and whether a drive is lost. No count goes down, and those for takes and drives go up only when the thing changes.
 - A new take, verdict, signature, sign-out or entry has the name of whoever made it, and the time. No entry is ever edited or erased, and a take keeps who logged it.
-- Changing someone's name never changes the name on what they've already done, and only the producer can change another person's. That the screens look names up this way is only tested.
-- No account's name is changed more than 100 times.
-- The history gains an entry whenever a line, a take, a person's name or their link to the cast changes, or a drive is lost or found. What the entry says is only tested.
-- When a line's words change and it keeps its takes, an entry is saved with the words before and after. That the activity shows them is only tested.
+- Changing someone's name never changes the name on what they've already done, and only the producer can change another person's. No account's name is changed more than 100 times.
+- The history gains an entry whenever a line, a take, a person's name or their link to the cast changes, or a drive is lost or found.
+- When a line's words change and it keeps its takes, an entry is saved with the words before and after.
 
 ### Of the functions that decide
-That the exports pass these the right values, and that the screens show their answers, is only tested.
+That the rest of the server gives these the right values is only tested, as is that the page sends what it showed with each press.
 
-- A line counts as covered exactly when the rule above says so. A release is ready to sign exactly when it's unsigned, has a line and has no uncovered one.
-- The step that ends each change takes away just the signatures that are left with an uncovered line, and adds none.
-- A release is only signed or withdrawn from a screen that has the actor's present lines, and counts every step of their release so far.
-- An actor can be signed out exactly when a day is current, and they have lines, none due, no release and no sign-out. The step that ends each change takes away just the sign-outs that are left with a due line and flags them, and drops the flag of anyone who has nothing due.
-- A sign-out is only made or withdrawn from a screen that has the latest revisions of the actor's lines and of the current day, and counts every step of their release and their sign-outs.
-- The board and an actor's own screen have the first that fits of signed out, held, ready for their release, ready to sign out and not called.
-- "It's on Blue", "It's been found" and Accept only add a copy, find a drive or accept a track if the press has that thing's latest revision. That the page sends the one that it showed, and that such a press is saved, is only tested.
-- The board shows an actor as released exactly when they're signed for, and their tally is full exactly when every line is covered.
-- An actor's own screen is for the cast member that they're linked to. It has all of their lines and no others, and is right about which are covered and whether they're released. Its date is the current day's, and its next date is the earliest later one that has an uncovered line of theirs. Someone who isn't called always has one.
-- That screen's lists of scenes are for the current date, unless the actor is signed out or not called, and for their next date. Each has exactly the scenes on its date in which they have a line, with the right number, heading and count of their uncovered lines. No list is empty, there's none for someone who's released or while no day is current, and someone who has a next date always has its list.
-- An edit makes a line a new one to shoot exactly when it has a new speaker, or has new words that aren't a correction and don't fill a blank.
+- A line counts as covered exactly when the rule above says so. A release is ready to sign exactly when it's unsigned, and its actor has lines, all of them covered.
+- An actor can be signed out exactly when a day is current, and they have lines, none due, no release and no sign-out.
+- After each change, the server reopens just the releases that are left with an uncovered line, and just the sign-outs that are left with a due line. It flags those sign-outs, and drops the flag of anyone who has nothing due.
+- Signing or withdrawing a release is refused if, since the screen was drawn, the actor has gained or lost a line, or the release has been signed, withdrawn or reopened. Renumbering a line or correcting its words doesn't count.
+- A sign-out or its withdrawal is refused if, since the screen was drawn, the actor's lines, release or sign-out, or the current day, has changed, even back again.
+- "It's on Blue", "It's been found" and Accept never add a copy, find a drive or accept a track that has changed since the screen was drawn. That they're saved otherwise is only tested.
+- While a day is current, the board and the phone give an unreleased actor who has lines the first of these that fits: signed out, held, ready for their release, ready to sign out, not called.
+- An actor on the board is released exactly when they're signed for, and their tally is full exactly when every line is covered. That the board lists the whole cast is only tested.
+- A phone is sent the part of the cast member that its account is linked to. That has all of their lines and no others, and is right about which are covered and whether they're released. Each line's scene, number and words are only tested.
+- A phone's date is the current day's, and its next date is the earliest later one that has an uncovered line of theirs. Someone who isn't called always has a next date.
+- A phone's lists of scenes are for the current date, unless the actor is signed out or not called, and for their next date. Each has exactly the scenes on its date in which they have a line, with the right number, heading and count of their uncovered lines. No list is empty, there's none for someone who's released or while no day is current, and someone who has a next date always has its list.
+- An edit replaces a line with a new one exactly when it has a new speaker, or has new words that aren't a correction and don't fill a blank. That the new line starts with no takes is only tested.
 - A line that's added or edited is then in the script, with the speaker and the number that it was given.
 
 ### Of what an actor can learn
-These cover the exports that are listed in src/privacy.stet and src/refusals.stet, which today is all that read or change the film, apart from People's. One that's added later has to be listed. They say nothing of how long a reply takes.
+The first two cover the calls that are listed in src/privacy.stet and src/refusals.stet, which today is all that read or change the film, apart from People's. One that's added later has to be listed. They say nothing of how long a reply takes.
 
-- No reply to an actor, and no refusal, depends on the director's reasons, on another actor's words or sign-out, or on the earlier wordings in the history. All of the crew's exports refuse an actor, in fixed words.
+- Nothing that an actor is sent, not even a refusal, depends on the director's reasons, on another actor's words or sign-out, or on the earlier wordings in the history. All of the crew's calls refuse an actor, in fixed words.
 - Judging a take saves the reason nowhere but in the table of reasons.
-- In any export, even a later one, only two functions can open a reason or a line's words. One refuses actors, and the other makes an actor's own screen.
+- In any call, even a later one, only two functions can open a saved reason or a line's words. One refuses actors, and the other makes an actor's own screen.
 
 ## What's only tested
-- Reading the line numbers that the producer types, and the dialogue that they paste. The proofs go by the lines that are listed, so can't tell if one is missing. A pasted row with a second speaker is refused, but one who isn't in the cast goes unnoticed.
+- Reading the line numbers that the producer types, and the dialogue that they paste. The proofs go by the lines that are listed, so can't tell if one is missing. A pasted row is refused if it has a second speaker from the cast, with a colon straight after their name. One who isn't in the cast goes unnoticed, and so does one who's written as "OBI (O.S.):".
 - That the producer's edits don't copy one actor's words to somewhere that another can see, that an actor learns nothing of other people's days and scenes, and that only the producer sees email addresses. Each route is tried with two different secrets (src/access.tests).
 - Each route against each role, including People's. That test can't replay removing an actor, so src/cast.tests does it by hand.
 - That each invitation, withdrawal, change of role, disabling and enabling has its entry in the activity (src/account_changes.tests). The rules on changes can't see accounts, so src/main.stet lists the functions that may do those things, and the compiler checks that.
