@@ -35,7 +35,7 @@ Where a rule says that the history has an entry, what's proved is that one is sa
 - Each sign-out has an entry, and so does its end, unless that came with a new day, a release or the actor's removal. None is recorded that didn't happen.
 - Only the director gives or clears a verdict. While a take has even one, nobody can delete it, or change its scene, its numbers, which lines it has or what it recorded.
 - Only the producer changes the cast and the script. An actor's account changes no take or drive.
-- A line's takes never pass to another actor or scene. Giving it a new speaker makes it a new line.
+- A line keeps its speaker and its scene. Giving it to another actor replaces it with a new line.
 - Changing a drive's label or keeper never changes whether it's lost. Nothing is copied to a lost drive, and no drive is given another's label. Which spellings count as the same label is only tested.
 - So that a late press can be noticed, the server counts each change to an actor's lines, the current day, a take's copies and verdicts, and whether a drive is lost. No count goes down, and those for takes and drives go up only when the thing changes.
 - A new take, verdict, signature, sign-out or entry has the name of whoever made it, and the time. No entry is ever edited or erased, and a take keeps who logged it.
@@ -49,7 +49,7 @@ That the rest of the server gives these the right values is only tested, as is t
 - A line counts as covered exactly when the rule above says so. A release is ready to sign exactly when it's unsigned, and its actor has lines, all of them covered.
 - An actor can be signed out exactly when a day is current, and they have lines, none due, no release and no sign-out.
 - After each change, the server reopens just the releases that are left with an uncovered line, and just the sign-outs that are left with a due line. It flags those sign-outs, and drops the flag of anyone who has nothing due.
-- Signing or withdrawing a release is refused if, since the screen was drawn, the actor has gained or lost a line, or the release has been signed, withdrawn or reopened. Renumbering a line or correcting its words doesn't count.
+- Signing or withdrawing a release is refused if the actor's lines aren't the ones that the screen had, or if the release has since been signed, withdrawn or reopened. Renumbering a line or correcting its words doesn't count.
 - A sign-out or its withdrawal is refused if, since the screen was drawn, the actor's lines, release or sign-out, or the current day, has changed, even back again.
 - "It's on Blue", "It's been found" and Accept never add a copy, find a drive or accept a track that has changed since the screen was drawn. That they're saved otherwise is only tested.
 - While a day is current, the board and the phone give an unreleased actor who has lines the first of these that fits: signed out, held, ready for their release, ready to sign out, not called.
