@@ -1,5 +1,39 @@
 # Reviews
 
+## 9 January 2027, a second review, of e211a1e
+
+The code is the same as in the review below, so its bugs and questions still stand. I looked where it didn't: a page that's still loading, invitations, printing, restored and upgraded data, and many phones at once. I drove the built server by its calls and in Chromium, and found two more bugs, both in the page. I found no wrong answer from the server, no loss of saved data and no panic.
+
+### Bugs, worst first
+
+**1. A phone that loses its signal while the page is loading goes on saying "You're clear to go home" when the release has reopened.**
+- Input: Ngozi is released, and her phone is set to American English. It doesn't have this build's scripts, as on her first visit after a deploy. She opens the first screen. The document arrives, and the connection dies before the scripts do. The director then rejects the sound of her only take.
+- Right answer: "We can't check right now", or no answer. NOTES.md says that a phone finds out at once if it knows that it's offline, or in about 40 seconds if the connection dies with no sign, and then says to ask the producer.
+- What it did: the server had her as still needed, and the phone still said "You're clear to go home" when I stopped watching, three minutes later. With a stalled connection it had no warning at all. Offline, it had only "This page did not load fully. Reload" at the bottom. In the same way, Emeka's said "You're done for 11 January 2027", with his scenes for the 13th, after his sign-out had reopened.
+- A phone that already had the scripts said that it couldn't check. One that's set to Nigerian English showed no answer.
+
+**2. On Review, a correction that's being made to a take is thrown away with no notice if the director finishes judging that take.**
+- Input: 4/1/1 is on Red and Blue, and was logged with lines 1 and 2, though Emeka's line 2 wasn't shot. On Review, Tunde chooses "Correct the take" and unticks line 2. Before he saves, the director accepts its picture and its sound.
+- Right answer: he's told that his correction wasn't saved, since he alone knows that the take is wrong. On the scene's screen the form stays open, and Save says "The director has judged this take. Ask them to clear their verdict first."
+- What it did: the form closed by itself, as it does after a save, with no message. The take kept line 2, and Emeka became ready to sign. There was a notice only if Tunde had also typed a note, and it quoted just that.
+
+### For the owner to decide
+I saw each of these. They're within the rules as written, but could hurt someone.
+
+1. **An actor who plays two parts can be sent home after one.** Ngozi plays Amara and a nurse. A paste of "NURSE: Push." is refused with "Add them first", so the producer adds Ngozi again, as Nurse, with no warning. Her account links to only one of the two. Once Amara's release was signed, her phone said "You're clear to go home", with the nurse's line unshot and not listed. Should an actor have several characters, or a repeated name be warned of?
+2. **A mistaken "Copied to…" can't be traced.** One press on the wrong drive marked 12 takes as backed up, with no question and no undo. The activity says only "copied 12 takes to Blue", so they can't be told from the takes that really are on Blue. Should the entry name them?
+3. **Two people who log the same take can get two takes.** Tunde opened "Log a take", which offered take 2. Someone else logged 9/1/2 before he'd touched the form, and its number became 3 with no notice. He then logged 9/1/3, which was never shot. If he has already ticked a line, the number stays and the repeat is refused. Should it always stay?
+4. **A disabled producer's invitations still work.** Femi invited another address as a producer, and was then disabled. That link still made a producer, who can disable the rest. People does list the invitation. Should disabling someone end the invitations that they sent?
+5. **Dialogue that's typed into "Paste dialogue" is easily lost.** A look at the "By number" tab, or a click outside the dialog, empties it with no question. Should it be kept?
+
+### What held
+- Invitation links that were used twice, withdrawn or disabled, odd addresses, a password reset, an invitation while mail was down, and a restart with ADMIN_EMAIL naming a demoted, disabled or crew account.
+- A crew member who was made an actor with the script open, Back after that and after signing out, and nine tabs over plain HTTP.
+- A backup restored under an open phone, a data file that couldn't grow, and films saved by 0611e08 and f7262f1.
+- Printing a release of 200 lines, scrolling a scene of 60 lines and 55 takes, downloading the log twice, and paging through 1,946 entries of the activity.
+- Renumbering lines whose words have odd spaces or line breaks, which kept their takes. Adding days from time zones 25 hours apart, and redating one before its warning had come.
+- 20 phones and six crew screens on a film of 1,500 lines and takes, while takes were being logged. A lost drive reached every phone in 0.3 seconds.
+
 ## 9 January 2027, of d1eda36
 
 I read the server and the page, and drove the built server by its calls and in Chromium. I found two bugs, both in the page. I found no wrong answer from the server, no lost data and no panic.
