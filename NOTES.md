@@ -1,9 +1,7 @@
 # Notes
 
 ## Open questions
-Each says what the app does until the owner decides.
-
-1. **Does a phone list a day's scenes in which its actor has no line?** No. The ticket asks for "the current day's scenes" and those "on their next date", but an actor sees no scene that isn't theirs, and that rule always holds. So each list has just the scenes in which they have a line, covered or not.
+None.
 
 ## Rules that always hold
 | | Producer | Director | Crew | Actor |
@@ -29,6 +27,7 @@ Each says what the app does until the owner decides.
 - Changing which day is current ends every sign-out, and signing a release ends that actor's. The clock never changes the day.
 - No two days share a date, and the current day is never redated or removed.
 - The schedule makes no difference to when a release can be signed, or is reopened. Only a release makes anyone "clear to go home".
+- A phone lists only the scenes in which its actor has a line, covered or not.
 - On a phone, a scene is never listed under a date that it isn't on, and its count is right. The lists make no difference to the phone's answer on whether its actor can go.
 - A sign-out or its withdrawal is refused if that actor's lines, release or sign-out, or which day is current, changed after its screen was drawn, even back again.
 - Each change to the schedule or the current day is in the history, as is each sign-out, withdrawal and reopening, with its cause.
