@@ -11,6 +11,7 @@ import ./drives { ListedDrive }
 import ./due_lines { DayStage }
 import ./judging { Subject }
 import ./lines { ScriptLine }
+import ./own_part
 import ./people { invited }
 import ./releases { Release, Stage, Terms }
 import ./scenes
@@ -79,8 +80,7 @@ pub fn Shoot.new() -> Shoot {
   Shoot { unit, scene, ngozi, emeka, red, blue }
 }
 
-// Ngozi's only line is in take 4/1/1, which is accepted but only on Red. Returns its id too.
-pub fn one_take() -> (Shoot, Text) {
+fn one_line() -> Shoot {
   unit = Unit()
   shoot = Shoot {
     unit,
@@ -92,9 +92,29 @@ pub fn one_take() -> (Shoot, Text) {
   }
 
   unit.add_lines(shoot.scene, shoot.ngozi, "1", words: "Who is there?")
+  shoot
+}
+
+// Ngozi's only line is in take 4/1/1, which is accepted but only on Red. Returns its id too.
+pub fn one_take() -> (Shoot, Text) {
+  shoot = one_line()
   take_id = shoot.log([1], [shoot.red])
   shoot.accept(take_id)
   (shoot, take_id)
+}
+
+// Ngozi has line 1 and Emeka line 2. Take 4/1/1 has both, is on both drives, and isn't judged yet.
+pub fn two_hander() -> (Shoot, Text) {
+  shoot = one_line()
+  shoot.unit.add_lines(shoot.scene, shoot.emeka, "2")
+  (shoot, shoot.log([1, 2], [shoot.red, shoot.blue]))
+}
+
+// Invites an actor, and links their account to this member of the cast.
+pub fn Shoot.account_of(self, name: Str, actor_id: Str) -> TestClient {
+  (actor, user_id) = invited(name)
+  @unit.producer.send(Server.own_part.link(user_id, actor_id))
+  actor
 }
 
 pub fn Shoot.line_ids(self, numbers: [Int]) -> List<Text> {

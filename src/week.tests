@@ -1,8 +1,6 @@
 // The film that the tests of the schedule and of sign-outs start from.
 import test_tabs { BrowserTab, css }
 import ./on_set { Shoot, Unit }
-import ./own_part
-import ./people { invited }
 
 // Ngozi and Emeka each have a line in scene 4, which is the Shoot's. Bisi has one in scene 9, and
 // Ngozi in scene 7. The only take covers scene 4. The texts are ids.
@@ -39,9 +37,7 @@ pub fn Week.new() -> Week {
 
 // The first screen of an account that's linked to this actor.
 pub fn Week.phone(self, name: Str, actor_id: Str) -> BrowserTab {
-  (actor, user_id) = invited(name)
-  @shoot.unit.producer.send(Server.own_part.link(user_id, actor_id))
-  actor.open_tab("/")
+  @shoot.account_of(name, actor_id).open_tab("/")
 }
 
 pub fn answer(phone: BrowserTab) -> List<Text> { phone.texts(css(".answer :is(h1, p)")) }
