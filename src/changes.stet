@@ -1,9 +1,9 @@
 // What a change has done to the film, for the rules in state.stet. Each function is given the film
 // as it was before the change, and as it is after.
 import ./coverage
-import ./drives
 import ./film { Drive, Film, History, Judgement, ReleaseChange, Rewording, Stamp, Take }
 import ./history
+import ./spelling { label_key }
 
 pub fn leaves_script(before: Film, after: Film) -> Bool {
   after.title == before.title
@@ -111,20 +111,38 @@ fn is_counted(has_changed: Bool, earlier: Size, later: Size) -> Bool {
 pub fn keeps_labels_apart(before: Film, after: Film) -> Bool {
   after.drives.all_changes(before.drives, (id, old_drive, new_drive) => {
     drive = new_drive else return true
-    old_drive?.label == drive.label or is_only_label(after, id, drives.label_key(drive.label))
+    old_drive?.label == drive.label or is_only_label(after, id, label_key(drive.label))
   })
 }
 
 fn is_only_label(film: Film, id: Str, key: Str) -> Bool {
   claim result == every other_id: Text {
     if other_id != id and film.drives.row(other_id) is some(other) {
-      drives.label_key(other.label) != key
+      label_key(other.label) != key
     }
   }
 
   film.drives.all()
     .to_list()
-    .all(((other_id, other)) => other_id == id or drives.label_key(other.label) != key)
+    .all(((other_id, other)) => other_id == id or label_key(other.label) != key)
+}
+
+// An earlier build may have saved a name twice, so this only looks at names that are new.
+pub fn keeps_actors_apart(before: Film, after: Film) -> Bool {
+  after.actors.all_changes(before.actors, (id, old_actor, new_actor) => {
+    actor = new_actor else return true
+    old_actor?.name == actor.name or is_only_name(after, id, label_key(actor.name))
+  })
+}
+
+fn is_only_name(film: Film, id: Str, key: Str) -> Bool {
+  claim result == every other_id: Text {
+    if other_id != id and film.actors.row(other_id) is some(other) { label_key(other.name) != key }
+  }
+
+  film.actors.all()
+    .to_list()
+    .all(((other_id, other)) => other_id == id or label_key(other.name) != key)
 }
 
 pub fn copies_to_working_drives(before: Film, after: Film) -> Bool {

@@ -1,6 +1,5 @@
 // The drives that takes are copied to.
 import calls { Edit, Seen }
-import unicode
 import extra/text_order
 import server/backend { Tx, User }
 import ../share/entries { Caption, DriveLabel }
@@ -8,7 +7,7 @@ import ./coverage
 import ./film { Drive, Film }
 import ./history
 import ./revisions
-import ./spelling
+import ./spelling { label_key }
 import ./state { State }
 
 pub data Details { label: DriveLabel, kept_by: Caption }
@@ -103,15 +102,6 @@ fn check_label_is_free(film: Film, id: Str, label: Str) {
       fail calls.invalid("There's already a drive called {other.label}.", field: "label")
     }
   }
-}
-
-pub fn label_key(label: Str) -> Text {
-  var key = ""
-  for char in spelling.key(label).chars {
-    if not unicode.trim("{char}").is_empty() { key.push_char(char) }
-  }
-
-  key
 }
 
 // A drive that has failed, been wiped or gone missing holds no copies that count. Only finding one

@@ -11,3 +11,13 @@ pub fn key(text: Str) -> Text {
 
   unicode.name_key(visible)
 }
+
+// The same, but with no spaces at all. Drives' labels and actors' names are told apart by this.
+pub fn label_key(label: Str) -> Text {
+  var unspaced = ""
+  for char in key(label).chars {
+    if not unicode.trim("{char}").is_empty() { unspaced.push_char(char) }
+  }
+
+  unspaced
+}

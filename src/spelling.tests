@@ -18,20 +18,21 @@ fn Smudge.over(self, text: Str) -> Text {
   "{text[..at]}{mark}{text[at..]}"
 }
 
-test "nothing invisible makes a second drive or scene, or picks between two actors" (
+test "nothing invisible makes a second drive, scene or actor, or picks between two actors" (
   smudges: [Smudge; 4],
 ) {
   play(() => {
     unit = Unit()
-    (scene, _) = (unit.add_scene("12A"), unit.add_drive("Red"))
+    (scene, _, _) = (unit.add_scene("12A"), unit.add_drive("Red"), unit.add_actor("Ngozi"))
     for i, smudge in smudges {
       expect unit.add_drive(smudge.over("Red")) fails e and e.message.contains("already a drive")
       expect unit.add_scene(smudge.over("12A")) fails e and e.message.contains("already a scene")
+      expect unit.add_actor(smudge.over("Ngozi")) fails e and e.message.contains("already an actor")
 
       twin = "Twin {i}"
       _ = (
-        unit.add_actor("Taiwo", character: twin),
-        unit.add_actor("Kehinde", character: smudge.over(twin)),
+        unit.add_actor("Taiwo {i}", character: twin),
+        unit.add_actor("Kehinde {i}", character: smudge.over(twin)),
       )
       expect unit.producer.send(Server.pasting.add(scene, "{twin}: Hello")) fails e
         and e.message.contains("fits more than one actor")

@@ -132,6 +132,10 @@ pub State is saved_state.Stored {
     )
     proved require kept_script
 
+    kept_actors =
+      tx.keeps_rule("no actor is given another's name", changes.keeps_actors_apart(was, now))
+    proved require kept_actors
+
     kept_schedule = tx.keeps_rule(
       "only the producer changes the schedule, and each change has an entry in the history",
       changes.leaves_schedule(was, now) or (role is :producer and changes.has_new_entry(was, now)),

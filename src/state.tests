@@ -222,6 +222,14 @@ test "a revision goes up exactly when its copy, its drive's loss or its verdict 
   }
 }
 
+test "no actor is given another's name" {
+  id = each("emeka", "more")
+  called_musa = film.Actor { name: "Musa", character: "Amara" }
+  expect roles_allowed(db => db.film.actors.put(id, called_musa)) == [:producer]
+  named_again = film.Actor { name: each("Ngozi", " ngo ZI"), character: "Nurse" }
+  expect roles_allowed(db => db.film.actors.put(id, named_again)).is_empty()
+}
+
 test "no drive is given another's label" {
   id = each("teal", "more")
   labeled_gold = film.Drive { label: "Gold", kept_by: "" }
