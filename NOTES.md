@@ -36,6 +36,7 @@ None.
 - Nobody can change or delete what the director has judged, so a verdict never spreads to lines that they didn't see.
 - A press never brings back a copy, a drive or an acceptance that was taken away after its screen was drawn.
 - Only the producer changes the cast and the script.
+- No actor is given a name that another in the cast has.
 - A take of one actor never counts for another: a line keeps its speaker and its scene.
 - Nobody can edit or erase the record of who did what. It keeps the name that each person had at the time, and every change of name is in it.
 - An actor never sees the director's reasons, the activity, or another actor's lines or words, past or present. Apart from the current date, they see no day, scene or sign-out that isn't theirs. Only the producer sees email addresses. Someone who hasn't been invited sees nothing.
@@ -49,6 +50,8 @@ None.
 - A name may look like an email address, and is shown like any other.
 - Two scenes can't share a number, even with an invisible character in it, nor two lines of a scene. Two takes of a scene can't share a shot and a take number.
 - Two drives can't share a label, whatever its capitals, its spacing or any invisible characters, so one drive can't be counted twice under the same name.
+- Actors' names are compared as drives' labels are, and characters may repeat. A second part's lines go under the same actor, which is what the refusals of a repeated name and of a pasted speaker who isn't in the cast both say.
+- A film that already repeats a name still opens, and those actors can be edited and released. Such a name can be kept as it's written, but any new one, even in other capitals, has to be free.
 - A line has one speaker. Its words are optional.
 - A line that gets a new speaker or new words has to be shot again. For words, the producer can say that it's only a correction. Renumbering a line, or filling in words that were blank, keeps its takes.
 - A correction is on the producer's word, even if it replaces every word, and leaves a release signed. Whenever a line's words change and it keeps its takes, its entry in the activity shows the words before and after. That includes emptying them and filling a blank. An entry that an earlier build saved has neither.

@@ -35,6 +35,7 @@ Where a rule says that the history has an entry, what's proved is that one is sa
 - Each sign-out has an entry, and so does its end, unless that came with a new day, a release or the actor's removal. None is recorded that didn't happen.
 - Only the director gives or clears a verdict. While a take has even one, nobody can delete it, or change its scene, its numbers, which lines it has or what it recorded.
 - Only the producer changes the cast and the script. An actor's account changes no take or drive.
+- No actor is added or renamed to a name that another in the cast has. Which spellings count as the same name is only tested, and a film that an earlier build saved may already repeat one.
 - A line keeps its speaker and its scene. Giving it to another actor replaces it with a new line.
 - Changing a drive's label or keeper never changes whether it's lost. Nothing is copied to a lost drive, and no drive is given another's label. Which spellings count as the same label is only tested.
 - So that a late press can be noticed, the server counts each change to an actor's lines, the current day, a take's copies and verdicts, and whether a drive is lost. No count goes down, and those for takes and drives go up only when the thing changes.
@@ -83,7 +84,7 @@ The first two cover the calls that are listed in src/privacy.stet and src/refusa
 - Races, lost replies, crashes and restarts (src/together.tests), and a film of 1,500 lines, 1,500 takes and 100 days through the built server (test/feature_film.py).
 - The page. Nothing that it draws is proved, and nor is that a press lands on the take or the actor that it was meant for.
 
-The app takes the crew's word that a copy exists, and that two labels are two drives. It never reads the footage. It needs a connection, and a reopened release or sign-out shows on the screens but sends no mail.
+The app takes the crew's word that a copy exists, and that two labels are two drives. Likewise, one person who's listed under two different names isn't noticed, and their phone speaks for only one of them. It never reads the footage. It needs a connection, and a reopened release or sign-out shows on the screens but sends no mail.
 
 ## Finding your way
 Start with src/film.stet for the data, src/coverage.stet for the main rule, src/due_lines.stet for what's due on a day, src/state.stet for the rules on every change, and src/access.stet for who may do what. Most other files in src/ export what the screens in site/src/ call, and share/ has what both sides use. After changing a saved type, run `stet accept`.

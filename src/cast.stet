@@ -6,6 +6,7 @@ import ../share/entries { Caption, Name }
 import ./film { Actor, Film }
 import ./history
 import ./own_part
+import ./spelling { label_key }
 import ./state { State }
 
 pub data Details { name: Name, character: Caption }
@@ -41,6 +42,7 @@ export query list(user: User, db: State) -> List<CastMember> { in_order(db.film_
 export mutation add(edit db: State, edit tx: Tx, details: Details) -> Text {
   edit film = db.film_to_change(tx, :plan)
   id = tx.new_id()
+  check_name_is_free(film, id, details.name)
   film.actors.insert(id, Actor { name: details.name, character: details.character })
   history.record(edit film, edit tx, "added {details.name} to the cast")
   id
@@ -52,10 +54,30 @@ export mutation update(edit db: State, edit tx: Tx, id: Text, change: Edit<Detai
   edited = change.over(saved)
   film.actors.put(id, Actor { name: edited.name, character: edited.character })
   if edited.name != saved.name {
+    check_name_is_free(film, id, edited.name)
     history.record(edit film, edit tx, "renamed {saved.name} as {edited.name}")
   }
 
   edited
+}
+
+// An account is linked to one member of the cast. If its actor were listed twice, their phone would
+// say that they can go once one of their parts was released.
+fn check_name_is_free(film: Film, id: Str, name: Str) {
+  claim succeeds == every other_id: Text {
+    if other_id != id and film.actors.row(other_id) is some(other) {
+      label_key(other.name) != label_key(name)
+    }
+  }
+
+  for other_id, other in film.actors.all().to_map() {
+    if other_id != id and label_key(other.name) == label_key(name) {
+      fail calls.invalid(
+        "There's already an actor called {other.name}. A second part's lines go under the same actor, and two people need different names.",
+        field: "name",
+      )
+    }
+  }
 }
 
 export mutation remove(edit db: State, edit tx: Tx, seen: Seen<CastMember>) {

@@ -82,7 +82,9 @@ fn find_speaker(speaker: Str, actors: [(Text, Actor)]) -> Text {
 
   name = speaker.trim().first_bytes(100)
   match found.size {
-    0 => fail refusal("Nobody in the cast is called “{name}”. Add them first.")
+    0 => fail refusal(
+      "Nobody in the cast is called “{name}”. Add them first, or if it's a second part, paste it under its actor's own name."
+    )
     1 => found[0].0
     else => fail refusal("“{name}” fits more than one actor. Write the actor's own name.")
   }

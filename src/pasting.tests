@@ -116,7 +116,10 @@ test "a second speaker is noticed even if their name has odd letters or signs" {
 test "a row that can't be read is refused, and never skipped" {
   (row, message) = each(
     ("and then she left", "“and then she left” doesn't begin with a speaker and a colon."),
-    ("OBI: Hello", "Nobody in the cast is called “OBI”. Add them first."),
+    (
+      "OBI: Hello",
+      "Nobody in the cast is called “OBI”. Add them first, or if it's a second part, paste it under its actor's own name.",
+    ),
     ("TWIN: Hello", "“TWIN” fits more than one actor. Write the actor's own name."),
     (": Hello", "A row has no speaker before its colon."),
     ("0. AMARA: Hello", "“0. AMARA: Hello” needs a number from 1 to 9999."),

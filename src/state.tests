@@ -3,6 +3,7 @@
 // first, so reopening.tests covers that.
 import server/private_rows { Private }
 import ../share/tracks { Recording, Track }
+import ./cast
 import ./film { accepted_take, judged, unjudged_take, unshot_film }
 import ./on_set { january }
 
@@ -228,6 +229,25 @@ test "no actor is given another's name" {
   expect roles_allowed(db => db.film.actors.put(id, called_musa)) == [:producer]
   named_again = film.Actor { name: each("Ngozi", " ngo ZI"), character: "Nurse" }
   expect roles_allowed(db => db.film.actors.put(id, named_again)).is_empty()
+}
+
+// Has the producer edit an actor, and checks that the rules would let that be saved.
+fn edit_actor(edit db: State, id: Str, edited: cast.Details) {
+  before = copy db
+  var tx = saved_state.fake_tx("ann", Moment.epoch(), Role.producer.rank())
+  _ = cast.update(edit db, edit tx, id, calls.Edit.of(cast.listed(db.film, id).details, edited))
+  saved_state.run_rules(before, db, edit tx)
+  expect tx.broken_rule is none
+}
+
+test "a film that already repeats a name can be edited, but gains no more repeats" {
+  var db = sample_state(), tx = saved_state.fake_tx("ann", Moment.epoch(), Role.producer.rank())
+  db.film.actors.insert("nurse", film.Actor { name: "Ngozi", character: "Nurse" })
+  midwife = cast.Details { name: "Ngozi", character: "Midwife" }
+  edit_actor(edit db, "nurse", midwife)
+  expect cast.add(edit db, edit tx, midwife) fails calls.CallError(e) and e.field == "name"
+  edit_actor(edit db, "nurse", cast.Details { ..midwife, name: "Ngozi B" })
+  expect edit_actor(edit db, "nurse", midwife) fails calls.CallError(e) and e.field == "name"
 }
 
 test "no drive is given another's label" {

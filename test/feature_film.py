@@ -183,6 +183,13 @@ with server(SETTINGS):
     assert producer.call("board/called_back_count") == 20
     assert len(timed(producer, "day_sheets/all")["days"]) == 99
 
+    # Each new name is compared with all the others, which here are as long as a name can be.
+    for number in range(300):
+        producer.call("cast/add", details={"name": f"{number:ọ>100}", "character": ""})
+    extra = {"name": "Extra", "character": ""}
+    extra_id = timed(producer, "cast/add", details=extra)
+    timed(producer, "cast/update", id=extra_id, change={"was": extra, "now": {**extra, "name": "ẹ" * 100}})
+
     # A lead with 15 more lines in each scene has all of those scenes on both of their lists.
     lead = producer.call("cast/add", details={"name": "Lead", "character": ""})
     for scene in scenes:
