@@ -1,6 +1,7 @@
 // Screens that can't be brought up to date.
+import test_server
 import test_tabs { BrowserTab, css }
-import server/scenarios { becomes_true, wait }
+import server/scenarios { becomes_true, consistently, kill, start, wait }
 import ./main { play }
 import ./on_set { Shoot, two_hander }
 
@@ -14,7 +15,22 @@ fn wrapped() -> (Shoot, Text) {
   (shoot, take_id)
 }
 
-fn dismiss_notices(tab: BrowserTab) {
+pub type Outage = no_signal | calls_lost | server_down | signal_but_no_data
+
+pub fn cut_off(tab: BrowserTab, outage: Outage) {
+  if outage is :server_down { kill() }
+  if outage is :no_signal | :signal_but_no_data { tab.set_network(:offline) }
+  if outage is :signal_but_no_data { wait(1s) }
+  if outage is :calls_lost | :signal_but_no_data {
+    tab.set_network(:lost_request(test_server.every_time), only: "/_calls/")
+  }
+}
+
+fn reconnect(tab: BrowserTab, outage: Outage) {
+  if outage is :server_down { start([]) } else { tab.set_network(:ok) }
+}
+
+pub fn dismiss_notices(tab: BrowserTab) {
   while tab.is_visible("Dismiss") { tab.click("Dismiss") }
 }
 
@@ -50,5 +66,66 @@ test "the producer's screens keep a warning in view while they're offline" {
       expect becomes_true(10s, () => not has_warning(tab))
       expect tab.has_text(css("main"), "Reopened when Kemi rejected the sound of take 4/1/1")
     }
+  })
+}
+
+test "each of the crew's screens warns as soon as it's offline, and keeps what it showed" {
+  set_time_limit(2m)
+  play(() => {
+    (shoot, take_id) = wrapped()
+    tab = shoot.unit.producer.open_tab("/")
+    paths = """
+      / /schedule /scenes /takes /review /drives /activity /people /account
+      /cast/{shoot.emeka} /scenes/{shoot.scene} /takes/{take_id}
+      """
+
+    for path in paths.words() {
+      tab.visit(path)
+      shown = tab.texts(css("main"))
+      tab.set_network(:offline)
+      expect has_warning(tab) and tab.texts(css("main")) == shown
+      tab.set_network(:ok)
+      expect becomes_true(5s, () => not has_warning(tab))
+    }
+  })
+}
+
+// What the producer has open when she's cut off.
+type Overlay = nothing | form | question
+
+test "nothing that the producer does in an outage takes away her warning, or her typing" {
+  set_time_limit(5m)
+  (outage, overlay) = (each(Outage.all), each(Overlay.all))
+  play(() => {
+    (shoot, _) = wrapped()
+    tab = shoot.unit.producer.open_tab("/cast/{shoot.emeka}")
+    if overlay is :question { tab.click("Withdraw") }
+    if overlay is :form {
+      for step in ["More for this actor", "Edit the actor"] { tab.click(step) }
+      tab.type("Character", "Obinna")
+    }
+
+    cut_off(tab, outage)
+    wait(10s)
+    dismiss_notices(tab)
+    expect consistently(5s, () => has_warning(tab))
+    if overlay is :form { expect tab.value("Character") == "Obinna" }
+    if overlay is not :nothing { tab.click("Cancel") }
+    dismiss_notices(tab)
+    tab.hide()
+    wait(5s)
+    tab.show()
+    expect consistently(10s, () => has_warning(tab)) and tab.is_visible("Emeka is clear to wrap")
+
+    reconnect(tab, outage)
+    expect becomes_true(15s, () => not has_warning(tab))
+  })
+}
+
+test "a signal that comes back doesn't end the crew's warning, until the server has answered" {
+  play(() => {
+    tab = wrapped().0.unit.crew.open_tab("/")
+    cut_off(tab, :signal_but_no_data)
+    expect consistently(10s, () => has_warning(tab))
   })
 }

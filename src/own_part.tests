@@ -1,7 +1,7 @@
 import calls { Seen }
-import test_server
 import test_tabs { BrowserTab, css }
-import server/scenarios { becomes_true, kill, start, wait }
+import server/scenarios { becomes_true, start, wait }
+import ./cut_off { cut_off, dismiss_notices, Outage }
 import ./main { play }
 import ./on_set { Shoot, one_take }
 import ./people { invited }
@@ -128,21 +128,6 @@ test "a phone that's cut off says that it can't check, until it's back" with tes
     phone.set_network(:ok)
     expect becomes_true(10s, () => phone.is_visible("Please don't leave yet"))
   })
-}
-
-type Outage = no_signal | calls_lost | server_down | signal_but_no_data
-
-fn cut_off(phone: BrowserTab, outage: Outage) {
-  if outage is :server_down { kill() }
-  if outage is :no_signal | :signal_but_no_data { phone.set_network(:offline) }
-  if outage is :signal_but_no_data { wait(1s) }
-  if outage is :calls_lost | :signal_but_no_data {
-    phone.set_network(:lost_request(test_server.every_time), only: "/_calls/")
-  }
-}
-
-fn dismiss_notices(phone: BrowserTab) {
-  while phone.is_visible("Dismiss") { phone.click("Dismiss") }
 }
 
 type Fidget = dismisses | dismisses_elsewhere | locks_phone
