@@ -28,6 +28,7 @@ None.
 - No two days share a date, and the current day is never redated or removed.
 - The schedule makes no difference to when a release can be signed, or is reopened. Only a release makes anyone "clear to go home".
 - A phone lists only the scenes in which its actor has a line, covered or not.
+- A screen that can't be brought up to date never goes on saying, with no warning, that an actor can leave.
 - On a phone, a scene is never listed under a date that it isn't on, and its count is right. The lists make no difference to the phone's answer on whether its actor can go.
 - A sign-out or its withdrawal is refused if that actor's lines, release or sign-out, or which day is current, changed after its screen was drawn, even back again.
 - Each change to the schedule or the current day is in the history, as is each sign-out, withdrawal and reopening, with its cause.
@@ -66,6 +67,7 @@ None.
 - An actor who has lines or a signed release can't be removed, nor a scene that has takes, nor a drive that holds copies.
 - An account is linked to at most one member of the cast. An actor sees whether each of their lines is covered, but not why it isn't.
 - Once an actor's screen finds that it can't be brought up to date, it says that it can't check, and to ask the producer before leaving. It keeps their lines, but not which are covered, and lists no day's scenes. Finding out is immediate if the phone knows that it's offline, and takes a few seconds if calls fail, or about 40 if the connection dies with no sign. An actor can't dismiss the notice, and the true answer comes back by itself.
+- Any screen that can't be brought up to date has a warning, which stays in view under the top bar and at the top of an open form, and can't be dismissed. It finds out as soon as a phone does. The crew's screens keep what they showed and any typing, and the warning goes by itself once they're current.
 - A reopened release or sign-out sends no mail, and the producer isn't warned first that adding a line will reopen one.
 - A day's date is the same in every time zone, and is written as "11 January 2027". A scene may be on several days, or none, and removing it takes it off them.
 - Removing a day, changing its scenes or making it current is refused if it has been redated since the screen was drawn.

@@ -48,6 +48,11 @@ nav .count.urgent { background: var(--to-shoot); color: var(--background) }
 p.alert { max-width: none }
 .form-dialog { width: 34rem }
 .form-dialog > h2 { margin-bottom: 1rem }
+.form-dialog > .outage { top: -1.5rem; margin: -1.5rem -1.5rem 1rem }
+
+/* Stet's own question can't hold an OutageWarning, so its notice of an outage moves here while that's open. It mustn't be dismissed here either. */
+dialog.confirm #notices button { display: none }
+
 textarea.tall { min-height: 12rem }
 
 /* Signing in */

@@ -109,7 +109,10 @@ test "nothing that the producer does in an outage takes away her warning, or her
     wait(10s)
     dismiss_notices(tab)
     expect consistently(5s, () => has_warning(tab))
-    if overlay is :form { expect tab.value("Character") == "Obinna" }
+    if overlay is :form {
+      expect tab.value("Character") == "Obinna" and tab.is_visible(css("dialog .outage"))
+    }
+
     if overlay is not :nothing { tab.click("Cancel") }
     dismiss_notices(tab)
     tab.hide()

@@ -1,12 +1,19 @@
-// Whether an actor's screen can be relied on.
+// Whether a screen can be relied on.
 import notices { Notice, Notices }
 import tab
-import ../../src/board
-import ../../src/own_part { OwnPart }
+import ../../src/account
+import ../../src/board { Home }
 
 fn is_about_outage(notice: Notice) -> Bool { notice.kind is :out_of_date | :saved_but_out_of_date }
 
-pub helper freshness(shown: OwnPart?) {
+// Whether the server is answering, and still gives this first screen if there is one.
+fn is_confirmed(shown: Home?) -> Bool {
+  if shown is some(home) { return (await Server.board.home() == home) catch _ { false } }
+  _ = await Server.account.me() catch _ { return false }
+  true
+}
+
+pub helper freshness(shown: Home?) {
   // The browser knows at once if it has no network, but only the server can say that it's back.
   var has_been_offline = false
   pub live is_in_doubt = not tab.online or @has_been_offline or notices.all.any(is_about_outage)
@@ -16,25 +23,33 @@ pub helper freshness(shown: OwnPart?) {
 
     if not tab.online { @has_been_offline = true }
     while tab.online and @has_been_offline {
-      is_current = (await Server.board.home() == :own(shown)) catch _ { false }
-      if is_current { @has_been_offline = false } else { await sleep(2s) }
+      if await is_confirmed(shown) { @has_been_offline = false } else { await sleep(2s) }
     }
   }
 }
 
-// Stet's notice of an outage, with no Dismiss. Once it's dismissed, `freshness` can't tell that the
-// outage goes on, so this is on all of an actor's screens.
-pub view OutageNotice() {
-  <Notices status class="outage">
-    view show(notice) {
-      if is_about_outage(notice) {
-        <p class="alert warning">
-          {notice.text}
-          for offer in notice.choices if offer.choice != :dismiss key offer.choice {
-            <notices.Button notice={notice} choice={offer.choice}>{offer.label}</notices.Button>
-          }
-        </p>
+// This draws Stet's notice of an outage too, with no Dismiss. Once that's dismissed, `freshness`
+// can't tell that the outage goes on, so this is on everyone's screens, and in each form's dialog.
+pub view OutageWarning() {
+  live check = freshness(none)
+
+  if @check.is_in_doubt {
+    <div class="alert warning outage">
+      <p role="alert"><b>"This screen may be out of date."</b> " We can't check who can go home."</p>
+      <Notices status>
+        view show(notice) { <OutageNotice notice={notice}/> }
+      </Notices>
+    </div>
+  }
+}
+
+view OutageNotice(notice: Notice) {
+  if is_about_outage(notice) {
+    <p>
+      {notice.text}
+      for offer in notice.choices if offer.choice != :dismiss key offer.choice {
+        <notices.Button notice={notice} choice={offer.choice}>{offer.label}</notices.Button>
       }
-    }
-  </Notices>
+    </p>
+  }
 }

@@ -1,8 +1,10 @@
 // The frame and the buttons that every form in a dialog has.
 import widgets/dialog
+import ./connection { OutageWarning }
 
 pub view FormDialog(title: Str, on.close, children: view()) {
   <dialog.Dialog aria-label={title} class="form-dialog" on.close={on.close()}>
+    <OutageWarning/>
     <h2>{title}</h2>
     children()
   </dialog.Dialog>

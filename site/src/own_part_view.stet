@@ -2,12 +2,13 @@
 import icons { Icon }
 import locale
 import ../../share/dates
+import ../../src/board { Home }
 import ../../src/own_part { OwnDay, OwnLine, OwnPart }
 import ../../src/own_scenes { SceneList }
 import ./connection { freshness }
 
 pub view OwnPartView(part: OwnPart?) {
-  live check = freshness(part)
+  live check = freshness(Home.own(part))
 
   <title>"Can I go home?"</title>
   <main class="flow narrow">

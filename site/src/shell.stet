@@ -9,7 +9,7 @@ import widgets/tooltips
 import ../../src/account { Me }
 import ../../src/board
 import ../../src/judging
-import ./connection { OutageNotice }
+import ./connection { OutageWarning }
 import ./layout { Layout }
 
 pub view Shell(children: view()) in Layout {
@@ -24,7 +24,7 @@ pub view Shell(children: view()) in Layout {
       if @me.rights.has(:see) { <Sections/> }
       <AccountMenu me={@me}/>
     </header>
-    if not @me.rights.has(:see) { <OutageNotice/> }
+    <OutageWarning/>
     children()
   </div>
   <dialog.ConfirmDialog/>
