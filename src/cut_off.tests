@@ -132,3 +132,24 @@ test "a signal that comes back doesn't end the crew's warning, until the server 
     expect consistently(10s, () => has_warning(tab))
   })
 }
+
+test "after a change of build, a phone can't check and the board has its warning" {
+  play(() => {
+    (shoot, take_id) = wrapped()
+    phone = shoot.account_of("ngozi", shoot.ngozi).open_tab("/")
+    board = shoot.unit.producer.open_tab("/")
+    expect phone.is_visible("You're clear to go home")
+    kill()
+    start(["BUILD=other"])
+    wait(1m)
+    expect phone.is_visible("This page is out of date. Please reload it.")
+    for tab in [phone, board] { dismiss_notices(tab) }
+    expect phone.is_visible("We can't check right now") and has_warning(board)
+
+    kill()
+    start(["BUILD=this"])
+    shoot.judge(take_id, :sound, :rejected)
+    expect becomes_true(15s, () => phone.is_visible("Please don't leave yet"))
+    expect becomes_true(15s, () => not has_warning(board)) and board.is_visible("Release reopened")
+  })
+}
