@@ -15,10 +15,14 @@ fn wrapped() -> (Shoot, Text) {
   (shoot, take_id)
 }
 
-pub type Outage = no_signal | calls_lost | server_down | signal_but_no_data
+// In the last two the server itself has gone, so nobody can change the film.
+pub type Outage = no_signal | calls_lost | signal_but_no_data | server_down | other_build
+
+pub fn Outage.is_the_servers(self) -> Bool { self is :server_down | :other_build }
 
 pub fn cut_off(tab: BrowserTab, outage: Outage) {
-  if outage is :server_down { kill() }
+  if outage.is_the_servers() { kill() }
+  if outage is :other_build { start(["BUILD=other"]) }
   if outage is :no_signal | :signal_but_no_data { tab.set_network(:offline) }
   if outage is :signal_but_no_data { wait(1s) }
   if outage is :calls_lost | :signal_but_no_data {
@@ -26,8 +30,9 @@ pub fn cut_off(tab: BrowserTab, outage: Outage) {
   }
 }
 
-fn reconnect(tab: BrowserTab, outage: Outage) {
-  if outage is :server_down { start([]) } else { tab.set_network(:ok) }
+pub fn reconnect(tab: BrowserTab, outage: Outage) {
+  if outage is :other_build { kill() }
+  if outage.is_the_servers() { start(["BUILD=this"]) } else { tab.set_network(:ok) }
 }
 
 pub fn dismiss_notices(tab: BrowserTab) {
@@ -139,15 +144,13 @@ test "after a change of build, a phone can't check and the board has its warning
     phone = shoot.account_of("ngozi", shoot.ngozi).open_tab("/")
     board = shoot.unit.producer.open_tab("/")
     expect phone.is_visible("You're clear to go home")
-    kill()
-    start(["BUILD=other"])
+    cut_off(phone, :other_build)
     wait(1m)
     expect phone.is_visible("This page is out of date. Please reload it.")
     for tab in [phone, board] { dismiss_notices(tab) }
     expect phone.is_visible("We can't check right now") and has_warning(board)
 
-    kill()
-    start(["BUILD=this"])
+    reconnect(phone, :other_build)
     shoot.judge(take_id, :sound, :rejected)
     expect becomes_true(15s, () => phone.is_visible("Please don't leave yet"))
     expect becomes_true(15s, () => not has_warning(board)) and board.is_visible("Release reopened")

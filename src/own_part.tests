@@ -1,7 +1,7 @@
 import calls { Seen }
 import test_tabs { BrowserTab, css }
-import server/scenarios { becomes_true, start, wait }
-import ./cut_off { cut_off, dismiss_notices, Outage }
+import server/scenarios { becomes_true, wait }
+import ./cut_off { cut_off, dismiss_notices, Outage, reconnect }
 import ./main { play }
 import ./on_set { Shoot, one_take }
 import ./people { invited }
@@ -130,7 +130,7 @@ test "a phone that's cut off says that it can't check, until it's back" with tes
   })
 }
 
-type Fidget = dismisses | dismisses_elsewhere | locks_phone
+type Fidget = dismisses | dismisses_elsewhere | locks_phone | opens_menu
 
 test "nothing that an actor does in an outage brings back “clear to go home”" with test_tabs {
   set_time_limit(5m)
@@ -142,10 +142,11 @@ test "nothing that an actor does in an outage brings back “clear to go home”
     }
 
     cut_off(phone, outage)
-    if outage is not :server_down { shoot.judge(take_id, :sound, :rejected) }
+    if not outage.is_the_servers() { shoot.judge(take_id, :sound, :rejected) }
     wait(10s)
     dismiss_notices(phone)
     if fidget is :dismisses_elsewhere { phone.back() }
+    if fidget is :opens_menu { phone.click("Your account and more") }
     if fidget is :locks_phone {
       phone.hide()
       wait(1m)
@@ -153,11 +154,10 @@ test "nothing that an actor does in an outage brings back “clear to go home”
     }
 
     expect not becomes_true(15s, () => not says_it_cannot_check(phone))
-    if outage is :server_down {
-      start([])
+    reconnect(phone, outage)
+    if outage.is_the_servers() {
       expect becomes_true(15s, () => phone.is_visible("You're clear to go home"))
     } else {
-      phone.set_network(:ok)
       expect not becomes_true(15s, () => phone.is_visible("You're clear to go home"))
       expect phone.is_visible("Please don't leave yet")
     }
