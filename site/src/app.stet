@@ -30,6 +30,9 @@ view ErrorPage(error: CallError) at else in Layout {
       <SignInForm/>
     } else {
       <h1>{error.message}</h1>
+      if error.fault is some(:page_out_of_date) {
+        <p>"We can't check right now. If you're in the cast, ask the producer before you leave."</p>
+      }
       <a href="/">"Go to the first screen"</a>
     }
   </main>

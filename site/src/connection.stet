@@ -4,7 +4,12 @@ import tab
 import ../../src/account
 import ../../src/board { Home }
 
-fn is_about_outage(notice: Notice) -> Bool { notice.kind is :out_of_date | :saved_but_out_of_date }
+// Replies that this build can't read are an error, and any other outage is a status. A form's error
+// is about its own save, and stays in that form.
+fn is_about_outage(notice: Notice) -> Bool {
+  notice.kind is :out_of_date | :saved_but_out_of_date
+    or (notice.is_page_out_of_date and notice.form is none)
+}
 
 // Whether the server is answering, and still gives this first screen if there is one.
 fn is_confirmed(shown: Home?) -> Bool {
@@ -36,20 +41,23 @@ pub view OutageWarning() {
   if @check.is_in_doubt {
     <div class="alert warning outage">
       <p role="alert"><b>"This screen may be out of date."</b> " We can't check who can go home."</p>
-      <Notices status>
-        view show(notice) { <OutageNotice notice={notice}/> }
-      </Notices>
+      <OutageNotices is_status={true}/>
+      <OutageNotices is_status={false}/>
     </div>
   }
 }
 
-view OutageNotice(notice: Notice) {
-  if is_about_outage(notice) {
-    <p>
-      {notice.text}
-      for offer in notice.choices if offer.choice != :dismiss key offer.choice {
-        <notices.Button notice={notice} choice={offer.choice}>{offer.label}</notices.Button>
+view OutageNotices(is_status: Bool) {
+  <Notices status={is_status}>
+    view show(notice) {
+      if is_about_outage(notice) {
+        <p>
+          {notice.text}
+          for offer in notice.choices if offer.choice != :dismiss key offer.choice {
+            <notices.Button notice={notice} choice={offer.choice}>{offer.label}</notices.Button>
+          }
+        </p>
       }
-    </p>
-  }
+    }
+  </Notices>
 }
