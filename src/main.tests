@@ -1,8 +1,8 @@
 // Scenes run the real main on a simulated network, disk and clock.
-import server/auth
 import server/scenarios
 import server/verbs { Verbs }
 import ./mid_shoot { mid_shoot }  // so that stet eval has it
+import ./account
 
 // Starts the server and runs a scene. Put any settings that the server needs here, as in "LIMIT=5".
 pub fn play(scene: fn()) {
@@ -17,13 +17,27 @@ pub fn play(scene: fn()) {
   scenarios.run(either_build, settings: settings, scene)
 }
 
-// `start(["BUILD=other"])` deploys a build that answers every call, but in a form that this build's
-// page can't read. `start(["BUILD=this"])` comes back.
+// `start(["BUILD=other"])` deploys another build on the same data, and "BUILD=this" comes back.
 fn either_build() -> u8 {
   if Env.get("BUILD") != "other" { return main() }
-  http.serve("127.0.0.1", scenarios.port, http.Config {}, auth.no_sign_in, http.json_errors, router => {
-    router.read("POST /_calls/*", (_: http.Anyone) => http.json(200, `{"renamed":true}`))
-  }) catch _ { return 1 }
-
+  serve_other_build() catch _ { return 1 }
   0
+}
+
+// It has the same accounts. This build's page can't read its first screen, and the rest have gone.
+fn serve_other_build() {
+  with saved_state.Store = database.open(state.store_options) {
+    http.serve(
+      "127.0.0.1",
+      scenarios.port,
+      routes.config(),
+      routes.identify,
+      backend.error_response,
+      store: database.upkeep(),
+      router => {
+        account.add_routes(edit router)
+        router.read("POST /_calls/board/home", (_: http.Anyone) => http.json(200, `{"new":1}`))
+      },
+    )
+  }
 }

@@ -171,3 +171,22 @@ test "a signal that comes back isn't enough, until the server has answered" with
     expect not becomes_true(10s, () => not says_it_cannot_check(phone))
   })
 }
+
+test "Back doesn't bring back an old answer, even for a moment" with test_tabs {
+  set_time_limit(2m)
+  outage = each(Outage.all)
+  play(() => {
+    (_, phone, _) = released_phone()
+    for step in ["Your account and more", "Your account"] { phone.click(step) }
+    cut_off(phone, outage)
+    always(
+      () => not phone.is_visible("You're clear to go home"),
+      () => {
+        phone.back()
+        wait(10s)
+      },
+    )
+
+    expect says_it_cannot_check(phone)
+  })
+}
