@@ -1,5 +1,6 @@
 // Whether a screen can be relied on.
 import notices { Notice, Notices }
+import router
 import tab
 import ../../src/account
 import ../../src/board { Home }
@@ -20,15 +21,16 @@ fn is_confirmed(shown: Home?) -> Bool {
 
 pub helper freshness(shown: Home?) {
   // The browser knows at once if it has no network, but only the server can say that it's back.
-  var has_been_offline = false
-  pub live is_in_doubt = not tab.online or @has_been_offline or notices.all.any(is_about_outage)
+  // Back and Forward may draw a screen's last results, so an answer needs confirming after those too.
+  var is_unconfirmed = shown is not none and router.arrival is :back_forward
+  pub live is_in_doubt = not tab.online or @is_unconfirmed or notices.all.any(is_about_outage)
 
   task confirm {
     restart on tab.online, shown
 
-    if not tab.online { @has_been_offline = true }
-    while tab.online and @has_been_offline {
-      if await is_confirmed(shown) { @has_been_offline = false } else { await sleep(2s) }
+    if not tab.online { @is_unconfirmed = true }
+    while tab.online and @is_unconfirmed {
+      if await is_confirmed(shown) { @is_unconfirmed = false } else { await sleep(2s) }
     }
   }
 }
