@@ -8,7 +8,7 @@ import ./on_set { Shoot, two_hander }
 with scenarios, test_tabs
 
 // Both actors are released. Returns the take that their releases rest on too.
-fn wrapped() -> (Shoot, Text) {
+pub fn wrapped() -> (Shoot, Text) {
   (shoot, take_id) = two_hander()
   shoot.accept(take_id)
   for actor_id in [shoot.ngozi, shoot.emeka] { shoot.sign(actor_id) }
