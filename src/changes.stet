@@ -117,9 +117,7 @@ pub fn keeps_labels_apart(before: Film, after: Film) -> Bool {
 
 fn is_only_label(film: Film, id: Str, key: Str) -> Bool {
   claim result == every other_id: Text {
-    if other_id != id and film.drives.row(other_id) is some(other) {
-      label_key(other.label) != key
-    }
+    if other_id != id and film.drives.row(other_id) is some(other) { label_key(other.label) != key }
   }
 
   film.drives.all()

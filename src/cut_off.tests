@@ -74,17 +74,21 @@ test "the producer's screens keep a warning in view while they're offline" {
   })
 }
 
+pub fn crew_screens(shoot: Shoot, take_id: Str) -> List<Text> {
+  paths = """
+    / /schedule /scenes /takes /review /drives /activity /people /account
+    /cast/{shoot.emeka} /scenes/{shoot.scene} /takes/{take_id}
+    """
+
+  paths.words().list().map(path => Text(path))
+}
+
 test "each of the crew's screens warns as soon as it's offline, and keeps what it showed" {
   set_time_limit(2m)
   play(() => {
     (shoot, take_id) = wrapped()
     tab = shoot.unit.producer.open_tab("/")
-    paths = """
-      / /schedule /scenes /takes /review /drives /activity /people /account
-      /cast/{shoot.emeka} /scenes/{shoot.scene} /takes/{take_id}
-      """
-
-    for path in paths.words() {
+    for path in crew_screens(shoot, take_id) {
       tab.visit(path)
       shown = tab.texts(css("main"))
       tab.set_network(:offline)

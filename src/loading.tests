@@ -3,8 +3,9 @@
 import test_server
 import test_tabs { browser_only }
 import server/scenarios { becomes_true, wait }
-import ./cut_off { wrapped }
+import ./cut_off { crew_screens, wrapped }
 import ./main { play }
+import ./week { Week }
 
 with scenarios, test_tabs
 
@@ -28,5 +29,28 @@ test "a phone that gets only the scripts can't check, until its connection retur
     expect not phone.screen().contains("clear to go") and phone.screen().contains("can't check")
     phone.set_network(:ok)
     expect becomes_true(15s, () => phone.is_visible("Please don't leave yet"))
+  })
+}
+
+test "no document has anything of the film, which it couldn't keep up to date" {
+  browser_only()
+  play(() => {
+    week = Week()
+    shoot = week.shoot
+    shoot.sign(shoot.emeka)
+    shoot.sign_out(shoot.ngozi)
+    var visits = crew_screens(shoot, week.take_id).map(path => (shoot.unit.producer, path))
+    for i, actor_id in [shoot.ngozi, shoot.emeka, week.bisi] {
+      visits.push((shoot.account_of("actor{i}", actor_id), "/"))
+    }
+
+    for (person, path) in visits {
+      document = person.get(path)
+      for words in ["Ngozi", "Emeka", "Bisi", "January", "2027-01", "4/1/1"] {
+        expect not document.contains(words)
+      }
+
+      expect document.contains("can't check")
+    }
   })
 }

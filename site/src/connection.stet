@@ -14,14 +14,18 @@ fn is_about_outage(notice: Notice) -> Bool {
 
 // Whether the server is answering, and still gives this first screen if there is one.
 fn is_confirmed(shown: Home?) -> Bool {
-  if shown is some(home) { return (await Server.board.home() == home) catch _ { false } }
+  if shown is some(home) {
+    return (await Server.board.home() == home) catch _ { false }
+  }
+
   _ = await Server.account.me() catch _ { return false }
   true
 }
 
 pub helper freshness(shown: Home?) {
   // The browser knows at once if it has no network, but only the server can say that it's back.
-  // Back and Forward may draw a screen's last results, so an answer needs confirming after those too.
+  // Back and Forward may draw a screen's last results, so an answer needs confirming after those
+  // too.
   var is_unconfirmed = shown is not none and router.arrival is :back_forward
   pub live is_in_doubt = not tab.online or @is_unconfirmed or notices.all.any(is_about_outage)
 
@@ -42,7 +46,9 @@ pub view OutageWarning() {
 
   if @check.is_in_doubt {
     <div class="alert warning outage">
-      <p role="alert"><b>"This screen may be out of date."</b> " We can't check who can go home."</p>
+      <p role="alert">
+        <b>"This screen may be out of date."</b> " We can't check who can go home."
+      </p>
       <OutageNotices is_status={true}/>
       <OutageNotices is_status={false}/>
     </div>
