@@ -67,6 +67,7 @@ None.
 - An actor who has lines or a signed release can't be removed, nor a scene that has takes, nor a drive that holds copies.
 - An account is linked to at most one member of the cast. An actor sees whether each of their lines is covered, but not why it isn't.
 - Once an actor's screen finds that it can't be brought up to date, it says that it can't check, and to ask the producer before leaving. It keeps their lines, but not which are covered, and lists no day's scenes. Finding out is immediate if the phone knows that it's offline, and takes a few seconds if calls fail or the server has changed to a build whose replies it can't read, or about 40 if the connection dies with no sign. It says the same after Back or Forward, until the server has answered. An actor can't dismiss the notice, and the true answer comes back by itself.
+- Until the page has loaded it shows nothing of the film, on a phone or a crew screen. After three seconds of that, it says that it can't check, and to ask the producer.
 - Any screen that can't be brought up to date has a warning, which stays in view under the top bar and at the top of an open form, and can't be dismissed. It finds out as soon as a phone does. The crew's screens keep what they showed and any typing, and the warning goes by itself once they're current.
 - A reopened release or sign-out sends no mail, and the producer isn't warned first that adding a line will reopen one.
 - A day's date is the same in every time zone, and is written as "11 January 2027". A scene may be on several days, or none, and removing it takes it off them.

@@ -7,5 +7,7 @@
   %SCRIPTS%
   %STYLES%
 </head>
-<body></body>
+<body>
+  <p class="alert warning unloaded">This page hasn't loaded, so we can't check right now. If you're in the cast, ask the producer before you leave.</p>
+</body>
 </html>

@@ -55,6 +55,11 @@ dialog.confirm #notices button { display: none }
 
 textarea.tall { min-height: 12rem }
 
+/* The document's own warning, which shows if the first screen is slow to come. */
+.unloaded { margin: 1rem; animation: unseen 3s }
+.unloaded:has(~ .loaded) { display: none }
+@keyframes unseen { from, to { visibility: hidden } }
+
 /* Signing in */
 .doorway { padding-top: 12vh }
 .sign-in { width: 100%; max-width: 24rem; margin-inline: auto }

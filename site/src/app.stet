@@ -18,8 +18,9 @@ import ./sign_in { SignInForm }
 import ./take_screen
 import ./takes_screen
 
-// The page's settings, which an ordinary app leaves as they are.
-const config = site.Config {}
+// If the server drew a screen and the scripts never came, nothing could keep it up to date. So
+// until they have, there's only the warning in index.html.
+const config = site.Config { render: :in_browser }
 
 // This takes a screen's place if there's no such address, or if a query that the screen awaits is
 // refused.
@@ -30,7 +31,7 @@ view ErrorPage(error: CallError) at else in Layout {
       <SignInForm/>
     } else {
       <h1>{error.message}</h1>
-      if error.fault is some(:page_out_of_date) {
+      if error.kind is :unreachable or error.fault is some(:page_out_of_date) {
         <p>"We can't check right now. If you're in the cast, ask the producer before you leave."</p>
       }
       <a href="/">"Go to the first screen"</a>

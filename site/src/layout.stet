@@ -7,7 +7,7 @@ pub view Layout(children: view()) {
   if Server.session_ended { <SignInAgain/> }
 
   // An invisible screen keeps its typing and its scroll position.
-  <div class.signed-out={Server.session_ended}>children()</div>
+  <div class="loaded" class.signed-out={Server.session_ended}>children()</div>
 
   // The last title wins, and the screen's may be private.
   if Server.session_ended { <title>"Sign in again"</title> }
