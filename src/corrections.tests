@@ -1,0 +1,59 @@
+// A correction to a take that's still being made when something happens to the take.
+import calls { Seen }
+import test_tabs { BrowserTab, css }
+import server/scenarios { becomes_true, wait }
+import ./main { play }
+import ./on_set { Shoot, two_hander }
+import ./takes { ListedTake }
+
+with scenarios, test_tabs
+
+fn untick_line_2(tab: BrowserTab) {
+  for step in ["Change take 4/1/1", "Correct the take", "Line 2"] { tab.click(step) }
+}
+
+fn delete(shoot: Shoot, id: Str) {
+  seen = Seen.of(ListedTake { id, details: shoot.card(id).details })
+  shoot.unit.producer.send(Server.takes.delete(seen))
+}
+
+const deleted = "That take has been deleted. Your correction to 4/1/1 wasn't saved."
+const judged = "The director has judged this take. Ask them to clear their verdict first."
+
+test "a correction stays open on Review when its take is judged, and can be saved once it isn't" {
+  play(() => {
+    (shoot, take_id) = two_hander()
+    tab = shoot.unit.crew.open_tab("/review")
+    untick_line_2(tab)
+    shoot.accept(take_id)
+    wait(1m)
+    expect tab.count(css(".take")) == 0 and tab.is_visible("Correct take 4/1/1")
+    tab.click("Save")
+    expect tab.is_visible(judged) and shoot.card(take_id).lines == "lines 1–2"
+
+    shoot.judge(take_id, :picture, none)
+    shoot.judge(take_id, :sound, none)
+    wait(2s)
+    expect not tab.is_checked("Line 2")
+    tab.click("Save")
+    expect shoot.card(take_id).lines == "line 1" and not tab.is_visible("Correct take 4/1/1")
+  })
+}
+
+test "the crew is told if the take that they're correcting is deleted, unless they had finished" {
+  last_step = each("", "Save", "Cancel")
+  play(() => {
+    (shoot, take_id) = two_hander()
+    tab = shoot.unit.crew.open_tab("/scenes/{shoot.scene}")
+    untick_line_2(tab)
+    if last_step != "" { tab.click(last_step) }
+    delete(shoot, take_id)
+    wait(1m)
+    expect tab.count(css(".take")) == 0
+    expect if last_step == "" {
+      tab.is_visible(deleted)
+    } else {
+      not tab.screen().contains("4/1/1")
+    }
+  })
+}
