@@ -35,6 +35,7 @@ None.
 - Nobody's role, access or link to the cast changes without an entry in the activity, apart from a producer who's added by the server's settings.
 - Only the director judges takes, and in their own name.
 - Nobody can change or delete what the director has judged, so a verdict never spreads to lines that they didn't see.
+- A correction to a take is never dropped without its author being told.
 - A press never brings back a copy, a drive or an acceptance that was taken away after its screen was drawn.
 - Only the producer changes the cast and the script.
 - No actor is given a name that another in the cast has.
@@ -61,6 +62,7 @@ None.
 - For a second after the takes on a screen move, Accept does nothing and says so, since the tap may have been meant for another take.
 - "It's on Blue", "Copied to…", "It's been found" and Accept are refused if the very thing that they set has changed since their screen was drawn, even if it was changed back. That's the take's copy on that drive, whether that drive is lost, or that track's verdict. The refusal says to look again and saves nothing, even for the other ticked takes, and the press can then be made again. A copy that's already there is no error.
 - To correct a judged take, the director first clears its verdicts. Its copies can be changed at any time.
+- The form that corrects a take stays open until it's saved or canceled, even if the take leaves the screen. If the take has been judged, Save says so, and if it has been deleted, the form says that the correction wasn't saved. A click outside doesn't close it, and the browser asks before a reload would lose a change.
 - A line that was cut or rewritten after a take was logged no longer shows on that take.
 - In the take log, "Copied to…" only acts on the ticked takes of the page that's shown, and says how many that was.
 - Nothing can be copied to a lost drive. It stays lost when its label or its keeper is changed. If it's found again, its copies count again.

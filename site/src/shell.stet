@@ -11,6 +11,7 @@ import ../../src/board
 import ../../src/judging
 import ./connection { OutageWarning }
 import ./layout { Layout }
+import ./take_forms { Correction }
 
 pub view Shell(children: view()) in Layout {
   live me = await Server.account.me()
@@ -27,6 +28,7 @@ pub view Shell(children: view()) in Layout {
     <OutageWarning/>
     children()
   </div>
+  <Correction/>
   <dialog.ConfirmDialog/>
   <toasts.ToastList/>
   <tooltips.Tooltips/>

@@ -8,7 +8,7 @@ import ../../share/tracks { Track }
 import ../../src/take_cards { TakeCard }
 import ../../src/takes { ListedTake }
 import ./copy_controls { CopiesRow }
-import ./take_forms { CorrectTakeDialog }
+import ./take_forms { start_correcting }
 import ./verdicts { TrackRow }
 
 // Says whether a screen's lists of takes have only just changed. A finger that was on its way to
@@ -46,7 +46,6 @@ pub view TakeCardView(card: TakeCard, may_judge: Bool, has_just_moved: Bool) {
 
 view TakeMenu(card: TakeCard) {
   live decision = calls.deciding_on(ListedTake { id: card.id, details: card.details })
-  var is_editing = false
 
   fn delete() {
     if await dialog.confirm("Delete take {card.name}?", accept: "Delete", is_destructive: true) {
@@ -56,12 +55,9 @@ view TakeMenu(card: TakeCard) {
 
   <menus.Menu class="ghost icon small" aria-label="Change take {card.name}">
     view label() { <Icon name={icons.ellipsis}/> }
-    <menus.MenuItem on.click={@is_editing = true}>"Correct the take"</menus.MenuItem>
+    <menus.MenuItem on.click={start_correcting(card)}>"Correct the take"</menus.MenuItem>
     if card.picture is none and card.sound is none {
       <menus.MenuItem on.click={await delete()}>"Delete the take"</menus.MenuItem>
     }
   </menus.Menu>
-  if @is_editing {
-    <CorrectTakeDialog card={card} on.close={@is_editing = false}/>
-  }
 }

@@ -1,5 +1,8 @@
 // The crew's forms that log a take and correct one.
+import browser
+import calls
 import editing { Draft }
+import form_state
 import widgets/toasts
 import ../../share/entries { Number }
 import ../../share/tracks { Recording }
@@ -53,20 +56,46 @@ pub view LogTakeDialog(
   </FormDialog>
 }
 
-pub view CorrectTakeDialog(card: TakeCard, on.close) {
-  live script = Server.lines.of_scene(card.scene_id)
-  var draft = Draft.of(card.details)
+// The take that's being corrected, as it was when its form was opened.
+var correcting: TakeCard? = none
 
-  <FormDialog title="Correct take {card.name}" on.close={on.close()}>
+pub fn start_correcting(card: TakeCard) { @correcting = card }
+
+// The Shell draws this, and not the take's card, which anyone's change may take off the screen.
+pub view Correction() {
+  if @correcting is some(card) {
+    <CorrectTakeDialog key={card.id} opened={card} on.close={@correcting = none}/>
+  }
+}
+
+view CorrectTakeDialog(opened: TakeCard, on.close) {
+  live latest = Server.take_cards.one(opened.id)
+  live kept = calls.keep_previous(@latest)
+  live card = @kept.value else opened
+  live script = Server.lines.of_scene(opened.scene_id)
+  var draft = Draft.of(@card.details)
+
+  task ask_before_unloading {
+    run while form_state.is_dirty("correction")
+
+    window.on_beforeunload(event => event.prevent_default())
+  }
+
+  <FormDialog title="Correct take {@card.name}" ignores_click_outside={true} on.close={on.close()}>
     <form
+      id="correction"
       edits={edit @draft}
-      key={card.id}
+      key={opened.id}
       on.submit={
-        await Server.takes.correct(card.id, form)
-        await on.close()
+        await Server.takes.correct(opened.id, form)
+        on.close()
       }
     >
-      if card.picture is none and card.sound is none {
+      if @latest.failure is some(refusal) and refusal.kind is :not_found | :forbidden {
+        <p class="alert danger" role="alert">
+          "{refusal.message} Your correction to {@card.name} wasn't saved."
+        </p>
+      } else if @card.picture is none and @card.sound is none {
         <TakeFields details={edit @draft} script={@script else []} last={none}/>
       } else {
         <p class="muted">"Only the note can change, unless the director clears their verdicts."</p>
