@@ -59,7 +59,7 @@ None.
 - A correction is on the producer's word, even if it replaces every word, and leaves a release signed. Whenever a line's words change and it keeps its takes, its entry in the activity shows the words before and after. That includes emptying them and filling a blank. An entry that an earlier build saved has neither.
 - A line that's cut and then added again is a new line, with no takes.
 - A take is of one scene, and may have no lines, as a cutaway does. It may be picture only or sound only, and what wasn't recorded can't be judged.
-- For a second after the takes on a screen move, Accept does nothing and says so, since the tap may have been meant for another take.
+- For a second after the takes on a screen move, Accept does nothing and says so, since the tap may have been meant for another take. The pause is shorter if a note moved them.
 - "It's on Blue", "Copied to…", "It's been found" and Accept are refused if the very thing that they set has changed since their screen was drawn, even if it was changed back. That's the take's copy on that drive, whether that drive is lost, or that track's verdict. The refusal says to look again and saves nothing, even for the other ticked takes, and the press can then be made again. A copy that's already there is no error.
 - To correct a judged take, the director first clears its verdicts. Its copies can be changed at any time.
 - The form that corrects a take stays open until it's saved or canceled, even if the take leaves the screen. If the take has been judged, Save says so, and if it has been deleted, the form says that the correction wasn't saved. A click outside doesn't close it, and the browser asks before a reload would lose a change.

@@ -7,17 +7,17 @@ A film crew's take log. It lets an actor go home only when every line of theirs 
 - **The director** accepts or rejects each take's picture and sound, and is told first if a rejection will reopen a signed release or a sign-out.
 - **An actor** may be given an account, which shows only their own lines, whether they can go, when they're next wanted, and their scenes on the current day and on that next date. If their phone is cut off, it says to ask the producer.
 
-NOTES.md has the rules, and the questions that the brief leaves open.
+Any screen that can't be brought up to date keeps a warning in view. NOTES.md has the rules.
 
 ## Starting it
     ADMIN_EMAIL=you@example.com ADMIN_PASSWORD=… stet run --watch
 
 Open http://127.0.0.1:8081 and sign in with those, as the producer. Invite everyone else from People, in the menu under your name. `stet run` prints each invitation in place of mailing it. The server also starts with no settings, but then nobody can sign in. A producer can demote or disable any other producer.
 
-`stet test` runs the tests, and needs Node 22.15 or later and Chromium. With `--scripts` it needs Python too. `stet prove` proves the claims.
+`stet test` runs the tests, and needs Node 22.15 or later and Chromium. With `--scripts` it needs Python too. Two tests of what's sent before the scripts only run in `stet test --browser src/loading.tests`. `stet prove` proves the claims.
 
 ## What's proved
-The proofs are about the server. They take Stet's store and its sign-in on trust, and say nothing of a call that panics. What a screen shows, and whether it's up to date, is only tested. REVIEWS.md has a case in which a phone keeps an old answer.
+The proofs are about the server. They take Stet's store and its sign-in on trust, and say nothing of a call that panics. What a screen shows, and whether it's up to date, is only tested.
 
 ### Of every change
 These hold for every change that the server can make, including any that's added later. They're also checked as each change is saved. Only the first two are checked on what an earlier build saved.
@@ -82,9 +82,25 @@ The first two cover the calls that are listed in src/privacy.stet and src/refusa
 - Generated days on set against a plain model (src/days.tests). They add, rewrite, recast, renumber and cut lines, log, correct, judge, copy and delete takes, lose and edit drives, sign and withdraw releases, change the schedule and sign actors out.
 - Drawn presses that arrive late, against another plain model, and each button's late press through the page (src/late_presses.tests). Late sign-outs are in src/sign_outs.tests.
 - Races, lost replies, crashes and restarts (src/together.tests), and a film of 1,500 lines, 1,500 takes and 100 days through the built server (test/feature_film.py).
+- That a phone gives no old answer, and the crew's screens keep their warning, when they're offline, their calls fail, the page stalls as it loads or the server changes build (src/own_part.tests, src/cut_off.tests and src/loading.tests).
+- That a correction's form outlasts whatever happens to its take (src/corrections.tests).
 - The page. Nothing that it draws is proved, and nor is that a press lands on the take or the actor that it was meant for.
 
-The app takes the crew's word that a copy exists, and that two labels are two drives. Likewise, one person who's listed under two different names isn't noticed, and their phone speaks for only one of them. It never reads the footage. It needs a connection, and a reopened release or sign-out shows on the screens but sends no mail.
+## Limits
+The app takes the crew's word that a copy exists, and that two labels are two drives, even if they look alike. It never reads the footage. It needs a connection, and a reopened release or sign-out shows on the screens but sends no mail.
+
+- One person who's listed under two different names isn't noticed, and their phone speaks for only one of the two.
+- If a connection dies with no sign, a screen takes about 40 seconds to say so.
+- An unsaved correction is lost if a phone closes or reloads its tab without asking, or its author signs out in another tab.
+
+The reviews found these too, and the owner has chosen to leave them. REVIEWS.md has the details.
+
+- Accept's pause after the takes move is shorter if a note moved them. The menu that logs a copy has no pause, and doesn't name its take.
+- "Copied to…" has no undo, and its entry in the activity doesn't name the takes.
+- An untouched "Log a take" form moves on to the next number if someone else logs that take, so one take can be logged as two.
+- A paste can miss a second speaker, as in "OBI (O.S.):". Pasting unnumbered dialogue twice adds it twice, and leaving that form or its tab empties it.
+- The producer isn't warned that giving a line to a released actor reopens their release, or that a scene she brings forward has an actor who has gone. The director's warning can miss a release that was only just signed.
+- A disabled producer's invitations still work.
 
 ## Finding your way
 Start with src/film.stet for the data, src/coverage.stet for the main rule, src/due_lines.stet for what's due on a day, src/state.stet for the rules on every change, and src/access.stet for who may do what. Most other files in src/ export what the screens in site/src/ call, and share/ has what both sides use. After changing a saved type, run `stet accept`.
