@@ -10,7 +10,6 @@ import ./scenes
 import ./pasting
 import ./lines
 import ./cast
-import ./takes
 import ./title
 import ./warnings
 import ./week { Week }
@@ -50,7 +49,7 @@ fn set_up_users(name: Str) -> Customer {
   }
 
   shoot = shoot_for(unit, name)
-  actor = linked_actor(shoot, "actor-{name}")
+  actor = shoot.account_of("actor-{name}", shoot.ngozi)
   (signed_out, _) = invited("old-{name}", :crew)
   expect signed_out.post("/_calls/sign_out", "").status() == 204
   Customer {
@@ -90,13 +89,6 @@ fn shoot_for(unit: Unit, name: Str) -> Shoot {
   shoot
 }
 
-// Returns a client for an account that's linked to Ngozi.
-fn linked_actor(shoot: Shoot, name: Str) -> TestClient {
-  (actor, id) = invited(name)
-  shoot.unit.producer.send(Server.own_part.link(id, shoot.ngozi))
-  actor
-}
-
 // ## Secrets
 // Each of these plays a scene twice, changing only a secret, and fails if any route then sends an
 // outsider something different.
@@ -105,7 +97,7 @@ test "an actor can't tell why the director rejected their take" {
   set_time_limit(10m)
   two_worlds.run(play, worlds => {
     shoot = Shoot()
-    (ngozi, take_id) = (linked_actor(shoot, "ngozi"), shoot.cover([1, 3]))
+    (ngozi, take_id) = (shoot.account_of("ngozi", shoot.ngozi), shoot.cover([1, 3]))
     shoot.sign(shoot.ngozi)
     director = shoot.unit.director
     flat = shoot.judging(take_id, :picture, :rejected, reason: "Flat")
@@ -125,7 +117,7 @@ test "an actor can't tell what another actor says" {
   set_time_limit(10m)
   two_worlds.run(play, worlds => {
     shoot = Shoot()
-    (ngozi, _) = (linked_actor(shoot, "ngozi"), shoot.cover([1, 3]))
+    (ngozi, _) = (shoot.account_of("ngozi", shoot.ngozi), shoot.cover([1, 3]))
     pry(
       edit worlds,
       shoot,
@@ -142,7 +134,7 @@ test "an actor can't tell when someone else is called, or whether they're signed
   two_worlds.run(play, worlds => {
     week = Week()
     shoot = week.shoot
-    ngozi = linked_actor(shoot, "ngozi")
+    ngozi = shoot.account_of("ngozi", shoot.ngozi)
     shoot.sign_out(shoot.ngozi)
     pry(
       edit worlds,
@@ -166,15 +158,10 @@ fn give_emeka(shoot: Shoot, words: Str) -> Reply {
   unit.add_lines(shoot.scene, shoot.emeka, "4", words: words)
   producer.send(Server.pasting.add(shoot.scene, "Emeka: {words}"))
   for is_correction in [false, true] {
-    line = copy unit.lines_of(shoot.scene)[1]
-    edited = lines.Details { ..line.details, words: "{line.details.words} {words}" }
-    _ = producer.send(Server.lines.update(line.id, Edit.of(line.details, edited), is_correction))
+    shoot.edit_line(2, is_correction, line => line.words = "{line.words} {words}")
   }
 
-  last = copy unit.lines_of(shoot.scene)[4]
-  producer.post_call(Server.lines.cut(Seen.of([
-    lines.ListedLine { id: last.id, details: last.details },
-  ])))
+  producer.post_call(shoot.cutting(5))
 }
 
 test "only the producer can tell what someone's email address is" {
@@ -226,9 +213,7 @@ fn send_awkward_calls(shoot: Shoot, outsider: TestClient) {
   crew = shoot.unit.crew
   covering_id = copy crew.send(Server.take_cards.of_scene(shoot.scene))[0].id
   _ = outsider.post_call(Server.warnings.reopened_by(:verdict(covering_id, :picture)))
-  spare = shoot.card(shoot.log([2], []))
-  listed = takes.ListedTake { id: spare.id, details: spare.details }
-  _ = outsider.post_call(Server.takes.delete(Seen.of(listed)))
+  _ = outsider.post_call(shoot.deleting(shoot.log([2], [])))
 
   heading = crew.send(Server.scenes.one(shoot.scene)).details
   renumbered = scenes.Details { ..heading, number: "5" }

@@ -115,33 +115,21 @@ test "the crew can read who was invited, given a role or linked to the cast" {
 
 // ## Corrections
 
-fn edit_first_line(shoot: Shoot, edited: lines.Details, is_correction: Bool) {
-  line = copy shoot.unit.lines_of(shoot.scene)[0]
-  _ = shoot.unit.producer.send(
-    Server.lines.update(line.id, Edit.of(line.details, edited), is_correction)
-  )
-}
-
 test "the director reads both wordings of a correction, and the line's next actor reads neither" {
   play(() => {
-    ((shoot, take_id), (emeka, id)) = (one_take(), invited("emeka"))
-    shoot.unit.producer.send(Server.own_part.link(id, shoot.emeka))
+    (shoot, take_id) = one_take()
+    emeka = shoot.account_of("emeka", shoot.emeka)
     shoot.add_copy(take_id, shoot.blue)
     shoot.sign(shoot.ngozi)
     phone = emeka.open_tab("/")
-    corrected = lines.Details { number: 1, actor_id: shoot.ngozi, words: "I sold the land." }
-    edit_first_line(shoot, corrected, true)
+    shoot.edit_line(1, true, line => line.words = "I sold the land.")
     expect shoot.stages().0 == :released
     tab = shoot.unit.director.open_tab("/activity")
     wordings: List<Text> = ["Before", "Who is there?", "After", "I sold the land."]
     expect tab.texts(css(".entry"))[0] == "Funke corrected line 1 of scene 4"
     expect tab.texts(css(".rewording > *")) == wordings
 
-    edit_first_line(
-      shoot,
-      lines.Details { number: 1, actor_id: shoot.emeka, words: "Good evening." },
-      true,
-    )
+    shoot.edit_line(1, true, line => (line.actor_id, line.words) = (shoot.emeka, "Good evening."))
     expect becomes_true(5s, () => phone.is_visible("Good evening."))
     phone.visit("/activity")
     expect phone.has_text(css("h1"), "That's only for the crew.")
@@ -180,7 +168,7 @@ test "an entry has both wordings just if the words changed and the line kept its
         edited.actor_id = if edited.actor_id == shoot.ngozi { shoot.emeka } else { shoot.ngozi }
       }
 
-      edit_first_line(shoot, edited, is_correction)
+      shoot.edit_line(saved.number, is_correction, line => line = copy edited)
       if wording != earlier and not shoot.card(take_id).details.line_ids.is_empty() {
         expected = [Text(earlier.shown), Text(wording.shown)] + expected
       }

@@ -4,7 +4,6 @@ import ./account { signed_in }
 import ./main { play }
 import ./on_set { Shoot, two_hander }
 import ./people { invited }
-import ./lines
 import ./pasting
 import ./activity
 
@@ -59,10 +58,7 @@ test "an actor who has lines or a signed release can't be removed" {
 
     _ = shoot.cover([2])
     shoot.sign(shoot.emeka)
-    line = copy shoot.unit.lines_of(shoot.scene)[1]
-    producer.send(Server.lines.cut(Seen.of([
-      lines.ListedLine { id: line.id, details: line.details },
-    ])))
+    shoot.cut(2)
     expect producer.send(removing) fails e and e.message.starts_with("Emeka has a signed release")
   })
 }

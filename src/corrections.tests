@@ -1,20 +1,13 @@
 // A correction to a take that's still being made when something happens to the take.
-import calls { Seen }
 import test_tabs { BrowserTab, css }
 import server/scenarios { becomes_true, wait }
 import ./main { play }
 import ./on_set { Shoot, two_hander }
-import ./takes { ListedTake }
 
 with scenarios, test_tabs
 
 fn untick_line_2(tab: BrowserTab) {
   for step in ["Change take 4/1/1", "Correct the take", "Line 2"] { tab.click(step) }
-}
-
-fn delete(shoot: Shoot, id: Str) {
-  seen = Seen.of(ListedTake { id, details: shoot.card(id).details })
-  shoot.unit.producer.send(Server.takes.delete(seen))
 }
 
 const deleted = "That take has been deleted. Your correction to 4/1/1 wasn't saved."
@@ -47,7 +40,7 @@ test "the crew is told if the take that they're correcting is deleted, unless th
     tab = shoot.unit.crew.open_tab("/scenes/{shoot.scene}")
     untick_line_2(tab)
     if last_step != "" { tab.click(last_step) }
-    delete(shoot, take_id)
+    shoot.unit.producer.send(shoot.deleting(take_id))
     wait(1m)
     expect tab.count(css(".take")) == 0
     expect if last_step == "" {
@@ -73,7 +66,7 @@ test "whatever happens to a take, its correction stays until it's saved or its a
       :accepted => shoot.accept(take_id)
       :made_spare => _ = shoot.cover([1, 2])
       :drives_lost => for id in [shoot.red, shoot.blue] { shoot.unit.set_lost(id, true) }
-      :deleted => delete(shoot, take_id)
+      :deleted => shoot.unit.producer.send(shoot.deleting(take_id))
       :goes_back => tab.back()
     }
 

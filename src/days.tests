@@ -5,16 +5,13 @@ import server/scenarios { TestClient }
 import ../share/progress { Progress }
 import ./activity
 import ./board { Standing }
-import ./copies
 import ./day_sheets
 import ./drives
 import ./due_lines { DayStage }
-import ./lines { ScriptLine }
 import ./main { play }
 import ./model { LineNumber, Model, ModelLine, Move, Place, Plan, StepKind, TakeAge, Who }
 import ./on_set { january, Shoot }
 import ./own_part
-import ./people { invited }
 import ./releases { Stage }
 import ./take_cards { TakeCard }
 import ./takes
@@ -47,12 +44,7 @@ fn Day.new() -> Day {
   day.model.lines[1] = ModelLine { speaker: :ngozi, words: "Who is there?" }
   day.model.lines[2] = ModelLine { speaker: :emeka, words: "It's only me." }
   day.model.lines[3] = ModelLine { speaker: :ngozi, words: "" }
-  for who in Who.all {
-    (phone, user_id) = invited(who.name)
-    shoot.unit.producer.send(Server.own_part.link(user_id, day.id_of(who)))
-    day.phones.push(phone)
-  }
-
+  day.phones = Who.all.map(who => shoot.account_of(who.name, day.id_of(who)))
   day.shoot_well([1, 2, 3])
   day.shoot_well([1, 2])
   day.shoot_well([3])
@@ -118,15 +110,12 @@ fn Day.send(self, move: Move) {
   match move {
     :add_line(number, who) => shoot.unit.add_lines(shoot.scene, @id_of(who), "{number}")
     :reword(number, is_correction) =>
-      @edit_line(number, is_correction, it => it.words = @fresh_text())
-    :recast(number) => @edit_line(number, true, it => {
+      shoot.edit_line(number, is_correction, it => it.words = @fresh_text())
+    :recast(number) => shoot.edit_line(number, true, it => {
       it.actor_id = if it.actor_id == shoot.ngozi { shoot.emeka } else { shoot.ngozi }
     })
-    :renumber(from, to) => @edit_line(from, false, it => it.number = to)
-    :cut(number) => {
-      ScriptLine { id, details, .. } = @line(number)
-      producer.send(Server.lines.cut(Seen.of([lines.ListedLine { id, details }])))
-    }
+    :renumber(from, to) => shoot.edit_line(from, false, it => it.number = to)
+    :cut(number) => shoot.cut(number)
     :log(numbers, recording, indexes) => {
       details = takes.Details {
         shot: 1,
@@ -149,14 +138,10 @@ fn Day.send(self, move: Move) {
 
       _ = crew.send(Server.takes.correct(id, Edit.of(details, edited)))
     }
-    :delete(age) => {
-      TakeCard { id, details, .. } = @card(age)
-      crew.send(Server.takes.delete(Seen.of(takes.ListedTake { id, details })))
-    }
+    :delete(age) => shoot.delete(@card(age).id)
     :judge(age, track, verdict) => shoot.judge(@card(age).id, track, verdict)
     :set_copy(age, drive, true) => shoot.add_copy(@card(age).id, @drive_ids[drive])
-    :set_copy(age, drive, false) =>
-      crew.send(Server.copies.remove(@card(age).id, @drive_ids[drive]))
+    :set_copy(age, drive, false) => shoot.remove_copy(@card(age).id, @drive_ids[drive])
     :set_lost(drive, is_lost) => shoot.unit.set_lost(@drive_ids[drive], is_lost)
     :edit_drive(drive) => {
       saved = shoot.unit.drive(@drive_ids[drive])
@@ -168,28 +153,16 @@ fn Day.send(self, move: Move) {
   }
 }
 
-fn Day.line(self, number: Int) -> ScriptLine {
-  @shoot.unit.lines_of(@shoot.scene).first_where(it => it.details.number == number)
-    else fail calls.not_found()
-}
-
 // In the script's order and each once, as the form sends them.
 fn Day.line_ids(self, numbers: [LineNumber]) -> List<Text> {
-  [1, 2, 3, 4].filter(number => numbers.any(it => it == number)).map(number => @line(number).id)
+  [1, 2, 3, 4]
+    .filter(number => numbers.any(it => it == number))
+    .map(number => @shoot.line(number).id)
 }
 
 fn Day.card(self, age: TakeAge) -> TakeCard {
   @shoot.unit.crew.send(Server.take_cards.of_scene(@shoot.scene)).reversed().get(age)
     else fail calls.not_found()
-}
-
-fn Day.edit_line(self, number: Int, is_correction: Bool, make_edit: fn(edit lines.Details)) {
-  line = @line(number)
-  var edited = copy line.details
-  make_edit(edit edited)
-  _ = @shoot.unit.producer.send(
-    Server.lines.update(line.id, Edit.of(line.details, edited), is_correction)
-  )
 }
 
 fn Day.send_plan(self, plan: Plan) {
@@ -204,14 +177,7 @@ fn Day.send_plan(self, plan: Plan) {
     :set_aside(:market, _, _) => fail calls.not_found()
     :set_aside(place, who, true) =>
       shoot.unit.add_lines(@scene_ids[Int(place)], @id_of(who), "{Int(who) + 1}")
-    :set_aside(place, who, false) => {
-      script = shoot.unit.lines_of(@scene_ids[Int(place)])
-      line =
-        script.first_where(it => it.details.actor_id == @id_of(who)) else fail calls.not_found()
-      producer.send(Server.lines.cut(Seen.of([
-        lines.ListedLine { id: line.id, details: line.details },
-      ])))
-    }
+    :set_aside(place, who, false) => shoot.in_scene(@scene_ids[Int(place)]).cut(Int(who) + 1)
     :sign_out(who) => shoot.sign_out(@id_of(who))
     :withdraw_sign_out(who) => producer.send(shoot.withdrawing(@id_of(who)))
   }
@@ -232,7 +198,7 @@ fn Day.loss_in(self, move: Move) -> Loss? {
       :one_copy(@card(age).id, @drive_ids[drive])
     :set_lost(drive, true) => :drive(@drive_ids[drive])
     :recast(number) if @model.lines.get(number) is some(line) =>
-      :rewrite(@line(number).id, @id_of(if line.speaker is :ngozi { :emeka } else { :ngozi }))
+      :rewrite(@shoot.line(number).id, @id_of(if line.speaker is :ngozi { :emeka } else { :ngozi }))
     else => none
   }
 }

@@ -45,10 +45,7 @@ test "a verdict never spreads to a line that the crew adds before it lands, or a
     three_lines = takes.Details { ..two_lines, line_ids: shoot.line_ids([1, 2, 3]) }
     adding = Server.takes.correct(id, Edit.of(two_lines, three_lines))
     expect crew.send(adding) fails e and e.message == refusal
-    expect crew.send(Server.takes.delete(Seen.of(takes.ListedTake {
-      id,
-      details: two_lines,
-    }))) fails e and e.message == refusal
+    expect shoot.delete(id) fails e and e.message == refusal
 
     noted = takes.Details { ..two_lines, note: "Best one" }
     expect crew.send(Server.takes.correct(id, Edit.of(two_lines, noted))) == noted
@@ -187,7 +184,7 @@ test "a tap that's aimed at one take never accepts another, whatever moves them"
     tap_as_takes_move(tab, "Accept the sound of 4/1/2", () => {
       match shuffle {
         :logged => _ = shoot.log([1], [])
-        :deleted => delete(shoot, if is_in_review { first } else { third })
+        :deleted => shoot.delete(if is_in_review { first } else { third })
         :judged => shoot.accept(first)
         :made_spare => shoot.accept(shoot.log([1], []))
       }
@@ -199,11 +196,6 @@ test "a tap that's aimed at one take never accepts another, whatever moves them"
     tab.tap("Accept the picture of 4/1/2")
     expect becomes_true(5s, () => shoot.card(second).picture?.verdict == :accepted)
   })
-}
-
-fn delete(shoot: Shoot, id: Str) {
-  listed = takes.ListedTake { id, details: shoot.card(id).details }
-  shoot.unit.crew.send(Server.takes.delete(Seen.of(listed)))
 }
 
 fn verdicts_but_on(shoot: Shoot, id: Str) -> List<(Verdict?, Verdict?)> {

@@ -50,8 +50,8 @@ pub fn mid_shoot() -> Shoot {
   blue = unit.add_drive("Samsung T7", kept_by: "Office safe, Surulere")
   scene = written(unit, "4", "EXT. BALOGUN MARKET – DAY", market)
   shoot = Shoot { unit, scene, ngozi, emeka, red, blue }
-  on_the_bus = Shoot { ..shoot, scene: written(unit, "7A", "INT. DANFO BUS – DUSK", bus) }
-  at_home = Shoot { ..shoot, scene: written(unit, "12", "INT. CHIEF'S PARLOR – NIGHT", parlor) }
+  on_the_bus = shoot.in_scene(written(unit, "7A", "INT. DANFO BUS – DUSK", bus))
+  at_home = shoot.in_scene(written(unit, "12", "INT. CHIEF'S PARLOR – NIGHT", parlor))
 
   shoot.add_day(11, scene_ids: [scene, on_the_bus.scene])
   shoot.add_day(12, scene_ids: [on_the_bus.scene])

@@ -10,7 +10,7 @@ import ./copies { SeenCopy }
 import ./drives { ListedDrive }
 import ./due_lines { DayStage }
 import ./judging { Subject }
-import ./lines { ScriptLine }
+import ./lines { ListedLine, ScriptLine }
 import ./own_part
 import ./people { invited }
 import ./releases { Release, Stage, Terms }
@@ -18,7 +18,7 @@ import ./scenes
 import ./schedule { Calendar, Choice, ListedDay }
 import ./sign_outs { Sheet }
 import ./take_cards { TakeCard }
-import ./takes
+import ./takes { ListedTake }
 
 // Funke is the producer, Kemi the director, and Tunde is on the crew.
 pub data Unit { producer: TestClient, director: TestClient, crew: TestClient }
@@ -117,10 +117,36 @@ pub fn Shoot.account_of(self, name: Str, actor_id: Str) -> TestClient {
   actor
 }
 
+// ## Lines
+// These name a line by its number in the Shoot's scene.
+
+pub fn Shoot.in_scene(self, scene_id: Str) -> Shoot { Shoot { ..self, scene: scene_id } }
+
+pub fn Shoot.line(self, number: Int) -> ScriptLine {
+  @unit.lines_of(@scene).first_where(it => it.details.number == number) else fail calls.not_found()
+}
+
+pub fn Shoot.edit_line(self, number: Int, is_correction: Bool, make_edit: fn(edit lines.Details)) {
+  ScriptLine { id, details, .. } = @line(number)
+  var edited = copy details
+  make_edit(edit edited)
+  _ = @unit.producer.send(Server.lines.update(id, Edit.of(details, edited), is_correction))
+}
+
+// The call that cuts a line as it is now, to send at once or later.
+pub fn Shoot.cutting(self, number: Int) -> ExportCall<()> {
+  ScriptLine { id, details, .. } = @line(number)
+  Server.lines.cut(Seen.of([ListedLine { id, details }]))
+}
+
+pub fn Shoot.cut(self, number: Int) { @unit.producer.send(@cutting(number)) }
+
 pub fn Shoot.line_ids(self, numbers: [Int]) -> List<Text> {
   script = @unit.lines_of(@scene)
   numbers.map(number => (script.first_where(line => line.details.number == number) else never).id)
 }
+
+// ## Takes
 
 // Logs the next take of shot 1, and returns its id.
 pub fn Shoot.log(
@@ -135,6 +161,13 @@ pub fn Shoot.log(
 }
 
 pub fn Shoot.card(self, id: Str) -> TakeCard { @unit.crew.send(Server.take_cards.one(id)) }
+
+// The call that deletes a take as it is now, to send at once or later.
+pub fn Shoot.deleting(self, id: Str) -> ExportCall<()> {
+  Server.takes.delete(Seen.of(ListedTake { id, details: @card(id).details }))
+}
+
+pub fn Shoot.delete(self, id: Str) { @unit.crew.send(@deleting(id)) }
 
 // The call that copies these takes as they are now, to send at once or later.
 pub fn Shoot.copying(self, take_ids: List<Text>, drive_id: Str) -> ExportCall<()> {
@@ -183,6 +216,8 @@ pub fn Shoot.cover(self, numbers: [Int]) -> Text {
   @accept(id)
   id
 }
+
+// ## Releases
 
 pub fn Shoot.release(self, actor_id: Str) -> Release {
   @unit.crew.send(Server.releases.one(actor_id))

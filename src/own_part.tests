@@ -67,8 +67,7 @@ test "an account is only linked to someone in the cast, and stays so when anothe
 test "an actor's line isn't in the can while either half is missing" with test_tabs {
   play(() => {
     shoot = Shoot()
-    (actor, id) = invited("emeka")
-    shoot.unit.producer.send(Server.own_part.link(id, shoot.emeka))
+    actor = shoot.account_of("emeka", shoot.emeka)
     shoot.judge(shoot.cover([2]), each(:picture, :sound), :rejected)
     tab = actor.open_tab("/")
     expect tab.texts(css("[aria-label='Not covered yet'] b")) == ["Scene 4, line 2"]
@@ -100,8 +99,8 @@ test "looking through the cast with the arrow keys links the account to nobody" 
 
 // Returns Ngozi's phone, which says that she can go, and the take that her release rests on.
 fn released_phone() -> (Shoot, BrowserTab, Text) {
-  ((shoot, take_id), (actor, id)) = (one_take(), invited("ngozi"))
-  shoot.unit.producer.send(Server.own_part.link(id, shoot.ngozi))
+  (shoot, take_id) = one_take()
+  actor = shoot.account_of("ngozi", shoot.ngozi)
   shoot.add_copy(take_id, shoot.blue)
   shoot.sign(shoot.ngozi)
   phone = actor.open_tab("/")

@@ -4,7 +4,6 @@ import server/scenarios { becomes_true, wait }
 import ./main { play }
 import ./on_set { Shoot }
 import ./week { answer, Week }
-import ./lines
 
 with scenarios, test_tabs
 
@@ -116,10 +115,10 @@ test "a covered scene stays listed until its day has nothing left, and a release
     (week, ten) = headed_week()
     shoot = week.shoot
     phone = week.phone("ngozi", shoot.ngozi)
-    _ = Shoot { ..shoot, scene: week.seven }.cover([1, 2])
+    _ = shoot.in_scene(week.seven).cover([1, 2])
     parlor = "7 | INT. PARLOR – NIGHT | 0 lines left"
     expect comes_to_list(phone, [the_11th, "13 January 2027", parlor, scene_10])
-    _ = Shoot { ..shoot, scene: ten }.cover([1])
+    _ = shoot.in_scene(ten).cover([1])
     expect comes_to_list(phone, [the_11th])
     shoot.sign(shoot.ngozi)
     expect comes_to_list(phone, []) and phone.is_visible("You're clear to go home")
@@ -172,9 +171,7 @@ test "a scene leaves the lists with its actor's last line in it, or when it's ta
     (week, ten) = headed_week()
     shoot = week.shoot
     phone = week.phone("ngozi", shoot.ngozi)
-    line = copy shoot.unit.lines_of(ten)[0]
-    recast = Edit.of(line.details, lines.Details { ..line.details, actor_id: week.bisi })
-    _ = shoot.unit.producer.send(Server.lines.update(line.id, recast, false))
+    shoot.in_scene(ten).edit_line(1, false, line => line.actor_id = week.bisi)
     shoot.take_off(11, shoot.scene)
     expect comes_to_list(phone, ["13 January 2027 | 7 | INT. PARLOR – NIGHT | 2 lines left"])
   })

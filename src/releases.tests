@@ -1,6 +1,5 @@
 import calls { Edit }
 import server/scenarios
-import ./lines
 import ./main { play }
 import ./on_set { Shoot }
 import ./copies
@@ -67,8 +66,8 @@ test "a release isn't signed from a screen that shows other lines than the actor
     behind = Server.releases.sign(shoot.terms(shoot.ngozi))
     match each(0..3) {
       0 => shoot.unit.add_lines(shoot.scene, shoot.ngozi, "4")
-      1 => edit_line(shoot, 1, false, line => line.words = "Go away.")
-      else => edit_line(shoot, 3, false, line => line.actor_id = shoot.emeka)
+      1 => shoot.edit_line(1, false, line => line.words = "Go away.")
+      else => shoot.edit_line(3, false, line => line.actor_id = shoot.emeka)
     }
 
     _ = shoot.cover(shoot.unit.lines_of(shoot.scene).map(line => Int(line.details.number)))
@@ -118,23 +117,14 @@ fn cause(shoot: Shoot, take_id: Str, mishap: Mishap) -> Str {
       "added line 9 to scene 4"
     }
     :rewrite => {
-      edit_line(shoot, 1, false, line => line.words = "Go away.")
+      shoot.edit_line(1, false, line => line.words = "Go away.")
       "rewrote line 1 of scene 4"
     }
     :recasting => {
-      edit_line(shoot, 2, true, line => line.actor_id = shoot.ngozi)
+      shoot.edit_line(2, true, line => line.actor_id = shoot.ngozi)
       "rewrote line 2 of scene 4"
     }
   }
-}
-
-fn edit_line(shoot: Shoot, number: Int, is_correction: Bool, make_edit: fn(edit lines.Details)) {
-  line = shoot.unit.lines_of(shoot.scene).first_where(it => it.details.number == number) else never
-  var edited = copy line.details
-  make_edit(edit edited)
-  _ = shoot.unit.producer.send(
-    Server.lines.update(line.id, Edit.of(line.details, edited), is_correction)
-  )
 }
 
 // Both are released. The take that's returned has every line, and Emeka has a second one, on
@@ -172,11 +162,11 @@ test "correcting or renumbering a line reopens nothing" {
   play(() => {
     shoot = Shoot()
     _ = wrap_both(shoot)
-    edit_line(shoot, 1, true, line => line.words = "Who's there?")
-    edit_line(shoot, 3, false, line => line.number = 30)
-    edit_line(shoot, 30, false, line => line.words = "These were never typed in.")
+    shoot.edit_line(1, true, line => line.words = "Who's there?")
+    shoot.edit_line(3, false, line => line.number = 30)
+    shoot.edit_line(30, false, line => line.words = "These were never typed in.")
     expect shoot.stages() == (:released, :released)
-    expect edit_line(shoot, 30, false, line => line.number = 2) fails e
+    expect shoot.edit_line(30, false, line => line.number = 2) fails e
       and e.message == "This scene already has a line 2."
   })
 }

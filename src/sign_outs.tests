@@ -2,7 +2,6 @@ import calls { Edit }
 import test_tabs { BrowserTab, css }
 import server/scenarios { becomes_true, kill, start, wait }
 import ./day_sheets
-import ./lines
 import ./main { play }
 import ./on_set { january, Shoot }
 import ./week { answer, unscheduled_week, Week }
@@ -142,17 +141,11 @@ test "someone whose lines are all cut stays signed out, and can still be removed
     week = Week()
     (shoot, producer) = (week.shoot, week.shoot.unit.producer)
     shoot.sign_out(week.bisi)
-    cut_last_line(shoot, week.nine)
+    shoot.in_scene(week.nine).cut(1)
     expect shoot.day_stage(week.bisi) == :signed_out
     producer.send(Server.cast.remove(Seen.of(shoot.release(week.bisi).terms.actor)))
     expect shoot.day_stage(week.bisi) is none
   })
-}
-
-fn cut_last_line(shoot: Shoot, scene_id: Str) {
-  line = shoot.unit.lines_of(scene_id).last() else never
-  listed = lines.ListedLine { id: line.id, details: line.details }
-  shoot.unit.producer.send(Server.lines.cut(Seen.of([listed])))
 }
 
 // ## Presses that arrive late
@@ -170,11 +163,15 @@ fn go_there_and_back(week: Week, detour: Detour) {
     }
     :added_line => {
       shoot.unit.add_lines(week.nine, shoot.emeka, "2")
-      cut_last_line(shoot, week.nine)
+      shoot.in_scene(week.nine).cut(2)
     }
-    :renumbering => edit_and_undo(shoot, shoot.scene, it => it.number = 9)
-    :correction => edit_and_undo(shoot, shoot.scene, it => it.words = "No.")
-    :recasting => edit_and_undo(shoot, week.nine, it => it.actor_id = shoot.emeka)
+    :renumbering => for (from, to) in [(2, 9), (9, 2)] {
+      shoot.edit_line(from, true, line => line.number = to)
+    }
+    :correction => for words in ["No.", ""] { shoot.edit_line(2, true, line => line.words = words) }
+    :recasting => for actor_id in [shoot.emeka, week.bisi] {
+      shoot.in_scene(week.nine).edit_line(1, true, line => line.actor_id = actor_id)
+    }
     :release => {
       shoot.sign(shoot.emeka)
       producer.send(Server.releases.withdraw(shoot.terms(shoot.emeka)))
@@ -186,17 +183,6 @@ fn go_there_and_back(week: Week, detour: Detour) {
   }
 
   if was_signed_out and shoot.day_stage(shoot.emeka) != :signed_out { shoot.sign_out(shoot.emeka) }
-}
-
-// Edits the scene's last line.
-fn edit_and_undo(shoot: Shoot, scene_id: Str, make_edit: fn(edit lines.Details)) {
-  was = (shoot.unit.lines_of(scene_id).last() else never).details
-  var edited = copy was
-  make_edit(edit edited)
-  for change in [Edit.of(was, edited), Edit.of(edited, was)] {
-    line = shoot.unit.lines_of(scene_id).last() else never
-    _ = shoot.unit.producer.send(Server.lines.update(line.id, change, true))
-  }
 }
 
 test "either press is refused after a change to the actor's lines, release or sign-out, or the day" {

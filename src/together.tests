@@ -9,7 +9,6 @@ import ./people { invited }
 import ./releases
 import ./takes
 import ./copies
-import ./lines
 import ./week { Week }
 import ./schedule
 import ./board
@@ -206,9 +205,7 @@ test "a line that's rewritten while the crew has it ticked isn't counted, and th
     shoot = Shoot()
     tab = shoot.unit.crew.open_tab("/scenes/{shoot.scene}")
     for step in ["Log a take", "Line 1", "Line 2"] { tab.click(step) }
-    line = copy shoot.unit.lines_of(shoot.scene)[0]
-    change = Edit.of(line.details, lines.Details { ..line.details, words: "Go away." })
-    _ = shoot.unit.producer.send(Server.lines.update(line.id, change, false))
+    shoot.edit_line(1, false, line => line.words = "Go away.")
     expect becomes_true(5s, () => not tab.is_checked("Line 1"))
 
     wait(1s)
