@@ -82,7 +82,7 @@ fn shoot_for(unit: Unit, name: Str) -> Shoot {
   shoot.add_day(day, scene_ids: [scene])
   shoot.make_current(day)
   shoot.sign_out(ngozi)
-  unit.producer.send(shoot.withdrawing(ngozi))
+  unit.producer.send(shoot.withdrawing_sign_out(ngozi))
 
   extra = shoot.release(unit.add_actor("Extra {name}")).terms.actor
   unit.producer.send(Server.cast.remove(Seen.of(extra)))
@@ -232,5 +232,5 @@ fn send_awkward_calls(shoot: Shoot, outsider: TestClient) {
   _ = outsider.post_call(Server.releases.sign(shoot.terms(shoot.ngozi)))
   _ = outsider.post_call(Server.releases.withdraw(shoot.terms(shoot.ngozi)))
   _ = outsider.post_call(shoot.signing_out(shoot.emeka))
-  _ = outsider.post_call(shoot.withdrawing(shoot.emeka))
+  _ = outsider.post_call(shoot.withdrawing_sign_out(shoot.emeka))
 }

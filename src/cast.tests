@@ -2,7 +2,7 @@ import test_tabs { css }
 import server/scenarios
 import ./account { signed_in }
 import ./main { play }
-import ./on_set { Shoot, two_hander }
+import ./on_set { accepted_two_hander, Shoot, two_hander }
 import ./people { invited }
 import ./pasting
 import ./activity
@@ -119,8 +119,7 @@ test "the form says why a name is refused, and keeps what was typed" with test_t
 
 test "a second part is pasted under its actor's own name, and holds them" with test_tabs {
   play(() => {
-    (shoot, take_id) = two_hander()
-    shoot.accept(take_id)
+    (shoot, _) = accepted_two_hander()
     (producer, five) = (shoot.unit.producer, shoot.unit.add_scene("5"))
     expect producer.send(Server.pasting.add(five, "NURSE: Push.")) fails e
       and e.message.contains("Add them first")

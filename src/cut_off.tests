@@ -3,17 +3,9 @@ import test_server
 import test_tabs { BrowserTab, css }
 import server/scenarios { becomes_true, consistently, kill, start, wait }
 import ./main { play }
-import ./on_set { Shoot, two_hander }
+import ./on_set { released_two_hander }
 
 with scenarios, test_tabs
-
-// Both actors are released. Returns the take that their releases rest on too.
-pub fn wrapped() -> (Shoot, Text) {
-  (shoot, take_id) = two_hander()
-  shoot.accept(take_id)
-  for actor_id in [shoot.ngozi, shoot.emeka] { shoot.sign(actor_id) }
-  (shoot, take_id)
-}
 
 // In the last two the server itself has gone, so nobody can change the film.
 pub type Outage = no_signal | calls_lost | signal_but_no_data | server_down | other_build
@@ -44,7 +36,7 @@ fn has_warning(tab: BrowserTab) -> Bool { tab.screen().contains("This screen may
 test "the producer's screens keep a warning in view while they're offline" {
   set_time_limit(2m)
   play(() => {
-    (shoot, take_id) = wrapped()
+    (shoot, take_id) = released_two_hander()
     sheet = shoot.unit.producer.open_tab("/cast/{shoot.emeka}")
     board = shoot.unit.producer.open_tab("/", browser: "tablet")
     for tab in [sheet, board] {
@@ -74,21 +66,12 @@ test "the producer's screens keep a warning in view while they're offline" {
   })
 }
 
-pub fn crew_screens(shoot: Shoot, take_id: Str) -> List<Text> {
-  paths = """
-    / /schedule /scenes /takes /review /drives /activity /people /account
-    /cast/{shoot.emeka} /scenes/{shoot.scene} /takes/{take_id}
-    """
-
-  paths.words().list().map(path => Text(path))
-}
-
 test "each of the crew's screens warns as soon as it's offline, and keeps what it showed" {
   set_time_limit(2m)
   play(() => {
-    (shoot, take_id) = wrapped()
+    (shoot, _) = released_two_hander()
     tab = shoot.unit.producer.open_tab("/")
-    for path in crew_screens(shoot, take_id) {
+    for path in shoot.crew_screens() {
       tab.visit(path)
       shown = tab.texts(css("main"))
       tab.set_network(:offline)
@@ -106,7 +89,7 @@ test "nothing that the producer does in an outage takes away her warning, or her
   set_time_limit(5m)
   (outage, overlay) = (each(Outage.all), each(Overlay.all))
   play(() => {
-    (shoot, _) = wrapped()
+    (shoot, _) = released_two_hander()
     tab = shoot.unit.producer.open_tab("/cast/{shoot.emeka}")
     if overlay is :question { tab.click("Withdraw") }
     if overlay is :form {
@@ -136,7 +119,7 @@ test "nothing that the producer does in an outage takes away her warning, or her
 
 test "a signal that comes back doesn't end the crew's warning, until the server has answered" {
   play(() => {
-    tab = wrapped().0.unit.crew.open_tab("/")
+    tab = released_two_hander().0.unit.crew.open_tab("/")
     cut_off(tab, :signal_but_no_data)
     expect consistently(10s, () => has_warning(tab))
   })
@@ -144,7 +127,7 @@ test "a signal that comes back doesn't end the crew's warning, until the server 
 
 test "after a change of build, a phone can't check and the board has its warning" {
   play(() => {
-    (shoot, take_id) = wrapped()
+    (shoot, take_id) = released_two_hander()
     phone = shoot.account_of("ngozi", shoot.ngozi).open_tab("/")
     board = shoot.unit.producer.open_tab("/")
     expect phone.is_visible("You're clear to go home")

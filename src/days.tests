@@ -149,7 +149,7 @@ fn Day.send(self, move: Move) {
       _ = crew.send(Server.drives.update(saved.id, Edit.of(saved.details, edited)))
     }
     :sign(who) => shoot.sign(@id_of(who))
-    :withdraw(who) => producer.send(Server.releases.withdraw(shoot.terms(@id_of(who))))
+    :withdraw(who) => shoot.withdraw(@id_of(who))
   }
 }
 
@@ -179,7 +179,7 @@ fn Day.send_plan(self, plan: Plan) {
       shoot.unit.add_lines(@scene_ids[Int(place)], @id_of(who), "{Int(who) + 1}")
     :set_aside(place, who, false) => shoot.in_scene(@scene_ids[Int(place)]).cut(Int(who) + 1)
     :sign_out(who) => shoot.sign_out(@id_of(who))
-    :withdraw_sign_out(who) => producer.send(shoot.withdrawing(@id_of(who)))
+    :withdraw_sign_out(who) => producer.send(shoot.withdrawing_sign_out(@id_of(who)))
   }
 }
 

@@ -3,8 +3,8 @@
 import test_server
 import test_tabs { browser_only }
 import server/scenarios { becomes_true, wait }
-import ./cut_off { crew_screens, wrapped }
 import ./main { play }
+import ./on_set { released_two_hander }
 import ./week { Week }
 
 with scenarios, test_tabs
@@ -12,7 +12,7 @@ with scenarios, test_tabs
 test "a phone that gets only the document isn't told that its actor can go" {
   browser_only()
   play(() => {
-    (shoot, _) = wrapped()
+    (shoot, _) = released_two_hander()
     document = shoot.account_of("ngozi", shoot.ngozi).get("/")
     expect not document.contains("clear to go home") and document.contains("can't check")
   })
@@ -20,7 +20,7 @@ test "a phone that gets only the document isn't told that its actor can go" {
 
 test "a phone that gets only the scripts can't check, until its connection returns" {
   play(() => {
-    (shoot, take_id) = wrapped()
+    (shoot, take_id) = released_two_hander()
     phone = shoot.account_of("ngozi", shoot.ngozi).open_tab("/account")
     phone.set_network(:lost_request(test_server.every_time), only: "/_calls/")
     phone.visit("/")
@@ -39,7 +39,7 @@ test "no document has anything of the film, which it couldn't keep up to date" {
     shoot = week.shoot
     shoot.sign(shoot.emeka)
     shoot.sign_out(shoot.ngozi)
-    var visits = crew_screens(shoot, week.take_id).map(path => (shoot.unit.producer, path))
+    var visits = shoot.crew_screens().map(path => (shoot.unit.producer, path))
     for i, actor_id in [shoot.ngozi, shoot.emeka, week.bisi] {
       visits.push((shoot.account_of("actor{i}", actor_id), "/"))
     }

@@ -77,25 +77,13 @@ fn written(unit: Unit, number: Str, heading: Str, dialogue: Str) -> Text {
   id
 }
 
-fn screens(shoot: Shoot) -> List<Text> {
-  [
-    "/",
-    "/schedule",
-    "/scenes",
-    "/scenes/{shoot.scene}",
-    "/cast/{shoot.ngozi}",
-    "/takes",
-    "/review",
-    "/drives",
-  ]
-}
-
 test "no screen is too wide for a phone" with scenarios, test_tabs {
+  set_time_limit(2m)
   play(() => {
     shoot = mid_shoot()
-    tab = shoot.unit.director.open_tab("/")
+    tab = each(shoot.unit.director, shoot.unit.producer).open_tab("/")
     tab.resize(360, 740)
-    for address in screens(shoot) {
+    for address in shoot.crew_screens() {
       tab.visit(address)
       expect not tab.overflows_horizontally(css("html"))
     }
@@ -110,16 +98,16 @@ test "the arrow keys save nothing, in any field of any screen" with scenarios, t
     _ = invited("ngozi")
     tab = shoot.unit.producer.open_tab("/")
     saved = stored_rows()
-    for address in screens(shoot) + ["/people", "/account"] {
-      tab.visit(address)
-      for _ in 0..tab.count(css("main :is(input, select)")) {
-        tab.press("tab")
-        while tab.count(css("main :is(input, select):focus")) == 0 { tab.press("tab") }
-        tab.press("down")
-      }
 
-      wait(5s)
-      expect stored_rows().filter(row => not saved.has(row)) == []
+    // Each screen has a run of its own, since the sessions' rows are rewritten every minute.
+    tab.visit(each(shoot.crew_screens()))
+    for _ in 0..tab.count(css("main :is(input, select)")) {
+      tab.press("tab")
+      while tab.count(css("main :is(input, select):focus")) == 0 { tab.press("tab") }
+      tab.press("down")
     }
+
+    wait(5s)
+    expect stored_rows().filter(row => not saved.has(row)) == []
   })
 }

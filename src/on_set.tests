@@ -110,6 +110,31 @@ pub fn two_hander() -> (Shoot, Text) {
   (shoot, shoot.log([1, 2], [shoot.red, shoot.blue]))
 }
 
+// The same, with both of its tracks accepted.
+pub fn accepted_two_hander() -> (Shoot, Text) {
+  (shoot, take_id) = two_hander()
+  shoot.accept(take_id)
+  (shoot, take_id)
+}
+
+// The same, with both actors released too.
+pub fn released_two_hander() -> (Shoot, Text) {
+  (shoot, take_id) = accepted_two_hander()
+  shoot.release_both()
+  (shoot, take_id)
+}
+
+// The address of every screen that's `in Shell`. The Shoot's scene has to have a take.
+pub fn Shoot.crew_screens(self) -> List<Text> {
+  take_id = copy @unit.crew.send(Server.take_cards.of_scene(@scene))[0].id
+  paths = """
+    / /schedule /scenes /takes /review /drives /activity /people /account
+    /cast/{@ngozi} /cast/{@emeka} /scenes/{@scene} /takes/{take_id}
+    """
+
+  paths.words().list().map(path => Text(path))
+}
+
 // Invites an actor, and links their account to this member of the cast.
 pub fn Shoot.account_of(self, name: Str, actor_id: Str) -> TestClient {
   (actor, user_id) = invited(name)
@@ -229,6 +254,14 @@ pub fn Shoot.sign(self, actor_id: Str) {
   @unit.producer.send(Server.releases.sign(@terms(actor_id)))
 }
 
+pub fn Shoot.release_both(self) {
+  for actor_id in [@ngozi, @emeka] { @sign(actor_id) }
+}
+
+pub fn Shoot.withdraw(self, actor_id: Str) {
+  @unit.producer.send(Server.releases.withdraw(@terms(actor_id)))
+}
+
 // Ngozi's stage, and Emeka's.
 pub fn Shoot.stages(self) -> (Stage, Stage) { (@release(@ngozi).stage, @release(@emeka).stage) }
 
@@ -273,6 +306,8 @@ pub fn Shoot.making_current(self, day: Int?) -> ExportCall<()> {
 
 pub fn Shoot.make_current(self, day: Int?) { @unit.producer.send(@making_current(day)) }
 
+// ## Sign-outs
+
 pub fn Shoot.sheet(self, actor_id: Str) -> Sheet { @unit.crew.send(Server.sign_outs.one(actor_id)) }
 
 // The calls that sign an actor out and withdraw that, from their screen as it is now.
@@ -280,13 +315,15 @@ pub fn Shoot.signing_out(self, actor_id: Str) -> ExportCall<()> {
   Server.sign_outs.sign(Seen.of(@sheet(actor_id).terms))
 }
 
-pub fn Shoot.withdrawing(self, actor_id: Str) -> ExportCall<()> {
+pub fn Shoot.withdrawing_sign_out(self, actor_id: Str) -> ExportCall<()> {
   Server.sign_outs.withdraw(Seen.of(@sheet(actor_id).terms.basis))
 }
 
 pub fn Shoot.sign_out(self, actor_id: Str) { @unit.producer.send(@signing_out(actor_id)) }
 
 pub fn Shoot.day_stage(self, actor_id: Str) -> DayStage? { @sheet(actor_id).today?.stage }
+
+// ## The activity
 
 // The newest entries in the activity, newest first.
 pub fn Shoot.latest(self, count: Size) -> List<Text> {

@@ -53,7 +53,7 @@ test "a signature that arrives late doesn't undo a withdrawal" {
     _ = shoot.cover([2])
     late = Server.releases.sign(shoot.terms(shoot.emeka))
     shoot.sign(shoot.emeka)
-    shoot.unit.producer.send(Server.releases.withdraw(shoot.terms(shoot.emeka)))
+    shoot.withdraw(shoot.emeka)
     expect shoot.unit.producer.send(late) fails e and e.code == "changed_elsewhere"
     expect shoot.stages() == (:needed, :ready)
   })
@@ -129,17 +129,17 @@ fn cause(shoot: Shoot, take_id: Str, mishap: Mishap) -> Str {
 
 // Both are released. The take that's returned has every line, and Emeka has a second one, on
 // another pair of drives.
-fn wrap_both(shoot: Shoot) -> Text {
+fn release_with_spare_take(shoot: Shoot) -> Text {
   master = shoot.cover([1, 2, 3])
   shoot.accept(shoot.log([2], [shoot.blue, shoot.unit.add_drive("Teal")]))
-  for actor_id in [shoot.ngozi, shoot.emeka] { shoot.sign(actor_id) }
+  shoot.release_both()
   master
 }
 
 test "whatever uncovers a line reopens that actor's release, says why, and leaves the others" {
   play(() => {
     shoot = Shoot()
-    master = wrap_both(shoot)
+    master = release_with_spare_take(shoot)
     expected = cause(shoot, master, Mishap.all[each(0..Mishap.all.size)])
     expect shoot.stages() == (:needed, :released)
     expect shoot.release(shoot.ngozi).steps.map(it => it.step) == [:signed, :reopened(expected)]
@@ -149,7 +149,7 @@ test "whatever uncovers a line reopens that actor's release, says why, and leave
 test "a reopened release has to be signed again" {
   play(() => {
     shoot = Shoot()
-    master = wrap_both(shoot)
+    master = release_with_spare_take(shoot)
     shoot.judge(master, :sound, :rejected)
     shoot.judge(master, :sound, :accepted)
     expect shoot.stages() == (:ready, :released)
@@ -161,7 +161,7 @@ test "a reopened release has to be signed again" {
 test "correcting or renumbering a line reopens nothing" {
   play(() => {
     shoot = Shoot()
-    _ = wrap_both(shoot)
+    _ = release_with_spare_take(shoot)
     shoot.edit_line(1, true, line => line.words = "Who's there?")
     shoot.edit_line(3, false, line => line.number = 30)
     shoot.edit_line(30, false, line => line.words = "These were never typed in.")

@@ -2,7 +2,7 @@ import server/saved_state
 import ./film { accepted_take, judged, unshot_film }
 
 // Both releases are signed. Only the take "both" covers Ngozi, but Emeka also has one of his own.
-fn wrapped_film() -> Film {
+fn released_film() -> Film {
   var film = unshot_film()
   film.takes.insert("both", accepted_take(["greeting", "reply"], ["red", "blue"]))
   film.takes.insert("emeka's", accepted_take(["reply"], ["red", "blue"]))
@@ -11,7 +11,7 @@ fn wrapped_film() -> Film {
 }
 
 test "a rejection reopens only the release that's left with an uncovered line, and says why" {
-  var film = wrapped_film(), tx = saved_state.fake_tx("kemi", Moment.epoch())
+  var film = released_film(), tx = saved_state.fake_tx("kemi", Moment.epoch())
   expect due(film).is_empty()
 
   _ = film.takes.update("both", logged => logged.sound = judged(:rejected))

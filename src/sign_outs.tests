@@ -18,8 +18,8 @@ test "only the producer signs someone out or withdraws that, and both are in the
     shoot.sign_out(shoot.ngozi)
     expect shoot.day_stage(shoot.ngozi) == :signed_out
 
-    expect other.send(shoot.withdrawing(shoot.ngozi)) fails e and e.kind is :forbidden
-    shoot.unit.producer.send(shoot.withdrawing(shoot.ngozi))
+    expect other.send(shoot.withdrawing_sign_out(shoot.ngozi)) fails e and e.kind is :forbidden
+    shoot.unit.producer.send(shoot.withdrawing_sign_out(shoot.ngozi))
     expect shoot.day_stage(shoot.ngozi) == :ready_to_sign_out and flag_count(shoot) == 0
     expect shoot.latest(2)
       == ["Funke withdrew the sign-out of Ngozi", "Funke signed out Ngozi for 11 January 2027"]
@@ -174,11 +174,11 @@ fn go_there_and_back(week: Week, detour: Detour) {
     }
     :release => {
       shoot.sign(shoot.emeka)
-      producer.send(Server.releases.withdraw(shoot.terms(shoot.emeka)))
+      shoot.withdraw(shoot.emeka)
     }
     :sign_out => {
       if not was_signed_out { shoot.sign_out(shoot.emeka) }
-      producer.send(shoot.withdrawing(shoot.emeka))
+      producer.send(shoot.withdrawing_sign_out(shoot.emeka))
     }
   }
 
@@ -192,13 +192,13 @@ test "either press is refused after a change to the actor's lines, release or si
     week = Week()
     (shoot, emeka) = (week.shoot, week.shoot.emeka)
     if is_withdrawal { shoot.sign_out(emeka) }
-    late = if is_withdrawal { shoot.withdrawing(emeka) } else { shoot.signing_out(emeka) }
+    late = if is_withdrawal { shoot.withdrawing_sign_out(emeka) } else { shoot.signing_out(emeka) }
     go_there_and_back(week, detour)
     expect shoot.unit.producer.send(late) fails e and e.code == "changed_elsewhere"
     expect (shoot.day_stage(emeka) == :signed_out) == is_withdrawal
 
     if is_withdrawal {
-      shoot.unit.producer.send(shoot.withdrawing(emeka))
+      shoot.unit.producer.send(shoot.withdrawing_sign_out(emeka))
     } else {
       shoot.sign_out(emeka)
     }
@@ -213,7 +213,7 @@ test "neither press is refused for a change to someone else" {
     for detour in [Detour.added_line, :release, :sign_out] { go_there_and_back(week, detour) }
     producer.send(late)
 
-    withdrawal = shoot.withdrawing(shoot.ngozi)
+    withdrawal = shoot.withdrawing_sign_out(shoot.ngozi)
     shoot.sign_out(shoot.emeka)
     shoot.redate(13, 14)
     producer.send(withdrawal)
@@ -229,7 +229,7 @@ test "neither press is refused for a verdict, a copy or a drive that changed and
     (shoot, emeka, take_id) = (week.shoot, week.shoot.emeka, week.take_id)
     shoot.put_on(13, [shoot.scene])  // His line is then never due, so a sign-out stands.
     if is_withdrawal { shoot.sign_out(emeka) }
-    late = if is_withdrawal { shoot.withdrawing(emeka) } else { shoot.signing_out(emeka) }
+    late = if is_withdrawal { shoot.withdrawing_sign_out(emeka) } else { shoot.signing_out(emeka) }
     match mishap {
       :verdict => {
         shoot.judge(take_id, :sound, :rejected)

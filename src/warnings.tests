@@ -7,17 +7,17 @@ import ./week { Week }
 with scenarios, test_tabs
 
 // Both are released. The take that's returned has every line, and Emeka's sound is also in another.
-fn wrap_both(shoot: Shoot) -> Text {
+fn release_with_wild_track(shoot: Shoot) -> Text {
   master = shoot.cover([1, 2, 3])
   shoot.judge(shoot.log([2], [shoot.red, shoot.blue], recording: :sound_only), :sound, :accepted)
-  for actor_id in [shoot.ngozi, shoot.emeka] { shoot.sign(actor_id) }
+  shoot.release_both()
   master
 }
 
 test "the director is told whose release a rejection reopens, and asking changes nothing" {
   play(() => {
     shoot = Shoot()
-    _ = wrap_both(shoot)
+    _ = release_with_wild_track(shoot)
     tab = shoot.unit.director.open_tab("/scenes/{shoot.scene}")
     for (button, warning) in [
       ("Reject the picture of 4/1/1", "This reopens the signed releases of Emeka and Ngozi."),
@@ -38,7 +38,7 @@ test "the director is told whose release a rejection reopens, and asking changes
 test "the crew is told the same before removing a copy or reporting a drive lost" {
   play(() => {
     shoot = Shoot()
-    tab = shoot.unit.crew.open_tab("/takes/{wrap_both(shoot)}")
+    tab = shoot.unit.crew.open_tab("/takes/{release_with_wild_track(shoot)}")
     warning = "This reopens the signed releases of Emeka and Ngozi."
     tab.click("Remove the copy of 4/1/1 on Blue")
     expect tab.has_text(css("dialog"), warning)
@@ -55,7 +55,7 @@ test "the crew is told the same before removing a copy or reporting a drive lost
 test "on a slow connection, the director can't reject before they've been warned" {
   play(() => {
     shoot = Shoot()
-    tab = shoot.unit.director.open_tab("/takes/{wrap_both(shoot)}")
+    tab = shoot.unit.director.open_tab("/takes/{release_with_wild_track(shoot)}")
     tab.set_network(:late_request(5s), only: "/_calls/warnings/reopened_by")
     tab.click("Reject the sound of 4/1/1")
     tab.press("enter")
