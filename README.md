@@ -79,7 +79,7 @@ The first two cover the calls that are listed in src/privacy.stet and src/refusa
 - The order of a phone's lists and of their scenes, that neither is repeated, and that a cut-off phone hides them (src/own_scenes.tests).
 - That valid requests are accepted, and the "other rules" in NOTES.md that aren't named above.
 - That each rule on changes refuses a bad one (src/state.tests).
-- Generated days on set against a plain model (src/days.tests). They add, rewrite, recast, renumber and cut lines, log, correct, judge, copy and delete takes, lose and edit drives, sign and withdraw releases, change the schedule and sign actors out.
+- Generated days on set against a plain model (src/against_model.tests). They add, rewrite, recast, renumber and cut lines, log, correct, judge, copy and delete takes, lose and edit drives, sign and withdraw releases, change the schedule and sign actors out.
 - Drawn presses that arrive late, against another plain model, and each button's late press through the page (src/late_presses.tests). Late sign-outs are in src/sign_outs.tests.
 - Races, lost replies, crashes and restarts (src/together.tests), and a film of 1,500 lines, 1,500 takes and 100 days through the built server (test/feature_film.py).
 - That a phone gives no old answer, and the crew's screens keep their warning, when they're offline, their calls fail, the page stalls as it loads or the server changes build (src/own_part.tests, src/cut_off.tests and src/loading.tests).

@@ -1,5 +1,6 @@
-// A slow, plain model of the brief and NOTES.md, for days.tests. It shares no code with the server,
-// and has no ids: a take lists its lines by number, and forgets one that has to be shot again.
+// A slow, plain model of the brief and NOTES.md, for against_model.tests. It shares no code with
+// the server, and has no ids: a take lists its lines by number, and forgets one that has to be shot
+// again.
 import ../share/progress { Progress }
 import ../share/tracks { Recording, Track, Verdict }
 

@@ -1,5 +1,5 @@
-// Plays days on set against the real server and against model.tests, and compares what everyone is
-// shown after each move.
+// Makes the same moves on the real server and on model.tests, and compares what everyone is shown
+// after each.
 import calls { Edit, Seen }
 import server/scenarios { TestClient }
 import ../share/progress { Progress }
@@ -20,8 +20,9 @@ import ./film
 
 with scenarios
 
-// `phones` are the actors' own accounts, in Who's order, and `scene_ids` are in Place's.
-data Day {
+// A film on the server, and the model that should agree with it. `phones` are the actors' own
+// accounts, in Who's order, and `scene_ids` are in Place's.
+data Trial {
   shoot: Shoot,
   drive_ids: List<Text>,
   scene_ids: List<Text>,
@@ -31,9 +32,9 @@ data Day {
 }
 
 // Three takes overlap, each on two drives and accepted, and both actors are released.
-fn Day.new() -> Day {
+fn Trial.new() -> Trial {
   shoot = Shoot()
-  var day = Day {
+  var trial = Trial {
     shoot,
     drive_ids: [shoot.red, shoot.blue, shoot.unit.add_drive("Teal")],
     scene_ids: [shoot.scene, shoot.unit.add_scene("5"), shoot.unit.add_scene("6")],
@@ -41,42 +42,42 @@ fn Day.new() -> Day {
     model: Model { lines: Map() },
   }
 
-  day.model.lines[1] = ModelLine { speaker: :ngozi, words: "Who is there?" }
-  day.model.lines[2] = ModelLine { speaker: :emeka, words: "It's only me." }
-  day.model.lines[3] = ModelLine { speaker: :ngozi, words: "" }
-  day.phones = Who.all.map(who => shoot.account_of(who.name, day.id_of(who)))
-  day.shoot_well([1, 2, 3])
-  day.shoot_well([1, 2])
-  day.shoot_well([3])
-  for who in Who.all { expect day.make(:sign(who)) }
-  day
+  trial.model.lines[1] = ModelLine { speaker: :ngozi, words: "Who is there?" }
+  trial.model.lines[2] = ModelLine { speaker: :emeka, words: "It's only me." }
+  trial.model.lines[3] = ModelLine { speaker: :ngozi, words: "" }
+  trial.phones = Who.all.map(who => shoot.account_of(who.name, trial.id_of(who)))
+  trial.shoot_well([1, 2, 3])
+  trial.shoot_well([1, 2])
+  trial.shoot_well([3])
+  for who in Who.all { expect trial.make(:sign(who)) }
+  trial
 }
 
-fn Day.id_of(self, who: Who) -> Text {
+fn Trial.id_of(self, who: Who) -> Text {
   if who is :ngozi { @shoot.ngozi } else { @shoot.emeka }
 }
 
-fn Day.shoot_well(edit self, numbers: List<LineNumber>) {
+fn Trial.shoot_well(edit self, numbers: List<LineNumber>) {
   working = [0, 1, 2].filter(drive => not @model.lost.has(drive))
   _ = @make(:log(numbers, :both, working[..min(2, working.size)].map(it => model.DriveIndex(it))))
   _ = (@make(:judge(0, :picture, :accepted)), @make(:judge(0, :sound, :accepted)))
 }
 
 // Returns whether the move was allowed.
-fn Day.make(edit self, move: Move) -> Bool {
+fn Trial.make(edit self, move: Move) -> Bool {
   @turn += 1
   (warned, earlier) = (@warning(@loss_in(move)), copy @model)
   is_allowed = @model.apply(move, @fresh_text())
   @check_outcome(is_allowed, warned, earlier, () => @send(move))
 }
 
-fn Day.follow(edit self, plan: Plan) -> Bool {
+fn Trial.follow(edit self, plan: Plan) -> Bool {
   (warned, earlier) = (@warning(@loss_in_plan(plan)), copy @model)
   is_allowed = @model.follow(plan)
   @check_outcome(is_allowed, warned, earlier, () => @send_plan(plan))
 }
 
-fn Day.check_outcome(
+fn Trial.check_outcome(
   self,
   is_allowed: Bool,
   warned: Reopened?,
@@ -101,11 +102,11 @@ fn Day.check_outcome(
   true
 }
 
-fn Day.fresh_text(self) -> Text { "Turn {@turn}" }
+fn Trial.fresh_text(self) -> Text { "Turn {@turn}" }
 
 // ## Sending a move
 
-fn Day.send(self, move: Move) {
+fn Trial.send(self, move: Move) {
   (shoot, producer, crew) = (@shoot, @shoot.unit.producer, @shoot.unit.crew)
   match move {
     :add_line(number, who) => shoot.unit.add_lines(shoot.scene, @id_of(who), "{number}")
@@ -154,18 +155,18 @@ fn Day.send(self, move: Move) {
 }
 
 // In the script's order and each once, as the form sends them.
-fn Day.line_ids(self, numbers: [LineNumber]) -> List<Text> {
+fn Trial.line_ids(self, numbers: [LineNumber]) -> List<Text> {
   [1, 2, 3, 4]
     .filter(number => numbers.any(it => it == number))
     .map(number => @shoot.line(number).id)
 }
 
-fn Day.card(self, age: TakeAge) -> TakeCard {
+fn Trial.card(self, age: TakeAge) -> TakeCard {
   @shoot.unit.crew.send(Server.take_cards.of_scene(@shoot.scene)).reversed().get(age)
     else fail calls.not_found()
 }
 
-fn Day.send_plan(self, plan: Plan) {
+fn Trial.send_plan(self, plan: Plan) {
   (shoot, producer) = (@shoot, @shoot.unit.producer)
   match plan {
     :add_day(day) => shoot.add_day(day)
@@ -186,11 +187,11 @@ fn Day.send_plan(self, plan: Plan) {
 // ## Warnings
 // A move or a plan has a loss if it's one that the page warns of.
 
-fn Day.warning(self, loss: Loss?) -> Reopened? {
+fn Trial.warning(self, loss: Loss?) -> Reopened? {
   @shoot.unit.crew.send(Server.warnings.reopened_by(try loss))
 }
 
-fn Day.loss_in(self, move: Move) -> Loss? {
+fn Trial.loss_in(self, move: Move) -> Loss? {
   match move {
     :judge(age, track, none | some(:rejected)) if age < @model.takes.size =>
       :verdict(@card(age).id, track)
@@ -203,7 +204,7 @@ fn Day.loss_in(self, move: Move) -> Loss? {
   }
 }
 
-fn Day.loss_in_plan(self, plan: Plan) -> Loss? {
+fn Trial.loss_in_plan(self, plan: Plan) -> Loss? {
   match plan {
     :redate(from, to) if @model.days.has(from) => :date(@shoot.day(from).id, january(to))
     :remove_day(day) if @model.days.has(day) => :day(@shoot.day(day).id)
@@ -216,7 +217,7 @@ fn Day.loss_in_plan(self, plan: Plan) -> Loss? {
 
 // ## Comparing
 
-fn Day.compare(self) {
+fn Trial.compare(self) {
   producer = @shoot.unit.producer
   :everyone(standings, date) = producer.send(Server.board.home()) else never
   expect date == @model.current.map(january)
@@ -230,7 +231,7 @@ fn Day.compare(self) {
     == Who.all.count(who => @is_called_back(who) or @model.flagged.has(who))
 }
 
-fn Day.compare_schedule(self) {
+fn Trial.compare_schedule(self) {
   sheets = @shoot.unit.crew.send(Server.day_sheets.all())
   days = @model.days.keys().sorted()
   expect sheets.days.map(sheet => sheet.day.date) == days.map(january)
@@ -259,7 +260,7 @@ fn Day.compare_schedule(self) {
   }
 }
 
-fn Day.compare_today(self, who: Who, today: board.Today?) {
+fn Trial.compare_today(self, who: Who, today: board.Today?) {
   expect today?.stage == @day_stage_of(who)
   shown = today else return
   for progress in Progress.all {
@@ -273,7 +274,7 @@ fn Day.compare_today(self, who: Who, today: board.Today?) {
   expect (shown.sign_out?.step is some(:reopened(_))) == @model.flagged.has(who)
 }
 
-fn Day.compare_standing(self, who: Who, standing: Standing) {
+fn Trial.compare_standing(self, who: Who, standing: Standing) {
   progresses = @model.part(who).map(line => line.1)
   @compare_today(who, standing.today)
   expect standing.stage == @stage_of(who) and standing.is_called_back == @is_called_back(who)
@@ -286,7 +287,7 @@ fn Day.compare_standing(self, who: Who, standing: Standing) {
   }
 }
 
-fn Day.compare_phone(self, who: Who) {
+fn Trial.compare_phone(self, who: Who) {
   :own(some(part)) = @phones[Int(who)].send(Server.board.home()) else never
   expect (part.released_at is not none) == @model.is_signed(who)
   expect part.today == @day_stage_of(who).map(stage => own_part.OwnDay {
@@ -311,13 +312,13 @@ fn Day.compare_phone(self, who: Who) {
       .map(number => (number, @model.line(number).words, @model.progress(number) is :usable))
 }
 
-fn Day.stage_of(self, who: Who) -> Stage {
+fn Trial.stage_of(self, who: Who) -> Stage {
   if @model.is_signed(who) { return :released }
   if @model.part(who).is_empty() { return :no_lines }
   if @model.is_all_covered(who) { :ready } else { :needed }
 }
 
-fn Day.day_stage_of(self, who: Who) -> DayStage? {
+fn Trial.day_stage_of(self, who: Who) -> DayStage? {
   if @model.signed_out.has(who) { return :signed_out }
   if @model.current is none or @stage_of(who) is :released | :no_lines { return none }
   if not @model.due(who).is_empty() { return :held }
@@ -325,7 +326,7 @@ fn Day.day_stage_of(self, who: Who) -> DayStage? {
   if @model.is_called(who) { :ready_to_sign_out } else { :not_called }
 }
 
-fn Day.is_called_back(self, who: Who) -> Bool {
+fn Trial.is_called_back(self, who: Who) -> Bool {
   @model.steps_of(who).last() == :reopened and not @model.is_all_covered(who)
 }
 
@@ -335,7 +336,7 @@ table kind_of(step: film.ReleaseStep) -> StepKind {
   :reopened(_) => :reopened
 }
 
-// ## The days
+// ## Trials
 
 // Moves that are picked at random seldom cover a line, so after each few the crew shoots one
 // actor's lines well, and the producer tries to sign.
@@ -344,23 +345,23 @@ data Spell { moves: [Move; 6], then_wrap: Who }
 test "every screen agrees with a plain model after every move" (spells: [Spell; 4]) {
   set_time_limit(10m)
   play(() => {
-    var day = Day()
+    var trial = Trial()
     for Spell { moves, then_wrap } in spells {
       for move in moves {
-        _ = day.make(move)
-        day.compare()
+        _ = trial.make(move)
+        trial.compare()
       }
 
-      day.shoot_well(day.model.numbers_of(then_wrap).map(it => LineNumber(it)))
-      day.compare()
-      _ = day.make(:sign(then_wrap))
-      day.compare()
+      trial.shoot_well(trial.model.numbers_of(then_wrap).map(it => LineNumber(it)))
+      trial.compare()
+      _ = trial.make(:sign(then_wrap))
+      trial.compare()
     }
   })
 }
 
 // Each of these moves is allowed, so a server or a model that refused too much would fail.
-const long_day: List<Move> = [
+const every_move: List<Move> = [
   :cut(2),               // Emeka has no lines, and stays released.
   :add_line(2, :emeka),  // This is a new line, which the first takes don't cover.
   :log([2], :picture_only, [0]),
@@ -386,26 +387,26 @@ const long_day: List<Move> = [
   :delete(0),
 ]
 
-test "a day with every kind of move" {
+test "a trial with every kind of move" {
   play(() => {
-    var day = Day()
-    for move in long_day {
-      expect day.make(move)
-      day.compare()
+    var trial = Trial()
+    for move in every_move {
+      expect trial.make(move)
+      trial.compare()
     }
 
-    expect day.model.steps_of(:ngozi) == [:signed, :reopened, :signed, :reopened]
-    expect day.model.steps_of(:emeka)
+    expect trial.model.steps_of(:ngozi) == [:signed, :reopened, :signed, :reopened]
+    expect trial.model.steps_of(:emeka)
       == [:signed, :reopened, :signed, :reopened, :signed, :withdrawn]
   })
 }
 
-// ## Days with a schedule
+// ## Trials with a schedule
 
 // The market is on the 11th, which is current. Each actor has an aside on a later day, and is
 // signed out.
-fn scheduled_day() -> Day {
-  var day = Day()
+fn scheduled_trial() -> Trial {
+  var trial = Trial()
   opening: List<Plan> = [
     :add_day(11), :add_day(12), :add_day(13),
     :put_on(:market, 11), :put_on(:bus, 12), :put_on(:parlor, 13), :make_current(11),
@@ -413,8 +414,8 @@ fn scheduled_day() -> Day {
     :sign_out(:ngozi), :sign_out(:emeka),
   ]
 
-  for plan in opening { expect day.follow(plan) }
-  day
+  for plan in opening { expect trial.follow(plan) }
+  trial
 }
 
 // Drawn plans seldom leave anyone free to go. So after each few, the producer puts what's left on
@@ -424,35 +425,35 @@ data Shift { steps: [(Move, Plan, Plan); 2], restart_on: model.DayNumber }
 test "every screen agrees with the model after every move and every plan" (shifts: [Shift; 4]) {
   set_time_limit(10m)
   play(() => {
-    var day = scheduled_day()
+    var trial = scheduled_trial()
     for Shift { steps, restart_on } in shifts {
       for (move, first, second) in steps {
-        _ = day.make(move)
-        day.compare()
+        _ = trial.make(move)
+        trial.compare()
         for plan in [first, second] {
-          _ = day.follow(plan)
-          day.compare()
+          _ = trial.follow(plan)
+          trial.compare()
         }
 
-        day.compare_schedule()
+        trial.compare_schedule()
       }
 
-      _ = day.follow(:add_day(14))
-      if day.model.current is none | some(14) { _ = day.follow(:make_current(restart_on)) }
+      _ = trial.follow(:add_day(14))
+      if trial.model.current is none | some(14) { _ = trial.follow(:make_current(restart_on)) }
       for place in Place.all {
-        if day.model.left_in(place) > 0 { _ = day.follow(:put_on(place, 14)) }
+        if trial.model.left_in(place) > 0 { _ = trial.follow(:put_on(place, 14)) }
       }
 
-      day.compare()
-      for who in Who.all { _ = day.follow(:sign_out(who)) }
-      day.compare()
+      trial.compare()
+      for who in Who.all { _ = trial.follow(:sign_out(who)) }
+      trial.compare()
     }
   })
 }
 
-test "a day with every kind of plan" {
+test "a trial with every kind of plan" {
   play(() => {
-    var day = scheduled_day()
+    var trial = scheduled_trial()
     plans: List<Plan> = [
       :withdraw_sign_out(:emeka),
       :redate(13, 14),
@@ -468,12 +469,12 @@ test "a day with every kind of plan" {
     ]
 
     for plan in plans {
-      expect day.follow(plan)
-      day.compare()
-      day.compare_schedule()
+      expect trial.follow(plan)
+      trial.compare()
+      trial.compare_schedule()
     }
 
-    expect day.model.sign_out_steps.filter(it => it.0 is :ngozi).map(it => it.1)
+    expect trial.model.sign_out_steps.filter(it => it.0 is :ngozi).map(it => it.1)
       == [:signed, :reopened, :signed, :reopened]
   })
 }
