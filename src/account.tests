@@ -1,7 +1,7 @@
 // Scenes get their users from `joined` and `signed_in`, and from people.tests.
-import test_tabs { BrowserTab, open_tab }
+import test_tabs { BrowserTab, css, open_tab }
 import server/scenarios {
-  Checkpoint, Reply, TestClient, anonymous, as_user, becomes_true, checkpoint, last_as_reply,
+  Checkpoint, Reply, TestClient, anonymous, as_user, becomes_true, checkpoint, last_as_reply, wait,
 }
 import ./main { play }
 import ./people { invited }
@@ -62,6 +62,21 @@ test "nobody joins without the code that was mailed to their address" with scena
     refusal = if anyone_may_join { "That code is wrong" } else { "You need an invitation" }
     expect post_join("bo", code).contains(refusal)
     expect anonymous().send(Server.account.sign_in("bo@example.com", "a-password")) fails _
+  })
+}
+
+test "a visitor is offered no way to join, and is refused if they try" with scenarios, test_tabs {
+  play(() => {
+    (tab, since) = (open_tab("/"), checkpoint())
+    expect tab.is_visible("New to the film? Ask the producer for an invitation.")
+    expect tab.texts(css("main :is(button, a)")) == ["Sign in", "Forgot your password?"]
+
+    code: Text? = each(none, some("123456"))
+    reply = anonymous().post_call(Server.account.join("ann", "ann@example.com", "a-password", code))
+    expect reply.status() == 403 and reply.contains("You need an invitation to join.")
+    wait(1m)
+    expect since.outgoing_calls("MAIL").is_empty()
+    expect anonymous().send(Server.account.sign_in("ann@example.com", "a-password")) fails _
   })
 }
 

@@ -1,7 +1,8 @@
 import test_tabs { BrowserTab, css }
 import server/scenarios { becomes_true }
 import ./main { play }
-import ./on_set { Shoot }
+import ./on_set { accepted_two_hander, Shoot }
+import ./week { answer }
 
 with scenarios
 
@@ -84,5 +85,49 @@ test "a card lists an actor's first three scenes, and counts the rest" with test
     expect shoot.unit.crew.open_tab("/").texts(css("[aria-label=Emeka] .wait :is(b, li)")) == [
       "5 to shoot", "Scene 4, line 2", "Scene 5, line 1", "Scene 6, line 1", "and 2 more scenes",
     ]
+  })
+}
+
+test "a withdrawal only says that it's a release's once a day is current" with test_tabs {
+  play(() => {
+    (shoot, _) = accepted_two_hander()
+    shoot.sign(shoot.emeka)
+    shoot.withdraw(shoot.emeka)
+    (tab, last_step) = (shoot.unit.producer.open_tab("/"), css("[aria-label=Emeka] .last-step"))
+    expect names_in(tab, "Ready to sign") == ["Emeka", "Ngozi"]
+    expect tab.texts(last_step)[0].starts_with("Withdrawn by Funke,")
+
+    shoot.add_day(11)
+    shoot.make_current(11)
+    expect becomes_true(5s, () => names_in(tab, "Ready for their release") == ["Emeka", "Ngozi"])
+    expect tab.texts(last_step)[0].starts_with("Release withdrawn by Funke,")
+  })
+}
+
+test "an actor who has no lines is still needed while a day is current" with test_tabs {
+  play(() => {
+    (shoot, _) = accepted_two_hander()
+    musa = shoot.account_of("musa", shoot.unit.add_actor("Musa"))
+    shoot.add_day(11)
+    shoot.make_current(11)
+    tab = shoot.unit.producer.open_tab("/")
+    expect names_in(tab, "Still needed") == ["Musa"]
+    expect tab.texts(css("[aria-label=Musa] p")) == ["No lines have been listed yet."]
+    expect answer(musa.open_tab("/"))
+      == ["Please don't leave yet", "Your lines haven't been listed yet."]
+  })
+}
+
+test "a take whose every copy is lost keeps its verdicts, but its lines are to shoot"
+    with test_tabs {
+  play(() => {
+    (shoot, take_id) = accepted_two_hander()
+    for drive_id in [shoot.red, shoot.blue] { shoot.unit.set_lost(drive_id, true) }
+    tab = shoot.unit.producer.open_tab("/takes/{take_id}")
+    expect tab.texts(css(".copy-count, .drive-chip"))
+      == ["Every copy is lost", "Red (lost)", "Blue (lost)"]
+    expect tab.texts(css(".track .badge")) == ["Accepted", "Accepted"]
+    tab.visit("/")
+    expect tab.texts(css("[aria-label=Ngozi] .wait b")) == ["1 to shoot"]
   })
 }

@@ -3,7 +3,7 @@ import test_tabs { BrowserTab, css }
 import server/scenarios { becomes_true, wait }
 import ../share/tracks { Verdict }
 import ./main { play }
-import ./on_set { Shoot }
+import ./on_set { accepted_two_hander, Shoot }
 import ./people { invited }
 
 with scenarios, test_tabs
@@ -106,5 +106,28 @@ test "a line whose picture is on one drive isn't listed as covered, or said to h
     tab = shoot.unit.producer.open_tab("/cast/{shoot.emeka}")
     expect cells(tab, "Lines not covered") == ["Scene 4, line 2", "To back up", "Take 4/1/1"]
     expect cells(tab, "Covered lines").is_empty()
+  })
+}
+
+test "an actor whose line only needs a copy is kept just if it's due" {
+  play(() => {
+    (shoot, take_id) = accepted_two_hander()
+    shoot.remove_copy(take_id, shoot.blue)
+    shoot.add_day(11, scene_ids: [shoot.scene])
+    shoot.add_day(12)
+    shoot.make_current(11)
+    tab = shoot.unit.producer.open_tab("/cast/{shoot.ngozi}")
+    (lead, end) = ("Everything is shot, but", "until it's all accepted and on two drives.")
+    expect tab.is_visible("Held on 11 January 2027")
+    expect tab.has_text(css(".verdict"), "{lead} keep them {end}")
+
+    shoot.put_on(12, [shoot.scene])
+    expect becomes_true(5s, () => tab.is_visible("Ready to sign out for 11 January 2027"))
+    expect tab.has_text(css(".verdict"), "{lead} their release waits {end}")
+
+    shoot.take_off(11, shoot.scene)
+    expect becomes_true(5s, () => tab.is_visible("Not called on 11 January 2027"))
+    shoot.sign_out(shoot.ngozi)
+    expect becomes_true(5s, () => tab.is_visible("Signed out for 11 January 2027"))
   })
 }

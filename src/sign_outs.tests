@@ -3,7 +3,7 @@ import test_tabs { BrowserTab, css }
 import server/scenarios { becomes_true, kill, start, wait }
 import ./day_sheets
 import ./main { play }
-import ./on_set { january, Shoot }
+import ./on_set { accepted_two_hander, january, Shoot }
 import ./week { answer, unscheduled_week, Week }
 
 with scenarios
@@ -340,6 +340,33 @@ test "a rejection flags and holds both someone who's signed out and someone rele
       "Kemi reopened the sign-out of Ngozi when they rejected the sound of take 4/1/1",
       "Funke linked the account of ngozi to Ngozi in the cast",
       "Funke signed out Ngozi for 11 January 2027",
+    ]
+  })
+}
+
+test "someone whose release and sign-out both reopened has both flags, and is counted once"
+    with test_tabs {
+  play(() => {
+    (shoot, take_id) = accepted_two_hander()
+    for day in [11, 12] { shoot.add_day(day, scene_ids: [shoot.scene]) }
+    shoot.make_current(11)
+    shoot.sign(shoot.ngozi)
+    shoot.judge(take_id, :sound, :rejected)
+    shoot.sign_out(shoot.ngozi)
+    shoot.take_off(12, shoot.scene)
+
+    board = shoot.unit.producer.open_tab("/")
+    expect board.texts(css("[aria-label='Held: sign-out reopened'] h3")) == ["Ngozi"]
+    expect flags(board) == [
+      "Release reopened when Kemi rejected the sound of take 4/1/1",
+      "Sign-out reopened when Funke took scene 4 off 12 January 2027",
+    ]
+
+    expect board.texts(css(".urgent")) == ["1"]
+    board.click("Activity")
+    expect board.texts(css(".entry")).filter(entry => entry.contains("reopened")) == [
+      "Funke reopened the sign-out of Ngozi when they took scene 4 off 12 January 2027",
+      "Kemi reopened the release of Ngozi",
     ]
   })
 }

@@ -2,7 +2,7 @@
 import unicode
 import server/scenarios
 import ./main { play }
-import ./on_set { Unit }
+import ./on_set { accepted_two_hander, Unit }
 import ./pasting
 
 with scenarios
@@ -37,5 +37,23 @@ test "nothing invisible makes a second drive, scene or actor, or picks between t
       expect unit.producer.send(Server.pasting.add(scene, "{twin}: Hello")) fails e
         and e.message.contains("fits more than one actor")
     }
+  })
+}
+
+test "a space inside makes another scene or speaker, but not another actor or drive" {
+  play(() => {
+    (shoot, _) = accepted_two_hander()
+    unit = shoot.unit
+    mama_put = unit.add_actor("Mama Put")
+    expect unit.add_actor("MamaPut") fails e and e.message.contains("already an actor")
+    expect unit.add_drive("R e d") fails e and e.message == "There's already a drive called Red."
+
+    _ = (unit.add_scene("4A"), unit.add_scene("4 A"))
+    expect unit.add_scene("4a") fails e and e.message == "There's already a scene 4A."
+
+    expect unit.producer.send(Server.pasting.add(shoot.scene, "MAMAPUT: Rice?")) fails e
+      and e.message.starts_with("Nobody in the cast is called “MAMAPUT”.")
+    unit.producer.send(Server.pasting.add(shoot.scene, "mama put: Rice?"))
+    expect shoot.line(3).details.actor_id == mama_put
   })
 }
