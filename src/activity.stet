@@ -1,8 +1,11 @@
 // The history, as the crew reads it.
 import server/backend { User }
 import ./account { Byline }
-import ./film { ReleaseChange, SignOutChange }
+import ./film { ReleaseChange, SignOutChange, Step }
 import ./state { State }
+
+// A step of a release or of a sign-out, and who took it.
+pub data ShownStep { step: Step, byline: Byline }
 
 pub data Wordings { before: Text, after: Text }
 

@@ -228,7 +228,7 @@ fn Trial.compare(self) {
   }
 
   expect producer.send(Server.board.called_back_count())
-    == Who.all.count(who => @is_called_back(who) or @model.flagged.has(who))
+    == Who.all.count(who => @has_flagged_release(who) or @model.flagged.has(who))
 }
 
 fn Trial.compare_schedule(self) {
@@ -277,7 +277,7 @@ fn Trial.compare_today(self, who: Who, today: board.Today?) {
 fn Trial.compare_standing(self, who: Who, standing: Standing) {
   progresses = @model.part(who).map(line => line.1)
   @compare_today(who, standing.today)
-  expect standing.stage == @stage_of(who) and standing.is_called_back == @is_called_back(who)
+  expect standing.stage == @stage_of(who) and standing.is_called_back == @has_flagged_release(who)
   expect standing.last_step.map(it => kind_of(it.step)) == @model.steps_of(who).last()
   expect standing.line_count == progresses.size
   for progress in Progress.all {
@@ -326,11 +326,11 @@ fn Trial.day_stage_of(self, who: Who) -> DayStage? {
   if @model.is_called(who) { :ready_to_sign_out } else { :not_called }
 }
 
-fn Trial.is_called_back(self, who: Who) -> Bool {
+fn Trial.has_flagged_release(self, who: Who) -> Bool {
   @model.steps_of(who).last() == :reopened and not @model.is_all_covered(who)
 }
 
-table kind_of(step: film.ReleaseStep) -> StepKind {
+table kind_of(step: film.Step) -> StepKind {
   :signed      => :signed
   :withdrawn   => :withdrawn
   :reopened(_) => :reopened

@@ -4,13 +4,15 @@ import server/backend { User }
 import ../share/line_numbers
 import ../share/progress { Progress }
 import ./account
+import ./activity { ShownStep }
 import ./cast { CastMember }
 import ./coverage
 import ./due_lines { DayStage }
 import ./film { Film }
 import ./own_part { OwnPart }
 import ./parts { PartLine }
-import ./releases { Stage, Step }
+import ./releases { Stage }
+import ./sign_outs
 import ./state { State }
 
 pub data SceneLines { key scene_id: Text, scene: Text, numbers: Text }
@@ -25,15 +27,16 @@ pub data Today {
   due: List<Wait>,
   carried_over: List<SceneLines>,
   next_date: Date?,
-  sign_out: Step?,
+  sign_out: ShownStep?,
 }
 
-// `waits` has all of their uncovered lines, whether or not they're due.
+// `waits` has all of their uncovered lines, whether or not they're due. `is_called_back` is whether
+// their release is flagged, and `last_step` is their release's too. `today` has their sign-out's.
 pub data Standing {
   actor: CastMember,
   stage: Stage,
   is_called_back: Bool,
-  last_step: Step?,
+  last_step: ShownStep?,
   line_count: Int,
   covered_count: Int,
   waits: List<Wait>,
@@ -50,16 +53,12 @@ export query home(user: User, db: State) -> Home {
   :everyone(standings, due_lines.current_date(film))
 }
 
-// Whatever screen the crew is on, it shows this.
+// Unlike `is_called_back`, this counts an actor who has a flag of either kind, or both. Every crew
+// screen shows it.
 export query called_back_count(user: User, db: State) -> Int {
   film = db.film_to_read(user)
-  film.actors.all().keys().count(id => film.recalls.has(id) or is_called_back(film, id))
-}
-
-// Whether an actor who was told that they could go is needed after all.
-fn is_called_back(film: Film, actor_id: Str) -> Bool {
-  latest = film.history.all_with_key(it => it.release, actor_id).values().last()
-  latest?.release?.step is some(:reopened(_)) and releases.stage_of(film, actor_id) is :needed
+  actor_ids = film.actors.all().keys()
+  actor_ids.count(id => sign_outs.is_flagged(film, id) or releases.is_flagged(film, id))
 }
 
 fn standing(db: State, film: Film, actor: CastMember) -> Standing {
@@ -85,7 +84,7 @@ fn standing(db: State, film: Film, actor: CastMember) -> Standing {
   Standing {
     actor,
     stage: releases.stage_of(film, actor.id),
-    is_called_back: is_called_back(film, actor.id),
+    is_called_back: releases.is_flagged(film, actor.id),
     last_step: releases.steps_of(db, film, actor.id).last(),
     line_count: part.size,
     covered_count: part.count(line => line.coverage.is_covered()),
@@ -114,13 +113,13 @@ pub fn carried_over(film: Film, part: [PartLine]) -> List<SceneLines> {
   }))
 }
 
-fn sign_out_step(db: State, film: Film, actor_id: Str) -> Step? {
+fn sign_out_step(db: State, film: Film, actor_id: Str) -> ShownStep? {
   if film.sign_outs.get(actor_id) is some(stamp) {
-    return Step { step: :signed, byline: account.byline(db, stamp) }
+    return ShownStep { step: :signed, byline: account.byline(db, stamp) }
   }
 
-  recall = try film.recalls.get(actor_id)
-  Step { step: :reopened(recall.cause), byline: account.byline(db, recall.stamp) }
+  flag = try film.sign_out_flags.get(actor_id)
+  ShownStep { step: :reopened(flag.cause), byline: account.byline(db, flag.stamp) }
 }
 
 fn waits_of(lines: [PartLine]) -> List<Wait> {

@@ -221,7 +221,7 @@ pub fn records_each_step(before: Film, after: Film) -> Bool {
 }
 
 fn has_new_step(before: History, after: History, actor_id: Str) -> Bool {
-  claim result == history.has_new_step(before, after, actor_id)
+  claim result == history.has_new_release_step(before, after, actor_id)
 
   ids = after.all_with_key(it => it.release, actor_id).keys()
   prove every id: Text {

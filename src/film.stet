@@ -31,9 +31,6 @@ pub LineIndexes is store.Indexes<Text, Line> {
 // Each scene lists the days that it's on.
 pub data ShootingDay { date: Date }
 
-// The flag on a sign-out that has been reopened.
-pub data Recall { cause: Text, stamp: Stamp }
-
 // ## Takes
 
 // A revision counts the changes to one thing. A drive's is for whether it's lost.
@@ -107,14 +104,19 @@ pub TakeIndexes is store.Indexes<Text, Take> {
   }
 }
 
-// ## The history
+// ## Releases and sign-outs
+// A release lets an actor go for good, and a sign-out for the current day. Each is signed, and may
+// then be withdrawn or reopened. One that has been reopened is flagged for a while.
 
 // A reopening has its cause, as in "rejected the sound of 4/1/2".
-pub type ReleaseStep = signed | withdrawn | reopened(cause: Text)
-pub data ReleaseChange { actor_id: Text, step: ReleaseStep }
+pub type Step = signed | withdrawn | reopened(cause: Text)
+pub data ReleaseChange { actor_id: Text, step: Step }
+pub data SignOutChange { actor_id: Text, step: Step }
 
-// A sign-out goes through the same steps.
-pub data SignOutChange { actor_id: Text, step: ReleaseStep }
+// A release's flag isn't saved, since `releases.is_flagged` can tell it from the history.
+pub data SignOutFlag { cause: Text, stamp: Stamp }
+
+// ## The history
 
 // A line's words on each side of an edit that kept its takes. They're as private as the line's.
 pub data Rewording { line_id: Text, before: Private<Words>, after: Private<Words> }
@@ -171,7 +173,7 @@ pub data Film {
 
   // These are by the actor's id too. They're for the current day, and are emptied when it changes.
   sign_outs: store.Table<Text, Stamp> = store.Table(),
-  recalls: store.Table<Text, Recall> = store.Table(),
+  sign_out_flags: store.Table<Text, SignOutFlag> = store.Table(),
 
   // Counts the changes to each actor's lines, by their id.
   line_revisions: store.Table<Text, Size> = store.Table(),
@@ -183,7 +185,8 @@ pub data Film {
   reasons: store.Table<(Text, Text), Private<Note>> = store.Table(),
 }
 
-pub Film is store.Tables
+// Films are saved with the flags under their first name.
+pub Film is store.Tables { sign_out_flags as "recalls" }
 
 pub fn Film.former_names_of(self, user_id: Str) -> List<Name> { @former_names.get(user_id) else [] }
 

@@ -35,7 +35,7 @@ pub spec fn has_only_grown(before: History, after: History, by: Stamp) -> Bool {
   }
 }
 
-pub spec fn has_new_step(before: History, after: History, actor_id: Str) -> Bool {
+pub spec fn has_new_release_step(before: History, after: History, actor_id: Str) -> Bool {
   any id: Text {
     before.row(id) is none and after.row(id)?.release?.actor_id == actor_id
   }
@@ -45,4 +45,16 @@ pub spec fn has_new_sign_out_step(before: History, after: History, actor_id: Str
   any id: Text {
     before.row(id) is none and after.row(id)?.sign_out?.actor_id == actor_id
   }
+}
+
+// The store's `count_by` stops counting here, so a claim about a count has to stop here too. No
+// film could have so many entries.
+const most_counted = 1 << 50
+
+pub spec fn release_step_count(entries: History, actor_id: Str) -> Int {
+  min(entries.rows_with(it => it.release, actor_id).size(), most_counted)
+}
+
+pub spec fn sign_out_step_count(entries: History, actor_id: Str) -> Int {
+  min(entries.rows_with(it => it.sign_out, actor_id).size(), most_counted)
 }

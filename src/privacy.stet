@@ -61,7 +61,7 @@ pub fn others_sign_outs_change_no_home(edit db: State, user: User, other: Film) 
   if not is_actor(user) or not has_same_own { return proof_only(true) }
   before = outcome(() => board.home(user, db))
   db.film.sign_outs = copy other.sign_outs
-  db.film.recalls = copy other.recalls
+  db.film.sign_out_flags = copy other.sign_out_flags
   after = outcome(() => board.home(user, db))
   proof_only(identical(before, after))
 }
@@ -82,7 +82,7 @@ pub fn secrets_change_no_account(
   db.film.days = copy other.days
   db.film.scenes = copy other.scenes
   db.film.sign_outs = copy other.sign_outs
-  db.film.recalls = copy other.recalls
+  db.film.sign_out_flags = copy other.sign_out_flags
   (me, other_me) = (outcome(() => account.me(user, db)), outcome(() => account.me(user, other_db)))
   renamed = outcome(() => account.rename(user, edit db, edit tx, name))
 

@@ -1,10 +1,12 @@
-// Signing and withdrawing an actor's release. reopening.stet takes one back when it has to.
+// Signing an actor's release, and withdrawing that. release_reopening.stet reopens one when it has
+// to. This file's twin is sign_outs.stet.
 import calls { Seen }
 import server/backend { Tx, User }
-import ./account { Byline }
+import ./account
+import ./activity { ShownStep }
 import ./cast { CastMember }
 import ./coverage
-import ./film { Film, ReleaseChange, ReleaseStep, Stamp }
+import ./film { Film, ReleaseChange, Stamp }
 import ./history
 import ./state { State }
 
@@ -30,20 +32,18 @@ pub spec fn has_a_line(film: Film, actor_id: Str) -> Bool {
 }
 
 // What the producer signs. `revision` counts the release's steps, so that a press which arrives
-// late can't undo a newer one.
+// late can't undo a newer one. A sign-out's calls send the same count as `release_steps`.
 pub data Terms { actor: CastMember, line_ids: List<Text>, revision: Int }
 
-pub data Step { step: ReleaseStep, byline: Byline }
-
 // The steps are oldest first.
-pub data Release { terms: Terms, stage: Stage, steps: List<Step> }
+pub data Release { terms: Terms, stage: Stage, steps: List<ShownStep> }
 
 // Whether the terms have just the lines that their actor has now, and count every step so far.
 spec fn are_current(film: Film, terms: Terms) -> Bool {
   actor_id = terms.actor.id
   (every line_id: Text {
     terms.line_ids.has(line_id) == (film.lines.row(line_id)?.actor_id == actor_id)
-  }) and terms.revision == min(film.history.rows_with(it => it.release, actor_id).size(), 1 << 50)
+  }) and terms.revision == history.release_step_count(film.history, actor_id)
 }
 
 fn terms_of(film: Film, actor_id: Str) -> Terms {
@@ -56,12 +56,18 @@ fn terms_of(film: Film, actor_id: Str) -> Terms {
   }
 }
 
-pub fn steps_of(db: State, film: Film, actor_id: Str) -> List<Step> {
+pub fn steps_of(db: State, film: Film, actor_id: Str) -> List<ShownStep> {
   events = film.history.all_with_key(it => it.release, actor_id).values()
-  events.filter_map(event => Step {
+  events.filter_map(event => ShownStep {
     step: try event.release?.step,
     byline: account.byline(db, event.stamp),
   })
+}
+
+// Whether their release was reopened, and they're still needed.
+pub fn is_flagged(film: Film, actor_id: Str) -> Bool {
+  latest = film.history.all_with_key(it => it.release, actor_id).values().last()
+  latest?.release?.step is some(:reopened(_)) and stage_of(film, actor_id) is :needed
 }
 
 export query one(user: User, db: State, actor_id: Text) -> Release {

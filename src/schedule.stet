@@ -141,7 +141,7 @@ export mutation make_current(edit db: State, edit tx: Tx, seen: Seen<Choice>) {
   film.current_day_id = day?.id
   film.day_revision += 1
   film.sign_outs.clear()
-  film.recalls.clear()
+  film.sign_out_flags.clear()
   what = if day is some(chosen) { dates.describe(chosen.date) } else { "no day" }
   history.record(edit film, edit tx, "made {what} current")
 }

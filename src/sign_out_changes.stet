@@ -34,7 +34,7 @@ pub fn is_made_only_for_the_unreleased(before: Film, after: Film) -> Bool {
 
 pub fn ends_with_day_or_release(before: Film, after: Film) -> Bool {
   is_same_day = after.current_day_id == before.current_day_id
-  (is_same_day or (after.sign_outs.size() == 0 and after.recalls.size() == 0))
+  (is_same_day or (after.sign_outs.size() == 0 and after.sign_out_flags.size() == 0))
     and after.signatures.all_changes(before.signatures, (actor_id, _, later) => {
       later is none or not after.sign_outs.has(actor_id)
     })
@@ -74,7 +74,7 @@ pub fn records_only_true_steps(before: Film, after: Film, producer: Stamp?) -> B
 }
 
 pub fn keeps_flags(before: Film, after: Film) -> Bool {
-  after.recalls.all_changes(before.recalls, (actor_id, _, later) => {
+  after.sign_out_flags.all_changes(before.sign_out_flags, (actor_id, _, later) => {
     is_due = due_lines.has_due_line(after, actor_id)
     if later is none {
       return not is_due or after.current_day_id != before.current_day_id

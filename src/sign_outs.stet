@@ -1,5 +1,5 @@
-// Signing an actor out for the current day, and withdrawing that. recalls.stet reopens a sign-out
-// when it has to.
+// Signing an actor out for the current day, and withdrawing that. sign_out_reopening.stet reopens
+// one when it has to. This file's twin is releases.stet.
 import calls { Seen }
 import time { Date }
 import server/backend { Tx, User }
@@ -14,7 +14,8 @@ import ./releases
 import ./state { State }
 
 // Whom a press is about, and how often each thing that it depends on has changed. So a press that
-// arrives late is refused, even if that thing was changed back.
+// arrives late is refused, even if that thing was changed back. `release_steps` is the count that a
+// release's own calls send as `revision`.
 pub data Basis {
   actor_id: Text,
   line_revision: Size,
@@ -33,8 +34,8 @@ spec fn is_current(film: Film, basis: Basis) -> Bool {
   (id, entries) = (basis.actor_id, film.history)
   basis.line_revision == (film.line_revisions.row(id) else 0)
     and basis.day_revision == film.day_revision
-    and basis.release_steps == min(entries.rows_with(it => it.release, id).size(), 1 << 50)
-    and basis.sign_out_steps == min(entries.rows_with(it => it.sign_out, id).size(), 1 << 50)
+    and basis.release_steps == history.release_step_count(entries, id)
+    and basis.sign_out_steps == history.sign_out_step_count(entries, id)
 }
 
 fn basis_of(film: Film, actor_id: Str) -> Basis {
@@ -54,6 +55,9 @@ fn terms_of(film: Film, actor_id: Str) -> Terms {
     next_date: due_lines.next_date(film, actor_id),
   }
 }
+
+// Whether their sign-out was reopened today, and they still have a line due.
+pub fn is_flagged(film: Film, actor_id: Str) -> Bool { film.sign_out_flags.has(actor_id) }
 
 export query one(user: User, db: State, actor_id: Text) -> Sheet {
   film = db.film_to_read(user)

@@ -16,11 +16,11 @@ import ./changes
 import ./film { Film, Stamp }
 import ./history
 import ./own_part { OwnPart }
-import ./recalls
-import ./reopening
+import ./release_reopening
 import ./roles
 import ./roles { Role }
 import ./sign_out_changes
+import ./sign_out_reopening
 
 pub type State {
   // By user id. Show these to others, and not email addresses. Change one with `set_name`.
@@ -51,21 +51,21 @@ pub State is saved_state.Stored {
   // This runs at the end of every change, just before the rules.
   fn add_to_change(before: State, edit after: State, edit tx: Tx) {
     cause = history.last_recorded(before.film, after.film) else "made a change"
-    reopening.reopen_uncovered(edit after.film, edit tx, cause)
-    recalls.reopen_due(edit after.film, edit tx, cause)
+    release_reopening.reopen_pending(edit after.film, edit tx, cause)
+    sign_out_reopening.reopen_pending(edit after.film, edit tx, cause)
   }
 
   // The rules that the app is for. A new build also tests them on the rows that it starts with.
   fn invariants(_before: State, after: State, edit checks: saved_state.Checks) {
     kept_covered = checks.keeps_rule(
       "nobody has a signed release while one of their lines is uncovered",
-      reopening.due(after.film).is_empty(),
+      release_reopening.pending(after.film).is_empty(),
     )
     proved require kept_covered
 
     kept_none_due = checks.keeps_rule(
       "nobody is signed out while one of their lines is due",
-      recalls.wanted(after.film).is_empty(),
+      sign_out_reopening.pending(after.film).is_empty(),
     )
     proved require kept_none_due
   }
@@ -92,7 +92,7 @@ pub State is saved_state.Stored {
       current_day_id: _,
       day_revision: _,
       sign_outs: _,
-      recalls: _,
+      sign_out_flags: _,
       line_revisions: _,
     } = now
 

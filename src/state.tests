@@ -1,6 +1,6 @@
 // These tests break each rule on purpose. The mutations never do, so nothing else would notice if
 // one were weakened or removed. The invariant can't be broken here, since `add_to_change` mends it
-// first, so reopening.tests covers that.
+// first, so release_reopening.tests covers that.
 import server/private_rows { Private }
 import ../share/tracks { Recording, Track }
 import ./cast
@@ -330,7 +330,7 @@ test "a single verdict of either kind protects a take, whatever it recorded" {
 }
 
 // Adds an entry that says that Ann took this step.
-fn record_step(edit db: State, actor_id: Str, step: film.ReleaseStep) {
+fn record_step(edit db: State, actor_id: Str, step: film.Step) {
   release = film.ReleaseChange { actor_id, step }
   db.film.history.put("step", film.Event { ..event_by("ann"), release })
 }
@@ -340,7 +340,7 @@ fn sign(edit db: State, actor_id: Str, by: Str = "ann") {
   record_step(edit db, actor_id, :signed)
 }
 
-fn unsign_ngozi(edit db: State, step: film.ReleaseStep) {
+fn unsign_ngozi(edit db: State, step: film.Step) {
   db.film.signatures.remove("ngozi")
   record_step(edit db, "ngozi", step)
 }
@@ -386,7 +386,7 @@ test "each signing, withdrawal and reopening is in the history" {
 }
 
 test "the history has no signing, withdrawal or reopening that didn't happen" {
-  steps: List<film.ReleaseStep> = [:signed, :withdrawn, :reopened("did something")]
+  steps: List<film.Step> = [:signed, :withdrawn, :reopened("did something")]
   for step in steps {
     for actor_id in ["ngozi", "emeka"] {
       expect roles_allowed(db => record_step(edit db, actor_id, step)).is_empty()
@@ -411,7 +411,7 @@ test "the history has no signing, withdrawal or reopening that didn't happen" {
 // ## Sign-outs
 // Emeka's line is covered, and he isn't released.
 
-fn record_sign_out(edit db: State, actor_id: Str, step: film.ReleaseStep) {
+fn record_sign_out(edit db: State, actor_id: Str, step: film.Step) {
   sign_out = film.SignOutChange { actor_id, step }
   db.film.history.put("sign-out", film.Event { ..event_by("ann"), sign_out })
 }
@@ -421,7 +421,7 @@ fn sign_out(edit db: State, actor_id: Str, by: Str = "ann") {
   record_sign_out(edit db, actor_id, :signed)
 }
 
-fn end_sign_out(edit db: State, step: film.ReleaseStep) {
+fn end_sign_out(edit db: State, step: film.Step) {
   db.film.sign_outs.remove("emeka")
   record_sign_out(edit db, "emeka", step)
 }
@@ -478,7 +478,7 @@ test "another current day ends every sign-out and flag, and a release ends its a
 
   expect is_ended == is_allowed_from(flagged_state(), :producer, db => {
     make_current(edit db, "tuesday")
-    if is_ended { db.film.recalls.remove("emeka") }
+    if is_ended { db.film.sign_out_flags.remove("emeka") }
   })
 }
 
@@ -492,7 +492,7 @@ test "each sign-out, and its withdrawal or reopening, is in the history" {
 }
 
 test "the history has no step of a sign-out that didn't happen" {
-  steps: List<film.ReleaseStep> = [:signed, :withdrawn, :reopened("did something")]
+  steps: List<film.Step> = [:signed, :withdrawn, :reopened("did something")]
   for step in steps {
     expect roles_allowed(db => record_sign_out(edit db, "emeka", step)).is_empty()
     expect roles_allowed_once_signed_out(db => record_sign_out(edit db, "emeka", step)).is_empty()
@@ -509,7 +509,10 @@ test "the history has no step of a sign-out that didn't happen" {
 
 fn flag_emeka(edit db: State) {
   uncover_emeka(edit db)
-  db.film.recalls.put("emeka", film.Recall { cause: "did something", stamp: stamp_of("ann") })
+  db.film.sign_out_flags.put("emeka", film.SignOutFlag {
+    cause: "did something",
+    stamp: stamp_of("ann"),
+  })
 }
 
 fn flagged_state() -> State {
@@ -520,7 +523,11 @@ fn flagged_state() -> State {
 
 test "only a reopened sign-out is flagged, and stays so that day while a line is due" {
   expect roles_allowed(db => flag_emeka(edit db)).is_empty()
-  expect not is_allowed_from(flagged_state(), :producer, db => db.film.recalls.remove("emeka"))
+  expect not is_allowed_from(
+    flagged_state(),
+    :producer,
+    db => db.film.sign_out_flags.remove("emeka"),
+  )
 }
 
 // ## The history

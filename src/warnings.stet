@@ -5,9 +5,9 @@ import server/backend { User }
 import ../share/tracks { Track }
 import ./cast
 import ./film { Film, Line }
-import ./recalls
-import ./reopening
+import ./release_reopening
 import ./schedule
+import ./sign_out_reopening
 import ./state { State }
 
 pub type Loss =
@@ -47,8 +47,8 @@ export query reopened_by(user: User, db: State, loss: Loss) -> Reopened {
   }
 
   Reopened {
-    releases: names(film, reopening.due(film)),
-    sign_outs: names(film, recalls.wanted(film)),
+    releases: names(film, release_reopening.pending(film)),
+    sign_outs: names(film, sign_out_reopening.pending(film)),
   }
 }
 

@@ -4,7 +4,7 @@
 It has 20 actors, 100 scenes, 1,500 lines and 1,500 takes. Every actor is released, and then one lost
 drive has to reopen them all. It prints how long each screen's query takes at that size, and so
 do the largest paste, copy and page of corrections. Then every scene goes on each of 100 days, and
-everyone is signed out and called back. A lead who speaks in every scene has them all on their phone.
+everyone is signed out and then held. A lead who speaks in every scene has them all on their phone.
 """
 import contextlib
 import datetime

@@ -3,8 +3,8 @@ import avatar { Avatar }
 import icons { Icon }
 import widgets/relative_time { RelativeTime }
 import ../../share/dates
+import ../../src/activity { ShownStep }
 import ../../src/board { SceneLines, Standing, Today, Wait }
-import ../../src/releases { Step }
 
 const scenes_shown = 3
 
@@ -72,7 +72,7 @@ pub table Subject | signed: Str      | withdrawn: Str       | reopened: Str {
   sign_out        | "Signed out"     | "Sign-out withdrawn" | "Sign-out reopened"
 }
 
-pub view LastStep(step: Step, of: Subject = :unnamed) {
+pub view LastStep(step: ShownStep, of: Subject = :unnamed) {
   live who = step.byline.name
 
   <p class="last-step" class.reopened={step.step is :reopened(_)}>

@@ -20,7 +20,7 @@
 .board > :empty { display: none }
 .board section { display: grid; gap: 0.75rem }
 .board section > * { margin: 0 }
-:is(.group-called_back, .group-recalled, .group-held_called_back) .cards { grid-template-columns: repeat(auto-fit, minmax(min(19rem, 100%), 1fr)) }
+:is(.group-flagged_release, .group-held_flagged_sign_out, .group-held_flagged_release) .cards { grid-template-columns: repeat(auto-fit, minmax(min(19rem, 100%), 1fr)) }
 
 /* In one column, whatever needs the producer comes first. */
 @media (max-width: 64rem) {

@@ -12,26 +12,26 @@ import ./own_part_view { OwnPartView }
 import ./shell { Shell }
 
 // The board's sections, in order. Those who have to stay are on the left.
-table Group         | title: Str                | is_left: Bool {
-  called_back       | "Release reopened"        | true
-  recalled          | "Held: sign-out reopened" | true
-  held_called_back  | "Held: release reopened"  | true
-  held              | "Held"                    | true
-  needed            | "Still needed"            | true
-  ready             | "Ready to sign"           | false
-  ready_for_release | "Ready for their release" | false
-  ready_to_sign_out | "Ready to sign out"       | false
-  signed_out        | "Signed out"              | false
-  not_called        | "Not called"              | false
-  released          | "Clear to go home"        | false
+table Group             | title: Str                | is_left: Bool {
+  flagged_release       | "Release reopened"        | true
+  held_flagged_sign_out | "Held: sign-out reopened" | true
+  held_flagged_release  | "Held: release reopened"  | true
+  held                  | "Held"                    | true
+  needed                | "Still needed"            | true
+  ready                 | "Ready to sign"           | false
+  ready_for_release     | "Ready for their release" | false
+  ready_to_sign_out     | "Ready to sign out"       | false
+  signed_out            | "Signed out"              | false
+  not_called            | "Not called"              | false
+  released              | "Clear to go home"        | false
 }
 
 fn group_of(standing: Standing) -> Group {
   if standing.today is some(today) {
     return match today.stage {
       :signed_out => :signed_out
-      :held if today.sign_out is not none => :recalled
-      :held if standing.is_called_back => :held_called_back
+      :held if today.sign_out is not none => :held_flagged_sign_out
+      :held if standing.is_called_back => :held_flagged_release
       :held => :held
       :ready_for_release => :ready_for_release
       :ready_to_sign_out => :ready_to_sign_out
@@ -42,7 +42,7 @@ fn group_of(standing: Standing) -> Group {
   match standing.stage {
     :released => :released
     :ready => :ready
-    :needed if standing.is_called_back => :called_back
+    :needed if standing.is_called_back => :flagged_release
     :needed | :no_lines => :needed
   }
 }

@@ -36,14 +36,14 @@ pub view Shell(children: view()) in Layout {
 
 view Sections() {
   live section = router.segments().first() else ""
-  live called_back = Server.board.called_back_count()
+  live flagged = Server.board.called_back_count()
   live waiting = Server.judging.needed_count()
 
   <nav aria-label="Sections">
     <a href="/" aria-current={if @section is "" | "cast" { "page" }}>
       <Icon name={icons.users}/>
       "Wrap"
-      if @called_back is some(count) and count > 0 {
+      if @flagged is some(count) and count > 0 {
         <span class="count urgent" data-tip="Releases or sign-outs reopened">{count}</span>
       }
     </a>

@@ -1,14 +1,15 @@
 // Reopens the sign-outs that are left with a due line, and keeps each flagged until nothing is due.
-// State runs this at the end of every change, so no mutation has to remember to.
+// State runs this at the end of every change, so no mutation has to remember to. Its twin is
+// release_reopening.stet.
 import server/saved_state { Tx }
 import ./coverage
 import ./due_lines
-import ./film { Film, Recall, SignOutChange }
+import ./film { Film, SignOutFlag, SignOutChange }
 import ./history
-import ./reopening
+import ./release_reopening
 
-// The actors who are signed out and have a due line.
-pub fn wanted(film: Film) -> List<Text> {
+// The actors whose sign-out has to reopen, since it's signed and they have a due line.
+pub fn pending(film: Film) -> List<Text> {
   claim every actor_id: Text {
     result.has(actor_id)
       == (film.sign_outs.row(actor_id) is not none and not due_lines.has_none_due(film, actor_id))
@@ -18,7 +19,7 @@ pub fn wanted(film: Film) -> List<Text> {
 }
 
 // `cause` is what the caller did, in the history's words.
-pub fn reopen_due(edit film: Film, edit tx: Tx, cause: Str) {
+pub fn reopen_pending(edit film: Film, edit tx: Tx, cause: Str) {
   // It reopens just those sign-outs, and the rest stay as they were made.
   claim every actor_id: Text {
     film.sign_outs.row(actor_id)
@@ -32,16 +33,19 @@ pub fn reopen_due(edit film: Film, edit tx: Tx, cause: Str) {
   // It flags those, and takes the flag off everyone who has nothing due any more.
   claim every actor_id: Text {
     if due_lines.has_none_due(old film, actor_id) {
-      film.recalls.row(actor_id) is none
+      film.sign_out_flags.row(actor_id) is none
     } else if (old film).sign_outs.row(actor_id) is not none {
-      film.recalls.row(actor_id) is not none
+      film.sign_out_flags.row(actor_id) is not none
     } else {
-      film.recalls.row(actor_id) == (old film).recalls.row(actor_id)
+      film.sign_out_flags.row(actor_id) == (old film).sign_out_flags.row(actor_id)
     }
   }
 
-  claim wanted(film).is_empty()
-  claim if reopening.due(old film).is_empty() { reopening.due(film).is_empty() }
+  claim pending(film).is_empty()
+  claim if release_reopening.pending(old film).is_empty() {
+    release_reopening.pending(film).is_empty()
+  }
+
   claim changes_no_line(old film, film)
   claim changes_only_sign_outs(old film, film)
   claim history.has_only_grown(old film.history, film.history, history.stamp(film, tx))
@@ -49,9 +53,9 @@ pub fn reopen_due(edit film: Film, edit tx: Tx, cause: Str) {
   claim film.history.size() >= (old film).history.size()
   claim tx.user_id == old tx.user_id and tx.role == old tx.role and tx.now == old tx.now
 
-  drop_settled(edit film)
+  drop_settled_flags(edit film)
   spec start = film
-  actor_ids = wanted(film)
+  actor_ids = pending(film)
   for done, actor_id in actor_ids {
     invariant flags_reopenings(start, film)
     invariant changes_only_sign_outs(start, film)
@@ -65,35 +69,36 @@ pub fn reopen_due(edit film: Film, edit tx: Tx, cause: Str) {
     }
 
     film.sign_outs.remove(actor_id)
-    film.recalls.put(actor_id, Recall { cause, stamp: history.stamp(film, tx) })
+    film.sign_out_flags.put(actor_id, SignOutFlag { cause, stamp: history.stamp(film, tx) })
     name = film.actors.get(actor_id)?.name else "an actor"
     change = SignOutChange { actor_id, step: :reopened(cause) }
     history.record(edit film, edit tx, "reopened the sign-out of {name}", sign_out: change)
   }
 }
 
-fn drop_settled(edit film: Film) {
+fn drop_settled_flags(edit film: Film) {
   claim every actor_id: Text {
-    film.recalls.row(actor_id)
+    film.sign_out_flags.row(actor_id)
       == if due_lines.has_none_due(old film, actor_id) {
         none
       } else {
-        (old film).recalls.row(actor_id)
+        (old film).sign_out_flags.row(actor_id)
       }
   }
 
   claim changes_no_line(old film, film)
-  claim identical(film, Film { ..old film, recalls: film.recalls })
+  claim identical(film, Film { ..old film, sign_out_flags: film.sign_out_flags })
 
   spec start = film
-  settled = film.recalls.all().keys().filter(id => not due_lines.has_due_line(film, id))
+  settled = film.sign_out_flags.all().keys().filter(id => not due_lines.has_due_line(film, id))
   for done, actor_id in settled {
-    invariant identical(film, Film { ..start, recalls: film.recalls })
+    invariant identical(film, Film { ..start, sign_out_flags: film.sign_out_flags })
     invariant every id: Text {
-      film.recalls.row(id) == if settled[..done].has(id) { none } else { start.recalls.row(id) }
+      film.sign_out_flags.row(id)
+        == if settled[..done].has(id) { none } else { start.sign_out_flags.row(id) }
     }
 
-    film.recalls.remove(actor_id)
+    film.sign_out_flags.remove(actor_id)
   }
 }
 
@@ -109,7 +114,7 @@ spec fn changes_only_sign_outs(before: Film, after: Film) -> Bool {
   identical(after, Film {
     ..before,
     sign_outs: after.sign_outs,
-    recalls: after.recalls,
+    sign_out_flags: after.sign_out_flags,
     history: after.history,
   })
 }
@@ -117,9 +122,9 @@ spec fn changes_only_sign_outs(before: Film, after: Film) -> Bool {
 spec fn flags_reopenings(before: Film, after: Film) -> Bool {
   every id: Text {
     if has_lost_sign_out(before, after, id) {
-      after.recalls.row(id) is not none
+      after.sign_out_flags.row(id) is not none
     } else {
-      after.recalls.row(id) == before.recalls.row(id)
+      after.sign_out_flags.row(id) == before.sign_out_flags.row(id)
     }
   }
 }

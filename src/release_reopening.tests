@@ -12,10 +12,10 @@ fn released_film() -> Film {
 
 test "a rejection reopens only the release that's left with an uncovered line, and says why" {
   var film = released_film(), tx = saved_state.fake_tx("kemi", Moment.epoch())
-  expect due(film).is_empty()
+  expect pending(film).is_empty()
 
   _ = film.takes.update("both", logged => logged.sound = judged(:rejected))
-  reopen_uncovered(edit film, edit tx, "rejected it")
+  reopen_pending(edit film, edit tx, "rejected it")
   expect film.signatures.all().keys() == ["emeka"]
   [event] = film.history.all().values() else never
   expect event.what == "reopened the release of Ngozi" and event.stamp.by == "kemi"
