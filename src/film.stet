@@ -1,4 +1,4 @@
-// What's saved about the film. state.stet has the rules that every change to it follows.
+// What's saved about the film. rules/ has the rules that every change to it follows.
 import time { Date }
 import server/private_rows { Private }
 import server/store

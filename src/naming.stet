@@ -24,30 +24,3 @@ pub fn State.set_name(edit self, edit tx: Tx, user_id: Str, name: Name) {
     history.record(edit @film, edit tx, "changed {whose} from {former} to {name}")
   }
 }
-
-// Whether each name that a change replaced was added to its owner's former names, and nothing else
-// happened to those.
-fn keeps_former_names(before: State, after: State) -> Bool {
-  after.names.all_changes(before.names, (user_id, earlier, _) => {
-    earlier is none or has_retired_name(before, after, user_id)
-  })
-    and after.film.former_names.all_changes(before.film.former_names, (user_id, _, _) => {
-      has_retired_name(before, after, user_id)
-    })
-}
-
-fn has_retired_name(before: State, after: State, user_id: Str) -> Bool {
-  name = before.names.get(user_id) else return false
-  after.film.former_names_of(user_id) == before.film.former_names_of(user_id) + [name]
-    and changes.has_new_entry(before.film, after.film)
-}
-
-// What that rule is for: any stamp that could have been made so far still shows the same name.
-spec fn shows_same_names(before: State, after: State) -> Bool {
-  every stamp: Stamp {
-    if before.names.row(stamp.by) is not none
-        and stamp.renamings <= before.film.former_names_of(stamp.by).size {
-      after.name_on(stamp) == before.name_on(stamp)
-    }
-  }
-}

@@ -1,6 +1,7 @@
-// These tests break each rule on purpose. The mutations never do, so nothing else would notice if
-// one were weakened or removed. The invariant can't be broken here, since `add_to_change` mends it
-// first, so release_reopening.tests covers that.
+// These tests break each rule on purpose, in the order of `State.rules`. The mutations never do, so
+// nothing else would notice if one were weakened or removed. The invariants can't be broken here,
+// since `add_to_change` mends them first, so release_reopening.tests and sign_outs.tests cover
+// those.
 import server/private_rows { Private }
 import ../share/tracks { Recording, Track }
 import ./cast
@@ -78,6 +79,8 @@ fn roles_allowed_on_take(id: Str, make_edit: fn(edit film.Take)) -> List<Role> {
 
 const everyone_on_set: List<Role> = [:crew, :director, :producer]
 
+// ## Names
+
 test "only the producer sets someone else's name" {
   expect roles_allowed(db => db.names.put("ann", "Ann")) == Role.all
   expect roles_allowed(db => db.names.put("bo", "Bo")) == [:producer]
@@ -110,6 +113,8 @@ fn rename_funke(edit db: State, former_names: List<Name>) {
   db.film.former_names.put("funke", former_names)
 }
 
+// ## The cast and the script
+
 test "only the producer changes the cast and the script" {
   expect roles_allowed(db => db.film.title = "Go-Slow") == [:producer]
   expect roles_allowed(db => db.film.actors.remove("emeka")) == [:producer]
@@ -118,6 +123,93 @@ test "only the producer changes the cast and the script" {
   expect roles_allowed(db => db.film.lines.remove("reply")) == [:producer]
   expect roles_allowed(db => db.film.words.put("reply", Private("emeka", "No."))) == [:producer]
 }
+
+test "no actor is given another's name" {
+  id = each("emeka", "more")
+  called_musa = film.Actor { name: "Musa", character: "Amara" }
+  expect roles_allowed(db => db.film.actors.put(id, called_musa)) == [:producer]
+  named_again = film.Actor { name: each("Ngozi", " ngo ZI"), character: "Nurse" }
+  expect roles_allowed(db => db.film.actors.put(id, named_again)).is_empty()
+}
+
+// Has the producer edit an actor, and checks that the rules would let that be saved.
+fn edit_actor(edit db: State, id: Str, edited: cast.Details) {
+  before = copy db
+  var tx = saved_state.fake_tx("ann", Moment.epoch(), Role.producer.rank())
+  _ = cast.update(edit db, edit tx, id, calls.Edit.of(cast.listed(db.film, id).details, edited))
+  saved_state.run_rules(before, db, edit tx)
+  expect tx.broken_rule is none
+}
+
+test "a film that already repeats a name can be edited, but gains no more repeats" {
+  var db = sample_state(), tx = saved_state.fake_tx("ann", Moment.epoch(), Role.producer.rank())
+  db.film.actors.insert("nurse", film.Actor { name: "Ngozi", character: "Nurse" })
+  midwife = cast.Details { name: "Ngozi", character: "Midwife" }
+  edit_actor(edit db, "nurse", midwife)
+  expect cast.add(edit db, edit tx, midwife) fails calls.CallError(e) and e.field == "name"
+  edit_actor(edit db, "nurse", cast.Details { ..midwife, name: "Ngozi B" })
+  expect edit_actor(edit db, "nurse", midwife) fails calls.CallError(e) and e.field == "name"
+}
+
+test "each change to an account's link to the cast has an entry in the history" {
+  var linked = sample_state()
+  linked.film.accounts.put("bo", "ngozi")
+  expect not passes_rules(linked, :producer, db => db.film.accounts.put("cy", "emeka"))
+  expect not passes_rules(linked, :producer, db => db.film.accounts.put("bo", "emeka"))
+  expect not passes_rules(linked, :producer, db => db.film.accounts.remove("bo"))
+}
+
+test "a line keeps its speaker and its scene" {
+  line = sample_state().film.lines.get("reply") else never
+  expect is_allowed(:producer, db => db.film.lines.put("reply", film.Line { ..line, number: 9 }))
+  moved = each(film.Line { ..line, actor_id: "ngozi" }, film.Line { ..line, scene_id: "bridge" })
+  expect roles_allowed(db => db.film.lines.put("reply", moved)).is_empty()
+}
+
+test "an actor's revision goes up with each change to their lines, and never goes down" {
+  line = sample_state().film.lines.get("reply") else never
+  (which, is_counted) = (each(0..4), each(false, true))
+  expect is_counted == is_allowed(:producer, db => {
+    if not is_counted { db.film.line_revisions.remove("emeka") }
+    match which {
+      0 => db.film.lines.put("more", film.Line { ..line, number: 9 })
+      1 => db.film.lines.put("reply", film.Line { ..line, number: 9 })
+      2 => db.film.lines.remove("reply")
+      else => db.film.words.put("reply", Private("emeka", "No."))
+    }
+  })
+
+  var counted = sample_state()
+  counted.film.line_revisions.put("emeka", 2)
+  expect not is_allowed_from(counted, :producer, db => db.film.line_revisions.put("emeka", 1))
+}
+
+test "each change to a line has an entry in the history" {
+  expect is_allowed_off_the_record(db => db.film.title = "Go-Slow")
+  expect not is_allowed_off_the_record(db => db.film.lines.remove("reply"))
+  expect not is_allowed_off_the_record(db => db.film.words.put("reply", Private("emeka", "No.")))
+}
+
+test "when a line's words change and it keeps its takes, the history has both wordings" {
+  (yes, no) = (Private("emeka", Words("Yes.")), Private("emeka", Words("No.")))
+  var worded = sample_state()
+  worded.film.words.put("reply", yes)
+  rewordings: List<film.Rewording?> = [
+    film.Rewording { line_id: "reply", before: yes, after: no },
+    film.Rewording { line_id: "reply", before: no, after: no },
+    film.Rewording { line_id: "reply", before: yes, after: yes },
+    none,
+  ]
+
+  allowed = rewordings.map(rewording => passes_rules(worded, :producer, db => {
+    db.film.words.put("reply", no)
+    db.film.history.put("second", film.Event { ..event_by("ann"), rewording })
+  }))
+
+  expect allowed == [true, false, false, false]
+}
+
+// ## The schedule
 
 fn day_on(day: Int) -> film.ShootingDay { film.ShootingDay { date: january(day) } }
 
@@ -156,33 +248,9 @@ test "the current day is in the schedule, keeps its date, and has its changes co
   expect roles_allowed(db => db.film.day_revision += 1).is_empty()
 }
 
-test "a line keeps its speaker and its scene" {
-  line = sample_state().film.lines.get("reply") else never
-  expect is_allowed(:producer, db => db.film.lines.put("reply", film.Line { ..line, number: 9 }))
-  moved = each(film.Line { ..line, actor_id: "ngozi" }, film.Line { ..line, scene_id: "bridge" })
-  expect roles_allowed(db => db.film.lines.put("reply", moved)).is_empty()
-}
+// ## Drives
 
-test "an actor's revision goes up with each change to their lines, and never goes down" {
-  line = sample_state().film.lines.get("reply") else never
-  (which, is_counted) = (each(0..4), each(false, true))
-  expect is_counted == is_allowed(:producer, db => {
-    if not is_counted { db.film.line_revisions.remove("emeka") }
-    match which {
-      0 => db.film.lines.put("more", film.Line { ..line, number: 9 })
-      1 => db.film.lines.put("reply", film.Line { ..line, number: 9 })
-      2 => db.film.lines.remove("reply")
-      else => db.film.words.put("reply", Private("emeka", "No."))
-    }
-  })
-
-  var counted = sample_state()
-  counted.film.line_revisions.put("emeka", 2)
-  expect not is_allowed_from(counted, :producer, db => db.film.line_revisions.put("emeka", 1))
-}
-
-test "an actor changes no take or drive" {
-  expect roles_allowed(db => db.film.takes.remove("new")) == everyone_on_set
+test "an actor changes no drive" {
   expect roles_allowed(db => db.film.drives.remove("lost")) == everyone_on_set
 }
 
@@ -200,54 +268,11 @@ test "a drive is only lost or found on the record, and never as part of an edit"
   }
 }
 
-test "a revision goes up exactly when its copy, its drive's loss or its verdict changes" {
-  var before = sample_state(), good = accepted_take(["greeting"], ["red", "blue"])
-  for is_there in [true, false] { good.set_copy("teal", is_there) }
-  before.film.takes.put("good", good)
-  miscounted: List<film.Take> = [
-    film.Take { ..good, picture: none },
-    film.Take { ..good, sound: none },
-    film.Take { ..good, sound_revision: 1 },
-    film.Take { ..good, drive_ids: ["red"] },
-    film.Take { ..good, drive_ids: ["red", "blue", "teal"] },
-    film.Take { ..good, copy_revisions: Map() },
-  ]
-
-  for edited in miscounted {
-    expect not is_allowed_from(before, :director, db => db.film.takes.put("good", edited))
-  }
-
-  teal = before.film.drives.get("teal") else never
+test "a drive's revision goes up exactly when it's lost or found" {
+  teal = sample_state().film.drives.get("teal") else never
   for edited in [film.Drive { ..teal, is_lost: true }, film.Drive { ..teal, revision: 1 }] {
     expect not is_allowed(:director, db => db.film.drives.put("teal", edited))
   }
-}
-
-test "no actor is given another's name" {
-  id = each("emeka", "more")
-  called_musa = film.Actor { name: "Musa", character: "Amara" }
-  expect roles_allowed(db => db.film.actors.put(id, called_musa)) == [:producer]
-  named_again = film.Actor { name: each("Ngozi", " ngo ZI"), character: "Nurse" }
-  expect roles_allowed(db => db.film.actors.put(id, named_again)).is_empty()
-}
-
-// Has the producer edit an actor, and checks that the rules would let that be saved.
-fn edit_actor(edit db: State, id: Str, edited: cast.Details) {
-  before = copy db
-  var tx = saved_state.fake_tx("ann", Moment.epoch(), Role.producer.rank())
-  _ = cast.update(edit db, edit tx, id, calls.Edit.of(cast.listed(db.film, id).details, edited))
-  saved_state.run_rules(before, db, edit tx)
-  expect tx.broken_rule is none
-}
-
-test "a film that already repeats a name can be edited, but gains no more repeats" {
-  var db = sample_state(), tx = saved_state.fake_tx("ann", Moment.epoch(), Role.producer.rank())
-  db.film.actors.insert("nurse", film.Actor { name: "Ngozi", character: "Nurse" })
-  midwife = cast.Details { name: "Ngozi", character: "Midwife" }
-  edit_actor(edit db, "nurse", midwife)
-  expect cast.add(edit db, edit tx, midwife) fails calls.CallError(e) and e.field == "name"
-  edit_actor(edit db, "nurse", cast.Details { ..midwife, name: "Ngozi B" })
-  expect edit_actor(edit db, "nurse", midwife) fails calls.CallError(e) and e.field == "name"
 }
 
 test "no drive is given another's label" {
@@ -258,11 +283,10 @@ test "no drive is given another's label" {
   expect roles_allowed(db => db.film.drives.put(id, labeled_again)).is_empty()
 }
 
-test "a take is only copied to a drive that's listed and isn't lost" {
-  id = each("lost", "made up")
-  expect roles_allowed_on_take("new", logged => logged.set_copy(id, true)).is_empty()
-  copied = film.Take { ..unjudged_take([], [id]), logged: stamp_of("ann") }
-  expect roles_allowed(db => db.film.takes.put("more", copied)).is_empty()
+// ## Takes
+
+test "an actor changes no take" {
+  expect roles_allowed(db => db.film.takes.remove("new")) == everyone_on_set
 }
 
 test "a take is logged in the caller's own name, and keeps it" {
@@ -271,6 +295,17 @@ test "a take is logged in the caller's own name, and keeps it" {
   expect roles_allowed(db => db.film.takes.put("more", by_ann)) == everyone_on_set
   expect roles_allowed(db => db.film.takes.put("more", by_tunde)).is_empty()
   expect roles_allowed_on_take("new", logged => logged.logged = stamp_of("ann")).is_empty()
+}
+
+test "each change to a take has an entry in the history" {
+  expect not is_allowed_off_the_record(db => db.film.takes.remove("new"))
+}
+
+test "a take is only copied to a drive that's listed and isn't lost" {
+  id = each("lost", "made up")
+  expect roles_allowed_on_take("new", logged => logged.set_copy(id, true)).is_empty()
+  copied = film.Take { ..unjudged_take([], [id]), logged: stamp_of("ann") }
+  expect roles_allowed(db => db.film.takes.put("more", copied)).is_empty()
 }
 
 test "only the director judges takes, and in their own name" {
@@ -328,6 +363,26 @@ test "a single verdict of either kind protects a take, whatever it recorded" {
   noted = film.Take { ..judged_take, note: "Best one" }
   expect is_allowed_from(before, :crew, db => db.film.takes.put("new", noted))
 }
+
+test "a take's revision goes up exactly when its copy or its verdict changes" {
+  var before = sample_state(), good = accepted_take(["greeting"], ["red", "blue"])
+  for is_there in [true, false] { good.set_copy("teal", is_there) }
+  before.film.takes.put("good", good)
+  miscounted: List<film.Take> = [
+    film.Take { ..good, picture: none },
+    film.Take { ..good, sound: none },
+    film.Take { ..good, sound_revision: 1 },
+    film.Take { ..good, drive_ids: ["red"] },
+    film.Take { ..good, drive_ids: ["red", "blue", "teal"] },
+    film.Take { ..good, copy_revisions: Map() },
+  ]
+
+  for edited in miscounted {
+    expect not is_allowed_from(before, :director, db => db.film.takes.put("good", edited))
+  }
+}
+
+// ## Releases
 
 // Adds an entry that says that Ann took this step.
 fn record_step(edit db: State, actor_id: Str, step: film.Step) {
@@ -465,23 +520,6 @@ test "a sign-out is for a current day, and an unreleased actor who has lines" {
   expect not is_allowed_from(between_days, :producer, db => sign_out(edit db, "emeka"))
 }
 
-test "another current day ends every sign-out and flag, and a release ends its actor's" {
-  is_ended = each(false, true)
-  for is_release in [false, true] {
-    allowed = roles_allowed_once_signed_out(db => {
-      if is_release { sign(edit db, "emeka") } else { make_current(edit db, "tuesday") }
-      if is_ended { db.film.sign_outs.remove("emeka") }
-    })
-
-    expect allowed.has(:producer) == is_ended
-  }
-
-  expect is_ended == is_allowed_from(flagged_state(), :producer, db => {
-    make_current(edit db, "tuesday")
-    if is_ended { db.film.sign_out_flags.remove("emeka") }
-  })
-}
-
 test "each sign-out, and its withdrawal or reopening, is in the history" {
   expect roles_allowed(db => db.film.sign_outs.put("emeka", stamp_of("ann"))).is_empty()
   is_due = each(false, true)
@@ -505,6 +543,23 @@ test "the history has no step of a sign-out that didn't happen" {
   }))
 
   expect allowed_once_due == [[], [:producer], everyone_on_set]
+}
+
+test "another current day ends every sign-out and flag, and a release ends its actor's" {
+  is_ended = each(false, true)
+  for is_release in [false, true] {
+    allowed = roles_allowed_once_signed_out(db => {
+      if is_release { sign(edit db, "emeka") } else { make_current(edit db, "tuesday") }
+      if is_ended { db.film.sign_outs.remove("emeka") }
+    })
+
+    expect allowed.has(:producer) == is_ended
+  }
+
+  expect is_ended == is_allowed_from(flagged_state(), :producer, db => {
+    make_current(edit db, "tuesday")
+    if is_ended { db.film.sign_out_flags.remove("emeka") }
+  })
 }
 
 fn flag_emeka(edit db: State) {
@@ -531,40 +586,6 @@ test "only a reopened sign-out is flagged, and stays so that day while a line is
 }
 
 // ## The history
-
-test "each change to a line or a take has an entry in the history" {
-  expect is_allowed_off_the_record(db => db.film.title = "Go-Slow")
-  expect not is_allowed_off_the_record(db => db.film.lines.remove("reply"))
-  expect not is_allowed_off_the_record(db => db.film.words.put("reply", Private("emeka", "No.")))
-  expect not is_allowed_off_the_record(db => db.film.takes.remove("new"))
-}
-
-test "when a line's words change and it keeps its takes, the history has both wordings" {
-  (yes, no) = (Private("emeka", Words("Yes.")), Private("emeka", Words("No.")))
-  var worded = sample_state()
-  worded.film.words.put("reply", yes)
-  rewordings: List<film.Rewording?> = [
-    film.Rewording { line_id: "reply", before: yes, after: no },
-    film.Rewording { line_id: "reply", before: no, after: no },
-    film.Rewording { line_id: "reply", before: yes, after: yes },
-    none,
-  ]
-
-  allowed = rewordings.map(rewording => passes_rules(worded, :producer, db => {
-    db.film.words.put("reply", no)
-    db.film.history.put("second", film.Event { ..event_by("ann"), rewording })
-  }))
-
-  expect allowed == [true, false, false, false]
-}
-
-test "each change to an account's link to the cast has an entry in the history" {
-  var linked = sample_state()
-  linked.film.accounts.put("bo", "ngozi")
-  expect not passes_rules(linked, :producer, db => db.film.accounts.put("cy", "emeka"))
-  expect not passes_rules(linked, :producer, db => db.film.accounts.put("bo", "emeka"))
-  expect not passes_rules(linked, :producer, db => db.film.accounts.remove("bo"))
-}
 
 test "the history only grows, in the caller's own name" {
   expect roles_allowed(db => db.film.history.put("second", event_by("ann"))) == Role.all
