@@ -68,6 +68,5 @@ textarea.tall { min-height: 12rem }
 .sign-in-again[open] { display: grid; gap: 1rem }
 .sign-in-again > .row { order: -1 }
 .sign-in-again::backdrop { background: var(--background) }
-fieldset[name=code] { display: contents }
 
 @media print { .screen-only { display: none } }

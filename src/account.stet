@@ -1,9 +1,7 @@
-// Joining, signing in, and a user's own account.
+// Signing in, and a user's own account.
 import calls { Edit }
 import server/backend { Password, Session, Tx, User }
 import ../share/entries { Name }
-import ../share/joining { anyone_may_join }
-import ./account_mail
 import ./film { Stamp }
 import ./roles
 import ./roles { Role }
@@ -34,10 +32,8 @@ export mutation rename(user: User, edit db: State, edit tx: Tx, name: Edit<Name>
   new_name
 }
 
-// The page calls this twice: the first call mails a code, and the second brings it. Without that, a
-// stranger could take someone's address, and be given their records by a producer who goes by it.
-// The function that's passed last runs in the transaction that adds the user. It can refuse them or
-// save rows.
+// A script is a secret, so the producer invites everyone. The page never calls this, and it's only
+// here to tell anyone who does why they can't join.
 export mutation join(
   edit session: Session,
   name: Name,
@@ -47,11 +43,8 @@ export mutation join(
 ) by anyone {
   safe to repeat
 
-  if not anyone_may_join { fail calls.forbidden("You need an invitation to join.") }
-  account_mail.check_can_send()
-  backend.sign_up_with_code(edit session, email, password, code, database, (draft, user) => {
-    draft.state.names.insert(user.id, name)
-  })
+  _ = (session, name, email, password, code)  // The call keeps its fields.
+  fail calls.forbidden("You need an invitation to join.")
 }
 
 export mutation sign_in(edit session: Session, email: Text, password: Password) by anyone {
