@@ -15,6 +15,7 @@ import ./own_part
 import ./releases { Stage }
 import ./take_cards { TakeCard }
 import ./takes
+import ./today { Today }
 import ./warnings { Loss, Reopened }
 import ./film
 
@@ -260,7 +261,7 @@ fn Trial.compare_schedule(self) {
   }
 }
 
-fn Trial.compare_today(self, who: Who, today: board.Today?) {
+fn Trial.compare_today(self, who: Who, today: Today?) {
   expect today?.stage == @day_stage_of(who)
   shown = today else return
   for progress in Progress.all {

@@ -1,12 +1,11 @@
-// The actors in the film.
+// The actors in the film, and the accounts that are linked to them.
 import calls { Edit, Seen }
 import extra/text_order
 import server/backend { Tx, User }
 import ../share/entries { Caption, Name }
 import ./film { Actor, Film }
 import ./history
-import ./own_part
-import ./spelling { label_key }
+import ./spelling { key_without_spaces }
 import ./state { State }
 
 pub data Details { name: Name, character: Caption }
@@ -66,12 +65,12 @@ export mutation update(edit db: State, edit tx: Tx, id: Text, change: Edit<Detai
 fn check_name_is_free(film: Film, id: Str, name: Str) {
   claim succeeds == every other_id: Text {
     if other_id != id and film.actors.row(other_id) is some(other) {
-      label_key(other.name) != label_key(name)
+      key_without_spaces(other.name) != key_without_spaces(name)
     }
   }
 
   for other_id, other in film.actors.all().to_map() {
-    if other_id != id and label_key(other.name) == label_key(name) {
+    if other_id != id and key_without_spaces(other.name) == key_without_spaces(name) {
       fail calls.invalid(
         "There's already an actor called {other.name}. A second part's lines go under the same actor, and two people need different names.",
         field: "name",
@@ -106,10 +105,25 @@ export mutation remove(edit db: State, edit tx: Tx, seen: Seen<CastMember>) {
 
     if actor_id != id { continue }
     user_name = user_names.get(user_id) else panic("every account is given a name")
-    own_part.set_link(edit film, edit tx, user_id, user_name, none)
+    set_link(edit film, edit tx, user_id, user_name, none)
   }
 
   film.actors.remove(id)
   film.sign_outs.remove(id)
   history.record(edit film, edit tx, "removed {name} from the cast")
+}
+
+// Links an account to this member of the cast, or to nobody.
+pub fn set_link(edit film: Film, edit tx: Tx, user_id: Str, user_name: Str, actor_id: Text?) {
+  whose = "the account of {user_name}"
+  what = match (film.accounts.get(user_id), actor_id) {
+    (none, some(to)) => "linked {whose} to {find(film, to).name}"
+    (some(from), none) => "unlinked {whose} from {find(film, from).name}"
+    (some(from), some(to)) if from != to =>
+      "relinked {whose} from {find(film, from).name} to {find(film, to).name}"
+    else => return
+  }
+
+  if actor_id is some(id) { film.accounts.put(user_id, id) } else { film.accounts.remove(user_id) }
+  history.record(edit film, edit tx, "{what} in the cast")
 }

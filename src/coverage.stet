@@ -38,6 +38,16 @@ spec fn is_on_two_drives(film: Film, logged: Take) -> Bool {
   }
 }
 
+pub spec fn has_a_line(film: Film, actor_id: Str) -> Bool {
+  any line_id: Text { film.lines.row(line_id)?.actor_id == actor_id }
+}
+
+pub spec fn is_all_covered(film: Film, actor_id: Str) -> Bool {
+  every line_id: Text {
+    if film.lines.row(line_id)?.actor_id == actor_id { is_covered(film, line_id) }
+  }
+}
+
 // ## The code
 
 // How many copies of a take there are. It's `lost` if it was copied, but only to drives that are
@@ -87,12 +97,6 @@ pub fn line_ids_of(film: Film, actor_id: Str) -> List<Text> {
   }
 
   film.lines.all_with_key(it => it.actor, actor_id).keys()
-}
-
-pub spec fn is_all_covered(film: Film, actor_id: Str) -> Bool {
-  every line_id: Text {
-    if film.lines.row(line_id)?.actor_id == actor_id { is_covered(film, line_id) }
-  }
 }
 
 pub fn has_uncovered_line(film: Film, actor_id: Str) -> Bool {

@@ -7,7 +7,7 @@ import ./coverage
 import ./film { Drive, Film }
 import ./history
 import ./revisions
-import ./spelling { label_key }
+import ./spelling { key_without_spaces }
 import ./state { State }
 
 pub data Details { label: DriveLabel, kept_by: Caption }
@@ -92,13 +92,13 @@ fn check_label_is_free(film: Film, id: Str, label: Str) {
   claim if succeeds {
     every other_id: Text {
       if other_id != id and film.drives.row(other_id) is some(other) {
-        label_key(other.label) != label_key(label)
+        key_without_spaces(other.label) != key_without_spaces(label)
       }
     }
   }
 
   for other_id, other in film.drives.all().to_map() {
-    if other_id != id and label_key(other.label) == label_key(label) {
+    if other_id != id and key_without_spaces(other.label) == key_without_spaces(label) {
       fail calls.invalid("There's already a drive called {other.label}.", field: "label")
     }
   }

@@ -3,7 +3,6 @@
 import time { Date }
 import ./coverage
 import ./film { Film }
-import ./releases
 
 // ## The rule, as the producer gives it
 // These are only for claims, and share no code with the functions below.
@@ -64,7 +63,7 @@ spec fn has_line_today(film: Film, actor_id: Str) -> Bool {
 pub spec fn first_that_fits(film: Film, actor_id: Str) -> DayStage? {
   if not has_current_day(film) or film.signatures.row(actor_id) is not none { return none }
   if film.sign_outs.row(actor_id) is not none { return :signed_out }
-  if not releases.has_a_line(film, actor_id) { return none }
+  if not coverage.has_a_line(film, actor_id) { return none }
   if not has_none_due(film, actor_id) { return :held }
   if coverage.is_all_covered(film, actor_id) { return :ready_for_release }
   if has_line_today(film, actor_id) { :ready_to_sign_out } else { :not_called }

@@ -1,18 +1,15 @@
 // What an actor who signs in is shown: their own lines and scenes, and whether they can go home. It
 // says nothing of takes, verdicts or anyone else's lines.
-import calls
+part account_links
+
 import time { Date }
-import server/backend { Tx, User }
 import server/private_rows { Reader }
-import ./account
 import ./cast { CastMember }
 import ./coverage
 import ./due_lines { DayStage }
 import ./film { Film }
-import ./history
 import ./own_scenes { SceneList }
 import ./parts
-import ./state { State }
 
 pub data OwnLine { key id: Text, scene: Text, number: Int, words: Text, is_covered: Bool }
 
@@ -117,34 +114,4 @@ fn today_of(film: Film, actor_id: Str) -> OwnDay? {
 fn words_of(film: Film, reader: Reader, line_id: Str) -> Text {
   stored = film.words.get(line_id) else panic("every line is given its words")
   stored.read(reader) else panic("a line's words belong to its speaker")
-}
-
-pub data Link { user_id: Text, actor_id: Text }
-
-export query links(user: User, db: State) -> List<Link> {
-  db.film_to_read(user).accounts
-    .all()
-    .map(row => Link { user_id: row.key(), actor_id: row.value() })
-}
-
-// Says which member of the cast an account belongs to, if any.
-export mutation link(edit db: State, edit tx: Tx, user_id: Text, actor_id: Text?) {
-  name = account.name_of(db, user_id)
-  edit film = db.film_to_change(tx, :plan)
-  if tx.members.get(user_id) is none { fail calls.not_found("That account has been removed.") }
-  set_link(edit film, edit tx, user_id, name, actor_id)
-}
-
-pub fn set_link(edit film: Film, edit tx: Tx, user_id: Str, user_name: Str, actor_id: Text?) {
-  whose = "the account of {user_name}"
-  what = match (film.accounts.get(user_id), actor_id) {
-    (none, some(to)) => "linked {whose} to {cast.find(film, to).name}"
-    (some(from), none) => "unlinked {whose} from {cast.find(film, from).name}"
-    (some(from), some(to)) if from != to =>
-      "relinked {whose} from {cast.find(film, from).name} to {cast.find(film, to).name}"
-    else => return
-  }
-
-  if actor_id is some(id) { film.accounts.put(user_id, id) } else { film.accounts.remove(user_id) }
-  history.record(edit film, edit tx, "{what} in the cast")
 }

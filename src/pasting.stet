@@ -24,7 +24,10 @@ export mutation add(edit db: State, edit tx: Tx, scene_id: Text, dialogue: Dialo
 // refused and never skipped, since a line that's left out would let its actor go home early.
 fn parse(dialogue: Str, actors: [(Text, Actor)], last_number: Int) -> List<Details> {
   name_keys = actors
-    .flat_map(((_, actor)) => [spelling.key(actor.name), spelling.key(actor.character)])
+    .flat_map(((_, actor)) => [
+      spelling.key_with_spaces(actor.name),
+      spelling.key_with_spaces(actor.character),
+    ])
     .filter(key => not key.is_empty())
 
   var parsed = List<Details>()
@@ -73,11 +76,11 @@ fn split_number(lead: Str) -> (Int?, Str) {
 }
 
 fn find_speaker(speaker: Str, actors: [(Text, Actor)]) -> Text {
-  key = spelling.key(speaker)
+  key = spelling.key_with_spaces(speaker)
   if key.is_empty() { fail refusal("A row has no speaker before its colon.") }
 
   found = actors.filter(((_, actor)) => {
-    spelling.key(actor.character) == key or spelling.key(actor.name) == key
+    spelling.key_with_spaces(actor.character) == key or spelling.key_with_spaces(actor.name) == key
   })
 
   name = speaker.trim().first_bytes(100)
@@ -93,7 +96,7 @@ fn find_speaker(speaker: Str, actors: [(Text, Actor)]) -> Text {
 // Whether one of these names comes just before a colon.
 fn has_speaker(words: Str, name_keys: [Text]) -> Bool {
   if not words.has(':') { return false }
-  text = spelling.key(words)
+  text = spelling.key_with_spaces(words)
   for (at, char) in unicode.char_indices(text) {
     if char != ':' { continue }
     lead = unicode.trim(text[..at])

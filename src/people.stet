@@ -9,8 +9,8 @@ import server/password_reset
 import ../share/entries { Name }
 import ./account
 import ./account_mail
+import ./cast
 import ./history
-import ./own_part
 import ./roles
 import ./roles { Role }
 import ./state { database, State }
@@ -74,7 +74,7 @@ Invitation is backend.Change {
 export mutation withdraw(staff: Staff, edit db: State, edit tx: Tx, id: Text) {
   members.withdraw_invitation(edit tx, id, members.as_staff(staff), database)
   name = account.name_of(db, id)
-  own_part.set_link(edit db.film_to_change(tx, :plan), edit tx, id, name, none)
+  cast.set_link(edit db.film_to_change(tx, :plan), edit tx, id, name, none)
   record(edit db, edit tx, "withdrew the invitation of {name}")
 }
 

@@ -18,17 +18,14 @@ pub fn stage_of(film: Film, actor_id: Str) -> Stage {
   spec is_all_covered = coverage.is_all_covered(film, actor_id)
   claim (result == :released) == is_signed
   claim (result == :needed) == (not is_signed and not is_all_covered)
-  claim (result == :ready) == (not is_signed and has_a_line(film, actor_id) and is_all_covered)
+  claim (result == :ready)
+    == (not is_signed and coverage.has_a_line(film, actor_id) and is_all_covered)
 
   if film.signatures.has(actor_id) { return :released }
   line_ids = coverage.line_ids_of(film, actor_id)
   if line_ids.is_empty() { return :no_lines }
   prove line_ids.has(line_ids[0])
   if coverage.has_uncovered_line(film, actor_id) { :needed } else { :ready }
-}
-
-pub spec fn has_a_line(film: Film, actor_id: Str) -> Bool {
-  any line_id: Text { film.lines.row(line_id)?.actor_id == actor_id }
 }
 
 // What the producer signs. `revision` counts the release's steps, so that a press which arrives
@@ -99,7 +96,7 @@ fn sign_on(edit film: Film, edit tx: Tx, seen: Seen<Terms>) {
 fn add_signature(edit film: Film, actor_id: Str, name: Str, stamp: Stamp) {
   claim succeeds
     == ((old film).signatures.row(actor_id) is none
-      and has_a_line(old film, actor_id)
+      and coverage.has_a_line(old film, actor_id)
       and coverage.is_all_covered(old film, actor_id))
   claim if succeeds { film.signatures.row(actor_id) == stamp }
 

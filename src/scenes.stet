@@ -97,7 +97,8 @@ fn checked(film: Film, id: Str, details: Details) -> Scene {
     else fail calls.invalid("Enter a scene number, such as 12 or 12A.", field: "number")
 
   for other_id, other in film.scenes.all().to_map() {
-    if other_id != id and spelling.key(other.number) == spelling.key(number) {
+    if other_id != id
+        and spelling.key_with_spaces(other.number) == spelling.key_with_spaces(number) {
       fail calls.invalid("There's already a scene {other.number}.", field: "number")
     }
   }

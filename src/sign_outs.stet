@@ -4,14 +4,15 @@ import calls { Seen }
 import time { Date }
 import server/backend { Tx, User }
 import ../share/dates
-import ./board { SceneLines, Today }
 import ./cast
+import ./coverage
 import ./due_lines
 import ./film { Film, SignOutChange, Stamp }
 import ./history
 import ./parts
-import ./releases
 import ./state { State }
+import ./today { carried_over, Today, today_of }
+import ./waits { SceneLines }
 
 // Whom a press is about, and how often each thing that it depends on has changed. So a press that
 // arrives late is refused, even if that thing was changed back. `release_steps` is the count that a
@@ -51,7 +52,7 @@ fn basis_of(film: Film, actor_id: Str) -> Basis {
 fn terms_of(film: Film, actor_id: Str) -> Terms {
   Terms {
     basis: basis_of(film, actor_id),
-    carried_over: board.carried_over(film, parts.lines_of(film, actor_id)),
+    carried_over: carried_over(film, parts.lines_of(film, actor_id)),
     next_date: due_lines.next_date(film, actor_id),
   }
 }
@@ -64,7 +65,7 @@ export query one(user: User, db: State, actor_id: Text) -> Sheet {
   Sheet {
     terms: terms_of(film, actor_id),
     date: due_lines.current_date(film),
-    today: board.today_of(db, film, actor_id, parts.lines_of(film, actor_id)),
+    today: today_of(db, film, actor_id, parts.lines_of(film, actor_id)),
   }
 }
 
@@ -94,7 +95,7 @@ fn add_sign_out(edit film: Film, actor_id: Str, name: Str, stamp: Stamp) -> Date
     == (due_lines.has_current_day(old film)
       and (old film).sign_outs.row(actor_id) is none
       and (old film).signatures.row(actor_id) is none
-      and releases.has_a_line(old film, actor_id)
+      and coverage.has_a_line(old film, actor_id)
       and due_lines.has_none_due(old film, actor_id))
   claim if succeeds { film.sign_outs.row(actor_id) == stamp }
 

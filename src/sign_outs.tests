@@ -5,6 +5,7 @@ import ./day_sheets
 import ./main { play }
 import ./on_set { accepted_two_hander, january, Shoot }
 import ./week { answer, unscheduled_week, Week }
+import ./board
 
 with scenarios
 

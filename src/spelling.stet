@@ -2,8 +2,9 @@
 import unicode
 
 // Two texts have the same key if they differ only in capitals, in spaces at their ends, or in
-// invisible characters, which often come with text that's pasted from a chat.
-pub fn key(text: Str) -> Text {
+// invisible characters, which often come with text that's pasted from a chat. A space inside still
+// counts, so "4 A" isn't "4A". This is for scenes' numbers and pasted speakers.
+pub fn key_with_spaces(text: Str) -> Text {
   var visible = ""
   for char in text.chars {
     if not unicode.is_default_ignorable(char) { visible.push_char(char) }
@@ -12,10 +13,10 @@ pub fn key(text: Str) -> Text {
   unicode.name_key(visible)
 }
 
-// The same, but with no spaces at all. Drives' labels and actors' names are told apart by this.
-pub fn label_key(label: Str) -> Text {
+// The same, but no space counts, so "R e d" is "Red". This is for drives' labels and actors' names.
+pub fn key_without_spaces(text: Str) -> Text {
   var unspaced = ""
-  for char in key(label).chars {
+  for char in key_with_spaces(text).chars {
     if not unicode.trim("{char}").is_empty() { unspaced.push_char(char) }
   }
 

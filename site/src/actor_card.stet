@@ -4,7 +4,9 @@ import icons { Icon }
 import widgets/relative_time { RelativeTime }
 import ../../share/dates
 import ../../src/activity { ShownStep }
-import ../../src/board { SceneLines, Standing, Today, Wait }
+import ../../src/board { Standing }
+import ../../src/today { Today }
+import ../../src/waits { SceneLines, Wait }
 
 const scenes_shown = 3
 

@@ -5,7 +5,7 @@ import server/store
 import ../film { Film, Stamp }
 import ../roles
 import ../roles { Role }
-import ../spelling { label_key }
+import ../spelling { key_without_spaces }
 import ./drive_rules
 import ./schedule_rules
 import ./script_rules
@@ -46,7 +46,7 @@ pub fn keeps_names_apart<Row: Copy + Owned + Equal>(
   after.all_changes(before, (id, old_row, new_row) => {
     name = name_of(new_row else return true)
     (old_row is some(earlier) and name_of(earlier) == name)
-      or is_only_name(after, id, label_key(name), name_of)
+      or is_only_name(after, id, key_without_spaces(name), name_of)
   })
 }
 
@@ -57,10 +57,12 @@ fn is_only_name<Row: Copy + Owned>(
   name_of: pure fn(Row) -> Text,
 ) -> Bool {
   claim result == every other_id: Text {
-    if other_id != id and rows.row(other_id) is some(other) { label_key(name_of(other)) != key }
+    if other_id != id and rows.row(other_id) is some(other) {
+      key_without_spaces(name_of(other)) != key
+    }
   }
 
   listed = rows.all().to_list()
   prove every (other_id, other) in listed { identical(rows.row(other_id), some(other)) }
-  listed.all(((other_id, other)) => other_id == id or label_key(name_of(other)) != key)
+  listed.all(((other_id, other)) => other_id == id or key_without_spaces(name_of(other)) != key)
 }
