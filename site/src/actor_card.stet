@@ -1,14 +1,9 @@
 // One actor on the board: their release, or the lines that are keeping them.
 import avatar { Avatar }
 import icons { Icon }
-import widgets/relative_time { RelativeTime }
-import ../../share/dates
-import ../../src/activity { ShownStep }
 import ../../src/board { Standing }
-import ../../src/today { Today }
-import ../../src/waits { SceneLines, Wait }
-
-const scenes_shown = 3
+import ./last_step { LastStep }
+import ./wait_rows { TodayRows, WaitRow }
 
 pub view ActorCard(standing: Standing, may_sign: Bool) {
   live actor = standing.actor
@@ -65,57 +60,4 @@ view CoverageBar(standing: Standing) {
       <span class={wait.progress.name} style.flex-grow="{wait.count}"></span>
     }
   </div>
-}
-
-// What a step is of. It's `unnamed` where it could only be a release's.
-pub table Subject | signed: Str      | withdrawn: Str       | reopened: Str {
-  unnamed         | "Signed"         | "Withdrawn"          | "Reopened"
-  release         | "Release signed" | "Release withdrawn"  | "Release reopened"
-  sign_out        | "Signed out"     | "Sign-out withdrawn" | "Sign-out reopened"
-}
-
-pub view LastStep(step: ShownStep, of: Subject = :unnamed) {
-  live who = step.byline.name
-
-  <p class="last-step" class.reopened={step.step is :reopened(_)}>
-    match step.step {
-      :signed => "{of.signed} by {@who}, "
-      :withdrawn => "{of.withdrawn} by {@who}, "
-      :reopened(cause) => "{of.reopened} when {@who} {cause}, "
-    }
-    <RelativeTime at={step.byline.at} is_past={true}/>
-  </p>
-}
-
-// Unless it `is_full`, each row lists only its first few scenes.
-pub view TodayRows(today: Today, is_full: Bool = false) {
-  for wait in today.due { <WaitRow wait={wait} is_full={is_full}/> }
-  if today.stage is not :held {
-    if not today.carried_over.is_empty() {
-      <div class="wait carried-over">
-        <b>"Carried over"</b><Places scenes={today.carried_over} is_full={is_full}/>
-      </div>
-    }
-    if today.next_date is some(date) { <p class="next-date">"Next on {dates.describe(date)}"</p> }
-  }
-}
-
-view WaitRow(wait: Wait, is_full: Bool = false) {
-  <div class="wait {wait.progress.name}">
-    <b>"{wait.count} {wait.progress.label.lower_ascii()}"</b>
-    <Places scenes={wait.scenes} is_full={is_full}/>
-  </div>
-}
-
-view Places(scenes: List<SceneLines>, is_full: Bool) {
-  live shown = if is_full { scenes.size } else { scenes_shown }
-
-  <ul>
-    for i, place in scenes if i < @shown {
-      <li><a href="/scenes/{place.scene_id}">"Scene {place.scene}"</a> ", {place.numbers}"</li>
-    }
-    if scenes.size > @shown {
-      <li class="muted">"and {(scenes.size - @shown).with_noun("more scene", "more scenes")}"</li>
-    }
-  </ul>
 }

@@ -3,9 +3,9 @@ import ../../src/account
 import ../../src/parts { Evidence }
 import ../../src/releases { Release }
 import ../../src/sign_outs
-import ./actor_card { LastStep }
 import ./cast_forms { ActorMenu }
 import ./evidence_table { EvidenceTable }
+import ./last_step { LastStep }
 import ./release_sheet { ReleaseSheet }
 import ./shell { Shell }
 import ./sign_out_sheet { SignOutSheet }

@@ -5,7 +5,8 @@ import widgets/dialog
 import ../../share/dates
 import ../../src/due_lines { DayStage }
 import ../../src/sign_outs { Sheet, Terms }
-import ./actor_card { LastStep, TodayRows }
+import ./last_step { LastStep }
+import ./wait_rows { TodayRows }
 
 table lead(stage: DayStage) -> Str {
   :signed_out                              => "Signed out for"
