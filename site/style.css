@@ -48,12 +48,15 @@ nav .count.urgent { background: var(--to-shoot); color: var(--background) }
 p.alert { max-width: none }
 .form-dialog { width: 34rem }
 .form-dialog > h2 { margin-bottom: 1rem }
+textarea.tall { min-height: 12rem }
+
+/* The warnings that a screen may be out of date. These are all here, since Stet and index.html draw some of them. An OutageWarning stays just under the top bar, or at the top of a form. */
+.outage { position: sticky; top: 3.25rem; z-index: 10; display: block; border-radius: 0; padding-block: 0.5rem }
+.outage p { max-width: none; margin: 0 }
 .form-dialog > .outage { top: -1.5rem; margin: -1.5rem -1.5rem 1rem }
 
 /* Stet's own question can't hold an OutageWarning, so its notice of an outage moves here while that's open. It mustn't be dismissed here either. */
 dialog.confirm #notices button { display: none }
-
-textarea.tall { min-height: 12rem }
 
 /* The document's own warning, which shows if the first screen is slow to come. */
 .unloaded { margin: 1rem; animation: unseen 3s }

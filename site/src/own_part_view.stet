@@ -5,10 +5,10 @@ import ../../share/dates
 import ../../src/board { Home }
 import ../../src/own_part { OwnDay, OwnLine, OwnPart }
 import ../../src/own_scenes { SceneList }
-import ./connection { freshness }
+import ./connection { answer_check }
 
 pub view OwnPartView(part: OwnPart?) {
-  live check = freshness(Home.own(part))
+  live check = answer_check(Home.own(part))
 
   <title>"Can I go home?"</title>
   <main class="flow narrow">
