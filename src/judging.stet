@@ -35,7 +35,7 @@ export mutation judge(
 
   Subject { take_id, track, .. } = seen.value
   card = take_cards.card(db, user, take_id)
-  ruling = if track is :picture { card.picture } else { card.sound }
+  ruling = card.ruling(track)
 
   edit film = db.film_to_change(tx, :judge)
   var logged = takes.find(film, take_id)

@@ -221,9 +221,8 @@ pub fn Shoot.judging(
   reason: Str = "",
 ) -> ExportCall<()> {
   card = @card(take_id)
-  ruling = if track is :picture { card.picture } else { card.sound }
-  subject = Subject { take_id, track, details: card.details, ruling }
-  revision = if track is :picture { card.picture_revision } else { card.sound_revision }
+  subject = Subject { take_id, track, details: card.details, ruling: card.ruling(track) }
+  revision = track.pick(card.picture_revision, card.sound_revision)
   Server.judging.judge(Seen.of(subject), revision, verdict, reason)
 }
 

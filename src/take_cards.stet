@@ -31,6 +31,8 @@ pub data TakeCard {
   copy_revisions: Map<Text, Size>,
 }
 
+pub fn TakeCard.ruling(self, track: Track) -> Ruling? { track.pick(@picture, @sound) }
+
 pub fn card(db: State, user: User, id: Str) -> TakeCard {
   film = db.film_to_read(user)
   logged = takes.find(film, id)

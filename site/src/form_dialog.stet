@@ -2,21 +2,15 @@
 import widgets/dialog
 import ./connection { OutageWarning }
 
-pub view FormDialog(title: Str, ignores_click_outside: Bool = false, on.close, children: view()) {
-  if ignores_click_outside {
-    <dialog.AlertDialog role="dialog" aria-label={title} class="form-dialog" on.close={on.close()}>
-      <Heading title={title}/>
-      children()
-    </dialog.AlertDialog>
-  } else {
-    <dialog.Dialog aria-label={title} class="form-dialog" on.close={on.close()}>
-      <Heading title={title}/>
-      children()
-    </dialog.Dialog>
-  }
+pub view FormDialog(title: Str, on.close, children: view()) {
+  <dialog.Dialog aria-label={title} class="form-dialog" on.close={on.close()}>
+    <FormHeading title={title}/>
+    children()
+  </dialog.Dialog>
 }
 
-view Heading(title: Str) {
+// A form in any other kind of dialog has to begin with this too, since it draws the warning.
+pub view FormHeading(title: Str) {
   <OutageWarning/>
   <h2>{title}</h2>
 }

@@ -3,6 +3,7 @@ import browser
 import calls
 import editing { Draft }
 import form_state
+import widgets/dialog
 import widgets/toasts
 import ../../share/entries { Number }
 import ../../share/tracks { Recording }
@@ -10,7 +11,7 @@ import ../../src/drives { ListedDrive }
 import ../../src/lines { ScriptLine }
 import ../../src/take_cards { TakeCard }
 import ../../src/takes { Details }
-import ./form_dialog { FormButtons, FormDialog }
+import ./form_dialog { FormButtons, FormDialog, FormHeading }
 import ./layout { Field }
 import ./marks { part_name }
 
@@ -72,6 +73,7 @@ view CorrectTakeDialog(opened: TakeCard, on.close) {
   live latest = Server.take_cards.one(opened.id)
   live kept = calls.keep_previous(@latest)
   live card = @kept.value else opened
+  live title = "Correct take {@card.name}"
   live script = Server.lines.of_scene(opened.scene_id)
   var draft = Draft.of(@card.details)
 
@@ -81,7 +83,9 @@ view CorrectTakeDialog(opened: TakeCard, on.close) {
     window.on_beforeunload(event => event.prevent_default())
   }
 
-  <FormDialog title="Correct take {@card.name}" ignores_click_outside={true} on.close={on.close()}>
+  // This isn't a FormDialog, since a stray click outside one of those would drop the correction.
+  <dialog.AlertDialog role="dialog" aria-label={@title} class="form-dialog" on.close={on.close()}>
+    <FormHeading title={@title}/>
     <form
       id="correction"
       edits={edit @draft}
@@ -103,7 +107,7 @@ view CorrectTakeDialog(opened: TakeCard, on.close) {
       }
       <FormButtons submit="Save" on.cancel={on.close()}/>
     </form>
-  </FormDialog>
+  </dialog.AlertDialog>
 }
 
 view TakeFields(edit details: Draft<Details>, script: List<ScriptLine>, last: TakeCard?) {

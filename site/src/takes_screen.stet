@@ -39,6 +39,10 @@ fn download() {
   Files.download(File([sheet], "take-log.csv"))
 }
 
+fn query_of(search: Str, filter: Str, sort: Str, page: Int, page_size: Int) -> Query {
+  Query { search, filter, sort, page, page_size }
+}
+
 view TakesScreen(
   edit search: Text = "",
   edit filter: Text = "",
@@ -46,22 +50,9 @@ view TakesScreen(
   edit page: Int = 1,
   edit page_size: Int = 50,
 ) at "/takes" in Shell {
-  live found = await Server.take_log.page(Query {
-    search: @search,
-    filter: @filter,
-    sort: @sort,
-    page: @page,
-    page_size: @page_size,
-  })
-
-  live query = Query {
-    search: @search,
-    filter: @filter,
-    sort: @sort,
-    page: @page,
-    page_size: @page_size,
-  }
-
+  // An awaited call can only be given the screen's parameters, so it can't be given `@query`.
+  live query = query_of(@search, @filter, @sort, @page, @page_size)
+  live found = await Server.take_log.page(query_of(@search, @filter, @sort, @page, @page_size))
   live columns = log_columns()
   live table = data_table.table(
     @found.rows,

@@ -11,8 +11,8 @@ import ./loss_warnings { LossDialog, WithWarning }
 import ./marks { TrackIcon }
 
 pub view TrackRow(card: TakeCard, track: Track, may_judge: Bool, has_just_moved: Bool) {
-  live ruling = if track is :picture { card.picture } else { card.sound }
-  live revision = if track is :picture { card.picture_revision } else { card.sound_revision }
+  live ruling = track.pick(card.picture, card.sound)
+  live revision = track.pick(card.picture_revision, card.sound_revision)
 
   <div class="track {track.name}">
     <span class="track-name">
