@@ -1,6 +1,6 @@
 // Makes the same moves on the real server and on model.tests, and compares what everyone is shown
 // after each.
-import calls { Edit, Seen }
+import calls { Edit }
 import server/scenarios { TestClient }
 import ../share/progress { Progress }
 import ./activity

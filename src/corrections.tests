@@ -1,8 +1,8 @@
 // A correction to a take that's still being made when something happens to the take.
 import test_tabs { BrowserTab, css }
-import server/scenarios { becomes_true, wait }
+import server/scenarios { wait }
 import ./main { play }
-import ./on_set { Shoot, two_hander }
+import ./on_set { two_hander }
 
 with scenarios, test_tabs
 

@@ -1,4 +1,3 @@
-import calls { Edit }
 import server/scenarios
 import ./main { play }
 import ./on_set { Shoot }

@@ -18,7 +18,9 @@ live is_cut_off = not tab.online or notices.all.any(is_about_outage)
 
 // ## An actor's answer
 
-fn is_still_true(shown: Home) -> Bool { (await Server.board.home() == shown) catch _ { false } }
+fn is_still_true(shown: Home) -> Bool {
+  (await Server.board.home() == shown) catch _ { false }
+}
 
 pub helper answer_check(shown: Home) {
   // Back and Forward may draw a screen's last results, so an answer needs confirming after those
